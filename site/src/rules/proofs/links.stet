@@ -1,0 +1,71 @@
+part of links
+
+pub proof fn leads_to_itself(links: Links, base: Int, stops: [Int]) {
+  require 0 <= base < links.uses.size and not stops.has(base)
+  claim links.leads(base, base, stops)
+
+  spec length = Length { links: 0 }
+  prove links.has_chain(base, base, stops, length.links)
+}
+
+pub proof fn leads_from_user(links: Links, top: Int, next: Int, base: Int, stops: [Int]) {
+  require 0 <= top < links.uses.size and links.uses[top].has(next) and not stops.has(top)
+  require links.leads(next, base, stops)
+  claim links.leads(top, base, stops)
+
+  prove every length: Length {
+    if links.has_chain(next, base, stops, length.links) { links.leads(top, base, stops) }
+  } by {
+    spec longer = Length { links: max(length.links, 0) + 1 }
+    prove links.has_chain(next, base, stops, max(length.links, 0))
+    prove links.has_chain(top, base, stops, longer.links)
+  }
+}
+
+// Whatever uses a flagged passage is flagged too, unless it's a stop.
+spec fn is_closed(links: Links, flags: [Bool], stops: [Int]) -> Bool {
+  flags.size == links.uses.size and every passage in 0..flags.size {
+    if flags[passage] {
+      every user in links.users[passage] { flags[user] or stops.has(user) }
+    }
+  }
+}
+
+proof fn chain_is_flagged(
+  links: Links,
+  flags: [Bool],
+  top: Int,
+  base: Int,
+  stops: [Int],
+  length: Int,
+) {
+  require is_closed(links, flags, stops) and 0 <= base < flags.size
+  require flags[base] or stops.has(base)
+  require links.has_chain(top, base, stops, length)
+  decreases max(length, 0)
+  claim 0 <= top < flags.size and flags[top]
+
+  if top != base {
+    prove every next in links.uses[top] {
+      if links.has_chain(next, base, stops, length - 1) { flags[top] }
+    } by {
+      chain_is_flagged(links, flags, next, base, stops, length - 1)
+    }
+  }
+}
+
+proof fn nothing_is_missed(links: Links, flags: [Bool], base: Int, stops: [Int]) {
+  require is_closed(links, flags, stops) and 0 <= base < flags.size
+  require flags[base] or stops.has(base)
+  claim every top in 0..flags.size {
+    if links.leads(top, base, stops) { flags[top] }
+  }
+
+  prove every top in 0..flags.size {
+    every length: Length {
+      if links.has_chain(top, base, stops, length.links) { flags[top] }
+    }
+  } by {
+    chain_is_flagged(links, flags, top, base, stops, length.links)
+  }
+}
