@@ -1,0 +1,110 @@
+// The shape of a proof, without its words, and where each of its passages stands.
+import ./kinds { Kind }
+import ./links { Links }
+
+part proofs/argument
+
+pub data Node {
+  kind: Kind = :step,
+  uses: List<Int> = [],
+  discharges: List<Int> = [],
+  is_checked: Bool = false,
+  has_open_objection: Bool = false,
+}
+
+// A passage has the first of these that fits it.
+pub type Standing =
+  | doubted    // It has an open objection.
+  | shaded     // Something beneath it has one.
+  | circular   // It's in a loop, or rests on one.
+  | unchecked  // Nobody has checked it.
+  | waiting    // It's checked, but something beneath it isn't.
+  | settled
+
+pub type Argument {
+  pub readonly nodes: List<Node>,
+  pub readonly links: Links,
+  spreads: List<List<Bool>>,
+}
+  claim @links.uses.size == @nodes.size and @spreads.size == @nodes.size
+  claim every top in 0..@nodes.size { @links.uses[top] == @nodes[top].uses }
+  claim every base in 0..@nodes.size {
+    @spreads[base].size == @nodes.size
+      and every top in 0..@nodes.size { @spreads[base][top] == @links.leads(top, base, []) }
+  }
+
+pub fn Argument.new(nodes: [Node]) -> Argument {
+  require nodes.all(node => node.uses.all(base => 0 <= base < nodes.size))
+  claim result.nodes == nodes
+
+  links = Links(nodes.map(node => node.uses))
+  spreads = List.filled_by(nodes.size, base => links.spread(base, []))
+  Argument { nodes: copy nodes, links, spreads }
+}
+
+// The number of every passage, in order.
+pub fn Argument.all(self) -> List<Int> {
+  claim result == range_list(0, @nodes.size)
+
+  List.filled_by(@nodes.size, passage => passage)
+}
+
+pub fn Argument.has(self, passage: Int) -> Bool { 0 <= passage < @nodes.size }
+
+// Whether `base` is `top` itself, or lies anywhere beneath it.
+pub fn Argument.needs(self, top: Int, base: Int) -> Bool {
+  require @has(top) and @has(base)
+  claim result == @links.leads(top, base, [])
+
+  @spreads[base][top]
+}
+
+// The passage, and everything beneath it.
+pub fn Argument.needed_by(self, top: Int) -> List<Int> {
+  require @has(top)
+  claim every base in result { @has(base) and @needs(top, base) }
+  claim every base in 0..@nodes.size {
+    if @needs(top, base) { result.has(base) }
+  }
+
+  @all().filter(base => @needs(top, base))
+}
+
+// Everything else that rests on the passage.
+pub fn Argument.held_up_by(self, base: Int) -> List<Int> {
+  require @has(base)
+  claim result == range_list(0, @nodes.size).filter(top => top != base and @needs(top, base))
+
+  @all().filter(top => top != base and @needs(top, base))
+}
+
+pub fn Argument.is_in_loop(self, passage: Int) -> Bool {
+  require @has(passage)
+  claim result == any next in @nodes[passage].uses { @links.leads(next, passage, []) }
+
+  @nodes[passage].uses.any(next => @needs(next, passage))
+}
+
+pub fn Argument.standing(self, top: Int) -> Standing {
+  require @has(top)
+
+  // It's marked or shaded exactly when there's an open objection to it, or anywhere beneath it.
+  claim (result is :doubted) == @nodes[top].has_open_objection
+  claim (result is :doubted | :shaded)
+    == any base in 0..@nodes.size { @needs(top, base) and @nodes[base].has_open_objection }
+
+  // It's settled exactly when it and everything beneath it are sound.
+  claim (result is :settled) == every base in 0..@nodes.size {
+    if @needs(top, base) {
+      @nodes[base].is_checked and not @nodes[base].has_open_objection and not @is_in_loop(base)
+    }
+  }
+
+  proof links.leads_to_itself(@links, top, [])
+  needed = @needed_by(top)
+  if @nodes[top].has_open_objection { return :doubted }
+  if needed.any(base => @nodes[base].has_open_objection) { return :shaded }
+  if needed.any(base => @is_in_loop(base)) { return :circular }
+  if not @nodes[top].is_checked { return :unchecked }
+  if needed.any(base => not @nodes[base].is_checked) { :waiting } else { :settled }
+}
