@@ -1,0 +1,66 @@
+// A temporary assumption follows whatever rests on it, until a step discharges it.
+import ./argument { Argument }
+import ./links
+
+// How far one temporary assumption reaches. All three lists are in the order of the draft.
+pub data Supposition {
+  key assumption: Int,
+  dischargers: List<Int>,
+  // The assumption itself, and each passage that only holds if it does.
+  carriers: List<Int>,
+  // The claims that carry it, and that no discharging step rests on, so it's never lifted for them.
+  escapes: List<Int>,
+}
+
+spec fn discharges(argument: Argument, passage: Int, assumption: Int) -> Bool {
+  argument.has(passage)
+    and passage != assumption
+    and argument.nodes[passage].kind is :step | :assertion
+    and argument.nodes[passage].discharges.has(assumption)
+}
+
+pub fn follow(argument: Argument, assumption: Int) -> Supposition {
+  require argument.has(assumption)
+  claim result.assumption == assumption
+  claim every passage: Int {
+    result.dischargers.has(passage) == discharges(argument, passage, assumption)
+  }
+
+  // A passage carries it exactly when some chain of links leads there past no discharging step.
+  claim every top in 0..argument.nodes.size {
+    result.carriers.has(top) == argument.links.leads(top, assumption, result.dischargers)
+  }
+
+  dischargers = argument.all().filter(passage => {
+    node = argument.nodes[passage]
+    passage != assumption and node.kind.is_deduced() and node.discharges.has(assumption)
+  })
+
+  is_carrier = argument.links.spread(assumption, dischargers)
+  carriers = argument.all().filter(passage => is_carrier[passage])
+  escapes = carriers.filter(passage => {
+    argument.nodes[passage].kind is :assertion
+      and not dischargers.any(step => argument.needs(step, passage))
+  })
+
+  Supposition { assumption, dischargers, carriers, escapes }
+}
+
+pub fn follow_all(argument: Argument) -> List<Supposition> {
+  temporary = argument.all().filter(passage => argument.nodes[passage].kind is :temporary)
+  temporary.map(assumption => follow(argument, assumption))
+}
+
+// What would hurt a group is for an assumption to slip off a passage that nobody said discharges
+// it.
+pub proof fn is_never_dropped(argument: Argument, assumption: Int, top: Int, used: Int) {
+  require argument.has(assumption) and argument.has(top) and argument.nodes[top].uses.has(used)
+  require not argument.nodes[top].discharges.has(assumption)
+  claim if follow(argument, assumption) returns found {
+    if found.carriers.has(used) { found.carriers.has(top) }
+  }
+
+  if follow(argument, assumption) returns found and found.carriers.has(used) {
+    links.leads_from_user(argument.links, top, used, assumption, found.dischargers)
+  }
+}
