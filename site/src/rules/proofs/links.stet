@@ -69,3 +69,29 @@ proof fn nothing_is_missed(links: Links, flags: [Bool], base: Int, stops: [Int])
     chain_is_flagged(links, flags, top, base, stops, length.links)
   }
 }
+
+proof fn chain_goes_on(links: Links, top: Int, middle: Int, base: Int, length: Int) {
+  require links.has_chain(top, middle, [], length) and links.leads(middle, base, [])
+  decreases max(length, 0)
+  claim links.leads(top, base, [])
+
+  if top != middle {
+    prove every next in links.uses[top] {
+      if links.has_chain(next, middle, [], length - 1) { links.leads(top, base, []) }
+    } by {
+      chain_goes_on(links, next, middle, base, length - 1)
+      leads_from_user(links, top, next, base, [])
+    }
+  }
+}
+
+pub proof fn leads_through(links: Links, top: Int, middle: Int, base: Int) {
+  require links.leads(top, middle, []) and links.leads(middle, base, [])
+  claim links.leads(top, base, [])
+
+  prove every length: Length {
+    if links.has_chain(top, middle, [], length.links) { links.leads(top, base, []) }
+  } by {
+    chain_goes_on(links, top, middle, base, length.links)
+  }
+}

@@ -1,0 +1,64 @@
+// The order in which to read the passages that lead to a claim.
+import ./argument { Argument }
+import ./links
+
+part proofs/order
+
+// Just the passages that are needed to reach `goal`.
+pub fn route_to(argument: Argument, goal: Int) -> List<Int> {
+  require argument.has(goal)
+  claim is_permutation(
+    result,
+    range_list(0, argument.nodes.size).filter(base => argument.needs(goal, base)),
+  )
+
+  // A reader never meets a passage before something that it rests on, unless they share a loop.
+  claim every later in 0..result.size {
+    every earlier in 0..later {
+      if argument.needs(result[earlier], result[later]) {
+        argument.needs(result[later], result[earlier])
+      }
+    }
+  }
+
+  places = argument.all().map(passage => place_of(argument, passage))
+  prove every top in 0..places.size {
+    every base in 0..places.size {
+      if argument.needs(top, base) and not argument.needs(base, top) { places[base] < places[top] }
+    }
+  } by {
+    comes_first(argument, top, base)
+  }
+
+  argument.all().filter(base => argument.needs(goal, base)).sorted_by(passage => places[passage])
+}
+
+// A passage is read as soon as the draft has supplied all that it needs, so the author's order is
+// kept wherever it can be. The passages of one loop have the same place, and stay side by side.
+fn place_of(argument: Argument, passage: Int) -> (Int, Int, Int) {
+  require argument.has(passage)
+  claim argument.has(result.0) and argument.needs(passage, result.0)
+  claim every base in 0..argument.nodes.size {
+    if argument.needs(passage, base) { base <= result.0 }
+  }
+
+  claim result.1 == range_list(0, argument.nodes.size).count(base => argument.needs(passage, base))
+
+  proof links.leads_to_itself(argument.links, passage, [])
+  var last_needed = passage, needed_count = 0, first_in_loop = passage
+  for base in 0..argument.nodes.size {
+    invariant argument.has(last_needed) and argument.needs(passage, last_needed)
+    invariant every done in 0..base {
+      if argument.needs(passage, done) { done <= last_needed }
+    }
+
+    invariant needed_count == range_list(0, base).count(done => argument.needs(passage, done))
+
+    if not argument.needs(passage, base) { continue }
+    last_needed = base
+    needed_count += 1
+    if argument.needs(base, passage) { first_in_loop = min(first_in_loop, base) }
+  }
+
+  (last_needed, needed_count, first_in_loop)
+}
