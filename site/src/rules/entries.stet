@@ -1,0 +1,36 @@
+// The things that a member can do. A reading is saved as a list of these, and nothing else.
+import json { Json }
+import ./kinds { Kind }
+
+// A stretch of the draft, in bytes. It's also a passage's identity, so two members who mark the
+// same words at home have marked the same passage.
+pub data Span { start: Size, end: Size } where start < end
+pub Span is Json
+pub Span is Ordered
+
+// What a passage was said to be and to follow from, when someone checked it.
+pub data Basis { kind: Kind, uses: List<Span>, discharges: List<Span> }
+pub Basis is Json
+
+// A thread is named by the id of the entry that raised its objection.
+pub type Act =
+  | mark(Kind)
+  | unmark
+  | rename(Text)
+  | link(Span)
+  | unlink(Span)
+  | discharge(Span)
+  | undischarge(Span)
+  | check(Basis)
+  | uncheck
+  | object(Text)
+  | reply(thread: Text, text: Text)
+  | resolve(thread: Text)
+  | reopen(thread: Text)
+
+pub Act is Json
+
+// An entry's `turn` is above that of each one that its author had seen. So it's replayed after
+// those, even if their clock is wrong.
+pub data Entry { key id: Text, turn: Size, by: Text, at: Moment, passage: Span, act: Act }
+pub Entry is Json
