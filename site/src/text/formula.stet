@@ -1,0 +1,213 @@
+// Reads the TeX that number theorists use most. Anything else is kept, and shown as it was typed.
+import ./cursor { Cursor }
+import ./symbols
+
+pub type Formula =
+  | letter(Text)
+  | number(Text)
+  | function(Text)
+  | operator(Text)
+  | big_operator(Text)
+  | bracket(Text)
+  | prose(Text)
+  | unknown(Text)
+  | row(List<Formula>)
+  | scripts(base: Formula, below: Formula?, above: Formula?)
+  | fraction(top: Formula, bottom: Formula)
+  | binomial(top: Formula, bottom: Formula)
+  | root(inside: Formula, degree: Formula?)
+  | accent(inside: Formula, mark: Text)
+  | fenced(open: Text, inside: Formula, close: Text)
+  | grid(List<List<Formula>>)
+
+pub fn parse(source: Str) -> Formula {
+  parse_grid(source) catch _ { :unknown(source) }
+}
+
+fn parse_grid(source: Str) -> Formula fails TooDeep {
+  var cursor = Cursor(source)
+  read_grid(edit cursor)
+}
+
+// Most formulas are a grid of one cell, which is returned by itself.
+fn read_grid(edit cursor: Cursor) -> Formula fails TooDeep {
+  var lines = List<List<Formula>>(), cells = List<Formula>()
+  loop {
+    cells.push(read_row(edit cursor))
+    if cursor.accept("&") { continue }
+    lines.push(replace(edit cells, []))
+    if not cursor.accept(`\\`) { break }
+  }
+
+  if lines is [[only]] { only } else { :grid(lines) }
+}
+
+fn read_row(edit cursor: Cursor) -> Formula fails TooDeep {
+  max_depth 60
+
+  var parts = List<Formula>()
+  loop {
+    cursor.skip_spaces()
+    if cursor.is_done() or cursor.rest.starts_with("&") or cursor.rest.starts_with(`\\`) { break }
+    parts.push(read_scripts(edit cursor, read_atom(edit cursor)))
+  }
+
+  if parts is [only] { only } else { :row(parts) }
+}
+
+fn read_scripts(edit cursor: Cursor, take base: Formula) -> Formula fails TooDeep {
+  var below: Formula? = none, above: Formula? = none
+  loop {
+    cursor.skip_spaces()
+    if cursor.accept(`\limits`) { continue }
+    if below is none and cursor.accept("_") {
+      below = read_argument(edit cursor)
+    } else if above is none and cursor.accept("^") {
+      above = read_argument(edit cursor)
+    } else {
+      break
+    }
+  }
+
+  if below is none and above is none { base } else { :scripts(base, below, above) }
+}
+
+fn read_argument(edit cursor: Cursor) -> Formula fails TooDeep {
+  parse_grid(cursor.read_argument())
+}
+
+fn read_atom(edit cursor: Cursor) -> Formula fails TooDeep {
+  if cursor.rest.starts_with(`{`) { return read_argument(edit cursor) }
+  if cursor.rest[0] is '^' | '_' { return :row([]) }
+  if cursor.rest[0].is_digit() { return :number(cursor.read_while(byte => byte.is_digit())) }
+  if cursor.accept(`\`) { return read_command(edit cursor, cursor.read_name()) }
+
+  char = cursor.read_char()
+  match char {
+    "-" => :operator("−")
+    "'" => :bracket("′")
+    "~" => :prose("\u{A0}")
+    "(" | ")" | "[" | "]" | "|" | "/" | "!" | "." => :bracket(char)
+    "+" | "=" | "<" | ">" | "," | ";" | ":" | "*" | "≤" | "≥" | "≠" | "≡" => :operator(char)
+    else => :letter(char)
+  }
+}
+
+fn read_command(edit cursor: Cursor, name: Str) -> Formula fails TooDeep {
+  if symbol_named(name) is some(symbol) { return symbol }
+  if symbols.accents.get(name) is some(mark) { return :accent(read_argument(edit cursor), mark) }
+  if symbols.alphabets.get(name) is some(alphabet) {
+    return :letter(respell(cursor.read_argument(), alphabet))
+  }
+
+  match name {
+    "frac" | "dfrac" | "tfrac" => :fraction(read_argument(edit cursor), read_argument(edit cursor))
+    "binom" | "dbinom" | "tbinom" =>
+      :binomial(read_argument(edit cursor), read_argument(edit cursor))
+    "sqrt" => {
+      degree = cursor.read_option().map(option => parse_grid(option))
+      :root(read_argument(edit cursor), degree)
+    }
+    "text" | "textrm" | "mbox" => :prose(cursor.read_argument().replace(" ", "\u{A0}"))
+    "operatorname" | "mathrm" => :function(cursor.read_argument())
+    "mathbf" | "boldsymbol" | "substack" => read_argument(edit cursor)
+    "pmod" => :row([:prose("\u{2002}(mod\u{A0}"), read_argument(edit cursor), :bracket(")")])
+    "not" => read_negation(edit cursor)
+    "left" => read_fenced(edit cursor)
+    "begin" => read_environment(edit cursor)
+    else => :unknown(`\` + name)
+  }
+}
+
+fn symbol_named(name: Str) -> Formula? {
+  if symbols.letters.get(name) is some(letter) { return :letter(letter) }
+  if symbols.operators.get(name) is some(sign) { return :operator(sign) }
+  if symbols.big_operators.get(name) is some(sign) { return :big_operator(sign) }
+  if symbols.brackets.get(name) is some(bracket) { return :bracket(bracket) }
+  if symbols.functions.has(name) { return :function(name) }
+  if symbols.ignored.has(name) { return :row([]) }
+  match name {
+    "," | ":" | ";" | " " => :prose("\u{2009}")
+    "quad" | "qquad" => :prose("\u{2003}")
+    else => none
+  }
+}
+
+fn respell(letters: Str, alphabet: Str) -> Text {
+  styled = alphabet.chars.list()
+  var spelled = ""
+  for char in letters.chars {
+    place = "ABCDEFGHIJKLMNOPQRSTUVWXYZabcdefghijklmnopqrstuvwxyz".find_bytes("{char}")
+    spelled.push_char(styled.get(place else styled.size) else char)
+  }
+
+  spelled
+}
+
+// A "not" that can't be drawn as a stroke has to stay in sight.
+fn read_negation(edit cursor: Cursor) -> Formula fails TooDeep {
+  match read_argument(edit cursor) {
+    :operator(sign) | :bracket(sign) => :operator("{sign}\u{338}")
+    other => :row([:unknown(`\not`), other])
+  }
+}
+
+// Reads up to the \right that matches a \left.
+fn read_fenced(edit cursor: Cursor) -> Formula fails TooDeep {
+  open = read_fence(edit cursor)
+  var inside = "", depth = 1
+  while not cursor.is_done() {
+    piece = if cursor.accept(`\`) { `\` + cursor.read_name() } else { cursor.read_char() }
+    if piece == `\left` { depth += 1 }
+    if piece == `\right` { depth -= 1 }
+    if depth == 0 { break }
+    inside.add(piece)
+  }
+
+  :fenced(open, parse_grid(inside), read_fence(edit cursor))
+}
+
+fn read_fence(edit cursor: Cursor) -> Text {
+  fence = cursor.read_argument()
+  if fence == "." {
+    ""
+  } else {
+    symbols.brackets.get(fence.strip_prefix(`\`) else fence) else fence
+  }
+}
+
+fn read_environment(edit cursor: Cursor) -> Formula fails TooDeep {
+  name = cursor.read_argument()
+  inside = parse_grid(cursor.read_until("\\end\{{name}}"))
+  match name {
+    "cases" => :fenced(`{`, inside, "")
+    "pmatrix" => :fenced("(", inside, ")")
+    "bmatrix" => :fenced("[", inside, "]")
+    "vmatrix" => :fenced("|", inside, "|")
+    else => inside
+  }
+}
+
+// The formula on one line, for searching and for places that can't show markup.
+pub fn Formula.plain(self) -> Text {
+  match self {
+    :letter(text) | :number(text) | :big_operator(text) | :bracket(text) => text
+    :prose(text) | :unknown(text) => text
+    :function(name) => "{name} "
+    :operator(sign) => if sign == "," { ", " } else { " {sign} " }
+    :row(parts) => parts.map(part => part.plain()).join("")
+    :scripts(base, below, above) => base.plain() + script("_", below) + script("^", above)
+    :fraction(top, bottom) => "{grouped(top)}/{grouped(bottom)}"
+    :binomial(top, bottom) => "C({top.plain()}, {bottom.plain()})"
+    :root(inside, degree) => "√{script("_", degree)}{grouped(inside)}"
+    :accent(inside, mark) => grouped(inside) + mark
+    :fenced(open, inside, close) => open + inside.plain() + close
+    :grid(lines) => lines.map(cells => cells.map(cell => cell.plain()).join(" ")).join("; ")
+  }
+}
+
+fn script(sign: Str, formula: Formula?) -> Text { formula.map(it => sign + grouped(it)) else "" }
+
+fn grouped(formula: Formula) -> Text {
+  if formula is :letter(_) | :number(_) { formula.plain() } else { "({formula.plain()})" }
+}

@@ -1,0 +1,29 @@
+fn shown(source: Str) -> Text { parse(source).plain() }
+
+expect parse(`x_i^2`) == :scripts(:letter("x"), :letter("i"), :number("2"))
+expect parse(`\frac12`) == :fraction(:number("1"), :number("2"))
+expect shown(`\binom{2n}{n} \ge \frac{4^n}{2n}`) == "C(2n, n) ≥ (4^n)/(2n)"
+expect shown(`\prod_{p \le x} p`) == "∏_(p ≤ x)p"
+expect shown(`\left\lfloor \left( a \right) \rightarrow b \right\rfloor`) == "⌊(a) → b⌋"
+expect shown(`\mathbb{Z}[\mathfrak p]`) == "ℤ[𝔭]"
+expect shown(`\begin{cases} 1 & a \\ 0 & b \end{cases}`) == `{1 a; 0 b`
+
+test "what isn't understood is never dropped" {
+  expect shown(`a \wibble b`) == `a\wibbleb`
+  expect shown(`a \not\equiv b`) == "a ≡\u{338} b"
+  expect shown(`\not p`) == `\notp`
+}
+
+test "a formula that's nested absurdly deep is shown as it was typed" {
+  source = `{`.repeat(500)
+  expect parse(source) == :unknown(source)
+}
+
+const pieces: List<Text> = [
+  `\`, `{`, `}`, "^", "_", "&", "é", "1", " ", "[", `\left`, `\right`, `\frac`, `\sqrt`, `\begin`,
+  `\not`, `\mathbb`,
+]
+
+test "broken TeX is still read to its end" (choices: List<u8>) {
+  _ = shown(choices.map(choice => pieces[Int(choice) % pieces.size]).join(""))
+}
