@@ -1,0 +1,107 @@
+// All that the page shows about a reading, worked out from its entries.
+import ./rules/argument { Argument, Standing }
+import ./rules/entries { Basis, Span }
+import ./rules/findings { Doubt }
+import ./rules/loops
+import ./rules/marked
+import ./rules/passage { Passage }
+import ./rules/reading { Reading }
+import ./rules/suppositions { Supposition }
+import ./text/draft { Draft }
+
+// A marked passage. Its `number` is its place in the survey and in the argument.
+pub data Mark {
+  key span: Span,
+  number: Int,
+  address: Text,
+  // The name that it was given, or else its lead in the draft, or else its kind.
+  title: Text,
+  is_named: Bool,
+  passage: Passage,
+  basis: Basis,
+  standing: Standing,
+  // The temporary assumptions that it carries, apart from itself.
+  supposing: List<Int>,
+}
+
+pub data Survey {
+  marks: List<Mark>,
+  argument: Argument,
+  doubts: List<Doubt>,
+  loops: List<List<Int>>,
+  unused: List<Int>,
+  suppositions: List<Supposition>,
+}
+
+pub fn Survey.of(reading: Reading, text: Draft) -> Survey {
+  found = marked.in_order(reading.replay())
+  argument = marked.argument_of(found)
+  followed = suppositions.follow_all(argument)
+
+  var marks = List<Mark>(), addresses = Map<Text, Int>()
+  for number, each_marked in found {
+    (span, passage) = (each_marked.span, each_marked.passage)
+    name = if passage.name.is_empty() { text.lead_of(span) } else { some(passage.name) }
+    carried = followed.filter(it => it.assumption != number and it.carriers.has(number))
+    marks.push(Mark {
+      span,
+      number,
+      address: with_primes(edit addresses, text.address_of(span)),
+      title: name else passage.kind.label,
+      is_named: name is not none,
+      passage,
+      basis: marked.basis_of(found, argument.nodes[number]),
+      standing: argument.standing(number),
+      supposing: carried.map(it => it.assumption),
+    })
+  }
+
+  Survey {
+    marks,
+    argument,
+    doubts: findings.ranked_doubts(argument),
+    loops: loops.find_loops(argument),
+    unused: findings.unused_assumptions(argument),
+    suppositions: followed,
+  }
+}
+
+// Passages that begin in the same sentence are 7b, 7b′, 7b′′ and so on.
+fn with_primes(edit counts: Map<Text, Int>, address: Str) -> Text {
+  edit count = counts.get_or_insert(address, 0)
+  count += 1
+  address + "′".repeat(count - 1)
+}
+
+pub fn Survey.find(self, span: Span) -> read Mark? { @marks.first_where(mark => mark.span == span) }
+
+pub fn Survey.marks_at(self, numbers: [Int]) -> List<Mark> { numbers.map(number => @marks[number]) }
+
+// Such as "8b", or "Lemma 2 (6a)" for one that has a name.
+pub fn Mark.label(self) -> Text {
+  if @is_named { "{@title} ({@address})" } else { @address }
+}
+
+pub fn Mark.is_claim(self) -> Bool { @passage.kind is :assertion }
+
+// A passage that carries a temporary assumption is never called just "settled".
+pub fn Survey.verdict(self, mark: Mark) -> Text {
+  verdict = standing_label(mark.standing)
+  if mark.supposing.is_empty() { return verdict }
+  "{verdict}, supposing {listed(@marks_at(mark.supposing).map(it => it.address))}"
+}
+
+pub table standing_label(standing: Standing) -> Str {
+  :doubted   => "Objected to"
+  :shaded    => "Rests on a doubt"
+  :circular  => "Circular"
+  :unchecked => "Not checked"
+  :waiting   => "Waiting on checks"
+  :settled   => "Settled"
+}
+
+// As in "a, b and c".
+pub fn listed(names: [Text]) -> Text {
+  last = names.last() else return ""
+  if names.size == 1 { last } else { "{names[..names.size - 1].join(", ")} and {last}" }
+}

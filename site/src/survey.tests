@@ -1,0 +1,77 @@
+import ./rules/entries { Act }
+
+const source = "Suppose so. Then this. Hence that.\n\n**Lemma 1.** All is well."
+const supposed = Span { start: 0, end: 11 }
+const step = Span { start: 12, end: 22 }
+const last_step = Span { start: 23, end: 34 }
+const lemma = Span { start: 49, end: 61 }
+
+fn act(edit reading: Reading, passage: Span, done: Act) {
+  reading.record(passage, done, "{reading.entries.size}", "Ann", Moment.from_ms(0))
+}
+
+fn survey_of(reading: Reading) -> Survey { Survey.of(reading, draft.parse(source)) }
+
+fn check(edit reading: Reading, span: Span) {
+  basis = survey_of(reading).find(span)?.basis else panic("it isn't marked")
+  act(edit reading, span, :check(basis))
+}
+
+fn verdicts(reading: Reading) -> List<Text> {
+  survey = survey_of(reading)
+  survey.marks.map(mark => "{mark.label()}: {survey.verdict(mark)}")
+}
+
+// A lemma rests on a step, which rests on a temporary assumption. All three are checked.
+fn checked_chain() -> Reading {
+  var reading = Reading { draft: source }
+  act(edit reading, lemma, :mark(:assertion))
+  act(edit reading, supposed, :mark(:temporary))
+  act(edit reading, step, :mark(:step))
+  act(edit reading, step, :link(supposed))
+  act(edit reading, lemma, :link(step))
+  for span in [supposed, step, lemma] { check(edit reading, span) }
+  reading
+}
+
+expect verdicts(checked_chain())
+  == ["1a: Settled", "1b: Settled, supposing 1a", "Lemma 1 (2a): Settled, supposing 1a"]
+
+test "a discharge has to be checked before it settles anything" {
+  var reading = checked_chain()
+  act(edit reading, step, :discharge(supposed))
+  expect verdicts(reading)[1..] == ["1b: Not checked", "Lemma 1 (2a): Waiting on checks"]
+  check(edit reading, step)
+  expect verdicts(reading)[1..] == ["1b: Settled", "Lemma 1 (2a): Settled"]
+}
+
+test "cutting a link to a doubt doesn't settle what rested on it" {
+  var reading = checked_chain()
+  act(edit reading, step, :object("Why?"))
+  act(edit reading, lemma, :unlink(step))
+  expect verdicts(reading)[2] == "Lemma 1 (2a): Not checked"
+}
+
+test "removing a passage lapses the checks above it, until it's marked again" {
+  var reading = checked_chain()
+  act(edit reading, step, :unmark)
+  expect verdicts(reading) == ["1a: Settled", "Lemma 1 (2a): Not checked"]
+  act(edit reading, step, :mark(:step))
+  expect verdicts(reading) == verdicts(checked_chain())
+}
+
+test "a check doesn't cover a link that someone else added meanwhile" {
+  var ann = checked_chain(), bo = checked_chain()
+  act(edit bo, last_step, :mark(:step))
+  act(edit bo, lemma, :link(last_step))
+  check(edit bo, last_step)
+  for _ in 0..5 { check(edit ann, lemma) }
+  ann.merge(bo)
+  expect verdicts(ann)[3] == "Lemma 1 (2a): Not checked, supposing 1a"
+}
+
+test "passages in one sentence are told apart by primes" {
+  var reading = checked_chain()
+  act(edit reading, Span { start: 17, end: 22 }, :mark(:citation))
+  expect survey_of(reading).marks.map(mark => mark.address) == ["1a", "1b", "1b′", "2a"]
+}
