@@ -1,0 +1,85 @@
+// Draws words and formulas. The formulas are MathML, which the browser lays out.
+import ../text/formula { Formula }
+import ../text/words { Word }
+
+// Some text with formulas in it, such as a post.
+pub view Prose(source: Str) { <Words list={words.split(source, 0)}/> }
+
+pub view Words(list: [Word]) {
+  for i, word in list {
+    if i > 0 { " " }
+    <Pieces word={word}/>
+  }
+}
+
+pub view Pieces(word: Word) {
+  for i, piece in word.pieces key i {
+    match piece {
+      :text(text, :plain) => "{text}"
+      :text(text, :bold) => <b>{text}</b>
+      :text(text, :italic) => <i>{text}</i>
+      :math(_, shape, is_displayed) => {
+        <math display={if is_displayed { "block" } else { "inline" }}>
+          <Part shape={shape}/>
+        </math>
+      }
+    }
+  }
+}
+
+view Part(shape: Formula) {
+  match shape {
+    :letter(text) => <mi>{text}</mi>
+    :number(text) => <mn>{text}</mn>
+    :function(name) => <mo lspace="0.12em" rspace="0.17em">{name}</mo>
+    :operator(sign) => <mo stretchy="false">{sign}</mo>
+    :big_operator(sign) => <mo movablelimits="true" lspace="0.1em" rspace="0.17em">{sign}</mo>
+    :bracket(sign) => <mo stretchy="false" lspace="0" rspace="0">{sign}</mo>
+    :prose(text) => <mtext>{text}</mtext>
+    :unknown(text) => <mtext class="unknown">{text}</mtext>
+    :row(parts) => <mrow>
+      for i, part in parts key i { <Part shape={part}/> }
+    </mrow>
+    :scripts(base, below, above) => <Scripts base={base} below={below} above={above}/>
+    :fraction(top, bottom) => <mfrac><Part shape={top}/><Part shape={bottom}/></mfrac>
+    :binomial(top, bottom) => {
+      <mrow>
+        <mo>"("</mo>
+        <mfrac linethickness="0"><Part shape={top}/><Part shape={bottom}/></mfrac>
+        <mo>")"</mo>
+      </mrow>
+    }
+    :root(inside, none) => <msqrt><Part shape={inside}/></msqrt>
+    :root(inside, some(degree)) => <mroot><Part shape={inside}/><Part shape={degree}/></mroot>
+    :accent(inside, mark) => <mover accent="true"><Part shape={inside}/><mo>{mark}</mo></mover>
+    :fenced(open, inside, close) => <mrow>
+      <mo>{open}</mo><Part shape={inside}/><mo>{close}</mo>
+    </mrow>
+    :grid(lines) => <Grid lines={lines}/>
+  }
+}
+
+view Scripts(base: Formula, below: Formula?, above: Formula?) {
+  match (base is :big_operator(_), below, above) {
+    (true, some(low), some(high)) => {
+      <munderover><Part shape={base}/><Part shape={low}/><Part shape={high}/></munderover>
+    }
+    (true, some(low), none) => <munder><Part shape={base}/><Part shape={low}/></munder>
+    (_, some(low), some(high)) => {
+      <msubsup><Part shape={base}/><Part shape={low}/><Part shape={high}/></msubsup>
+    }
+    (_, some(low), none) => <msub><Part shape={base}/><Part shape={low}/></msub>
+    (_, none, some(high)) => <msup><Part shape={base}/><Part shape={high}/></msup>
+    (_, none, none) => <Part shape={base}/>
+  }
+}
+
+view Grid(lines: [List<Formula>]) {
+  <mtable>
+    for i, cells in lines key i {
+      <mtr>
+        for j, cell in cells key j { <mtd><Part shape={cell}/></mtd> }
+      </mtr>
+    }
+  </mtable>
+}

@@ -1,0 +1,80 @@
+article {
+  max-width: 46em;
+  margin: 0 auto;
+  padding: 2.2em 2em 8em 3.1em;
+  font: 17px/1.75 var(--font-serif);
+  overflow-wrap: anywhere;
+}
+
+h1 {
+  margin: 0 0 0.7em;
+  font-size: 1.85em;
+  font-weight: 500;
+  text-align: center;
+}
+
+h2 {
+  margin: 1.4em 0 0.5em;
+  font-size: 1.25em;
+}
+
+p {
+  position: relative;
+  margin: 0 0 0.75em;
+}
+
+p::before {
+  content: attr(data-number);
+  position: absolute;
+  top: 9px;
+  right: calc(100% + 14px);
+  color: var(--muted-foreground);
+  font: 11px/1 var(--font-sans);
+  white-space: nowrap;
+}
+
+mark {
+  --shade: transparent;
+  padding: 0.14em 0;
+  border-bottom: 1.5px solid color-mix(in srgb, var(--tone) 45%, transparent);
+  background: var(--shade);
+  color: inherit;
+}
+
+mark[data-tone="unchecked"] {
+  border-bottom-style: dashed;
+}
+
+/* Only trouble is shaded, so that it stands out from across the room. */
+mark:is([data-tone="doubted"], [data-tone="shaded"], [data-tone="circular"]) {
+  --shade: var(--wash);
+}
+
+.word :global(math[display="block"]) {
+  border-radius: 4px;
+  background: var(--shade);
+}
+
+/* A tag stays with its first word, and a formula with its comma. */
+.word:has(.opening),
+.word:has(:global(math)) {
+  white-space: nowrap;
+}
+
+.opening {
+  display: inline-flex;
+  align-items: center;
+  gap: 3px;
+  margin-right: 3px;
+  vertical-align: 0.08em;
+  user-select: none;
+}
+
+.supposing {
+  padding: 0 5px;
+  border: 1px dashed;
+  border-radius: 99px;
+  color: var(--supposed);
+  font: 600 11px/16px var(--font-sans);
+  white-space: nowrap;
+}

@@ -1,0 +1,20 @@
+// The small label that stands for a passage, with its kind's icon and its standing's color.
+import icons { Icon }
+import ../rules/kinds { Kind }
+import ../survey { Mark }
+
+pub view Tag(mark: Mark) {
+  <span class="tag" data-tone={mark.standing.name}>
+    <KindIcon kind={mark.passage.kind}/>{mark.address}
+  </span>
+}
+
+pub view KindIcon(kind: Kind) {
+  match kind {
+    :assumption => <Icon name={icons.anchor}/>
+    :temporary => <Icon name={icons.hourglass}/>
+    :citation => <Icon name={icons.book_open}/>
+    :step => <Icon name={icons.corner_down_right}/>
+    :assertion => <Icon name={icons.flag}/>
+  }
+}
