@@ -59,3 +59,23 @@ math {
   line-height: 1.5;
   overflow-wrap: anywhere;
 }
+
+.notes {
+  height: 100%;
+  padding: 14px 16px 40px;
+  overflow: auto;
+}
+
+.notes section {
+  margin-top: 14px;
+  padding-top: 12px;
+  border-top: 1px solid var(--border);
+}
+
+.notes h3 {
+  margin: 0 0 6px;
+  color: var(--muted-foreground);
+  font: 600 11.5px/1.4 var(--font-sans);
+  letter-spacing: 0.06em;
+  text-transform: uppercase;
+}

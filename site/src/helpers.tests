@@ -5,3 +5,10 @@ import test_tabs { BrowserTab, css }
 pub fn toned(tab: BrowserTab, tone: Str) -> Text {
   tab.texts(css("#paper .tag[data-tone={tone}]")).join(" ")
 }
+
+pub fn select(tab: BrowserTab, address: Str) { tab.click("Passage {address}") }
+
+// A word of one of the draft's paragraphs.
+pub fn word(paragraph: Int, text: Str) -> Text {
+  css("#paper p[data-number='{paragraph}'] .word", text: text)
+}

@@ -1,8 +1,9 @@
 article {
+  --picked: light-dark(#cfe0f7, #2f466b);
   max-width: 46em;
   margin: 0 auto;
   padding: 2.2em 2em 8em 3.1em;
-  font: 17px/1.75 var(--font-serif);
+  font: 17px/30px var(--font-serif);
   overflow-wrap: anywhere;
 }
 
@@ -50,6 +51,32 @@ mark:is([data-tone="doubted"], [data-tone="shaded"], [data-tone="circular"]) {
   --shade: var(--wash);
 }
 
+mark,
+.sentence {
+  cursor: pointer;
+}
+
+.sentence:hover,
+mark:hover {
+  background: var(--wash, color-mix(in srgb, var(--primary) 7%, transparent));
+}
+
+mark.selected {
+  --shade: var(--wash);
+  border-bottom: 2.5px solid var(--tone);
+}
+
+/* The shadow covers the space to the next word. */
+.picked {
+  --shade: var(--picked);
+  background: var(--picked);
+  box-shadow: 0.27em 0 var(--picked);
+}
+
+::selection {
+  background: var(--picked);
+}
+
 .word :global(math[display="block"]) {
   border-radius: 4px;
   background: var(--shade);
@@ -66,8 +93,13 @@ mark:is([data-tone="doubted"], [data-tone="shaded"], [data-tone="circular"]) {
   align-items: center;
   gap: 3px;
   margin-right: 3px;
-  vertical-align: 0.08em;
+  vertical-align: 1px;
   user-select: none;
+}
+
+.opening button {
+  display: flex;
+  border-radius: 99px;
 }
 
 .supposing {

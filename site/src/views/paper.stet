@@ -1,16 +1,26 @@
 // The draft itself, with its marks.
+import browser
 import ../rules/entries { Span }
+import ../state/desk
 import ../state/shelf
 import ../survey { Mark }
 import ../text/draft { Block, overlap }
 import ../text/runs { Run }
 import ./math { Pieces, Words }
+import ./selection
 import ./tag { Tag }
 
 live marked_spans = shelf.survey.marks.map(mark => mark.span)
 
+fn follow_selection() {
+  document.on_selectionchange(_ => if selection.selected_span() is some(span) { desk.choose(span) })
+}
+
+// A drag across some words ends with a click, which mustn't replace what was selected.
+fn click(span: Span) { desk.choose(selection.selected_span() else span) }
+
 pub view Paper() {
-  <article id="paper" aria-label="Draft">
+  <article id="paper" aria-label="Draft" on.mount={follow_selection()}>
     for i, block in shelf.text.blocks {
       if block.number is some(number) {
         <Paragraph block={block} number={number}/>
@@ -26,12 +36,22 @@ pub view Paper() {
 view Paragraph(block: Block, number: Int) {
   live spans = @marked_spans.filter(span => overlap(span, block.span))
   live parts = runs.runs_of(block, @spans)
+  live picked: Span? = if desk.unmarked is some(span) and overlap(span, block.span) {
+    span
+  } else {
+    none
+  }
 
   <p data-number={number}>
     for run in @parts {
       match run.owner {
-        :passage(span) => <MarkedRun run={run} span={span}/>
-        :sentence(_) | :nobody => <span><RunWords run={run}/></span>
+        :passage(span) => <MarkedRun run={run} span={span} picked={@picked}/>
+        :sentence(span) => {
+          <span class="sentence" on.click={click(span)}>
+            <RunWords run={run} picked={@picked}/>
+          </span>
+        }
+        :nobody => <RunWords run={run} picked={@picked}/>
       }
       " "
     }
@@ -42,10 +62,18 @@ view Paragraph(block: Block, number: Int) {
 view Opening(span: Span) {
   live found: Mark? = shelf.survey.find(span)
 
+  fn open(press: PointerEvent) {
+    press.stop_propagation()
+    selection.clear()
+    desk.choose(span)
+  }
+
   mark = @found else return
 
   <span class="opening">
-    <Tag mark={mark}/>
+    <button class="plain" aria-label="Passage {mark.address}" on.click={open(event)}>
+      <Tag mark={mark}/>
+    </button>
     for assumption in shelf.survey.marks_at(mark.supposing) {
       <small class="supposing">"if {assumption.address}"</small>
     }
@@ -55,18 +83,30 @@ view Opening(span: Span) {
   </span>
 }
 
-view MarkedRun(run: Run, span: Span) {
+view MarkedRun(run: Run, span: Span, picked: Span?) {
   live found: Mark? = shelf.survey.find(span)
 
   mark = @found else return
 
-  <mark data-tone={mark.standing.name} data-address={mark.address}><RunWords run={run}/></mark>
+  <mark
+    data-tone={mark.standing.name}
+    data-address={mark.address}
+    class.selected={desk.chosen == span}
+    on.click={click(span)}
+  >
+    <RunWords run={run} picked={picked}/>
+  </mark>
 }
 
-view RunWords(run: Run) {
+view RunWords(run: Run, picked: Span?) {
   for i, word in run.words {
     if i > 0 { " " }
-    <span class="word">
+    <span
+      class="word"
+      class.picked={picked is some(span) and overlap(span, word.span)}
+      data-start={word.span.start}
+      data-end={word.span.end}
+    >
       if i == 0 {
         for span in run.opens key span { <Opening span={span}/> }
       }

@@ -1,0 +1,41 @@
+// The bar under the draft, which offers whatever can be done next.
+import icons { Icon }
+import ../rules/entries { Span }
+import ../rules/kinds { Kind }
+import ../state/desk
+import ../state/shelf
+import ./selection
+import ./tag { KindIcon }
+
+pub view Dock() {
+  if desk.unmarked is some(span) { <MarkingBar span={span}/> }
+}
+
+view MarkingBar(span: Span) {
+  live word_count = shelf.text.words_in(span).size
+
+  <div class="dock" role="group" aria-label="Mark the chosen words">
+    <p>"Mark " <strong>{@word_count.with_noun("word", "words")}</strong> " as"</p>
+    <button class="ghost icon small close" aria-label="Cancel" on.click={cancel()}>
+      <Icon name={icons.x}/>
+    </button>
+    <div class="choices">
+      for kind in Kind.all {
+        <button class="small" data-tip={kind.hint} data-tip-side="top" on.click={mark_as(kind)}>
+          <KindIcon kind={kind}/>
+          {kind.label}
+        </button>
+      }
+    </div>
+  </div>
+}
+
+pub fn mark_as(kind: Kind) {
+  desk.mark_as(kind)
+  selection.clear()
+}
+
+fn cancel() {
+  desk.put_down()
+  selection.clear()
+}

@@ -1,0 +1,58 @@
+// All about the passage that's selected.
+import icons { Icon }
+import ../rules/kinds { Kind }
+import ../state/desk
+import ../state/shelf
+import ../survey { Mark }
+import ./math { Words }
+import ./tag { Tag }
+
+pub view Inspector(mark: Mark) {
+  <header>
+    <Tag mark={mark}/>
+    <h2>{mark.title}</h2>
+    <button class="ghost icon small" aria-label="Close the passage" on.click={desk.put_down()}>
+      <Icon name={icons.x}/>
+    </button>
+  </header>
+  <blockquote class="prose" data-tone={mark.standing.name}>
+    <Words list={shelf.text.words_in(mark.span)}/>
+  </blockquote>
+  <Details mark={mark}/>
+}
+
+view Details(mark: Mark) {
+  fn rename(name: Str) {
+    if name != mark.passage.name { shelf.record(mark.span, :rename(name)) }
+  }
+
+  <section class="details">
+    <label>
+      "Marked as"
+      <select value={mark.passage.kind} on.change={desk.mark_as(value)}>
+        for kind in Kind.all {
+          <option value={kind.name}>{kind.label}</option>
+        }
+      </select>
+    </label>
+    <label>
+      "Name"
+      <input
+        placeholder={shelf.text.lead_of(mark.span) else "Optional"}
+        value={mark.passage.name}
+        on.change={rename(value.trim())}
+      />
+    </label>
+    <button
+      class="ghost small"
+      disabled={mark.passage.has_open_objection()}
+      on.click={desk.remove(mark)}
+    >
+      <Icon name={icons.eraser}/>
+      "Remove the mark"
+    </button>
+    if mark.passage.has_open_objection() {
+      <small class="muted">"It can’t be removed while an objection is open."</small>
+    }
+  </section>
+}
