@@ -79,3 +79,15 @@ math {
   letter-spacing: 0.06em;
   text-transform: uppercase;
 }
+
+.notes p {
+  margin: 0;
+}
+
+.passage-options {
+  width: min(420px, 94vw);
+}
+
+.passage-options .summary {
+  flex: 1;
+}

@@ -11,9 +11,33 @@ pub var chosen: Span? = none
 pub live selected: Mark? = if @chosen is some(span) { shelf.survey.find(span) } else { none }
 pub live unmarked: Span? = if @selected is none { @chosen } else { none }
 
-pub fn choose(span: Span) { @chosen = span }
+// While this is on, a click on a passage links the selected one to it, or unlinks it.
+var wants_to_link = false
+pub live linking: Mark? = if @wants_to_link { @selected } else { none }
 
-pub fn put_down() { @chosen = none }
+pub fn choose(span: Span) { (@chosen, @wants_to_link) = (span, false) }
+
+pub fn put_down() { (@chosen, @wants_to_link) = (none, false) }
+
+// Selects a passage, and scrolls the draft to it.
+pub fn go_to(span: Span) {
+  choose(span)
+  Window.scroll_into_view("passage-{span.start}-{span.end}")
+}
+
+pub fn toggle_linking() { @wants_to_link = @linking is none and @selected is not none }
+
+pub fn toggle_link(base: Span) {
+  top = copy (@selected else return)
+  if base == top.span or shelf.survey.find(base) is none { return }
+  if top.basis.uses.has(base) { return shelf.record(top.span, :unlink(base)) }
+
+  was_in_loop = shelf.survey.argument.is_in_loop(top.number)
+  shelf.record(top.span, :link(base))
+  if not was_in_loop and shelf.survey.argument.is_in_loop(top.number) {
+    toasts.show("That link closes a loop: {top.address} now rests on itself.", kind: :warning)
+  }
+}
 
 pub fn mark_as(kind: Kind) {
   span = @chosen else return

@@ -8,7 +8,16 @@ import ./selection
 import ./tag { KindIcon }
 
 pub view Dock() {
-  if desk.unmarked is some(span) { <MarkingBar span={span}/> }
+  if desk.unmarked is some(span) {
+    <MarkingBar span={span}/>
+  } else if desk.linking is some(mark) {
+    <div class="dock" role="status">
+      <p>
+        "Click each passage that " <strong>{mark.address}</strong> " uses. Click again to unlink."
+      </p>
+      <button class="primary small" on.click={desk.toggle_linking()}>"Done"</button>
+    </div>
+  }
 }
 
 view MarkingBar(span: Span) {

@@ -4,6 +4,7 @@ import ../rules/kinds { Kind }
 import ../state/desk
 import ../state/shelf
 import ../survey { Mark }
+import ./linking { Suppositions, UsedBy, Uses }
 import ./math { Words }
 import ./tag { Tag }
 
@@ -18,6 +19,9 @@ pub view Inspector(mark: Mark) {
   <blockquote class="prose" data-tone={mark.standing.name}>
     <Words list={shelf.text.words_in(mark.span)}/>
   </blockquote>
+  <Uses mark={mark}/>
+  <Suppositions mark={mark}/>
+  <UsedBy mark={mark}/>
   <Details mark={mark}/>
 }
 

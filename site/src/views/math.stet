@@ -5,21 +5,22 @@ import ../text/words { Word }
 // Some text with formulas in it, such as a post.
 pub view Prose(source: Str) { <Words list={words.split(source, 0)}/> }
 
-pub view Words(list: [Word]) {
+// With `is_inline`, even a displayed formula stays on its line.
+pub view Words(list: [Word], is_inline: Bool = false) {
   for i, word in list {
     if i > 0 { " " }
-    <Pieces word={word}/>
+    <Pieces word={word} is_inline={is_inline}/>
   }
 }
 
-pub view Pieces(word: Word) {
+pub view Pieces(word: Word, is_inline: Bool = false) {
   for i, piece in word.pieces key i {
     match piece {
       :text(text, :plain) => "{text}"
       :text(text, :bold) => <b>{text}</b>
       :text(text, :italic) => <i>{text}</i>
       :math(_, shape, is_displayed) => {
-        <math display={if is_displayed { "block" } else { "inline" }}>
+        <math display={if is_displayed and not is_inline { "block" } else { "inline" }}>
           <Part shape={shape}/>
         </math>
       }

@@ -66,6 +66,23 @@ mark.selected {
   border-bottom: 2.5px solid var(--tone);
 }
 
+/* The tags of what the selected passage uses are ringed. */
+mark.used .opening button {
+  box-shadow: 0 0 0 1px var(--paper), 0 0 0 3px var(--primary);
+}
+
+.linking {
+  user-select: none;
+}
+
+.linking mark {
+  cursor: copy;
+}
+
+.linking :is(.sentence, mark.selected) {
+  cursor: not-allowed;
+}
+
 /* The shadow covers the space to the next word. */
 .picked {
   --shade: var(--picked);

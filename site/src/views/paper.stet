@@ -13,14 +13,24 @@ import ./tag { Tag }
 live marked_spans = shelf.survey.marks.map(mark => mark.span)
 
 fn follow_selection() {
-  document.on_selectionchange(_ => if selection.selected_span() is some(span) { desk.choose(span) })
+  document.on_selectionchange(_ => {
+    if desk.linking is none and selection.selected_span() is some(span) { desk.choose(span) }
+  })
 }
 
 // A drag across some words ends with a click, which mustn't replace what was selected.
-fn click(span: Span) { desk.choose(selection.selected_span() else span) }
+fn click(span: Span) {
+  if desk.linking is not none { return desk.toggle_link(span) }
+  desk.choose(selection.selected_span() else span)
+}
 
 pub view Paper() {
-  <article id="paper" aria-label="Draft" on.mount={follow_selection()}>
+  <article
+    id="paper"
+    aria-label="Draft"
+    class.linking={desk.linking is not none}
+    on.mount={follow_selection()}
+  >
     for i, block in shelf.text.blocks {
       if block.number is some(number) {
         <Paragraph block={block} number={number}/>
@@ -65,12 +75,12 @@ view Opening(span: Span) {
   fn open(press: PointerEvent) {
     press.stop_propagation()
     selection.clear()
-    desk.choose(span)
+    click(span)
   }
 
   mark = @found else return
 
-  <span class="opening">
+  <span class="opening" id="passage-{span.start}-{span.end}">
     <button class="plain" aria-label="Passage {mark.address}" on.click={open(event)}>
       <Tag mark={mark}/>
     </button>
@@ -92,6 +102,7 @@ view MarkedRun(run: Run, span: Span, picked: Span?) {
     data-tone={mark.standing.name}
     data-address={mark.address}
     class.selected={desk.chosen == span}
+    class.used={desk.selected?.basis.uses.has(span) else false}
     on.click={click(span)}
   >
     <RunWords run={run} picked={picked}/>

@@ -1,0 +1,115 @@
+// The parts of the inspector that link a passage to others.
+import icons { Icon }
+import text_search
+import widgets/combobox { Combobox }
+import ../state/desk
+import ../state/shelf
+import ../survey { Mark }
+import ../text/words
+import ./passage_row { PassageRow, Summary }
+
+const most_offered = 40
+
+pub view Uses(mark: Mark) {
+  var query = ""
+  live offered = candidates(mark, @query)
+
+  fn pick(base: Mark) {
+    desk.toggle_link(base.span)
+    @query = ""
+  }
+
+  <section class="uses">
+    <h3>"Uses"</h3>
+    for base in shelf.survey.marks_at(shelf.survey.argument.links.uses[mark.number]) {
+      <PassageRow mark={base}>
+        <button
+          class="ghost icon small"
+          aria-label="Unlink {base.address}"
+          data-tip="Unlink"
+          on.click={desk.toggle_link(base.span)}
+        >
+          <Icon name={icons.unlink}/>
+        </button>
+      </PassageRow>
+    }
+    <div class="adding">
+      <button aria-pressed={desk.linking is not none} on.click={desk.toggle_linking()}>
+        <Icon name={icons.mouse_pointer_click}/>
+        "Link by clicking"
+      </button>
+      <Combobox
+        aria-label="Find a passage that it uses"
+        placeholder="or search…"
+        mode={:auto_highlight}
+        popup_class="passage-options"
+        text={@query}
+        options={@offered}
+        on.input={@query = value}
+        on.pick={pick(value)}
+      >
+        view row(option) { <Summary mark={option}/> }
+      </Combobox>
+    </div>
+  </section>
+}
+
+// An exact address comes first, and then the nearest passages, since a step mostly uses those.
+fn candidates(top: Mark, query: Str) -> List<Mark> {
+  typed = query.trim()
+  var found = shelf.survey.marks.filter(mark => {
+    mark.span != top.span and not top.basis.uses.has(mark.span) and matches(mark, typed)
+  })
+
+  found.sort_by(mark => (mark.address != typed, (mark.number - top.number).abs()))
+  found.truncate(most_offered)
+  found
+}
+
+fn matches(mark: Mark, typed: Str) -> Bool {
+  if typed.is_empty() { return true }
+  quote = words.plain(shelf.text.words_in(mark.span))
+  text_search.contains("{mark.address} {mark.title} {quote}", typed)
+}
+
+// The temporary assumptions that reach a passage, each of which a step may discharge.
+pub view Suppositions(mark: Mark) {
+  live reaching = shelf.survey.marks.filter(other => {
+    mark.supposing.has(other.number) or mark.basis.discharges.has(other.span)
+  })
+
+  fn set_discharged(assumption: Mark, is_discharged: Bool) {
+    span = assumption.span
+    shelf.record(mark.span, if is_discharged { :discharge(span) } else { :undischarge(span) })
+  }
+
+  if @reaching.is_empty() { return }
+
+  <section class="suppositions">
+    <h3>"Temporary assumptions"</h3>
+    for assumption in @reaching {
+      <PassageRow mark={assumption}>
+        if mark.passage.kind.is_deduced() {
+          <label>
+            <input
+              type="checkbox"
+              aria-label="Discharges {assumption.address}"
+              checked={mark.basis.discharges.has(assumption.span)}
+              on.change={set_discharged(assumption, checked)}
+            />
+            "Discharges it"
+          </label>
+        }
+      </PassageRow>
+    }
+  </section>
+}
+
+pub view UsedBy(mark: Mark) {
+  <section class="used-by">
+    <h3>"Used by"</h3>
+    users = shelf.survey.marks_at(shelf.survey.argument.links.users[mark.number])
+    for user in users { <PassageRow mark={user}/> }
+    if users.is_empty() { <p class="muted">"Nothing uses it."</p> }
+  </section>
+}

@@ -1,0 +1,62 @@
+import test_tabs { css, open_tab }
+import ../helpers { select, toned, word }
+
+with test_tabs
+
+test "a passage lists what it uses, and what uses it" {
+  tab = open_tab("/")
+  select(tab, "13d")
+  expect tab.texts(css(".uses .tag")) == ["5a", "11a", "13b", "13c"]
+  expect tab.texts(css(".used-by .tag")) == ["13f"]
+  tab.click("Go to 11a")
+  expect tab.texts(css(".notes h2")) == ["Lemma 4"]
+}
+
+test "clicking links and unlinks, and the shade follows" {
+  tab = open_tab("/")
+  select(tab, "6b")
+  tab.click("Link by clicking")
+  select(tab, "12c")
+  expect toned(tab, "shaded") == "2a 5a 6b 11a 12d 12e 13d 13f 15a 16a 22a"
+
+  // Neither the passage itself nor an unmarked sentence can be linked.
+  select(tab, "6b")
+  tab.click(word(1, "argument"))
+  select(tab, "12c")
+  tab.click("Done")
+  expect tab.texts(css(".uses .tag")) == ["3a", "6a"]
+  expect toned(tab, "shaded") == "2a 11a 12d 12e 13d 13f 15a 16a 22a"
+
+  select(tab, "12c")
+  expect tab.texts(css(".notes header .tag")) == ["12c"]
+}
+
+test "a passage is found by its name or its address" {
+  tab = open_tab("/")
+  select(tab, "13e")
+  for query in ["legendre", "3a"] {
+    tab.type("Find a passage that it uses", query)
+    tab.press("enter")
+  }
+
+  expect tab.texts(css(".uses .tag")) == ["3a", "4c"]
+}
+
+test "a link that closes a loop is kept, with a warning" {
+  tab = open_tab("/")
+  select(tab, "6a")
+  tab.click("Link by clicking")
+  select(tab, "5a")
+  expect tab.is_visible("That link closes a loop: 6a now rests on itself.")
+  expect toned(tab, "circular") == "5a 6a 6b 18a 19a 20a 21a"
+}
+
+test "without its discharge, an assumption follows the theorem and its corollary" {
+  tab = open_tab("/")
+  carriers = css(".opening:has(.supposing) .tag")
+  select(tab, "13f")
+  tab.click("Discharges 13a")
+  expect tab.texts(carriers).join(" ") == "2a 12d 12e 13b 13d 13f 15a 16a 22a 23b"
+  tab.click("Discharges 13a")
+  expect tab.texts(carriers).join(" ") == "12d 12e 13b 13d 13f 22a 23b"
+}
