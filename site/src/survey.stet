@@ -84,6 +84,28 @@ pub fn Mark.label(self) -> Text {
 
 pub fn Mark.is_claim(self) -> Bool { @passage.kind is :assertion }
 
+// The members whose checks count, and those whose checks have lapsed.
+pub fn Mark.checkers(self) -> List<Text> {
+  @passage.checks.filter(check => check.basis == @basis).map(check => check.by)
+}
+
+pub fn Mark.lapsed_checkers(self) -> List<Text> {
+  @passage.checks.filter(check => check.basis != @basis).map(check => check.by)
+}
+
+// What stands between a passage and being settled, apart from its own check and objections.
+pub data Obstacles { doubted: List<Mark>, circular: List<Mark>, unchecked: List<Mark> }
+
+pub fn Survey.obstacles(self, mark: Mark) -> Obstacles {
+  needed = @argument.needed_by(mark.number)
+  beneath = needed.filter(base => base != mark.number)
+  Obstacles {
+    doubted: @marks_at(beneath.filter(base => @argument.nodes[base].has_open_objection)),
+    circular: @marks_at(needed.filter(base => @argument.is_in_loop(base))),
+    unchecked: @marks_at(beneath.filter(base => not @argument.nodes[base].is_checked)),
+  }
+}
+
 // A passage that carries a temporary assumption is never called just "settled".
 pub fn Survey.verdict(self, mark: Mark) -> Text {
   verdict = standing_label(mark.standing)

@@ -44,6 +44,12 @@ pub fn mark_as(kind: Kind) {
   if @selected?.passage.kind != kind { shelf.record(span, :mark(kind)) }
 }
 
+pub fn toggle_check() {
+  mark = copy (@selected else return)
+  has_checked = mark.checkers().has(shelf.member)
+  shelf.record(mark.span, if has_checked { :uncheck } else { :check(mark.basis) })
+}
+
 pub action remove(mark: Mark) {
   overlap if running
 

@@ -13,7 +13,7 @@ const guest = "Guest"
 
 live saved = storage.records<Reading>("readings")
 live saved_member = storage.slot("member", Text(guest))
-var open_key = sample_key
+pub var open_key = sample_key
 
 pub live is_loading = @saved.is_loading
 pub live member = @saved_member.value

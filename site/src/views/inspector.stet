@@ -7,6 +7,8 @@ import ../survey { Mark }
 import ./linking { Suppositions, UsedBy, Uses }
 import ./math { Words }
 import ./tag { Tag }
+import ./threads { Threads }
+import ./verdict { Verdict }
 
 pub view Inspector(mark: Mark) {
   <header>
@@ -19,6 +21,8 @@ pub view Inspector(mark: Mark) {
   <blockquote class="prose" data-tone={mark.standing.name}>
     <Words list={shelf.text.words_in(mark.span)}/>
   </blockquote>
+  <Verdict mark={mark}/>
+  <Threads mark={mark}/>
   <Uses mark={mark}/>
   <Suppositions mark={mark}/>
   <UsedBy mark={mark}/>

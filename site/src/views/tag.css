@@ -16,3 +16,8 @@
   width: 11px;
   height: 11px;
 }
+
+button {
+  display: inline-flex;
+  border-radius: 99px;
+}

@@ -1,12 +1,25 @@
 // The small label that stands for a passage, with its kind's icon and its standing's color.
 import icons { Icon }
 import ../rules/kinds { Kind }
+import ../state/desk
 import ../survey { Mark }
 
 pub view Tag(mark: Mark) {
   <span class="tag" data-tone={mark.standing.name}>
     <KindIcon kind={mark.passage.kind}/>{mark.address}
   </span>
+}
+
+// A tag that leads to its passage.
+pub view TagLink(mark: Mark) {
+  <button
+    class="plain"
+    aria-label="Go to {mark.address}"
+    data-tip={mark.title}
+    on.click={desk.go_to(mark.span)}
+  >
+    <Tag mark={mark}/>
+  </button>
 }
 
 pub view KindIcon(kind: Kind) {

@@ -1,0 +1,85 @@
+// The objections to a passage, and the replies to them.
+import avatar { Avatar }
+import widgets/relative_time { RelativeTime }
+import ../rules/entries { Span }
+import ../rules/passage { Post, Thread }
+import ../state/shelf
+import ../survey { Mark }
+import ./math { Prose }
+
+// What's been typed in each box. It's kept here so that it outlasts a look at another passage.
+var unsent = Map<Text, Text>()
+
+pub view Threads(mark: Mark) {
+  <section class="threads">
+    <h3>"Objections"</h3>
+    for thread in mark.passage.threads.sorted_by(thread => not thread.is_open()) {
+      <Discussion thread={thread} passage={mark.span}/>
+    }
+    <Composer
+      topic="{mark.span.start}-{mark.span.end}"
+      label="Raise an objection"
+      button="Object"
+      is_objection={true}
+      on.send={shelf.record(mark.span, :object(value))}
+    />
+  </section>
+}
+
+view Discussion(thread: Thread, passage: Span) {
+  <article class.open={thread.is_open()}>
+    <Message post={thread.objection}/>
+    for post in thread.replies { <Message post={post}/> }
+    if thread.resolved_by is some(name) {
+      <footer>
+        <span class="resolved">"Resolved by {name}"</span>
+        <button class="small" on.click={shelf.record(passage, :reopen(thread.id))}>"Reopen"</button>
+      </footer>
+    } else {
+      <footer>
+        <Composer
+          topic={thread.id}
+          label="Write a reply"
+          button="Reply"
+          on.send={shelf.record(passage, :reply(thread.id, value))}
+        />
+        <button class="small" on.click={shelf.record(passage, :resolve(thread.id))}>
+          "Resolve"
+        </button>
+      </footer>
+    }
+  </article>
+}
+
+pub view Message(post: Post) {
+  <div class="message">
+    <Avatar name={post.by}/>
+    <p class="byline"><b>{post.by}</b> " " <RelativeTime at={post.at} is_past={true}/></p>
+    <p class="prose"><Prose source={post.text}/></p>
+  </div>
+}
+
+view Composer(topic: Str, label: Str, button: Str, is_objection: Bool = false, on.send: Text) {
+  live box = "{shelf.open_key} {topic}"
+  live text = @unsent.get(@box) else ""
+
+  fn send() {
+    if @text.is_blank() { return }
+    on.send(@text.trim())
+    @unsent[@box] = ""
+  }
+
+  <form on.submit={send()}>
+    <textarea
+      id={if is_objection { "objection" }}
+      rows="1"
+      aria-label={label}
+      placeholder={if is_objection { "{label}, with $TeX$ if you like" } else { Text(label) }}
+      value={@text}
+      on.input={@unsent[@box] = value}
+      on.keydown.enter={if event.ctrl or event.meta { send() }}
+    ></textarea>
+    if @text.contains("$") { <p class="prose preview"><Prose source={@text}/></p> }
+    if not @text.is_blank() { <button class="primary small">{button}</button> }
+  </form>
+}

@@ -1,0 +1,45 @@
+import test_tabs { css, in_row, open_tab }
+import ../helpers { select, toned }
+
+with test_tabs
+
+const shaded_at_first = "2a 11a 12d 12e 13d 13f 15a 16a 22a"
+
+test "an objection shades what rests on it until it's resolved" {
+  tab = open_tab("/")
+  select(tab, "8b")
+  tab.type("Raise an objection", "Why at most one?")
+  tab.click("Object")
+  expect toned(tab, "shaded") == "2a 7a 11a 12d 12e 13c 13d 13f 15a 16a 22a"
+  expect tab.value("Raise an objection") == ""
+
+  tab.type("Write a reply", "It's an integer below two.")
+  tab.press("ctrl+enter")
+  tab.click("Resolve")
+  expect tab.texts(css(".message .prose")) == ["Why at most one?", "It's an integer below two."]
+  expect tab.is_visible("Resolved by Guest") and toned(tab, "shaded") == shaded_at_first
+
+  tab.click("Reopen")
+  expect toned(tab, "doubted") == "8b 12c 13e 23b"
+}
+
+test "a passage stays in doubt while any of its objections is open" {
+  tab = open_tab("/")
+  select(tab, "13e")
+  tab.type("Raise an objection", "Routine for whom?")
+  tab.click("Object")
+  tab.click(in_row("Routine for whom?", "Resolve"))
+  expect toned(tab, "doubted") == "12c 13e 23b"
+}
+
+test "a half-written objection waits with its own passage, and a blank one isn't sent" {
+  tab = open_tab("/")
+  select(tab, "8b")
+  tab.type("Raise an objection", "I wonder")
+  select(tab, "8a")
+  expect tab.value("Raise an objection") == ""
+  tab.type("Raise an objection", "  ")
+  tab.press("ctrl+enter")
+  select(tab, "8b")
+  expect tab.value("Raise an objection") == "I wonder" and toned(tab, "doubted") == "12c 13e 23b"
+}

@@ -1,0 +1,47 @@
+// Where a passage stands and why, and who has checked it.
+import icons { Icon }
+import ../state/desk
+import ../state/shelf
+import ../survey { Mark, listed }
+import ./tag { TagLink }
+
+pub view Verdict(mark: Mark) {
+  live obstacles = shelf.survey.obstacles(mark)
+
+  <div class="verdict" data-tone={mark.standing.name}>
+    <strong>{shelf.survey.verdict(mark)}</strong>
+    if mark.standing is :settled { <p>"It’s checked, and so is everything beneath it."</p> }
+    <Reason label="Objections beneath it:" marks={@obstacles.doubted}/>
+    <Reason label="Going round in a circle:" marks={@obstacles.circular}/>
+    <Reason label="Still to check beneath it:" marks={@obstacles.unchecked}/>
+  </div>
+  <Checks mark={mark}/>
+}
+
+view Reason(label: Str, marks: [Mark]) {
+  if marks.is_empty() { return }
+
+  <p class="reason">
+    {label}
+    for mark in marks { " " <TagLink mark={mark}/> }
+  </p>
+}
+
+view Checks(mark: Mark) {
+  live checkers = mark.checkers()
+  live lapsed = mark.lapsed_checkers()
+
+  <div class="checks">
+    <button aria-pressed={@checkers.has(shelf.member)} on.click={desk.toggle_check()}>
+      <Icon name={icons.check}/>
+      "I’ve checked this"
+    </button>
+    <p class="muted">
+      if not @checkers.is_empty() { "Checked by {listed(@checkers)}. " }
+      if not @lapsed.is_empty() {
+        "{listed(@lapsed)} checked it before its kind or links changed."
+      }
+      if mark.passage.checks.is_empty() { "Nobody has yet." }
+    </p>
+  </div>
+}
