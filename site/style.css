@@ -91,3 +91,13 @@ math {
 .passage-options .summary {
   flex: 1;
 }
+
+.notes [role="tabpanel"] {
+  padding-top: 14px;
+}
+
+.notes [role="tabpanel"] > section:first-child {
+  margin: 0;
+  padding: 0;
+  border: 0;
+}

@@ -106,6 +106,34 @@ pub fn Survey.obstacles(self, mark: Mark) -> Obstacles {
   }
 }
 
+pub fn Survey.undischarged(self) -> List<Supposition> {
+  @suppositions.filter(supposition => not supposition.escapes.is_empty())
+}
+
+// As in "Holds up 8 passages (3 claims)".
+pub fn Survey.reach_of(self, mark: Mark) -> Text {
+  held_up = @argument.held_up_by(mark.number)
+  claims = held_up.count(number => @marks[number].is_claim())
+  if held_up.is_empty() { return "Holds up nothing else" }
+  if claims == held_up.size { return "Holds up {claims.with_noun("claim", "claims")}" }
+
+  passages = "Holds up {held_up.size.with_noun("passage", "passages")}"
+  if claims == 0 { passages } else { "{passages} ({claims.with_noun("claim", "claims")})" }
+}
+
+// The fewest links from a passage up to each one that rests on it.
+pub fn Survey.distances_from(self, mark: Mark) -> Map<Int, Int> {
+  var distances = Map<Int, Int>(), waiting = Deque<(Int, Int)>()
+  waiting.push_back((mark.number, 0))
+  while waiting.pop_front() is some((number, distance)) {
+    if distances.has(number) { continue }
+    distances[number] = distance
+    for user in @argument.links.users[number] { waiting.push_back((user, distance + 1)) }
+  }
+
+  distances
+}
+
 // A passage that carries a temporary assumption is never called just "settled".
 pub fn Survey.verdict(self, mark: Mark) -> Text {
   verdict = standing_label(mark.standing)

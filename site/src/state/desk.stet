@@ -22,8 +22,10 @@ pub fn put_down() { (@chosen, @wants_to_link) = (none, false) }
 // Selects a passage, and scrolls the draft to it.
 pub fn go_to(span: Span) {
   choose(span)
-  Window.scroll_into_view("passage-{span.start}-{span.end}")
+  scroll_to(span)
 }
+
+pub fn scroll_to(span: Span) { Window.scroll_into_view("passage-{span.start}-{span.end}") }
 
 pub fn toggle_linking() { @wants_to_link = @linking is none and @selected is not none }
 

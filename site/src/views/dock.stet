@@ -4,6 +4,7 @@ import ../rules/entries { Span }
 import ../rules/kinds { Kind }
 import ../state/desk
 import ../state/shelf
+import ../state/tracing
 import ./selection
 import ./tag { KindIcon }
 
@@ -16,6 +17,11 @@ pub view Dock() {
         "Click each passage that " <strong>{mark.address}</strong> " uses. Click again to unlink."
       </p>
       <button class="primary small" on.click={desk.toggle_linking()}>"Done"</button>
+    </div>
+  } else if tracing.traced is some(mark) {
+    <div class="dock" role="status">
+      <p><strong>"Tracing {mark.label()}."</strong> " {shelf.survey.reach_of(mark)}."</p>
+      <button class="small" on.click={tracing.stop()}>"Stop tracing"</button>
     </div>
   }
 }

@@ -1,13 +1,53 @@
-// The pane beside the draft.
+// The pane beside the draft. It shows the selected passage, or else the state of the whole proof.
+import widgets/tabs
 import ../state/desk
+import ../state/shelf
+import ./doubts { Doubts }
 import ./inspector { Inspector }
+import ./loose_ends { LooseEnds }
+
+table Topic  | label: Str {
+  doubts     | "Doubts"
+  loose_ends | "Loose ends"
+}
+
+var topic = Topic.doubts
 
 pub view Notes() {
-  <aside class="notes" aria-label="Notes">
-    if desk.selected is some(mark) {
-      <Inspector mark={mark} key={mark.span.start}/>
-    } else {
-      <p class="empty">"Click a sentence, or select any words, to mark a passage."</p>
+  if desk.selected is some(mark) {
+    <aside class="notes" aria-label="Passage" tabindex="-1" key={mark.span}>
+      <Inspector mark={mark}/>
+    </aside>
+  } else {
+    <aside class="notes" aria-label="Overview" tabindex="-1"><Overview/></aside>
+  }
+}
+
+view Overview() {
+  <tabs.Tabs
+    id="topics"
+    aria-label="Overview"
+    items={Topic.all}
+    selected={@topic}
+    on.select={@topic = value}
+  >
+    view label(item) {
+      {item.label}
+      if count_of(item) > 0 { " " <small>"{count_of(item)}"</small> }
     }
-  </aside>
+  </tabs.Tabs>
+  <tabs.Panel id="topics">
+    match @topic {
+      :doubts => <Doubts/>
+      :loose_ends => <LooseEnds/>
+    }
+  </tabs.Panel>
+}
+
+fn count_of(item: Topic) -> Int {
+  match item {
+    :doubts => shelf.survey.doubts.size
+    :loose_ends =>
+      shelf.survey.loops.size + shelf.survey.unused.size + shelf.survey.undischarged().size
+  }
 }

@@ -66,6 +66,21 @@ mark.selected {
   border-bottom: 2.5px solid var(--tone);
 }
 
+.tracing p {
+  color: color-mix(in srgb, var(--foreground) 58%, var(--paper));
+}
+
+.tracing mark:not([data-tone="aside"]) {
+  color: var(--foreground);
+  animation: soak 400ms backwards;
+}
+
+@keyframes soak {
+  from {
+    background: transparent;
+  }
+}
+
 /* The tags of what the selected passage uses are ringed. */
 mark.used .opening button {
   box-shadow: 0 0 0 1px var(--paper), 0 0 0 3px var(--primary);

@@ -3,6 +3,7 @@ import browser
 import ../rules/entries { Span }
 import ../state/desk
 import ../state/shelf
+import ../state/tracing
 import ../survey { Mark }
 import ../text/draft { Block, overlap }
 import ../text/runs { Run }
@@ -28,6 +29,7 @@ pub view Paper() {
   <article
     id="paper"
     aria-label="Draft"
+    class.tracing={tracing.traced is not none}
     class.linking={desk.linking is not none}
     on.mount={follow_selection()}
   >
@@ -82,7 +84,7 @@ view Opening(span: Span) {
 
   <span class="opening" id="passage-{span.start}-{span.end}">
     <button class="plain" aria-label="Passage {mark.address}" on.click={open(event)}>
-      <Tag mark={mark}/>
+      <Tag mark={mark} tone={tracing.tone_of(mark)}/>
     </button>
     for assumption in shelf.survey.marks_at(mark.supposing) {
       <small class="supposing">"if {assumption.address}"</small>
@@ -99,7 +101,8 @@ view MarkedRun(run: Run, span: Span, picked: Span?) {
   mark = @found else return
 
   <mark
-    data-tone={mark.standing.name}
+    data-tone={tracing.tone_of(mark)}
+    style.animation-delay="{tracing.delay_ms(mark)}ms"
     data-address={mark.address}
     class.selected={desk.chosen == span}
     class.used={desk.selected?.basis.uses.has(span) else false}

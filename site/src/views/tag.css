@@ -12,6 +12,12 @@
   white-space: nowrap;
 }
 
+.tag span {
+  max-width: 200px;
+  overflow: hidden;
+  text-overflow: ellipsis;
+}
+
 .tag :global(svg) {
   width: 11px;
   height: 11px;

@@ -4,21 +4,19 @@ import ../rules/kinds { Kind }
 import ../state/desk
 import ../survey { Mark }
 
-pub view Tag(mark: Mark) {
-  <span class="tag" data-tone={mark.standing.name}>
-    <KindIcon kind={mark.passage.kind}/>{mark.address}
+pub view Tag(mark: Mark, shows_name: Bool = false, tone: Str? = none) {
+  <span class="tag" data-tone={tone else mark.standing.name}>
+    <KindIcon kind={mark.passage.kind}/>
+    <span>
+      if shows_name { "{mark.label()}" } else { "{mark.address}" }
+    </span>
   </span>
 }
 
 // A tag that leads to its passage.
-pub view TagLink(mark: Mark) {
-  <button
-    class="plain"
-    aria-label="Go to {mark.address}"
-    data-tip={mark.title}
-    on.click={desk.go_to(mark.span)}
-  >
-    <Tag mark={mark}/>
+pub view TagLink(mark: Mark, shows_name: Bool = false) {
+  <button class="plain" aria-label="Go to {mark.address}" on.click={desk.go_to(mark.span)}>
+    <Tag mark={mark} shows_name={shows_name}/>
   </button>
 }
 

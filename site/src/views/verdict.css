@@ -1,6 +1,7 @@
 .verdict {
   display: grid;
   gap: 3px;
+  margin-bottom: 10px;
   padding: 8px 12px;
   border-radius: 8px;
   background: var(--wash);

@@ -3,6 +3,7 @@ import icons { Icon }
 import ../state/desk
 import ../state/shelf
 import ../survey { Mark, listed }
+import ./doubts { Reach }
 import ./tag { TagLink }
 
 pub view Verdict(mark: Mark) {
@@ -15,6 +16,10 @@ pub view Verdict(mark: Mark) {
     <Reason label="Going round in a circle:" marks={@obstacles.circular}/>
     <Reason label="Still to check beneath it:" marks={@obstacles.unchecked}/>
   </div>
+  <Reach
+    mark={mark}
+    button={if mark.standing is :doubted { "Trace it" } else { "What if it’s wrong?" }}
+  />
   <Checks mark={mark}/>
 }
 
