@@ -5,8 +5,13 @@ import ./state/shelf
 import ./views/dock { Dock }
 import ./views/notes { Notes }
 import ./views/paper { Paper }
+import ./views/proof_map { ProofMap }
 
-const layout = [Pane { label: "Draft", least: 340 }, Pane { label: "Notes", size: 370, least: 300 }]
+const layout = [
+  Pane { label: "Map", size: 340, least: 220, collapses: true },
+  Pane { label: "Draft", least: 340 },
+  Pane { label: "Notes", size: 360, least: 320 },
+]
 
 view Page() {
   <div class="app">
@@ -14,7 +19,11 @@ view Page() {
       if not shelf.is_loading {
         <Panes panes={layout}>
           view pane(index) {
-            if index == 0 { <DraftPane/> } else { <Notes/> }
+            match index {
+              0 => <ProofMap/>
+              1 => <DraftPane/>
+              else => <Notes/>
+            }
           }
         </Panes>
       }

@@ -3,7 +3,7 @@ import graph { Graph }
 import ../rules/links { Links }
 import ./rows { Slot }
 
-pub const row_height = 46.0
+pub const row_height = 42.0
 const part_gap = 16.0
 
 pub data Point { x: F64, y: F64 }
