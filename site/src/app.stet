@@ -2,6 +2,7 @@ import extra/panes { Pane, Panes }
 import widgets/toasts
 import widgets/tooltips
 import ./state/shelf
+import ./views/claims { ExportDialog }
 import ./views/dock { Dock }
 import ./views/notes { Notes }
 import ./views/paper { Paper }
@@ -28,6 +29,7 @@ view Page() {
         </Panes>
       }
     </main>
+    <ExportDialog/>
     <toasts.ToastList/>
     <tooltips.Tooltips/>
   </div>

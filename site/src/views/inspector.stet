@@ -4,6 +4,7 @@ import ../rules/kinds { Kind }
 import ../state/desk
 import ../state/shelf
 import ../survey { Mark }
+import ./claims
 import ./linking { Suppositions, UsedBy, Uses }
 import ./math { Words }
 import ./tag { Tag }
@@ -14,6 +15,16 @@ pub view Inspector(mark: Mark) {
   <header>
     <Tag mark={mark}/>
     <h2>{mark.title}</h2>
+    if mark.passage.kind.is_deduced() {
+      <button
+        class="small"
+        data-tip="Just the passages that are needed to reach it"
+        on.click={claims.open_export(mark)}
+      >
+        <Icon name={icons.route}/>
+        "Export"
+      </button>
+    }
     <button class="ghost icon small" aria-label="Close the passage" on.click={desk.put_down()}>
       <Icon name={icons.x}/>
     </button>

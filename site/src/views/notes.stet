@@ -2,6 +2,7 @@
 import widgets/tabs
 import ../state/desk
 import ../state/shelf
+import ./claims { Claims }
 import ./doubts { Doubts }
 import ./inspector { Inspector }
 import ./loose_ends { LooseEnds }
@@ -9,6 +10,7 @@ import ./loose_ends { LooseEnds }
 table Topic  | label: Str {
   doubts     | "Doubts"
   loose_ends | "Loose ends"
+  claims     | "Claims"
 }
 
 var topic = Topic.doubts
@@ -39,13 +41,16 @@ view Overview() {
   <tabs.Panel id="topics">
     match @topic {
       :doubts => <Doubts/>
+      :claims => <Claims/>
       :loose_ends => <LooseEnds/>
     }
   </tabs.Panel>
 }
 
+// How many things under a tab need attention.
 fn count_of(item: Topic) -> Int {
   match item {
+    :claims => 0
     :doubts => shelf.survey.doubts.size
     :loose_ends =>
       shelf.survey.loops.size + shelf.survey.unused.size + shelf.survey.undischarged().size

@@ -1,0 +1,60 @@
+// Just the passages that are needed to reach a claim, as something to read by itself.
+import ./rules/order
+import ./survey { Mark, Survey, listed }
+import ./text/draft { Draft }
+import ./text/words
+
+pub data Excerpt { title: Text, summary: Text, items: List<Item> }
+
+// `notes` says in sentences how the passage fits in.
+pub data Item { mark: Mark, notes: Text }
+
+pub fn Excerpt.of(goal: Mark, found: Survey, text: Draft) -> Excerpt {
+  route = found.marks_at(order.route_to(found.argument, goal.number))
+  total = found.marks.size.with_noun("marked passage", "marked passages")
+  Excerpt {
+    title: "The road to {if goal.is_named { goal.title } else { goal.address }}",
+    summary: "It takes {route.size} of the {total} in “{text.title()}”. "
+      + "Where it stands: {found.verdict(goal).lower_ascii()}.",
+    items: route.map(mark => Item { mark, notes: notes_on(mark, found, route) }),
+  }
+}
+
+fn notes_on(mark: Mark, found: Survey, route: [Mark]) -> Text {
+  used = route.filter(other => mark.basis.uses.has(other.span))
+  discharged = route.filter(other => mark.basis.discharges.has(other.span))
+
+  var notes = List<Text>()
+  if not used.is_empty() {
+    notes.push("Uses {listed(used.map(other => other.label()))}.")
+  }
+
+  if not discharged.is_empty() {
+    notes.push("Discharges {listed(discharged.map(other => other.label()))}.")
+  }
+
+  if found.argument.is_in_loop(mark.number) { notes.push("Part of a loop.") }
+  notes.push("{found.verdict(mark)}.")
+  notes.join(" ")
+}
+
+// As in "Claim: Lemma 2".
+pub fn Item.heading(self) -> Text {
+  if @mark.is_named { "{@mark.passage.kind.label}: {@mark.title}" } else { @mark.title }
+}
+
+pub fn Excerpt.markdown(self, text: Draft) -> Text {
+  var paragraphs: List<Text> = ["# {@title}", @summary]
+  for item in @items {
+    quote = words.markdown(text.words_in(item.mark.span))
+    paragraphs.push("**{item.mark.address} · {item.heading()}.** {quote}")
+    paragraphs.push("*{item.notes}*")
+    for thread in item.mark.passage.threads {
+      if not thread.is_open() { continue }
+      objection = thread.objection.text.words().list().join(" ")
+      paragraphs.push("> {thread.objection.by} objects: {objection}")
+    }
+  }
+
+  paragraphs.join("\n\n") + "\n"
+}

@@ -1,0 +1,99 @@
+ul,
+ol {
+  margin: 0;
+  padding: 0;
+  list-style: none;
+}
+
+.claim {
+  margin: 0 0 6px;
+  padding-bottom: 4px;
+  border-bottom: 1px solid var(--border);
+}
+
+.claim p,
+header {
+  display: flex;
+  align-items: center;
+  justify-content: space-between;
+}
+
+.standing {
+  color: var(--tone);
+  font-size: 13px;
+  font-weight: 600;
+}
+
+.export {
+  width: min(760px, 96vw);
+  max-width: none;
+  background: var(--paper);
+}
+
+@media screen {
+  .export {
+    display: flex;
+    flex-direction: column;
+    gap: 0;
+    max-height: 92dvh;
+  }
+
+  ol {
+    overflow: auto;
+  }
+}
+
+@media print {
+  button {
+    display: none;
+  }
+}
+
+h2 {
+  margin: 0;
+  font: 500 26px/1.2 var(--font-serif);
+}
+
+.export p {
+  margin: 0;
+}
+
+.export ol {
+  margin: 12px 0 0;
+  padding-top: 14px;
+  border-block: 1px solid var(--border);
+}
+
+ol li {
+  display: grid;
+  grid-template-columns: 62px minmax(0, 1fr);
+  align-items: baseline;
+  justify-items: start;
+  margin: 0 0 14px;
+  break-inside: avoid;
+}
+
+ol li > div {
+  width: 100%;
+}
+
+.prose {
+  font-size: 16.5px;
+}
+
+.fit {
+  font-size: 12.5px;
+}
+
+.objection {
+  color: var(--doubt);
+  font-size: 13px;
+}
+
+footer {
+  display: flex;
+  flex-wrap: wrap;
+  justify-content: end;
+  gap: 8px;
+  margin-top: 14px;
+}

@@ -1,0 +1,105 @@
+// Every claim and where it stands, and the export of the passages that lead to one.
+import browser
+import icons { Icon }
+import widgets/dialog
+import widgets/toasts
+import ../excerpt { Excerpt }
+import ../rules/entries { Span }
+import ../state/shelf
+import ../survey { Mark }
+import ./math { Prose, Words }
+import ./passage_row { PassageRow }
+import ./tag { Tag }
+
+var exported: Span? = none
+
+pub fn open_export(mark: Mark) { @exported = mark.span }
+
+pub view Claims() {
+  live claims = shelf.survey.marks.filter(mark => mark.is_claim())
+
+  if @claims.is_empty() {
+    <p class="empty">
+      "Nothing is marked as a claim yet. Click the statement of a lemma or a theorem."
+    </p>
+    return
+  }
+
+  <ul>
+    for mark in @claims {
+      <li class="claim" data-tone={mark.standing.name}>
+        <PassageRow mark={mark}/>
+        <p>
+          <span class="standing">{shelf.survey.verdict(mark)}</span>
+          <button
+            class="ghost small"
+            aria-label="Export {mark.address}"
+            on.click={open_export(mark)}
+          >
+            <Icon name={icons.route}/>
+            "Export"
+          </button>
+        </p>
+      </li>
+    }
+  </ul>
+}
+
+pub view ExportDialog() {
+  goal = shelf.survey.find(@exported else return) else return
+
+  <dialog.Dialog class="export" aria-label="Export" on.close={@exported = none}>
+    <Road excerpt={Excerpt.of(goal, shelf.survey, shelf.text)}/>
+  </dialog.Dialog>
+}
+
+view Road(excerpt: Excerpt) {
+  fn download() {
+    Files.download(File([excerpt.markdown(shelf.text)], "{excerpt.title}.md"))
+  }
+
+  <header>
+    <h2>{excerpt.title}</h2>
+    <button class="ghost icon" aria-label="Close" on.click={@exported = none}>
+      <Icon name={icons.x}/>
+    </button>
+  </header>
+  <p class="muted summary">{excerpt.summary}</p>
+  <ol tabindex="0" aria-label="Passages">
+    for item in excerpt.items key item.mark.span {
+      <li>
+        <Tag mark={item.mark}/>
+        <div>
+          <p class="prose">
+            <b>"{item.heading()}. "</b><Words list={shelf.text.words_in(item.mark.span)}/>
+          </p>
+          <p class="muted fit">{item.notes}</p>
+          for thread in item.mark.passage.threads if thread.is_open() {
+            <p class="objection">
+              "{thread.objection.by} objects: " <Prose source={thread.objection.text}/>
+            </p>
+          }
+        </div>
+      </li>
+    }
+  </ol>
+  <footer>
+    <button on.click={Window.print()}><Icon name={icons.printer}/>"Print"</button>
+    <button on.click={copy_text(excerpt.markdown(shelf.text))}>
+      <Icon name={icons.clipboard}/>"Copy"
+    </button>
+    <button class="primary" on.click={download()}>
+      <Icon name={icons.download}/>"Download Markdown"
+    </button>
+  </footer>
+}
+
+action copy_text(text: Text) {
+  skip if running
+
+  if await Clipboard.write(text) {
+    toasts.show("Copied, as Markdown with TeX.", kind: :success)
+  } else {
+    toasts.show("This browser wouldn’t copy it. Download it instead.", kind: :error)
+  }
+}
