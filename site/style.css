@@ -101,3 +101,20 @@ math {
   padding: 0;
   border: 0;
 }
+
+.bar-menu {
+  flex: 0 1 auto;
+  min-width: 44px;
+  max-width: 320px;
+}
+
+.bar-menu > span:not(.avatar) {
+  overflow: hidden;
+  text-overflow: ellipsis;
+}
+
+.bar-menu .avatar {
+  width: 24px;
+  height: 24px;
+  font-size: 11px;
+}

@@ -1,4 +1,5 @@
 import extra/panes { Pane, Panes }
+import widgets/dialog
 import widgets/toasts
 import widgets/tooltips
 import ./state/shelf
@@ -7,6 +8,7 @@ import ./views/dock { Dock }
 import ./views/notes { Notes }
 import ./views/paper { Paper }
 import ./views/proof_map { ProofMap }
+import ./views/top_bar { TopBar }
 
 const layout = [
   Pane { label: "Map", size: 340, least: 220, collapses: true },
@@ -16,6 +18,7 @@ const layout = [
 
 view Page() {
   <div class="app">
+    <TopBar/>
     <main>
       if not shelf.is_loading {
         <Panes panes={layout}>
@@ -30,6 +33,7 @@ view Page() {
       }
     </main>
     <ExportDialog/>
+    <dialog.ConfirmDialog/>
     <toasts.ToastList/>
     <tooltips.Tooltips/>
   </div>
@@ -37,7 +41,7 @@ view Page() {
 
 view DraftPane() {
   <div class="draft-pane">
-    <div class="sheet" id="sheet"><Paper/></div>
+    <div class="sheet" key={shelf.open_key}><Paper/></div>
     <Dock/>
   </div>
 }

@@ -12,3 +12,12 @@ pub fn select(tab: BrowserTab, address: Str) { tab.click("Passage {address}") }
 pub fn word(paragraph: Int, text: Str) -> Text {
   css("#paper p[data-number='{paragraph}'] .word", text: text)
 }
+
+// Starts a draft, and answers the question that a guest is then asked.
+pub fn start_draft(tab: BrowserTab, text: Str, as_member: Str) {
+  tab.click("New draft")
+  tab.paste("The draft’s text", text)
+  tab.click("Begin reading")
+  tab.type("Your name", as_member)
+  tab.click("Join the circle")
+}

@@ -4,6 +4,7 @@ import ../rules/entries { Span }
 import ../rules/kinds { Kind }
 import ../survey { Mark }
 import ./shelf
+import ./tracing
 
 // The words that are in hand. They're either a marked passage, or waiting to become one.
 pub var chosen: Span? = none
@@ -14,6 +15,14 @@ pub live unmarked: Span? = if @selected is none { @chosen } else { none }
 // While this is on, a click on a passage links the selected one to it, or unlinks it.
 var wants_to_link = false
 pub live linking: Mark? = if @wants_to_link { @selected } else { none }
+
+// A span means nothing in another draft.
+task clear_desk {
+  restart on shelf.open_key
+
+  put_down()
+  tracing.stop()
+}
 
 pub fn choose(span: Span) { (@chosen, @wants_to_link) = (span, false) }
 
@@ -55,13 +64,13 @@ pub fn toggle_check() {
 pub action remove(mark: Mark) {
   overlap if running
 
-  source = copy shelf.reading.draft
+  key = copy shelf.open_key
   shelf.record(mark.span, :unmark)
   put_down()
   wants_undo = await toasts.show_with_button("The mark on {mark.address} was removed.", "Undo")
 
   // While the toast was up, they may have opened another draft or marked these words again.
-  if wants_undo and shelf.reading.draft == source and shelf.survey.find(mark.span) is none {
+  if wants_undo and shelf.open_key == key and shelf.survey.find(mark.span) is none {
     shelf.record(mark.span, :mark(mark.passage.kind))
   }
 }

@@ -13,10 +13,15 @@ const guest = "Guest"
 
 live saved = storage.records<Reading>("readings")
 live saved_member = storage.slot("member", Text(guest))
-pub var open_key = sample_key
+var wanted_key: Text = Storage.get(:local, "open") else sample_key
+
+// Another tab may have removed the one that was wanted.
+pub live open_key: Text = if @saved.all.has(@wanted_key) { @wanted_key } else { sample_key }
+pub live is_sample = @open_key == sample_key
 
 pub live is_loading = @saved.is_loading
 pub live member = @saved_member.value
+pub live is_guest = @member == guest
 pub live reading = @saved.all.get(@open_key) else sample_reading
 
 // The draft is only parsed again when its text changes, and not at each new entry.
@@ -30,3 +35,49 @@ pub fn record(passage: Span, act: Act) {
   changed.record(passage, act, page.uuid(), @member, Clock.now())
   @saved.set(@open_key, changed)
 }
+
+pub fn sign_as(name: Str) { @saved_member.set(name) }
+
+pub data Spine { key id: Text, title: Text }
+
+pub live spines: List<Spine> = [
+  Spine { id: sample_key, title: "{title_of(sample_reading)} (sample)" },
+]
+  + @saved.all.keys()
+    .filter(id => id != sample_key)
+    .map(id => Spine { id, title: title_of(@saved.all[id]) })
+
+// Only the first line is parsed, since the rest may be long.
+fn title_of(shelved: Reading) -> Text { draft.parse(shelved.draft.trim().cut('\n').0).title() }
+
+pub fn open(key: Str) {
+  @wanted_key = key
+  _ = Storage.set(:local, "open", key)
+}
+
+pub type Arrival = new_draft | merged(entry_count: Int)
+
+// Opens a reading. If its draft is here already, the two are merged, so nothing is overwritten.
+pub fn take_in(theirs: Reading) -> Arrival {
+  known = if theirs.draft == sample_reading.draft {
+    some(Text(sample_key))
+  } else {
+    @saved.all.keys().first_where(id => @saved.all[id].draft == theirs.draft)
+  }
+
+  key = known else page.uuid()
+  var ours = copy if known is none {
+    Reading { draft: theirs.draft }
+  } else {
+    @saved.all.get(key) else sample_reading
+  }
+
+  count_before = ours.entries.size
+  ours.merge(theirs)
+  @saved.set(key, ours)
+  open(key)
+  if known is none { :new_draft } else { :merged(ours.entries.size - count_before) }
+}
+
+// The sample can't be removed, and goes back to how it began.
+pub fn discard(key: Str) { @saved.remove(key) }

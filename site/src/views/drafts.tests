@@ -1,0 +1,85 @@
+import test_tabs { css, open_tab }
+import ../helpers { select, start_draft, toned, word }
+
+with test_tabs
+
+const euclid = "# Euclid\n\nThere are many primes. Multiply them and add one."
+
+test "a new draft goes from empty to settled, and is there after a reload" {
+  tab = open_tab("/")
+  expect tab.texts(css(".progress")) == ["2 of 9 claims settled"]
+  select(tab, "2a")
+  start_draft(tab, euclid, "Ada")
+  expect tab.is_visible("The passages that you mark will appear here.")
+    and tab.count(css(".dock")) == 0
+
+  tab.click(word(1, "add"))
+  tab.click("Step")
+  tab.click("I’ve checked this")
+  tab.click(word(1, "many"))
+  tab.click("Claim")
+  tab.click("Link by clicking")
+  select(tab, "1b")
+  expect tab.texts(css(".progress")) == ["0 of 1 claim settled"]
+  tab.click("I’ve checked this")
+
+  tab.reload()
+  expect tab.texts(css(".progress")) == ["1 of 1 claim settled"]
+  select(tab, "1a")
+  expect tab.texts(css(".checks p")) == ["Checked by Ada."]
+  tab.click("Drafts")
+  tab.click("A prime between n and 2n (sample)")
+  expect toned(tab, "doubted") == "12c 13e 23b"
+}
+
+test "a draft needs a sentence, and what was pasted outlasts the dialog" {
+  tab = open_tab("/")
+  tab.click("New draft")
+  tab.paste("The draft’s text", "# Only a title")
+  expect tab.is_disabled("Begin reading")
+  tab.press("escape")
+  tab.click("New draft")
+  expect tab.value("The draft’s text") == "# Only a title"
+}
+
+test "starting the same draft again keeps its marks" {
+  tab = open_tab("/")
+  start_draft(tab, euclid, "Ada")
+  tab.click(word(1, "add"))
+  tab.click("Step")
+  tab.click("New draft")
+  tab.paste("The draft’s text", "{euclid}\n\n")
+  tab.click("Begin reading")
+  expect toned(tab, "unchecked") == "1b"
+}
+
+test "a draft is only removed after a question, and another tab then lets go of it" {
+  tab = open_tab("/")
+  start_draft(tab, euclid, "Ada")
+  other = open_tab("/")
+  other.click(word(1, "add"))
+  for (answer, title) in [("Cancel", "Euclid"), ("Remove", "A prime between n and 2n")] {
+    tab.click("Drafts")
+    tab.click("Remove this draft…")
+    tab.click(answer)
+    expect other.title() == "{title} · Proof Reading Circle"
+  }
+
+  expect other.count(css(".dock")) == 0
+}
+
+test "members take turns at one keyboard, and each has their own check" {
+  tab = open_tab("/")
+  select(tab, "5a")
+  tab.click("Reading as Guest")
+  tab.click("Someone else…")
+  tab.type("Your name", " emmy ")
+  tab.click("Join the circle")
+  tab.click("I’ve checked this")
+  expect tab.texts(css(".checks p")) == ["Checked by Srinivasa."]
+
+  tab.click("Reading as Emmy")
+  tab.click("Carl")
+  tab.click("I’ve checked this")
+  expect tab.texts(css(".checks p")) == ["Checked by Srinivasa and Carl."]
+}

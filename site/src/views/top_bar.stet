@@ -1,0 +1,32 @@
+// The bar along the top: which draft is open, how far the circle has got, and who is reading.
+import ../state/shelf
+import ./drafts { DraftMenu }
+import ./members { MemberMenu }
+
+pub view TopBar() {
+  <header>
+    <span class="name">
+      <img src="/icon.svg" alt="" width="26" height="26"/><span>"Proof Reading Circle"</span>
+    </span>
+    if not shelf.is_loading {
+      <title>"{shelf.text.title()} · Proof Reading Circle"</title>
+      <DraftMenu/>
+      <Progress/>
+      <MemberMenu/>
+    }
+  </header>
+}
+
+view Progress() {
+  live claims = shelf.survey.marks.filter(mark => mark.is_claim())
+  live settled_count = @claims.count(mark => mark.standing is :settled)
+
+  <div class="progress">
+    if not @claims.is_empty() {
+      <span class="pips" aria-hidden="true">
+        for mark in @claims { <span data-tone={mark.standing.name}></span> }
+      </span>
+      <span>"{@settled_count} of {@claims.size.with_noun("claim", "claims")} settled"</span>
+    }
+  </div>
+}
