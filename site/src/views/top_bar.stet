@@ -2,6 +2,7 @@
 import ../state/shelf
 import ./drafts { DraftMenu }
 import ./members { MemberMenu }
+import ./sharing { ShareButton }
 
 pub view TopBar() {
   <header>
@@ -12,6 +13,7 @@ pub view TopBar() {
       <title>"{shelf.text.title()} · Proof Reading Circle"</title>
       <DraftMenu/>
       <Progress/>
+      <ShareButton/>
       <MemberMenu/>
     }
   </header>

@@ -1,0 +1,66 @@
+import test_tabs { BrowserTab, css, open_tab }
+import ../helpers { select, start_draft, toned, word }
+
+with test_tabs
+
+fn merge_file(tab: BrowserTab, contents: [u8]) {
+  tab.add_file("theirs.json", "application/json", contents)
+  tab.click("Share")
+  tab.drop_files(css(".drop-zone"), ["theirs.json"])
+}
+
+fn send(from: BrowserTab, to: BrowserTab) {
+  from.click("Share")
+  from.click("Save the circle’s file")
+  from.click("Close")
+  merge_file(to, from.downloads().last()?.body else [])
+}
+
+test "two members work apart, swap files, and see the same proof" {
+  set_time_limit(2m)
+  (ada, bo) = (open_tab("/", browser: "ada"), open_tab("/", browser: "bo"))
+  start_draft(ada, "There are many primes. Multiply them and add one.", "Ada")
+  ada.click(word(1, "add"))
+  ada.click("Step")
+  send(ada, bo)
+  bo.type("Your name", "Bo")
+  bo.click("Join the circle")
+
+  select(bo, "1b")
+  bo.type("Raise an objection", "Which of them?")
+  bo.click("Object")
+  ada.click(word(1, "many"))
+  ada.click("Claim")
+  ada.click("Link by clicking")
+  select(ada, "1b")
+
+  send(bo, ada)
+  expect ada.is_visible("Merged 1 change from theirs.json.")
+  send(ada, bo)
+  expect bo.is_visible("Merged 2 changes from theirs.json.")
+  for tab in [ada, bo] {
+    expect toned(tab, "doubted") == "1b" and toned(tab, "shaded") == "1a"
+  }
+
+  send(bo, ada)
+  expect ada.is_visible("You already have everything in theirs.json.")
+}
+
+test "a file that isn't a circle's changes nothing" {
+  tab = open_tab("/")
+  merge_file(tab, `{"draft": 7}`)
+  expect tab.is_visible("theirs.json isn’t a circle’s file, so nothing was changed.")
+  expect toned(tab, "doubted") == "12c 13e 23b"
+}
+
+test "a full disk is reported, and the work can still be saved as a file" {
+  tab = open_tab("/")
+  tab.set_storage_full(true)
+  select(tab, "8b")
+  tab.type("Raise an objection", "Why at most one?")
+  tab.click("Object")
+  expect tab.has_text(css("body"), "Your changes couldn't be saved on this device.")
+  tab.click("Share")
+  tab.click("Save the circle’s file")
+  expect tab.downloads()[0].text().contains("Why at most one?")
+}
