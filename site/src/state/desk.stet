@@ -16,6 +16,20 @@ pub live unmarked: Span? = if @selected is none { @chosen } else { none }
 var wants_to_link = false
 pub live linking: Mark? = if @wants_to_link { @selected } else { none }
 
+// A narrow screen shows one of these at a time.
+pub table Side | label: Str {
+  draft        | "Draft"
+  map          | "Map"
+  overview     | "Overview"
+}
+
+pub var side = Side.draft
+
+pub fn turn_to(next: Side) {
+  @side = next
+  if next is :overview { put_down() }
+}
+
 // A span means nothing in another draft.
 task clear_desk {
   restart on shelf.open_key
@@ -34,7 +48,10 @@ pub fn go_to(span: Span) {
   scroll_to(span)
 }
 
-pub fn scroll_to(span: Span) { Window.scroll_into_view("passage-{span.start}-{span.end}") }
+pub fn scroll_to(span: Span) {
+  if @side is :overview { @side = :draft }
+  Window.scroll_into_view("passage-{span.start}-{span.end}")
+}
 
 pub fn toggle_linking() { @wants_to_link = @linking is none and @selected is not none }
 

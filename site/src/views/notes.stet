@@ -21,30 +21,32 @@ pub view Notes() {
       <Inspector mark={mark}/>
     </aside>
   } else {
-    <aside class="notes" aria-label="Overview" tabindex="-1"><Overview/></aside>
+    <Overview/>
   }
 }
 
-view Overview() {
-  <tabs.Tabs
-    id="topics"
-    aria-label="Overview"
-    items={Topic.all}
-    selected={@topic}
-    on.select={@topic = value}
-  >
-    view label(item) {
-      {item.label}
-      if count_of(item) > 0 { " " <small>"{count_of(item)}"</small> }
-    }
-  </tabs.Tabs>
-  <tabs.Panel id="topics">
-    match @topic {
-      :doubts => <Doubts/>
-      :claims => <Claims/>
-      :loose_ends => <LooseEnds/>
-    }
-  </tabs.Panel>
+pub view Overview() {
+  <aside class="notes" aria-label="Overview" tabindex="-1">
+    <tabs.Tabs
+      id="topics"
+      aria-label="Overview"
+      items={Topic.all}
+      selected={@topic}
+      on.select={@topic = value}
+    >
+      view label(item) {
+        {item.label}
+        if count_of(item) > 0 { " " <small>"{count_of(item)}"</small> }
+      }
+    </tabs.Tabs>
+    <tabs.Panel id="topics">
+      match @topic {
+        :doubts => <Doubts/>
+        :claims => <Claims/>
+        :loose_ends => <LooseEnds/>
+      }
+    </tabs.Panel>
+  </aside>
 }
 
 // How many things under a tab need attention.

@@ -142,3 +142,18 @@ mark.used .opening button {
   font: 600 11px/16px var(--font-sans);
   white-space: nowrap;
 }
+
+@media (max-width: 600px) {
+  article {
+    padding: 1.4em 0.9em 10em 2.2em;
+    font-size: 16px;
+  }
+
+  h1 {
+    font-size: 1.5em;
+  }
+
+  p::before {
+    right: calc(100% + 8px);
+  }
+}

@@ -46,3 +46,25 @@ header {
   order: -1;
   background: var(--sure);
 }
+
+@media (max-width: 999px) {
+  .progress span {
+    display: none;
+  }
+}
+
+@media (max-width: 760px) {
+  header {
+    gap: 0;
+    padding: 0 4px 0 10px;
+  }
+
+  .name,
+  .progress {
+    margin: 0;
+  }
+
+  .words {
+    display: none;
+  }
+}

@@ -7,7 +7,8 @@ import ./sharing { ShareButton }
 pub view TopBar() {
   <header>
     <span class="name">
-      <img src="/icon.svg" alt="" width="26" height="26"/><span>"Proof Reading Circle"</span>
+      <img src="/icon.svg" alt="" width="26" height="26"/>
+      <span class="words">"Proof Reading Circle"</span>
     </span>
     if not shelf.is_loading {
       <title>"{shelf.text.title()} · Proof Reading Circle"</title>
