@@ -4,10 +4,11 @@ import widgets/tooltips
 import ./state/shelf
 import ./views/claims { ExportDialog }
 import ./views/frame { Frame }
+import ./views/keys
 import ./views/top_bar { TopBar }
 
 view Page() {
-  <div class="app">
+  <div class="app" on.keydown={if not shelf.is_loading { keys.press(event) }}>
     <TopBar/>
     // Nothing can be done until the saved readings are here, or it would be saved over them.
     <main>

@@ -27,5 +27,10 @@ p {
   display: flex;
   flex-wrap: wrap;
   grid-column: 1 / -1;
-  gap: 5px;
+  gap: 4px;
+}
+
+.choices button {
+  gap: 4px;
+  padding-inline: 7px;
 }

@@ -23,6 +23,10 @@ pub view Dock() {
       <p><strong>"Tracing {mark.label()}."</strong> " {shelf.survey.reach_of(mark)}."</p>
       <button class="small" on.click={tracing.stop()}>"Stop tracing"</button>
     </div>
+  } else if shelf.survey.marks.is_empty() {
+    <div class="dock">
+      <p>"Click a sentence, or select some words, to mark the first passage."</p>
+    </div>
   }
 }
 
@@ -50,7 +54,7 @@ pub fn mark_as(kind: Kind) {
   selection.clear()
 }
 
-fn cancel() {
+pub fn cancel() {
   desk.put_down()
   selection.clear()
 }

@@ -11,7 +11,8 @@ test "a new draft goes from empty to settled, and is there after a reload" {
   select(tab, "2a")
   start_draft(tab, euclid, "Ada")
   expect tab.is_visible("The passages that you mark will appear here.")
-    and tab.count(css(".dock")) == 0
+  expect tab.texts(css(".dock"))
+    == ["Click a sentence, or select some words, to mark the first passage."]
 
   tab.click(word(1, "add"))
   tab.click("Step")

@@ -4,6 +4,7 @@ import widgets/tabs
 import ../state/desk { Side }
 import ../state/shelf
 import ./dock { Dock }
+import ./help { SampleNote }
 import ./notes { Notes, Overview }
 import ./paper { Paper }
 import ./proof_map { ProofMap }
@@ -42,7 +43,11 @@ pub view Frame() {
   </Panes>
 }
 
-view Sheet() { <div class="sheet" key={shelf.open_key}><Paper/></div> }
+view Sheet() {
+  <div class="sheet" key={shelf.open_key}>
+    if shelf.is_sample { <SampleNote/> }<Paper/>
+  </div>
+}
 
 // The selected passage opens underneath, so that the draft or the map can still be tapped.
 view Stacked() {

@@ -39,6 +39,7 @@ pub view Uses(mark: Mark) {
         "Link by clicking"
       </button>
       <Combobox
+        id="find-passage"
         aria-label="Find a passage that it uses"
         placeholder="or search…"
         mode={:auto_highlight}

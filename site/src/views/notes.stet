@@ -17,7 +17,7 @@ var topic = Topic.doubts
 
 pub view Notes() {
   if desk.selected is some(mark) {
-    <aside class="notes" aria-label="Passage" tabindex="-1" key={mark.span}>
+    <aside class="notes" id="notes" aria-label="Passage" tabindex="-1" key={mark.span}>
       <Inspector mark={mark}/>
     </aside>
   } else {

@@ -82,7 +82,7 @@ view Opening(span: Span) {
 
   mark = @found else return
 
-  <span class="opening" id="passage-{span.start}-{span.end}">
+  <span class="opening">
     <button class="plain" aria-label="Passage {mark.address}" on.click={open(event)}>
       <Tag mark={mark} tone={tracing.tone_of(mark)}/>
     </button>
@@ -116,6 +116,7 @@ view RunWords(run: Run, picked: Span?) {
   for i, word in run.words {
     if i > 0 { " " }
     <span
+      id={if i == 0 { "run-{run.start}" }}
       class="word"
       class.picked={picked is some(span) and overlap(span, word.span)}
       data-start={word.span.start}

@@ -1,6 +1,7 @@
 // The bar along the top: which draft is open, how far the circle has got, and who is reading.
 import ../state/shelf
 import ./drafts { DraftMenu }
+import ./help { HelpButton }
 import ./members { MemberMenu }
 import ./sharing { ShareButton }
 
@@ -15,6 +16,7 @@ pub view TopBar() {
       <DraftMenu/>
       <Progress/>
       <ShareButton/>
+      <HelpButton/>
       <MemberMenu/>
     }
   </header>

@@ -1,0 +1,49 @@
+import test_tabs { BrowserTab, css, open_tab }
+import ../helpers { select, toned }
+
+with test_tabs
+
+fn press_each(tab: BrowserTab, names: Str) {
+  for name in names.words() { tab.press(name) }
+}
+
+test "a sentence is marked, linked and checked by the keys alone" {
+  tab = open_tab("/")
+  press_each(tab, "j j j k s u 4 b enter escape v")
+  expect tab.texts(css(".notes header .tag")) == ["1b"] and tab.texts(css(".uses .tag")) == ["4b"]
+  expect tab.texts(css(".verdict strong")) == ["Settled"]
+}
+
+test "keys that are typed in an objection are only text" {
+  tab = open_tab("/")
+  select(tab, "3b")
+  press_each(tab, "o j a v e")
+  expect tab.value("Raise an objection") == "jave" and toned(tab, "unchecked") == "3b 10b 23a"
+}
+
+test "a stray key doesn't change a passage's kind" {
+  tab = open_tab("/")
+  select(tab, "5a")
+  tab.press("a")
+  expect tab.value("Marked as") == "assertion"
+}
+
+test "Escape ends linking, then tracing, and then closes the passage" {
+  tab = open_tab("/")
+  select(tab, "5a")
+  tab.press("w")
+  tab.click("Link by clicking")
+  expect tab.is_visible("Done")
+  tab.press("escape")
+  expect tab.is_visible("Stop tracing")
+  tab.press("escape")
+  expect tab.count(css(".dock")) == 0 and tab.is_visible("Close the passage")
+  tab.press("escape")
+  expect not tab.is_visible("Close the passage")
+}
+
+test "the help lists the keys" {
+  tab = open_tab("/")
+  tab.click("How it works")
+  expect tab.is_visible("Next sentence")
+}
