@@ -6,11 +6,13 @@ import ./claims { Claims }
 import ./doubts { Doubts }
 import ./inspector { Inspector }
 import ./loose_ends { LooseEnds }
+import ./minute_book { MinuteBook }
 
 table Topic  | label: Str {
   doubts     | "Doubts"
   loose_ends | "Loose ends"
   claims     | "Claims"
+  minutes | "Minutes"
 }
 
 var topic = Topic.doubts
@@ -43,6 +45,7 @@ pub view Overview() {
       match @topic {
         :doubts => <Doubts/>
         :claims => <Claims/>
+        :minutes => <MinuteBook/>
         :loose_ends => <LooseEnds/>
       }
     </tabs.Panel>
@@ -52,7 +55,7 @@ pub view Overview() {
 // How many things under a tab need attention.
 fn count_of(item: Topic) -> Int {
   match item {
-    :claims => 0
+    :claims | :minutes => 0
     :doubts => shelf.survey.doubts.size
     :loose_ends =>
       shelf.survey.loops.size + shelf.survey.unused.size + shelf.survey.undischarged().size

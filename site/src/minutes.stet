@@ -1,0 +1,40 @@
+// Who did what on each day, so that a member can catch up after a week away or a merge.
+import time
+import ./rules/entries { Act, Entry, Span }
+
+pub data Line { by: Text, verb: Text, passages: List<Span> }
+pub data Day { date: time.Date, lines: List<Line> }
+
+table verb_of(act: Act) -> Str {
+  :mark(_) or :rename(_)              => "marked"
+  :unmark                             => "removed"
+  :link(_) or :unlink(_)              => "edited the links of"
+  :discharge(_) or :undischarge(_)    => "edited the discharges of"
+  :check(_)                           => "checked"
+  :uncheck                            => "unchecked"
+  :object(_)                          => "objected to"
+  :reply(_, _)                        => "replied about"
+  :resolve(_)                         => "resolved an objection to"
+  :reopen(_)                          => "reopened an objection to"
+}
+
+// The latest day comes first. `offset` is how far the reader's clocks are ahead of UTC.
+pub fn by_day(history: [Entry], offset: Duration) -> List<Day> {
+  var days = List<Day>()
+  for entry in history.sorted_by(entry => entry.at) {
+    date = time.date(entry.at + offset)
+    if days.last()?.date != date { days.push(Day { date, lines: [] }) }
+    days[days.size - 1].note(entry)
+  }
+
+  days.reversed()
+}
+
+fn Day.note(edit self, entry: Entry) {
+  verb = verb_of(entry.act)
+  if edit @lines.first_where(line => line.by == entry.by and line.verb == verb) is some(line) {
+    if not line.passages.has(entry.passage) { line.passages.push(entry.passage) }
+  } else {
+    @lines.push(Line { by: entry.by, verb, passages: [entry.passage] })
+  }
+}
