@@ -46,7 +46,7 @@ pub const alphabets = pairs("""
   mathfrak 𝔄𝔅ℭ𝔇𝔈𝔉𝔊ℌℑ𝔍𝔎𝔏𝔐𝔑𝔒𝔓𝔔ℜ𝔖𝔗𝔘𝔙𝔚𝔛𝔜ℨ𝔞𝔟𝔠𝔡𝔢𝔣𝔤𝔥𝔦𝔧𝔨𝔩𝔪𝔫𝔬𝔭𝔮𝔯𝔰𝔱𝔲𝔳𝔴𝔵𝔶𝔷
   """)
 
-fn pairs(list: Str) -> Map<Text, Text> {
+pub fn pairs(list: Str) -> Map<Text, Text> {
   words = list.words().list()
   Map.of(words.chunks(2).list(), pair => (Text(pair[0]), Text(pair[1])))
 }

@@ -7,6 +7,7 @@ import widgets/toasts
 import ../rules/reading { Reading }
 import ../state/shelf
 import ../text/draft
+import ../text/latex
 import ./math { Words }
 import ./members
 
@@ -68,7 +69,8 @@ action read_draft(file: File) {
 
 view StartDialog() {
   // Two members who paste the same draft have to get the same text, or their files won't merge.
-  live source = @pasted.replace("\r\n", "\n").trim()
+  live tidied = @pasted.replace("\r\n", "\n").trim()
+  live source: Text = if latex.is_latex(@tidied) { latex.to_markdown(@tidied) } else { @tidied }
   live parsed = draft.parse(@source)
   live sentence_count = @parsed.sentences().size
 
@@ -85,7 +87,7 @@ view StartDialog() {
   <dialog.Dialog class="start" aria-label="Start a new draft" on.close={@is_starting = false}>
     <h2>"Start a new draft"</h2>
     <p class="muted">
-      "Paste Markdown, with formulas between dollar signs. Once the reading begins, the text is fixed."
+      "Paste LaTeX, or Markdown with formulas between dollar signs. Once the reading begins, the text is fixed."
     </p>
     <div class="sides">
       <textarea
@@ -103,7 +105,7 @@ view StartDialog() {
     </div>
     <footer>
       <uploads.FileButton
-        accept=".md,.txt"
+        accept=".tex,.md,.txt"
         multiple={false}
         on.files={for file in value { read_draft(file) }}
       >

@@ -84,3 +84,16 @@ test "members take turns at one keyboard, and each has their own check" {
   tab.click("I’ve checked this")
   expect tab.texts(css(".checks p")) == ["Checked by Srinivasa and Carl."]
 }
+
+test "a LaTeX file becomes a draft whose lemmas name themselves" {
+  tab = open_tab("/")
+  tab.add_file("paper.tex", "text/x-tex", `\section{One}\begin{lemma}Two is prime.\end{lemma}`)
+  tab.click("New draft")
+  tab.type(css("input[type=file]"), "paper.tex")
+  expect tab.texts(css(".preview p")) == ["1 One", "Lemma 1. Two is prime."]
+  tab.click("Begin reading")
+  tab.click("Not now")
+  tab.click(word(1, "prime."))
+  tab.click("Claim")
+  expect tab.texts(css(".notes h2")) == ["Lemma 1"]
+}

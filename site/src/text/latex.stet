@@ -1,0 +1,226 @@
+// Turns a LaTeX paper into the Markdown that a draft is kept in. A command that isn't known is left
+// in the text, where the reader can see it.
+import ./cursor { Cursor }
+import ./macros
+import ./symbols
+
+pub fn is_latex(source: Str) -> Bool {
+  [`\begin{document}`, `\begin{proof}`, `\section{`].any(sign => source.contains(sign))
+}
+
+pub fn to_markdown(source: Str) -> Text {
+  text = macros.expand(source)
+
+  // The first pass only finds the labels, since a reference may come before its label.
+  var first = Writer {}
+  first.convert(text)
+  var second = Writer { labels: first.labels }
+  second.convert(text)
+
+  titled = if second.title.is_empty() { second.out } else { "# {second.title}\n\n{second.out}" }
+  paragraphs =
+    titled.lines().map(line => line.words().list().join(" ")).join("\n").split_text("\n\n")
+  paragraphs.list().map(paragraph => paragraph.trim()).filter(it => not it.is_empty()).join("\n\n")
+}
+
+// An environment such as "lemma". Several may share a counter, and one with none isn't numbered.
+data Theorem { title: Text, counter: Text? }
+
+type Writer {
+  out: Text = "",
+  title: Text = "",
+  theorems: Map<Text, Theorem> = usual_theorems(),
+  counters: Map<Text, Int> = Map(),
+  // The counters that start again in each section.
+  within_section: Set<Text> = Set(),
+  // The number that a label would be given here.
+  current: Text = "",
+  labels: Map<Text, Text> = Map(),
+}
+
+fn usual_theorems() -> Map<Text, Theorem> {
+  titles = ["Theorem", "Lemma", "Proposition", "Corollary", "Definition", "Remark", "Claim"]
+  Map.of(titles, title => (title.lower_ascii(), Theorem { title, counter: "theorem" }))
+}
+
+const display_environments: List<Text> = [
+  "equation", "align", "gather", "multline", "eqnarray", "displaymath",
+]
+
+const plain_environments: List<Text> = ["itemize", "enumerate", "abstract", "center", "quote"]
+
+const layout_commands: List<Text> = [
+  "maketitle", "noindent", "medskip", "bigskip", "smallskip", "qed", "qedhere", "em", "it", "bf",
+  "tableofcontents",
+]
+
+const accents = symbols.pairs(
+  "' \u{301}  ` \u{300}  \" \u{308}  ^ \u{302}  ~ \u{303}  H \u{30B}  v \u{30C}  c \u{327}"
+)
+
+fn Writer.convert(edit self, source: Str) {
+  var cursor = Cursor(source)
+  while not cursor.is_done() {
+    if @copy_math(edit cursor) { continue }
+    if cursor.accept(`\`) {
+      @command(edit cursor, cursor.read_name())
+    } else {
+      @out.add(read_prose(edit cursor))
+    }
+  }
+}
+
+fn read_prose(edit cursor: Cursor) -> Text {
+  for (typed, meant) in [
+    ("---", "—"),
+    ("--", "–"),
+    ("``", "“"),
+    ("''", "”"),
+    ("~", " "),
+    (`{`, ""),
+    ("}", ""),
+  ] {
+    if cursor.accept(typed) { return meant }
+  }
+
+  cursor.read_char()
+}
+
+fn Writer.copy_math(edit self, edit cursor: Cursor) -> Bool {
+  for (open, close) in [("$$", "$$"), (`\[`, `\]`), ("$", "$"), (`\(`, `\)`)] {
+    if not cursor.accept(open) { continue }
+    @out.add("{open}{cursor.read_until(close).words().list().join(" ")}{close}")
+    return true
+  }
+
+  false
+}
+
+fn Writer.command(edit self, edit cursor: Cursor, name: Str) {
+  if layout_commands.has(name) { return }
+  if accents.get(name) is some(accent) { return @out.add(cursor.read_argument() + accent) }
+
+  match name {
+    "begin" => @begin(edit cursor, cursor.read_argument())
+    "end" => @end(edit cursor, cursor.read_argument())
+    "newtheorem" => @declare_theorem(edit cursor)
+    "title" => {
+      _ = cursor.read_option()
+      @title = inline(cursor.read_argument())
+    }
+    "section" | "subsection" | "subsubsection" => @section(edit cursor, is_top: name == "section")
+    "label" => @labels[cursor.read_argument()] = @current
+    "ref" | "cref" | "Cref" => @out.add(@reference(cursor.read_argument()))
+    "eqref" => @out.add("({@reference(cursor.read_argument())})")
+    "cite" => {
+      place = cursor.read_option().map(option => ", {inline(option)}") else ""
+      @out.add("[{cursor.read_argument()}{place}]")
+    }
+    // The braces that follow are dropped as they're met.
+    "emph" | "textit" | "textbf" | "textsc" | "texttt" => {}
+    "item" => @out.add("\n\n{inline(cursor.read_option() else "•")} ")
+    "%" | "&" | "#" | "_" | `{` | "}" => @out.add(name)
+    `\` | " " | "," | "\n" => @out.add(" ")
+    "dots" | "ldots" => @out.add("…")
+    "S" => @out.add("§")
+    else => {
+      @out.add(`\` + name)
+      if cursor.rest.starts_with(`{`) { @out.add(" ") }
+    }
+  }
+}
+
+// A title or a short note, which only needs its formulas and its punctuation.
+fn inline(source: Str) -> Text {
+  var cursor = Cursor(source.replace(`\\`, " ")), text = "", is_in_math = false
+  while not cursor.is_done() {
+    piece = if is_in_math { cursor.read_char() } else { read_prose(edit cursor) }
+    if piece == "$" { is_in_math = not is_in_math }
+    text.add(piece)
+  }
+
+  text.words().list().join(" ")
+}
+
+fn Writer.reference(self, label: Str) -> Text { @labels.get(label) else label }
+
+fn Writer.declare_theorem(edit self, edit cursor: Cursor) {
+  is_numbered = not cursor.accept("*")
+  name = cursor.read_argument()
+  counter = cursor.read_option() else name
+  @theorems[name] = Theorem {
+    title: cursor.read_argument(),
+    counter: if is_numbered { counter } else { none },
+  }
+
+  if cursor.read_option() == "section" { @within_section.add(counter) }
+}
+
+fn Writer.next_number(edit self, counter: Str) -> Text {
+  @counters.get_or_insert(counter, 0) += 1
+  prefix = if @within_section.has(counter) { "{@counters.get("section") else 0}." } else { "" }
+  @current = "{prefix}{@counters[counter]}"
+  @current
+}
+
+fn Writer.section(edit self, edit cursor: Cursor, is_top: Bool = true) {
+  is_numbered = not cursor.accept("*")
+  @within_section.add("subsection")
+  number = if is_numbered {
+    @next_number(if is_top { "section" } else { "subsection" })
+  } else {
+    ""
+  }
+
+  if is_top and is_numbered {
+    @counters.retain((counter, _) => not @within_section.has(counter))
+  }
+
+  _ = cursor.read_option()
+  @out.add("\n\n## {number} {inline(cursor.read_argument())}\n\n")
+}
+
+fn Writer.begin(edit self, edit cursor: Cursor, name: Str) {
+  if name == "document" {
+    // The preamble has been read for its title and its theorems, and isn't shown.
+    @out = ""
+  } else if display_environments.has(name.strip_suffix("*") else name) {
+    @display(cursor.read_until("\\end\{{name}}"))
+  } else if copy @theorems.get(name) is some(theorem) {
+    number = if theorem.counter is some(counter) { " {@next_number(counter)}" } else { "" }
+    note = cursor.read_option().map(option => "({inline(option)}) ") else ""
+    @start_paragraph(edit cursor, "**{theorem.title}{number}.** {note}")
+  } else if name == "proof" {
+    @start_paragraph(edit cursor, "*Proof.* ")
+  } else {
+    @out.add(if plain_environments.has(name) { Text("\n\n") } else { "\n\n[{name}] " })
+  }
+}
+
+// A label on a line of its own mustn't part a statement from its lead.
+fn Writer.start_paragraph(edit self, edit cursor: Cursor, lead: Str) {
+  cursor.skip_spaces()
+  if cursor.accept(`\label`) { @labels[cursor.read_argument()] = @current }
+  cursor.skip_spaces()
+  @out.add("\n\n{lead}")
+}
+
+fn Writer.end(edit self, edit cursor: Cursor, name: Str) {
+  if name == "document" { _ = cursor.read_while(_ => true) }
+  @out.add(if name == "proof" { " ∎\n\n" } else { "\n\n" })
+}
+
+// Only an equation that has a label is given a number.
+fn Writer.display(edit self, formula: Str) {
+  var cursor = Cursor(formula), kept = ""
+  loop {
+    kept.add(cursor.read_until(`\label`))
+    if cursor.is_done() { break }
+    number = @next_number("equation")
+    @labels[cursor.read_argument()] = number
+    rest_of_line = cursor.read_until(`\\`)
+    kept.add("{rest_of_line} \\quad ({number}) {if cursor.is_done() { "" } else { `\\` }}")
+  }
+
+  @out.add("$${kept.words().list().join(" ")}$$")
+}
