@@ -12,7 +12,7 @@ table Topic  | label: Str {
   doubts     | "Doubts"
   loose_ends | "Loose ends"
   claims     | "Claims"
-  minutes | "Minutes"
+  minutes    | "Minutes"
 }
 
 var topic = Topic.doubts

@@ -2,33 +2,41 @@ article {
   --picked: light-dark(#cfe0f7, #2f466b);
   max-width: 46em;
   margin: 0 auto;
-  padding: 2.2em 2em 8em 3.1em;
+  --gutter: 52px;
+  --number-gap: 14px;
+  padding: 2.2em 0 8em;
   font: 17px/30px var(--font-serif);
   overflow-wrap: anywhere;
 }
 
 h1 {
-  margin: 0 0 0.7em;
+  margin: 0 1em 0.7em;
   font-size: 1.85em;
   font-weight: 500;
   text-align: center;
 }
 
 h2 {
-  margin: 1.4em 0 0.5em;
+  margin: 1.4em 1em 0.5em var(--gutter);
   font-size: 1.25em;
 }
 
 p {
   position: relative;
   margin: 0 0 0.75em;
+  padding: 0 calc(var(--gutter) * 0.65) 0 var(--gutter);
+}
+
+.long p {
+  content-visibility: auto;
+  contain-intrinsic-block-size: auto 120px;
 }
 
 p::before {
   content: attr(data-number);
   position: absolute;
   top: 9px;
-  right: calc(100% + 14px);
+  right: calc(100% - var(--gutter) + var(--number-gap));
   color: var(--muted-foreground);
   font: 11px/1 var(--font-sans);
   white-space: nowrap;
@@ -115,8 +123,7 @@ mark.used .opening button {
 }
 
 /* A tag stays with its first word, and a formula with its comma. */
-.word:has(.opening),
-.word:has(:global(math)) {
+.unbroken {
   white-space: nowrap;
 }
 
@@ -145,15 +152,13 @@ mark.used .opening button {
 
 @media (max-width: 600px) {
   article {
-    padding: 1.4em 0.9em 10em 2.2em;
+    --gutter: 32px;
+    --number-gap: 7px;
+    padding: 1.4em 0 10em;
     font-size: 16px;
   }
 
   h1 {
     font-size: 1.5em;
-  }
-
-  p::before {
-    right: calc(100% + 8px);
   }
 }

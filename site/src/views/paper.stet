@@ -11,6 +11,9 @@ import ./math { Pieces, Words }
 import ./selection
 import ./tag { Tag }
 
+// Past this many blocks, the browser is told to lay out only those near the screen.
+const long_draft = 60
+
 live marked_spans = shelf.survey.marks.map(mark => mark.span)
 
 fn follow_selection() {
@@ -19,7 +22,8 @@ fn follow_selection() {
   })
 }
 
-// A drag across some words ends with a click, which mustn't replace what was selected.
+// A drag across some words ends with a click, which mustn't replace what was selected. The keyboard
+// gets to the same places by its shortcuts, and by the tags, which are buttons.
 fn click(span: Span) {
   if desk.linking is not none { return desk.toggle_link(span) }
   desk.choose(selection.selected_span() else span)
@@ -29,6 +33,7 @@ pub view Paper() {
   <article
     id="paper"
     aria-label="Draft"
+    class.long={shelf.text.blocks.size > long_draft}
     class.tracing={tracing.traced is not none}
     class.linking={desk.linking is not none}
     on.mount={follow_selection()}
@@ -59,7 +64,7 @@ view Paragraph(block: Block, number: Int) {
       match run.owner {
         :passage(span) => <MarkedRun run={run} span={span} picked={@picked}/>
         :sentence(span) => {
-          <span class="sentence" on.click={click(span)}>
+          <span class="sentence" role="presentation" on.click={click(span)}>
             <RunWords run={run} picked={@picked}/>
           </span>
         }
@@ -103,7 +108,7 @@ view MarkedRun(run: Run, span: Span, picked: Span?) {
   <mark
     data-tone={tracing.tone_of(mark)}
     style.animation-delay="{tracing.delay_ms(mark)}ms"
-    data-address={mark.address}
+    role="presentation"
     class.selected={desk.chosen == span}
     class.used={desk.selected?.basis.uses.has(span) else false}
     on.click={click(span)}
@@ -118,6 +123,7 @@ view RunWords(run: Run, picked: Span?) {
     <span
       id={if i == 0 { "run-{run.start}" }}
       class="word"
+      class.unbroken={word.pieces.size > 1 or (i == 0 and not run.opens.is_empty())}
       class.picked={picked is some(span) and overlap(span, word.span)}
       data-start={word.span.start}
       data-end={word.span.end}

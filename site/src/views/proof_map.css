@@ -49,6 +49,7 @@ marker {
 
 .node {
   cursor: pointer;
+  outline: none;
 }
 
 rect {

@@ -70,6 +70,8 @@ view Picture() {
 }
 
 view Link(route: Route) {
+  live curve = curve_through(route.points)
+
   top = shelf.survey.marks.get(route.top) else return
   base = shelf.survey.marks.get(route.base) else return
   is_in_loop = shelf.survey.argument.needs(route.base, route.top)
@@ -82,7 +84,7 @@ view Link(route: Route) {
     data-link="{top.address} {base.address}"
     marker-end={if is_in_loop { "url(#arrow)" }}
     style.animation-delay="{tracing.delay_ms(base) + 60}ms"
-    d={curve_through(route.points)}
+    d={@curve}
   />
 }
 
@@ -109,6 +111,10 @@ fn curve_through(points: [Point]) -> Text {
 view Node(mark: Mark) {
   live quote = words.plain(shelf.text.words_in(mark.span))
 
+  fn press() {
+    if desk.linking is not none { desk.toggle_link(mark.span) } else { desk.go_to(mark.span) }
+  }
+
   center = @drawing.centers.get(mark.number) else return
   width = width_of(mark)
 
@@ -121,9 +127,9 @@ view Node(mark: Mark) {
     role="button"
     aria-label="{mark.address} on the map"
     transform="translate({center.x} {center.y})"
-    on.click={
-      if desk.linking is not none { desk.toggle_link(mark.span) } else { desk.go_to(mark.span) }
-    }
+    tabindex="-1"
+    on.click={press()}
+    on.keydown.enter={press()}
   >
     <rect
       x={-width / 2.0}
