@@ -34,19 +34,21 @@ pub data Survey {
 }
 
 pub fn Survey.of(reading: Reading, text: Draft) -> Survey {
-  found = marked.in_order(reading.replay())
+  passages = reading.replay()
+  addresses = addresses_of(passages, text)
+  found = marked.in_order(passages)
   argument = marked.argument_of(found)
   followed = suppositions.follow_all(argument)
 
-  var marks = List<Mark>(), addresses = Map<Text, Int>()
+  var marks = List<Mark>()
   for number, each_marked in found {
     (span, passage) = (each_marked.span, each_marked.passage)
-    name = if passage.name.is_empty() { text.lead_of(span) } else { some(passage.name) }
+    name = name_of(span, passage, text)
     carried = followed.filter(it => it.assumption != number and it.carriers.has(number))
     marks.push(Mark {
       span,
       number,
-      address: with_primes(edit addresses, text.address_of(span)),
+      address: addresses[span],
       title: name else passage.kind.label,
       is_named: name is not none,
       passage,
@@ -66,11 +68,26 @@ pub fn Survey.of(reading: Reading, text: Draft) -> Survey {
   }
 }
 
-// Passages that begin in the same sentence are 7b, 7b′, 7b′′ and so on.
-fn with_primes(edit counts: Map<Text, Int>, address: Str) -> Text {
-  edit count = counts.get_or_insert(address, 0)
-  count += 1
-  address + "′".repeat(count - 1)
+// Passages that begin in the same sentence are 7b, 7b′, 7b′′ and so on. They go by the order of
+// marking, so that a new mark doesn't take an address that has been quoted.
+fn addresses_of(passages: Map<Span, Passage>, text: Draft) -> Map<Span, Text> {
+  var addresses = Map<Span, Text>(), counts = Map<Text, Int>()
+  for span, passage in passages {
+    if passage.is_removed { continue }
+    address = text.address_of(span)
+    edit count = counts.get_or_insert(address, 0)
+    addresses[span] = address + "′".repeat(count)
+    count += 1
+  }
+
+  addresses
+}
+
+// A lemma may set things up before it says anything, so a claim needn't come first to take its
+// name.
+fn name_of(span: Span, passage: Passage, text: Draft) -> Text? {
+  if not passage.name.is_empty() { return passage.name }
+  text.lead_of(span, from_anywhere: passage.kind is :assertion)
 }
 
 pub fn Survey.find(self, span: Span) -> read Mark? { @marks.first_where(mark => mark.span == span) }

@@ -74,4 +74,7 @@ test "passages in one sentence are told apart by primes" {
   var reading = checked_chain()
   act(edit reading, Span { start: 17, end: 22 }, :mark(:citation))
   expect survey_of(reading).marks.map(mark => mark.address) == ["1a", "1b", "1b′", "2a"]
+
+  act(edit reading, Span { start: 12, end: 16 }, :mark(:citation))
+  expect survey_of(reading).find(step)?.address == "1b"
 }

@@ -127,11 +127,11 @@ pub fn Draft.address_of(self, span: Span) -> Text {
   "{block.number else 0}{letter.repeat(sentence / 26 + 1)}"
 }
 
-// "Lemma 2", for a passage that begins where that lead does, or right after it.
-pub fn Draft.lead_of(self, span: Span) -> Text? {
+// "Lemma 2", for a passage that follows that lead at once, or else from anywhere in its paragraph.
+pub fn Draft.lead_of(self, span: Span, from_anywhere: Bool = false) -> Text? {
   block = try @blocks_in(span).first()
   if block.lead_size == 0 or block.words[0].style() is not :bold { return none }
-  if span.start > block.words[block.lead_size].span.start { return none }
+  if not from_anywhere and span.start > block.words[block.lead_size].span.start { return none }
 
   lead = words.plain(block.words[..block.lead_size])
   lead.strip_suffix(".") else lead

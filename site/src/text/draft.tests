@@ -25,6 +25,7 @@ test "a draft is split into sentences, without its leads" {
 test "a passage takes its name from a bold lead that it follows" {
   draft = parse(source)
   expect draft.lead_of(span_of("Let")) == "Lemma 2"
+  expect draft.lead_of(span_of("Then"), from_anywhere: true) == "Lemma 2"
   expect draft.lead_of(span_of("prime")) is none and draft.lead_of(span_of("Is it")) is none
 }
 
