@@ -10,6 +10,11 @@ import ./views/top_bar { TopBar }
 view Page() {
   <div class="app" on.keydown={if not shelf.is_loading { keys.press(event) }}>
     <TopBar/>
+    if shelf.has_unreadable {
+      <p class="alert warning">
+        "A draft that was saved here can’t be read. Merging its file will bring it back."
+      </p>
+    }
     // Nothing can be done until the saved readings are here, or it would be saved over them.
     <main>
       if not shelf.is_loading { <Frame/> }

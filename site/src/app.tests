@@ -50,3 +50,17 @@ test "a doubt spreads through a long draft of 600 passages" {
   tab.click("Go to 120d")
   expect 50.0 < tab.bounding_box("Passage 120d").y < 760.0
 }
+
+test "a damaged save is reported, and the page still opens" {
+  tab = open_tab("/")
+  tab.store_file("readings/damaged", "not JSON")
+  tab.reload()
+  expect tab.has_text(css(".alert"), "can’t be read") and tab.is_visible("Passage 2a")
+}
+
+test "nothing that's done at random breaks the page" {
+  set_time_limit(3m)
+  tab = open_tab("/")
+  select(tab, each("12c", "13f"))
+  tab.run_random_steps(60)
+}

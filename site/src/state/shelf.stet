@@ -22,12 +22,16 @@ pub live is_sample = @open_key == sample_key
 pub live is_loading = @saved.is_loading
 pub live member = @saved_member.value
 pub live is_guest = @member == guest
-pub live reading = @saved.all.get(@open_key) else sample_reading
+pub live reading = shelved(@open_key)
+pub live has_unreadable = not @saved.unreadable.is_empty()
+live keys: List<Text> = Set.of([Text(sample_key)] + @saved.all.keys()).keys()
 
 // The draft is only parsed again when its text changes, and not at each new entry.
 live source = @reading.draft
 pub live text = draft.parse(@source)
 pub live survey = Survey.of(@reading, @text)
+
+fn shelved(key: Str) -> Reading { @saved.all.get(key) else sample_reading }
 
 // Signs what the member has done, and saves it.
 pub fn record(passage: Span, act: Act) {
@@ -40,15 +44,13 @@ pub fn sign_as(name: Str) { @saved_member.set(name) }
 
 pub data Spine { key id: Text, title: Text }
 
-pub live spines: List<Spine> = [
-  Spine { id: sample_key, title: "{title_of(sample_reading)} (sample)" },
-]
-  + @saved.all.keys()
-    .filter(id => id != sample_key)
-    .map(id => Spine { id, title: title_of(@saved.all[id]) })
+pub live spines = @keys.map(id => {
+  title = title_of(shelved(id))
+  Spine { id, title: if id == sample_key { "{title} (sample)" } else { title } }
+})
 
 // Only the first line is parsed, since the rest may be long.
-fn title_of(shelved: Reading) -> Text { draft.parse(shelved.draft.trim().cut('\n').0).title() }
+fn title_of(found: Reading) -> Text { draft.parse(found.draft.trim().cut('\n').0).title() }
 
 pub fn open(key: Str) {
   @wanted_key = key
@@ -59,19 +61,9 @@ pub type Arrival = new_draft | merged(entry_count: Int)
 
 // Opens a reading. If its draft is here already, the two are merged, so nothing is overwritten.
 pub fn take_in(theirs: Reading) -> Arrival {
-  known = if theirs.draft == sample_reading.draft {
-    some(Text(sample_key))
-  } else {
-    @saved.all.keys().first_where(id => @saved.all[id].draft == theirs.draft)
-  }
-
+  known = copy @keys.first_where(id => shelved(id).draft == theirs.draft)
   key = known else page.uuid()
-  var ours = copy if known is none {
-    Reading { draft: theirs.draft }
-  } else {
-    @saved.all.get(key) else sample_reading
-  }
-
+  var ours = if known is none { Reading { draft: theirs.draft } } else { shelved(key) }
   count_before = ours.entries.size
   ours.merge(theirs)
   @saved.set(key, ours)

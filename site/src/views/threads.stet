@@ -26,7 +26,21 @@ pub view Threads(mark: Mark) {
   </section>
 }
 
+fn box_for(topic: Str) -> Text { "{shelf.open_key} {topic}" }
+
+// Empties a box, and returns what was in it unless that was blank.
+fn take_unsent(topic: Str) -> Text? {
+  text = try @unsent.swap_remove(box_for(topic))
+  if text.is_blank() { none } else { text.trim() }
+}
+
 view Discussion(thread: Thread, passage: Span) {
+  // A reply that's still in the box is the last word, and goes in first.
+  fn resolve() {
+    if take_unsent(thread.id) is some(text) { shelf.record(passage, :reply(thread.id, text)) }
+    shelf.record(passage, :resolve(thread.id))
+  }
+
   <article class.open={thread.is_open()}>
     <Message post={thread.objection}/>
     for post in thread.replies { <Message post={post}/> }
@@ -43,9 +57,7 @@ view Discussion(thread: Thread, passage: Span) {
           button="Reply"
           on.send={shelf.record(passage, :reply(thread.id, value))}
         />
-        <button class="small" on.click={shelf.record(passage, :resolve(thread.id))}>
-          "Resolve"
-        </button>
+        <button class="small" on.click={resolve()}>"Resolve"</button>
       </footer>
     }
   </article>
@@ -60,13 +72,11 @@ pub view Message(post: Post) {
 }
 
 view Composer(topic: Str, label: Str, button: Str, is_objection: Bool = false, on.send: Text) {
-  live box = "{shelf.open_key} {topic}"
+  live box = box_for(topic)
   live text = @unsent.get(@box) else ""
 
   fn send() {
-    if @text.is_blank() { return }
-    on.send(@text.trim())
-    @unsent[@box] = ""
+    if take_unsent(topic) is some(typed) { on.send(typed) }
   }
 
   <form on.submit={send()}>

@@ -43,3 +43,12 @@ test "a half-written objection waits with its own passage, and a blank one isn't
   select(tab, "8b")
   expect tab.value("Raise an objection") == "I wonder" and toned(tab, "doubted") == "12c 13e 23b"
 }
+
+test "resolving sends a reply that was still in its box" {
+  tab = open_tab("/")
+  select(tab, "13e")
+  tab.paste("Write a reply", "Compare the derivatives.")
+  tab.click("Resolve")
+  expect tab.texts(css(".message .prose")).last() == "Compare the derivatives."
+  expect toned(tab, "doubted") == "12c 23b"
+}

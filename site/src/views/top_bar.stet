@@ -24,14 +24,18 @@ pub view TopBar() {
 
 view Progress() {
   live claims = shelf.survey.marks.filter(mark => mark.is_claim())
-  live settled_count = @claims.count(mark => mark.standing is :settled)
+  live settled = @claims.filter(mark => mark.standing is :settled)
+  live conditional_count = @settled.count(mark => not mark.supposing.is_empty())
 
   <div class="progress">
     if not @claims.is_empty() {
       <span class="pips" aria-hidden="true">
         for mark in @claims { <span data-tone={mark.standing.name}></span> }
       </span>
-      <span>"{@settled_count} of {@claims.size.with_noun("claim", "claims")} settled"</span>
+      <span>
+        "{@settled.size} of {@claims.size.with_noun("claim", "claims")} settled"
+        if @conditional_count > 0 { ", {@conditional_count} conditionally" }
+      </span>
     }
   </div>
 }

@@ -37,3 +37,12 @@ test "changing a passage's links lapses its checks, and says so" {
   expect tab.texts(css(".checks p"))
     == ["Srinivasa and Emmy checked it before its kind or links changed."]
 }
+
+test "the count of settled claims owns up to a temporary assumption" {
+  tab = open_tab("/")
+  select(tab, "4b")
+  tab.type("Marked as", "Temporary assumption")
+  expect tab.texts(css(".progress")) == ["1 of 9 claims settled"]
+  tab.click("I’ve checked this")
+  expect tab.texts(css(".progress")) == ["2 of 9 claims settled, 1 conditionally"]
+}
