@@ -8,7 +8,11 @@ pub data Marked { span: Span, passage: Passage }
 // The passages that are marked now, in the order of the draft.
 pub fn in_order(passages: Map<Span, Passage>) -> List<Marked> {
   claim every span, passage in passages {
-    if not passage.is_removed { result.any(marked => marked.span == span) }
+    if not passage.is_removed { result.has(Marked { span, passage }) }
+  }
+
+  claim every marked in result {
+    not marked.passage.is_removed and passages.get(marked.span) == marked.passage
   }
 
   var marks = List<Marked>()
@@ -29,6 +33,13 @@ pub fn argument_of(marks: [Marked]) -> Argument {
       and every base in 0..marks.size {
         node.uses.has(base) == marks[top].passage.uses.has(marks[base].span)
       }
+  }
+
+  // Nothing discharges an assumption unless a member said so.
+  claim every top, node in result.nodes {
+    every base in node.discharges {
+      0 <= base < marks.size and marks[top].passage.discharges.has(marks[base].span)
+    }
   }
 
   // A passage is checked exactly when someone's check was of what it now is, uses and discharges.
@@ -66,6 +77,13 @@ fn numbers_of(marks: [Marked], spans: [Span]) -> List<Int> {
 }
 
 pub fn basis_of(marks: [Marked], node: Node) -> Basis {
+  require node.uses.all(base => 0 <= base < marks.size)
+  require node.discharges.all(base => 0 <= base < marks.size)
+  claim result.kind == node.kind
+  claim result.uses.size == node.uses.size and result.discharges.size == node.discharges.size
+  claim every i, base in node.uses { result.uses[i] == marks[base].span }
+  claim every i, base in node.discharges { result.discharges[i] == marks[base].span }
+
   Basis {
     kind: node.kind,
     uses: node.uses.map(base => marks[base].span),

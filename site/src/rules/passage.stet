@@ -32,7 +32,11 @@ pub type Passage {
 
 pub fn Passage.new() -> Passage { Passage {} }
 
-pub fn Passage.has_open_objection(self) -> Bool { @threads.any(thread => thread.is_open()) }
+pub fn Passage.has_open_objection(self) -> Bool {
+  claim result == any thread in @threads { thread.resolved_by is none }
+
+  @threads.any(thread => thread.is_open())
+}
 
 // A check only counts while the passage has the kind and the links that its checker saw.
 pub fn Passage.is_checked(self, basis: Basis) -> Bool { @checks.any(check => check.basis == basis) }
@@ -45,7 +49,7 @@ pub fn Passage.apply(edit self, entry: Entry) {
       and (@threads[i].is_open() or not thread.is_open() or entry.act == :resolve(thread.id))
   }
 
-  claim if entry.act is :object(_) { @has_open_objection() }
+  claim if entry.act is :object(_) { @threads.any(thread => thread.is_open()) }
 
   // Nobody's check is made or withdrawn by anyone else.
   claim every check in @checks {

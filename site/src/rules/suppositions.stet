@@ -47,6 +47,10 @@ pub fn follow(argument: Argument, assumption: Int) -> Supposition {
 }
 
 pub fn follow_all(argument: Argument) -> List<Supposition> {
+  claim every passage in 0..argument.nodes.size {
+    result.any(found => found.assumption == passage) == (argument.nodes[passage].kind is :temporary)
+  }
+
   temporary = argument.all().filter(passage => argument.nodes[passage].kind is :temporary)
   temporary.map(assumption => follow(argument, assumption))
 }
