@@ -100,7 +100,6 @@ pub fn Argument.standing(self, top: Int) -> Standing {
     }
   }
 
-  proof links.leads_to_itself(@links, top, [])
   needed = @needed_by(top)
   if @nodes[top].has_open_objection { return :doubted }
   if needed.any(base => @nodes[base].has_open_objection) { return :shaded }

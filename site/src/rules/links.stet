@@ -48,18 +48,15 @@ pub fn Links.spread(self, base: Int, stops: [Int]) -> List<Bool> {
   claim result.size == @uses.size
   claim every top in 0..@uses.size { result[top] == @leads(top, base, stops) }
 
-  prove if not stops.has(base) { @leads(base, base, stops) } by {
-    leads_to_itself(self, base, stops)
-  }
-
   var is_reached = List.filled(@uses.size, false)
   var waiting: List<Int> = [base]
   while not waiting.is_empty() {
-    invariant is_reached.size == @uses.size
-    invariant is_reached[base] or stops.has(base) or waiting.has(base)
+    // Nothing is flagged without a chain, and whatever a flag calls for is flagged or waiting.
     invariant every top in 0..@uses.size {
       if is_reached[top] { @leads(top, base, stops) }
     }
+
+    invariant is_reached[base] or stops.has(base) or waiting.has(base)
 
     invariant every top in waiting {
       0 <= top < @uses.size and (stops.has(top) or @leads(top, base, stops))

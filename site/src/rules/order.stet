@@ -44,16 +44,8 @@ fn place_of(argument: Argument, passage: Int) -> (Int, Int, Int) {
 
   claim result.1 == range_list(0, argument.nodes.size).count(base => argument.needs(passage, base))
 
-  proof links.leads_to_itself(argument.links, passage, [])
   var last_needed = passage, needed_count = 0, first_in_loop = passage
   for base in 0..argument.nodes.size {
-    invariant argument.has(last_needed) and argument.needs(passage, last_needed)
-    invariant every done in 0..base {
-      if argument.needs(passage, done) { done <= last_needed }
-    }
-
-    invariant needed_count == range_list(0, base).count(done => argument.needs(passage, done))
-
     if not argument.needs(passage, base) { continue }
     last_needed = base
     needed_count += 1

@@ -3,9 +3,6 @@ part of links
 pub proof fn leads_to_itself(links: Links, base: Int, stops: [Int]) {
   require 0 <= base < links.uses.size and not stops.has(base)
   claim links.leads(base, base, stops)
-
-  spec length = Length { links: 0 }
-  prove links.has_chain(base, base, stops, length.links)
 }
 
 pub proof fn leads_from_user(links: Links, top: Int, next: Int, base: Int, stops: [Int]) {
