@@ -59,3 +59,13 @@ test "the download and the copy are the same Markdown" {
   expect tab.downloads()[0].text() == road_to_lemma_4.join("\n\n")
   expect tab.copied() == road_to_lemma_4.join("\n\n")
 }
+
+test "an export has the open objections, and not the resolved one" {
+  tab = open_tab("/")
+  select(tab, "2a")
+  tab.click("Export")
+  tab.click("Download Markdown")
+  expect tab.texts(css(".objection")).map(text => Text(text.cut(':').0))
+    == ["Emmy objects", "Sophie objects"]
+  expect tab.downloads()[0].text().lines().count(line => line.starts_with(">")) == 2
+}

@@ -72,3 +72,12 @@ test "two tabs see each other's marks" {
   second.click("Step")
   expect toned(first, "unchecked") == "1a 1b 3b 10b 23a"
 }
+
+test "a drag that stops at the edge of a word leaves that word out" {
+  tab = open_tab("/")
+  tab.point_at(word(1, "follow"), 11.0, 8.0)
+  tab.pointer_down()
+  tab.point_at(word(1, "found"), 1.0, 8.0)
+  tab.pointer_up()
+  expect tab.texts(css(".picked")) == ["follow", "Erdős,", "who"]
+}

@@ -47,3 +47,12 @@ test "with every objection resolved, nothing is shaded" {
 
   expect tab.has_text(css(".notes"), "No objection is open.") and toned(tab, "shaded") == ""
 }
+
+test "a doubt's card leaves out the objections that have been resolved" {
+  tab = open_tab("/")
+  select(tab, "10a")
+  tab.paste("Raise an objection", "Which sum?")
+  tab.click("Object")
+  tab.click("Close the passage")
+  expect tab.texts(css(".doubt:first-child .message .prose")) == ["Which sum?"]
+}

@@ -97,3 +97,23 @@ test "a LaTeX file becomes a draft whose lemmas name themselves" {
   tab.click("Claim")
   expect tab.texts(css(".notes h2")) == ["Lemma 1"]
 }
+
+test "Undo doesn't put a mark into another draft" {
+  tab = open_tab("/")
+  select(tab, "3b")
+  tab.click("Remove the mark")
+  start_draft(tab, euclid, "Ada")
+  tab.click("Undo")
+  expect tab.is_visible("The passages that you mark will appear here.")
+}
+
+test "the sample can be put back as it was" {
+  tab = open_tab("/")
+  select(tab, "13e")
+  tab.click("Resolve")
+  expect toned(tab, "doubted") == "12c 23b"
+  tab.click("Drafts")
+  tab.click("Reset the sample…")
+  tab.click("Reset")
+  expect toned(tab, "doubted") == "12c 13e 23b"
+}

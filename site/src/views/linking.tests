@@ -8,6 +8,7 @@ test "a passage lists what it uses, and what uses it" {
   select(tab, "13d")
   expect tab.texts(css(".uses .tag")) == ["5a", "11a", "13b", "13c"]
   expect tab.texts(css(".used-by .tag")) == ["13f"]
+  expect tab.texts(css("mark.used .tag")) == ["5a", "11a", "13b", "13c"]
   tab.click("Go to 11a")
   expect tab.texts(css(".notes h2")) == ["Lemma 4"]
 }

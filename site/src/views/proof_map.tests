@@ -39,3 +39,19 @@ test "a click on the map goes to the passage, or links to it" {
   tab.click("17a on the map")
   expect tab.texts(css(".uses .tag")) == ["17a"] and has_links(tab, "near", ["23b 23a", "23a 17a"])
 }
+
+test "a link's line runs from under its passage to the top of the one that it uses" {
+  tab = open_tab("/")
+  (top, base) = (tab.bounding_box("13d on the map"), tab.bounding_box("5a on the map"))
+  line = tab.bounding_box(css(".link[data-link='13d 5a']"))
+  gaps = [
+    line.x - (base.x + base.width / 2.0),
+    line.x + line.width - (top.x + top.width / 2.0),
+    line.y - (top.y + top.height),
+    line.y + line.height - base.y,
+  ]
+  expect gaps.all(gap => gap.abs() < 3.0)
+}
+
+expect curve_through([Point { x: 0.0, y: 0.0 }, Point { x: 50.0, y: 42.0 }])
+  == "M0 11C0 21 50 21 50 31"

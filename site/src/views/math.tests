@@ -1,0 +1,18 @@
+import test_tabs { css, open_tab }
+import ../helpers { start_draft }
+
+with test_tabs
+
+test "each part of a formula is drawn in its own place" {
+  tab = open_tab("/")
+  start_draft(tab, `So $\frac{a}{b} \binom{c}{d} e_f^g \sum_h^i \sqrt[j]{k} l^m n_o \odd$.`, "Ada")
+  parts = [
+    ("mfrac", "a b c d"), ("msubsup", "e f g"), ("munderover", "∑ h i"), ("mroot", "k j"),
+    ("msup", "l m"), ("msub", "n o"),
+  ]
+  for (element, expected) in parts {
+    expect tab.texts(css("#paper {element} > *")).join(" ") == expected
+  }
+
+  expect tab.texts(css("#paper .unknown")) == [`\odd`]
+}
