@@ -84,8 +84,9 @@ math {
   margin: 0;
 }
 
-.passage-options {
-  width: min(420px, 94vw);
+/* The list of passages to link to is as wide as its rows. */
+.passage-options [role="option"] {
+  width: min(400px, 90vw);
 }
 
 .passage-options .summary {

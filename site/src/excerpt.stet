@@ -13,7 +13,7 @@ pub fn Excerpt.of(goal: Mark, found: Survey, text: Draft) -> Excerpt {
   route = found.marks_at(order.route_to(found.argument, goal.number))
   total = found.marks.size.with_noun("marked passage", "marked passages")
   Excerpt {
-    title: "The road to {if goal.is_named { goal.title } else { goal.address }}",
+    title: "{if goal.is_named { goal.title } else { goal.address }} and what it rests on",
     summary: "It takes {route.size} of the {total} in “{text.title()}”. "
       + "Where it stands: {found.verdict(goal).lower_ascii()}.",
     items: route.map(mark => Item { mark, notes: notes_on(mark, found, route) }),

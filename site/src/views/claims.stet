@@ -49,11 +49,11 @@ pub view ExportDialog() {
   goal = shelf.survey.find(@exported else return) else return
 
   <dialog.Dialog class="export" aria-label="Export" on.close={@exported = none}>
-    <Road excerpt={Excerpt.of(goal, shelf.survey, shelf.text)}/>
+    <ExcerptView excerpt={Excerpt.of(goal, shelf.survey, shelf.text)}/>
   </dialog.Dialog>
 }
 
-view Road(excerpt: Excerpt) {
+view ExcerptView(excerpt: Excerpt) {
   fn download() {
     Files.download(File([excerpt.markdown(shelf.text)], "{excerpt.title}.md"))
   }

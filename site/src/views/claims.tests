@@ -29,8 +29,8 @@ test "an export says which of its passages go round in a loop" {
   expect tab.count(css(".fit"), showing: "Part of a loop.") == 4
 }
 
-const road_to_lemma_4 = [
-  "# The road to Lemma 4",
+const lemma_4_export = [
+  "# Lemma 4 and what it rests on",
   "It takes 7 of the 38 marked passages in “A prime between n and 2n”. Where it stands: rests on a doubt.",
   `**4b · Cited result: Binomial theorem.** By the binomial theorem, the coefficients $\binom{m}{k}$ add up to $2^m$.`,
   "*Settled.*",
@@ -55,9 +55,9 @@ test "the download and the copy are the same Markdown" {
   tab.click("Export 11a")
   tab.click("Download Markdown")
   tab.click("Copy")
-  expect tab.downloads().map(file => file.name) == ["The road to Lemma 4.md"]
-  expect tab.downloads()[0].text() == road_to_lemma_4.join("\n\n")
-  expect tab.copied() == road_to_lemma_4.join("\n\n")
+  expect tab.downloads().map(file => file.name) == ["Lemma 4 and what it rests on.md"]
+  expect tab.downloads()[0].text() == lemma_4_export.join("\n\n")
+  expect tab.copied() == lemma_4_export.join("\n\n")
 }
 
 test "an export has the open objections, and not the resolved one" {

@@ -7,9 +7,13 @@ math[display="block"] {
   overflow: auto hidden;
 }
 
-mtd {
-  padding: 0.1em 0.2em;
+mtable {
   math-style: inherit;
+}
+
+mtd {
+  padding: 0.15em 0.2em;
+  text-align: left;
 }
 
 .unknown {

@@ -102,8 +102,8 @@ text {
 
 .legend {
   display: grid;
-  grid-template-columns: repeat(auto-fit, minmax(136px, 1fr));
-  gap: 4px 8px;
+  grid-template-columns: repeat(auto-fit, minmax(128px, 1fr));
+  gap: 4px;
   margin: 0;
   padding: 10px 14px 12px;
   border-top: 1px solid var(--border);
