@@ -43,7 +43,7 @@ The owner may want any of these decided otherwise.
 
 These are proved for every argument, in site/src/rules. "Beneath" means along any chain of links.
 
-- **Shading.** A passage is shown as in doubt exactly when it, or something beneath it, has an open
+- **Shading.** A passage counts as in doubt exactly when it, or something beneath it, has an open
   objection.
 - **Settling.** A passage is settled exactly when it and everything beneath it are checked, have no
   open objection and are in no loop. So nothing that's settled uses something that isn't.
