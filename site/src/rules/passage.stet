@@ -27,7 +27,11 @@ pub type Passage {
 }
   // Removing a mark can't hide an open objection.
   claim if @is_removed {
-    every thread in @threads { not thread.is_open() }
+    every thread in @threads { thread.resolved_by is not none }
+  }
+  // A member has one check at most.
+  claim every later in 0..@checks.size {
+    every earlier in 0..later { @checks[earlier].by != @checks[later].by }
   }
 
 pub fn Passage.new() -> Passage { Passage {} }
@@ -42,23 +46,59 @@ pub fn Passage.has_open_objection(self) -> Bool {
 pub fn Passage.is_checked(self, basis: Basis) -> Bool { @checks.any(check => check.basis == basis) }
 
 pub fn Passage.apply(edit self, entry: Entry) {
+  // The kind, the name, each link and each discharge change just when an act says so.
+  claim @kind == if entry.act is :mark(kind) { kind } else { old @kind }
+  claim @name == if entry.act is :rename(name) { name } else { old @name }
+  claim every base: Span {
+    @uses.has(base)
+      == ((entry.act == :link(base) and base != entry.passage)
+        or (entry.act != :unlink(base) and (old @uses).has(base)))
+  }
+
+  claim every base: Span {
+    @discharges.has(base)
+      == (entry.act == :discharge(base)
+        or (entry.act != :undischarge(base) and (old @discharges).has(base)))
+  }
+
+  // A check is only made by checking, and withdrawn by unchecking or checking again, and never by
+  // anyone else.
+  claim every check: Check {
+    @checks.has(check)
+      == if check.by == entry.by and entry.act is :check(_) | :uncheck {
+        entry.act == :check(check.basis)
+      } else {
+        (old @checks).has(check)
+      }
+  }
+
+  // An objection opens a thread of its own, and nothing else does.
+  claim @threads.size == old @threads.size + Int(entry.act is :object(_))
+  claim if entry.act is :object(text) {
+    @threads[old @threads.size]
+      == Thread { id: entry.id, objection: signed(entry, text), replies: [], resolved_by: none }
+  }
+
   // No objection is ever lost or reworded, and only resolving it closes it.
-  claim @threads.size >= old @threads.size
   claim every i, thread in old @threads {
-    @threads[i].objection == thread.objection
+    @threads[i].id == thread.id
+      and @threads[i].objection == thread.objection
       and (@threads[i].is_open() or not thread.is_open() or entry.act == :resolve(thread.id))
   }
 
-  claim if entry.act is :object(_) { @threads.any(thread => thread.is_open()) }
-
-  // Nobody's check is made or withdrawn by anyone else.
-  claim every check in @checks {
-    if check.by != entry.by { (old @checks).has(check) }
+  // An act on a thread takes effect there, and leaves the other threads alone.
+  claim every i, thread in old @threads {
+    if every earlier in 0..i { (old @threads)[earlier].id != thread.id } {
+      is_answered(thread, entry, @threads[i])
+    } else {
+      @threads[i] == thread
+    }
   }
 
-  claim every check in old @checks {
-    if check.by != entry.by { @checks.has(check) }
-  }
+  // It's marked from when it's marked or objected to, until it's removed with no objection open.
+  claim @is_removed
+    == (not @has_open_objection()
+      and if entry.act is :unmark { true } else { old @is_removed and entry.act is not :mark(_) })
 
   match entry.act {
     :mark(kind) => (@kind, @is_removed) = (kind, false)
@@ -87,6 +127,22 @@ pub fn Passage.apply(edit self, entry: Entry) {
 
   // Someone may have objected at home to a passage that someone else removed.
   if @threads.any(thread => thread.is_open()) { @is_removed = false }
+}
+
+// The post that an entry's author wrote.
+pub spec fn signed(entry: Entry, text: Text) -> Post {
+  Post { id: entry.id, by: entry.by, at: entry.at, text }
+}
+
+// `now` has the replies and the state that the entry gives to `thread`.
+pub spec fn is_answered(thread: Thread, entry: Entry, now: Thread) -> Bool {
+  match entry.act {
+    :reply(id, text) if id == thread.id => now.replies == thread.replies + [signed(entry, text)]
+      and now.resolved_by == thread.resolved_by
+    :resolve(id) if id == thread.id => now == Thread { ..thread, resolved_by: entry.by }
+    :reopen(id) if id == thread.id => now == Thread { ..thread, resolved_by: none }
+    else => now == thread
+  }
 }
 
 fn thread_named(threads: [Thread], id: Str) -> edit Thread? {
