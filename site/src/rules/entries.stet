@@ -34,3 +34,9 @@ pub Act is Json
 // those, even if their clock is wrong.
 pub data Entry { key id: Text, turn: Size, by: Text, at: Moment, passage: Span, act: Act }
 pub Entry is Json
+
+pub spec fn have_distinct_ids(entries: [Entry]) -> Bool {
+  every later in 0..entries.size {
+    every earlier in 0..later { entries[earlier].id != entries[later].id }
+  }
+}

@@ -1,6 +1,7 @@
 // A draft and everything that the circle has done with it. Members swap these as files.
 import json { Json }
-import ./entries { Act, Entry, Span }
+import ./entries { Act, Entry, Span, have_distinct_ids }
+import ./last_word { agrees_with, is_fair_to }
 import ./passage { Passage }
 
 pub data Reading { draft: Text, entries: List<Entry> = [] }
@@ -29,13 +30,59 @@ pub fn Reading.merge(edit self, theirs: Reading) {
 
 // The entries in an order that doesn't depend on which copies were merged first.
 pub fn Reading.history(self) -> List<Entry> {
+  claim is_permutation(result, @entries)
+  claim every later in 0..result.size {
+    every earlier in 0..later { not comes_before(result[later], result[earlier]) }
+  }
+
   @entries.sorted_by(entry => (entry.turn, entry.at, entry.id[..]))
+}
+
+spec fn comes_before(a: Entry, b: Entry) -> Bool {
+  a.turn < b.turn or (a.turn == b.turn and (a.at < b.at or (a.at == b.at and a.id < b.id)))
 }
 
 // Every passage that has been marked, including any that have been removed since.
 pub fn Reading.replay(self) -> Map<Span, Passage> {
+  claim every span: Span {
+    result.has(span) == any entry in @entries { entry.passage == span }
+  }
+
+  claim every span, passage in result { agrees_with(@history(), span, passage) }
+  claim every span, passage in result { is_fair_to(@entries, span, passage) }
+
+  replayed(@history())
+}
+
+fn replayed(history: [Entry]) -> Map<Span, Passage> {
+  claim every span: Span {
+    result.has(span) == any entry in history { entry.passage == span }
+  }
+
+  claim every span, passage in result { agrees_with(history, span, passage) }
+  claim every span, passage in result { is_fair_to(history, span, passage) }
+
   var passages = Map<Span, Passage>()
-  for entry in @history() {
+  for at, entry in history {
+    invariant every span: Span {
+      passages.has(span) == any done in history[..at] { done.passage == span }
+    }
+
+    invariant every span: Span {
+      last_word.has_marks_of(history[..at], span, passages.get(span) else Passage())
+    }
+
+    invariant every span: Span {
+      last_word.has_objections_of(history[..at], span, passages.get(span) else Passage())
+    }
+
+    invariant if have_distinct_ids(history) {
+      every span, passage in passages { last_word.has_answers_of(history[..at], span, passage) }
+    }
+
+    invariant every span, passage in passages { is_fair_to(history[..at], span, passage) }
+
+    proof last_word.threads_are_distinct(history, at, passages.get(entry.passage) else Passage())
     passages.get_or_insert(entry.passage, Passage()).apply(entry)
   }
 

@@ -1,0 +1,143 @@
+// What a history of entries says about one passage: on each point, the last entry about it stands.
+// This is only for claims. It's written apart from `Passage.apply`, which it judges.
+import ./entries { Basis, Entry, Span, have_distinct_ids }
+import ./kinds { Kind }
+import ./passage { Check, Passage, Post, signed }
+
+part proofs/last_word
+
+// Two entries with one id would muddle their threads, and a file that has such a pair is refused.
+pub spec fn agrees_with(history: [Entry], span: Span, passage: Passage) -> Bool {
+  has_marks_of(history, span, passage)
+    and has_objections_of(history, span, passage)
+    and if have_distinct_ids(history) { has_answers_of(history, span, passage) }
+}
+
+// What would hurt a member is to lose their objection, or to have a check or a resolution put down
+// to them that they never made. This holds whatever the entries' order and ids.
+pub spec fn is_fair_to(entries: [Entry], span: Span, passage: Passage) -> Bool {
+  (every entry in entries {
+    if entry.passage == span and entry.act is :object(text) {
+      any thread in passage.threads {
+        thread.id == entry.id and thread.objection == signed(entry, text)
+      }
+    }
+  })
+    and (every thread in passage.threads {
+      if thread.resolved_by is some(name) {
+        any entry in entries {
+          entry.passage == span and entry.by == name and entry.act == :resolve(thread.id)
+        }
+      }
+    })
+    and every check in passage.checks {
+      any entry in entries {
+        entry.passage == span and entry.by == check.by and entry.act == :check(check.basis)
+      }
+    }
+}
+
+spec fn kind_in(history: [Entry], span: Span) -> Kind {
+  last = history.last() else return :step
+  if last.passage == span and last.act is :mark(kind) { return kind }
+  kind_in(history[..history.size - 1], span)
+}
+
+spec fn is_marked_in(history: [Entry], span: Span) -> Bool {
+  last = history.last() else return false
+  if last.passage == span and last.act is :mark(_) | :unmark { return last.act is :mark(_) }
+  is_marked_in(history[..history.size - 1], span)
+}
+
+pub spec fn is_linked_in(history: [Entry], span: Span, base: Span) -> Bool {
+  last = history.last() else return false
+  if last.passage == span and last.act == :link(base) { return base != span }
+  if last.passage == span and last.act == :unlink(base) { return false }
+  is_linked_in(history[..history.size - 1], span, base)
+}
+
+pub spec fn is_discharged_in(history: [Entry], span: Span, base: Span) -> Bool {
+  last = history.last() else return false
+  if last.passage == span and last.act == :discharge(base) { return true }
+  if last.passage == span and last.act == :undischarge(base) { return false }
+  is_discharged_in(history[..history.size - 1], span, base)
+}
+
+pub spec fn is_checked_in(history: [Entry], span: Span, by: Text, basis: Basis) -> Bool {
+  last = history.last() else return false
+  if last.passage == span and last.by == by and last.act is :check(_) | :uncheck {
+    return last.act == :check(basis)
+  }
+
+  is_checked_in(history[..history.size - 1], span, by, basis)
+}
+
+// The passage has the mark, links, discharges and checks that the history leaves it with. Only an
+// objection keeps a passage marked against the last word.
+pub spec fn has_marks_of(history: [Entry], span: Span, passage: Passage) -> Bool {
+  passage.kind == kind_in(history, span)
+    and (if is_marked_in(history, span) {
+      not passage.is_removed
+    } else {
+      passage.is_removed or passage.threads.size > 0
+    })
+    and (every base: Span { passage.uses.has(base) == is_linked_in(history, span, base) })
+    and (every base: Span {
+      passage.discharges.has(base) == is_discharged_in(history, span, base)
+    })
+    and every check: Check {
+      passage.checks.has(check) == is_checked_in(history, span, check.by, check.basis)
+    }
+}
+
+// The objections that were raised to a passage, in order.
+spec fn objections_in(history: [Entry], span: Span) -> [Post] {
+  claim every post in result {
+    any entry in history {
+      entry.passage == span and entry.act == :object(post.text) and post == signed(entry, post.text)
+    }
+  }
+
+  last = history.last() else return []
+  before = objections_in(history[..history.size - 1], span)
+  if last.passage == span and last.act is :object(text) {
+    before + [signed(last, text)]
+  } else {
+    before
+  }
+}
+
+spec fn replies_in(history: [Entry], span: Span, thread: Text) -> [Post] {
+  last = history.last() else return []
+  if last.passage == span and last.id == thread and last.act is :object(_) { return [] }
+  before = replies_in(history[..history.size - 1], span, thread)
+  if last.passage == span and last.act is :reply(id, text) and id == thread {
+    before + [signed(last, text)]
+  } else {
+    before
+  }
+}
+
+spec fn resolver_in(history: [Entry], span: Span, thread: Text) -> Text? {
+  last = try history.last()
+  if last.passage == span and last.id == thread and last.act is :object(_) { return none }
+  if last.passage == span and last.act == :resolve(thread) { return last.by }
+  if last.passage == span and last.act == :reopen(thread) { return none }
+  resolver_in(history[..history.size - 1], span, thread)
+}
+
+// The passage has a thread for each objection, and no others.
+pub spec fn has_objections_of(history: [Entry], span: Span, passage: Passage) -> Bool {
+  passage.threads.size == objections_in(history, span).size and every i, thread in passage.threads {
+    thread.objection == objections_in(history, span)[i] and thread.id == thread.objection.id
+  }
+}
+
+// Each thread has the replies that came after its objection, and was last resolved or reopened as
+// the history says.
+pub spec fn has_answers_of(history: [Entry], span: Span, passage: Passage) -> Bool {
+  every thread in passage.threads {
+    thread.replies == replies_in(history, span, thread.id)
+      and thread.resolved_by == resolver_in(history, span, thread.id)
+  }
+}
