@@ -4,6 +4,8 @@ import ./entries { Act, Entry, Span, have_distinct_ids }
 import ./last_word { agrees_with, is_fair_to }
 import ./passage { Passage }
 
+part proofs/reading
+
 pub data Reading { draft: Text, entries: List<Entry> = [] }
 pub Reading is Json
 
@@ -31,6 +33,7 @@ pub fn Reading.merge(edit self, theirs: Reading) {
 // The entries in an order that doesn't depend on which copies were merged first.
 pub fn Reading.history(self) -> List<Entry> {
   claim is_permutation(result, @entries)
+  claim if have_distinct_ids(@entries) { have_distinct_ids(result) }
   claim every later in 0..result.size {
     every earlier in 0..later { not comes_before(result[later], result[earlier]) }
   }
