@@ -1,18 +1,46 @@
 // The file that members pass round. It holds the draft and every entry.
 import json
+import ./rules/entries { Span, have_distinct_ids }
 import ./rules/reading { Reading }
-import ./text/draft
+import ./text/draft { Draft }
 
 pub fn write(shared: Reading) -> Text { json.encode(shared) }
 
 // Returns none unless it's a reading that this page could have written.
 pub fn read(text: Str) -> Reading? {
   found = try json.try_decode<Reading>(text)
-  parsed = draft.parse(found.draft)
-  word_starts = Set.of(parsed.blocks.flat_map(block => block.words.map(word => word.span.start)))
+  if is_sound(found, draft.parse(found.draft)) { found } else { none }
+}
 
-  is_sound = not parsed.sentences().is_empty()
+// `text` is the reading's draft, parsed.
+pub fn is_sound(found: Reading, text: Draft) -> Bool {
+  claim result
+    == (not text.sentences().is_empty()
+      and have_distinct_ids(found.entries)
+      and every entry in found.entries { is_whole_words(entry.passage, text) })
+
+  markable = text.blocks.filter(block => block.number is not none).flat_map(block => block.words)
+  starts = Set.of(markable.map(word => word.span.start))
+  ends = Set.of(markable.map(word => word.span.end))
+  not text.sentences().is_empty()
     and Set.of(found.entries.map(entry => entry.id)).size == found.entries.size
-    and found.entries.all(entry => word_starts.has(entry.passage.start))
-  if is_sound { found } else { none }
+    and found.entries.all(entry => starts.has(entry.passage.start) and ends.has(entry.passage.end))
+}
+
+// It begins where a word of some paragraph begins, and ends where one ends.
+pub spec fn is_whole_words(span: Span, text: Draft) -> Bool {
+  (any block in text.blocks {
+    block.number is not none and any word in block.words { word.span.start == span.start }
+  })
+    and any block in text.blocks {
+      block.number is not none and any word in block.words { word.span.end == span.end }
+    }
+}
+
+pub proof fn reads_back(shared: Reading) {
+  claim if write(shared) returns file {
+    if read(file) returns found {
+      (found == shared) == is_sound(shared, draft.parse(shared.draft))
+    }
+  }
 }

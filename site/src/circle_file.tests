@@ -1,4 +1,4 @@
-import ./rules/entries { Span }
+import ./rules/entries { Act, Entry, Span }
 import ./sample/sample { sample_reading }
 
 expect read(write(sample_reading)) == sample_reading
@@ -9,4 +9,29 @@ test "a file whose entries don't fit its draft is refused" {
   adrift.entries[0].passage = Span { start: 90_000, end: 90_010 }
   doubled.entries.push(doubled.entries[0])
   expect read(write(adrift)) is none and read(write(doubled)) is none
+}
+
+const source = "# A title\n\nOne step. And another."
+
+fn with_entry(passage: Span, act: Act, turn: Size = 1) -> Reading {
+  entry = Entry { id: "only", turn, by: "Ann", at: Moment.from_ms(0), passage, act }
+  Reading { draft: source, entries: [entry] }
+}
+
+fn is_accepted(shared: Reading) -> Bool { read(write(shared)) == shared }
+
+fn accepts_passage(start: Size, end: Size) -> Bool {
+  is_accepted(with_entry(Span { start, end }, :mark(:step)))
+}
+
+test accepts_passage {
+  11, 14     => true  // One word.
+  11, 33     => true  // Up to the draft's very end.
+  11, 34     => false
+  11, 90_000 => false
+  11, 13     => false  // Part of a word.
+  12, 14     => false
+  11, 15     => false  // A word and a space.
+  2, 9       => false  // The heading.
+  2, 14      => false
 }
