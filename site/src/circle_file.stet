@@ -4,6 +4,8 @@ import ./rules/entries { Span, have_distinct_ids }
 import ./rules/reading { Reading }
 import ./text/draft { Draft }
 
+part proofs/circle_file
+
 pub fn write(shared: Reading) -> Text { json.encode(shared) }
 
 // Returns none unless it's a reading that this page could have written.
@@ -35,12 +37,4 @@ pub spec fn is_whole_words(span: Span, text: Draft) -> Bool {
     and any block in text.blocks {
       block.number is not none and any word in block.words { word.span.end == span.end }
     }
-}
-
-pub proof fn reads_back(shared: Reading) {
-  claim if write(shared) returns file {
-    if read(file) returns found {
-      (found == shared) == is_sound(shared, draft.parse(shared.draft))
-    }
-  }
 }

@@ -1,4 +1,5 @@
 import ./rules/entries { Act, Entry, Span }
+import ./rules/reading { Clash }
 import ./sample/sample { sample_reading }
 
 expect read(write(sample_reading)) == sample_reading
@@ -34,4 +35,15 @@ test accepts_passage {
   11, 15     => false  // A word and a space.
   2, 9       => false  // The heading.
   2, 14      => false
+}
+
+const first = Span { start: 11, end: 20 }
+const second = Span { start: 21, end: 33 }
+
+test "a merge that would give one id to two entries is refused, and our file still reads back" {
+  var ours = with_entry(first, :object("Why?"))
+  theirs = each(with_entry(second, :object("Why?")), with_entry(first, :object("Why not?")))
+  expect is_accepted(ours) and is_accepted(theirs)
+  expect ours.merge(theirs) fails Clash {}
+  expect ours == with_entry(first, :object("Why?")) and is_accepted(ours)
 }

@@ -15,19 +15,38 @@ pub fn Reading.record(edit self, passage: Span, act: Act, id: Str, by: Str, at: 
   @entries.push(Entry { id, turn, by, at, passage, act })
 }
 
-// Takes in another member's copy.
+// The two copies give one id to different entries, so one of them has been edited by hand.
+pub data Clash {}
+
+// Takes in another member's copy, whole or not at all.
 pub fn Reading.merge(edit self, theirs: Reading) {
   require theirs.draft == @draft
 
   // Nobody's work is lost, none is made up, and a file that's opened again adds nothing.
   claim @draft == old @draft and @entries.starts_with(old @entries)
-  claim every entry in theirs.entries { @entries.has(entry) }
+  claim if succeeds {
+    every entry in theirs.entries { @entries.has(entry) }
+  }
+
   claim every entry in @entries[(old @entries).size..] {
     theirs.entries.has(entry) and not (old @entries).has(entry)
   }
 
+  // It's only refused for an entry that would take the id of one of ours.
+  claim fails == any entry in theirs.entries {
+    not (old @entries).has(entry) and any ours in old @entries { ours.id == entry.id }
+  }
+
+  claim if fails { identical(self, old self) }
+  claim if have_distinct_ids(old @entries) and have_distinct_ids(theirs.entries) {
+    have_distinct_ids(@entries)
+  }
+
   known = Set.of(@entries)
-  @entries.append(theirs.entries.filter(entry => not known.has(entry)))
+  taken_ids = Set.of(@entries.map(entry => entry.id))
+  added = theirs.entries.filter(entry => not known.has(entry))
+  if added.any(entry => taken_ids.has(entry.id)) { fail Clash {} }
+  @entries.append(added)
 }
 
 // The entries in an order that doesn't depend on which copies were merged first.

@@ -2,7 +2,7 @@
 import page
 import storage
 import ../rules/entries { Act, Span }
-import ../rules/reading { Reading }
+import ../rules/reading { Clash, Reading }
 import ../sample/sample { sample_reading }
 import ../survey { Survey }
 import ../text/draft
@@ -57,7 +57,7 @@ pub fn open(key: Str) {
   _ = Storage.set(:local, "open", key)
 }
 
-pub type Arrival = new_draft | merged(entry_count: Int)
+pub type Arrival = new_draft | merged(entry_count: Int) | clashed
 
 // Opens a reading. If its draft is here already, the two are merged, so nothing is overwritten.
 pub fn take_in(theirs: Reading) -> Arrival {
@@ -65,7 +65,7 @@ pub fn take_in(theirs: Reading) -> Arrival {
   key = known else page.uuid()
   var ours = if known is none { Reading { draft: theirs.draft } } else { shelved(key) }
   count_before = ours.entries.size
-  ours.merge(theirs)
+  ours.merge(theirs) catch Clash(_) { return :clashed }
   @saved.set(key, ours)
   open(key)
   if known is none { :new_draft } else { :merged(ours.entries.size - count_before) }

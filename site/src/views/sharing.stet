@@ -58,6 +58,11 @@ action merge(file: File) {
     :merged(count) => {
       toasts.show("Merged {count.with_noun("change", "changes")} from {name}.", kind: :success)
     }
+    :clashed => {
+      reason =
+        "{name} has another version of a change that you already have, so nothing was merged."
+      return toasts.show("{reason} One of the two copies has been edited by hand.", kind: :error)
+    }
   }
 
   @is_open = false

@@ -1,5 +1,7 @@
 import test_tabs { BrowserTab, css, open_tab }
+import ../circle_file
 import ../helpers { select, start_draft, toned, word }
+import ../sample/sample { sample_reading }
 
 with test_tabs
 
@@ -51,6 +53,21 @@ test "a file that isn't a circle's changes nothing" {
   merge_file(tab, `{"draft": 7}`)
   expect tab.is_visible("theirs.json isn’t a circle’s file, so nothing was changed.")
   expect toned(tab, "doubted") == "12c 13e 23b"
+}
+
+test "a file that rewords an objection is refused whole, and what's saved next can be merged" {
+  var edited = copy sample_reading
+  edited.entries[edited.entries.size - 1].act = :object("Never mind.")
+  edited.record(edited.entries[0].passage, :object("Why?"), "new", "Bo", Moment.from_ms(0))
+
+  (ada, bo) = (open_tab("/", browser: "ada"), open_tab("/", browser: "bo"))
+  merge_file(ada, circle_file.write(edited))
+  expect ada.has_text(css("body"), "theirs.json has another version of a change")
+  ada.click("Close")
+  expect toned(ada, "doubted") == "12c 13e 23b"
+
+  send(ada, bo)
+  expect bo.is_visible("You already have everything in theirs.json.")
 }
 
 test "a full disk is reported, and the work can still be saved as a file" {
