@@ -1,6 +1,6 @@
 // The file that members pass round. It holds the draft and every entry.
 import json
-import ./rules/entries { Span, have_distinct_ids }
+import ./rules/entries { Entry, Span, have_distinct_ids }
 import ./rules/reading { Reading }
 import ./text/draft { Draft }
 
@@ -19,6 +19,7 @@ pub fn is_sound(found: Reading, text: Draft) -> Bool {
   claim result
     == (not text.sentences().is_empty()
       and have_distinct_ids(found.entries)
+      and found.has_turns_left()
       and every entry in found.entries { is_whole_words(entry.passage, text) })
 
   markable = text.blocks.filter(block => block.number is not none).flat_map(block => block.words)
@@ -26,6 +27,7 @@ pub fn is_sound(found: Reading, text: Draft) -> Bool {
   ends = Set.of(markable.map(word => word.span.end))
   not text.sentences().is_empty()
     and Set.of(found.entries.map(entry => entry.id)).size == found.entries.size
+    and found.has_turns_left()
     and found.entries.all(entry => starts.has(entry.passage.start) and ends.has(entry.passage.end))
 }
 

@@ -47,3 +47,13 @@ test "a merge that would give one id to two entries is refused, and our file sti
   expect ours.merge(theirs) fails Clash {}
   expect ours == with_entry(first, :object("Why?")) and is_accepted(ours)
 }
+
+test "a file can't use up the turns, which would leave an objection that nobody could resolve" {
+  expect not is_accepted(with_entry(first, :object("Why?"), turn: 1 << 56))
+
+  // The resolver's clock is behind, so only its turn puts it after the objection.
+  var ours = with_entry(first, :object("Why?"), turn: each(1, 40, 1_000_001))
+  expect is_accepted(ours)
+  ours.record(first, :resolve("only"), "answer", "Bo", Moment.from_ms(-1))
+  expect is_accepted(ours) and not ours.replay()[first].has_open_objection()
+}

@@ -9,7 +9,26 @@ part proofs/reading
 pub data Reading { draft: Text, entries: List<Entry> = [] }
 pub Reading is Json
 
+// No turn is above the number of entries, unless some have been cut out of a file. This many may
+// be.
+const most_missing = 1_000_000
+
+// There's always a later turn to give to the next entry.
+pub fn Reading.has_turns_left(self) -> Bool {
+  @entries.all(entry => entry.turn - most_missing <= @entries.size)
+}
+
 pub fn Reading.record(edit self, passage: Span, act: Act, id: Str, by: Str, at: Moment) {
+  claim @draft == old @draft and @entries.size == old @entries.size + 1
+  claim @entries
+    == old @entries + [Entry { id, turn: @entries[old @entries.size].turn, by, at, passage, act }]
+
+  // It's replayed after all that its author had seen, whatever the clocks say.
+  claim if (old self).has_turns_left() {
+    @has_turns_left()
+      and every seen in old @entries { seen.turn < @entries[old @entries.size].turn }
+  }
+
   last_turn = @entries.map(entry => entry.turn).max() else 0
   turn = Size.of(last_turn + 1) else last_turn
   @entries.push(Entry { id, turn, by, at, passage, act })
@@ -42,11 +61,16 @@ pub fn Reading.merge(edit self, theirs: Reading) {
     have_distinct_ids(@entries)
   }
 
+  claim if succeeds and have_distinct_ids(theirs.entries) { @entries.size >= theirs.entries.size }
+
   known = Set.of(@entries)
   taken_ids = Set.of(@entries.map(entry => entry.id))
   added = theirs.entries.filter(entry => not known.has(entry))
   if added.any(entry => taken_ids.has(entry.id)) { fail Clash {} }
   @entries.append(added)
+  prove if have_distinct_ids(theirs.entries) { theirs.entries.size <= @entries.size } by {
+    pigeonhole(theirs.entries, entry => entry, @entries)
+  }
 }
 
 // The entries in an order that doesn't depend on which copies were merged first.
