@@ -15,8 +15,16 @@ pub fn in_order(passages: Map<Span, Passage>) -> List<Marked> {
     not marked.passage.is_removed and passages.get(marked.span) == marked.passage
   }
 
+  // So each comes once.
+  claim every later in 0..result.size {
+    every earlier in 0..later { result[earlier].span < result[later].span }
+  }
+
   var marks = List<Marked>()
   for span, passage in passages {
+    invariant every marked in marks { not _rest.has(marked.span) }
+    invariant marks.all_distinct(marked => marked.span)
+
     if not passage.is_removed { marks.push(Marked { span, passage }) }
   }
 
@@ -35,12 +43,19 @@ pub fn argument_of(marks: [Marked]) -> Argument {
       }
   }
 
-  // Nothing discharges an assumption unless a member said so.
+  // A step or a claim discharges a temporary assumption just when a member said so.
   claim every top, node in result.nodes {
-    every base in node.discharges {
-      0 <= base < marks.size and marks[top].passage.discharges.has(marks[base].span)
+    every base: Int {
+      node.discharges.has(base)
+        == (0 <= base < marks.size
+          and marks[top].passage.kind is :step | :assertion
+          and marks[base].passage.kind is :temporary
+          and marks[top].passage.discharges.has(marks[base].span))
     }
   }
+
+  // Both are in the draft's order, so a check doesn't depend on the order in which they were made.
+  claim every node in result.nodes { is_ascending(node.uses) and is_ascending(node.discharges) }
 
   // A passage is checked exactly when someone's check was of what it now is, uses and discharges.
   claim every top, node in result.nodes {
@@ -49,6 +64,12 @@ pub fn argument_of(marks: [Marked]) -> Argument {
   }
 
   Argument(marks.map(marked => node_of(marks, marked.passage)))
+}
+
+pub spec fn is_ascending(numbers: [Int]) -> Bool {
+  every later in 0..numbers.size {
+    every earlier in 0..later { numbers[earlier] < numbers[later] }
+  }
 }
 
 fn node_of(marks: [Marked], passage: Passage) -> Node {
@@ -67,6 +88,7 @@ fn node_of(marks: [Marked], passage: Passage) -> Node {
 fn numbers_of(marks: [Marked], spans: [Span]) -> List<Int> {
   claim every number in result { 0 <= number < marks.size }
   claim every number, marked in marks { result.has(number) == spans.has(marked.span) }
+  claim is_ascending(result)
 
   var numbers = List<Int>()
   for number, marked in marks {

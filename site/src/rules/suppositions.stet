@@ -19,17 +19,29 @@ spec fn discharges(argument: Argument, passage: Int, assumption: Int) -> Bool {
     and argument.nodes[passage].discharges.has(assumption)
 }
 
+// `found` says just how far its assumption reaches.
+pub spec fn is_followed(argument: Argument, found: Supposition) -> Bool {
+  argument.has(found.assumption)
+    and (every passage: Int {
+      found.dischargers.has(passage) == discharges(argument, passage, found.assumption)
+    })
+    // A passage carries it exactly when some chain of links leads there past no discharging step.
+    and (every top: Int {
+      found.carriers.has(top)
+        == (argument.has(top) and argument.links.leads(top, found.assumption, found.dischargers))
+    })
+    and every top: Int {
+      found.escapes.has(top)
+        == (argument.has(top)
+          and found.carriers.has(top)
+          and argument.nodes[top].kind is :assertion
+          and not any step in found.dischargers { argument.links.leads(step, top, []) })
+    }
+}
+
 pub fn follow(argument: Argument, assumption: Int) -> Supposition {
   require argument.has(assumption)
-  claim result.assumption == assumption
-  claim every passage: Int {
-    result.dischargers.has(passage) == discharges(argument, passage, assumption)
-  }
-
-  // A passage carries it exactly when some chain of links leads there past no discharging step.
-  claim every top in 0..argument.nodes.size {
-    result.carriers.has(top) == argument.links.leads(top, assumption, result.dischargers)
-  }
+  claim result.assumption == assumption and is_followed(argument, result)
 
   dischargers = argument.all().filter(passage => {
     node = argument.nodes[passage]
@@ -49,6 +61,11 @@ pub fn follow(argument: Argument, assumption: Int) -> Supposition {
 pub fn follow_all(argument: Argument) -> List<Supposition> {
   claim every passage in 0..argument.nodes.size {
     result.any(found => found.assumption == passage) == (argument.nodes[passage].kind is :temporary)
+  }
+
+  claim every found in result { is_followed(argument, found) }
+  claim every later in 0..result.size {
+    every earlier in 0..later { result[earlier].assumption < result[later].assumption }
   }
 
   temporary = argument.all().filter(passage => argument.nodes[passage].kind is :temporary)
