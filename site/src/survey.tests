@@ -1,3 +1,4 @@
+import json
 import ./rules/entries { Act }
 
 const source = "Suppose so. Then this. Hence that.\n\n**Lemma 1.** All is well."
@@ -6,8 +7,10 @@ const step = Span { start: 12, end: 22 }
 const last_step = Span { start: 23, end: 34 }
 const lemma = Span { start: 49, end: 61 }
 
+// Two copies only share an id where they did the same thing.
 fn act(edit reading: Reading, passage: Span, done: Act) {
-  reading.record(passage, done, "{reading.entries.size}", "Ann", Moment.from_ms(0))
+  id = "{reading.entries.size} {json.encode((passage, done))}"
+  reading.record(passage, done, id, "Ann", Moment.from_ms(0))
 }
 
 fn survey_of(reading: Reading) -> Survey { Survey.of(reading, draft.parse(source)) }
