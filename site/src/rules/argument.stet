@@ -100,6 +100,13 @@ pub fn Argument.standing(self, top: Int) -> Standing {
     }
   }
 
+  // Otherwise it's named for the first thing that holds it back.
+  claim if result is not :doubted | :shaded {
+    (result is :circular) == any base in 0..@nodes.size { @needs(top, base) and @is_in_loop(base) }
+  }
+
+  claim if result is :unchecked | :waiting { (result is :waiting) == @nodes[top].is_checked }
+
   needed = @needed_by(top)
   if @nodes[top].has_open_objection { return :doubted }
   if needed.any(base => @nodes[base].has_open_objection) { return :shaded }

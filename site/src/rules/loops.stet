@@ -3,9 +3,33 @@ import graph
 import ./argument { Argument }
 
 // Each passage uses the next, and the last uses the first.
+spec fn goes_round(argument: Argument, passages: [Int]) -> Bool {
+  passages.size > 0
+    and passages.all(passage => argument.has(passage))
+    and argument.nodes[passages[passages.size - 1]].uses.has(passages[0])
+    and every i in 1..passages.size { argument.nodes[passages[i - 1]].uses.has(passages[i]) }
+}
+
+// All of them are real loops, and no circular passage is left out.
+pub spec fn are_the_loops(argument: Argument, loops: [List<Int>]) -> Bool {
+  (every found in loops { goes_round(argument, found) })
+    and every passage in 0..argument.nodes.size {
+      if argument.is_in_loop(passage) {
+        any found in loops { found.has(passage) }
+      }
+    }
+}
+
 fn is_loop(argument: Argument, passages: [Int]) -> Bool {
+  require passages.all(passage => argument.has(passage))
+  claim result == goes_round(argument, passages)
+
   var user = passages.last() else return false
-  for passage in passages {
+  for at, passage in passages {
+    invariant user == passages[if at == 0 { passages.size - 1 } else { at - 1 }]
+    invariant at == 0 or argument.nodes[passages[passages.size - 1]].uses.has(passages[0])
+    invariant every i in 1..at { argument.nodes[passages[i - 1]].uses.has(passages[i]) }
+
     if not argument.nodes[user].uses.has(passage) { return false }
     user = passage
   }
@@ -15,10 +39,7 @@ fn is_loop(argument: Argument, passages: [Int]) -> Bool {
 
 // Short loops that between them take in every circular passage.
 pub fn find_loops(argument: Argument) -> List<List<Int>> {
-  claim every found in result { is_loop(argument, found) }
-  claim every passage in 0..argument.nodes.size {
-    if argument.is_in_loop(passage) { result.any(found => found.has(passage)) }
-  }
+  claim are_the_loops(argument, result)
 
   uses = graph.Graph.of_lists(argument.links.uses)
   var loops = List<List<Int>>()

@@ -21,6 +21,14 @@ pub fn route_to(argument: Argument, goal: Int) -> List<Int> {
     }
   }
 
+  // The author's order is only changed to put off a passage until what it rests on has been read.
+  claim every later in 0..result.size {
+    every earlier in 0..later {
+      result[earlier] < result[later]
+        or any base in result[earlier]..argument.nodes.size { argument.needs(result[later], base) }
+    }
+  }
+
   places = argument.all().map(passage => place_of(argument, passage))
   prove every top in 0..places.size {
     every base in 0..places.size {
