@@ -1,5 +1,5 @@
 // All that the page shows about a reading, worked out from its entries.
-import ./rules/argument { Argument, Standing }
+import ./rules/argument { Argument, Node, Standing }
 import ./rules/entries { Basis, Span }
 import ./rules/findings { Doubt }
 import ./rules/loops
@@ -24,16 +24,69 @@ pub data Mark {
   supposing: List<Int>,
 }
 
-pub data Survey {
-  marks: List<Mark>,
-  argument: Argument,
-  doubts: List<Doubt>,
-  loops: List<List<Int>>,
-  unused: List<Int>,
-  suppositions: List<Supposition>,
+// The views draw nothing but a survey, so its claims carry the rules as far as the page.
+pub type Survey {
+  pub readonly marks: List<Mark>,
+  pub readonly argument: Argument,
+  pub readonly doubts: List<Doubt>,
+  pub readonly loops: List<List<Int>>,
+  pub readonly unused: List<Int>,
+  pub readonly suppositions: List<Supposition>,
+}
+  // The marks are the argument's passages, once each and in the draft's order.
+  claim @marks.size == @argument.nodes.size
+  claim every later, mark in @marks {
+    mark.number == later and every earlier in 0..later { @marks[earlier].span < mark.span }
+  }
+  claim every top, mark in @marks { is_node_of(@marks, mark, @argument.nodes[top]) }
+  // What's said of each mark, and each list of findings, is what the rules give for that argument.
+  claim every top, mark in @marks { mark.standing == @argument.standing(top) }
+  claim every top, mark in @marks { suppositions.are_carried(@suppositions, top, mark.supposing) }
+  claim suppositions.are_all_followed(@argument, @suppositions)
+  claim findings.is_ranking(@argument, @doubts)
+  claim findings.are_unused(@argument, @unused)
+  claim loops.are_the_loops(@argument, @loops)
+
+// The node has what the members recorded of the mark, and the mark's basis is what a check has to
+// have seen.
+spec fn is_node_of(marks: [Mark], mark: Mark, node: Node) -> Bool {
+  node.kind == mark.passage.kind
+    and node.has_open_objection
+      == (any thread in mark.passage.threads { thread.resolved_by is none })
+    and node.is_checked == (any check in mark.passage.checks { check.basis == mark.basis })
+    and (every base: Int {
+      node.uses.has(base) == (0 <= base < marks.size and mark.passage.uses.has(marks[base].span))
+    })
+    and (every base: Int {
+      node.discharges.has(base)
+        == (0 <= base < marks.size
+          and mark.passage.kind is :step | :assertion
+          and marks[base].passage.kind is :temporary
+          and mark.passage.discharges.has(marks[base].span))
+    })
+    and mark.basis.kind == node.kind
+    and are_spans_of(marks, node.uses, mark.basis.uses)
+    and are_spans_of(marks, node.discharges, mark.basis.discharges)
+}
+
+spec fn are_spans_of(marks: [Mark], numbers: [Int], spans: [Span]) -> Bool {
+  marked.is_ascending(numbers)
+    and spans.size == numbers.size
+    and every i, number in numbers { 0 <= number < marks.size and spans[i] == marks[number].span }
 }
 
 pub fn Survey.of(reading: Reading, text: Draft) -> Survey {
+  // The marks are the passages that the entries leave marked, with all that was said of them.
+  claim every mark in result.marks {
+    not mark.passage.is_removed and reading.replay().get(mark.span) == mark.passage
+  }
+
+  claim every span, passage in reading.replay() {
+    if not passage.is_removed {
+      any mark in result.marks { mark.span == span }
+    }
+  }
+
   passages = reading.replay()
   addresses = addresses_of(passages, text)
   found = marked.in_order(passages)
@@ -42,9 +95,18 @@ pub fn Survey.of(reading: Reading, text: Draft) -> Survey {
 
   var marks = List<Mark>()
   for number, each_marked in found {
+    invariant marks.size == number
+    invariant every i, mark in marks {
+      mark.number == i
+        and mark.span == found[i].span
+        and mark.passage == found[i].passage
+        and mark.basis == marked.basis_of(found, argument.nodes[i])
+        and mark.standing == argument.standing(i)
+        and suppositions.are_carried(followed, i, mark.supposing)
+    }
+
     (span, passage) = (each_marked.span, each_marked.passage)
     name = name_of(span, passage, text)
-    carried = followed.filter(it => it.assumption != number and it.carriers.has(number))
     marks.push(Mark {
       span,
       number,
@@ -54,7 +116,7 @@ pub fn Survey.of(reading: Reading, text: Draft) -> Survey {
       passage,
       basis: marked.basis_of(found, argument.nodes[number]),
       standing: argument.standing(number),
-      supposing: carried.map(it => it.assumption),
+      supposing: suppositions.carried_by(followed, number),
     })
   }
 

@@ -58,18 +58,43 @@ pub fn follow(argument: Argument, assumption: Int) -> Supposition {
   Supposition { assumption, dischargers, carriers, escapes }
 }
 
-pub fn follow_all(argument: Argument) -> List<Supposition> {
-  claim every passage in 0..argument.nodes.size {
-    result.any(found => found.assumption == passage) == (argument.nodes[passage].kind is :temporary)
-  }
+// Each temporary assumption is followed once, in the order of the draft.
+pub spec fn are_all_followed(argument: Argument, all: [Supposition]) -> Bool {
+  (every passage in 0..argument.nodes.size {
+    (any found in all { found.assumption == passage })
+      == (argument.nodes[passage].kind is :temporary)
+  })
+    and (every found in all { is_followed(argument, found) })
+    and every later in 0..all.size {
+      every earlier in 0..later { all[earlier].assumption < all[later].assumption }
+    }
+}
 
-  claim every found in result { is_followed(argument, found) }
-  claim every later in 0..result.size {
-    every earlier in 0..later { result[earlier].assumption < result[later].assumption }
-  }
+pub fn follow_all(argument: Argument) -> List<Supposition> {
+  claim are_all_followed(argument, result)
 
   temporary = argument.all().filter(passage => argument.nodes[passage].kind is :temporary)
   temporary.map(assumption => follow(argument, assumption))
+}
+
+// `carried` has just the assumptions that reach the passage, apart from itself.
+pub spec fn are_carried(all: [Supposition], passage: Int, carried: [Int]) -> Bool {
+  (every base in carried {
+    base != passage
+      and any found in all { found.assumption == base and found.carriers.has(passage) }
+  })
+    and every found in all {
+      if found.assumption != passage and found.carriers.has(passage) {
+        carried.has(found.assumption)
+      }
+    }
+}
+
+pub fn carried_by(all: [Supposition], passage: Int) -> List<Int> {
+  claim are_carried(all, passage, result)
+
+  carried = all.filter(found => found.assumption != passage and found.carriers.has(passage))
+  carried.map(found => found.assumption)
 }
 
 // What would hurt a group is for an assumption to slip off a passage that nobody said discharges
