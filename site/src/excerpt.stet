@@ -10,6 +10,20 @@ pub data Excerpt { title: Text, summary: Text, items: List<Item> }
 pub data Item { mark: Mark, notes: Text }
 
 pub fn Excerpt.of(goal: Mark, found: Survey, text: Draft) -> Excerpt {
+  require found.argument.has(goal.number)
+
+  // It has the goal and all that it rests on, as the survey has them, and nothing else.
+  claim every item in result.items {
+    found.argument.has(item.mark.number) and item.mark == found.marks[item.mark.number]
+  }
+
+  claim every base in 0..found.marks.size {
+    (any item in result.items { item.mark.number == base })
+      == found.argument.links.leads(goal.number, base, [])
+  }
+
+  claim order.is_readable(found.argument, result.items.map(item => item.mark.number))
+
   route = found.marks_at(order.route_to(found.argument, goal.number))
   total = found.marks.size.with_noun("marked passage", "marked passages")
   Excerpt {

@@ -1,13 +1,17 @@
 // All that the page shows about a reading, worked out from its entries.
 import ./rules/argument { Argument, Node, Standing }
-import ./rules/entries { Basis, Span }
+import ./rules/entries { Basis, Entry, Span }
 import ./rules/findings { Doubt }
+import ./rules/last_word
+import ./rules/links
 import ./rules/loops
 import ./rules/marked
-import ./rules/passage { Passage }
+import ./rules/passage { Check, Passage }
 import ./rules/reading { Reading }
 import ./rules/suppositions { Supposition }
 import ./text/draft { Draft }
+
+part proofs/survey
 
 // A marked passage. Its `number` is its place in the survey and in the argument.
 pub data Mark {
@@ -87,6 +91,22 @@ pub fn Survey.of(reading: Reading, text: Draft) -> Survey {
     }
   }
 
+  claim every mark in result.marks {
+    last_word.agrees_with(reading.history(), mark.span, mark.passage)
+  }
+
+  claim every mark in result.marks {
+    last_word.is_fair_to(reading.entries, mark.span, mark.passage)
+  }
+
+  // No passage is left out while an objection to it is unresolved.
+  claim every raised in reading.entries {
+    if raised.act is :object(_)
+        and every entry in reading.entries { entry.act != :resolve(raised.id) } {
+      any mark in result.marks { mark.span == raised.passage }
+    }
+  }
+
   passages = reading.replay()
   addresses = addresses_of(passages, text)
   found = marked.in_order(passages)
@@ -152,7 +172,12 @@ fn name_of(span: Span, passage: Passage, text: Draft) -> Text? {
   text.lead_of(span, from_anywhere: passage.kind is :assertion)
 }
 
-pub fn Survey.find(self, span: Span) -> read Mark? { @marks.first_where(mark => mark.span == span) }
+pub fn Survey.find(self, span: Span) -> read Mark? {
+  claim every mark in @marks { (mark.span == span) == (result == mark) }
+  claim if result is some(mark) { @marks.has(mark) }
+
+  @marks.first_where(mark => mark.span == span)
+}
 
 pub fn Survey.marks_at(self, numbers: [Int]) -> List<Mark> { numbers.map(number => @marks[number]) }
 
@@ -165,6 +190,10 @@ pub fn Mark.is_claim(self) -> Bool { @passage.kind is :assertion }
 
 // The members whose checks count, and those whose checks have lapsed.
 pub fn Mark.checkers(self) -> List<Text> {
+  claim every name: Text {
+    result.has(name) == @passage.checks.has(Check { by: name, basis: @basis })
+  }
+
   @passage.checks.filter(check => check.basis == @basis).map(check => check.by)
 }
 
@@ -186,6 +215,8 @@ pub fn Survey.obstacles(self, mark: Mark) -> Obstacles {
 }
 
 pub fn Survey.undischarged(self) -> List<Supposition> {
+  claim result == @suppositions.filter(supposition => supposition.escapes.size > 0)
+
   @suppositions.filter(supposition => not supposition.escapes.is_empty())
 }
 
@@ -215,6 +246,9 @@ pub fn Survey.distances_from(self, mark: Mark) -> Map<Int, Int> {
 
 // A passage that carries a temporary assumption is never called just "settled".
 pub fn Survey.verdict(self, mark: Mark) -> Text {
+  claim (result == "Settled") == (mark.standing is :settled and mark.supposing.is_empty())
+  claim result.starts_with("Settled") == (mark.standing is :settled)
+
   verdict = standing_label(mark.standing)
   if mark.supposing.is_empty() { return verdict }
   "{verdict}, supposing {listed(@marks_at(mark.supposing).map(it => it.address))}"

@@ -4,6 +4,21 @@ import ./links
 
 part proofs/order
 
+pub spec fn is_readable(argument: Argument, route: [Int]) -> Bool {
+  route.all(passage => argument.has(passage)) and every later in 0..route.size {
+    every earlier in 0..later { may_precede(argument, route[earlier], route[later]) }
+  }
+}
+
+spec fn may_precede(argument: Argument, first: Int, second: Int) -> Bool {
+  first != second
+    // A reader never meets a passage before something that it rests on, unless they share a loop.
+    and (not argument.links.leads(first, second, []) or argument.links.leads(second, first, []))
+    // The author's order is only changed for a passage that rests on one that's as late as `first`.
+    and (first < second
+      or any base in first..argument.nodes.size { argument.links.leads(second, base, []) })
+}
+
 // Just the passages that are needed to reach `goal`.
 pub fn route_to(argument: Argument, goal: Int) -> List<Int> {
   require argument.has(goal)
@@ -12,22 +27,7 @@ pub fn route_to(argument: Argument, goal: Int) -> List<Int> {
     range_list(0, argument.nodes.size).filter(base => argument.needs(goal, base)),
   )
 
-  // A reader never meets a passage before something that it rests on, unless they share a loop.
-  claim every later in 0..result.size {
-    every earlier in 0..later {
-      if argument.needs(result[earlier], result[later]) {
-        argument.needs(result[later], result[earlier])
-      }
-    }
-  }
-
-  // The author's order is only changed to put off a passage until what it rests on has been read.
-  claim every later in 0..result.size {
-    every earlier in 0..later {
-      result[earlier] < result[later]
-        or any base in result[earlier]..argument.nodes.size { argument.needs(result[later], base) }
-    }
-  }
+  claim is_readable(argument, result)
 
   places = argument.all().map(passage => place_of(argument, passage))
   prove every top in 0..places.size {
@@ -38,7 +38,17 @@ pub fn route_to(argument: Argument, goal: Int) -> List<Int> {
     comes_first(argument, top, base)
   }
 
-  argument.all().filter(base => argument.needs(goal, base)).sorted_by(passage => places[passage])
+  prove every passage in 0..places.size {
+    passage <= places[passage].0
+      and argument.has(places[passage].0)
+      and argument.needs(passage, places[passage].0)
+  } by {
+    links.leads_to_itself(argument.links, passage, [])
+  }
+
+  needed = argument.all().filter(base => argument.needs(goal, base))
+  prove needed.all_distinct(passage => passage)
+  needed.sorted_by(passage => places[passage])
 }
 
 // A passage is read as soon as the draft has supplied all that it needs, so the author's order is

@@ -1,0 +1,75 @@
+part of survey
+
+// What would hurt a group, said of the entries that they made and the survey that they're shown.
+
+// An objection that nobody has resolved is ranked, and casts doubt on all that rests on it.
+pub proof fn no_objection_is_overlooked(reading: Reading, text: Draft, raised: Entry) {
+  require reading.entries.has(raised) and raised.act is :object(_)
+  require every entry in reading.entries { entry.act != :resolve(raised.id) }
+  claim if Survey.of(reading, text) returns shown {
+    (any mark in shown.marks { mark.span == raised.passage }) and every base, mark in shown.marks {
+      if mark.span == raised.passage { casts_doubt(shown, base) }
+    }
+  }
+
+  if Survey.of(reading, text) returns shown {
+    prove every base, mark in shown.marks {
+      if mark.span == raised.passage { casts_doubt(shown, base) }
+    } by {
+      prove last_word.is_fair_to(reading.entries, mark.span, mark.passage)
+      prove any thread in mark.passage.threads {
+        thread.id == raised.id and thread.resolved_by is none
+      }
+
+      open_objection_spreads(shown, base)
+    }
+  }
+}
+
+spec fn casts_doubt(shown: Survey, base: Int) -> Bool {
+  0 <= base < shown.marks.size
+    and shown.marks[base].standing is :doubted
+    and (any doubt in shown.doubts { doubt.passage == base })
+    and every top, mark in shown.marks {
+      if shown.argument.links.leads(top, base, []) { mark.standing is :doubted | :shaded }
+    }
+}
+
+proof fn open_objection_spreads(shown: Survey, base: Int) {
+  require 0 <= base < shown.marks.size
+  require any thread in shown.marks[base].passage.threads { thread.resolved_by is none }
+  claim casts_doubt(shown, base)
+}
+
+// Nothing is settled unless, for it and each passage beneath it, someone recorded a check of that
+// passage as it now stands.
+pub proof fn nothing_settles_unchecked(reading: Reading, text: Draft) {
+  claim if Survey.of(reading, text) returns shown {
+    every top, mark in shown.marks {
+      every base, needed in shown.marks {
+        if mark.standing is :settled and shown.argument.links.leads(top, base, []) {
+          any entry in reading.entries {
+            entry.passage == needed.span and entry.act == :check(needed.basis)
+          }
+        }
+      }
+    }
+  }
+}
+
+// A mark is shown to suppose all that the passages it uses do, unless it was said to discharge it.
+pub proof fn no_supposition_slips(shown: Survey, top: Int, used: Int, base: Int) {
+  require [top, used, base].all(number => 0 <= number < shown.marks.size) and base != top
+  require shown.marks[top].passage.uses.has(shown.marks[used].span)
+  require shown.marks[used].supposing.has(base)
+    or (used == base and shown.marks[base].passage.kind is :temporary)
+  require not shown.marks[top].passage.discharges.has(shown.marks[base].span)
+  claim shown.marks[top].supposing.has(base)
+
+  prove every found in shown.suppositions {
+    if found.assumption == base { found.carriers.has(top) }
+  } by {
+    links.leads_to_itself(shown.argument.links, base, found.dischargers)
+    links.leads_from_user(shown.argument.links, top, used, base, found.dischargers)
+  }
+}
