@@ -7,6 +7,9 @@ import ./views/frame { Frame }
 import ./views/keys
 import ./views/top_bar { TopBar }
 
+// A draft, and the work on it, is only thrown away after the member has agreed to that.
+claim before shelf.discard(_) { dialog.confirm returned true }
+
 view Page() {
   <div class="app" on.keydown={if not shelf.is_loading { keys.press(event) }}>
     <TopBar/>

@@ -1,6 +1,7 @@
 // The readings that this browser keeps, the one that's open, and who is reading it.
 import page
 import storage
+import ../circle_file
 import ../rules/entries { Act, Span }
 import ../rules/reading { Clash, Reading }
 import ../sample/sample { sample_reading }
@@ -30,6 +31,9 @@ live keys: List<Text> = Set.of([Text(sample_key)] + @saved.all.keys()).keys()
 live source = @reading.draft
 pub live text = draft.parse(@source)
 pub live survey = Survey.of(@reading, @text)
+
+// Whatever has been done on the page, the file that it would save is one that it accepts.
+tested claim circle_file.is_sound(@reading, @text)
 
 fn shelved(key: Str) -> Reading { @saved.all.get(key) else sample_reading }
 
