@@ -70,6 +70,25 @@ test "a file that rewords an objection is refused whole, and what's saved next c
   expect bo.is_visible("You already have everything in theirs.json.")
 }
 
+test "an entry from a clock that's far out is shown, can be answered, and is passed on" {
+  var theirs = copy sample_reading
+  at = Moment.from_ms(each(-576_460_752_303_423, 576_460_752_303_423))
+  theirs.record(theirs.entries[0].passage, :object("Why five?"), "new", "Bo", at)
+
+  (ada, cy) = (open_tab("/", browser: "ada"), open_tab("/", browser: "cy"))
+  merge_file(ada, circle_file.write(theirs))
+  ada.click("Not now")
+  expect toned(ada, "doubted") == "3a 12c 13e 23b"
+  ada.click("Minutes")
+  expect ada.texts(css(".day p")).has("Bo objected to 3a")
+
+  select(ada, "3a")
+  ada.click("Resolve")
+  send(ada, cy)
+  expect cy.is_visible("Merged 2 changes from theirs.json.")
+  expect toned(cy, "doubted") == "12c 13e 23b"
+}
+
 test "a full disk is reported, and the work can still be saved as a file" {
   tab = open_tab("/")
   tab.set_storage_full(true)
