@@ -58,6 +58,21 @@ test "removing a mark unsettles what used it, and Undo puts everything back" {
   expect toned(tab, "unchecked") == "3b 10b 23a" and toned(tab, "waiting") == "9a 13b"
 }
 
+test "Undo brings a mark back as the kind it was, unless its words have been marked since" {
+  tab = open_tab("/")
+  is_marked_again = each(false, true)
+  select(tab, "3b")
+  tab.click("Remove the mark")
+  if is_marked_again {
+    tab.click(word(3, "simplifies"))
+    tab.click("Cited result")
+  }
+
+  tab.click("Undo")
+  select(tab, "3b")
+  expect tab.value("Marked as") == if is_marked_again { "citation" } else { "assumption" }
+}
+
 test "a passage with an open objection can't be removed" {
   tab = open_tab("/")
   select(tab, "12c")
@@ -80,4 +95,13 @@ test "a drag that stops at the edge of a word leaves that word out" {
   tab.point_at(word(1, "found"), 1.0, 8.0)
   tab.pointer_up()
   expect tab.texts(css(".picked")) == ["follow", "Erdős,", "who"]
+}
+
+test "a drag that starts at the far edge of a word leaves that word out" {
+  tab = open_tab("/")
+  tab.point_at(word(1, "follow"), tab.bounding_box(word(1, "follow")).width - 1.0, 8.0)
+  tab.pointer_down()
+  tab.point_at(word(1, "found"), 11.0, 8.0)
+  tab.pointer_up()
+  expect tab.texts(css(".picked")) == ["Erdős,", "who", "found"]
 }

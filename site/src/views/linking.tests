@@ -61,3 +61,14 @@ test "without its discharge, an assumption follows the theorem and its corollary
   tab.click("Discharges 13a")
   expect tab.texts(carriers).join(" ") == "12d 12e 13b 13d 13f 22a 23b"
 }
+
+test "a passage shows each assumption that it carries, and a discharge ends just one" {
+  tab = open_tab("/")
+  notes = css(".opening:has([aria-label='Passage 13d']) .supposing")
+  select(tab, "12e")
+  tab.click("Discharges 12a")
+  expect tab.texts(notes) == ["if 12a", "if 13a"]
+  select(tab, "13d")
+  tab.click("Discharges 13a")
+  expect tab.texts(notes) == ["if 12a", "ends 13a"]
+}

@@ -39,3 +39,18 @@ test "an assumption that only a dead end uses is unused too" {
   expect tab.texts(css(".unused .tag")) == ["3b", "23a"]
   expect tab.is_visible("It’s used, but by nothing that leads to a claim.")
 }
+
+test "every loop is shown, and every claim that's left with an assumption" {
+  tab = open_tab("/")
+  select(tab, "13f")
+  tab.click("Discharges 13a")
+  select(tab, "6b")
+  tab.click("Link by clicking")
+  select(tab, "5a")
+  tab.click("Close the passage")
+  tab.click("Loose ends 5")
+  expect tab.texts(css(".loops small"))
+    == ["uses", "uses 5a again", "uses", "uses", "uses", "uses 18a again"]
+  expect tab.texts(css(".undischarged .tag"))
+    == ["13a", "Theorem (2a)", "Corollary 5 (15a)", "23a", "Corollary 8 (22a)"]
+}

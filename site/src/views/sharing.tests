@@ -48,6 +48,18 @@ test "two members work apart, swap files, and see the same proof" {
   expect ada.is_visible("You already have everything in theirs.json.")
 }
 
+test "a file for a draft that isn't open is merged with the work on that draft" {
+  tab = open_tab("/")
+  select(tab, "8b")
+  tab.paste("Raise an objection", "Why at most one?")
+  tab.click("Object")
+  start_draft(tab, "There are many primes.", "Ada")
+
+  merge_file(tab, circle_file.write(sample_reading))
+  tab.reload()
+  expect toned(tab, "doubted") == "8b 12c 13e 23b"
+}
+
 test "a file that isn't a circle's changes nothing" {
   tab = open_tab("/")
   merge_file(tab, `{"draft": 7}`)

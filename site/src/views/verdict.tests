@@ -46,3 +46,14 @@ test "the count of settled claims owns up to a temporary assumption" {
   tab.click("I’ve checked this")
   expect tab.texts(css(".progress")) == ["2 of 9 claims settled, 1 conditionally"]
 }
+
+test "one press renews a check that has lapsed" {
+  tab = open_tab("/")
+  select(tab, "5a")
+  tab.click("I’ve checked this")
+  tab.click("Unlink 6b")
+  tab.click("I’ve checked this")
+  expect tab.texts(css(".verdict strong")) == ["Settled"]
+  expect tab.texts(css(".checks p"))
+    == ["Checked by Guest. Srinivasa and Emmy checked it before its kind or links changed."]
+}
