@@ -22,8 +22,7 @@ pub fn survives_merge(take ours: Reading, theirs: Reading, text: Draft) -> Bool 
 // It's also still sound after any act on whole words, if the act is given a new id.
 pub fn survives_record(take ours: Reading, done: Entry, text: Draft) -> Bool {
   require is_sound(ours, text) and ours.entries.all(entry => entry.id != done.id)
-  proved require is_whole_words(done.passage, text)
-  claim result
+  claim if is_whole_words(done.passage, text) { result }
 
   ours.record(done.passage, done.act, done.id, done.by, done.at)
   is_sound(ours, text)
