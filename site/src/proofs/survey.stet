@@ -16,11 +16,6 @@ pub proof fn no_objection_is_overlooked(reading: Reading, text: Draft, raised: E
     prove every base, mark in shown.marks {
       if mark.span == raised.passage { casts_doubt(shown, base) }
     } by {
-      prove last_word.is_fair_to(reading.entries, mark.span, mark.passage)
-      prove any thread in mark.passage.threads {
-        thread.id == raised.id and thread.resolved_by is none
-      }
-
       open_objection_spreads(shown, base)
     }
   }

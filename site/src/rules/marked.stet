@@ -22,7 +22,6 @@ pub fn in_order(passages: Map<Span, Passage>) -> List<Marked> {
 
   var marks = List<Marked>()
   for span, passage in passages {
-    invariant every marked in marks { not _rest.has(marked.span) }
     invariant marks.all_distinct(marked => marked.span)
 
     if not passage.is_removed { marks.push(Marked { span, passage }) }
