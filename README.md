@@ -36,41 +36,67 @@ The owner may want any of these decided otherwise.
 - A doubt's weight is the number of other passages that rest on it. Ties keep the draft's order.
 - Anyone may resolve or reopen an objection. Posts can't be edited or deleted. A member is only a
   name, so the page trusts the circle.
+- A file that has another version of an entry you already have is refused whole, since one of the two
+  was edited by hand and the page can't tell which.
 - Marks may overlap. Two members who mark the same words have marked the same passage.
 - A removed mark keeps its links, checks and threads, which come back if those words are marked again.
 
 ## The rules, and what's proved
 
-These are proved for every argument, in site/src/rules. "Beneath" means along any chain of links.
+These are proved for every reading, from its list of entries up to the survey and the export that
+the views are handed. "Beneath" means along any chain of links.
 
 - **Shading.** A passage counts as in doubt exactly when it, or something beneath it, has an open
   objection.
 - **Settling.** A passage is settled exactly when it and everything beneath it are checked, have no
-  open objection and are in no loop. So nothing that's settled uses something that isn't.
-- **Checks.** A passage counts as checked exactly when someone checked it as it now stands. Nobody's
-  check is made or withdrawn under another name.
-- **Temporary assumptions.** A passage carries one exactly when some chain of links leads down to it
-  past no discharging step. Only a step or a claim that a member marked so discharges it.
+  open objection and are in no loop. So nothing that's settled uses something that isn't. Any other
+  passage's standing is the first of these that fits: objected to, resting on a doubt, circular, not
+  checked, and waiting on checks.
+- **Checks.** A passage counts as checked exactly when someone checked it as it now stands. Only a
+  member's own checking or unchecking makes or withdraws their check.
+- **Kinds, links and discharges** are what the last entry about each says. A link counts while both
+  ends are marked, and a discharge while it's from a step or a claim to a temporary assumption.
+- **Temporary assumptions.** A passage is said to suppose one exactly when some chain of links leads
+  down to it past no discharging step, and its verdict is then never just "Settled". "Never
+  discharged" has exactly the claims that carry one and that none of its discharging steps rests on.
 - **Unused assumptions** are exactly those that no claim rests on.
-- **The ranking** has every passage with an open objection, with just what rests on it, largest first.
+- **The ranking** has each passage with an open objection once, with just what rests on it. The
+  largest comes first, and ties keep the draft's order.
 - **An export** has the claim and everything beneath it, once each, and nothing else. No passage comes
-  before one that it rests on, unless the two are in a loop together.
-- **Objections.** No action loses or rewords one, only resolving it closes it, and a passage can't be
-  removed while one is open.
-- **Merging** keeps every entry of both copies, and adds nothing else.
+  before one that it rests on, unless the two are in a loop together. The author's order is only
+  changed to put off a passage that rests on a later one.
+- **Objections.** Each has its own thread. No action, merge or replay loses or rewords one, only
+  resolving it closes it, and a passage can't be removed while one is open.
+- **Merging** keeps every entry of both copies, and adds nothing else, unless it would give one id to
+  two entries. Then it's refused, and changes nothing. Copies with the same entries replay alike, so
+  the order in which files were swapped doesn't matter. A new entry comes after all that its author
+  had seen, whatever the clocks say.
+- **Files.** A file of a sound reading reads back unchanged, and one of any other is refused. Sound
+  means that the draft has a sentence, the ids all differ, each entry's passage is whole words of the
+  draft's paragraphs, and no entry's turn is absurdly high. A sound reading stays sound after a merge
+  with another, and after an action on whole words that's given a new id.
+- **A draft is only removed,** or the sample reset, after a yes in a dialog.
 
-Loops come from a search that isn't proved. Its answer is checked on every call: each passage uses
-the next, and every circular passage is in some loop that's shown.
+Where the proofs stop:
+
+- They say nothing of a call that panics or never ends. No proof rules that out, even for the parser
+  that tells the file's check where the words are.
+- Loops come from a search that isn't proved. Its answer is checked on every call, and the check is
+  proved to mean that each passage uses the next, and every circular passage is in some loop.
+- That replies and resolutions reach their threads, that copies replay alike and that a new entry
+  comes last are proved for sound readings. What the browser itself has saved isn't checked for that.
+- That a passage takes its name, and that one whose objections are all resolved can be removed, is
+  proved for one action, and only tested through a replay.
+- The proof about removing a draft rests on Stet's experimental model of a page.
 
 The rest is only tested:
 
-- that a click records the right entry, and that replaying the entries gives the right marks, links
-  and discharges
-- that members who swap files in any order end up with the same marks and threads
-- which claims are listed under "Never discharged", and which of "Circular", "Not checked" and
-  "Waiting on checks" an unsettled passage is called
-- that an export otherwise keeps the author's order, and its wording
-- reading LaTeX, Markdown and formulas, laying out the map, saving, and all that the page draws
+- that a click records the right entry, on whole words and with a new id. After every event of every
+  page test, the open reading is checked to be sound.
+- that a file is merged into the right draft, and that the result is saved
+- the passages' addresses, the lists of what's in a passage's way, and the wording of verdicts and
+  exports. site/src/model.tests compares most of that, and the findings, with a slow model.
+- reading LaTeX, Markdown and formulas, laying out the map, and all that the page draws
 
 ## Limits
 
@@ -78,6 +104,9 @@ The rest is only tested:
 - It reads a common part of TeX, and leaves other commands in sight. It drops emphasis from LaTeX,
   and numbers only the equations that have labels, so those numbers may differ from the PDF's.
 - If two tabs of one browser change a draft at the same instant, the later save wins.
+- An earlier version let in some hand-edited files that are now refused. A draft that took one in
+  still opens, but its own file is refused. The only way back is to remove it, with any work that
+  hasn't been shared, and merge a member's good copy.
 - The longest draft that's tested has 15,000 words and 600 passages. There it took a few seconds to
   open, and about a second for an objection to shade nearly all of it.
 
@@ -85,7 +114,8 @@ The rest is only tested:
 
 A reading is its draft and a list of signed entries, and all else is worked out from those. In
 site/src, rules/ has the proved rules, text/ reads drafts, map/ lays out the map, survey.stet gathers
-what's shown, state/ has the vars, and views/ draws them.
+what's shown, state/ has the vars, and views/ draws them. rules/last_word.stet says what a replay has
+to give, and the lemmas are in the two proofs/ folders.
 
 The page uses Stet's look, icons, panes, zoomable, tabs, menus, dialogs, toasts, tooltips, combobox,
 shortcuts and uploads. It leaves these parts:

@@ -28,7 +28,7 @@ pub data Mark {
   supposing: List<Int>,
 }
 
-// The views draw nothing but a survey, so its claims carry the rules as far as the page.
+// The views take every mark and finding from here, so these claims carry the rules to the page.
 pub type Survey {
   pub readonly marks: List<Mark>,
   pub readonly argument: Argument,

@@ -9,8 +9,8 @@ part proofs/reading
 pub data Reading { draft: Text, entries: List<Entry> = [] }
 pub Reading is Json
 
-// No turn is above the number of entries, unless some have been cut out of a file. This many may
-// be.
+// The page never gives a turn that's above the number of entries. This margin lets in a file that
+// someone has cut entries out of.
 const most_missing = 1_000_000
 
 // There's always a later turn to give to the next entry.
