@@ -21,3 +21,9 @@ pub fn start_draft(tab: BrowserTab, text: Str, as_member: Str) {
   tab.type("Your name", as_member)
   tab.click("Join the circle")
 }
+
+pub fn merge_file(tab: BrowserTab, contents: [u8]) {
+  tab.add_file("theirs.json", "application/json", contents)
+  tab.click("Share")
+  tab.drop_files(css(".drop-zone"), ["theirs.json"])
+}

@@ -1,5 +1,8 @@
 import test_tabs { BrowserTab, css, open_tab }
-import ../helpers { select, toned }
+import ../circle_file
+import ../helpers { merge_file, select, toned }
+import ../rules/entries { Span }
+import ../rules/reading { Reading }
 
 with test_tabs
 
@@ -28,4 +31,49 @@ test "work that can't be read isn't saved over" {
   tab.reload()
   object_to(tab, "8b", "Why at most one?")
   expect tab.stored_file("readings/sample")?.text() == "not JSON"
+}
+
+const two_steps = "One step. Another step."
+const sentences = [Span { start: 0, end: 9 }, Span { start: 10, end: 23 }]
+
+fn marked_draft() -> Reading {
+  var found = Reading { draft: two_steps }
+  for i, span in sentences {
+    found.record(span, :mark(:step), "{i}", "Ann", Moment.from_ms(0))
+  }
+
+  found
+}
+
+// The ways in which an entry reaches a saved reading.
+type Way = by_hand | by_file
+
+fn doubt(tab: BrowserTab, sentence: Int, way: Way) {
+  if way is :by_hand { return object_to(tab, ["1a", "1b"][sentence], "Why?") }
+
+  var theirs = marked_draft()
+  theirs.record(sentences[sentence], :object("Why?"), "why {sentence}", "Bo", Moment.from_ms(0))
+  merge_file(tab, circle_file.write(theirs))
+}
+
+test "whatever two tabs do without hearing of each other, all of it is kept, once" {
+  set_time_limit(3m)
+  (late_way, prompt_way) = (each(Way.all), each(Way.all))
+  other_sentence = each(0, 1)
+  late = open_tab("/")
+  merge_file(late, circle_file.write(marked_draft()))
+  late.type("Your name", "Ada")
+  late.click("Join the circle")
+  prompt = open_tab("/")
+
+  late.set_storage_full(true)
+  doubt(late, 0, late_way)
+  late.set_storage_full(false)
+  doubt(prompt, other_sentence, prompt_way)
+  select(late, "1a")
+  late.click("I’ve checked this")
+
+  is_same_entry = late_way is :by_file and prompt_way is :by_file and other_sentence == 0
+  prompt.reload()
+  expect prompt.count(css(".doubt .message")) == if is_same_entry { 1 } else { 2 }
 }

@@ -1,15 +1,9 @@
 import test_tabs { BrowserTab, css, open_tab }
 import ../circle_file
-import ../helpers { select, start_draft, toned, word }
+import ../helpers { merge_file, select, start_draft, toned, word }
 import ../sample/sample { sample_reading }
 
 with test_tabs
-
-fn merge_file(tab: BrowserTab, contents: [u8]) {
-  tab.add_file("theirs.json", "application/json", contents)
-  tab.click("Share")
-  tab.drop_files(css(".drop-zone"), ["theirs.json"])
-}
 
 fn send(from: BrowserTab, to: BrowserTab) {
   from.click("Share")
