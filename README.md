@@ -93,7 +93,8 @@ The rest is only tested:
 
 - that a click records the right entry, on whole words and with a new id. After every event of every
   page test, the open reading is checked to be sound.
-- that a file is merged into the right draft, and that the result is saved
+- that a file is merged into the right draft, that the result is saved, and that two tabs keep each
+  other's work
 - the passages' addresses, the lists of what's in a passage's way, and the wording of verdicts and
   exports. site/src/model.tests compares most of that, and the findings, with a slow model.
 - reading LaTeX, Markdown and formulas, laying out the map, and all that the page draws
@@ -103,7 +104,6 @@ The rest is only tested:
 - A draft's text is fixed once the reading begins. A revision is a new draft, with no marks.
 - It reads a common part of TeX, and leaves other commands in sight. It drops emphasis from LaTeX,
   and numbers only the equations that have labels, so those numbers may differ from the PDF's.
-- If two tabs of one browser change a draft at the same instant, the later save wins.
 - An earlier version let in some hand-edited files that are now refused. A draft that took one in
   still opens, but its own file is refused. The only way back is to remove it, with any work that
   hasn't been shared, and merge a member's good copy.

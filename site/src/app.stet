@@ -18,7 +18,7 @@ view Page() {
         "A draft that was saved here can’t be read. Merging its file will bring it back."
       </p>
     }
-    // Nothing can be done until the saved readings are here, or it would be saved over them.
+    // Nothing can be done until the saved readings are here, or it would miss what they hold.
     <main>
       if not shelf.is_loading { <Frame/> }
     </main>
