@@ -88,3 +88,12 @@ test "a sample that an earlier version saved whole keeps its work, and takes mor
   tab.reload()
   expect toned(tab, "doubted") == "3a 8b 12c 13e 23b"
 }
+
+test "once a damaged draft has been brought back from its file, the warning can be put away" {
+  tab = open_tab("/")
+  tab.store_file("readings/damaged", circle_file.write(marked_draft()).first_bytes(60))
+  tab.reload()
+  merge_file(tab, circle_file.write(marked_draft()))
+  tab.click("Not now")
+  expect tab.count(css(".alert button")) == 1
+}
