@@ -97,3 +97,17 @@ test "once a damaged draft has been brought back from its file, the warning can 
   tab.click("Not now")
   expect tab.count(css(".alert button")) == 1
 }
+
+test "any damaged record is reported until it's discarded, which spares all that can be read" {
+  set_time_limit(3m)
+  tab = open_tab("/")
+  object_to(tab, "8b", "Why at most one?")
+  tab.store_file(each("readings/damaged", "readings/sample", "additions/damaged"), "not JSON")
+  for (answer, warnings) in [("Cancel", 1), ("Discard", 0)] {
+    tab.reload()
+    tab.click(css(".alert button"))
+    tab.click(answer)
+    tab.reload()
+    expect tab.count(css(".alert")) == warnings and toned(tab, "doubted") == "8b 12c 13e 23b"
+  }
+}
