@@ -75,7 +75,8 @@ the views are handed. "Beneath" means along any chain of links.
   means that the draft has a sentence, the ids all differ, each entry's passage is whole words of the
   draft's paragraphs, and no entry's turn is absurdly high. A sound reading stays sound after a merge
   with another, and after an action on whole words that's given a new id.
-- **A draft is only removed,** or the sample reset, after a yes in a dialog.
+- **Removing a draft,** resetting the sample and discarding a damaged save each wait for a yes in a
+  dialog.
 
 Where the proofs stop:
 
@@ -87,7 +88,8 @@ Where the proofs stop:
   comes last are proved for sound readings. What the browser itself has saved isn't checked for that.
 - That a passage takes its name, and that one whose objections are all resolved can be removed, is
   proved for one action, and only tested through a replay.
-- The proof about removing a draft rests on Stet's experimental model of a page.
+- The proof about removing a draft rests on Stet's experimental model of a page. It doesn't say that
+  the right draft goes, or that no other code erases anything.
 
 The rest is only tested:
 

@@ -107,3 +107,12 @@ pub fn discard(key: Str) {
     if addition.reading_key == key { @additions.remove(id) }
   }
 }
+
+// The sample's text isn't lost with its record, so what has been added to it can still be read.
+pub fn discard_unreadable() {
+  for key in copy @saved.unreadable {
+    if key == sample_key { @saved.remove(key) } else { discard(key) }
+  }
+
+  for id in copy @additions.unreadable { @additions.remove(id) }
+}

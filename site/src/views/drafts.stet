@@ -57,6 +57,23 @@ action discard() {
   }
 }
 
+pub view DamageWarning() {
+  <p class="alert warning">
+    "Some work that was saved here can’t be read. Merge a circle’s file to get it back."
+    <button class="small" on.click={discard_unreadable()}>"Discard the damaged copy…"</button>
+  </p>
+}
+
+action discard_unreadable() {
+  skip if running
+
+  detail = "Everything that can still be opened is kept."
+  question = "Discard the damaged copy?"
+  if await dialog.confirm(question, detail: detail, accept: "Discard", is_destructive: true) {
+    shelf.discard_unreadable()
+  }
+}
+
 action read_draft(file: File) {
   restart if running
 
