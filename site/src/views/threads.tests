@@ -52,3 +52,12 @@ test "resolving sends a reply that was still in its box" {
   expect tab.texts(css(".message .prose")).last() == "Compare the derivatives."
   expect toned(tab, "doubted") == "12c 23b"
 }
+
+test "a half-written objection is still there after a reload" {
+  tab = open_tab("/")
+  select(tab, "8b")
+  tab.paste("Raise an objection", "I wonder")
+  tab.reload()
+  select(tab, "8b")
+  expect tab.value("Raise an objection") == "I wonder"
+}
