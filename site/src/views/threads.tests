@@ -61,3 +61,22 @@ test "a half-written objection is still there after a reload" {
   select(tab, "8b")
   expect tab.value("Raise an objection") == "I wonder"
 }
+
+test "what's typed in any box is kept until it's sent, whatever happens to the tab" {
+  set_time_limit(3m)
+  (box, button) = each(("Raise an objection", "Object"), ("Write a reply", "Reply"))
+  (first, other) = (open_tab("/"), open_tab("/"))
+  select(first, "13e")
+  first.paste(box, "I wonder")
+  select(other, "12c")
+  other.paste(box, "So do I")
+  first.close()
+
+  tab = open_tab("/")
+  select(tab, "13e")
+  expect tab.value(box) == "I wonder" and other.value(box) == "So do I"
+  tab.click(button)
+  tab.reload()
+  select(tab, "13e")
+  expect tab.value(box) == "" and tab.texts(css(".message .prose")).last() == "I wonder"
+}
