@@ -38,6 +38,7 @@ The owner may want any of these decided otherwise.
   name, so the page trusts the circle.
 - A file that has another version of an entry you already have is refused whole, since one of the two
   was edited by hand and the page can't tell which.
+- A half-written objection or reply stays in this browser until it's sent, or its draft is removed.
 - Marks may overlap. Two members who mark the same words have marked the same passage.
 - A removed mark keeps its links, checks and threads, which come back if those words are marked again.
 

@@ -10,6 +10,7 @@ import ../text/draft
 import ../text/latex
 import ./math { Words }
 import ./members
+import ./threads
 
 const example = "# On sums of two squares\n\n**Lemma 1.** If $p \\equiv 1 \\pmod 4$, then…"
 const preview_size = 12
@@ -54,6 +55,7 @@ action discard() {
   detail = "What you’ve marked and said here will be lost, unless you’ve saved the circle’s file."
   if await dialog.confirm(question, detail: detail, accept: button, is_destructive: true) {
     shelf.discard(key)
+    threads.forget_unsent(key)
   }
 }
 

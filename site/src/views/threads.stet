@@ -1,5 +1,7 @@
 // The objections to a passage, and the replies to them.
 import avatar { Avatar }
+import json { Json }
+import storage
 import widgets/relative_time { RelativeTime }
 import ../rules/entries { Span }
 import ../rules/passage { Post, Thread }
@@ -7,8 +9,11 @@ import ../state/shelf
 import ../survey { Mark }
 import ./math { Prose }
 
-// What's been typed in each box. It's kept here so that it outlasts a look at another passage.
-var unsent = Map<Text, Text>()
+// What's been typed in each box, so that it outlasts a look at another passage, and a reload.
+data Unsent { boxes: Map<Text, Text> = Map() }
+Unsent is Json
+
+live unsent = storage.slot("unsent", Unsent {})
 
 pub view Threads(mark: Mark) {
   <section class="threads">
@@ -30,8 +35,16 @@ fn box_for(topic: Str) -> Text { "{shelf.open_key} {topic}" }
 
 // Empties a box, and returns what was in it unless that was blank.
 fn take_unsent(topic: Str) -> Text? {
-  text = try @unsent.swap_remove(box_for(topic))
+  box = box_for(topic)
+  text = try @unsent.change(it => it.boxes.swap_remove(box))
   if text.is_blank() { none } else { text.trim() }
+}
+
+fn keep_unsent(box: Str, text: Str) { @unsent.change(it => it.boxes[box] = text) }
+
+// Empties all the boxes of a draft.
+pub fn forget_unsent(key: Str) {
+  @unsent.change(it => it.boxes.retain((box, _) => not box.starts_with("{key} ")))
 }
 
 view Discussion(thread: Thread, passage: Span) {
@@ -73,7 +86,7 @@ pub view Message(post: Post) {
 
 view Composer(topic: Str, label: Str, button: Str, is_objection: Bool = false, on.send: Text) {
   live box = box_for(topic)
-  live text = @unsent.get(@box) else ""
+  live text = @unsent.value.boxes.get(@box) else ""
 
   fn send() {
     if take_unsent(topic) is some(typed) { on.send(typed) }
@@ -86,7 +99,7 @@ view Composer(topic: Str, label: Str, button: Str, is_objection: Bool = false, o
       aria-label={label}
       placeholder={if is_objection { "{label}, with $TeX$ if you like" } else { Text(label) }}
       value={@text}
-      on.input={@unsent[@box] = value}
+      on.input={keep_unsent(@box, value)}
       on.keydown.enter={if event.ctrl or event.meta { send() }}
     ></textarea>
     if @text.contains("$") { <p class="prose preview"><Prose source={@text}/></p> }

@@ -80,3 +80,21 @@ test "what's typed in any box is kept until it's sent, whatever happens to the t
   select(tab, "13e")
   expect tab.value(box) == "" and tab.texts(css(".message .prose")).last() == "I wonder"
 }
+
+test "a full disk doesn't empty a box, and resetting the sample does" {
+  tab = open_tab("/")
+  select(tab, "13e")
+  tab.paste("Write a reply", "Compare")
+  tab.set_storage_full(true)
+  tab.type("Write a reply", "Compare the derivatives.")
+  tab.paste("Raise an objection", "I wonder")
+  expect tab.value("Write a reply") == "Compare the derivatives."
+  tab.click("Reply")
+  expect tab.texts(css(".message .prose")).last() == "Compare the derivatives."
+
+  tab.set_storage_full(false)
+  tab.click("Drafts")
+  tab.click("Reset the sample…")
+  tab.click("Reset")
+  expect tab.value("Raise an objection") == ""
+}
