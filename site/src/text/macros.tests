@@ -27,3 +27,62 @@ test "a new meaning only holds from where it's given" {
     "pqq",
   )
 }
+
+// A title may come before the macros that it uses.
+expect expands_to(`\Z \newcommand{\Z}{z}`, "z")
+
+type Atom = letter | command
+type Part = atom(Atom) | first | second
+
+type Piece =
+  | atom(Atom)
+  | comment
+  | define(body: List<Part>, is_only_provided: Bool)
+  | call(option: Atom?, argument: Atom)
+
+table token_of(atom: Atom) -> Str {
+  :letter  => "q"
+  :command => `\le`
+}
+
+// Adds some TeX as an author would, with a space only where a command needs one.
+fn write(edit source: Text, more: Str) {
+  if source.ends_with(`\le`) and more.starts_with("q") { source.add(" ") }
+  source.add(more)
+}
+
+fn spelled(part: Part, first: Str, second: Str) -> Text {
+  match part {
+    :atom(atom) => token_of(atom)
+    :first => first
+    :second => second
+  }
+}
+
+test "any mix of definitions and uses gives the tokens that TeX would" (pieces: List<Piece>) {
+  var source = `\newcommand{\m}[2][d]{#2#1}`, meaning: List<Part> = [:second, :first]
+  var meant = List<Text>()
+  for piece in pieces {
+    match piece {
+      :atom(atom) => {
+        write(edit source, token_of(atom))
+        meant.push(token_of(atom))
+      }
+      :comment => source.add("% Not this.\n")
+      :define(body, is_only_provided) => {
+        source.add(if is_only_provided { `\providecommand` } else { `\renewcommand` })
+        source.add(`{\m}[2][d]{`)
+        for part in body { write(edit source, spelled(part, "#1", "#2")) }
+        source.add("}")
+        if not is_only_provided { meaning = body }
+      }
+      :call(option, argument) => {
+        given = option.map(atom => Text(token_of(atom)))
+        source.add(`\m` + (given.map(it => "[{it}]") else "") + "\{{token_of(argument)}}")
+        meant.append(meaning.map(part => spelled(part, given else "d", token_of(argument))))
+      }
+    }
+  }
+
+  expect tokens(expand(source)) == meant
+}
