@@ -25,9 +25,11 @@ pub fn Cursor.read_char(edit self) -> Text {
   @read(size)
 }
 
+pub fn is_letter(byte: u8) -> Bool { byte is 'a'..='z' | 'A'..='Z' }
+
 // The name of a command, once its backslash has been read.
 pub fn Cursor.read_name(edit self) -> Text {
-  name = @read_while(byte => byte is 'a'..='z' | 'A'..='Z')
+  name = @read_while(is_letter)
   if name.is_empty() { @read_char() } else { name }
 }
 

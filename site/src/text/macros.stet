@@ -1,25 +1,66 @@
 // Takes the comments out of some LaTeX, and expands the author's own commands.
-import ./cursor { Cursor }
+import ./cursor { Cursor, is_letter }
 
-data Macro { argument_count: Int, body: Text }
+// If it has a `default`, its first argument is optional.
+data Macro { argument_count: Int, default: Text?, body: Text }
 
 // A macro that uses itself would never stop growing, so both the rounds and the growth are limited.
 const most_rounds = 6
-const most_growth = 100_000
+const most_growth = 600_000
 
 pub fn expand(source: Str) -> Text {
+  uncommented = without_comments(source)
+  most_size = source.size + most_growth
+  var cursor = Cursor(uncommented)
   var macros = Map<Text, Macro>()
-  var text = take_definitions(without_comments(source), edit macros)
-  for _ in 0..most_rounds { text = expand_once(text, macros) }
-  text
+  var done = Pieces {}
+  var waiting = Pieces {}
+  loop {
+    waiting.add(cursor.read_until(`\`))
+    if cursor.is_done() { break }
+
+    command = cursor.read_name()
+    if command is not "newcommand" | "renewcommand" | "providecommand" | "def"
+        | "DeclareMathOperator" {
+      waiting.add(`\` + command)
+      continue
+    }
+
+    // Text waits until a macro changes its meaning, since a title may come before those it uses.
+    (name, macro) = read_definition(edit cursor, is_operator: command == "DeclareMathOperator")
+    if macros.has(name) {
+      if command == "providecommand" { continue }
+      done.add(
+        expanded_with(macros, replace(edit waiting, Pieces {}).text, most_size - done.text.size)
+      )
+    }
+
+    macros[name] = macro
+  }
+
+  done.add(expanded_with(macros, waiting.text, most_size - done.text.size))
+  done.text
+}
+
+// TeX that's put together from pieces. A command's name has been read before anything is put after
+// it, so `\le` and then `q` mustn't make `\leq`.
+type Pieces { text: Text = "", ends_in_name: Bool = false }
+
+fn Pieces.add(edit self, piece: Str) {
+  if piece.is_empty() { return }
+  if @ends_in_name and is_letter(piece[0]) { @text.add(" ") }
+  @text.add(piece)
+
+  last_sign = piece.bytes.find_last_where(byte => not is_letter(byte))
+  @ends_in_name = last_sign is some(at) and piece[at] == '\\' and at + 1 < piece.size
 }
 
 fn without_comments(source: Str) -> Text {
-  var cursor = Cursor(source), kept = ""
+  var cursor = Cursor(source), kept = Pieces {}
   while not cursor.is_done() {
     kept.add(cursor.read_while(byte => byte is not '%' | '\\'))
     if cursor.accept(`\`) {
-      kept.add(`\` + cursor.read_char())
+      kept.add(`\` + cursor.read_name())
     } else if cursor.accept("%") {
       _ = cursor.read_until("\n")
 
@@ -28,49 +69,58 @@ fn without_comments(source: Str) -> Text {
     }
   }
 
-  kept
+  kept.text
 }
 
-fn take_definitions(source: Str, edit macros: Map<Text, Macro>) -> Text {
-  var cursor = Cursor(source), kept = ""
-  loop {
-    kept.add(cursor.read_until(`\`))
-    if cursor.is_done() { return kept }
-
-    command = cursor.read_name()
-    if command is not "newcommand" | "renewcommand" | "providecommand" | "def"
-        | "DeclareMathOperator" {
-      kept.add(`\` + command)
-      continue
-    }
-
-    _ = cursor.accept("*")
-    name = cursor.read_argument()
-    parameters = cursor.read_while(byte => byte == '#' or byte.is_digit())
-    argument_count = (cursor.read_option()?.to_int() else Int(parameters.size / 2)).clamp(0, 9)
-    _ = cursor.read_option()
-    body = cursor.read_argument()
-    is_operator = command == "DeclareMathOperator"
-    macros[name] = Macro {
-      argument_count,
-      body: if is_operator { "\\operatorname\{{body}}" } else { body },
-    }
-  }
+fn read_definition(edit cursor: Cursor, is_operator: Bool = false) -> (Text, Macro) {
+  _ = cursor.accept("*")
+  name = cursor.read_argument()
+  cursor.skip_spaces()
+  parameters = cursor.read_while(byte => byte == '#' or byte.is_digit())
+  argument_count = (cursor.read_option()?.to_int() else Int(parameters.size / 2)).clamp(0, 9)
+  default = cursor.read_option()
+  typed = cursor.read_argument()
+  body = if is_operator { "\\operatorname\{{typed}}" } else { typed }
+  (name, Macro { argument_count, default, body })
 }
 
-fn expand_once(source: Str, macros: Map<Text, Macro>) -> Text {
-  var cursor = Cursor(source), expanded = ""
+fn expanded_with(macros: Map<Text, Macro>, take source: Text, most_size: Int) -> Text {
+  var text = source
+  for _ in 0..most_rounds { text = expand_once(text, macros, most_size) }
+  text
+}
+
+fn expand_once(source: Str, macros: Map<Text, Macro>, most_size: Int) -> Text {
+  var cursor = Cursor(source), expanded = Pieces {}
   loop {
     expanded.add(cursor.read_until(`\`))
-    if cursor.is_done() { return expanded }
+    if cursor.is_done() { return expanded.text }
 
     command = `\` + cursor.read_name()
-    if macros.get(command) is some(macro) and expanded.size < source.size + most_growth {
-      var body = copy macro.body
-      for i in 1..=macro.argument_count { body = body.replace("#{i}", cursor.read_argument()) }
-      expanded.add(body)
+    if macros.get(command) is some(macro) and expanded.text.size + cursor.rest.size < most_size {
+      expanded.add(macro.filled_from(edit cursor))
     } else {
       expanded.add(command)
     }
   }
+}
+
+// The body, with the arguments that come next in place of #1, #2 and so on.
+fn Macro.filled_from(self, edit cursor: Cursor) -> Text {
+  var arguments = List<Text>()
+  if @default is some(default) { arguments.push(cursor.read_option() else default) }
+  while arguments.size < @argument_count { arguments.push(cursor.read_argument()) }
+
+  var body = Cursor(@body), filled = Pieces {}
+  while not body.is_done() {
+    filled.add(body.read_while(byte => byte is not '#' | '\\'))
+    if body.accept(`\`) {
+      filled.add(`\` + body.read_name())
+    } else if body.accept("#") {
+      number = body.read_char()
+      filled.add(arguments.get((number.to_int() else 0) - 1) else "#{number}")
+    }
+  }
+
+  filled.text
 }
