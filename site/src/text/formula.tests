@@ -27,3 +27,8 @@ const pieces: List<Text> = [
 test "broken TeX is still read to its end" (choices: List<u8>) {
   _ = shown(choices.map(choice => pieces[Int(choice) % pieces.size]).join(""))
 }
+
+test "a command that's a script keeps its own arguments" {
+  expect shown(`\mathcal{O}_\mathfrak{p}`) == "𝒪_𝔭"
+  expect shown(`n^\frac{1}{2}`) == "n^(1/2)"
+}
