@@ -32,3 +32,21 @@ test "a command that's a script keeps its own arguments" {
   expect shown(`\mathcal{O}_\mathfrak{p}`) == "𝒪_𝔭"
   expect shown(`n^\frac{1}{2}`) == "n^(1/2)"
 }
+
+test "a command is read alike as any argument, with braces round it or without" {
+  taker = each("x^", "x_", `\sum_`, `\overline`, `\bar`, `\sqrt`, `\frac1`, `\pmod`, `\mathbf`)
+  command = each(
+    `\alpha`,
+    `\mathfrak{p}`,
+    `\mathbb Q`,
+    `\frac{a}{b}`,
+    `\frac12`,
+    `\sqrt[3]{2}`,
+    `\text{th}`,
+    `\mathrm{max}`,
+    `\bar\chi`,
+    `\binom{n}{2}`,
+  )
+
+  expect parse("{taker}{command} y") == parse("{taker}\{{command}} y")
+}
