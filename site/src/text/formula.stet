@@ -72,7 +72,12 @@ fn read_scripts(edit cursor: Cursor, take base: Formula) -> Formula fails TooDee
   if below is none and above is none { base } else { :scripts(base, below, above) }
 }
 
+// A command needs no braces round it, even if it has arguments of its own, as in `n^\frac12`.
 fn read_argument(edit cursor: Cursor) -> Formula fails TooDeep {
+  max_depth 60
+
+  cursor.skip_spaces()
+  if cursor.accept(`\`) { return read_command(edit cursor, cursor.read_name()) }
   parse_grid(cursor.read_argument())
 }
 

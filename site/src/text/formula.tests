@@ -15,7 +15,7 @@ test "what isn't understood is never dropped" {
 }
 
 test "a formula that's nested absurdly deep is shown as it was typed" {
-  source = `{`.repeat(500)
+  source = each(`{`, `\sqrt`).repeat(500)
   expect parse(source) == :unknown(source)
 }
 
