@@ -50,3 +50,5 @@ test "a command is read alike as any argument, with braces round it or without" 
 
   expect parse("{taker}{command} y") == parse("{taker}\{{command}} y")
 }
+
+expect parse(`\mathbf{x}`) != parse("x")
