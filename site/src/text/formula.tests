@@ -52,3 +52,10 @@ test "a command is read alike as any argument, with braces round it or without" 
 }
 
 expect parse(`\mathbf{x}`) != parse("x")
+
+test "no two alphabets make a capital look the same" {
+  capital = each("F", "Q", "X")
+  alphabets = ["", `\mathbf`, `\mathbb`, `\mathcal`, `\mathfrak`, `\mathrm`, `\mathscr`, `\mathsf`]
+  expect Set.of(alphabets.map(alphabet => parse("{alphabet}\{{capital}}"))).size == alphabets.size
+  expect parse(`\boldsymbol\alpha`) != parse(`\alpha`)
+}
