@@ -11,6 +11,7 @@ pub type Formula =
   | bracket(Text)
   | prose(Text)
   | unknown(Text)
+  | bold(Formula)
   | row(List<Formula>)
   | scripts(base: Formula, below: Formula?, above: Formula?)
   | fraction(top: Formula, bottom: Formula)
@@ -115,7 +116,8 @@ fn read_command(edit cursor: Cursor, name: Str) -> Formula fails TooDeep {
     }
     "text" | "textrm" | "mbox" => :prose(cursor.read_argument().replace(" ", "\u{A0}"))
     "operatorname" | "mathrm" => :function(cursor.read_argument())
-    "mathbf" | "boldsymbol" | "substack" => read_argument(edit cursor)
+    "mathbf" | "boldsymbol" => :bold(read_argument(edit cursor))
+    "substack" => read_argument(edit cursor)
     "pmod" => :row([:prose("\u{2002}(mod\u{A0}"), read_argument(edit cursor), :bracket(")")])
     "not" => read_negation(edit cursor)
     "left" => read_fenced(edit cursor)
@@ -200,6 +202,7 @@ pub fn Formula.plain(self) -> Text {
     :prose(text) | :unknown(text) => text
     :function(name) => "{name} "
     :operator(sign) => if sign == "," { ", " } else { " {sign} " }
+    :bold(inside) => inside.plain()
     :row(parts) => parts.map(part => part.plain()).join("")
     :scripts(base, below, above) => base.plain() + script("_", below) + script("^", above)
     :fraction(top, bottom) => "{grouped(top)}/{grouped(bottom)}"

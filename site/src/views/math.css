@@ -16,6 +16,10 @@ mtd {
   text-align: left;
 }
 
+.bold {
+  font-weight: bold;
+}
+
 .unknown {
   font-family: monospace;
   font-size: 0.85em;

@@ -38,6 +38,7 @@ view Part(shape: Formula) {
     :bracket(sign) => <mo stretchy="false" lspace="0" rspace="0">{sign}</mo>
     :prose(text) => <mtext>{text}</mtext>
     :unknown(text) => <mtext class="unknown">{text}</mtext>
+    :bold(inside) => <mrow class="bold"><Part shape={inside}/></mrow>
     :row(parts) => <mrow>
       for i, part in parts key i { <Part shape={part}/> }
     </mrow>
