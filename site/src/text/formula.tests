@@ -59,3 +59,5 @@ test "no two alphabets make a capital look the same" {
   expect Set.of(alphabets.map(alphabet => parse("{alphabet}\{{capital}}"))).size == alphabets.size
   expect parse(`\boldsymbol\alpha`) != parse(`\alpha`)
 }
+
+expect shown(`\begin{array}{cc} a & b \\ c & d \end{array}`) == "a b; c d"
