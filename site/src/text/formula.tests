@@ -61,3 +61,22 @@ test "no two alphabets make a capital look the same" {
 }
 
 expect shown(`\begin{array}{cc} a & b \\ c & d \end{array}`) == "a b; c d"
+
+test "what only sets a formula's layout adds nothing to it" {
+  (laid_out, bare) = each(
+    (`\begin{array}{c|l} a & b \end{array}`, "a & b"),
+    (`\begin{array}[t]{cc} a & b \end{array}`, "a & b"),
+    (`\begin{subarray}{c} a \\ b \end{subarray}`, `a \\ b`),
+    (`\begin{aligned}[t] a & b \end{aligned}`, "a & b"),
+    (`\begin{alignedat}{2} a & b \end{alignedat}`, "a & b"),
+    (`a \\[2pt] b`, `a \\ b`),
+    (`a \\[-.5em] b`, `a \\ b`),
+    (`\operatorname*{Res}_s`, `\operatorname{Res}_s`),
+  )
+
+  expect parse(laid_out) == parse(bare)
+}
+
+// Brackets that aren't about layout are part of the formula.
+expect shown(`a \\[0, 1] \\ [2x]`) == "a; [0, 1]; [2x]"
+expect shown(`\begin{aligned}[K:Q] \end{aligned} \begin{cases}[t] \end{cases}`) == `[K : Q]{[t]`
