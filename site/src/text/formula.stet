@@ -38,9 +38,21 @@ fn read_grid(edit cursor: Cursor) -> Formula fails TooDeep {
     if cursor.accept("&") { continue }
     lines.push(replace(edit cells, []))
     if not cursor.accept(`\\`) { break }
+    skip_gap(edit cursor)
   }
 
   if lines is [[only]] { only } else { :grid(lines) }
+}
+
+// A line break may say how much room to leave, as in `\\[2pt]`.
+fn skip_gap(edit cursor: Cursor) {
+  var ahead = Cursor(cursor.rest)
+  if not ahead.accept("[") { return }
+  amount = ahead.read_while(byte => byte.is_digit() or byte is '-' | '.')
+  if not amount.is_empty()
+      and ["pt]", "ex]", "em]", "mm]", "cm]"].any(it => ahead.rest.starts_with(it)) {
+    _ = cursor.read_option()
+  }
 }
 
 fn read_row(edit cursor: Cursor) -> Formula fails TooDeep {
@@ -115,7 +127,10 @@ fn read_command(edit cursor: Cursor, name: Str) -> Formula fails TooDeep {
       :root(read_argument(edit cursor), degree)
     }
     "text" | "textrm" | "mbox" => :prose(cursor.read_argument().replace(" ", "\u{A0}"))
-    "operatorname" | "mathrm" => :function(cursor.read_argument())
+    "operatorname" | "mathrm" => {
+      _ = cursor.accept("*")
+      :function(cursor.read_argument())
+    }
     "mathbf" | "boldsymbol" => :bold(read_argument(edit cursor))
     "substack" => read_argument(edit cursor)
     "pmod" => :row([:prose("\u{2002}(mod\u{A0}"), read_argument(edit cursor), :bracket(")")])
@@ -185,6 +200,12 @@ fn read_fence(edit cursor: Cursor) -> Text {
 
 fn read_environment(edit cursor: Cursor) -> Formula fails TooDeep {
   name = cursor.read_argument()
+  if name is "array" | "aligned" | "alignedat" | "gathered" {
+    _ = cursor.accept("[t]") or cursor.accept("[b]") or cursor.accept("[c]")
+  }
+
+  // These say how their columns are set.
+  if name is "array" | "subarray" | "alignedat" { _ = cursor.read_argument() }
   inside = parse_grid(cursor.read_until("\\end\{{name}}"))
   match name {
     "cases" => :fenced(`{`, inside, "")
