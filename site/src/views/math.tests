@@ -1,4 +1,4 @@
-import test_tabs { css, open_tab }
+import test_tabs { BrowserTab, css, open_tab }
 import ../helpers { start_draft }
 
 with test_tabs
@@ -15,4 +15,17 @@ test "each part of a formula is drawn in its own place" {
   }
 
   expect tab.texts(css("#paper .unknown")) == [`\odd`]
+}
+
+// How far a mark stretches depends on the font, so it only shows its reach by a rule or by
+// brackets.
+fn shows_reach(tab: BrowserTab) -> Bool {
+  tab.count(css("#paper .overlined")) == 1
+    or tab.texts(css("#paper mover > :first-child > mo.reach")) == ["(", ")"]
+}
+
+test "a bar over a product isn't drawn over just its middle letter" {
+  tab = open_tab("/")
+  start_draft(tab, `So $\overline{abc}$ is real.`, "Ada")
+  expect shows_reach(tab)
 }
