@@ -1,5 +1,6 @@
 import test_tabs { BrowserTab, css, open_tab }
 import ../helpers { start_draft }
+import ../text/symbols
 
 with test_tabs
 
@@ -27,5 +28,13 @@ fn shows_reach(tab: BrowserTab) -> Bool {
 test "a bar over a product isn't drawn over just its middle letter" {
   tab = open_tab("/")
   start_draft(tab, `So $\overline{abc}$ is real.`, "Ada")
+  expect shows_reach(tab)
+}
+
+test "every accent over several symbols shows its reach, and one over a letter adds nothing" {
+  set_time_limit(2m)
+  tab = open_tab("/")
+  accent = each(symbols.accents.keys())
+  start_draft(tab, "So $\\{accent}\{f + g} = \\{accent}\{h}$.", "Ada")
   expect shows_reach(tab)
 }
