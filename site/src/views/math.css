@@ -20,6 +20,12 @@ mtd {
   font-weight: bold;
 }
 
+.overlined {
+  margin-inline: 0.06em;
+  padding-top: 0.12em;
+  border-top: 1px solid;
+}
+
 .unknown {
   font-family: monospace;
   font-size: 0.85em;

@@ -53,7 +53,7 @@ view Part(shape: Formula) {
     }
     :root(inside, none) => <msqrt><Part shape={inside}/></msqrt>
     :root(inside, some(degree)) => <mroot><Part shape={inside}/><Part shape={degree}/></mroot>
-    :accent(inside, mark) => <mover accent="true"><Part shape={inside}/><mo>{mark}</mo></mover>
+    :accent(inside, mark) => <Accent inside={inside} mark={mark}/>
     :fenced(open, inside, close) => <mrow>
       <mo>{open}</mo><Part shape={inside}/><mo>{close}</mo>
     </mrow>
@@ -73,6 +73,20 @@ view Scripts(base: Formula, below: Formula?, above: Formula?) {
     (_, some(low), none) => <msub><Part shape={base}/><Part shape={low}/></msub>
     (_, none, some(high)) => <msup><Part shape={base}/><Part shape={high}/></msup>
     (_, none, none) => <Part shape={base}/>
+  }
+}
+
+// Most fonts won't stretch a mark, and over several symbols it would seem to be on the middle one.
+view Accent(inside: Formula, mark: Str) {
+  if inside is not :row(_) {
+    <mover accent="true"><Part shape={inside}/><mo>{mark}</mo></mover>
+  } else if mark == "¯" {
+    <mrow class="overlined"><Part shape={inside}/></mrow>
+  } else {
+    <mover accent="true">
+      <mrow><mo class="reach">"("</mo><Part shape={inside}/><mo class="reach">")"</mo></mrow>
+      <mo>{mark}</mo>
+    </mover>
   }
 }
 
