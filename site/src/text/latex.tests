@@ -27,3 +27,15 @@ const pieces: List<Text> = [
 test "broken LaTeX still gives a draft" (choices: List<u8>) {
   _ = draft.parse(to_markdown(choices.map(choice => pieces[Int(choice) % pieces.size]).join("")))
 }
+
+test "an equation's number stays out of its sum, and doesn't hide the end of its sentence" {
+  sum = `\sum_{\substack{p \le x \\ p \equiv 1}} 1 = 0.`
+  converted = to_markdown(`We have \begin{equation}\label{s} ` + sum + ` \end{equation} So it is.`)
+  expect converted.contains(sum)
+  expect draft.parse(converted).sentences().size == 2
+}
+
+test "an equation has the number that the paper gives it" {
+  source = `\begin{equation} a \end{equation} \begin{equation}\label{b} b \end{equation} \eqref{b}`
+  expect to_markdown(source).ends_with(" (2)")
+}
