@@ -39,3 +39,49 @@ test "an equation has the number that the paper gives it" {
   source = `\begin{equation} a \end{equation} \begin{equation}\label{b} b \end{equation} \eqref{b}`
   expect to_markdown(source).ends_with(" (2)")
 }
+
+type Numbering = counted | labeled | suppressed | tagged
+
+table Body | tex: Str {
+  simple   | "a &= b"
+  stacked  | `\sum_{\substack{p \\ q}} 1`
+  by_cases | `\begin{cases} 1 \\ 0 \end{cases}`
+}
+
+data Line { body: Body, numbering: Numbering }
+data Display { first: Line, others: List<Line>, is_starred: Bool }
+
+test "every line of a display is whole, and has the number that LaTeX would give it" (
+  displays: List<Display>,
+) {
+  var source = "", meant = List<Text>(), count = 0
+  for display in displays {
+    name = (if display.others.is_empty() { "equation" } else { "align" })
+      + if display.is_starred { "*" } else { "" }
+
+    var typed = List<Text>(), shown = List<Text>(), references = ""
+    for i, line in [display.first] + display.others {
+      label = "{meant.size}-{i}"
+      is_counted = not display.is_starred and line.numbering is :counted | :labeled
+      if is_counted { count += 1 }
+      number = if is_counted { "({count})" } else if line.numbering is :tagged { "(A)" } else { "" }
+      shown.push(if number.is_empty() { line.body.tex } else { "{number} \\quad {line.body.tex}" })
+      typed.push(match line.numbering {
+        :counted => line.body.tex
+        :labeled => "\\label\{{label}} {line.body.tex}"
+        :suppressed => "{line.body.tex} \\nonumber"
+        :tagged => "\\label\{{label}} {line.body.tex} \\tag\{A}"
+      })
+
+      if not number.is_empty() and line.numbering is not :counted {
+        source.add("\\eqref\{{label}} ")
+        references.add("{number} ")
+      }
+    }
+
+    source.add("\\begin\{{name}} {typed.join(` \\[2pt] `)} \\end\{{name}}\n\n")
+    meant.push("{references}$${shown.join(` \\ `)}$$")
+  }
+
+  expect to_markdown(source) == meant.join("\n\n")
+}
