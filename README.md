@@ -105,8 +105,7 @@ The rest is only tested:
 ## Limits
 
 - A draft's text is fixed once the reading begins. A revision is a new draft, with no marks.
-- It reads a common part of TeX, and leaves other commands in sight. It drops emphasis from LaTeX,
-  and numbers only the equations that have labels, so those numbers may differ from the PDF's.
+- It reads a common part of TeX, and leaves other commands in sight. It drops emphasis from LaTeX.
 - An earlier version let in some hand-edited files that are now refused. A draft that took one in
   still opens, but its own file is refused. The only way back is to remove it, with any work that
   hasn't been shared, and merge a member's good copy.

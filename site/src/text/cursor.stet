@@ -33,11 +33,15 @@ pub fn Cursor.read_name(edit self) -> Text {
   if name.is_empty() { @read_char() } else { name }
 }
 
+// A command with its backslash, or else one character.
+pub fn Cursor.read_token(edit self) -> Text {
+  if @accept(`\`) { `\` + @read_name() } else { @read_char() }
+}
+
 // What's inside the next pair of braces, or else the next command or character.
 pub fn Cursor.read_argument(edit self) -> Text {
   @skip_spaces()
-  if @accept(`\`) { return `\` + @read_name() }
-  if not @accept(`{`) { return @read_char() }
+  if not @accept(`{`) { return @read_token() }
 
   var inside = "", depth = 1
   while not @is_done() {

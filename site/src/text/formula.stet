@@ -179,7 +179,7 @@ fn read_fenced(edit cursor: Cursor) -> Formula fails TooDeep {
   open = read_fence(edit cursor)
   var inside = "", depth = 1
   while not cursor.is_done() {
-    piece = if cursor.accept(`\`) { `\` + cursor.read_name() } else { cursor.read_char() }
+    piece = cursor.read_token()
     if piece == `\left` { depth += 1 }
     if piece == `\right` { depth -= 1 }
     if depth == 0 { break }

@@ -43,9 +43,11 @@ fn usual_theorems() -> Map<Text, Theorem> {
   Map.of(titles, title => (title.lower_ascii(), Theorem { title, counter: "theorem" }))
 }
 
-const display_environments: List<Text> = [
-  "equation", "align", "gather", "multline", "eqnarray", "displaymath",
-]
+// The environments that display a formula, and whether each of its lines has a number of its own.
+const displays = Map.of(
+  ["equation", "multline", "displaymath", "align", "alignat", "flalign", "gather", "eqnarray"],
+  name => (Text(name), name is not "equation" | "multline" | "displaymath"),
+)
 
 const plain_environments: List<Text> = ["itemize", "enumerate", "abstract", "center", "quote"]
 
@@ -184,8 +186,11 @@ fn Writer.begin(edit self, edit cursor: Cursor, name: Str) {
   if name == "document" {
     // The preamble has been read for its title and its theorems, and isn't shown.
     @out = ""
-  } else if display_environments.has(name.strip_suffix("*") else name) {
-    @display(cursor.read_until("\\end\{{name}}"))
+  } else if displays.get(name.strip_suffix("*") else name) is some(has_lines) {
+    if name.starts_with("alignat") { _ = cursor.read_argument() }
+    formula = cursor.read_until("\\end\{{name}}")
+    is_counted = not name.ends_with("*") and name != "displaymath"
+    @display(if has_lines { lines_of(formula) } else { [formula] }, is_counted: is_counted)
   } else if copy @theorems.get(name) is some(theorem) {
     number = if theorem.counter is some(counter) { " {@next_number(counter)}" } else { "" }
     note = cursor.read_option().map(option => "({inline(option)}) ") else ""
@@ -210,17 +215,51 @@ fn Writer.end(edit self, edit cursor: Cursor, name: Str) {
   @out.add(if name == "proof" { " ∎\n\n" } else { "\n\n" })
 }
 
-// Only an equation that has a label is given a number.
-fn Writer.display(edit self, formula: Str) {
-  var cursor = Cursor(formula), kept = ""
-  loop {
-    kept.add(cursor.read_until(`\label`))
-    if cursor.is_done() { break }
-    number = @next_number("equation")
-    @labels[cursor.read_argument()] = number
-    rest_of_line = cursor.read_until(`\\`)
-    kept.add("{rest_of_line} \\quad ({number}) {if cursor.is_done() { "" } else { `\\` }}")
+// Splits a display at its own line breaks, and not at those of a matrix or a sum inside it.
+fn lines_of(formula: Str) -> List<Text> {
+  var cursor = Cursor(formula), lines: List<Text> = [""], depth = 0
+  while not cursor.is_done() {
+    token = cursor.read_token()
+    if token is `{` | `\begin` { depth += 1 }
+    if token is `}` | `\end` { depth -= 1 }
+    if token == `\\` and depth == 0 {
+      _ = cursor.read_option()
+      lines.push("")
+    } else {
+      lines[lines.size - 1].add(token)
+    }
   }
 
-  @out.add("$${kept.words().list().join(" ")}$$")
+  lines
+}
+
+fn Writer.display(edit self, lines: [Text], is_counted: Bool = true) {
+  var numbered = List<Text>()
+  for line in lines { numbered.push(@with_number(line, is_counted: is_counted)) }
+  @out.add("$${numbered.join(` \\ `).words().list().join(" ")}$$")
+}
+
+// The number goes on the left, so that a formula that ends a sentence still ends in its full stop.
+fn Writer.with_number(edit self, line: Str, is_counted: Bool = true) -> Text {
+  var cursor = Cursor(line), kept = "", labels = List<Text>()
+  var tag: Text? = none, has_number = is_counted
+  while not cursor.is_done() {
+    token = cursor.read_token()
+    match token {
+      `\label` => labels.push(cursor.read_argument())
+      `\nonumber` | `\notag` => has_number = false
+      `\tag` => {
+        _ = cursor.accept("*")
+        tag = cursor.read_argument()
+      }
+      else => kept.add(token)
+    }
+
+    if token is `\label` | `\tag` { kept.add(" ") }
+  }
+
+  if tag is none and not has_number { return kept }
+  number = tag else @next_number("equation")
+  for label in labels { @labels[label] = number }
+  "({number.replace("$", "")}) \\quad {kept}"
 }

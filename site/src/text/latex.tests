@@ -8,7 +8,7 @@ test "a paper keeps its structure, its numbers and its formulas" {
     "## 1 The result",
     "Following Erdo\u{30B}s [HW, p. 13], we prove Theorem 1.2 from Lemma 1.1, 100% by hand.",
     `**Lemma 1.1.** (Closure) If $a, b \in \mathbb{Z}$ then $\left| ab \right| \ge \operatorname{ord}(a)$.`,
-    "*Proof.* We have\n$$a = b. \\quad (1)$$\nSo (1) is “clear”, \\unheard of.\n∎",
+    "*Proof.* We have\n$$(1) \\quad a = b.$$\nSo (1) is “clear”, \\unheard of.\n∎",
     "**Theorem 1.2.** There are infinitely many.",
     "## 2 More",
     "**Remark.** That is all.",
