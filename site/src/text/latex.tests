@@ -85,3 +85,13 @@ test "every line of a display is whole, and has the number that LaTeX would give
 
   expect to_markdown(source) == meant.join("\n\n")
 }
+
+test "a theorem has the paper's number, and a reference names what was meant" {
+  nested = `\newtheorem{thm}{Theorem}[subsection]`
+    + `\section{A}\subsection{B}\subsubsection{C}\subsection{D}\begin{thm}So.\end{thm}`
+  expect to_markdown(nested).ends_with("**Theorem 1.2.1.** So.")
+
+  parts = `\begin{lemma}\label{l}\begin{enumerate}\item So. \item\label{i} Too.\end{enumerate}`
+    + `\end{lemma} By part \ref{i} of \cref{l}.`
+  expect to_markdown(parts).ends_with("(2) Too.\n\nBy part 2 of Lemma 1.")
+}
