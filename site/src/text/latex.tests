@@ -95,3 +95,65 @@ test "a theorem has the paper's number, and a reference names what was meant" {
     + `\end{lemma} By part \ref{i} of \cref{l}.`
   expect to_markdown(parts).ends_with("(2) Too.\n\nBy part 2 of Lemma 1.")
 }
+
+type Landmark = section | subsection | subsubsection | lemma | equation | items | figure
+
+table Within    | depth: Int {
+  nothing       | 0
+  section       | 1
+  subsection    | 2
+  subsubsection | 3
+}
+
+fn dotted(numbers: [Int]) -> Text { numbers.map(number => "{number}").join(".") }
+
+test "every reference gives the number that LaTeX would" (
+  landmarks: List<Landmark>,
+  within: Within,
+  is_by_option: Bool,
+) {
+  var source = `\newtheorem{lem}{Lemma}`, meant = List<Text>()
+  if within is not :nothing {
+    source.add(
+      if is_by_option { "[{within.name}]" } else { "\\numberwithin\{lem}\{{within.name}}" }
+    )
+  }
+
+  var sections = [0, 0, 0], lemmas = 0, equations = 0
+  for i, landmark in landmarks {
+    label = "\\label\{at{i}}"
+    match landmark {
+      :section | :subsection | :subsubsection => {
+        level = Int(landmark)
+        sections[level] += 1
+        sections[level + 1..].fill(0)
+        if level < within.depth { lemmas = 0 }
+        source.add("\\{landmark.name}\{A}{label}")
+        meant.push("Section {dotted(sections[..level + 1])}")
+      }
+      :lemma => {
+        (lemmas, equations) = (lemmas + 1, equations + 1)
+        source.add(`\begin{lem}\begin{equation}a\end{equation}` + label + `\end{lem}`)
+        meant.push("Lemma {dotted(sections[..within.depth].list() + [lemmas])}")
+      }
+      :equation => {
+        equations += 1
+        source.add(`\begin{equation}a` + label + `\end{equation}`)
+        meant.push("({equations})")
+      }
+      :items => {
+        source.add(`\begin{enumerate}\item a\begin{itemize}\item b\end{itemize}\item c`)
+        source.add(label + `\end{enumerate}`)
+        meant.push("(2)")
+      }
+      // What isn't numbered here is known by its label, and not by something else's number.
+      :figure => {
+        source.add(`\begin{figure}` + label + `\end{figure}`)
+        meant.push("at{i}")
+      }
+    }
+  }
+
+  source.add("\n\nSee \\cref\{{List.filled_by(landmarks.size, i => "at{i}").join(",")}}.")
+  expect to_markdown(source).lines().last() == "See {meant.join(", ")}."
+}
