@@ -106,6 +106,8 @@ The rest is only tested:
 
 - A draft's text is fixed once the reading begins. A revision is a new draft, with no marks.
 - It reads a common part of TeX, and leaves other commands in sight. It drops emphasis from LaTeX.
+  Its numbers are the PDF's only for plain counting by section: it doesn't follow chapters, appendices,
+  `\setcounter`, subequations or lists numbered (i) or (a).
 - An earlier version let in some hand-edited files that are now refused. A draft that took one in
   still opens, but its own file is refused. The only way back is to remove it, with any work that
   hasn't been shared, and merge a member's good copy.

@@ -26,17 +26,30 @@ pub fn to_markdown(source: Str) -> Text {
 // An environment such as "lemma". Several may share a counter, and one with none isn't numbered.
 data Theorem { title: Text, counter: Text? }
 
+// What a label stands for. `\ref` gives its number, and `\cref` its name, such as "Lemma 2".
+data Target { number: Text, name: Text }
+
+// What holds until the end of an environment.
+data Scope {
+  // What a label here would stand for.
+  target: Target? = none,
+  // How many items there have been, if it's a numbered list.
+  item_count: Int? = none,
+}
+
 type Writer {
   out: Text = "",
   title: Text = "",
   theorems: Map<Text, Theorem> = usual_theorems(),
   counters: Map<Text, Int> = Map(),
-  // The counters that start again in each section.
-  within_section: Set<Text> = Set(),
-  // The number that a label would be given here.
-  current: Text = "",
-  labels: Map<Text, Text> = Map(),
+  // The counters that start again within a level of section, and its place in `levels`.
+  within: Map<Text, Int> = Map.of([1, 2], level => (levels[level], level - 1)),
+  scope: Scope = Scope {},
+  outer_scopes: List<Scope> = [],
+  labels: Map<Text, Target> = Map(),
 }
+
+const levels: List<Text> = ["section", "subsection", "subsubsection"]
 
 fn usual_theorems() -> Map<Text, Theorem> {
   titles = ["Theorem", "Lemma", "Proposition", "Corollary", "Definition", "Remark", "Claim"]
@@ -110,17 +123,23 @@ fn Writer.command(edit self, edit cursor: Cursor, name: Str) {
       _ = cursor.read_option()
       @title = inline(cursor.read_argument())
     }
-    "section" | "subsection" | "subsubsection" => @section(edit cursor, is_top: name == "section")
-    "label" => @labels[cursor.read_argument()] = @current
-    "ref" | "cref" | "Cref" => @out.add(@reference(cursor.read_argument()))
-    "eqref" => @out.add("({@reference(cursor.read_argument())})")
+    "section" | "subsection" | "subsubsection" => @section(edit cursor, name)
+    "numberwithin" => @number_within(cursor.read_argument(), cursor.read_argument())
+    "label" => @label(cursor.read_argument())
+    "ref" => @out.add(@target_of(cursor.read_argument()).number)
+    "eqref" => @out.add("({@target_of(cursor.read_argument()).number})")
+    "cref" | "Cref" => {
+      names = cursor.read_argument().split(',').list().map(label => @target_of(label.trim()).name)
+      @out.add(names.join(", "))
+    }
     "cite" => {
       place = cursor.read_option().map(option => ", {inline(option)}") else ""
       @out.add("[{cursor.read_argument()}{place}]")
     }
     // The braces that follow are dropped as they're met.
     "emph" | "textit" | "textbf" | "textsc" | "texttt" => {}
-    "item" => @out.add("\n\n{inline(cursor.read_option() else "•")} ")
+    "item" =>
+      @out.add("\n\n{cursor.read_option().map(option => inline(option)) else @next_item()} ")
     "%" | "&" | "#" | "_" | `{` | "}" => @out.add(name)
     `\` | " " | "," | "\n" => @out.add(" ")
     "dots" | "ldots" => @out.add("…")
@@ -144,7 +163,19 @@ fn inline(source: Str) -> Text {
   text.words().list().join(" ")
 }
 
-fn Writer.reference(self, label: Str) -> Text { @labels.get(label) else label }
+fn Writer.label(edit self, label: Str) {
+  if @scope.target is some(target) { @labels[label] = target }
+}
+
+fn Writer.target_of(self, label: Str) -> Target {
+  @labels.get(label) else Target { number: label, name: label }
+}
+
+fn Writer.next_item(edit self) -> Text {
+  number = (@scope.item_count else return "•") + 1
+  @scope = Scope { target: Target { number: "{number}", name: "({number})" }, item_count: number }
+  "({number})"
+}
 
 fn Writer.declare_theorem(edit self, edit cursor: Cursor) {
   is_numbered = not cursor.accept("*")
@@ -155,63 +186,83 @@ fn Writer.declare_theorem(edit self, edit cursor: Cursor) {
     counter: if is_numbered { counter } else { none },
   }
 
-  if cursor.read_option() == "section" { @within_section.add(counter) }
+  if cursor.read_option() is some(level) { @number_within(counter, level) }
+}
+
+fn Writer.number_within(edit self, counter: Str, level: Str) {
+  if levels.find(level) is some(at) { @within[counter] = at }
 }
 
 fn Writer.next_number(edit self, counter: Str) -> Text {
   @counters.get_or_insert(counter, 0) += 1
-  prefix = if @within_section.has(counter) { "{@counters.get("section") else 0}." } else { "" }
-  @current = "{prefix}{@counters[counter]}"
-  @current
+  if levels.find(counter) is some(level) {
+    for other, inside in @within {
+      if inside >= level and other != counter { @counters[other] = 0 }
+    }
+  }
+
+  parts = levels[..(@within.get(counter) else -1) + 1].list() + [Text(counter)]
+  parts.map(part => "{@counters.get(part) else 0}").join(".")
 }
 
-fn Writer.section(edit self, edit cursor: Cursor, is_top: Bool = true) {
-  is_numbered = not cursor.accept("*")
-  @within_section.add("subsection")
-  number = if is_numbered {
-    @next_number(if is_top { "section" } else { "subsection" })
-  } else {
-    ""
-  }
+// Numbers a section or a theorem, for the labels that follow.
+fn Writer.number_target(edit self, counter: Str, title: Str) -> Text {
+  number = @next_number(counter)
+  @scope.target = Target { number, name: "{title} {number}" }
+  number
+}
 
-  if is_top and is_numbered {
-    @counters.retain((counter, _) => not @within_section.has(counter))
-  }
-
+fn Writer.section(edit self, edit cursor: Cursor, level: Str) {
+  number = if cursor.accept("*") { "" } else { @number_target(level, "Section") }
   _ = cursor.read_option()
   @out.add("\n\n## {number} {inline(cursor.read_argument())}\n\n")
 }
 
 fn Writer.begin(edit self, edit cursor: Cursor, name: Str) {
-  if name == "document" {
-    // The preamble has been read for its title and its theorems, and isn't shown.
-    @out = ""
-  } else if displays.get(name.strip_suffix("*") else name) is some(has_lines) {
+  if displays.get(name.strip_suffix("*") else name) is some(has_lines) {
     if name.starts_with("alignat") { _ = cursor.read_argument() }
     formula = cursor.read_until("\\end\{{name}}")
     is_counted = not name.ends_with("*") and name != "displaymath"
-    @display(if has_lines { lines_of(formula) } else { [formula] }, is_counted: is_counted)
+    return @display(if has_lines { lines_of(formula) } else { [formula] }, is_counted: is_counted)
+  }
+
+  @outer_scopes.push(@scope)
+  @scope.item_count = if name == "enumerate" { 0 } else { none }
+  if name == "document" {
+    // The preamble has been read for its title and its theorems, and isn't shown.
+    @out = ""
+    @counters.clear()
   } else if copy @theorems.get(name) is some(theorem) {
-    number = if theorem.counter is some(counter) { " {@next_number(counter)}" } else { "" }
+    number = if theorem.counter is some(counter) {
+      " {@number_target(counter, theorem.title)}"
+    } else {
+      ""
+    }
+
     note = cursor.read_option().map(option => "({inline(option)}) ") else ""
     @start_paragraph(edit cursor, "**{theorem.title}{number}.** {note}")
   } else if name == "proof" {
     @start_paragraph(edit cursor, "*Proof.* ")
+  } else if plain_environments.has(name) {
+    @out.add("\n\n")
   } else {
-    @out.add(if plain_environments.has(name) { Text("\n\n") } else { "\n\n[{name}] " })
+    // It may have a number of its own, as a figure does, so a label in it isn't for anything else.
+    @scope.target = none
+    @out.add("\n\n[{name}] ")
   }
 }
 
 // A label on a line of its own mustn't part a statement from its lead.
 fn Writer.start_paragraph(edit self, edit cursor: Cursor, lead: Str) {
   cursor.skip_spaces()
-  if cursor.accept(`\label`) { @labels[cursor.read_argument()] = @current }
+  if cursor.accept(`\label`) { @label(cursor.read_argument()) }
   cursor.skip_spaces()
   @out.add("\n\n{lead}")
 }
 
 fn Writer.end(edit self, edit cursor: Cursor, name: Str) {
   if name == "document" { _ = cursor.read_while(_ => true) }
+  if @outer_scopes.pop() is some(outer) { @scope = outer }
   @out.add(if name == "proof" { " ∎\n\n" } else { "\n\n" })
 }
 
@@ -260,6 +311,6 @@ fn Writer.with_number(edit self, line: Str, is_counted: Bool = true) -> Text {
 
   if tag is none and not has_number { return kept }
   number = tag else @next_number("equation")
-  for label in labels { @labels[label] = number }
+  for label in labels { @labels[label] = Target { number, name: "({number})" } }
   "({number.replace("$", "")}) \\quad {kept}"
 }

@@ -157,3 +157,8 @@ test "every reference gives the number that LaTeX would" (
   source.add("\n\nSee \\cref\{{List.filled_by(landmarks.size, i => "at{i}").join(",")}}.")
   expect to_markdown(source).lines().last() == "See {meant.join(", ")}."
 }
+
+test "what the preamble only defines isn't counted" {
+  source = `\newenvironment{eq}{\begin{equation}}{\end{equation}} \begin{document}`
+  expect to_markdown(source + `\begin{equation}a\end{equation}`) == `$$(1) \quad a$$`
+}
