@@ -162,3 +162,10 @@ test "what the preamble only defines isn't counted" {
   source = `\newenvironment{eq}{\begin{equation}}{\end{equation}} \begin{document}`
   expect to_markdown(source + `\begin{equation}a\end{equation}`) == `$$(1) \quad a$$`
 }
+
+test "a title, a heading and a theorem's note are readable" {
+  source = `\title{On Erd\H{o}s}\section{Proof of Theorem~\ref{m}}`
+    + `\begin{theorem}[{\cite[p.~3]{HW}}]\label{m} So.\end{theorem}`
+  expect to_markdown(source).split_text("\n\n").list()
+    == ["# On Erdo\u{30B}s", "## 1 Proof of Theorem 1", "**Theorem 1.** ([HW, p. 3]) So."]
+}
