@@ -169,3 +169,29 @@ test "a title, a heading and a theorem's note are readable" {
   expect to_markdown(source).split_text("\n\n").list()
     == ["# On Erdo\u{30B}s", "## 1 Proof of Theorem 1", "**Theorem 1.** ([HW, p. 3]) So."]
 }
+
+test "words read the same wherever they are" {
+  typed = each(
+    `M\"obius`,
+    `Erd\H{o}s`,
+    `\emph{very} 5\%`,
+    `\ref{m}`,
+    `\cite[p.~3]{HW}`,
+    `\S 2\dots`,
+    `$[0, 1]$`,
+    `\(a^{10}\)`,
+    `\odd{one}`,
+  )
+
+  (before, after) = each(
+    (`\title{`, "}"),
+    (`\section*{`, "}"),
+    (`\begin{lemma}[{`, "}]"),
+    (`\item[{`, "}]"),
+    (`\cite[{`, `}]{A}`),
+  )
+
+  opening = `\section{A}\label{m} `
+  in_prose = to_markdown("{opening}<{typed}>").lines().last() else panic("it has some text")
+  expect to_markdown("{opening}{before}<{typed}>{after}").contains(in_prose)
+}
