@@ -56,10 +56,16 @@ pub fn Cursor.read_argument(edit self) -> Text {
   inside
 }
 
-// What's inside square brackets, if they come next.
+// What's inside square brackets, if they come next. A bracket between braces doesn't close them.
 pub fn Cursor.read_option(edit self) -> Text? {
   if not @accept("[") { return none }
-  @read_until("]")
+
+  var inside = ""
+  while not @is_done() and not @accept("]") {
+    inside.add(if @rest.starts_with(`{`) { "\{{@read_argument()}}" } else { @read_token() })
+  }
+
+  inside
 }
 
 // Everything before `closer`, which is passed over too. If it never comes, that's all the rest.

@@ -47,7 +47,11 @@ type Writer {
   scope: Scope = Scope {},
   outer_scopes: List<Scope> = [],
   labels: Map<Text, Target> = Map(),
+  inline_depth: Int = 0,
 }
+
+// A note may have a citation with a note of its own. Deeper than this, they're left as typed.
+const most_inline_depth = 8
 
 const levels: List<Text> = ["section", "subsection", "subsubsection"]
 
@@ -121,7 +125,7 @@ fn Writer.command(edit self, edit cursor: Cursor, name: Str) {
     "newtheorem" => @declare_theorem(edit cursor)
     "title" => {
       _ = cursor.read_option()
-      @title = inline(cursor.read_argument())
+      @title = @inline(cursor.read_argument())
     }
     "section" | "subsection" | "subsubsection" => @section(edit cursor, name)
     "numberwithin" => @number_within(cursor.read_argument(), cursor.read_argument())
@@ -133,13 +137,15 @@ fn Writer.command(edit self, edit cursor: Cursor, name: Str) {
       @out.add(names.join(", "))
     }
     "cite" => {
-      place = cursor.read_option().map(option => ", {inline(option)}") else ""
+      place = if cursor.read_option() is some(option) { ", {@inline(option)}" } else { "" }
       @out.add("[{cursor.read_argument()}{place}]")
     }
     // The braces that follow are dropped as they're met.
     "emph" | "textit" | "textbf" | "textsc" | "texttt" => {}
-    "item" =>
-      @out.add("\n\n{cursor.read_option().map(option => inline(option)) else @next_item()} ")
+    "item" => {
+      bullet = if cursor.read_option() is some(option) { @inline(option) } else { @next_item() }
+      @out.add("\n\n{bullet} ")
+    }
     "%" | "&" | "#" | "_" | `{` | "}" => @out.add(name)
     `\` | " " | "," | "\n" => @out.add(" ")
     "dots" | "ldots" => @out.add("…")
@@ -151,16 +157,15 @@ fn Writer.command(edit self, edit cursor: Cursor, name: Str) {
   }
 }
 
-// A title or a short note, which only needs its formulas and its punctuation.
-fn inline(source: Str) -> Text {
-  var cursor = Cursor(source.replace(`\\`, " ")), text = "", is_in_math = false
-  while not cursor.is_done() {
-    piece = if is_in_math { cursor.read_char() } else { read_prose(edit cursor) }
-    if piece == "$" { is_in_math = not is_in_math }
-    text.add(piece)
-  }
+// A title or a short note, as one line.
+fn Writer.inline(edit self, source: Str) -> Text {
+  if @inline_depth == most_inline_depth { return source }
 
-  text.words().list().join(" ")
+  around = replace(edit @out, "")
+  @inline_depth += 1
+  @convert(source)
+  @inline_depth -= 1
+  replace(edit @out, around).words().list().join(" ")
 }
 
 fn Writer.label(edit self, label: Str) {
@@ -215,7 +220,8 @@ fn Writer.number_target(edit self, counter: Str, title: Str) -> Text {
 fn Writer.section(edit self, edit cursor: Cursor, level: Str) {
   number = if cursor.accept("*") { "" } else { @number_target(level, "Section") }
   _ = cursor.read_option()
-  @out.add("\n\n## {number} {inline(cursor.read_argument())}\n\n")
+  heading = @inline(cursor.read_argument())
+  @out.add("\n\n## {number} {heading}\n\n")
 }
 
 fn Writer.begin(edit self, edit cursor: Cursor, name: Str) {
@@ -239,7 +245,7 @@ fn Writer.begin(edit self, edit cursor: Cursor, name: Str) {
       ""
     }
 
-    note = cursor.read_option().map(option => "({inline(option)}) ") else ""
+    note = if cursor.read_option() is some(option) { "({@inline(option)}) " } else { "" }
     @start_paragraph(edit cursor, "**{theorem.title}{number}.** {note}")
   } else if name == "proof" {
     @start_paragraph(edit cursor, "*Proof.* ")

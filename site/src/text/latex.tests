@@ -195,3 +195,5 @@ test "words read the same wherever they are" {
   in_prose = to_markdown("{opening}<{typed}>").lines().last() else panic("it has some text")
   expect to_markdown("{opening}{before}<{typed}>{after}").contains(in_prose)
 }
+
+expect to_markdown(`\title{`.repeat(2000) + `}`.repeat(2000) + " So.").ends_with("So.")
