@@ -197,3 +197,5 @@ test "words read the same wherever they are" {
 }
 
 expect to_markdown(`\title{`.repeat(2000) + `}`.repeat(2000) + " So.").ends_with("So.")
+
+expect to_markdown(`See \url{a.org/b%20c}. So $p$ is odd.`).ends_with("So $p$ is odd.")
