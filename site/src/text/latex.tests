@@ -199,3 +199,9 @@ test "words read the same wherever they are" {
 expect to_markdown(`\title{`.repeat(2000) + `}`.repeat(2000) + " So.").ends_with("So.")
 
 expect to_markdown(`See \url{a.org/b%20c}. So $p$ is odd.`).ends_with("So $p$ is odd.")
+
+test "a percent sign only begins a comment where LaTeX would take it for one" {
+  literal = each(`\url{a%b}`, `\url{a\%b}`, `\href{a%b}{here}`, `a\%b`)
+  converted = to_markdown("{literal} Kept. % Dropped.")
+  expect converted.contains("a%b") and converted.ends_with(" Kept.")
+}
