@@ -60,7 +60,12 @@ fn without_comments(source: Str) -> Text {
   while not cursor.is_done() {
     kept.add(cursor.read_while(byte => byte is not '%' | '\\'))
     if cursor.accept(`\`) {
-      kept.add(`\` + cursor.read_name())
+      name = cursor.read_name()
+      kept.add(`\` + name)
+      if name is "url" | "href" and cursor.rest.starts_with(`{`) {
+        // A web address has no comments in it.
+        kept.add("\{{cursor.read_argument().replace(`\%`, "%").replace("%", `\%`)}}")
+      }
     } else if cursor.accept("%") {
       _ = cursor.read_until("\n")
 
