@@ -17,3 +17,18 @@ test "a product's stars and an inequality's signs aren't exported as markup" {
   file = exported("Take 2*3*5 + 1.", objection: "Is a<b and b>c?")
   expect file.contains(`Take 2\*3\*5 + 1.`) and file.contains(`Is a\<b and b>c?`)
 }
+
+test "wherever members' words reach an export, their signs are escaped and their formulas aren't" {
+  sign = each("*", "_", "<", "`", `\`)
+  typed = "Take a{sign}b and $c_1 < d^*$"
+  file = match each(0..5) {
+    0 => exported(typed)
+    1 => exported("So.", name: typed)
+    2 => exported("So.", objection: typed)
+    3 => exported("So.", by: typed)
+    else => exported("# Take a{sign}b\n\nSo.")
+  }
+
+  expect file.contains("Take a\\{sign}b") and not file.contains("Take a{sign}b")
+  expect file.contains("$c_1 < d^*$") or file.contains("in “Take a")
+}
