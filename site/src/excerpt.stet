@@ -58,17 +58,19 @@ pub fn Item.heading(self) -> Text {
 }
 
 pub fn Excerpt.markdown(self, text: Draft) -> Text {
-  var paragraphs: List<Text> = ["# {@title}", @summary]
+  var paragraphs: List<Text> = ["# {spelled(@title)}", spelled(@summary)]
   for item in @items {
     quote = words.markdown(text.words_in(item.mark.span))
-    paragraphs.push("**{item.mark.address} · {item.heading()}.** {quote}")
-    paragraphs.push("*{item.notes}*")
+    paragraphs.push("**{item.mark.address} · {spelled(item.heading())}.** {quote}")
+    paragraphs.push("*{spelled(item.notes)}*")
     for thread in item.mark.passage.threads {
       if not thread.is_open() { continue }
-      objection = thread.objection.text.words().list().join(" ")
-      paragraphs.push("> {thread.objection.by} objects: {objection}")
+      paragraphs.push("> {spelled(thread.objection.by)} objects: {spelled(thread.objection.text)}")
     }
   }
 
   paragraphs.join("\n\n") + "\n"
 }
+
+// A line that may have members' words and formulas in it, as Markdown.
+fn spelled(line: Str) -> Text { words.markdown(words.split(line, 0)) }

@@ -90,9 +90,20 @@ pub fn plain(words: [Word]) -> Text {
 // The words with their formulas in TeX, as the author wrote them.
 pub fn markdown(words: [Word]) -> Text {
   joined(words, piece => match piece {
-    :text(text, _) => text.replace("$", `\$`)
+    :text(text, _) => escaped(text)
     :math(source, _, is_displayed) => if is_displayed { "$${source}$$" } else { "${source}$" }
   })
+}
+
+// Text with a backslash before each sign that Markdown would take for markup.
+fn escaped(text: Str) -> Text {
+  var spelled = ""
+  for char in text.chars {
+    if char is '\\' | '$' | '*' | '_' | '<' | '`' { spelled.add(`\`) }
+    spelled.push_char(char)
+  }
+
+  spelled
 }
 
 fn joined(words: [Word], spell: fn(Piece) -> Text) -> Text {
