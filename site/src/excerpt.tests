@@ -32,3 +32,6 @@ test "wherever members' words reach an export, their signs are escaped and their
   expect file.contains("Take a\\{sign}b") and not file.contains("Take a{sign}b")
   expect file.contains("$c_1 < d^*$") or file.contains("in “Take a")
 }
+
+expect exported(`So $$a &= b \\ &= c.$$`)
+  .contains(`$$\begin{aligned} a &= b \\ &= c. \end{aligned}$$`)
