@@ -1,5 +1,6 @@
 import ./rules/entries { Span }
 import ./rules/reading { Reading }
+import ./text/latex
 
 // The export of a draft that's all one claim, with a name and an objection.
 fn exported(source: Str, name: Str = "", objection: Str = "Why?", by: Str = "Ann") -> Text {
@@ -35,3 +36,15 @@ test "wherever members' words reach an export, their signs are escaped and their
 
 expect exported(`So $$a &= b \\ &= c.$$`)
   .contains(`$$\begin{aligned} a &= b \\ &= c. \end{aligned}$$`)
+
+test "whatever LaTeX display is exported, its lines and columns are inside an environment" {
+  name = each("align", "align*", "gather", "multline", "eqnarray", "equation")
+  body =
+    each(`a &= b`, `a \\ b`, `\begin{split} a &= b \end{split}`, `\begin{cases} a \end{cases} &= b`)
+  file = exported(latex.to_markdown("So \\begin\{{name}} {body} \\end\{{name}}"))
+  formula = file.split_text("$$").list()[1]
+  (before, _) = formula.cut_text(`\begin`)
+  (_, after) = formula.cut_last('}')
+  outside = before + (after else "")
+  expect not outside.contains("&") and not outside.contains(`\\`)
+}
