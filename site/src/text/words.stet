@@ -91,6 +91,8 @@ pub fn plain(words: [Word]) -> Text {
 pub fn markdown(words: [Word]) -> Text {
   joined(words, piece => match piece {
     :text(text, _) => escaped(text)
+    // A draft keeps a display's lines without the environment that TeX needs round them.
+    :math(source, :grid(_), true) => "$$\\begin\{aligned} {source} \\end\{aligned}$$"
     :math(source, _, is_displayed) => if is_displayed { "$${source}$$" } else { "${source}$" }
   })
 }
