@@ -1,5 +1,7 @@
 import test_tabs { BrowserTab, css, open_tab }
-import ../helpers { select, toned }
+import ../circle_file
+import ../helpers { merge_file, select, toned }
+import ../rules/reading { Reading }
 
 with test_tabs
 
@@ -46,4 +48,19 @@ test "the help lists the keys" {
   tab = open_tab("/")
   tab.click("How it works")
   expect tab.is_visible("Next sentence")
+}
+
+fn open_with_mark(marked: Span) -> BrowserTab {
+  var found = Reading { draft: "One two. Three four. Five six." }
+  found.record(marked, :mark(:citation), "only", "Ann", Moment.from_ms(0))
+  tab = open_tab("/")
+  merge_file(tab, circle_file.write(found))
+  tab.click("Not now")
+  tab
+}
+
+test "the keys reach a sentence that has a mark on some of its words" {
+  tab = open_with_mark(Span { start: 4, end: 8 })
+  press_each(tab, "j s")
+  expect tab.texts(css("blockquote")) == ["One two."]
 }
