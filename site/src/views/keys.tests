@@ -64,3 +64,24 @@ test "the keys reach a sentence that has a mark on some of its words" {
   press_each(tab, "j s")
   expect tab.texts(css("blockquote")) == ["One two."]
 }
+
+fn in_hand(tab: BrowserTab) -> Text { tab.texts(css(".picked, blockquote")).join(" ") }
+
+test "the keys stop at just what a click on some word would choose" {
+  set_time_limit(3m)
+  (start, end) = each((0, 3), (0, 8), (4, 14), (4, 25), (9, 30))
+  tab = open_with_mark(Span { start, end })
+
+  var stopped_at = Set<Text>(), clicked = Set<Text>()
+  for _ in 0..5 {
+    tab.press("j")
+    stopped_at.add(in_hand(tab))
+  }
+
+  for word_start in [0, 4, 9, 15, 21, 26] {
+    tab.click(css("#paper .word[data-start='{word_start}']"))
+    clicked.add(in_hand(tab))
+  }
+
+  expect stopped_at.keys().sorted() == clicked.keys().sorted()
+}
