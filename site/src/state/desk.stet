@@ -50,7 +50,7 @@ pub fn go_to(span: Span) {
 
 pub fn scroll_to(span: Span) {
   if @side is :overview { @side = :draft }
-  Window.scroll_into_view("run-{span.start}")
+  Window.scroll_into_view("word-{span.start}")
 }
 
 pub fn toggle_linking() { @wants_to_link = @linking is none and @selected is not none }

@@ -70,10 +70,14 @@ fn go_back() {
   }
 }
 
-// Steps through the marked passages, and the sentences that have no mark.
+// Steps through the marked passages, and the sentences that have a word outside every mark.
 fn move(direction: Int) {
   marked = shelf.survey.marks.map(mark => mark.span)
-  plain = shelf.text.sentences().filter(sentence => not marked.any(span => overlap(span, sentence)))
+  plain = shelf.text.sentences().filter(sentence => {
+    near = marked.filter(span => overlap(span, sentence))
+    shelf.text.words_in(sentence).any(word => not near.any(span => overlap(span, word.span)))
+  })
+
   stops = (marked + plain).sorted()
 
   next: Span? = match desk.chosen {

@@ -121,7 +121,7 @@ view RunWords(run: Run, picked: Span?) {
   for i, word in run.words {
     if i > 0 { " " }
     <span
-      id={if i == 0 { "run-{run.start}" }}
+      id="word-{word.span.start}"
       class="word"
       class.unbroken={word.pieces.size > 1 or (i == 0 and not run.opens.is_empty())}
       class.picked={picked is some(span) and overlap(span, word.span)}
