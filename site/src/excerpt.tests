@@ -1,4 +1,3 @@
-import ./rules/entries { Span }
 import ./rules/reading { Reading }
 import ./text/latex
 

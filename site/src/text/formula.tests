@@ -21,7 +21,7 @@ test "a formula that's nested absurdly deep is shown as it was typed" {
 
 const pieces: List<Text> = [
   `\`, `{`, `}`, "^", "_", "&", "é", "1", " ", "[", `\left`, `\right`, `\frac`, `\sqrt`, `\begin`,
-  `\not`, `\mathbb`,
+  `\not`, `\mathbb`, `\mathbf`, `\operatorname`, `\\`, `{array}`, "pt]",
 ]
 
 test "broken TeX is still read to its end" (choices: List<u8>) {

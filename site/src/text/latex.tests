@@ -20,8 +20,37 @@ test "a macro that uses itself doesn't run away" {
 }
 
 const pieces: List<Text> = [
-  `\`, `{`, "}", "$", "%", "\n", "é", "[", `\begin{lemma}`, `\begin{align}`, `\end{proof}`,
-  `\label`, `\newcommand`, `\section`, `\newtheorem`, "#1",
+  `\`,
+  `{`,
+  "}",
+  "$",
+  "%",
+  "\n",
+  "é",
+  "[",
+  `\begin{lemma}`,
+  `\begin{align}`,
+  `\end{proof}`,
+  `\label`,
+  `\newcommand`,
+  `\section`,
+  `\newtheorem`,
+  "#1",
+  "]",
+  `\\`,
+  `\end{align}`,
+  `\tag`,
+  `\item`,
+  `\cite`,
+  `\cref`,
+  `\url`,
+  `\def`,
+  `\x`,
+  `\numberwithin`,
+  `{section}`,
+  `{subsection}`,
+  `\subsection`,
+  `\begin{enumerate}`,
 ]
 
 test "broken LaTeX still gives a draft" (choices: List<u8>) {
