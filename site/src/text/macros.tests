@@ -86,3 +86,5 @@ test "any mix of definitions and uses gives the tokens that TeX would" (pieces: 
 
   expect tokens(expand(source)) == meant
 }
+
+expect expands_to(`\def\D{q^2} \frac1\D`, `\frac1{q^2}`)
