@@ -88,3 +88,21 @@ test "any mix of definitions and uses gives the tokens that TeX would" (pieces: 
 }
 
 expect expands_to(`\def\D{q^2} \frac1\D`, `\frac1{q^2}`)
+
+test "a macro is one whole argument of any command, with braces round it or without" {
+  (before, after) = each(
+    (`\frac`, "2"),
+    (`\frac1`, ""),
+    (`\tfrac{\frac12} `, ""),
+    (`\binom n`, ""),
+    (`\sqrt`, ""),
+    (`\sqrt[3]`, ""),
+    (`\overline`, ""),
+    (`\hat `, ""),
+    (`\pmod`, ""),
+    (`\mathbf`, ""),
+  )
+
+  definitions = each(`\def\D{a+b}`, `\def\E{a+b} \def\D{\E}`)
+  expect expands_to("{definitions} {before}\\D{after} \\D", "{before}\{a+b}{after} a+b")
+}
