@@ -1,5 +1,6 @@
 // Takes the comments out of some LaTeX, and expands the author's own commands.
 import ./cursor { Cursor, is_letter }
+import ./symbols
 
 // If it has a `default`, its first argument is optional.
 data Macro { argument_count: Int, default: Text?, body: Text }
@@ -97,17 +98,42 @@ fn expanded_with(macros: Map<Text, Macro>, take source: Text, most_size: Int) ->
 
 fn expand_once(source: Str, macros: Map<Text, Macro>, most_size: Int) -> Text {
   var cursor = Cursor(source), expanded = Pieces {}
+
+  // Where the arguments of the commands so far begin, counted from the end.
+  var arguments = Set<Size>()
   loop {
     expanded.add(cursor.read_until(`\`))
     if cursor.is_done() { return expanded.text }
 
-    command = `\` + cursor.read_name()
-    if macros.get(command) is some(macro) and expanded.text.size + cursor.rest.size < most_size {
-      expanded.add(macro.filled_from(edit cursor))
+    is_argument = arguments.has(cursor.rest.size + 1)
+    name = cursor.read_name()
+    if macros.get(`\` + name) is some(macro) and expanded.text.size + cursor.rest.size < most_size {
+      filled = macro.filled_from(edit cursor)
+      expanded.add(if is_argument { "\{{filled}}" } else { filled })
     } else {
-      expanded.add(command)
+      expanded.add(`\` + name)
+      for start in argument_starts(name, cursor.rest) { arguments.add(start) }
     }
   }
+}
+
+// Where each argument of a formula's command begins in what follows it, counted from the end.
+fn argument_starts(name: Str, following: Str) -> List<Size> {
+  has_two = name.ends_with("frac") or name.ends_with("binom")
+  has_one = symbols.accents.has(name)
+    or symbols.alphabets.has(name)
+    or name is "sqrt" | "pmod" | "mathbf" | "boldsymbol" | "mathrm"
+  if not (has_one or has_two) { return [] }
+
+  var ahead = Cursor(following)
+  if name == "sqrt" { _ = ahead.read_option() }
+  ahead.skip_spaces()
+  first = ahead.rest.size
+  if not has_two { return [first] }
+
+  _ = ahead.read_argument()
+  ahead.skip_spaces()
+  [first, ahead.rest.size]
 }
 
 // The body, with the arguments that come next in place of #1, #2 and so on.
