@@ -22,6 +22,25 @@ It's written in Stet, whose pages are experimental. This one has only been tried
 6. **Share** saves the circle's file, and merges other members' files into yours. **Minutes** says
    who did what. Press `?` for the keys.
 
+## Questions for the owner
+
+Each says what the page does today, and what it could do instead.
+
+1. **Should a reopened objection beat a resolution that was made without seeing it?** When files are
+   merged, the entry whose author had seen the longer history comes last, whatever the dates. So a
+   busy member's resolution on Monday can close a thread that another reopened on Wednesday, and the
+   passage is settled. Instead, a resolution could only close what its author had seen.
+2. **Should a check from before a link count again once the link is cut?** A claim that's checked
+   with no links is settled. Link it to a doubt and unlink it, and it's settled again. Instead, any
+   change of links could lapse a check for good.
+3. **Should a primed address be kept for good?** Marks in one sentence are 7b, 7b′ and so on.
+   Removing 7b makes 7b′ into 7b, so a thread that quoted either now means something else. Keeping
+   them would leave gaps, and change some addresses once.
+4. **Should the keys choose any words?** They choose a sentence or a marked passage. Part of a
+   sentence, or several, needs a pointer. There could be keys that widen and narrow the choice.
+5. **Should a draft that took in a hand-edited file be repaired?** See Limits. A repair would have to
+   drop or rename someone's entries.
+
 ## Where the brief was silent
 
 The owner may want any of these decided otherwise.
@@ -55,8 +74,9 @@ the views are handed. "Beneath" means along any chain of links.
   checked, and waiting on checks.
 - **Checks.** A passage counts as checked exactly when someone checked it as it now stands. Only a
   member's own checking or unchecking makes or withdraws their check.
-- **Kinds, links and discharges** are what the last entry about each says. A link counts while both
-  ends are marked, and a discharge while it's from a step or a claim to a temporary assumption.
+- **Kinds, links and discharges** are what the last entry about each says, in the replay's order,
+  which needn't be the clock's. A link counts while both ends are marked, and a discharge while it's
+  from a step or a claim to a temporary assumption.
 - **Temporary assumptions.** A passage is said to suppose one exactly when some chain of links leads
   down to it past no discharging step, and its verdict is then never just "Settled". "Never
   discharged" has exactly the claims that carry one and that none of its discharging steps rests on.
@@ -96,8 +116,8 @@ The rest is only tested:
 
 - that a click records the right entry, on whole words and with a new id. After every event of every
   page test, the open reading is checked to be sound.
-- that a file is merged into the right draft, that the result is saved, and that two tabs keep each
-  other's work
+- that a file is merged into the right draft, that a reading is saved and put together again with all
+  its entries, and that two tabs keep each other's work
 - the passages' addresses, the lists of what's in a passage's way, and the wording of verdicts and
   exports. site/src/model.tests compares most of that, and the findings, with a slow model.
 - reading LaTeX, Markdown and formulas, laying out the map, and all that the page draws
@@ -105,12 +125,15 @@ The rest is only tested:
 ## Limits
 
 - A draft's text is fixed once the reading begins. A revision is a new draft, with no marks.
-- It reads a common part of TeX, and leaves other commands in sight. It drops emphasis from LaTeX.
-  Its numbers are the PDF's only for plain counting by section: it doesn't follow chapters, appendices,
-  `\setcounter`, subequations or lists numbered (i) or (a).
+- It reads a common part of TeX, and leaves other commands in sight. It drops emphasis from LaTeX,
+  and a footnote runs on in its sentence. Its numbers may differ from the PDF's where a paper has
+  chapters, appendices, `\setcounter`, subequations or lists numbered (i) or (a).
+- LaTeX is converted once, as a draft is started, and another version of the page may convert it
+  differently. Files only merge if the text is the same, so one member should start the draft and
+  send its file round.
 - An earlier version let in some hand-edited files that are now refused. A draft that took one in
-  still opens, but its own file is refused. The only way back is to remove it, with any work that
-  hasn't been shared, and merge a member's good copy.
+  still opens and saves a file with no warning, but that file is refused. The only way back is to
+  remove the draft, with any work that hasn't been shared, and merge a member's good copy.
 - The longest draft that's tested has 15,000 words and 600 passages. There it took a few seconds to
   open, and about a second for an objection to shade nearly all of it.
 
@@ -120,6 +143,10 @@ A reading is its draft and a list of signed entries, and all else is worked out 
 site/src, rules/ has the proved rules, text/ reads drafts, map/ lays out the map, survey.stet gathers
 what's shown, state/ has the vars, and views/ draws them. rules/last_word.stet says what a replay has
 to give, and the lemmas are in the two proofs/ folders.
+
+Two things must always hold. A saved reading is never written over, since each action or merge is a
+record of its own (state/shelf.stet). And text/words.stet must go on splitting a text at the same
+places, or the files that members already have would be refused.
 
 The page uses Stet's look, icons, panes, zoomable, tabs, menus, dialogs, toasts, tooltips, combobox,
 shortcuts and uploads. It leaves these parts:
