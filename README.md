@@ -22,33 +22,13 @@ It's written in Stet, whose pages are experimental. This one has only been tried
 6. **Share** saves the circle's file, and merges other members' files into yours. **Minutes** says
    who did what. Press `?` for the keys.
 
-## Questions for the owner
-
-Each says what the page does today, and what it could do instead.
-
-1. **Should a reopened objection beat a resolution that was made without seeing it?** When files are
-   merged, the entry whose author had seen the longer history comes last, whatever the dates. So a
-   busy member's resolution on Monday can close a thread that another reopened on Wednesday, and the
-   passage is settled. Instead, a resolution could only close what its author had seen.
-2. **Should a check from before a link count again once the link is cut?** A claim that's checked
-   with no links is settled. Link it to a doubt and unlink it, and it's settled again. Instead, any
-   change of links could lapse a check for good.
-3. **Should a primed address be kept for good?** Marks in one sentence are 7b, 7b′ and so on.
-   Removing 7b makes 7b′ into 7b, so a thread that quoted either now means something else. Keeping
-   them would leave gaps, and change some addresses once.
-4. **Should the keys choose any words?** They choose a sentence or a marked passage. Part of a
-   sentence, or several, needs a pointer. There could be keys that widen and narrow the choice.
-5. **Should a draft that took in a hand-edited file be repaired?** See Limits. A repair would have to
-   drop or rename someone's entries.
-
-## Where the brief was silent
-
-The owner may want any of these decided otherwise.
+## Rules that the brief doesn't give
 
 - One member's check is enough, and assumptions and cited results need one too.
 - Checks alone don't settle a passage. An open objection or a loop beneath it also holds it back.
 - A check only counts while the passage has the kind, links and discharges that its checker saw. So
-  cutting a link to a doubt doesn't settle anything that was checked with that link.
+  cutting a link to a doubt doesn't settle anything that was checked with that link. It counts again
+  once the passage is back exactly as its checker saw it, so undoing a stray link costs no checks.
 - A claim that carries a temporary assumption can be settled, but only as "Settled, supposing 13a".
 - Steps and claims can discharge. A link that goes round the discharge still brings the assumption.
 - An assumption is unused if no claim rests on it, even if some steps do.
@@ -132,8 +112,9 @@ The rest is only tested:
   differently. Files only merge if the text is the same, so one member should start the draft and
   send its file round.
 - An earlier version let in some hand-edited files that are now refused. A draft that took one in
-  still opens and saves a file with no warning, but that file is refused. The only way back is to
-  remove the draft, with any work that hasn't been shared, and merge a member's good copy.
+  isn't repaired. It still opens and saves a file with no warning, but that file is refused. The only
+  way back is to remove the draft, with any work that hasn't been shared, and merge a good copy.
+- The keys choose a sentence or a marked passage. Part of a sentence, or several, needs a pointer.
 - The longest draft that's tested has 15,000 words and 600 passages. There it took a few seconds to
   open, and about a second for an objection to shade nearly all of it.
 
