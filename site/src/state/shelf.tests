@@ -1,16 +1,10 @@
 import test_tabs { BrowserTab, css, open_tab }
 import ../circle_file
-import ../helpers { merge_file, select, toned }
+import ../helpers { merge_file, object_to, select, toned }
 import ../rules/entries { Span }
 import ../rules/reading { Reading }
 
 with test_tabs
-
-fn object_to(tab: BrowserTab, address: Str, text: Str) {
-  select(tab, address)
-  tab.paste("Raise an objection", text)
-  tab.click("Object")
-}
 
 test "a tab whose save comes late doesn't erase what another has saved meanwhile" {
   set_time_limit(2m)
