@@ -8,11 +8,23 @@ import ./rules/reading { Reading }
 import ./survey { Mark, Survey }
 import ./text/draft
 
-const source = "One. Two. Three. Four."
-const spans: List<Span> = draft.parse(source).sentences()
-const addresses: List<Text> = ["1a", "1b", "1c", "1d"]
+const source = "One. Two three. Four. Five."
 
-type Place = Int where 0 <= it < 4
+// The words that can be marked, in the draft's order, and the sentence that each begins in.
+const quotes: List<Text> = ["One.", "Two", "Two three.", "three. Four.", "Four.", "Five."]
+const sentences: List<Text> = ["1a", "1b", "1b", "1b", "1c", "1d"]
+const spans: List<Span> = quotes.map(quote => span_of(quote))
+
+fn span_of(quote: Str) -> Span {
+  start = source.find_bytes(quote) else panic("it isn't in the draft")
+  Span { start, end: start + quote.size }
+}
+
+fn share_a_word(a: Int, b: Int) -> Bool {
+  quotes[a].words().list().any(word => quotes[b].words().list().has(word))
+}
+
+type Place = Int where 0 <= it < 6
 type Member = ann | bo
 
 type Move =
@@ -42,9 +54,19 @@ data Card {
   resolved: List<Text> = [],
 }
 
-data Model { cards: List<Card> }
+// `arrivals` has the places in the order that they were first marked.
+data Model { cards: List<Card>, arrivals: List<Int> = [] }
 
-fn Model.marked(self) -> List<Int> { [0, 1, 2, 3].filter(place => @cards[place].kind is not none) }
+fn Model.marked(self) -> List<Int> {
+  @arrivals.filter(place => @cards[place].kind is not none).sorted()
+}
+
+fn Model.address(self, place: Int) -> Text {
+  rivals = @arrivals.filter(other => sentences[other] == sentences[place] and @marked().has(other))
+  sentences[place] + "′".repeat(rivals.find(place) else panic("it was never marked"))
+}
+
+fn Model.named(self, places: [Int]) -> List<Text> { places.map(place => @address(place)) }
 
 fn Model.look(self, place: Int) -> Look {
   card = @cards[place]
@@ -63,10 +85,10 @@ fn Model.checkers(self, place: Int) -> List<Text> {
   checks.keys().filter(name => checks[name] == @look(place)).sorted()
 }
 
-// What's reached by one link or more. Four rounds are enough for four passages.
+// What's reached by one link or more. A round for each passage is enough.
 fn Model.beneath(self, top: Int) -> List<Int> {
   var found = @look(top).uses
-  for _ in 0..4 {
+  for _ in quotes {
     found = @marked().filter(base => found.has(base) or found.any(it => @look(it).uses.has(base)))
   }
 
@@ -77,7 +99,7 @@ fn Model.needed(self, top: Int) -> List<Int> {
   @marked().filter(base => base == top or @beneath(top).has(base))
 }
 
-fn Model.carries(self, top: Int, assumption: Int, links_left: Int = 4) -> Bool {
+fn Model.carries(self, top: Int, assumption: Int, links_left: Int = 6) -> Bool {
   if top == assumption { return true }
   if links_left == 0 or @look(top).discharges.has(assumption) { return false }
   @look(top).uses.any(next => @carries(next, assumption, links_left: links_left - 1))
@@ -85,12 +107,25 @@ fn Model.carries(self, top: Int, assumption: Int, links_left: Int = 4) -> Bool {
 
 fn Model.is_doubted(self, place: Int) -> Bool { not @cards[place].open.is_empty() }
 
+// Only a passage's own open objection crosses an overlap.
+fn Model.rests_on(self, top: Int, base: Int) -> Bool {
+  @needed(top).any(used => used == base or (@is_doubted(base) and share_a_word(used, base)))
+}
+
+// The objections that an export of these places quotes under one of them.
+fn Model.quoted_under(self, place: Int, exported: [Int]) -> List<Text> {
+  outside = @marked().filter(other => not exported.has(other) and share_a_word(place, other))
+  @cards[place].open.map(id => "objects: Doubt {id}") + outside.flat_map(other => {
+    @cards[other].open.map(id => "objects to {@address(other)}: Doubt {id}")
+  })
+}
+
 fn Model.is_circular(self, place: Int) -> Bool { @beneath(place).has(place) }
 
 fn Model.standing(self, top: Int) -> Text {
   needed = @needed(top)
   if @is_doubted(top) { return "Objected to" }
-  if needed.any(base => @is_doubted(base)) { return "Rests on a doubt" }
+  if @marked().any(base => @is_doubted(base) and @rests_on(top, base)) { return "Rests on a doubt" }
   if needed.any(base => @is_circular(base)) { return "Circular" }
   if @checkers(top).is_empty() { return "Not checked" }
   if needed.any(base => @checkers(base).is_empty()) { "Waiting on checks" } else { "Settled" }
@@ -101,12 +136,10 @@ fn Model.verdict(self, top: Int) -> Text {
     base != top and @cards[base].kind == :temporary and @carries(top, base)
   })
 
-  match named(supposed) {
-    [] => @standing(top)
-    [a] => "{@standing(top)}, supposing {a}"
-    [a, b] => "{@standing(top)}, supposing {a} and {b}"
-    [a, b, c, ..] => "{@standing(top)}, supposing {a}, {b} and {c}"
-  }
+  var names = @named(supposed)
+  last = names.pop() else return @standing(top)
+  before = if names.is_empty() { Text("") } else { "{names.join(", ")} and " }
+  "{@standing(top)}, supposing {before}{last}"
 }
 
 // Makes the move in the model, and returns the act that the page would record for it, if it offers
@@ -114,6 +147,7 @@ fn Model.verdict(self, top: Int) -> Text {
 fn Model.make(edit self, by: Member, place: Place, move: Move, id: Str) -> Act? {
   if @cards[place].kind is none and move is not :mark(_) { return none }
   look = if move is :check { some(@look(place)) } else { none }
+  if not @arrivals.has(place) { @arrivals.push(place) }
   edit card = @cards[place]
   match move {
     :mark(kind) => {
@@ -174,15 +208,14 @@ fn basis_seen(look: Look?) -> entries.Basis? {
   }
 }
 
-fn named(places: [Int]) -> List<Text> { places.map(place => addresses[place]) }
-
 fn addresses_of(marks: [Mark]) -> List<Text> { marks.map(mark => mark.address) }
 
 fn expect_same(model: Model, reading: Reading) {
   text = draft.parse(source)
   shown = Survey.of(reading, text)
-  expect addresses_of(shown.marks) == named(model.marked())
+  expect addresses_of(shown.marks) == model.named(model.marked())
 
+  doubts = model.marked().filter(place => model.is_doubted(place))
   for top in model.marked() {
     mark = shown.find(spans[top]) else panic("it should be marked")
     expect shown.verdict(mark) == model.verdict(top)
@@ -193,41 +226,57 @@ fn expect_same(model: Model, reading: Reading) {
     needed = model.needed(top)
     others = needed.filter(base => base != top)
     obstacles = shown.obstacles(mark)
-    expect addresses_of(obstacles.doubted) == named(others.filter(base => model.is_doubted(base)))
-    expect addresses_of(obstacles.circular) == named(needed.filter(base => model.is_circular(base)))
+    expect addresses_of(obstacles.doubted)
+      == model.named(doubts.filter(base => base != top and model.rests_on(top, base)))
+    expect addresses_of(obstacles.circular)
+      == model.named(needed.filter(base => model.is_circular(base)))
     expect addresses_of(obstacles.unchecked)
-      == named(others.filter(base => model.checkers(base).is_empty()))
+      == model.named(others.filter(base => model.checkers(base).is_empty()))
 
     excerpt = Excerpt.of(mark, shown, text)
-    expect addresses_of(excerpt.items.map(item => item.mark)).sorted() == named(needed)
-    quoted = excerpt.markdown(text).lines().filter_map(line => line.cut_text("objects: Doubt ").1)
-    expect quoted.map(id => Text(id)).sorted()
-      == needed.flat_map(base => model.cards[base].open).sorted()
+    expect addresses_of(excerpt.items.map(item => item.mark)).sorted()
+      == model.named(needed).sorted()
+    for part in excerpt.markdown(text).split_text("\n\n**").list()[1..] {
+      base = needed.first_where(it => part.starts_with("{model.address(it)} ")) else panic("extra")
+      quoted = part.lines().filter_map(line => line.strip_prefix("> ")?.cut(' ').1)
+      expect quoted.map(line => Text(line)).sorted() == model.quoted_under(base, needed).sorted()
+    }
+
+    reached = model.marked().filter(above => model.rests_on(above, top))
+    expect addresses_of(shown.marks_at(shown.distances_from(mark).keys().sorted()))
+      == model.named(reached)
   }
 
-  doubts = model.marked().filter(place => model.is_doubted(place))
-  ranked = doubts.sorted_by(base => -model.marked().count(top => model.needed(top).has(base)))
-  expect addresses_of(shown.marks_at(shown.doubts.map(doubt => doubt.passage))) == named(ranked)
+  ranked = doubts.sorted_by(base => -model.marked().count(top => model.rests_on(top, base)))
+  expect addresses_of(shown.marks_at(shown.doubts.map(doubt => doubt.passage)))
+    == model.named(ranked)
+  for i, base in ranked {
+    held_up = model.marked().filter(top => top != base and model.rests_on(top, base))
+    expect addresses_of(shown.marks_at(shown.doubts[i].held_up)) == model.named(held_up)
+  }
 
   claims = model.marked().filter(place => model.cards[place].kind == :assertion)
   assumed = model.marked().filter(place => model.look(place).kind is :assumption | :temporary)
   unused = assumed.filter(base => not claims.any(top => model.needed(top).has(base)))
-  expect addresses_of(shown.marks_at(shown.unused)) == named(unused)
+  expect addresses_of(shown.marks_at(shown.unused)) == model.named(unused)
 
   looped = Set.of(shown.loops.flat_map(found => addresses_of(shown.marks_at(found)))).keys()
-  expect looped.sorted() == named(model.marked().filter(place => model.is_circular(place)))
+  expect looped.sorted() == model.named(model.marked().filter(place => model.is_circular(place)))
 }
 
 // A temporary assumption, two steps and a claim, each resting on the one before, and all checked.
+// Then two more checked passages, which overlap the steps and have no links.
 const opening: List<(Member, Place, Move)> = [
-  (:ann, 0, :mark(:temporary)), (:ann, 1, :mark(:step)), (:ann, 2, :mark(:step)),
-  (:ann, 3, :mark(:assertion)),
-  (:ann, 1, :link(0)), (:ann, 2, :link(1)), (:ann, 3, :link(2)),
-  (:bo, 0, :check), (:bo, 1, :check), (:bo, 2, :check), (:bo, 3, :check),
+  (:ann, 0, :mark(:temporary)), (:ann, 2, :mark(:step)), (:ann, 4, :mark(:step)),
+  (:ann, 5, :mark(:assertion)),
+  (:ann, 2, :link(0)), (:ann, 4, :link(2)), (:ann, 5, :link(4)),
+  (:bo, 0, :check), (:bo, 2, :check), (:bo, 4, :check), (:bo, 5, :check),
+  (:bo, 3, :mark(:step)), (:bo, 3, :check), (:bo, 1, :mark(:assumption)), (:bo, 1, :check),
 ]
 
 test "the survey and the export agree with a slow model after each act" (moves: Moves) {
-  var model = Model { cards: List.filled(4, Card {}) }, reading = Reading { draft: source }
+  var model = Model { cards: List.filled(quotes.size, Card {}) }
+  var reading = Reading { draft: source }
   for number, (by, place, move) in opening + moves {
     act = model.make(by, place, move, "{number}") else continue
 

@@ -36,6 +36,16 @@ proof fn open_objection_spreads(shown: Survey, base: Int) {
   claim casts_doubt(shown, base)
 }
 
+// Nothing is settled while it, or anything beneath it, has any of an objected passage's text.
+pub proof fn no_doubted_word_is_trusted(shown: Survey, top: Int, base: Int, doubt: Int, at: Int) {
+  require [top, base, doubt].all(number => 0 <= number < shown.marks.size)
+  require shown.argument.links.leads(top, base, [])
+  require shown.marks[base].span.start <= at < shown.marks[base].span.end
+  require shown.marks[doubt].span.start <= at < shown.marks[doubt].span.end
+  require shown.marks[doubt].passage.has_open_objection()
+  claim shown.marks[top].standing is :doubted | :shaded
+}
+
 // Nothing is settled unless, for it and each passage beneath it, someone recorded a check of that
 // passage as it now stands.
 pub proof fn nothing_settles_unchecked(reading: Reading, text: Draft) {
