@@ -39,6 +39,12 @@ It's written in Stet, whose pages are experimental. This one has only been tried
   was edited by hand and the page can't tell which.
 - A half-written objection or reply stays in this browser until it's sent, or its draft is removed.
 - Marks may overlap. Two members who mark the same words have marked the same passage.
+- A passage that shares a word with one that has an open objection rests on that doubt, and so does
+  all that rests on it. They count in its weight and its trace, and name it among what's in their way.
+  Only a passage's own open objection crosses an overlap, so "What if it's wrong?" follows links alone.
+- Sharing words isn't a link. It makes no difference to checks, loops, temporary and unused
+  assumptions, or an export's passages. An open objection to a passage outside an export is quoted,
+  with that address, under each exported passage that shares a word with it.
 - A removed mark keeps its links, checks and threads, which come back if those words are marked again.
 
 ## The rules, and what's proved
@@ -47,9 +53,9 @@ These are proved for every reading, from its list of entries up to the survey an
 the views are handed. "Beneath" means along any chain of links.
 
 - **Shading.** A passage counts as in doubt exactly when it, or something beneath it, has an open
-  objection.
-- **Settling.** A passage is settled exactly when it and everything beneath it are checked, have no
-  open objection and are in no loop. So nothing that's settled uses something that isn't. Any other
+  objection or shares a word with a passage that has one.
+- **Settling.** A passage is settled exactly when it and everything beneath it are checked, not in
+  doubt and in no loop. So nothing that's settled uses something that isn't. Any other
   passage's standing is the first of these that fits: objected to, resting on a doubt, circular, not
   checked, and waiting on checks.
 - **Checks.** A passage counts as checked exactly when someone checked it as it now stands. Only a
@@ -94,6 +100,7 @@ Where the proofs stop:
 
 The rest is only tested:
 
+- which objections an export quotes under each passage
 - that a click records the right entry, on whole words and with a new id. After every event of every
   page test, the open reading is checked to be sound.
 - that a file is merged into the right draft, that a reading is saved and put together again with all
@@ -104,6 +111,8 @@ The rest is only tested:
 
 ## Limits
 
+- The page can't know how much an objector meant. One shared word is enough to put a passage in doubt,
+  even if the objection is about other words, and a passage beside it that shares none is left alone.
 - A draft's text is fixed once the reading begins. A revision is a new draft, with no marks.
 - It reads a common part of TeX, and leaves other commands in sight. It drops emphasis from LaTeX,
   and a footnote runs on in its sentence. Its numbers may differ from the PDF's where a paper has

@@ -1,5 +1,6 @@
 // Just the passages that are needed to reach a claim, as something to read by itself.
 import ./rules/order
+import ./rules/passage { Post }
 import ./survey { Mark, Survey, listed }
 import ./text/draft { Draft }
 import ./text/words
@@ -7,7 +8,10 @@ import ./text/words
 pub data Excerpt { title: Text, summary: Text, items: List<Item> }
 
 // `notes` says in sentences how the passage fits in.
-pub data Item { mark: Mark, notes: Text }
+pub data Item { mark: Mark, notes: Text, objections: List<Objection> }
+
+// `lead` is "Ann objects:", or "Ann objects to 8b′:" where it's quoted under another passage.
+pub data Objection { lead: Text, post: Post }
 
 pub fn Excerpt.of(goal: Mark, found: Survey, text: Draft) -> Excerpt {
   require found.argument.has(goal.number)
@@ -30,7 +34,11 @@ pub fn Excerpt.of(goal: Mark, found: Survey, text: Draft) -> Excerpt {
     title: "{if goal.is_named { goal.title } else { goal.address }} and what it rests on",
     summary: "It takes {route.size} of the {total} in “{text.title()}”. "
       + "Where it stands: {found.verdict(goal).lower_ascii()}.",
-    items: route.map(mark => Item { mark, notes: notes_on(mark, found, route) }),
+    items: route.map(mark => Item {
+      mark,
+      notes: notes_on(mark, found, route),
+      objections: objections_under(mark, found, route),
+    }),
   }
 }
 
@@ -52,6 +60,24 @@ fn notes_on(mark: Mark, found: Survey, route: [Mark]) -> Text {
   notes.join(" ")
 }
 
+// Its own open objections, and those to any passage outside the export that shares a word with it.
+fn objections_under(mark: Mark, found: Survey, route: [Mark]) -> List<Objection> {
+  var objections = open_objections(mark, "objects")
+  for number in found.argument.nodes[mark.number].overlaps {
+    other = found.marks[number]
+    if other.standing is :doubted and not route.any(exported => exported.number == number) {
+      objections.append(open_objections(other, "objects to {other.address}"))
+    }
+  }
+
+  objections
+}
+
+fn open_objections(mark: Mark, verb: Str) -> List<Objection> {
+  open = mark.passage.threads.filter(thread => thread.is_open())
+  open.map(thread => Objection { lead: "{thread.objection.by} {verb}:", post: thread.objection })
+}
+
 // As in "Claim: Lemma 2".
 pub fn Item.heading(self) -> Text {
   if @mark.is_named { "{@mark.passage.kind.label}: {@mark.title}" } else { @mark.title }
@@ -63,9 +89,8 @@ pub fn Excerpt.markdown(self, text: Draft) -> Text {
     quote = words.markdown(text.words_in(item.mark.span))
     paragraphs.push("**{item.mark.address} · {spelled(item.heading())}.** {quote}")
     paragraphs.push("*{spelled(item.notes)}*")
-    for thread in item.mark.passage.threads {
-      if not thread.is_open() { continue }
-      paragraphs.push("> {spelled(thread.objection.by)} objects: {spelled(thread.objection.text)}")
+    for objection in item.objections {
+      paragraphs.push("> {spelled(objection.lead)} {spelled(objection.post.text)}")
     }
   }
 

@@ -261,7 +261,8 @@ fn expect_same(model: Model, reading: Reading) {
   expect addresses_of(shown.marks_at(shown.unused)) == model.named(unused)
 
   looped = Set.of(shown.loops.flat_map(found => addresses_of(shown.marks_at(found)))).keys()
-  expect looped.sorted() == model.named(model.marked().filter(place => model.is_circular(place)))
+  circular = model.marked().filter(place => model.is_circular(place))
+  expect looped.sorted() == model.named(circular).sorted()
 }
 
 // A temporary assumption, two steps and a claim, each resting on the one before, and all checked.

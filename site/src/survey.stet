@@ -68,6 +68,11 @@ spec fn is_node_of(marks: [Mark], mark: Mark, node: Node) -> Bool {
           and marks[base].passage.kind is :temporary
           and mark.passage.discharges.has(marks[base].span))
     })
+    and (every other: Int {
+      node.overlaps.has(other)
+        == (0 <= other < marks.size
+          and max(mark.span.start, marks[other].span.start) < min(mark.span.end, marks[other].span.end))
+    })
     and mark.basis.kind == node.kind
     and are_spans_of(marks, node.uses, mark.basis.uses)
     and are_spans_of(marks, node.discharges, mark.basis.discharges)
@@ -208,7 +213,7 @@ pub fn Survey.obstacles(self, mark: Mark) -> Obstacles {
   needed = @argument.needed_by(mark.number)
   beneath = needed.filter(base => base != mark.number)
   Obstacles {
-    doubted: @marks_at(beneath.filter(base => @argument.nodes[base].has_open_objection)),
+    doubted: @marks_at(@argument.doubts_under(mark.number).filter(base => base != mark.number)),
     circular: @marks_at(needed.filter(base => @argument.is_in_loop(base))),
     unchecked: @marks_at(beneath.filter(base => not @argument.nodes[base].is_checked)),
   }
@@ -231,10 +236,14 @@ pub fn Survey.reach_of(self, mark: Mark) -> Text {
   if claims == 0 { passages } else { "{passages} ({claims.with_noun("claim", "claims")})" }
 }
 
-// The fewest links from a passage up to each one that rests on it.
+// The fewest links from a passage up to each one that rests on it. An overlap counts as one.
 pub fn Survey.distances_from(self, mark: Mark) -> Map<Int, Int> {
   var distances = Map<Int, Int>(), waiting = Deque<(Int, Int)>()
   waiting.push_back((mark.number, 0))
+  if mark.passage.has_open_objection() {
+    for other in @argument.nodes[mark.number].overlaps { waiting.push_back((other, 1)) }
+  }
+
   while waiting.pop_front() is some((number, distance)) {
     if distances.has(number) { continue }
     distances[number] = distance

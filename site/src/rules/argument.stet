@@ -8,6 +8,8 @@ pub data Node {
   kind: Kind = :step,
   uses: List<Int> = [],
   discharges: List<Int> = [],
+  // The passages that have any of its words. That isn't a link, and only an objection crosses it.
+  overlaps: List<Int> = [],
   is_checked: Bool = false,
   has_open_objection: Bool = false,
 }
@@ -28,6 +30,7 @@ pub type Argument {
 }
   claim @links.uses.size == @nodes.size and @spreads.size == @nodes.size
   claim every top in 0..@nodes.size { @links.uses[top] == @nodes[top].uses }
+  claim every node in @nodes { node.overlaps.all(other => 0 <= other < @nodes.size) }
   claim every base in 0..@nodes.size {
     @spreads[base].size == @nodes.size
       and every top in 0..@nodes.size { @spreads[base][top] == @links.leads(top, base, []) }
@@ -35,6 +38,7 @@ pub type Argument {
 
 pub fn Argument.new(nodes: [Node]) -> Argument {
   require nodes.all(node => node.uses.all(base => 0 <= base < nodes.size))
+  require nodes.all(node => node.overlaps.all(other => 0 <= other < nodes.size))
   claim result.nodes == nodes
 
   links = Links(nodes.map(node => node.uses))
@@ -70,12 +74,34 @@ pub fn Argument.needed_by(self, top: Int) -> List<Int> {
   @all().filter(base => @needs(top, base))
 }
 
+// Whether `top` needs `base`, or needs some of its words while it has an open objection.
+pub fn Argument.rests_on(self, top: Int, base: Int) -> Bool {
+  require @has(top) and @has(base)
+  claim result
+    == (@links.leads(top, base, [])
+      or (@nodes[base].has_open_objection
+        and any other in @nodes[base].overlaps { @links.leads(top, other, []) }))
+
+  node = @nodes[base]
+  @needs(top, base) or (node.has_open_objection and node.overlaps.any(other => @needs(top, other)))
+}
+
+// The passages with an open objection that this one rests on, which may include itself.
+pub fn Argument.doubts_under(self, top: Int) -> List<Int> {
+  require @has(top)
+  claim every base: Int {
+    result.has(base) == (@has(base) and @nodes[base].has_open_objection and @rests_on(top, base))
+  }
+
+  @all().filter(base => @nodes[base].has_open_objection and @rests_on(top, base))
+}
+
 // Everything else that rests on the passage.
 pub fn Argument.held_up_by(self, base: Int) -> List<Int> {
   require @has(base)
-  claim result == range_list(0, @nodes.size).filter(top => top != base and @needs(top, base))
+  claim result == range_list(0, @nodes.size).filter(top => top != base and @rests_on(top, base))
 
-  @all().filter(top => top != base and @needs(top, base))
+  @all().filter(top => top != base and @rests_on(top, base))
 }
 
 pub fn Argument.is_in_loop(self, passage: Int) -> Bool {
@@ -88,14 +114,14 @@ pub fn Argument.is_in_loop(self, passage: Int) -> Bool {
 pub fn Argument.standing(self, top: Int) -> Standing {
   require @has(top)
 
-  // It's marked or shaded exactly when there's an open objection to it, or anywhere beneath it.
+  // It's marked or shaded exactly when there's an open objection to it, or to anything it rests on.
   claim (result is :doubted) == @nodes[top].has_open_objection
   claim (result is :doubted | :shaded)
-    == any base in 0..@nodes.size { @needs(top, base) and @nodes[base].has_open_objection }
+    == any base in 0..@nodes.size { @rests_on(top, base) and @nodes[base].has_open_objection }
 
-  // It's settled exactly when it and everything beneath it are sound.
+  // It's settled exactly when it and everything that it rests on are sound.
   claim (result is :settled) == every base in 0..@nodes.size {
-    if @needs(top, base) {
+    if @rests_on(top, base) {
       @nodes[base].is_checked and not @nodes[base].has_open_objection and not @is_in_loop(base)
     }
   }
@@ -109,7 +135,7 @@ pub fn Argument.standing(self, top: Int) -> Standing {
 
   needed = @needed_by(top)
   if @nodes[top].has_open_objection { return :doubted }
-  if needed.any(base => @nodes[base].has_open_objection) { return :shaded }
+  if not @doubts_under(top).is_empty() { return :shaded }
   if needed.any(base => @is_in_loop(base)) { return :circular }
   if not @nodes[top].is_checked { return :unchecked }
   if needed.any(base => not @nodes[base].is_checked) { :waiting } else { :settled }

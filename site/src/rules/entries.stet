@@ -8,6 +8,8 @@ pub data Span { start: Size, end: Size } where start < end
 pub Span is Json
 pub Span is Ordered
 
+pub fn overlap(a: Span, b: Span) -> Bool { a.start < b.end and b.start < a.end }
+
 // What a passage was said to be and to follow from, when someone checked it.
 pub data Basis { kind: Kind, uses: List<Span>, discharges: List<Span> }
 pub Basis is Json

@@ -1,6 +1,6 @@
 // Turns what the members have said about each passage into an argument.
 import ./argument { Argument, Node }
-import ./entries { Basis, Span }
+import ./entries { Basis, Span, overlap }
 import ./passage { Passage }
 
 pub data Marked { span: Span, passage: Passage }
@@ -42,6 +42,13 @@ pub fn argument_of(marks: [Marked]) -> Argument {
       }
   }
 
+  claim every top, node in result.nodes {
+    every other: Int {
+      node.overlaps.has(other)
+        == (0 <= other < marks.size and overlap(marks[top].span, marks[other].span))
+    }
+  }
+
   // A step or a claim discharges a temporary assumption just when a member said so.
   claim every top, node in result.nodes {
     every base: Int {
@@ -62,7 +69,7 @@ pub fn argument_of(marks: [Marked]) -> Argument {
       == any check in marks[top].passage.checks { check.basis == basis_of(marks, node) }
   }
 
-  Argument(marks.map(marked => node_of(marks, marked.passage)))
+  Argument(marks.map(marked => node_of(marks, marked.span, marked.passage)))
 }
 
 pub spec fn is_ascending(numbers: [Int]) -> Bool {
@@ -71,12 +78,13 @@ pub spec fn is_ascending(numbers: [Int]) -> Bool {
   }
 }
 
-fn node_of(marks: [Marked], passage: Passage) -> Node {
+fn node_of(marks: [Marked], span: Span, passage: Passage) -> Node {
   discharged = if passage.kind.is_deduced() { numbers_of(marks, passage.discharges) } else { [] }
   node = Node {
     kind: passage.kind,
     uses: numbers_of(marks, passage.uses),
     discharges: discharged.filter(base => marks[base].passage.kind is :temporary),
+    overlaps: overlapping(marks, span),
     has_open_objection: passage.has_open_objection(),
   }
 
@@ -92,6 +100,18 @@ fn numbers_of(marks: [Marked], spans: [Span]) -> List<Int> {
   var numbers = List<Int>()
   for number, marked in marks {
     if spans.has(marked.span) { numbers.push(number) }
+  }
+
+  numbers
+}
+
+fn overlapping(marks: [Marked], span: Span) -> List<Int> {
+  claim every number in result { 0 <= number < marks.size }
+  claim every number, marked in marks { result.has(number) == overlap(span, marked.span) }
+
+  var numbers = List<Int>()
+  for number, marked in marks {
+    if overlap(span, marked.span) { numbers.push(number) }
   }
 
   numbers

@@ -26,7 +26,7 @@ pub fn stop() { @span = none }
 pub fn tone_of(mark: Mark) -> Text {
   source = @traced?.number else return mark.standing.name
   if mark.number == source { return "doubted" }
-  if shelf.survey.argument.needs(mark.number, source) { "shaded" } else { "aside" }
+  if shelf.survey.argument.rests_on(mark.number, source) { "shaded" } else { "aside" }
 }
 
 // The doubt is seen to travel, a link at a time.

@@ -1,5 +1,5 @@
 // A draft's headings, paragraphs and sentences. It's written in Markdown, with formulas in TeX.
-import ../rules/entries { Span }
+import ../rules/entries { Span, overlap }
 import ./words { Word }
 
 pub data Block {
@@ -95,8 +95,6 @@ fn is_break(word: Word, next: Word) -> Bool {
     }
   }
 }
-
-pub fn overlap(a: Span, b: Span) -> Bool { a.start < b.end and b.start < a.end }
 
 // The heading that the draft begins with.
 pub fn Draft.title(self) -> Text {

@@ -1,7 +1,7 @@
 // Cuts a paragraph into runs of words that are drawn alike. Marks may overlap, and where they do,
 // the words show the one that began last.
-import ../rules/entries { Span }
-import ./draft { Block, overlap }
+import ../rules/entries { Span, overlap }
+import ./draft { Block }
 import ./words { Word }
 
 pub type Owner = passage(Span) | sentence(Span) | nobody

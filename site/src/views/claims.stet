@@ -74,10 +74,8 @@ view ExcerptView(excerpt: Excerpt) {
             <b>"{item.heading()}. "</b><Words list={shelf.text.words_in(item.mark.span)}/>
           </p>
           <p class="muted fit">{item.notes}</p>
-          for thread in item.mark.passage.threads if thread.is_open() {
-            <p class="objection">
-              "{thread.objection.by} objects: " <Prose source={thread.objection.text}/>
-            </p>
+          for objection in item.objections key objection.post.id {
+            <p class="objection">"{objection.lead} " <Prose source={objection.post.text}/></p>
           }
         </div>
       </li>

@@ -37,9 +37,10 @@ view HelpDialog() {
           </li>
           <li>
             <b>"Check, or object. "</b>
-            "An open objection shades everything that rests on it. A passage is settled once it and "
-            "everything beneath it are checked, with no open objection and no loop. Changing its "
-            "kind or its links means that it has to be checked again."
+            "An open objection shades each passage that shares a word with its own, and everything "
+            "that rests on any of them. A passage is settled once it and everything beneath it are "
+            "checked, with no open objection and no loop. Changing its kind or its links means that "
+            "it has to be checked again."
           </li>
           <li><b>"Export. "</b>"Take just the passages that lead to a claim, in reading order."</li>
           <li><b>"Share. "</b>"Swap files with the other members, and merge them."</li>

@@ -1,11 +1,10 @@
 // The keyboard shortcuts. With them, a draft can be read, marked and linked without a pointer.
 import widgets/shortcuts { Command }
-import ../rules/entries { Span }
+import ../rules/entries { Span, overlap }
 import ../rules/kinds { Kind }
 import ../state/desk
 import ../state/shelf
 import ../state/tracing
-import ../text/draft { overlap }
 import ./claims
 import ./dock
 

@@ -1,11 +1,11 @@
 // The draft itself, with its marks.
 import browser
-import ../rules/entries { Span }
+import ../rules/entries { Span, overlap }
 import ../state/desk
 import ../state/shelf
 import ../state/tracing
 import ../survey { Mark }
-import ../text/draft { Block, overlap }
+import ../text/draft { Block }
 import ../text/runs { Run }
 import ./math { Pieces, Words }
 import ./selection
