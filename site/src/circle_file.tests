@@ -1,9 +1,17 @@
+import codec
+import sha256
 import ./rules/entries { Act, Entry, Span }
 import ./rules/reading { Clash }
 import ./sample/sample { sample_reading }
 
 expect read(write(sample_reading)) == sample_reading
 expect read(`{"draft": ""}`) is none and read("# A draft") is none
+
+// Every file that was ever saved from the sample has these entries, and would clash with others.
+test "the sample's file is the one that earlier versions saved" {
+  expect codec.hex(sha256.sha256(write(sample_reading)))
+    == "7678f6178c2ae4be5e680cae2577a943027170e693cffc2461482207dc496632"
+}
 
 test "a file whose entries don't fit its draft is refused" {
   var adrift = copy sample_reading, doubled = copy sample_reading

@@ -106,3 +106,82 @@ test "a full disk is reported, and the work can still be saved as a file" {
   tab.click("Save the circle’s file")
   expect tab.downloads()[0].text().contains("Why at most one?")
 }
+
+// Opens the sample in a member's own browser, at the objection to 13e.
+fn at_13e(name: Str) -> BrowserTab {
+  tab = open_tab("/", browser: name)
+  tab.click("Reading as Guest")
+  tab.click("Someone else…")
+  tab.type("Your name", name)
+  tab.click("Join the circle")
+  select(tab, "13e")
+  tab
+}
+
+fn swap(first: BrowserTab, second: BrowserTab) {
+  send(first, second)
+  send(second, first)
+}
+
+// The selected passage's verdict, and what its thread says about who resolved it.
+fn outcome(tab: BrowserTab) -> List<Text> { tab.texts(css(".verdict strong, .resolved, .unseen")) }
+
+const left_open: List<Text> = ["Objected to", "Ada resolved this without seeing all of it."]
+
+test "a busy member's resolution doesn't close a reopening that they hadn't seen" {
+  set_time_limit(3m)
+  (ada, bo) = (at_13e("Ada"), at_13e("Bo"))
+  for address in ["3b", "10b"] {
+    select(ada, address)
+    ada.click("I’ve checked this")
+  }
+
+  select(ada, "13e")
+  ada.click("Resolve")
+  bo.click("Resolve")
+  bo.click("Reopen")
+  expect outcome(bo) == ["Objected to"]
+
+  if each(true, false) { swap(ada, bo) } else { swap(bo, ada) }
+  for tab in [ada, bo] { expect outcome(tab) == left_open }
+
+  ada.click("Resolve")
+  send(ada, bo)
+  for tab in [ada, bo] { expect outcome(tab) == ["Not checked", "Resolved by Ada"] }
+}
+
+test "a resolution doesn't close a reply that its author hadn't seen" {
+  set_time_limit(2m)
+  (ada, bo) = (at_13e("Ada"), at_13e("Bo"))
+  ada.click("Resolve")
+  bo.paste("Write a reply", "It still needs a proof.")
+  bo.click("Reply")
+  swap(ada, bo)
+  ada.reload()
+  select(ada, "13e")
+  for tab in [ada, bo] { expect outcome(tab) == left_open }
+}
+
+test "two resolutions close a thread if they've seen all of it between them" {
+  set_time_limit(2m)
+  (ada, bo) = (at_13e("Ada"), at_13e("Bo"))
+  ada.paste("Write a reply", "Take logarithms.")
+  ada.click("Reply")
+  ada.click("Resolve")
+  bo.paste("Write a reply", "Compare the derivatives.")
+  bo.click("Resolve")
+  swap(ada, bo)
+  for tab in [ada, bo] {
+    expect outcome(tab) == ["Not checked", "Resolved by Ada and Bo"]
+    expect tab.texts(css(".message .prose"))[1..].sorted()
+      == ["Compare the derivatives.", "Take logarithms."]
+  }
+}
+
+test "the untouched sample's file adds nothing, and its resolved thread stays closed" {
+  tab = at_13e("Ada")
+  merge_file(tab, circle_file.write(sample_reading))
+  expect tab.is_visible("You already have everything in theirs.json.")
+  select(tab, "10a")
+  expect outcome(tab) == ["Settled", "Resolved by Emmy"] and toned(tab, "doubted") == "12c 13e 23b"
+}
