@@ -35,6 +35,14 @@ It's written in Stet, whose pages are experimental. This one has only been tried
 - A doubt's weight is the number of other passages that rest on it. Ties keep the draft's order.
 - Anyone may resolve or reopen an objection. Posts can't be edited or deleted. A member is only a
   name, so the page trusts the circle.
+- A thread is closed exactly when its objection, each reply and each reopening has been seen by
+  someone as they resolved it. One resolution needn't have seen them all, and neither the dates nor
+  how busy a member was makes a difference. "Seen" means that it was in their copy.
+- A thread that a merge leaves open in this way says who resolved it without seeing all of it, and its
+  mark comes back if it was removed. A closed one names each member who resolved it apart. A resolution
+  is no longer named once someone who has seen it reopens the thread, or resolves it again.
+- A resolution that an earlier version saved doesn't say what it had seen, and is taken to have seen
+  whatever is replayed before it. That order goes by how long a history each author had, and then by date.
 - A file that has another version of an entry you already have is refused whole, since one of the two
   was edited by hand and the page can't tell which.
 - A half-written objection or reply stays in this browser until it's sent, or its draft is removed.
@@ -74,6 +82,10 @@ the views are handed. "Beneath" means along any chain of links.
   changed to put off a passage that rests on a later one.
 - **Objections.** Each has its own thread. No action, merge or replay loses or rewords one, only
   resolving it closes it, and a passage can't be removed while one is open.
+- **Resolutions.** A thread is closed exactly when its objection, each reply and each reopening is
+  followed by a resolution that lists it as seen, or by an earlier version's. So in whatever order
+  files are swapped, a reply or a reopening that no resolver had keeps it open. The list for a
+  resolution has just that thread's entries in the member's copy.
 - **Merging** keeps every entry of both copies, and adds nothing else, unless it would give one id to
   two entries. Then it's refused, and changes nothing. Copies with the same entries replay alike, so
   the order in which files were swapped doesn't matter. A new entry comes after all that its author
@@ -101,8 +113,8 @@ Where the proofs stop:
 The rest is only tested:
 
 - which objections an export quotes under each passage
-- that a click records the right entry, on whole words and with a new id. After every event of every
-  page test, the open reading is checked to be sound.
+- that a click records the right entry, on whole words, with a new id and with that list of what was
+  seen. After every event of every page test, the open reading is checked to be sound.
 - that a file is merged into the right draft, that a reading is saved and put together again with all
   its entries, and that two tabs keep each other's work
 - the passages' addresses, the lists of what's in a passage's way, and the wording of verdicts and
@@ -120,6 +132,8 @@ The rest is only tested:
 - LaTeX is converted once, as a draft is started, and another version of the page may convert it
   differently. Files only merge if the text is the same, so one member should start the draft and
   send its file round.
+- An earlier version's resolution can still close a reply or a reopening that its author never saw.
+  Earlier versions can't read a file or a save once it has a resolution or a reopening from this one.
 - An earlier version let in some hand-edited files that are now refused. A draft that took one in
   isn't repaired. It still opens and saves a file with no warning, but that file is refused. The only
   way back is to remove the draft, with any work that hasn't been shared, and merge a good copy.

@@ -62,6 +62,6 @@ test "a file can't use up the turns, which would leave an objection that nobody 
   // The resolver's clock is behind, so only its turn puts it after the objection.
   var ours = with_entry(first, :object("Why?"), turn: each(1, 40, 1_000_001))
   expect is_accepted(ours)
-  ours.record(first, :resolve("only"), "answer", "Bo", Moment.from_ms(-1))
+  ours.record(first, :resolve_seen("only", ours.ids_in("only")), "answer", "Bo", Moment.from_ms(-1))
   expect is_accepted(ours) and not ours.replay()[first].has_open_objection()
 }

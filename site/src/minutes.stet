@@ -6,16 +6,16 @@ pub data Line { by: Text, verb: Text, passages: List<Span> }
 pub data Day { date: time.Date, lines: List<Line> }
 
 table verb_of(act: Act) -> Str {
-  :mark(_) or :rename(_)           => "marked"
-  :unmark                          => "removed"
-  :link(_) or :unlink(_)           => "edited the links of"
-  :discharge(_) or :undischarge(_) => "edited the discharges of"
-  :check(_)                        => "checked"
-  :uncheck                         => "unchecked"
-  :object(_)                       => "objected to"
-  :reply(_, _)                     => "replied about"
-  :resolve(_)                      => "resolved an objection to"
-  :reopen(_)                       => "reopened an objection to"
+  :mark(_) or :rename(_)                 => "marked"
+  :unmark                                => "removed"
+  :link(_) or :unlink(_)                 => "edited the links of"
+  :discharge(_) or :undischarge(_)       => "edited the discharges of"
+  :check(_)                              => "checked"
+  :uncheck                               => "unchecked"
+  :object(_)                             => "objected to"
+  :reply(_, _)                           => "replied about"
+  :resolve_seen(_, _) or :old_resolve(_) => "resolved an objection to"
+  :reopen_seen(_, _) or :old_reopen(_)   => "reopened an objection to"
 }
 
 // The latest day comes first. `offset` is how far the reader's clocks are ahead of UTC.

@@ -54,8 +54,9 @@ data Card {
   resolved: List<Text> = [],
 }
 
-// `arrivals` has the places in the order that they were first marked.
-data Model { cards: List<Card>, arrivals: List<Int> = [] }
+// `arrivals` has the places in the order that they were first marked. Here everyone sees each
+// entry at once, and `ids` has them all.
+data Model { cards: List<Card>, arrivals: List<Int> = [], ids: List<Text> = [] }
 
 fn Model.marked(self) -> List<Int> {
   @arrivals.filter(place => @cards[place].kind is not none).sorted()
@@ -189,12 +190,12 @@ fn Model.make(edit self, by: Member, place: Place, move: Move, id: Str) -> Act? 
     :resolve => {
       thread = try card.open.pop()
       card.resolved.push(thread)
-      Act.resolve(thread)
+      Act.resolve_seen(thread, @ids)
     }
     :reopen => {
       thread = try card.resolved.pop()
       card.open.push(thread)
-      Act.reopen(thread)
+      Act.reopen_seen(thread, @ids)
     }
   }
 }
@@ -283,6 +284,7 @@ test "the survey and the export agree with a slow model after each act" (moves: 
 
     // The clock runs backward, so only the turns can keep the entries in order.
     reading.record(spans[place], act, "{number}", by.name, Moment.from_ms(-number))
+    model.ids.push("{number}")
     expect_same(model, reading)
   }
 

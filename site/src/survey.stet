@@ -6,7 +6,7 @@ import ./rules/last_word
 import ./rules/links
 import ./rules/loops
 import ./rules/marked
-import ./rules/passage { Check, Passage }
+import ./rules/passage { Check, Passage, resolves }
 import ./rules/reading { Reading }
 import ./rules/suppositions { Supposition }
 import ./text/draft { Draft }
@@ -55,8 +55,7 @@ pub type Survey {
 // have seen.
 spec fn is_node_of(marks: [Mark], mark: Mark, node: Node) -> Bool {
   node.kind == mark.passage.kind
-    and node.has_open_objection
-      == (any thread in mark.passage.threads { thread.resolved_by is none })
+    and node.has_open_objection == (any thread in mark.passage.threads { thread.unseen.size > 0 })
     and node.is_checked == (any check in mark.passage.checks { check.basis == mark.basis })
     and (every base: Int {
       node.uses.has(base) == (0 <= base < marks.size and mark.passage.uses.has(marks[base].span))
@@ -71,7 +70,8 @@ spec fn is_node_of(marks: [Mark], mark: Mark, node: Node) -> Bool {
     and (every other: Int {
       node.overlaps.has(other)
         == (0 <= other < marks.size
-          and max(mark.span.start, marks[other].span.start) < min(mark.span.end, marks[other].span.end))
+          and max(mark.span.start, marks[other].span.start)
+            < min(mark.span.end, marks[other].span.end))
     })
     and mark.basis.kind == node.kind
     and are_spans_of(marks, node.uses, mark.basis.uses)
@@ -107,7 +107,7 @@ pub fn Survey.of(reading: Reading, text: Draft) -> Survey {
   // No passage is left out while an objection to it is unresolved.
   claim every raised in reading.entries {
     if raised.act is :object(_)
-        and every entry in reading.entries { entry.act != :resolve(raised.id) } {
+        and every entry in reading.entries { not resolves(entry.act, raised.id) } {
       any mark in result.marks { mark.span == raised.passage }
     }
   }

@@ -5,7 +5,7 @@ part of survey
 // An objection that nobody has resolved is ranked, and casts doubt on all that rests on it.
 pub proof fn no_objection_is_overlooked(reading: Reading, text: Draft, raised: Entry) {
   require reading.entries.has(raised) and raised.act is :object(_)
-  require every entry in reading.entries { entry.act != :resolve(raised.id) }
+  require every entry in reading.entries { not resolves(entry.act, raised.id) }
   claim if Survey.of(reading, text) returns shown {
     (any mark in shown.marks { mark.span == raised.passage }) and every base, mark in shown.marks {
       if mark.span == raised.passage { casts_doubt(shown, base) }
@@ -32,7 +32,7 @@ spec fn casts_doubt(shown: Survey, base: Int) -> Bool {
 
 proof fn open_objection_spreads(shown: Survey, base: Int) {
   require 0 <= base < shown.marks.size
-  require any thread in shown.marks[base].passage.threads { thread.resolved_by is none }
+  require any thread in shown.marks[base].passage.threads { thread.unseen.size > 0 }
   claim casts_doubt(shown, base)
 }
 

@@ -14,7 +14,8 @@ pub fn overlap(a: Span, b: Span) -> Bool { a.start < b.end and b.start < a.end }
 pub data Basis { kind: Kind, uses: List<Span>, discharges: List<Span> }
 pub Basis is Json
 
-// A thread is named by the id of the entry that raised its objection.
+// A thread is named by the id of the entry that raised its objection. `seen` has the ids of the
+// thread's entries that the member had in front of them.
 pub type Act =
   | mark(Kind)
   | unmark
@@ -27,15 +28,36 @@ pub type Act =
   | uncheck
   | object(Text)
   | reply(thread: Text, text: Text)
-  | resolve(thread: Text)
-  | reopen(thread: Text)
+  | resolve_seen(thread: Text, seen: List<Text>)
+  | reopen_seen(thread: Text, seen: List<Text>)
+  // Earlier versions saved these two, which don't say what their authors had seen.
+  | old_resolve(thread: Text)
+  | old_reopen(thread: Text)
 
-pub Act is Json
+// An earlier version refuses a file with a case that it doesn't know. It would drop a new field,
+// and pass on an entry that clashes with everyone else's.
+pub Act is Json {
+  old_resolve as "resolve"
+  old_reopen as "reopen"
+}
 
 // An entry's `turn` is above that of each one that its author had seen. So it's replayed after
 // those, even if their clock is wrong.
 pub data Entry { key id: Text, turn: Size, by: Text, at: Moment, passage: Span, act: Act }
 pub Entry is Json
+
+// The thread that the entry begins or answers.
+pub fn Entry.thread(self) -> Str? {
+  match @act {
+    :object(_) => @id
+    :reply(id, _)
+      | :resolve_seen(id, _)
+      | :reopen_seen(id, _)
+      | :old_resolve(id)
+      | :old_reopen(id) => id
+    else => none
+  }
+}
 
 pub spec fn have_distinct_ids(entries: [Entry]) -> Bool {
   every later in 0..entries.size {

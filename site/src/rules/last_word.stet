@@ -2,7 +2,7 @@
 // This is only for claims. It's written apart from `Passage.apply`, which it judges.
 import ./entries { Basis, Entry, Span, have_distinct_ids }
 import ./kinds { Kind }
-import ./passage { Check, Passage, Post, signed }
+import ./passage { Check, Passage, Post, adds_to, closes, replaces, resolves, signed }
 
 part proofs/last_word
 
@@ -24,10 +24,12 @@ pub spec fn is_fair_to(entries: [Entry], span: Span, passage: Passage) -> Bool {
     }
   })
     and (every thread in passage.threads {
-      if thread.resolved_by is some(name) {
-        any entry in entries {
-          entry.passage == span and entry.by == name and entry.act == :resolve(thread.id)
-        }
+      thread.unseen.size > 0
+        or any entry in entries { entry.passage == span and resolves(entry.act, thread.id) }
+    })
+    and (every thread in passage.threads {
+      every entry in thread.resolutions {
+        entries.has(entry) and entry.passage == span and resolves(entry.act, thread.id)
       }
     })
     and every check in passage.checks {
@@ -118,12 +120,21 @@ spec fn replies_in(history: [Entry], span: Span, thread: Text) -> [Post] {
   }
 }
 
-spec fn resolver_in(history: [Entry], span: Span, thread: Text) -> Text? {
-  last = try history.last()
-  if last.passage == span and last.id == thread and last.act is :object(_) { return none }
-  if last.passage == span and last.act == :resolve(thread) { return last.by }
-  if last.passage == span and last.act == :reopen(thread) { return none }
-  resolver_in(history[..history.size - 1], span, thread)
+// `part` is the id of the objection, a reply or a reopening, and no resolution since has seen it.
+pub spec fn is_unseen_in(history: [Entry], span: Span, thread: Text, part: Text) -> Bool {
+  last = history.last() else return false
+  if last.passage == span and last.id == thread and last.act is :object(_) { return part == thread }
+  if last.passage == span and last.id == part and adds_to(last.act, thread) { return true }
+  if last.passage == span and closes(last.act, thread, part) { return false }
+  is_unseen_in(history[..history.size - 1], span, thread, part)
+}
+
+spec fn stands_in(history: [Entry], span: Span, thread: Text, resolution: Entry) -> Bool {
+  last = history.last() else return false
+  if last.passage == span and last.id == thread and last.act is :object(_) { return false }
+  if last.passage == span and last == resolution and resolves(last.act, thread) { return true }
+  if last.passage == span and replaces(last.act, thread, resolution) { return false }
+  stands_in(history[..history.size - 1], span, thread, resolution)
 }
 
 // The passage has a thread for each objection, and no others.
@@ -133,11 +144,16 @@ pub spec fn has_objections_of(history: [Entry], span: Span, passage: Passage) ->
   }
 }
 
-// Each thread has the replies that came after its objection, and was last resolved or reopened as
-// the history says.
+// Each thread has the replies that came after its objection, and has just the unseen parts and
+// the resolutions that the history leaves it with.
 pub spec fn has_answers_of(history: [Entry], span: Span, passage: Passage) -> Bool {
   every thread in passage.threads {
     thread.replies == replies_in(history, span, thread.id)
-      and thread.resolved_by == resolver_in(history, span, thread.id)
+      and (every part: Text {
+        thread.unseen.has(part) == is_unseen_in(history, span, thread.id, part)
+      })
+      and every resolution: Entry {
+        thread.resolutions.has(resolution) == stands_in(history, span, thread.id, resolution)
+      }
   }
 }

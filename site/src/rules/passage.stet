@@ -1,5 +1,5 @@
 // All that the circle has said about one passage.
-import ./entries { Basis, Entry, Span }
+import ./entries { Act, Basis, Entry, Span }
 import ./kinds { Kind }
 
 pub data Post { key id: Text, by: Text, at: Moment, text: Text }
@@ -8,12 +8,18 @@ pub data Thread {
   key id: Text,
   objection: Post,
   replies: List<Post> = [],
-  resolved_by: Text? = none,
+  // The ids of the objection, the replies and the reopenings that no resolver has seen.
+  unseen: List<Text>,
+  // The resolutions that nobody has seen and then reopened, or resolved again.
+  resolutions: List<Entry> = [],
 }
 
 pub data Check { key by: Text, basis: Basis }
 
-pub fn Thread.is_open(self) -> Bool { @resolved_by is none }
+pub fn Thread.is_open(self) -> Bool { not @unseen.is_empty() }
+
+// If the thread is open, these members resolved it without seeing all of it.
+pub fn Thread.resolvers(self) -> List<Text> { Set.of(@resolutions.map(entry => entry.by)).keys() }
 
 // One that's removed keeps what was said about it, for if it's marked again.
 pub type Passage {
@@ -27,7 +33,7 @@ pub type Passage {
 }
   // Removing a mark can't hide an open objection.
   claim if @is_removed {
-    every thread in @threads { thread.resolved_by is not none }
+    every thread in @threads { thread.unseen.size == 0 }
   }
   // A member has one check at most.
   claim every later in 0..@checks.size {
@@ -37,7 +43,7 @@ pub type Passage {
 pub fn Passage.new() -> Passage { Passage {} }
 
 pub fn Passage.has_open_objection(self) -> Bool {
-  claim result == any thread in @threads { thread.resolved_by is none }
+  claim result == any thread in @threads { thread.unseen.size > 0 }
 
   @threads.any(thread => thread.is_open())
 }
@@ -75,15 +81,27 @@ pub fn Passage.apply(edit self, entry: Entry) {
   // An objection opens a thread of its own, and nothing else does.
   claim @threads.size == old @threads.size + Int(entry.act is :object(_))
   claim if entry.act is :object(text) {
-    @threads[old @threads.size]
-      == Thread { id: entry.id, objection: signed(entry, text), replies: [], resolved_by: none }
+    @threads[old @threads.size] == Thread {
+      id: entry.id,
+      objection: signed(entry, text),
+      replies: [],
+      unseen: [entry.id],
+      resolutions: [],
+    }
   }
 
   // No objection is ever lost or reworded, and only resolving it closes it.
   claim every i, thread in old @threads {
     @threads[i].id == thread.id
       and @threads[i].objection == thread.objection
-      and (@threads[i].is_open() or not thread.is_open() or entry.act == :resolve(thread.id))
+      and (@threads[i].is_open() or not thread.is_open() or resolves(entry.act, thread.id))
+  }
+
+  // Nobody is said to have resolved a thread unless they did.
+  claim every i, thread in old @threads {
+    every resolution in @threads[i].resolutions {
+      thread.resolutions.has(resolution) or (resolution == entry and resolves(entry.act, thread.id))
+    }
   }
 
   // An act on a thread takes effect there, and leaves the other threads alone.
@@ -113,15 +131,14 @@ pub fn Passage.apply(edit self, entry: Entry) {
       @checks.push(Check { by: entry.by, basis })
     }
     :uncheck => @checks.retain(check => check.by != entry.by)
-    :object(text) => @threads.push(Thread { id: entry.id, objection: post_of(entry, text) })
-    :reply(id, text) => if edit thread_named(edit @threads, id) is some(thread) {
-      thread.replies.push(post_of(entry, text))
-    }
-    :resolve(id) => if edit thread_named(edit @threads, id) is some(thread) {
-      thread.resolved_by = entry.by
-    }
-    :reopen(id) => if edit thread_named(edit @threads, id) is some(thread) {
-      thread.resolved_by = none
+    :object(text) =>
+      @threads.push(Thread { id: entry.id, objection: post_of(entry, text), unseen: [entry.id] })
+    :reply(id, _)
+        | :resolve_seen(id, _)
+        | :reopen_seen(id, _)
+        | :old_resolve(id)
+        | :old_reopen(id) => {
+      if edit thread_named(edit @threads, id) is some(thread) { thread.answer(entry) }
     }
   }
 
@@ -134,14 +151,76 @@ pub spec fn signed(entry: Entry, text: Text) -> Post {
   Post { id: entry.id, by: entry.by, at: entry.at, text }
 }
 
+pub spec fn resolves(act: Act, thread: Text) -> Bool {
+  act is :resolve_seen(id, _) | :old_resolve(id) and id == thread
+}
+
+// It's a reply or a reopening, which a resolver has to see.
+pub spec fn adds_to(act: Act, thread: Text) -> Bool {
+  act is :reply(id, _) | :reopen_seen(id, _) | :old_reopen(id) and id == thread
+}
+
+// It's a resolution whose author had seen `part`, the id of an entry that's replayed before it.
+pub spec fn closes(act: Act, thread: Text, part: Text) -> Bool {
+  act == :old_resolve(thread)
+    or (act is :resolve_seen(id, seen) and id == thread and seen.has(part))
+}
+
+// It resolves or reopens the thread, and its author had seen that earlier resolution.
+pub spec fn replaces(act: Act, thread: Text, resolution: Entry) -> Bool {
+  match act {
+    :resolve_seen(id, seen) | :reopen_seen(id, seen) => id == thread and seen.has(resolution.id)
+    :old_resolve(id) | :old_reopen(id) => id == thread and resolution.act is :old_resolve(_)
+    else => false
+  }
+}
+
 // `now` has the replies and the state that the entry gives to `thread`.
 pub spec fn is_answered(thread: Thread, entry: Entry, now: Thread) -> Bool {
+  (if entry.act is :reply(id, text) and id == thread.id {
+    now.replies == thread.replies + [signed(entry, text)]
+  } else {
+    now.replies == thread.replies
+  })
+    and (every part: Text {
+      now.unseen.has(part)
+        == ((part == entry.id and adds_to(entry.act, thread.id))
+          or (thread.unseen.has(part) and not closes(entry.act, thread.id, part)))
+    })
+    and every resolution: Entry {
+      now.resolutions.has(resolution)
+        == ((resolution == entry and resolves(entry.act, thread.id))
+          or (thread.resolutions.has(resolution)
+            and not replaces(entry.act, thread.id, resolution)))
+    }
+}
+
+fn Thread.answer(edit self, entry: Entry) {
+  require entry.thread() == @id
+  claim @id == old @id and @objection == old @objection and is_answered(old self, entry, self)
+
+  // An old act can only have seen old resolutions, since its version couldn't read any others.
+  @resolutions.retain(earlier => match entry.act {
+    :resolve_seen(_, seen) | :reopen_seen(_, seen) => not seen.has(earlier.id)
+    :old_resolve(_) | :old_reopen(_) => earlier.act is not :old_resolve(_)
+    else => true
+  })
+
   match entry.act {
-    :reply(id, text) if id == thread.id => now.replies == thread.replies + [signed(entry, text)]
-      and now.resolved_by == thread.resolved_by
-    :resolve(id) if id == thread.id => now == Thread { ..thread, resolved_by: entry.by }
-    :reopen(id) if id == thread.id => now == Thread { ..thread, resolved_by: none }
-    else => now == thread
+    :reply(_, text) => {
+      @replies.push(post_of(entry, text))
+      @unseen.push(entry.id)
+    }
+    :reopen_seen(_, _) | :old_reopen(_) => @unseen.push(entry.id)
+    :resolve_seen(_, seen) => {
+      @unseen.retain(part => not seen.has(part))
+      @resolutions.push(entry)
+    }
+    :old_resolve(_) => {
+      @unseen.clear()
+      @resolutions.push(entry)
+    }
+    else => {}
   }
 }
 

@@ -2,7 +2,7 @@
 import json { Json }
 import ./entries { Act, Entry, Span, have_distinct_ids }
 import ./last_word { agrees_with, is_fair_to }
-import ./passage { Passage }
+import ./passage { Passage, adds_to }
 
 part proofs/reading
 
@@ -32,6 +32,15 @@ pub fn Reading.record(edit self, passage: Span, act: Act, id: Str, by: Str, at: 
   last_turn = @entries.map(entry => entry.turn).max() else 0
   turn = Size.of(last_turn + 1) else last_turn
   @entries.push(Entry { id, turn, by, at, passage, act })
+}
+
+// What a member who has this copy has seen of a thread, for them to resolve or reopen it with.
+pub fn Reading.ids_in(self, thread: Str) -> List<Text> {
+  claim every id: Text {
+    result.has(id) == any entry in @entries { entry.id == id and entry.thread() == thread }
+  }
+
+  @entries.filter(entry => entry.thread() == thread).map(entry => entry.id)
 }
 
 // The two copies give one id to different entries, so one of them has been edited by hand.
@@ -128,11 +137,33 @@ fn replayed(history: [Entry]) -> Map<Span, Passage> {
 
     invariant every span, passage in passages { is_fair_to(history[..at], span, passage) }
 
-    proof last_word.threads_are_distinct(history, at, passages.get(entry.passage) else Passage())
-    passages.get_or_insert(entry.passage, Passage()).apply(entry)
+    catch_up(edit passages.get_or_insert(entry.passage, Passage()), history, at)
   }
 
   passages
+}
+
+// One step of a replay.
+fn catch_up(edit passage: Passage, history: [Entry], at: Int) {
+  require 0 <= at < history.size
+  spec span = history[at].passage
+  proved require last_word.has_objections_of(history[..at], span, passage)
+  claim last_word.has_objections_of(history[..at + 1], span, passage)
+  claim if last_word.has_marks_of(history[..at], span, old passage) {
+    last_word.has_marks_of(history[..at + 1], span, passage)
+  }
+
+  claim if have_distinct_ids(history)
+      and last_word.has_answers_of(history[..at], span, old passage) {
+    last_word.has_answers_of(history[..at + 1], span, passage)
+  }
+
+  claim if is_fair_to(history[..at], span, old passage) {
+    is_fair_to(history[..at + 1], span, passage)
+  }
+
+  proof last_word.threads_are_distinct(history, at, passage)
+  passage.apply(history[at])
 }
 
 // Everyone who has done something, in the order that they first did.

@@ -16,8 +16,10 @@ fn with_lemma() -> Reading {
 test "an entry from a slow clock is still replayed after what it answers" {
   var reading = with_lemma()
   act_as(edit reading, "Ann", lemma, :object("Why?"), ms: 6000)
-  act_as(edit reading, "Bo", lemma, :resolve("Ann 1"), ms: 10)
-  expect reading.replay()[lemma].threads.map(thread => thread.resolved_by) == [some("Bo")]
+  act_as(edit reading, "Bo", lemma, :resolve_seen("Ann 1", reading.ids_in("Ann 1")), ms: 10)
+  expect reading.replay()[lemma].threads is [thread]
+    and not thread.is_open()
+    and thread.resolvers() == ["Bo"]
   expect reading.members() == ["Ann", "Bo"]
 }
 
@@ -53,8 +55,8 @@ fn chosen_act(reading: Reading, passage: Span, choice: Choice) -> Act {
     :check(Basis { kind: :step, uses: [], discharges: [] }),
     :object("Why?"),
     :reply(thread, "Because."),
-    :resolve(thread),
-    :reopen(thread),
+    :resolve_seen(thread, reading.ids_in(thread)),
+    :reopen_seen(thread, reading.ids_in(thread)),
   ]
   acts[choice]
 }

@@ -50,7 +50,7 @@ fn Meeting.read_first_lemmas(edit self) {
   thread = @object("Emmy", "10a", `This fails for $n = p = 2$, where $p^2 = 2n$.`)
   @reply("Sophie", "10a", thread, `We have $n \ge 5$ from 3a, so $p^2 > 4n^2/9 > 2n$.`)
   @speaker = "Emmy"
-  @record("10a", :resolve(thread))
+  @record("10a", :old_resolve(thread))  // Members' files have it in this form.
   @check("Emmy", "10a 5a")
 }
 

@@ -59,6 +59,11 @@ footer > button {
   font-weight: 600;
 }
 
+.unseen {
+  color: var(--doubt);
+  font-size: 13px;
+}
+
 form {
   display: grid;
   grid-template-columns: minmax(0, 1fr);

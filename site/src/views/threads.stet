@@ -6,7 +6,7 @@ import widgets/relative_time { RelativeTime }
 import ../rules/entries { Span }
 import ../rules/passage { Post, Thread }
 import ../state/shelf
-import ../survey { Mark }
+import ../survey { Mark, listed }
 import ./math { Prose }
 
 // What's been typed in each box, so that it outlasts a look at another passage, and a reload.
@@ -51,18 +51,27 @@ view Discussion(thread: Thread, passage: Span) {
   // A reply that's still in the box is the last word, and goes in first.
   fn resolve() {
     if take_unsent(thread.id) is some(text) { shelf.record(passage, :reply(thread.id, text)) }
-    shelf.record(passage, :resolve(thread.id))
+    shelf.record(passage, :resolve_seen(thread.id, shelf.reading.ids_in(thread.id)))
   }
+
+  fn reopen() {
+    shelf.record(passage, :reopen_seen(thread.id, shelf.reading.ids_in(thread.id)))
+  }
+
+  resolvers = thread.resolvers()
 
   <article class.open={thread.is_open()}>
     <Message post={thread.objection}/>
     for post in thread.replies { <Message post={post}/> }
-    if thread.resolved_by is some(name) {
+    if not thread.is_open() {
       <footer>
-        <span class="resolved">"Resolved by {name}"</span>
-        <button class="small" on.click={shelf.record(passage, :reopen(thread.id))}>"Reopen"</button>
+        <span class="resolved">"Resolved by {listed(resolvers)}"</span>
+        <button class="small" on.click={reopen()}>"Reopen"</button>
       </footer>
     } else {
+      if not resolvers.is_empty() {
+        <p class="unseen">"{listed(resolvers)} resolved this without seeing all of it."</p>
+      }
       <footer>
         <Composer
           topic={thread.id}

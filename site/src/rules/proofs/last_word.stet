@@ -24,3 +24,14 @@ pub proof fn threads_are_distinct(history: [Entry], at: Int, passage: Passage) {
 
   if have_distinct_ids(history) { objections_are_distinct(history[..at], history[at].passage) }
 }
+
+pub proof fn stays_unseen(history: [Entry], at: Int, thread: Text) {
+  require 0 <= at < history.size and adds_to(history[at].act, thread)
+  require every later in at + 1..history.size {
+    history[later].id != thread and not closes(history[later].act, thread, history[at].id)
+  }
+
+  claim is_unseen_in(history, history[at].passage, thread, history[at].id)
+
+  if at < history.size - 1 { stays_unseen(history[..history.size - 1], at, thread) }
+}

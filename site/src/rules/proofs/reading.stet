@@ -10,3 +10,28 @@ pub proof fn copies_agree(ours: Reading, theirs: Reading) {
 
   same_members_sorted(ours.history(), theirs.history(), (a, b) => comes_before(a, b))
 }
+
+// What would hurt a member is to have their reply or reopening closed when no resolver had seen it.
+// Only a resolution that an earlier version saved is judged by where it comes.
+pub proof fn nothing_unseen_is_closed(reading: Reading, raised: Entry, answer: Entry) {
+  require have_distinct_ids(reading.entries)
+  require reading.entries.has(raised) and raised.act is :object(_)
+  require reading.entries.has(answer) and adds_to(answer.act, raised.id)
+  require answer.passage == raised.passage and answer.turn > raised.turn
+  require every entry in reading.entries {
+    (if entry.act is :resolve_seen(_, seen) { not seen.has(answer.id) })
+      and if entry.act == :old_resolve(raised.id) { comes_before(entry, answer) }
+  }
+
+  claim reading.replay().get(raised.passage) is some(found)
+    and any thread in found.threads { thread.id == raised.id and thread.is_open() }
+
+  spec history = reading.history()
+  prove every at in 0..history.size {
+    if history[at] == answer {
+      last_word.is_unseen_in(history, raised.passage, raised.id, answer.id)
+    }
+  } by {
+    last_word.stays_unseen(history, at, raised.id)
+  }
+}
