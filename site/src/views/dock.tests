@@ -1,5 +1,5 @@
 import test_tabs { BrowserTab, css, open_tab }
-import ../helpers { select, toned, word }
+import ../helpers { mark_words, select, toned, word }
 
 with test_tabs
 
@@ -71,6 +71,21 @@ test "Undo brings a mark back as the kind it was, unless its words have been mar
   tab.click("Undo")
   select(tab, "3b")
   expect tab.value("Marked as") == if is_marked_again { "citation" } else { "assumption" }
+}
+
+test "a removed mark keeps its address, and a new one takes the next" {
+  set_time_limit(2m)
+  tab = open_tab("/")
+  mark_words(tab, "vanishes once")
+  select(tab, "8b")
+  tab.click("Remove the mark")
+  expect tab.texts(css("#paper p[data-number='8'] .tag")) == ["8a", "8b′"]
+
+  mark_words(tab, "Each term")
+  expect tab.texts(css(".notes header .tag")) == ["8b′′"]
+  tab.click(word(8, "most"))
+  tab.click("Step")
+  expect tab.texts(css(".notes header .tag, .uses .tag, .used-by .tag")) == ["8b", "8a", "7a"]
 }
 
 test "a passage with an open objection can't be removed" {

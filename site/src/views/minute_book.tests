@@ -1,5 +1,5 @@
 import test_tabs { css, open_blank_tab, open_tab }
-import ../helpers { select }
+import ../helpers { mark_words, select }
 
 with test_tabs
 
@@ -26,4 +26,12 @@ test "a day is the reader's own" {
   tab.visit("/")
   tab.click("Minutes")
   expect tab.texts(css(".day h3"))[0] == "Friday, December 18, 2026"
+}
+
+test "the minutes give a removed mark its own address" {
+  tab = open_tab("/")
+  mark_words(tab, "vanishes once")
+  tab.click("Remove the mark")
+  tab.click("Minutes")
+  expect tab.texts(css(".day p"))[..2] == ["Guest marked 8b′", "Guest removed 8b′"]
 }
