@@ -63,7 +63,7 @@ fn Model.marked(self) -> List<Int> {
 }
 
 fn Model.address(self, place: Int) -> Text {
-  rivals = @arrivals.filter(other => sentences[other] == sentences[place] and @marked().has(other))
+  rivals = @arrivals.filter(other => sentences[other] == sentences[place])
   sentences[place] + "′".repeat(rivals.find(place) else panic("it was never marked"))
 }
 

@@ -81,3 +81,21 @@ test "passages in one sentence are told apart by primes" {
   act(edit reading, Span { start: 12, end: 16 }, :mark(:citation))
   expect survey_of(reading).find(step)?.address == "1b"
 }
+
+type Word = Int where 0 <= it < 4
+
+test "whatever a member does, each passage keeps its address to itself" (
+  deeds: List<(Word, Word, Act, u8)>,
+) {
+  words = draft.parse(source).blocks[0].words
+  var reading = checked_chain(), given = Map<Span, Text>()
+  for number, (one, other, done, clock) in deeds {
+    span = Span { start: words[min(one, other)].span.start, end: words[max(one, other)].span.end }
+    reading.record(span, done, "{number}", "Bo", Moment.from_ms(clock))
+    for mark in survey_of(reading).marks {
+      expect given.get_or_insert(mark.span, mark.address) == mark.address
+    }
+  }
+
+  expect Set.of(given.values()).size == given.size
+}
