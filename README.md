@@ -54,6 +54,8 @@ It's written in Stet, whose pages are experimental. This one has only been tried
   assumptions, or an export's passages. An open objection to a passage outside an export is quoted,
   with that address, under each exported passage that shares a word with it.
 - A removed mark keeps its links, checks and threads, which come back if those words are marked again.
+- Marks that begin in one sentence are 7b, 7b′, 7b′′ and so on. A removed mark keeps its address, and
+  has it again if it comes back. A new mark takes the next one, so there may be gaps.
 
 ## The rules, and what's proved
 
@@ -125,6 +127,9 @@ The rest is only tested:
 
 - The page can't know how much an objector meant. One shared word is enough to put a passage in doubt,
   even if the objection is about other words, and a passage beside it that shares none is left alone.
+- Only a merge can change an address. Two members who mark different words of one sentence apart may
+  find one of them renamed by it, as may two tabs that haven't heard of each other. A reading from an
+  earlier version has its addresses changed once, where a mark had been removed.
 - A draft's text is fixed once the reading begins. A revision is a new draft, with no marks.
 - It reads a common part of TeX, and leaves other commands in sight. It drops emphasis from LaTeX,
   and a footnote runs on in its sentence. Its numbers may differ from the PDF's where a paper has

@@ -31,6 +31,8 @@ pub data Mark {
 // The views take every mark and finding from here, so these claims carry the rules to the page.
 pub type Survey {
   pub readonly marks: List<Mark>,
+  // This has the removed marks too.
+  pub readonly addresses: Map<Span, Text>,
   pub readonly argument: Argument,
   pub readonly doubts: List<Doubt>,
   pub readonly loops: List<List<Int>>,
@@ -147,6 +149,7 @@ pub fn Survey.of(reading: Reading, text: Draft) -> Survey {
 
   Survey {
     marks,
+    addresses,
     argument,
     doubts: findings.ranked_doubts(argument),
     loops: loops.find_loops(argument),
@@ -156,11 +159,10 @@ pub fn Survey.of(reading: Reading, text: Draft) -> Survey {
 }
 
 // Passages that begin in the same sentence are 7b, 7b′, 7b′′ and so on. They go by the order of
-// marking, so that a new mark doesn't take an address that has been quoted.
+// first marking, and a removed one keeps its place, since any of them may have been quoted.
 fn addresses_of(passages: Map<Span, Passage>, text: Draft) -> Map<Span, Text> {
   var addresses = Map<Span, Text>(), counts = Map<Text, Int>()
-  for span, passage in passages {
-    if passage.is_removed { continue }
+  for span in passages.keys() {
     address = text.address_of(span)
     edit count = counts.get_or_insert(address, 0)
     addresses[span] = address + "′".repeat(count)

@@ -21,7 +21,7 @@ pub view MinuteBook() {
             if shelf.survey.find(span) is some(mark) {
               <TagLink mark={mark}/>
             } else {
-              <s>{shelf.text.address_of(span)}</s>
+              <s>{shelf.survey.addresses[span]}</s>
             }
           }
         </p>
