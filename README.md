@@ -88,6 +88,7 @@ the views are handed. "Beneath" means along any chain of links.
   followed by a resolution that lists it as seen, or by an earlier version's. So in whatever order
   files are swapped, a reply or a reopening that no resolver had keeps it open. The list for a
   resolution has just that thread's entries in the member's copy.
+- **Addresses.** No action changes a passage's address, even a removed one's.
 - **Merging** keeps every entry of both copies, and adds nothing else, unless it would give one id to
   two entries. Then it's refused, and changes nothing. Copies with the same entries replay alike, so
   the order in which files were swapped doesn't matter. A new entry comes after all that its author
@@ -105,8 +106,9 @@ Where the proofs stop:
   that tells the file's check where the words are.
 - Loops come from a search that isn't proved. Its answer is checked on every call, and the check is
   proved to mean that each passage uses the next, and every circular passage is in some loop.
-- That replies and resolutions reach their threads, that copies replay alike and that a new entry
-  comes last are proved for sound readings. What the browser itself has saved isn't checked for that.
+- That replies and resolutions reach their threads, that copies replay alike, and that a new entry
+  comes last and changes no address are proved for sound readings. What the browser itself has saved
+  isn't checked for that.
 - That a passage takes its name, and that one whose objections are all resolved can be removed, is
   proved for one action, and only tested through a replay.
 - The proof about removing a draft rests on Stet's experimental model of a page. It doesn't say that
@@ -114,13 +116,14 @@ Where the proofs stop:
 
 The rest is only tested:
 
-- which objections an export quotes under each passage
 - that a click records the right entry, on whole words, with a new id and with that list of what was
   seen. After every event of every page test, the open reading is checked to be sound.
 - that a file is merged into the right draft, that a reading is saved and put together again with all
   its entries, and that two tabs keep each other's work
-- the passages' addresses, the lists of what's in a passage's way, and the wording of verdicts and
+- that an address names the right sentence and no other passage has it, the lists of what's in a
+  passage's way, a trace, the objections that an export quotes, and the wording of verdicts and
   exports. site/src/model.tests compares most of that, and the findings, with a slow model.
+- the names that a thread gives for who resolved it
 - reading LaTeX, Markdown and formulas, laying out the map, and all that the page draws
 
 ## Limits

@@ -1,13 +1,13 @@
 // All that the page shows about a reading, worked out from its entries.
 import ./rules/argument { Argument, Node, Standing }
-import ./rules/entries { Basis, Entry, Span }
+import ./rules/entries { Basis, Entry, Span, have_distinct_ids }
 import ./rules/findings { Doubt }
 import ./rules/last_word
 import ./rules/links
 import ./rules/loops
 import ./rules/marked
 import ./rules/passage { Check, Passage, resolves }
-import ./rules/reading { Reading }
+import ./rules/reading { Reading, passages_keep_their_places }
 import ./rules/suppositions { Supposition }
 import ./text/draft { Draft }
 
@@ -45,6 +45,7 @@ pub type Survey {
     mark.number == later and every earlier in 0..later { @marks[earlier].span < mark.span }
   }
   claim every top, mark in @marks { is_node_of(@marks, mark, @argument.nodes[top]) }
+  claim every mark in @marks { @addresses.get(mark.span) == mark.address }
   // What's said of each mark, and each list of findings, is what the rules give for that argument.
   claim every top, mark in @marks { mark.standing == @argument.standing(top) }
   claim every top, mark in @marks { suppositions.are_carried(@suppositions, top, mark.supposing) }
@@ -106,6 +107,8 @@ pub fn Survey.of(reading: Reading, text: Draft) -> Survey {
     last_word.is_fair_to(reading.entries, mark.span, mark.passage)
   }
 
+  claim are_addresses_of(reading.replay().keys(), text, result.addresses)
+
   // No passage is left out while an objection to it is unresolved.
   claim every raised in reading.entries {
     if raised.act is :object(_)
@@ -126,6 +129,7 @@ pub fn Survey.of(reading: Reading, text: Draft) -> Survey {
     invariant every i, mark in marks {
       mark.number == i
         and mark.span == found[i].span
+        and addresses.get(mark.span) == mark.address
         and mark.passage == found[i].passage
         and mark.basis == marked.basis_of(found, argument.nodes[i])
         and mark.standing == argument.standing(i)
@@ -161,8 +165,16 @@ pub fn Survey.of(reading: Reading, text: Draft) -> Survey {
 // Passages that begin in the same sentence are 7b, 7b′, 7b′′ and so on. They go by the order of
 // first marking, and a removed one keeps its place, since any of them may have been quoted.
 fn addresses_of(passages: Map<Span, Passage>, text: Draft) -> Map<Span, Text> {
+  claim are_addresses_of(passages.keys(), text, result)
+
   var addresses = Map<Span, Text>(), counts = Map<Text, Int>()
-  for span in passages.keys() {
+  spans = passages.keys()
+  for at, span in spans {
+    invariant are_addresses_of(spans[..at], text, addresses)
+    invariant every sentence: Text {
+      (counts.get(sentence) else 0) == count_in(sentence, spans[..at], text)
+    }
+
     address = text.address_of(span)
     edit count = counts.get_or_insert(address, 0)
     addresses[span] = address + "′".repeat(count)
@@ -170,6 +182,19 @@ fn addresses_of(passages: Map<Span, Passage>, text: Draft) -> Map<Span, Text> {
   }
 
   addresses
+}
+
+// Each has its sentence's address, with a prime for each earlier one that begins in that sentence.
+spec fn are_addresses_of(spans: [Span], text: Draft, addresses: Map<Span, Text>) -> Bool {
+  every i, span in spans { addresses.get(span) == address_after(spans[..i], span, text) }
+}
+
+spec fn address_after(earlier: [Span], span: Span, text: Draft) -> Text {
+  text.address_of(span) + "′".repeat(count_in(text.address_of(span), earlier, text))
+}
+
+spec fn count_in(sentence: Text, spans: [Span], text: Draft) -> Int {
+  spans.count(span => text.address_of(span) == sentence)
 }
 
 // A lemma may set things up before it says anything, so a claim needn't come first to take its

@@ -78,3 +78,45 @@ pub proof fn no_supposition_slips(shown: Survey, top: Int, used: Int, base: Int)
     links.leads_from_user(shown.argument.links, top, used, base, found.dischargers)
   }
 }
+
+// Whatever entry `Reading.record` adds, each passage keeps its address, even one that's removed.
+pub proof fn no_act_changes_an_address(before: Reading, after: Reading, added: Entry, text: Draft) {
+  require after.entries == before.entries + [added] and have_distinct_ids(after.entries)
+  require every seen in before.entries { seen.turn < added.turn }
+  claim if before.replay() returns _
+      and after.replay() returns _
+      and Survey.of(before, text) returns was
+      and Survey.of(after, text) returns now {
+    every entry in before.entries {
+      was.addresses.has(entry.passage)
+        and now.addresses.get(entry.passage) == was.addresses.get(entry.passage)
+    }
+  }
+
+  passages_keep_their_places(before, after, added)
+  if Survey.of(before, text) returns was and Survey.of(after, text) returns now {
+    addresses_stay(
+      before.replay().keys(),
+      after.replay().keys(),
+      was.addresses,
+      now.addresses,
+      text,
+    )
+  }
+}
+
+proof fn addresses_stay(
+  spans: [Span],
+  more: [Span],
+  was: Map<Span, Text>,
+  now: Map<Span, Text>,
+  text: Draft,
+) {
+  require more.starts_with(spans)
+  require are_addresses_of(spans, text, was) and are_addresses_of(more, text, now)
+  claim every span in spans { was.has(span) and now.get(span) == was.get(span) }
+
+  prove every i, span in spans { now.get(span) == was.get(span) } by {
+    prove more[i] == span and more[..i] == spans[..i]
+  }
+}

@@ -39,6 +39,13 @@ pub spec fn is_fair_to(entries: [Entry], span: Span, passage: Passage) -> Bool {
     }
 }
 
+// The passages, in the order that they first come up.
+pub spec fn spans_in(history: [Entry]) -> [Span] {
+  last = history.last() else return []
+  before = spans_in(history[..history.size - 1])
+  if before.has(last.passage) { before } else { before + [last.passage] }
+}
+
 spec fn kind_in(history: [Entry], span: Span) -> Kind {
   last = history.last() else return :step
   if last.passage == span and last.act is :mark(kind) { return kind }

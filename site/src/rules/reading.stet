@@ -103,6 +103,7 @@ pub fn Reading.replay(self) -> Map<Span, Passage> {
     result.has(span) == any entry in @entries { entry.passage == span }
   }
 
+  claim result.keys() == last_word.spans_in(@history())
   claim every span, passage in result { agrees_with(@history(), span, passage) }
   claim every span, passage in result { is_fair_to(@entries, span, passage) }
 
@@ -114,11 +115,13 @@ fn replayed(history: [Entry]) -> Map<Span, Passage> {
     result.has(span) == any entry in history { entry.passage == span }
   }
 
+  claim result.keys() == last_word.spans_in(history)
   claim every span, passage in result { agrees_with(history, span, passage) }
   claim every span, passage in result { is_fair_to(history, span, passage) }
 
   var passages = Map<Span, Passage>()
   for at, entry in history {
+    invariant passages.keys() == last_word.spans_in(history[..at])
     invariant every span: Span {
       passages.has(span) == any done in history[..at] { done.passage == span }
     }

@@ -35,3 +35,15 @@ pub proof fn nothing_unseen_is_closed(reading: Reading, raised: Entry, answer: E
     last_word.stays_unseen(history, at, raised.id)
   }
 }
+
+// A new entry leaves the passages in their order, and can only add one after them.
+pub proof fn passages_keep_their_places(before: Reading, after: Reading, added: Entry) {
+  require after.entries == before.entries + [added] and have_distinct_ids(after.entries)
+  require every seen in before.entries { seen.turn < added.turn }
+  claim after.replay().keys().starts_with(before.replay().keys())
+
+  prove have_distinct_ids(before.entries)
+
+  same_members_sorted(after.history(), before.history() + [added], (a, b) => comes_before(a, b))
+  prove after.history()[..after.history().size - 1] == before.history()
+}
