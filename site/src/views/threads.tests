@@ -1,5 +1,5 @@
-import test_tabs { css, in_row, open_tab }
-import ../helpers { select, toned }
+import test_tabs { BrowserTab, css, in_row, open_tab }
+import ../helpers { object_to, select, toned }
 
 with test_tabs
 
@@ -97,4 +97,30 @@ test "a full disk doesn't empty a box, and resetting the sample does" {
   tab.click("Reset the sample…")
   tab.click("Reset")
   expect tab.value("Raise an objection") == ""
+}
+
+// How many lines tall the post with these words is, going by the one beside it that says "Short."
+fn height_in_lines(tab: BrowserTab, posts: Str, words: Str) -> F64 {
+  line = tab.bounding_box(css(posts, showing: "Short.")).height
+  (tab.bounding_box(css(posts, showing: words)).height / line).round()
+}
+
+test "an objection's three lines are three in the thread, in Doubts and in an export" {
+  set_time_limit(2m)
+  tab = open_tab("/")
+  object_to(tab, "8b", "Two things.\n1. Why at most one?\n2. Why does it vanish?")
+  object_to(tab, "8b", "Short.")
+  expect height_in_lines(tab, ".message .prose", "Two things.") == 3.0
+  tab.click("Close the passage")
+  expect height_in_lines(tab, ".doubt .prose", "Two things.") == 3.0
+  select(tab, "7a")
+  tab.click("Export")
+  expect height_in_lines(tab, ".objection", "Two things.") == 3.0
+
+  tab.click("Download Markdown")
+  expect tab.downloads()[0]
+    .text()
+    .contains(
+      "\n\n> Guest objects: Two things.  \n> 1\\. Why at most one?  \n> 2\\. Why does it vanish?\n\n"
+    )
 }
