@@ -47,3 +47,38 @@ test "whatever LaTeX display is exported, its lines and columns are inside an en
   outside = before + (after else "")
   expect not outside.contains("&") and not outside.contains(`\\`)
 }
+
+// A line of a post, and how Markdown has to spell it to show what was typed.
+table Line  | typed: Str       | saved: Str {
+  blank     | ""               | ""
+  spaces    | " \t"            | ""
+  words     | "  Why so?\r"    | "Why so?"
+  numbered  | "12. Why?"       | `12\. Why?`
+  bracketed | "3) Why?"        | `3\) Why?`
+  number    | "4001 is prime." | "4001 is prime."
+  minus     | "- 1 is odd"     | `\- 1 is odd`
+  plus      | "+ 1"            | `\+ 1`
+  greater   | "> 0"            | `\> 0`
+  hash      | "# of primes"    | `\# of primes`
+  rule      | "==="            | `\===`
+  fence     | "~~~"            | `\~~~`
+  bars      | "|-|"            | `\|-|`
+  source    | "[1]: Landau"    | `\[1]: Landau`
+  formula   | "$$\na -\nb\n$$" | "$$a - b$$"
+}
+
+test "each line of an objection is a line of its own in the quotation" (middle: List<Line>) {
+  typed = [Text("First")] + middle.map(line => Text(line.typed)) + [Text("Last")]
+  saved = [Text("Ann objects: First")] + middle.map(line => Text(line.saved)) + [Text("Last")]
+  file = exported("So.", objection: typed.join("\n"))
+  quoted = (file.cut_text("*Objected to.*\n\n").1 else "").lines()
+  expect quoted.size == saved.size
+  for i, line in quoted {
+    expect line.strip_prefix(">")?.trim() == saved[i]
+
+    // Two spaces keep a line from running on into the next.
+    if saved[i] != "" and saved.get(i + 1) is some(next) and next != "" {
+      expect line.ends_with("  ")
+    }
+  }
+}

@@ -124,3 +124,21 @@ test "an objection's three lines are three in the thread, in Doubts and in an ex
       "\n\n> Guest objects: Two things.  \n> 1\\. Why at most one?  \n> 2\\. Why does it vanish?\n\n"
     )
 }
+
+test "a reply and its preview have the lines that were typed, apart from those inside a formula" {
+  set_time_limit(2m)
+  tab = open_tab("/")
+  object_to(tab, "8b", "Short.")
+  for (start, rest, lines) in [
+    ("Blank", " $a$\n\n\nb", 4.0),
+    ("Starred", " *one\ntwo* $a$", 2.0),
+    ("Formula", " $a +\nb$", 1.0),
+  ] {
+    tab.paste("Write a reply", start + rest)
+    expect height_in_lines(tab, ".threads .prose", start) == lines
+    tab.click("Reply")
+    expect height_in_lines(tab, ".message .prose", start) == lines
+  }
+
+  expect tab.texts(css(".message i")) == ["one", "two"] and tab.count(css(".message math")) == 3
+}
