@@ -45,6 +45,9 @@ It's written in Stet, whose pages are experimental. This one has only been tried
   whatever is replayed before it. That order goes by how long a history each author had, and then by date.
 - A file that has another version of an entry you already have is refused whole, since one of the two
   was edited by hand and the page can't tell which.
+- A post keeps its line breaks and blank lines, on the page and inside an export's quotation. A break
+  inside a formula is only a space, as in TeX. Saved Markdown has `1\.` for a line's `1.`, and the like,
+  so that it's shown as typed.
 - A half-written objection or reply stays in this browser until it's sent, or its draft is removed.
 - Marks may overlap. Two members who mark the same words have marked the same passage.
 - A passage that shares a word with one that has an open objection rests on that doubt, and so does

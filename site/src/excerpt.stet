@@ -89,12 +89,35 @@ pub fn Excerpt.markdown(self, text: Draft) -> Text {
     quote = words.markdown(text.words_in(item.mark.span))
     paragraphs.push("**{item.mark.address} · {spelled(item.heading())}.** {quote}")
     paragraphs.push("*{spelled(item.notes)}*")
-    for objection in item.objections {
-      paragraphs.push("> {spelled(objection.lead)} {spelled(objection.post.text)}")
-    }
+    for objection in item.objections { paragraphs.push(objection.quotation()) }
   }
 
   paragraphs.join("\n\n") + "\n"
+}
+
+fn Objection.quotation(self) -> Text {
+  var quotation = "> {spelled(@lead)}"
+  lines = words.lines_of(@post.text).map(line => words.markdown(line))
+  for i, line in lines {
+    if i == 0 {
+      quotation.add(" {line}")
+    } else if line.is_empty() {
+      quotation.add("\n>")
+    } else {
+      // Without two spaces, Markdown would run the last line on into this one.
+      if not lines[i - 1].is_empty() { quotation.add("  ") }
+      quotation.add("\n> {with_plain_start(line)}")
+    }
+  }
+
+  quotation
+}
+
+// At the start of a line, Markdown would make a minus into a bullet, renumber a point, and so on.
+fn with_plain_start(line: Str) -> Text {
+  at = line.bytes.find_where(byte => not byte.is_digit()) else return line
+  signs = if at == 0 { "-+>#=~|[" } else { ".)" }
+  if signs.has(line[at]) { "{line[..at]}\\{line[at..]}" } else { line }
 }
 
 // A line that may have members' words and formulas in it, as Markdown.

@@ -28,6 +28,20 @@ pub fn split(paragraph: Str, offset: Size) -> List<Word> {
   }
 }
 
+// The words of each line, from the first that has any to the last. A formula may run over several
+// lines of the source, and is still on one.
+pub fn lines_of(source: Str) -> List<List<Word>> {
+  var lines = List<List<Word>>(), last_end: Size? = none
+  for word in split(source, 0) {
+    breaks = if last_end is some(end) { source.bytes[end..word.span.start].count(byte => byte == '\n') } else { 1 }
+    lines.grow_by(breaks, [])
+    last_end = word.span.end
+    lines[lines.size - 1].push(word)
+  }
+
+  lines
+}
+
 fn read_word(edit cursor: Cursor, edit style: Style) -> List<Piece> {
   var pieces = List<Piece>()
   while not cursor.is_done() and not cursor.rest[0].is_space() {

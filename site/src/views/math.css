@@ -1,3 +1,7 @@
+.new-line {
+  display: block;
+}
+
 math {
   font-size: 0.94em;
 }

@@ -2,8 +2,14 @@
 import ../text/formula { Formula }
 import ../text/words { Word }
 
-// Some text with formulas in it, such as a post.
-pub view Prose(source: Str) { <Words list={words.split(source, 0)}/> }
+// Some text with formulas in it, such as a post, with its lines as they were typed.
+pub view Prose(source: Str) {
+  for i, line in words.lines_of(source) key i {
+    <span class.new-line={i > 0}>
+      if line.is_empty() { <br/> } else { <Words list={line}/> }
+    </span>
+  }
+}
 
 // With `is_inline`, even a displayed formula stays on its line.
 pub view Words(list: [Word], is_inline: Bool = false) {
