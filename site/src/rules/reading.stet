@@ -2,7 +2,7 @@
 import json { Json }
 import ./entries { Act, Entry, Span, have_distinct_ids }
 import ./last_word { agrees_with, is_fair_to }
-import ./passage { Passage, adds_to }
+import ./passage { Passage, adds_to, resolves }
 
 part proofs/reading
 
@@ -37,7 +37,12 @@ pub fn Reading.record(edit self, passage: Span, act: Act, id: Str, by: Str, at: 
 // What a member who has this copy has seen of a thread, for them to resolve or reopen it with.
 pub fn Reading.ids_in(self, thread: Str) -> List<Text> {
   claim every id: Text {
-    result.has(id) == any entry in @entries { entry.id == id and entry.thread() == thread }
+    result.has(id) == any entry in @entries {
+      entry.id == id
+        and ((id == thread and entry.act is :object(_))
+          or adds_to(entry.act, thread)
+          or resolves(entry.act, thread))
+    }
   }
 
   @entries.filter(entry => entry.thread() == thread).map(entry => entry.id)

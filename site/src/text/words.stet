@@ -33,7 +33,12 @@ pub fn split(paragraph: Str, offset: Size) -> List<Word> {
 pub fn lines_of(source: Str) -> List<List<Word>> {
   var lines = List<List<Word>>(), last_end: Size? = none
   for word in split(source, 0) {
-    breaks = if last_end is some(end) { source.bytes[end..word.span.start].count(byte => byte == '\n') } else { 1 }
+    breaks = if last_end is some(end) {
+      source.bytes[end..word.span.start].count(byte => byte == '\n')
+    } else {
+      1
+    }
+
     lines.grow_by(breaks, [])
     last_end = word.span.end
     lines[lines.size - 1].push(word)
