@@ -74,7 +74,6 @@ pub proof fn no_supposition_slips(shown: Survey, top: Int, used: Int, base: Int)
   prove every found in shown.suppositions {
     if found.assumption == base { found.carriers.has(top) }
   } by {
-    links.leads_to_itself(shown.argument.links, base, found.dischargers)
     links.leads_from_user(shown.argument.links, top, used, base, found.dischargers)
   }
 }
@@ -115,8 +114,4 @@ proof fn addresses_stay(
   require more.starts_with(spans)
   require are_addresses_of(spans, text, was) and are_addresses_of(more, text, now)
   claim every span in spans { was.has(span) and now.get(span) == was.get(span) }
-
-  prove every i, span in spans { now.get(span) == was.get(span) } by {
-    prove more[i] == span and more[..i] == spans[..i]
-  }
 }

@@ -42,8 +42,5 @@ pub proof fn passages_keep_their_places(before: Reading, after: Reading, added: 
   require every seen in before.entries { seen.turn < added.turn }
   claim after.replay().keys().starts_with(before.replay().keys())
 
-  prove have_distinct_ids(before.entries)
-
   same_members_sorted(after.history(), before.history() + [added], (a, b) => comes_before(a, b))
-  prove after.history()[..after.history().size - 1] == before.history()
 }
