@@ -112,6 +112,13 @@ pub fn Reading.replay(self) -> Map<Span, Passage> {
   claim every span, passage in result { agrees_with(@history(), span, passage) }
   claim every span, passage in result { is_fair_to(@entries, span, passage) }
 
+  // A passage stays marked while nobody has resolved an objection to it.
+  claim every raised in @entries {
+    if raised.act is :object(_) and every entry in @entries { not resolves(entry.act, raised.id) } {
+      result.get(raised.passage) is some(passage) and not passage.is_removed
+    }
+  }
+
   replayed(@history())
 }
 
