@@ -42,7 +42,8 @@ It's written in Stet, whose pages are experimental. This one has only been tried
   mark comes back if it was removed. A closed one names each member who resolved it apart. A resolution
   is no longer named once someone who has seen it reopens the thread, or resolves it again.
 - A resolution that an earlier version saved doesn't say what it had seen, and is taken to have seen
-  whatever is replayed before it. That order goes by how long a history each author had, and then by date.
+  whatever is replayed before it. That order goes by how long a history each author had, and then
+  by date.
 - A file that has another version of an entry you already have is refused whole, since one of the two
   was edited by hand and the page can't tell which.
 - A post keeps its line breaks and blank lines, on the page and inside an export's quotation. A break
@@ -63,7 +64,8 @@ It's written in Stet, whose pages are experimental. This one has only been tried
 ## The rules, and what's proved
 
 These are proved for every reading, from its list of entries up to the survey and the export that
-the views are handed. "Beneath" means along any chain of links.
+the views are handed. "Beneath" means along any chain of links. So does "rests on", except in the
+ranking, where a doubt also crosses an overlap.
 
 - **Shading.** A passage counts as in doubt exactly when it, or something beneath it, has an open
   objection or shares a word with a passage that has one.
@@ -107,6 +109,7 @@ Where the proofs stop:
 
 - They say nothing of a call that panics or never ends. No proof rules that out, even for the parser
   that tells the file's check where the words are.
+- The claims speak of shared text. That's a shared word in any sound reading.
 - Loops come from a search that isn't proved. Its answer is checked on every call, and the check is
   proved to mean that each passage uses the next, and every circular passage is in some loop.
 - That replies and resolutions reach their threads, that copies replay alike, and that a new entry
