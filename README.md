@@ -21,6 +21,8 @@ It's written in Stet, whose pages are experimental. This one has only been tried
 5. **Export** gives just the passages that lead to a claim, to read, print or save as Markdown.
 6. **Share** saves the circle's file, and merges other members' files into yours. **Minutes** says
    who did what. Press `?` for the keys.
+7. **Take in a revision…**, in the drafts menu, carries the reading over to the author's new text.
+   **Changes** then lists the passages that need a place, and the new sentences.
 
 ## Rules that the brief doesn't give
 
@@ -60,6 +62,53 @@ It's written in Stet, whose pages are experimental. This one has only been tried
 - A removed mark keeps its links, checks and threads, which come back if those words are marked again.
 - Marks that begin in one sentence are 7b, 7b′, 7b′′ and so on. A removed mark keeps its address, and
   has it again if it comes back. A new mark takes the next one, so there may be gaps.
+
+## Revisions
+
+**Versions**
+
+- A revision follows the latest version of the open draft, even if an earlier one is on the screen.
+  It's refused if it has the words and paragraphs of a version so far, however its lines are broken.
+- Work on a version reaches every later one, whenever it's done or merged, and never an earlier one.
+  Removing a version, or resetting the sample, leaves the others as they are.
+- A file holds one version, and the texts and work that were carried into it. Merging it adds that
+  version to the menu, and gives each version that's here its share of the work. If a later version
+  is open, it stays open.
+
+**What's carried**
+
+- Every marked passage keeps its kind, name, links, discharges and threads. It shows any other address
+  that it has had, and an earlier post says which version it was written on.
+- A passage is *unchanged* if the sentences that it touches stand, whole and word for word, exactly
+  once in each version, or else its paragraph does. It then goes to its words, wherever they've moved.
+  A line break or several spaces count as one space.
+- Any other passage *needs a place*, and goes on needing it through later revisions. It's called
+  "earlier 12c", or "earlier 12c (version 1)" once that's not the version before. It keeps its earlier
+  words, comes last in the draft's order and stays in the argument. It can't be checked.
+- Two passages that shared a word still do, until both have a place.
+
+**Placing**
+
+- Changes lists the new or reworded sentences that still have a word outside every mark. They're new
+  since the version before, or since the oldest one that a passage is still waiting from.
+- A passage is offered the one that shares the most words with it, and the earliest in a tie. Each
+  word counts once, whatever its capitals and punctuation. Only a member places a passage.
+- A placed passage takes an address as a new mark would, and no other address changes. If it's placed
+  again in the same sentence, it keeps its address, unless another passage has been on its words.
+- The last placing stands, and one on a later version outranks any on an earlier. Whatever was said
+  of the passage meanwhile goes with it.
+- Passages on the same words are one passage, with the links and threads of both. It has the kind that
+  either was last marked as. Placing one of them again parts them, within that version. Each then has
+  the links that were made meanwhile, and a new objection stays with the one that was there first.
+
+**Checks**
+
+- Unless a passage is unchanged, its earlier checks lapse, and so do those of each passage that directly
+  uses or discharges it. So a check of one that uses a waiting passage lapses at the next revision.
+- Checks that were made before a passage is placed, or placed again, lapse in the same way, and don't
+  come back if it's put back. A second placing on the very same words changes nothing, so two members
+  who accept the same offer keep their checks.
+- Rewording resolves no objection.
 
 ## The rules, and what's proved
 
@@ -139,7 +188,17 @@ The rest is only tested:
 - Only a merge can change an address. Two members who mark different words of one sentence apart may
   find one of them renamed by it, as may two tabs that haven't heard of each other. A reading from an
   earlier version has its addresses changed once, where a mark had been removed.
-- A draft's text is fixed once the reading begins. A revision is a new draft, with no marks.
+- "Unchanged" is about a passage's words, and not their meaning. It keeps its checks if a symbol is
+  redefined elsewhere, if "Lemma 2" now names another lemma, or if it has moved into another proof. A
+  change of emphasis alone isn't noticed, and nor is a change to a lead or a heading outside it.
+- The rule is strict the other way. One comma in a sentence, or `a+b` for `a + b`, unsettles every
+  passage that touches the sentence. So does splitting or joining it, or a new number in a reference.
+  A sentence that's repeated in either version is only found by its paragraph, so any other change to
+  that paragraph leaves it needing a place, and lists it in Changes.
+- A passage of several sentences is found as one run, so nothing may come between them. One that takes
+  in a lead, such as "Lemma 2.", needs a place if that lead changes.
+- A version is its text together with those before it. Members who take in different revisions, or who
+  skip one, get separate versions, which share only the work on the versions that they have in common.
 - It reads a common part of TeX, and leaves other commands in sight. It drops emphasis from LaTeX,
   and a footnote runs on in its sentence. Its numbers may differ from the PDF's where a paper has
   chapters, appendices, `\setcounter`, subequations or lists numbered (i) or (a).
