@@ -18,10 +18,12 @@ const abbreviations: List<Text> = [
   "cf.", "Cf.", "e.g.", "i.e.", "resp.", "Ch.", "Cor.", "Eq.", "Prop.", "Thm.", "Dr.", "Prof.",
 ]
 
-pub fn parse(source: Str) -> Draft {
+// The draft's spans count from `offset`.
+pub fn parse(source: Str, offset: Size = 0) -> Draft {
   var blocks = List<Block>(), paragraph_count = 0
-  for span in block_spans(source) {
-    text = source[span.start..span.end]
+  for found_at in block_spans(source) {
+    text = source[found_at.start..found_at.end]
+    span = Span { start: offset + found_at.start, end: offset + found_at.end }
     heading = heading_in(text)
     found = words.split(heading else text, span.end - (heading else text).size)
     if found.is_empty() { continue }
@@ -37,6 +39,18 @@ pub fn parse(source: Str) -> Draft {
   }
 
   Draft { blocks }
+}
+
+// The same draft with each block on one line, and single spaces. Copies of a text that differ only
+// in how their lines were broken come out alike.
+pub fn respaced(source: Str) -> Text {
+  blocks = block_spans(source).map(span => {
+    block = source[span.start..span.end]
+    line = block.words().list().join(" ")
+    if (heading_in(line) is none) == (heading_in(block) is none) { line } else { Text(block) }
+  })
+
+  blocks.join("\n\n")
 }
 
 fn heading_in(line: Str) -> Str? {

@@ -49,3 +49,12 @@ test "any text has its words in order, and any span an address" (choices: List<u
 
   _ = (draft.address_of(span), draft.lead_of(span), draft.words_in(span))
 }
+
+expect respaced("# A  title\nOne\r\n  step.\n \n\nAnother.\n")
+  == "# A title\n\nOne step.\n\nAnother."
+
+test "respacing a text keeps its blocks and their words" (choices: List<u8>) {
+  text = choices.map(choice => pieces[Int(choice) % pieces.size]).join("")
+  expect parse(respaced(text)).blocks.map(block => (block.number, words.markdown(block.words)))
+    == parse(text).blocks.map(block => (block.number, words.markdown(block.words)))
+}
