@@ -65,3 +65,33 @@ test "a file can't use up the turns, which would leave an objection that nobody 
   ours.record(first, :resolve_seen("only", ours.ids_in("only")), "answer", "Bo", Moment.from_ms(-1))
   expect is_accepted(ours) and not ours.replay()[first].has_open_objection()
 }
+
+const revision = "One step. And one more."
+const new_words = Span { start: 44, end: 57 }
+
+// Version 2 of the draft, with this entry made on that version, or on another.
+fn revised_with(passage: Span, act: Act, version: Size = 2, turn: Size = 1) -> Reading {
+  var revised = Reading { draft: source, revisions: [revision] }
+  revised.record(Span { start: 33, end: 34 }, :revise, "taken in", "Ann", Moment.from_ms(0))
+  revised.entries.push(Entry { ..with_entry(passage, act, turn: turn).entries[0], version })
+  revised
+}
+
+test "an entry is about words of its own version or an earlier one" {
+  expect is_accepted(revised_with(new_words, :mark(:step)))
+  expect is_accepted(revised_with(first, :object("Why?"), version: each(1, 2)))
+  expect not is_accepted(revised_with(new_words, :mark(:step), version: each(0, 1, 3)))
+  expect not is_accepted(revised_with(Span { start: 21, end: 43 }, :mark(:step)))
+  expect not is_accepted(revised_with(each(first, new_words), :revise))
+  expect not is_accepted(Reading { draft: source, revisions: ["# Only a title"] })
+}
+
+test "the earlier version in a file has just its own work, and is a sound reading too" {
+  for turn in [1, 1_000_001] {
+    revised = revised_with(first, :object("Why?"), version: 1, turn: turn)
+    expect is_accepted(revised) and is_accepted(revised.up_to(1))
+    expect revised.up_to(1) == with_entry(first, :object("Why?"), turn: turn)
+  }
+
+  expect not is_accepted(revised_with(first, :object("Why?"), version: 1, turn: 1_000_002))
+}

@@ -30,11 +30,13 @@ pub type Act =
   | reply(thread: Text, text: Text)
   | resolve_seen(thread: Text, seen: List<Text>)
   | reopen_seen(thread: Text, seen: List<Text>)
-  // Earlier versions saved these two, which don't say what their authors had seen.
+  // Its author took in the entry's version. Its passage is the gap before that version's text.
+  | revise
+  // Earlier builds saved these two, which don't say what their authors had seen.
   | old_resolve(thread: Text)
   | old_reopen(thread: Text)
 
-// An earlier version refuses a file with a case that it doesn't know. It would drop a new field,
+// An earlier build refuses a file with a case that it doesn't know. It would drop a new field,
 // and pass on an entry that clashes with everyone else's.
 pub Act is Json {
   old_resolve as "resolve"
@@ -43,8 +45,19 @@ pub Act is Json {
 
 // An entry's `turn` is above that of each one that its author had seen. So it's replayed after
 // those, even if their clock is wrong.
-pub data Entry { key id: Text, turn: Size, by: Text, at: Moment, passage: Span, act: Act }
-pub Entry is Json
+pub data Entry {
+  key id: Text,
+  turn: Size,
+  by: Text,
+  at: Moment,
+  passage: Span,
+  act: Act,
+  // The version of the draft that its author was reading.
+  version: Size = 1,
+}
+
+// Work on a first version is written as it always was. Any other comes with a `revise`.
+pub Entry is Json { omits_defaults = true }
 
 // The thread that the entry begins or answers.
 pub fn Entry.thread(self) -> Str? {

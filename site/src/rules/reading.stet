@@ -6,32 +6,82 @@ import ./passage { Passage, adds_to, resolves }
 
 part proofs/reading
 
-pub data Reading { draft: Text, entries: List<Entry> = [] }
-pub Reading is Json
+// `draft` is the text of version 1, and `revisions` has those of the versions since.
+pub data Reading { draft: Text, entries: List<Entry> = [], revisions: List<Text> = [] }
+pub Reading is Json { omits_defaults = true }
+
+pub fn Reading.version(self) -> Int { 1 + @revisions.size }
+
+// Whether `later` is this version of this draft, or comes from it.
+pub fn Reading.leads_to(self, later: Reading) -> Bool {
+  later.draft == @draft and later.revisions.starts_with(@revisions)
+}
+
+// An earlier version, which has none of the work on the later ones.
+pub fn Reading.up_to(self, version: Int) -> Reading {
+  require 1 <= version <= @version()
+  claim result.version() == version and result.leads_to(self)
+  claim result.entries == @entries.filter(entry => entry.version <= version)
+
+  Reading {
+    draft: @draft,
+    entries: @entries.filter(entry => entry.version <= version),
+    revisions: @revisions[..version - 1],
+  }
+}
 
 // The page never gives a turn that's above the number of entries. This margin lets in a file that
 // someone has cut entries out of.
 const most_missing = 1_000_000
 
-// There's always a later turn to give to the next entry.
+// There's always a later turn to give to the next entry, in this version and in each earlier one.
 pub fn Reading.has_turns_left(self) -> Bool {
-  @entries.all(entry => entry.turn - most_missing <= @entries.size)
+  @entries.all(entry => {
+    entry.turn <= most_missing
+      or entry.turn - most_missing <= @entries.count(other => other.version <= entry.version)
+  })
 }
 
-pub fn Reading.record(edit self, passage: Span, act: Act, id: Str, by: Str, at: Moment) {
-  claim @draft == old @draft and @entries.size == old @entries.size + 1
+// `later` has any work on later versions that the author has, which the entry comes after too.
+pub fn Reading.record(
+  edit self,
+  passage: Span,
+  act: Act,
+  id: Str,
+  by: Str,
+  at: Moment,
+  later: [Entry] = [],
+) {
+  claim @draft == old @draft and @revisions == old @revisions
+  claim @entries.size == old @entries.size + 1
   claim @entries
-    == old @entries + [Entry { id, turn: @entries[old @entries.size].turn, by, at, passage, act }]
+    == old @entries + [
+      Entry {
+        id,
+        turn: @entries[old @entries.size].turn,
+        by,
+        at,
+        passage,
+        act,
+        version: @version(),
+      },
+    ]
 
   // It's replayed after all that its author had seen, whatever the clocks say.
   claim if (old self).has_turns_left() {
-    @has_turns_left()
-      and every seen in old @entries { seen.turn < @entries[old @entries.size].turn }
+    every seen in old @entries { seen.turn < @entries[old @entries.size].turn }
   }
 
-  last_turn = @entries.map(entry => entry.turn).max() else 0
+  claim if (old self).has_turns_left()
+      and every entry in old @entries { entry.version <= @version() } {
+    @has_turns_left()
+  }
+
+  // Only a file that was edited by hand can have a turn that's too high for this version.
+  in_reach = later.filter(entry => entry.turn - most_missing <= @entries.size)
+  last_turn = (@entries + in_reach).map(entry => entry.turn).max() else 0
   turn = Size.of(last_turn + 1) else last_turn
-  @entries.push(Entry { id, turn, by, at, passage, act })
+  @entries.push(Entry { id, turn, by, at, passage, act, version: @version() })
 }
 
 // What a member who has this copy has seen of a thread, for them to resolve or reopen it with.
@@ -51,12 +101,12 @@ pub fn Reading.ids_in(self, thread: Str) -> List<Text> {
 // The two copies give one id to different entries, so one of them has been edited by hand.
 pub data Clash {}
 
-// Takes in another member's copy, whole or not at all.
+// Takes in another member's copy of this version or an earlier one, whole or not at all.
 pub fn Reading.merge(edit self, theirs: Reading) {
-  require theirs.draft == @draft
+  require theirs.leads_to(self)
 
   // Nobody's work is lost, none is made up, and a file that's opened again adds nothing.
-  claim @draft == old @draft and @entries.starts_with(old @entries)
+  claim @draft == old @draft and @revisions == old @revisions and @entries.starts_with(old @entries)
   claim if succeeds {
     every entry in theirs.entries { @entries.has(entry) }
   }

@@ -8,6 +8,7 @@ import ../rules/reading { Clash, Reading }
 import ../sample/sample { sample_reading }
 import ../survey { Survey }
 import ../text/draft
+import ../text/versions { Versions }
 
 const sample_key = "sample"
 const guest = "Guest"
@@ -36,11 +37,13 @@ live keys: List<Text> = Set.of([Text(sample_key)] + @saved.all.keys()).keys()
 
 // The draft is only parsed again when its text changes, and not at each new entry.
 live source = @reading.draft
-pub live text = draft.parse(@source)
+live revisions = @reading.revisions
+pub live texts = Versions.of(@source, revisions: @revisions)
+pub live text = @texts.latest().text
 pub live survey = Survey.of(@reading, @text)
 
 // Whatever has been done on the page, the file that it would save is one that it accepts.
-tested claim circle_file.is_sound(@reading, @text)
+tested claim circle_file.is_sound(@reading, @texts)
 
 fn as_it_arrived(key: Str) -> Reading { @saved.all.get(key) else sample_reading }
 
