@@ -2,7 +2,7 @@
 import ./rules/order
 import ./rules/passage { Post }
 import ./survey { Mark, Survey, listed }
-import ./text/draft { Draft }
+import ./text/versions { Versions }
 import ./text/words
 
 pub data Excerpt { title: Text, summary: Text, items: List<Item> }
@@ -13,7 +13,7 @@ pub data Item { mark: Mark, notes: Text, objections: List<Objection> }
 // `lead` is "Ann objects:", or "Ann objects to 8b′:" where it's quoted under another passage.
 pub data Objection { lead: Text, post: Post }
 
-pub fn Excerpt.of(goal: Mark, found: Survey, text: Draft) -> Excerpt {
+pub fn Excerpt.of(goal: Mark, found: Survey, texts: Versions) -> Excerpt {
   require found.argument.has(goal.number)
 
   // It has the goal and all that it rests on, as the survey has them, and nothing else.
@@ -32,7 +32,7 @@ pub fn Excerpt.of(goal: Mark, found: Survey, text: Draft) -> Excerpt {
   total = found.marks.size.with_noun("marked passage", "marked passages")
   Excerpt {
     title: "{if goal.is_named { goal.title } else { goal.address }} and what it rests on",
-    summary: "It takes {route.size} of the {total} in “{text.title()}”. "
+    summary: "It takes {route.size} of the {total} in “{texts.latest().text.title()}”. "
       + "Where it stands: {found.verdict(goal).lower_ascii()}.",
     items: route.map(mark => Item {
       mark,
@@ -83,10 +83,10 @@ pub fn Item.heading(self) -> Text {
   if @mark.is_named { "{@mark.passage.kind.label}: {@mark.title}" } else { @mark.title }
 }
 
-pub fn Excerpt.markdown(self, text: Draft) -> Text {
+pub fn Excerpt.markdown(self, texts: Versions) -> Text {
   var paragraphs: List<Text> = ["# {spelled(@title)}", spelled(@summary)]
   for item in @items {
-    quote = words.markdown(text.words_in(item.mark.span))
+    quote = words.markdown(texts.words_in(item.mark.span))
     paragraphs.push("**{item.mark.address} · {spelled(item.heading())}.** {quote}")
     paragraphs.push("*{spelled(item.notes)}*")
     for objection in item.objections { paragraphs.push(objection.quotation()) }

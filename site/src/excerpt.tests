@@ -3,14 +3,14 @@ import ./text/latex
 
 // The export of a draft that's all one claim, with a name and an objection.
 fn exported(source: Str, name: Str = "", objection: Str = "Why?", by: Str = "Ann") -> Text {
-  text = draft.parse(source)
-  span = text.sentences()[0]
+  texts = Versions.of(source)
+  span = texts.latest().text.sentences()[0]
   var reading = Reading { draft: source }
   reading.record(span, :mark(:assertion), "1", by, Moment.from_ms(0))
   reading.record(span, :rename(name), "2", by, Moment.from_ms(0))
   reading.record(span, :object(objection), "3", by, Moment.from_ms(0))
-  found = Survey.of(reading, text)
-  Excerpt.of(found.marks[0], found, text).markdown(text)
+  found = Survey.of(reading, texts)
+  Excerpt.of(found.marks[0], found, texts).markdown(texts)
 }
 
 test "a product's stars and an inequality's signs aren't exported as markup" {

@@ -6,7 +6,7 @@ import ./rules/entries { Act, Span }
 import ./rules/kinds { Kind }
 import ./rules/reading { Reading }
 import ./survey { Mark, Survey }
-import ./text/draft
+import ./text/versions { Versions }
 
 const source = "One. Two three. Four. Five."
 
@@ -212,8 +212,8 @@ fn basis_seen(look: Look?) -> entries.Basis? {
 fn addresses_of(marks: [Mark]) -> List<Text> { marks.map(mark => mark.address) }
 
 fn expect_same(model: Model, reading: Reading) {
-  text = draft.parse(source)
-  shown = Survey.of(reading, text)
+  texts = Versions.of(source)
+  shown = Survey.of(reading, texts)
   expect addresses_of(shown.marks) == model.named(model.marked())
 
   doubts = model.marked().filter(place => model.is_doubted(place))
@@ -234,10 +234,10 @@ fn expect_same(model: Model, reading: Reading) {
     expect addresses_of(obstacles.unchecked)
       == model.named(others.filter(base => model.checkers(base).is_empty()))
 
-    excerpt = Excerpt.of(mark, shown, text)
+    excerpt = Excerpt.of(mark, shown, texts)
     expect addresses_of(excerpt.items.map(item => item.mark)).sorted()
       == model.named(needed).sorted()
-    for part in excerpt.markdown(text).split_text("\n\n**").list()[1..] {
+    for part in excerpt.markdown(texts).split_text("\n\n**").list()[1..] {
       base = needed.first_where(it => part.starts_with("{model.address(it)} ")) else panic("extra")
       quoted = part.lines().filter_map(line => line.strip_prefix("> ")?.cut(' ').1)
       expect quoted.map(line => Text(line)).sorted() == model.quoted_under(base, needed).sorted()

@@ -1,15 +1,18 @@
 // All that the page shows about a reading, worked out from its entries.
+import ./rules/addresses
 import ./rules/argument { Argument, Node, Standing }
 import ./rules/entries { Basis, Entry, Span, have_distinct_ids }
 import ./rules/findings { Doubt }
+import ./rules/joined { Joined, Strand }
 import ./rules/last_word
 import ./rules/links
 import ./rules/loops
 import ./rules/marked
-import ./rules/passage { Check, Passage, resolves }
+import ./rules/passage { Check, resolves }
 import ./rules/reading { Reading, passages_keep_their_places }
 import ./rules/suppositions { Supposition }
 import ./text/draft { Draft }
+import ./text/versions { Versions }
 
 part proofs/survey
 
@@ -17,11 +20,12 @@ part proofs/survey
 pub data Mark {
   key span: Span,
   number: Int,
+  // Such as "12c", or "earlier 12c" for one that needs a place.
   address: Text,
   // The name that it was given, or else its lead in the draft, or else its kind.
   title: Text,
   is_named: Bool,
-  passage: Passage,
+  passage: Joined,
   basis: Basis,
   standing: Standing,
   // The temporary assumptions that it carries, apart from itself.
@@ -31,7 +35,8 @@ pub data Mark {
 // The views take every mark and finding from here, so these claims carry the rules to the page.
 pub type Survey {
   pub readonly marks: List<Mark>,
-  // This has the removed marks too.
+  // These two have the removed marks too. An address is the one that it has in its own version.
+  pub readonly strands: Map<Span, Strand>,
   pub readonly addresses: Map<Span, Text>,
   pub readonly argument: Argument,
   pub readonly doubts: List<Doubt>,
@@ -42,10 +47,18 @@ pub type Survey {
   // The marks are the argument's passages, once each and in the draft's order.
   claim @marks.size == @argument.nodes.size
   claim every later, mark in @marks {
-    mark.number == later and every earlier in 0..later { @marks[earlier].span < mark.span }
+    mark.number == later and every earlier in 0..later {
+      marked.precedes(@marks[earlier].span, @marks[earlier].passage, mark.span, mark.passage)
+    }
   }
   claim every top, mark in @marks { is_node_of(@marks, mark, @argument.nodes[top]) }
-  claim every mark in @marks { @addresses.get(mark.span) == mark.address }
+  claim every mark in @marks {
+    if mark.passage.needs_place {
+      mark.address.starts_with("earlier ")
+    } else {
+      @addresses.get(mark.span) == mark.address
+    }
+  }
   // What's said of each mark, and each list of findings, is what the rules give for that argument.
   claim every top, mark in @marks { mark.standing == @argument.standing(top) }
   claim every top, mark in @marks { suppositions.are_carried(@suppositions, top, mark.supposing) }
@@ -73,12 +86,20 @@ spec fn is_node_of(marks: [Mark], mark: Mark, node: Node) -> Bool {
     and (every other: Int {
       node.overlaps.has(other)
         == (0 <= other < marks.size
-          and max(mark.span.start, marks[other].span.start)
-            < min(mark.span.end, marks[other].span.end))
+          and (max(mark.span.start, marks[other].span.start)
+              < min(mark.span.end, marks[other].span.end)
+            or once_met(mark.passage, marks[other].passage)))
     })
     and mark.basis.kind == node.kind
     and are_spans_of(marks, node.uses, mark.basis.uses)
     and are_spans_of(marks, node.discharges, mark.basis.discharges)
+}
+
+// One of them needs a place, and they shared a word when both last had one.
+spec fn once_met(a: Joined, b: Joined) -> Bool {
+  (a.needs_place or b.needs_place) and any ours in a.strands {
+    any theirs in b.strands { ours.trail.meets(theirs.trail) }
+  }
 }
 
 spec fn are_spans_of(marks: [Mark], numbers: [Int], spans: [Span]) -> Bool {
@@ -87,38 +108,24 @@ spec fn are_spans_of(marks: [Mark], numbers: [Int], spans: [Span]) -> Bool {
     and every i, number in numbers { 0 <= number < marks.size and spans[i] == marks[number].span }
 }
 
-pub fn Survey.of(reading: Reading, text: Draft) -> Survey {
-  // The marks are the passages that the entries leave marked, with all that was said of them.
-  claim every mark in result.marks {
-    not mark.passage.is_removed and reading.replay().get(mark.span) == mark.passage
+pub fn Survey.of(reading: Reading, texts: Versions) -> Survey {
+  // Each passage that the entries name is somewhere, with all that was said of it.
+  claim every origin: Span {
+    result.strands.get(origin)?.said == reading.replay().get(origin)
   }
 
-  claim every span, passage in reading.replay() {
-    if not passage.is_removed {
-      any mark in result.marks { mark.span == span }
-    }
+  claim every origin, strand in result.strands {
+    last_word.agrees_with(reading.history(), origin, strand.said)
   }
 
-  claim every mark in result.marks {
-    last_word.agrees_with(reading.history(), mark.span, mark.passage)
+  claim every origin, strand in result.strands {
+    last_word.is_fair_to(reading.entries, origin, strand.said)
   }
 
-  claim every mark in result.marks {
-    last_word.is_fair_to(reading.entries, mark.span, mark.passage)
-  }
-
-  claim are_addresses_of(reading.replay().keys(), text, result.addresses)
-
-  // No passage is left out while an objection to it is unresolved.
-  claim every raised in reading.entries {
-    if raised.act is :object(_)
-        and every entry in reading.entries { not resolves(entry.act, raised.id) } {
-      any mark in result.marks { mark.span == raised.passage }
-    }
-  }
-
-  passages = reading.replay()
-  addresses = addresses_of(passages, text)
+  history = reading.history()
+  strands = joined.strands_of(history, reading.replay(), texts)
+  passages = joined.join_all(strands, texts)
+  given = addresses.addresses_of(history, texts)
   found = marked.in_order(passages)
   argument = marked.argument_of(found)
   followed = suppositions.follow_all(argument)
@@ -129,7 +136,8 @@ pub fn Survey.of(reading: Reading, text: Draft) -> Survey {
     invariant every i, mark in marks {
       mark.number == i
         and mark.span == found[i].span
-        and addresses.get(mark.span) == mark.address
+        and given.get(mark.span) is some(address)
+        and mark.address == addresses.labelled(address, mark.span, texts)
         and mark.passage == found[i].passage
         and mark.basis == marked.basis_of(found, argument.nodes[i])
         and mark.standing == argument.standing(i)
@@ -137,11 +145,11 @@ pub fn Survey.of(reading: Reading, text: Draft) -> Survey {
     }
 
     (span, passage) = (each_marked.span, each_marked.passage)
-    name = name_of(span, passage, text)
+    name = name_of(span, passage, texts.source_of(span).text)
     marks.push(Mark {
       span,
       number,
-      address: addresses[span],
+      address: addresses.labelled(given[span], span, texts),
       title: name else passage.kind.label,
       is_named: name is not none,
       passage,
@@ -153,7 +161,8 @@ pub fn Survey.of(reading: Reading, text: Draft) -> Survey {
 
   Survey {
     marks,
-    addresses,
+    strands,
+    addresses: given,
     argument,
     doubts: findings.ranked_doubts(argument),
     loops: loops.find_loops(argument),
@@ -162,44 +171,9 @@ pub fn Survey.of(reading: Reading, text: Draft) -> Survey {
   }
 }
 
-// Passages that begin in the same sentence are 7b, 7b′, 7b′′ and so on. They go by the order of
-// first marking, and a removed one keeps its place, since any of them may have been quoted.
-fn addresses_of(passages: Map<Span, Passage>, text: Draft) -> Map<Span, Text> {
-  claim are_addresses_of(passages.keys(), text, result)
-
-  var addresses = Map<Span, Text>(), counts = Map<Text, Int>()
-  spans = passages.keys()
-  for at, span in spans {
-    invariant are_addresses_of(spans[..at], text, addresses)
-    invariant every sentence: Text {
-      (counts.get(sentence) else 0) == count_in(sentence, spans[..at], text)
-    }
-
-    address = text.address_of(span)
-    edit count = counts.get_or_insert(address, 0)
-    addresses[span] = address + "′".repeat(count)
-    count += 1
-  }
-
-  addresses
-}
-
-// Each has its sentence's address, with a prime for each earlier one that begins in that sentence.
-spec fn are_addresses_of(spans: [Span], text: Draft, addresses: Map<Span, Text>) -> Bool {
-  every i, span in spans { addresses.get(span) == address_after(spans[..i], span, text) }
-}
-
-spec fn address_after(earlier: [Span], span: Span, text: Draft) -> Text {
-  text.address_of(span) + "′".repeat(count_in(text.address_of(span), earlier, text))
-}
-
-spec fn count_in(sentence: Text, spans: [Span], text: Draft) -> Int {
-  spans.count(span => text.address_of(span) == sentence)
-}
-
 // A lemma may set things up before it says anything, so a claim needn't come first to take its
 // name.
-fn name_of(span: Span, passage: Passage, text: Draft) -> Text? {
+fn name_of(span: Span, passage: Joined, text: Draft) -> Text? {
   if not passage.name.is_empty() { return passage.name }
   text.lead_of(span, from_anywhere: passage.kind is :assertion)
 }
@@ -220,18 +194,29 @@ pub fn Mark.label(self) -> Text {
 
 pub fn Mark.is_claim(self) -> Bool { @passage.kind is :assertion }
 
-// The members whose checks count, and those whose checks have lapsed.
+// The members whose checks count.
 pub fn Mark.checkers(self) -> List<Text> {
   claim every name: Text {
     result.has(name) == @passage.checks.has(Check { by: name, basis: @basis })
   }
 
-  @passage.checks.filter(check => check.basis == @basis).map(check => check.by)
+  names_on(@passage.checks.filter(check => check.basis == @basis))
 }
 
+// Those whose checks have lapsed, since its kind or its links have changed.
 pub fn Mark.lapsed_checkers(self) -> List<Text> {
-  @passage.checks.filter(check => check.basis != @basis).map(check => check.by)
+  checkers = @checkers()
+  names_on(@passage.checks).filter(name => not checkers.has(name))
 }
+
+// Those whose checks a revision or a placing has lapsed.
+pub fn Mark.outdated_checkers(self) -> List<Text> {
+  carried = names_on(@passage.checks)
+  names_on(@passage.strands.flat_map(strand => strand.said.checks))
+    .filter(name => not carried.has(name))
+}
+
+fn names_on(checks: [Check]) -> List<Text> { Set.of(checks.map(check => check.by)).keys() }
 
 // What stands between a passage and being settled, apart from its own check and objections.
 pub data Obstacles { doubted: List<Mark>, circular: List<Mark>, unchecked: List<Mark> }

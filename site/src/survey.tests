@@ -13,7 +13,7 @@ fn act(edit reading: Reading, passage: Span, done: Act) {
   reading.record(passage, done, id, "Ann", Moment.from_ms(0))
 }
 
-fn survey_of(reading: Reading) -> Survey { Survey.of(reading, draft.parse(source)) }
+fn survey_of(reading: Reading) -> Survey { Survey.of(reading, Versions.of(source)) }
 
 fn check(edit reading: Reading, span: Span) {
   basis = survey_of(reading).find(span)?.basis else panic("it isn't marked")

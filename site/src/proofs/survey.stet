@@ -3,16 +3,16 @@ part of survey
 // What would hurt a group, said of the entries that they made and the survey that they're shown.
 
 // An objection that nobody has resolved is ranked, and casts doubt on all that rests on it.
-pub proof fn no_objection_is_overlooked(reading: Reading, text: Draft, raised: Entry) {
+pub proof fn no_objection_is_overlooked(reading: Reading, texts: Versions, raised: Entry) {
   require reading.entries.has(raised) and raised.act is :object(_)
   require every entry in reading.entries { not resolves(entry.act, raised.id) }
-  claim if Survey.of(reading, text) returns shown {
+  claim if Survey.of(reading, texts) returns shown {
     (any mark in shown.marks { mark.span == raised.passage }) and every base, mark in shown.marks {
       if mark.span == raised.passage { casts_doubt(shown, base) }
     }
   }
 
-  if Survey.of(reading, text) returns shown {
+  if Survey.of(reading, texts) returns shown {
     prove every base, mark in shown.marks {
       if mark.span == raised.passage { casts_doubt(shown, base) }
     } by {
@@ -48,8 +48,8 @@ pub proof fn no_doubted_word_is_trusted(shown: Survey, top: Int, base: Int, doub
 
 // Nothing is settled unless, for it and each passage beneath it, someone recorded a check of that
 // passage as it now stands.
-pub proof fn nothing_settles_unchecked(reading: Reading, text: Draft) {
-  claim if Survey.of(reading, text) returns shown {
+pub proof fn nothing_settles_unchecked(reading: Reading, texts: Versions) {
+  claim if Survey.of(reading, texts) returns shown {
     every top, mark in shown.marks {
       every base, needed in shown.marks {
         if mark.standing is :settled and shown.argument.links.leads(top, base, []) {
@@ -79,13 +79,18 @@ pub proof fn no_supposition_slips(shown: Survey, top: Int, used: Int, base: Int)
 }
 
 // Whatever entry `Reading.record` adds, each passage keeps its address, even one that's removed.
-pub proof fn no_act_changes_an_address(before: Reading, after: Reading, added: Entry, text: Draft) {
+pub proof fn no_act_changes_an_address(
+  before: Reading,
+  after: Reading,
+  added: Entry,
+  texts: Versions,
+) {
   require after.entries == before.entries + [added] and have_distinct_ids(after.entries)
   require every seen in before.entries { seen.turn < added.turn }
   claim if before.replay() returns _
       and after.replay() returns _
-      and Survey.of(before, text) returns was
-      and Survey.of(after, text) returns now {
+      and Survey.of(before, texts) returns was
+      and Survey.of(after, texts) returns now {
     every entry in before.entries {
       was.addresses.has(entry.passage)
         and now.addresses.get(entry.passage) == was.addresses.get(entry.passage)
@@ -93,13 +98,13 @@ pub proof fn no_act_changes_an_address(before: Reading, after: Reading, added: E
   }
 
   passages_keep_their_places(before, after, added)
-  if Survey.of(before, text) returns was and Survey.of(after, text) returns now {
+  if Survey.of(before, texts) returns was and Survey.of(after, texts) returns now {
     addresses_stay(
       before.replay().keys(),
       after.replay().keys(),
       was.addresses,
       now.addresses,
-      text,
+      texts.latest().text,
     )
   }
 }
@@ -112,6 +117,7 @@ proof fn addresses_stay(
   text: Draft,
 ) {
   require more.starts_with(spans)
-  require are_addresses_of(spans, text, was) and are_addresses_of(more, text, now)
+  require addresses.are_addresses_of(spans, text, was)
+    and addresses.are_addresses_of(more, text, now)
   claim every span in spans { was.has(span) and now.get(span) == was.get(span) }
 }

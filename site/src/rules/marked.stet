@@ -1,12 +1,24 @@
 // Turns what the members have said about each passage into an argument.
 import ./argument { Argument, Node }
 import ./entries { Basis, Span, overlap }
-import ./passage { Passage }
+import ./joined { Joined }
 
-pub data Marked { span: Span, passage: Passage }
+pub data Marked { span: Span, passage: Joined }
+
+// The draft's order, in which those that need a place come last.
+pub spec fn precedes(span: Span, passage: Joined, later_span: Span, later: Joined) -> Bool {
+  if passage.needs_place == later.needs_place { span < later_span } else { later.needs_place }
+}
+
+// Two passages that shared a word still do, until both have a place.
+pub fn share_a_word(a_span: Span, a: Joined, b_span: Span, b: Joined) -> Bool {
+  overlap(a_span, b_span)
+    or ((a.needs_place or b.needs_place)
+      and a.strands.any(ours => b.strands.any(theirs => ours.trail.meets(theirs.trail))))
+}
 
 // The passages that are marked now, in the order of the draft.
-pub fn in_order(passages: Map<Span, Passage>) -> List<Marked> {
+pub fn in_order(passages: Map<Span, Joined>) -> List<Marked> {
   claim every span, passage in passages {
     if not passage.is_removed { result.has(Marked { span, passage }) }
   }
@@ -17,7 +29,14 @@ pub fn in_order(passages: Map<Span, Passage>) -> List<Marked> {
 
   // So each comes once.
   claim every later in 0..result.size {
-    every earlier in 0..later { result[earlier].span < result[later].span }
+    every earlier in 0..later {
+      precedes(
+        result[earlier].span,
+        result[earlier].passage,
+        result[later].span,
+        result[later].passage,
+      )
+    }
   }
 
   var marks = List<Marked>()
@@ -27,7 +46,7 @@ pub fn in_order(passages: Map<Span, Passage>) -> List<Marked> {
     if not passage.is_removed { marks.push(Marked { span, passage }) }
   }
 
-  marks.sorted_by(marked => marked.span)
+  marks.sorted_by(marked => (marked.passage.needs_place, marked.span))
 }
 
 pub fn argument_of(marks: [Marked]) -> Argument {
@@ -45,7 +64,13 @@ pub fn argument_of(marks: [Marked]) -> Argument {
   claim every top, node in result.nodes {
     every other: Int {
       node.overlaps.has(other)
-        == (0 <= other < marks.size and overlap(marks[top].span, marks[other].span))
+        == (0 <= other < marks.size
+          and share_a_word(
+            marks[top].span,
+            marks[top].passage,
+            marks[other].span,
+            marks[other].passage,
+          ))
     }
   }
 
@@ -78,13 +103,13 @@ pub spec fn is_ascending(numbers: [Int]) -> Bool {
   }
 }
 
-fn node_of(marks: [Marked], span: Span, passage: Passage) -> Node {
+fn node_of(marks: [Marked], span: Span, passage: Joined) -> Node {
   discharged = if passage.kind.is_deduced() { numbers_of(marks, passage.discharges) } else { [] }
   node = Node {
     kind: passage.kind,
     uses: numbers_of(marks, passage.uses),
     discharges: discharged.filter(base => marks[base].passage.kind is :temporary),
-    overlaps: overlapping(marks, span),
+    overlaps: overlapping(marks, span, passage),
     has_open_objection: passage.has_open_objection(),
   }
 
@@ -105,13 +130,15 @@ fn numbers_of(marks: [Marked], spans: [Span]) -> List<Int> {
   numbers
 }
 
-fn overlapping(marks: [Marked], span: Span) -> List<Int> {
+fn overlapping(marks: [Marked], span: Span, passage: Joined) -> List<Int> {
   claim every number in result { 0 <= number < marks.size }
-  claim every number, marked in marks { result.has(number) == overlap(span, marked.span) }
+  claim every number, marked in marks {
+    result.has(number) == share_a_word(span, passage, marked.span, marked.passage)
+  }
 
   var numbers = List<Int>()
   for number, marked in marks {
-    if overlap(span, marked.span) { numbers.push(number) }
+    if share_a_word(span, passage, marked.span, marked.passage) { numbers.push(number) }
   }
 
   numbers

@@ -2,7 +2,7 @@
 import ./entries { Act, Basis, Entry, Span }
 import ./kinds { Kind }
 
-pub data Post { key id: Text, by: Text, at: Moment, text: Text }
+pub data Post { key id: Text, by: Text, at: Moment, version: Size, text: Text }
 
 pub data Thread {
   key id: Text,
@@ -47,9 +47,6 @@ pub fn Passage.has_open_objection(self) -> Bool {
 
   @threads.any(thread => thread.is_open())
 }
-
-// A check only counts while the passage has the kind and the links that its checker saw.
-pub fn Passage.is_checked(self, basis: Basis) -> Bool { @checks.any(check => check.basis == basis) }
 
 pub fn Passage.apply(edit self, entry: Entry) {
   // The kind, the name, each link and each discharge change just when an act says so.
@@ -149,7 +146,7 @@ pub fn Passage.apply(edit self, entry: Entry) {
 
 // The post that an entry's author wrote.
 pub spec fn signed(entry: Entry, text: Text) -> Post {
-  Post { id: entry.id, by: entry.by, at: entry.at, text }
+  Post { id: entry.id, by: entry.by, at: entry.at, version: entry.version, text }
 }
 
 pub spec fn resolves(act: Act, thread: Text) -> Bool {
@@ -230,5 +227,5 @@ fn thread_named(threads: [Thread], id: Str) -> edit Thread? {
 }
 
 fn post_of(entry: Entry, text: Str) -> Post {
-  Post { id: entry.id, by: entry.by, at: entry.at, text }
+  Post { id: entry.id, by: entry.by, at: entry.at, version: entry.version, text }
 }

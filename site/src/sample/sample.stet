@@ -3,20 +3,20 @@ import ../rules/entries { Act, Span }
 import ../rules/kinds { Kind }
 import ../rules/reading { Reading }
 import ../survey { Survey }
-import ../text/draft { Draft }
+import ../text/versions { Versions }
 
 const source: Str = embed "bertrand.md"
 
 pub const sample_reading: Reading = hold_meetings()
 
 // Takes the minutes of a meeting. Passages are named by their addresses.
-type Meeting { reading: Reading, text: Draft, now: Moment, speaker: Text = "" }
+type Meeting { reading: Reading, texts: Versions, now: Moment, speaker: Text = "" }
 
 fn hold_meetings() -> Reading {
   first_evening = Moment.from_ms(1_794_502_800_000)  // Thursday, 12 November 2026.
   var meeting = Meeting {
     reading: Reading { draft: source },
-    text: draft.parse(source),
+    texts: Versions.of(source),
     now: first_evening,
   }
 
@@ -104,7 +104,8 @@ fn Meeting.read_consequences(edit self) {
 }
 
 fn Meeting.span(self, address: Str) -> Span {
-  @text.sentences().first_where(span => @text.address_of(span) == address)
+  text = @texts.latest().text
+  text.sentences().first_where(span => text.address_of(span) == address)
     else panic("the sample has no sentence {address}")
 }
 
@@ -124,7 +125,7 @@ fn Meeting.mark(edit self, address: Str, kind: Kind, name: Str = "", uses: Str =
 
 fn Meeting.check(edit self, by: Str, addresses: Str) {
   @speaker = by
-  survey = Survey.of(@reading, @text)
+  survey = Survey.of(@reading, @texts)
   for address in addresses.words() {
     basis = survey.find(@span(address))?.basis else panic("{address} isn't marked yet")
     @record(address, :check(basis))

@@ -1,4 +1,4 @@
-const found = Survey.of(sample_reading, draft.parse(source))
+const found = Survey.of(sample_reading, Versions.of(source))
 
 fn addresses(numbers: [Int]) -> Text { found.marks_at(numbers).map(mark => mark.address).join(" ") }
 

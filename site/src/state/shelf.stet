@@ -40,7 +40,7 @@ live source = @reading.draft
 live revisions = @reading.revisions
 pub live texts = Versions.of(@source, revisions: @revisions)
 pub live text = @texts.latest().text
-pub live survey = Survey.of(@reading, @text)
+pub live survey = Survey.of(@reading, @texts)
 
 // Whatever has been done on the page, the file that it would save is one that it accepts.
 tested claim circle_file.is_sound(@reading, @texts)

@@ -49,13 +49,13 @@ pub view ExportDialog() {
   goal = shelf.survey.find(@exported else return) else return
 
   <dialog.Dialog class="export" aria-label="Export" on.close={@exported = none}>
-    <ExcerptView excerpt={Excerpt.of(goal, shelf.survey, shelf.text)}/>
+    <ExcerptView excerpt={Excerpt.of(goal, shelf.survey, shelf.texts)}/>
   </dialog.Dialog>
 }
 
 view ExcerptView(excerpt: Excerpt) {
   fn download() {
-    Files.download(File([excerpt.markdown(shelf.text)], "{excerpt.title}.md"))
+    Files.download(File([excerpt.markdown(shelf.texts)], "{excerpt.title}.md"))
   }
 
   <header>
@@ -83,7 +83,7 @@ view ExcerptView(excerpt: Excerpt) {
   </ol>
   <footer>
     <button on.click={Window.print()}><Icon name={icons.printer}/>"Print"</button>
-    <button on.click={copy_text(excerpt.markdown(shelf.text))}>
+    <button on.click={copy_text(excerpt.markdown(shelf.texts))}>
       <Icon name={icons.clipboard}/>"Copy"
     </button>
     <button class="primary" on.click={download()}>

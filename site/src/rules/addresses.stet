@@ -1,0 +1,88 @@
+// Passages that begin in the same sentence are 7b, 7b′, 7b′′ and so on. They go by the order in
+// which they came there, and a removed one keeps its place, since any of them may have been quoted.
+import ../text/draft { Draft }
+import ../text/versions { Versions }
+import ./entries { Entry, Span }
+
+// Some words that have an address. `at` is where in the history they were given it.
+data Seat { span: Span, at: Int }
+
+// The address of each passage in each version that it has stood in.
+pub fn addresses_of(history: [Entry], texts: Versions) -> Map<Span, Text> {
+  var addresses = Map<Span, Text>(), seats = List<Seat>()
+  for version in 1..=texts.count() {
+    seats = seats_in(version, seats, history, texts)
+    for span, address in numbered(seats.map(seat => seat.span), texts.all[version - 1].text) {
+      addresses[span] = address
+    }
+  }
+
+  addresses
+}
+
+// `before` has the seats of the version before. Those that are unchanged keep their order.
+fn seats_in(version: Int, before: [Seat], history: [Entry], texts: Versions) -> List<Seat> {
+  var waiting = Map<Int, List<Span>>()
+  for seat in before { waiting.get_or_insert(seat.at, []).push(seat.span) }
+
+  var seats = List<Seat>()
+  for at, entry in history {
+    for earlier in waiting.get(at) else [] {
+      if texts.carry(earlier, version) is some(span) { sit(edit seats, Seat { span, at }) }
+    }
+
+    if texts.number_of(entry.passage) == version {
+      sit(edit seats, Seat { span: entry.passage, at })
+    }
+  }
+
+  seats
+}
+
+fn sit(edit seats: List<Seat>, wanted: Seat) {
+  if not seats.any(seat => seat.span == wanted.span) { seats.push(wanted) }
+}
+
+fn numbered(spans: [Span], text: Draft) -> Map<Span, Text> {
+  claim if spans.all_distinct(span => span) { are_addresses_of(spans, text, result) }
+
+  var addresses = Map<Span, Text>(), counts = Map<Text, Int>()
+  for at, span in spans {
+    invariant if spans.all_distinct(it => it) { are_addresses_of(spans[..at], text, addresses) }
+    invariant every sentence: Text {
+      (counts.get(sentence) else 0) == count_in(sentence, spans[..at], text)
+    }
+
+    address = text.address_of(span)
+    edit count = counts.get_or_insert(address, 0)
+    addresses[span] = address + "′".repeat(count)
+    count += 1
+  }
+
+  addresses
+}
+
+// Each has its sentence's address, with a prime for each earlier one that begins in that sentence.
+pub spec fn are_addresses_of(spans: [Span], text: Draft, addresses: Map<Span, Text>) -> Bool {
+  every i, span in spans { addresses.get(span) == address_after(spans[..i], span, text) }
+}
+
+spec fn address_after(earlier: [Span], span: Span, text: Draft) -> Text {
+  text.address_of(span) + "′".repeat(count_in(text.address_of(span), earlier, text))
+}
+
+spec fn count_in(sentence: Text, spans: [Span], text: Draft) -> Int {
+  spans.count(span => text.address_of(span) == sentence)
+}
+
+// What a passage goes by. An earlier address mustn't be mistaken for one of this version's, or for
+// one of another earlier version's.
+pub fn labelled(address: Str, span: Span, texts: Versions) -> Text {
+  version = texts.number_of(span)
+  if version == texts.count() { return address }
+  if version == texts.count() - 1 {
+    "earlier {address}"
+  } else {
+    "earlier {address} (version {version})"
+  }
+}
