@@ -1,4 +1,5 @@
 // The ticket's cases, worked through the rules. views/changes.tests has them on the page.
+import ./recording
 import ./rules/entries { Act, Span }
 import ./rules/reading { Reading }
 import ./sample/sample { sample_reading }
@@ -42,7 +43,27 @@ fn words(reading: Reading, quote: Str) -> Span {
 }
 
 fn act(edit reading: Reading, span: Span, done: Act, by: Str = "Ada") {
-  reading.record(span, done, "{by} {reading.entries.size}", by, Moment.from_ms(0))
+  for (origin, recorded) in recording.acts_for(span, done, reading, survey_of(reading)) {
+    id = "{by} {reading.version()} {reading.entries.size}"
+    reading.record(origin, recorded, id, by, Moment.from_ms(0))
+  }
+}
+
+fn act_on(edit reading: Reading, address: Str, done: Act, by: Str = "Ada") {
+  span = mark_at(reading, address).span
+  act(edit reading, span, done, by: by)
+}
+
+fn check(edit reading: Reading, address: Str, by: Str = "Ada") {
+  basis = mark_at(reading, address).basis
+  act_on(edit reading, address, :check(basis), by: by)
+}
+
+fn resolve(edit reading: Reading, address: Str) {
+  for thread in mark_at(reading, address).passage.threads {
+    seen = reading.ids_in(thread.id)
+    act_on(edit reading, address, :resolve_seen(thread.id, seen))
+  }
 }
 
 test "a reworded passage needs a place, comes last, and still holds up all that it did" {
@@ -108,4 +129,63 @@ test "an unchanged passage keeps its primes, even after a removed one" {
   act(edit first, words(first, "Each term"), :unmark)
   revised = with_revision(first, reordered)
   expect mark_at(revised, "11b′′").span == words(revised, "vanishes once")
+}
+
+const weakened = revised_sample(`then $p^r \le 2n$`, `then $p^r \le 3n$`)
+
+test "a passage that needs a place can't be checked, though one that uses it can" {
+  var revised = with_revision(sample_reading, weakened)
+  expect verdicts(revised, ["earlier 7a", "13c", "8b"]) == ["Not checked", "Not checked", "Settled"]
+  check(edit revised, "earlier 7a")
+  check(edit revised, "13c")
+  expect verdicts(revised, ["earlier 7a", "13c"]) == ["Not checked", "Waiting on checks"]
+
+  // The lemma isn't unchanged in the next revision either.
+  third = with_revision(revised, "{weakened}\n{samples.thanks}")
+  expect mark_at(third, "13c").outdated_checkers() == ["Carl", "Ada"]
+}
+
+test "a passage that was cut can be removed once its objections are resolved" {
+  cut = revised_sample("We also take $n$ to be even, which simplifies the estimates.", "")
+  var revised = with_revision(sample_reading, samples.without_13e(cut))
+  expect waiting(revised) == ["earlier 3b", "earlier 13e"]
+  act_on(edit revised, "earlier 3b", :unmark)
+  act_on(edit revised, "earlier 13e", :unmark)
+  expect waiting(revised) == ["earlier 13e"] and survey_of(revised).unused.is_empty()
+
+  resolve(edit revised, "earlier 13e")
+  act_on(edit revised, "earlier 13e", :unmark)
+  expect doubts(revised) == ["12c", "23b"]
+    and mark_at(revised, "13e").outdated_checkers() == ["Carl"]
+  expect revised.up_to(1) == sample_reading
+}
+
+test "work on an unchanged passage is the same work, whichever version it's done on" {
+  var first = copy sample_reading, revised = with_revision(sample_reading, reordered)
+  act_on(edit revised, "10a", :unlink(mark_at(revised, "11b").span))
+  act_on(edit revised, "10a", :link(mark_at(revised, "11a").span))
+  check(edit revised, "10a")
+  expect mark_at(revised, "10a").checkers() == ["Ada"]
+
+  act_on(edit first, "8a", :object("Why?"), by: "Bo")
+  revised.merge(first)
+  expect verdicts(revised, ["10a", "11a"]) == ["Rests on a doubt", "Objected to"]
+  expect survey_of(revised).marks.size == 38 and revised.up_to(1) == first
+}
+
+test "words that are marked on two versions apart are one passage" {
+  var first = copy sample_reading, revised = with_revision(sample_reading, reordered)
+  act(edit first, words(first, "Two classical"), :mark(:step), by: "Bo")
+  act_on(edit first, "4a", :link(mark_at(first, "3a").span), by: "Bo")
+  act(edit revised, words(revised, "Two classical"), :mark(:step))
+  act_on(edit revised, "5a", :object("Which?"))
+  revised.merge(first)
+  expect survey_of(revised).marks.size == 39 and verdicts(revised, ["5a"]) == ["Objected to"]
+  expect mark_at(revised, "5a").basis.uses == [mark_at(revised, "4a").span]
+
+  act_on(edit revised, "5a", :unlink(mark_at(revised, "4a").span))
+  resolve(edit revised, "5a")
+  expect mark_at(revised, "5a").basis.uses.is_empty()
+  act_on(edit revised, "5a", :unmark)
+  expect survey_of(revised).marks.size == 38
 }

@@ -22,3 +22,7 @@ fn reorder(text: Str) -> Text {
     .replace(`\le 4^m`, "\\le\n4^m")
     .replace("is\n$$", "is $$")
 }
+
+pub fn without_13e(text: Str) -> Text {
+  text.replace(`A routine estimate shows that the left side exceeds the right for every $n \ge 4000$.`, "")
+}

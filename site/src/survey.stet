@@ -185,6 +185,11 @@ pub fn Survey.find(self, span: Span) -> read Mark? {
   @marks.first_where(mark => mark.span == span)
 }
 
+// All that's on these words, whether or not it's still marked.
+pub fn Survey.strands_at(self, span: Span) -> List<Strand> {
+  @strands.values().filter(strand => strand.trail.span == span)
+}
+
 pub fn Survey.marks_at(self, numbers: [Int]) -> List<Mark> { numbers.map(number => @marks[number]) }
 
 // Such as "8b", or "Lemma 2 (6a)" for one that has a name.

@@ -2,7 +2,7 @@
 import json { Json }
 import ./kinds { Kind }
 
-// A stretch of the draft, in bytes. It's also a passage's identity, so two members who mark the
+// A stretch of some version of the draft, in bytes. It's also a passage's identity, so two members who mark the
 // same words at home have marked the same passage.
 pub data Span { start: Size, end: Size } where start < end
 pub Span is Json
@@ -10,9 +10,14 @@ pub Span is Ordered
 
 pub fn overlap(a: Span, b: Span) -> Bool { a.start < b.end and b.start < a.end }
 
-// What a passage was said to be and to follow from, when someone checked it.
-pub data Basis { kind: Kind, uses: List<Span>, discharges: List<Span> }
+// What a passage was said to be and to follow from, when someone checked it. The spans are where
+// those passages then stood. A check on a first version has no `sight`, since nothing moves there.
+pub data Basis { kind: Kind, uses: List<Span>, discharges: List<Span>, sight: Sight? = none }
 pub Basis is Json
+
+// The words that the checked passage stood on, and the last turn that its checker had seen.
+pub data Sight { words: Span, turn: Size }
+pub Sight is Json
 
 // A thread is named by the id of the entry that raised its objection. `seen` has the ids of the
 // thread's entries that the member had in front of them.

@@ -1,7 +1,7 @@
 // Brings what was said of each passage into the version that's being read. Passages that have come
 // to the same words are one passage there.
 import ../text/versions { Versions }
-import ./entries { Basis, Entry, Span }
+import ./entries { Basis, Entry, Sight, Span }
 import ./kinds { Kind }
 import ./passage { Check, Passage, Thread }
 import ./trails { Trail }
@@ -99,8 +99,9 @@ fn checks_on(strand: Strand, texts: Versions) -> List<Check> {
 
 // The check with the passages that it saw as they now stand, unless one of them has changed.
 fn carried(check: Check, strand: Strand, texts: Versions) -> Check? {
-  seen_on = texts.number_of(strand.origin)
-  if unchanged([strand.origin], seen_on, texts)?.first() != strand.trail.span { return none }
+  sight = check.basis.sight else Sight { words: strand.origin, turn: 0 }
+  seen_on = texts.number_of(sight.words)
+  if unchanged([sight.words], seen_on, texts)?.first() != strand.trail.span { return none }
   basis = Basis {
     kind: check.basis.kind,
     uses: try unchanged(check.basis.uses, seen_on, texts),
