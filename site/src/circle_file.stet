@@ -31,6 +31,9 @@ pub fn is_sound(found: Reading, texts: Versions) -> Bool {
       home = texts.number_of(entry.passage)
       home <= entry.version <= texts.count() and match entry.act {
         :revise => home < entry.version and entry.passage == texts.gap_before(entry.version)
+        :place(to) => home < entry.version
+          and edges[home - 1].bound(entry.passage)
+          and edges[entry.version - 1].bound(to)
         else => edges[home - 1].bound(entry.passage)
       }
     })
@@ -41,6 +44,9 @@ pub spec fn fits(entry: Entry, texts: Versions) -> Bool {
   home = texts.number_of(entry.passage)
   home <= entry.version <= texts.count() and match entry.act {
     :revise => home < entry.version and entry.passage == texts.gap_before(entry.version)
+    :place(to) => home < entry.version
+      and is_whole_words(entry.passage, texts.all[home - 1].text)
+      and is_whole_words(to, texts.all[entry.version - 1].text)
     else => is_whole_words(entry.passage, texts.all[home - 1].text)
   }
 }

@@ -86,6 +86,13 @@ test "an entry is about words of its own version or an earlier one" {
   expect not is_accepted(Reading { draft: source, revisions: ["# Only a title"] })
 }
 
+test "a placing takes a passage from an earlier version to whole words of its own" {
+  expect is_accepted(revised_with(first, :place(new_words)))
+  expect not is_accepted(revised_with(first, :place(each(second, Span { start: 44, end: 56 }))))
+  expect not is_accepted(revised_with(first, :place(each(second, new_words)), version: 1))
+  expect not is_accepted(revised_with(new_words, :place(new_words)))
+}
+
 test "the earlier version in a file has just its own work, and is a sound reading too" {
   for turn in [1, 1_000_001] {
     revised = revised_with(first, :object("Why?"), version: 1, turn: turn)

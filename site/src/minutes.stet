@@ -17,6 +17,7 @@ table verb_of(act: Act) -> Str {
   :resolve_seen(_, _) or :old_resolve(_) => "resolved an objection to"
   :reopen_seen(_, _) or :old_reopen(_)   => "reopened an objection to"
   :revise                                => "took in"
+  :place(_)                              => "placed"
 }
 
 // The latest day comes first. `offset` is how far the reader's clocks are ahead of UTC.

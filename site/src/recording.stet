@@ -1,5 +1,6 @@
-// Turns what a member does to the passage in front of them into entries. The page knows a passage by
-// where it is now, and entries name it by its origin, so that they follow it wherever it's placed.
+// Turns what a member does to the passage in front of them into entries. The page knows a passage
+// by where it is now, and entries name it by its origin, so that they follow it wherever it's
+// placed.
 import ./rules/entries { Act, Basis, Sight, Span }
 import ./rules/joined { Strand }
 import ./rules/reading { Reading }
@@ -19,7 +20,10 @@ pub fn acts_for(span: Span, act: Act, reading: Reading, found: Survey) -> List<(
       sight = Sight { words: span, turn: reading.entries.map(entry => entry.turn).max() else 0 }
       origins.map(origin => (origin, Act.check(Basis { ..basis, sight })))
     }
-    :object(_) => [(marked.first()?.origin else origins[0], act)]
+    // If they're parted again, the objection stays with the one that was on these words first.
+    :object(_) => [
+      (marked.min_by(strand => strand.trail.still_since())?.origin else origins[0], act),
+    ]
     :reply(id, _) | :resolve_seen(id, _) | :reopen_seen(id, _) => {
       holders = found.strands_at(span).filter(strand => has_thread(strand, id))
       holders.map(strand => (strand.origin, act))
@@ -38,4 +42,6 @@ fn pairs(tops: [Span], bases: [Span], act_on: fn(Span) -> Act) -> List<(Span, Ac
   tops.flat_map(top => bases.map(base => (top, act_on(base))))
 }
 
-fn has_thread(strand: Strand, id: Str) -> Bool { strand.said.threads.any(thread => thread.id == id) }
+fn has_thread(strand: Strand, id: Str) -> Bool {
+  strand.said.threads.any(thread => thread.id == id)
+}

@@ -3,7 +3,7 @@ import ./recording
 import ./rules/entries { Act, Span }
 import ./rules/reading { Reading }
 import ./sample/sample { sample_reading }
-import ./samples { mended, reordered, revised_sample }
+import ./samples { mended, new_12c, reordered, revised_sample }
 import ./survey { Mark, Survey }
 import ./text/versions { Versions }
 
@@ -57,6 +57,13 @@ fn act_on(edit reading: Reading, address: Str, done: Act, by: Str = "Ada") {
 fn check(edit reading: Reading, address: Str, by: Str = "Ada") {
   basis = mark_at(reading, address).basis
   act_on(edit reading, address, :check(basis), by: by)
+}
+
+// `origin` is the passage's address in the sample.
+fn place(edit reading: Reading, origin: Str, quote: Str, by: Str = "Ada", ms: Int = 0) {
+  (span, to) = (mark_at(reading.up_to(1), origin).span, words(reading, quote))
+  id = "{by} {reading.version()} {reading.entries.size}"
+  reading.record(span, :place(to), id, by, Moment.from_ms(ms))
 }
 
 fn resolve(edit reading: Reading, address: Str) {
@@ -188,4 +195,108 @@ test "words that are marked on two versions apart are one passage" {
   expect mark_at(revised, "5a").basis.uses.is_empty()
   act_on(edit revised, "5a", :unmark)
   expect survey_of(revised).marks.size == 38
+}
+
+test "a placed passage keeps its objection, and has to be checked again with those that use it" {
+  var revised = with_revision(sample_reading, mended)
+  check(edit revised, "12d")
+  place(edit revised, "12c", new_12c)
+  expect waiting(revised).is_empty() and verdicts(revised, ["12c"]) == ["Objected to"]
+  resolve(edit revised, "12c")
+  expect verdicts(revised, ["12c", "12d", "11a"])
+    == ["Not checked", "Not checked, supposing 12a", "Waiting on checks"]
+  for address in ["12c", "12d"] { check(edit revised, address) }
+  expect verdicts(revised, ["11a"]) == ["Settled"]
+
+  third = with_revision(revised, "{samples.thanks}\n\n{mended}")
+  expect verdicts(third, ["12a"]) == ["Settled"] and mark_at(third, "12a").title == "Lemma 4"
+}
+
+test "placing again lapses checks for good, unless it's on the very same words" {
+  var revised = with_revision(sample_reading, mended)
+  place(edit revised, "12c", new_12c)
+  for address in ["12c", "12d"] { check(edit revised, address) }
+  place(edit revised, "12c", new_12c, by: "Bo")
+  expect ["12c", "12d"].all(address => mark_at(revised, address).checkers() == ["Ada"])
+
+  for quote in ["appears twice", new_12c] {
+    place(edit revised, "12c", quote)
+    expect mark_at(revised, "12c").span == words(revised, quote)
+    expect ["12c", "12d"].all(address => mark_at(revised, address).checkers().is_empty())
+  }
+}
+
+test "passages that shared a word still do, until both have a place" {
+  var first = copy sample_reading
+  act(edit first, words(first, "vanishes once"), :mark(:step))
+  act_on(edit first, "8b′", :object("Why?"))
+  var revised = with_revision(first, revised_sample("Each term", "Every term"))
+  expect verdicts(revised, ["earlier 8b"]) == ["Rests on a doubt"]
+  place(edit revised, "8b", "Every term")
+  for address in ["8b", "7a"] { check(edit revised, address) }
+  expect verdicts(revised, ["8b", "7a"]) == ["Rests on a doubt", "Rests on a doubt"]
+
+  // Here they never both have a place in one version.
+  var third = with_revision(revised, revised_sample("Each term", "Any term"))
+  place(edit third, "8b′", "vanishes once")
+  expect verdicts(third, ["earlier 8b"]) == ["Rests on a doubt"]
+
+  place(edit revised, "8b′", "vanishes once")
+  expect verdicts(revised, ["8b", "7a", "8b′"]) == ["Settled", "Settled", "Objected to"]
+}
+
+test "the last placing stands, and takes along what was said meanwhile" {
+  var ada = with_revision(sample_reading, mended), bo = with_revision(sample_reading, mended)
+  is_adas_last = each(true, false)
+  place(edit ada, "12c", new_12c, ms: if is_adas_last { 2 } else { 0 })
+  check(edit ada, "12c")
+  act_on(edit ada, "12c", :object("And the rest?"))
+  act_on(edit ada, "13e", :link(mark_at(ada, "12c").span))
+  place(edit bo, "12c", "appears twice", by: "Bo", ms: 1)
+  ada.merge(bo)
+  bo.merge(ada)
+
+  expect survey_of(ada).marks == survey_of(bo).marks and survey_of(ada).marks.size == 38
+  placed = mark_at(ada, "12c")
+  expect placed.span == words(ada, if is_adas_last { new_12c } else { "appears twice" })
+  expect placed.checkers().is_empty() != is_adas_last and placed.passage.threads.size == 2
+  expect mark_at(ada, "13e").basis.uses == [placed.span]
+}
+
+test "passages on the same words are one passage, until one is placed again" {
+  var revised = with_revision(sample_reading, mended)
+  cut = `A routine estimate shows that the left side exceeds the right for every $n \ge 4000$.`
+  place(edit revised, "12c", cut)
+  both = mark_at(revised, "13e")
+  expect survey_of(revised).marks.size == 37 and both.passage.threads.size == 2
+  expect both.basis.uses == [mark_at(revised, "4b").span]
+  expect ["12d", "13f"].all(address => mark_at(revised, address).basis.uses.has(both.span))
+  expect mark_at(revised, "13f").checkers() == ["Carl"]
+
+  act_on(edit revised, "13e", :object("Which estimate?"))
+  place(edit revised, "12c", new_12c)
+  expect ["12c", "13e"].map(address => mark_at(revised, address).passage.threads.size) == [1, 2]
+  expect mark_at(revised, "13e").basis.uses.is_empty()
+}
+
+test "a placing takes an address as a new mark would, and changes no other" {
+  var revised = with_revision(sample_reading, mended)
+  place(edit revised, "12c", new_12c)
+  act(edit revised, words(revised, "appears twice"), :mark(:step))
+  place(edit revised, "12c", "Splitting the product")
+  expect mark_at(revised, "12c′").span == words(revised, "appears twice")
+  expect mark_at(revised, "12d′").passage.threads.size == 1
+}
+
+test "a late placing on an earlier version reaches the next, unless it's been placed there" {
+  var second = with_revision(sample_reading, mended)
+  var third = with_revision(second, "{mended}\n{samples.thanks}"), placed = copy third
+  place(edit placed, "12c", "appears twice")
+  for _ in 0..2 { place(edit second, "12c", new_12c, by: "Bo") }
+  check(edit second, "12c", by: "Bo")
+  third.merge(second)
+  placed.merge(second)
+  expect mark_at(third, "12c").span == words(third, new_12c)
+  expect mark_at(third, "12c").checkers() == ["Bo"]
+  expect survey_of(placed).find(words(placed, "appears twice"))?.outdated_checkers() == ["Bo"]
 }

@@ -7,6 +7,7 @@ pub fn revised_sample(words: Str, new_words: Str) -> Text {
 }
 
 pub const mended = revised_sample("is one term of", "appears twice in")
+pub const new_12c = `Since $M$ appears twice in $(1 + 1)^{2m+1}$, we have $M \le 4^m$.`
 pub const thanks = "We thank the referee."
 
 // It has a new first paragraph, Lemma 3 ahead of Lemma 2, and some lines broken in other places.
@@ -24,5 +25,8 @@ fn reorder(text: Str) -> Text {
 }
 
 pub fn without_13e(text: Str) -> Text {
-  text.replace(`A routine estimate shows that the left side exceeds the right for every $n \ge 4000$.`, "")
+  text.replace(
+    `A routine estimate shows that the left side exceeds the right for every $n \ge 4000$.`,
+    "",
+  )
 }

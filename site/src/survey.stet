@@ -11,6 +11,7 @@ import ./rules/marked
 import ./rules/passage { Check, resolves }
 import ./rules/reading { Reading, passages_keep_their_places }
 import ./rules/suppositions { Supposition }
+import ./rules/trails
 import ./text/draft { Draft }
 import ./text/versions { Versions }
 
@@ -123,9 +124,11 @@ pub fn Survey.of(reading: Reading, texts: Versions) -> Survey {
   }
 
   history = reading.history()
-  strands = joined.strands_of(history, reading.replay(), texts)
+  replayed = reading.replay()
+  traced = trails.trails_of(replayed.keys(), history, texts)
+  strands = joined.strands_of(history, replayed, traced)
   passages = joined.join_all(strands, texts)
-  given = addresses.addresses_of(history, texts)
+  given = addresses.addresses_of(history, traced, texts)
   found = marked.in_order(passages)
   argument = marked.argument_of(found)
   followed = suppositions.follow_all(argument)

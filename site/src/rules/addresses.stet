@@ -3,15 +3,21 @@
 import ../text/draft { Draft }
 import ../text/versions { Versions }
 import ./entries { Entry, Span }
+import ./trails { Placing, Trail }
 
-// Some words that have an address. `at` is where in the history they were given it.
-data Seat { span: Span, at: Int }
+// Some words that have an address. `at` is where in the history they were given it. While only one
+// passage has ever been on them, `guest` is the words that it came from.
+data Seat { span: Span, at: Int, guest: Span? }
 
 // The address of each passage in each version that it has stood in.
-pub fn addresses_of(history: [Entry], texts: Versions) -> Map<Span, Text> {
+pub fn addresses_of(
+  history: [Entry],
+  followed: Map<Span, Trail>,
+  texts: Versions,
+) -> Map<Span, Text> {
   var addresses = Map<Span, Text>(), seats = List<Seat>()
   for version in 1..=texts.count() {
-    seats = seats_in(version, seats, history, texts)
+    seats = seats_in(version, seats, history, followed, texts)
     for span, address in numbered(seats.map(seat => seat.span), texts.all[version - 1].text) {
       addresses[span] = address
     }
@@ -21,18 +27,28 @@ pub fn addresses_of(history: [Entry], texts: Versions) -> Map<Span, Text> {
 }
 
 // `before` has the seats of the version before. Those that are unchanged keep their order.
-fn seats_in(version: Int, before: [Seat], history: [Entry], texts: Versions) -> List<Seat> {
+fn seats_in(
+  version: Int,
+  before: [Seat],
+  history: [Entry],
+  followed: Map<Span, Trail>,
+  texts: Versions,
+) -> List<Seat> {
   var waiting = Map<Int, List<Span>>()
   for seat in before { waiting.get_or_insert(seat.at, []).push(seat.span) }
 
   var seats = List<Seat>()
   for at, entry in history {
-    for earlier in waiting.get(at) else [] {
-      if texts.carry(earlier, version) is some(span) { sit(edit seats, Seat { span, at }) }
+    for from in waiting.get(at) else [] {
+      if texts.carry(from, version) is some(span) {
+        sit(edit seats, Seat { span, at, guest: from })
+      }
     }
 
     if texts.number_of(entry.passage) == version {
-      sit(edit seats, Seat { span: entry.passage, at })
+      sit(edit seats, Seat { span: entry.passage, at, guest: none })
+    } else if trails.placing_by(entry, version, followed) is some(placing) {
+      place(edit seats, placing, at, texts.all[version - 1].text)
     }
   }
 
@@ -40,7 +56,25 @@ fn seats_in(version: Int, before: [Seat], history: [Entry], texts: Versions) -> 
 }
 
 fn sit(edit seats: List<Seat>, wanted: Seat) {
-  if not seats.any(seat => seat.span == wanted.span) { seats.push(wanted) }
+  if edit seats.first_where(seat => seat.span == wanted.span) is some(seat) {
+    if seat.guest != wanted.guest { seat.guest = none }
+  } else {
+    seats.push(wanted)
+  }
+}
+
+// A passage that's placed again in the same sentence takes its address along, if that's its own.
+fn place(edit seats: List<Seat>, placing: Placing, at: Int, text: Draft) {
+  if not seats.any(seat => seat.span == placing.to) {
+    sentence = text.address_of(placing.to)
+    if edit seats.last_where(
+      seat => seat.guest == placing.from and text.address_of(seat.span) == sentence
+    ) is some(seat) {
+      seat.span = placing.to
+    }
+  }
+
+  sit(edit seats, Seat { span: placing.to, at, guest: placing.from })
 }
 
 fn numbered(spans: [Span], text: Draft) -> Map<Span, Text> {

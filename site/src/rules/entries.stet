@@ -2,8 +2,8 @@
 import json { Json }
 import ./kinds { Kind }
 
-// A stretch of some version of the draft, in bytes. It's also a passage's identity, so two members who mark the
-// same words at home have marked the same passage.
+// A stretch of some version of the draft, in bytes. It's also a passage's identity, so two members
+// who mark the same words at home have marked the same passage.
 pub data Span { start: Size, end: Size } where start < end
 pub Span is Json
 pub Span is Ordered
@@ -37,6 +37,8 @@ pub type Act =
   | reopen_seen(thread: Text, seen: List<Text>)
   // Its author took in the entry's version. Its passage is the gap before that version's text.
   | revise
+  // It gives a passage from an earlier version these words of the entry's own.
+  | place(Span)
   // Earlier builds saved these two, which don't say what their authors had seen.
   | old_resolve(thread: Text)
   | old_reopen(thread: Text)

@@ -19,7 +19,7 @@ pub data Joined {
   uses: List<Span>,
   discharges: List<Span>,
   threads: List<Thread>,
-  // These are only the checks that no revision has lapsed.
+  // These are only the checks that no revision or placing has lapsed.
   checks: List<Check>,
 }
 
@@ -35,9 +35,8 @@ pub fn Joined.is_checked(self, basis: Basis) -> Bool { @checks.any(check => chec
 pub fn strands_of(
   history: [Entry],
   passages: Map<Span, Passage>,
-  texts: Versions,
+  followed: Map<Span, Trail>,
 ) -> Map<Span, Strand> {
-  followed = trails.trails_of(passages.keys(), texts)
   var marked_at = Map<Span, Int>()
   for at, entry in history {
     if entry.act is :mark(_) { marked_at[entry.passage] = at }
@@ -56,19 +55,32 @@ pub fn strands_of(
   strands
 }
 
+// The strands by where they are now.
+type Groups = Map<Span, List<Strand>>
+
 // Every passage by where it is now, including any that have been removed.
 pub fn join_all(strands: Map<Span, Strand>, texts: Versions) -> Map<Span, Joined> {
   var groups = Map<Span, List<Strand>>()
   for _, strand in strands { groups.get_or_insert(strand.trail.span, []).push(strand) }
 
   var joined = Map<Span, Joined>()
-  for span, group in groups { joined[span] = join(span, group, strands, texts) }
+  for span, group in groups { joined[span] = join(span, group, strands, groups, texts) }
   joined
 }
 
-fn join(span: Span, group: [Strand], strands: Map<Span, Strand>, texts: Versions) -> Joined {
+fn join(
+  span: Span,
+  group: [Strand],
+  strands: Map<Span, Strand>,
+  groups: Groups,
+  texts: Versions,
+) -> Joined {
   needs_place = texts.is_earlier(span)
   uses = group.flat_map(strand => strand.said.uses).map(base => whereabouts(base, strands))
+  checks = group.flat_map(strand => {
+    strand.said.checks.filter_map(check => carried(check, strand.origin, span, groups, texts))
+  })
+
   Joined {
     strands: copy group,
     needs_place,
@@ -80,7 +92,7 @@ fn join(span: Span, group: [Strand], strands: Map<Span, Strand>, texts: Versions
       .flat_map(strand => strand.said.discharges)
       .map(base => whereabouts(base, strands)),
     threads: group.flat_map(strand => strand.said.threads),
-    checks: if needs_place { [] } else { group.flat_map(strand => checks_on(strand, texts)) },
+    checks: if needs_place { [] } else { checks },
   }
 }
 
@@ -93,31 +105,34 @@ fn whereabouts(origin: Span, strands: Map<Span, Strand>) -> Span {
   strands.get(origin)?.trail.span else origin
 }
 
-fn checks_on(strand: Strand, texts: Versions) -> List<Check> {
-  strand.said.checks.filter_map(check => carried(check, strand, texts))
-}
-
 // The check with the passages that it saw as they now stand, unless one of them has changed.
-fn carried(check: Check, strand: Strand, texts: Versions) -> Check? {
-  sight = check.basis.sight else Sight { words: strand.origin, turn: 0 }
-  seen_on = texts.number_of(sight.words)
-  if unchanged([sight.words], seen_on, texts)?.first() != strand.trail.span { return none }
+fn carried(check: Check, origin: Span, span: Span, groups: Groups, texts: Versions) -> Check? {
+  sight = check.basis.sight else Sight { words: origin, turn: 0 }
+  if still_there(sight.words, sight, groups, texts) != span { return none }
   basis = Basis {
     kind: check.basis.kind,
-    uses: try unchanged(check.basis.uses, seen_on, texts),
-    discharges: try unchanged(check.basis.discharges, seen_on, texts),
+    uses: try all_still_there(check.basis.uses, sight, groups, texts),
+    discharges: try all_still_there(check.basis.discharges, sight, groups, texts),
+    sight: none,
   }
 
   Check { by: check.by, basis }
 }
 
-// Where the passages of version `seen_on` now stand, in the draft's order, if all are unchanged.
-fn unchanged(seen: [Span], seen_on: Int, texts: Versions) -> List<Span>? {
-  var spans: List<Span> = copy seen
-  for version in seen_on + 1..=texts.count() {
-    for edit span in spans { span = try texts.carry(span, version) }
-    spans.sort()
-  }
+// A revision may have changed their order.
+fn all_still_there(seen: [Span], sight: Sight, groups: Groups, texts: Versions) -> List<Span>? {
+  found = seen.filter_map(span => still_there(span, sight, groups, texts))
+  if found.size < seen.size { return none }
+  if texts.is_earlier(sight.words) { found.sorted() } else { found }
+}
 
-  spans
+// Where a passage that a checker saw now stands, if each revision since has left it unchanged, and
+// no placing has moved it.
+fn still_there(seen: Span, sight: Sight, groups: Groups, texts: Versions) -> Span? {
+  seen_on = texts.number_of(sight.words)
+  var span = seen
+  for version in seen_on + 1..=texts.count() { span = try texts.carry(span, version) }
+
+  group = try groups.get(span)
+  if group.any(strand => strand.trail.still_since() <= (seen_on, sight.turn)) { span } else { none }
 }

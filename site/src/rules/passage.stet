@@ -128,7 +128,7 @@ pub fn Passage.apply(edit self, entry: Entry) {
       @checks.push(Check { by: entry.by, basis })
     }
     :uncheck => @checks.retain(check => check.by != entry.by)
-    :revise => {}
+    :revise | :place(_) => {}
     :object(text) =>
       @threads.push(Thread { id: entry.id, objection: post_of(entry, text), unseen: [entry.id] })
     :reply(id, _)
