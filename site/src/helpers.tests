@@ -1,5 +1,5 @@
 // Steps and questions that the page tests share.
-import test_tabs { BrowserTab, css }
+import test_tabs { BrowserTab, css, open_tab }
 import ./sample/sample { sample_reading }
 
 // The addresses of the passages that the draft shows in this tone.
@@ -38,6 +38,37 @@ pub fn start_draft(tab: BrowserTab, text: Str, as_member: Str) {
   tab.click("Begin reading")
   tab.type("Your name", as_member)
   tab.click("Join the circle")
+}
+
+// Opens the sample in a member's own browser.
+pub fn open_as(name: Str) -> BrowserTab {
+  tab = open_tab("/", browser: name)
+  tab.click("Reading as Guest")
+  tab.click("Someone else…")
+  tab.type("Your name", name)
+  tab.click("Join the circle")
+  tab
+}
+
+pub fn choose_in_menu(tab: BrowserTab, item: Str) {
+  tab.click("Drafts")
+  tab.click(item)
+}
+
+// Returns what the page said of the revision beforehand.
+pub fn take_in(tab: BrowserTab, text: Str) -> ignorable Text {
+  choose_in_menu(tab, "Take in a revision…")
+  tab.paste("The draft’s text", text)
+  forecast = tab.texts(css(".forecast")).join(" ")
+  tab.click("Take it in")
+  forecast
+}
+
+pub fn send(from: BrowserTab, to: BrowserTab) {
+  from.click("Share")
+  from.click("Save the circle’s file")
+  from.click("Close")
+  merge_file(to, from.downloads().last()?.body else [])
 }
 
 pub fn merge_file(tab: BrowserTab, contents: [u8]) {

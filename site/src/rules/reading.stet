@@ -12,6 +12,8 @@ pub Reading is Json { omits_defaults = true }
 
 pub fn Reading.version(self) -> Int { 1 + @revisions.size }
 
+pub fn Reading.text(self) -> Str { @revisions.last() else @draft }
+
 // Whether `later` is this version of this draft, or comes from it.
 pub fn Reading.leads_to(self, later: Reading) -> Bool {
   later.draft == @draft and later.revisions.starts_with(@revisions)

@@ -3,6 +3,8 @@ import json { Json }
 import page
 import storage
 import ../circle_file
+import ../family { Family }
+import ../recording
 import ../rules/entries { Act, Entry, Span }
 import ../rules/reading { Clash, Reading }
 import ../sample/sample { sample_reading }
@@ -31,7 +33,9 @@ pub live is_sample = @open_key == sample_key
 pub live is_loading = @saved.is_loading or @additions.is_loading
 pub live member = @saved_member.value
 pub live is_guest = @member == guest
-pub live reading = shelved(@open_key)
+live family = family_of(as_it_arrived(@open_key).draft)
+pub live reading = @family.reading(@open_key)
+pub live has_other_versions = @family.kept.size > 1
 pub live has_unreadable = not (@saved.unreadable + @additions.unreadable).is_empty()
 live keys: List<Text> = Set.of([Text(sample_key)] + @saved.all.keys()).keys()
 
@@ -47,12 +51,16 @@ tested claim circle_file.is_sound(@reading, @texts)
 
 fn as_it_arrived(key: Str) -> Reading { @saved.all.get(key) else sample_reading }
 
-fn shelved(key: Str) -> Reading {
+// Every version that's here of the draft that begins with this text.
+fn family_of(first_draft: Str) -> Family {
+  related = @keys.filter(key => as_it_arrived(key).draft == first_draft)
+  Family { kept: Map.of(related, key => (key, kept(key))) }
+}
+
+fn kept(key: Str) -> Reading {
   first = as_it_arrived(key)
   added = @additions.all.values().filter(addition => addition.reading_key == key)
-
-  // Two tabs may have merged the same file.
-  Reading { ..first, entries: Set.of(first.entries + added.flat_map(it => it.entries)).keys() }
+  Reading { ..first, entries: first.entries + added.flat_map(it => it.entries) }
 }
 
 fn add(reading_key: Str, entries: [Entry]) {
@@ -60,10 +68,16 @@ fn add(reading_key: Str, entries: [Entry]) {
   @additions.set(page.uuid(), Addition { reading_key, entries })
 }
 
-// Signs what the member has done, and saves it.
-pub fn record(passage: Span, act: Act) {
+// Signs what the member has done to the passage that's now on these words, and saves it.
+pub fn record(passage: Span, act: Act) { sign(recording.acts_for(passage, act, @reading, @survey)) }
+
+fn sign(acts: [(Span, Act)]) {
+  later = @family.later_than(@open_key).flat_map(key => @family.kept[key].entries)
   var changed = copy @reading
-  changed.record(passage, act, page.uuid(), @member, Clock.now())
+  for (origin, act) in acts {
+    changed.record(origin, act, page.uuid(), @member, Clock.now(), later: later)
+  }
+
   add(@open_key, changed.entries[@reading.entries.size..])
 }
 
@@ -71,40 +85,108 @@ pub fn sign_as(name: Str) { @saved_member.set(name) }
 
 pub data Spine { key id: Text, title: Text }
 
-pub live spines = @keys.map(id => {
-  title = title_of(as_it_arrived(id))
-  Spine { id, title: if id == sample_key { "{title} (sample)" } else { title } }
-})
+pub live spines = @keys.sorted_by(key => position_of(key)).map(id => Spine { id, title: title_of(id) })
 
-// Only the first line is parsed, since the rest may be long.
-fn title_of(found: Reading) -> Text { draft.parse(found.draft.trim().cut('\n').0).title() }
+// The versions of a draft are listed together, in order.
+fn position_of(key: Str) -> (Int, Int) {
+  found = as_it_arrived(key)
+  first = @keys.find_where(other => as_it_arrived(other).draft == found.draft)
+  (first else panic("it's on the shelf"), found.version())
+}
+
+fn title_of(key: Str) -> Text {
+  found = as_it_arrived(key)
+  version = found.version()
+
+  // Only the first line is parsed, since the rest may be long.
+  title = draft.parse(found.text().trim().cut('\n').0).title()
+  if key == sample_key { return "{title} (sample)" }
+  if version == 1 { return title }
+
+  // Members may have taken in different revisions.
+  has_rival = @saved.all.any((_, other) => {
+    other.draft == found.draft and other.version() == version and not other.leads_to(found)
+  })
+
+  if has_rival and found.entries.first_where(it => it.act is :revise and it.version == version) is some(entry) {
+    return "{title} (version {version}, taken in by {entry.by})"
+  }
+
+  "{title} (version {version})"
+}
 
 pub fn open(key: Str) {
   @wanted_key = key
   _ = Storage.set(:local, "open", key)
 }
 
-pub type Arrival = new_draft | merged(entry_count: Int) | clashed
+pub type Arrival = new_draft | new_version(Int) | merged(entry_count: Int) | clashed
 
-// Opens a reading. If its draft is here already, the two are merged, so nothing is overwritten.
+// Opens a reading, or stays on a later version of it. Each version that's here already is merged
+// with its share of the reading, so nothing is overwritten.
 pub fn take_in(theirs: Reading) -> Arrival {
-  key = copy @keys.first_where(id => as_it_arrived(id).draft == theirs.draft) else {
-    new_key = page.uuid()
-    @saved.set(new_key, theirs)
-    open(new_key)
-    return :new_draft
+  ours = family_of(theirs.draft)
+  shares = ours.shares_of(theirs) catch Clash(_) { return :clashed }
+  known = ours.key_of(theirs)
+  key = known else page.uuid()
+  if known is none {
+    @saved.set(key, ours.filled_in(theirs) catch Clash(_) { return :clashed })
   }
 
-  var ours = shelved(key)
-  count_before = ours.entries.size
-  ours.merge(theirs) catch Clash(_) { return :clashed }
-  add(key, ours.entries[count_before..])
+  for other, entries in shares { add(other, entries) }
+
+  stays = theirs.leads_to(@reading)
+  if not stays { open(key) }
+  if stays or known is not none {
+    return :merged(Set.of(shares.values().flat_map(it => it)).size)
+  }
+
+  if ours.kept.is_empty() { :new_draft } else { :new_version(theirs.version()) }
+}
+
+// Opens the draft that has this text. Returns false if it's new, and so has no marks.
+pub fn start(first_draft: Str) -> Bool {
+  as_revision = draft.respaced(first_draft)
+  known = @keys.first_where(
+    key => as_it_arrived(key).version() == 1 and as_it_arrived(key).draft == first_draft
+  ) else @keys.first_where(key => as_it_arrived(key).revisions.last() == as_revision)
+  if known is some(key) {
+    open(key)
+    return true
+  }
+
+  // Later versions may hold the work on a first one that was removed.
+  fresh = family_of(first_draft).filled_in(Reading { draft: first_draft }) catch Clash(_) {
+    panic("versions clash")
+  }
+
+  shelve(fresh)
+  not fresh.entries.is_empty()
+}
+
+// The version that a revision would follow.
+pub fn latest() -> Reading { @family.reading(@family.latest_from(@open_key)) }
+
+pub fn revise(revision: Str) {
+  var next = latest()
+  next.revisions.push(draft.respaced(revision))
+  gap = Versions.of(next.draft, revisions: next.revisions).gap_before(next.version())
+  next.record(gap, :revise, page.uuid(), @member, Clock.now())
+  shelve(next)
+}
+
+fn shelve(fresh: Reading) {
+  key = page.uuid()
+  @saved.set(key, fresh)
   open(key)
-  :merged(ours.entries.size - count_before)
 }
 
 // The sample can't be removed, and goes back to how it began.
 pub fn discard(key: Str) {
+  if @keys.has(key) {
+    for later, entries in family_of(as_it_arrived(key).draft).bequests(key) { add(later, entries) }
+  }
+
   @saved.remove(key)
   for id, addition in copy @additions.all {
     if addition.reading_key == key { @additions.remove(id) }

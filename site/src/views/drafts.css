@@ -45,3 +45,17 @@ footer {
 .count {
   flex: 1;
 }
+
+.forecast {
+  min-height: 1.5em;
+  font-weight: 600;
+}
+
+.refused {
+  color: var(--doubt);
+}
+
+small {
+  flex: none;
+  color: var(--muted-foreground);
+}

@@ -1,13 +1,15 @@
-// Switching between drafts, starting one and removing one.
+// Switching between drafts, starting one, taking in a revision and removing one.
 import icons { Icon }
 import uploads
 import widgets/dialog
 import widgets/menus
 import widgets/toasts
-import ../rules/reading { Reading }
+import ../changes
 import ../state/shelf
+import ../survey { Survey }
 import ../text/draft
 import ../text/latex
+import ../text/versions { Versions }
 import ./math { Words }
 import ./members
 import ./threads
@@ -15,15 +17,28 @@ import ./threads
 const example = "# On sums of two squares\n\n**Lemma 1.** If $p \\equiv 1 \\pmod 4$, then…"
 const preview_size = 12
 
-var is_starting = false
+// What the dialog that takes a text is open for.
+type Purpose = new_draft | revision
+
+var purpose: Purpose? = none
 
 // This outlasts the dialog, so that a stray click doesn't lose what was pasted.
 var pasted = ""
 
+// Two members who paste the same draft have to get the same text, or their files won't merge.
+live tidied = @pasted.replace("\r\n", "\n").trim()
+live source: Text = if latex.is_latex(@tidied) { latex.to_markdown(@tidied) } else { @tidied }
+live parsed = draft.parse(@source)
+live sentence_count = @parsed.sentences().size
+
+live names_version = shelf.has_other_versions or shelf.texts.count() > 1
+
 pub view DraftMenu() {
   <menus.Menu class="ghost bar-menu" aria-label="Drafts">
     view label() {
-      <span>{shelf.text.title()}</span><Icon name={icons.chevron_down}/>
+      <span>{shelf.text.title()}</span>
+      if @names_version { <small>"version {shelf.texts.count()}"</small> }
+      <Icon name={icons.chevron_down}/>
     }
     for spine in shelf.spines {
       <menus.RadioItem checked={spine.id == shelf.open_key} on.click={shelf.open(spine.id)}>
@@ -31,15 +46,23 @@ pub view DraftMenu() {
       </menus.RadioItem>
     }
     <hr/>
+    <menus.MenuItem on.click={@purpose = :revision}>"Take in a revision…"</menus.MenuItem>
     <menus.MenuItem on.click={discard()}>
-      if shelf.is_sample { "Reset the sample…" } else { "Remove this draft…" }
+      if shelf.is_sample {
+        "Reset the sample…"
+      } else if @names_version {
+        "Remove this version…"
+      } else {
+        "Remove this draft…"
+      }
     </menus.MenuItem>
   </menus.Menu>
-  <button class="ghost" aria-label="New draft" on.click={@is_starting = true}>
+  <button class="ghost" aria-label="New draft" on.click={@purpose = :new_draft}>
     <Icon name={icons.plus}/>
     <span class="wide-only">"New draft"</span>
   </button>
-  if @is_starting { <StartDialog/> }
+  if @purpose is some(:new_draft) { <StartDialog/> }
+  if @purpose is some(:revision) { <RevisionDialog/> }
 }
 
 action discard() {
@@ -48,11 +71,15 @@ action discard() {
   key = copy shelf.open_key
   (question, button) = if shelf.is_sample {
     (Text("Reset the sample?"), "Reset")
+  } else if @names_version {
+    ("Remove version {shelf.texts.count()} of “{shelf.text.title()}”?", "Remove")
   } else {
     ("Remove “{shelf.text.title()}”?", "Remove")
   }
 
-  detail = "What you’ve marked and said here will be lost, unless you’ve saved the circle’s file."
+  var detail =
+    "What you’ve marked and said here will be lost, unless you’ve saved the circle’s file."
+  if shelf.has_other_versions { detail.add(" The other versions stay as they are.") }
   if await dialog.confirm(question, detail: detail, accept: button, is_destructive: true) {
     shelf.discard(key)
     threads.forget_unsent(key)
@@ -87,27 +114,60 @@ action read_draft(file: File) {
 }
 
 view StartDialog() {
-  // Two members who paste the same draft have to get the same text, or their files won't merge.
-  live tidied = @pasted.replace("\r\n", "\n").trim()
-  live source: Text = if latex.is_latex(@tidied) { latex.to_markdown(@tidied) } else { @tidied }
-  live parsed = draft.parse(@source)
-  live sentence_count = @parsed.sentences().size
-
   fn start() {
-    if @sentence_count == 0 { return }
-    if shelf.take_in(Reading { draft: @source }) is :merged(_) {
+    if shelf.start(@source) {
       toasts.show("You already have this draft, so it’s been opened with its marks.")
     }
+  }
 
-    (@is_starting, @pasted) = (false, "")
+  <TextDialog title="Start a new draft" button="Begin reading" on.accept={start()}>
+    <p class="muted">
+      "Paste LaTeX, or Markdown with formulas between dollar signs. If it’s a revision of a draft "
+      "that you’re reading, take it in from the drafts menu instead, and keep your marks."
+    </p>
+  </TextDialog>
+}
+
+view RevisionDialog() {
+  live latest = shelf.latest()
+  live texts = Versions.of(@latest.draft, revisions: @latest.revisions)
+  live survey = Survey.of(@latest, @texts)
+  live repeated = changes.version_with(@source, @latest)
+  live forecast = changes.forecast(@survey, @texts, @parsed)
+
+  <TextDialog
+    title="Take in a revision"
+    button="Take it in"
+    is_refused={@repeated is not none}
+    on.accept={shelf.revise(@source)}
+  >
+    <p class="muted">
+      "Paste the whole revised text, as LaTeX or Markdown. It will be version {@texts.count() + 1}, "
+      "with all the work on version {@texts.count()}."
+    </p>
+    <p class="forecast" class.refused={@repeated is not none} role="status">
+      if @repeated is some(number) {
+        "That’s the text of version {number}, so it can’t be taken in."
+      } else if @sentence_count > 0 {
+        {@forecast.sentence()}
+      }
+    </p>
+  </TextDialog>
+}
+
+view TextDialog(title: Str, button: Str, is_refused: Bool = false, children: view(), on.accept) {
+  live is_ready = @sentence_count > 0 and not is_refused
+
+  fn accept() {
+    if not @is_ready { return }
+    on.accept()
+    (@purpose, @pasted) = (none, "")
     members.ask_if_guest()
   }
 
-  <dialog.Dialog class="start" aria-label="Start a new draft" on.close={@is_starting = false}>
-    <h2>"Start a new draft"</h2>
-    <p class="muted">
-      "Paste LaTeX, or Markdown with formulas between dollar signs. Once the reading begins, the text is fixed."
-    </p>
+  <dialog.Dialog class="start" aria-label={title} on.close={@purpose = none}>
+    <h2>{title}</h2>
+    children()
     <div class="sides">
       <textarea
         aria-label="The draft’s text"
@@ -131,10 +191,8 @@ view StartDialog() {
         "Choose a file"
       </uploads.FileButton>
       <span class="muted count">{@sentence_count.with_noun("sentence", "sentences")}</span>
-      <button on.click={@is_starting = false}>"Cancel"</button>
-      <button class="primary" disabled={@sentence_count == 0} on.click={start()}>
-        "Begin reading"
-      </button>
+      <button on.click={@purpose = none}>"Cancel"</button>
+      <button class="primary" disabled={not @is_ready} on.click={accept()}>{button}</button>
     </footer>
   </dialog.Dialog>
 }

@@ -41,7 +41,8 @@ view ShareDialog() {
 }
 
 fn save() {
-  name = "{shelf.text.title()} ({shelf.member}).json"
+  version = if shelf.texts.count() > 1 { ", version {shelf.texts.count()}" } else { Text("") }
+  name = "{shelf.text.title()}{version} ({shelf.member}).json"
   Files.download(File([circle_file.write(shelf.reading)], name))
 }
 
@@ -54,6 +55,9 @@ action merge(file: File) {
 
   match shelf.take_in(theirs) {
     :new_draft => toasts.show("{name} is about another text, so it’s been opened as a new draft.")
+    :new_version(number) => {
+      toasts.show("{name} has version {number} of a draft that you have, so that’s been opened.")
+    }
     :merged(0) => toasts.show("You already have everything in {name}.")
     :merged(count) => {
       toasts.show("Merged {count.with_noun("change", "changes")} from {name}.", kind: :success)

@@ -1,16 +1,9 @@
 import test_tabs { BrowserTab, css, open_tab }
 import ../circle_file
-import ../helpers { merge_file, select, start_draft, toned, word }
+import ../helpers { merge_file, open_as, select, send, start_draft, toned, word }
 import ../sample/sample { sample_reading }
 
 with test_tabs
-
-fn send(from: BrowserTab, to: BrowserTab) {
-  from.click("Share")
-  from.click("Save the circle’s file")
-  from.click("Close")
-  merge_file(to, from.downloads().last()?.body else [])
-}
 
 test "two members work apart, swap files, and see the same proof" {
   set_time_limit(2m)
@@ -109,11 +102,7 @@ test "a full disk is reported, and the work can still be saved as a file" {
 
 // Opens the sample in a member's own browser, at the objection to 13e.
 fn at_13e(name: Str) -> BrowserTab {
-  tab = open_tab("/", browser: name)
-  tab.click("Reading as Guest")
-  tab.click("Someone else…")
-  tab.type("Your name", name)
-  tab.click("Join the circle")
+  tab = open_as(name)
   select(tab, "13e")
   tab
 }
