@@ -1,4 +1,5 @@
 // Just the passages that are needed to reach a claim, as something to read by itself.
+import ./changes
 import ./rules/order
 import ./rules/passage { Post }
 import ./survey { Mark, Survey, listed }
@@ -30,23 +31,26 @@ pub fn Excerpt.of(goal: Mark, found: Survey, texts: Versions) -> Excerpt {
 
   route = found.marks_at(order.route_to(found.argument, goal.number))
   total = found.marks.size.with_noun("marked passage", "marked passages")
+  name = if goal.is_named and not goal.passage.needs_place { goal.title } else { goal.label() }
+  version = if texts.count() > 1 { "version {texts.count()} of " } else { Text("") }
   Excerpt {
-    title: "{if goal.is_named { goal.title } else { goal.address }} and what it rests on",
-    summary: "It takes {route.size} of the {total} in “{texts.latest().text.title()}”. "
+    title: "{name} and what it rests on",
+    summary: "It takes {route.size} of the {total} in {version}“{texts.latest().text.title()}”. "
       + "Where it stands: {found.verdict(goal).lower_ascii()}.",
     items: route.map(mark => Item {
       mark,
-      notes: notes_on(mark, found, route),
-      objections: objections_under(mark, found, route),
+      notes: notes_on(mark, found, route, texts),
+      objections: objections_under(mark, found, route, texts),
     }),
   }
 }
 
-fn notes_on(mark: Mark, found: Survey, route: [Mark]) -> Text {
+fn notes_on(mark: Mark, found: Survey, route: [Mark], texts: Versions) -> Text {
   used = route.filter(other => mark.basis.uses.has(other.span))
   discharged = route.filter(other => mark.basis.discharges.has(other.span))
 
   var notes = List<Text>()
+  if mark.passage.needs_place { notes.push(changes.note_on_earlier(mark, texts)) }
   if not used.is_empty() {
     notes.push("Uses {listed(used.map(other => other.label()))}.")
   }
@@ -61,21 +65,25 @@ fn notes_on(mark: Mark, found: Survey, route: [Mark]) -> Text {
 }
 
 // Its own open objections, and those to any passage outside the export that shares a word with it.
-fn objections_under(mark: Mark, found: Survey, route: [Mark]) -> List<Objection> {
-  var objections = open_objections(mark, "objects")
+fn objections_under(mark: Mark, found: Survey, route: [Mark], texts: Versions) -> List<Objection> {
+  var objections = open_objections(mark, "objects", texts)
   for number in found.argument.nodes[mark.number].overlaps {
     other = found.marks[number]
     if other.standing is :doubted and not route.any(exported => exported.number == number) {
-      objections.append(open_objections(other, "objects to {other.address}"))
+      objections.append(open_objections(other, "objects to {other.address}", texts))
     }
   }
 
   objections
 }
 
-fn open_objections(mark: Mark, verb: Str) -> List<Objection> {
+fn open_objections(mark: Mark, verb: Str, texts: Versions) -> List<Objection> {
   open = mark.passage.threads.filter(thread => thread.is_open())
-  open.map(thread => Objection { lead: "{thread.objection.by} {verb}:", post: thread.objection })
+  open.map(thread => {
+    post = thread.objection
+    written = if post.version < texts.count() { ", on version {post.version}" } else { Text("") }
+    Objection { lead: "{post.by} {verb}{written}:", post }
+  })
 }
 
 // As in "Claim: Lemma 2".

@@ -3,7 +3,7 @@ import ./recording
 import ./rules/entries { Act, Span }
 import ./rules/reading { Reading }
 import ./sample/sample { sample_reading }
-import ./samples { mended, new_12c, reordered, revised_sample }
+import ./samples { mended, new_12c, reordered, revised_sample, weakened }
 import ./survey { Mark, Survey }
 import ./text/versions { Versions }
 
@@ -137,8 +137,6 @@ test "an unchanged passage keeps its primes, even after a removed one" {
   revised = with_revision(first, reordered)
   expect mark_at(revised, "11b′′").span == words(revised, "vanishes once")
 }
-
-const weakened = revised_sample(`then $p^r \le 2n$`, `then $p^r \le 3n$`)
 
 test "a passage that needs a place can't be checked, though one that uses it can" {
   var revised = with_revision(sample_reading, weakened)

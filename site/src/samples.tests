@@ -8,6 +8,7 @@ pub fn revised_sample(words: Str, new_words: Str) -> Text {
 
 pub const mended = revised_sample("is one term of", "appears twice in")
 pub const new_12c = `Since $M$ appears twice in $(1 + 1)^{2m+1}$, we have $M \le 4^m$.`
+pub const weakened = revised_sample(`then $p^r \le 2n$`, `then $p^r \le 3n$`)
 pub const thanks = "We thank the referee."
 
 // It has a new first paragraph, Lemma 3 ahead of Lemma 2, and some lines broken in other places.

@@ -10,7 +10,9 @@ import ./tracing
 pub var chosen: Span? = none
 
 pub live selected: Mark? = if @chosen is some(span) { shelf.survey.find(span) } else { none }
-pub live unmarked: Span? = if @selected is none { @chosen } else { none }
+
+// An earlier version's words can't be marked. They may be in hand when a merge places their passage.
+pub live unmarked: Span? = if @selected is none and @chosen is some(span) and not shelf.texts.is_earlier(span) { span } else { none }
 
 // While this is on, a click on a passage links the selected one to it, or unlinks it.
 var wants_to_link = false
@@ -74,6 +76,7 @@ pub fn mark_as(kind: Kind) {
 
 pub fn toggle_check() {
   mark = copy (@selected else return)
+  if mark.passage.needs_place { return }
   has_checked = mark.checkers().has(shelf.member)
   shelf.record(mark.span, if has_checked { :uncheck } else { :check(mark.basis) })
 }

@@ -66,7 +66,8 @@ h2 {
 
 ol li {
   display: grid;
-  grid-template-columns: 62px minmax(0, 1fr);
+  grid-template-columns: minmax(56px, auto) minmax(0, 1fr);
+  column-gap: 6px;
   align-items: baseline;
   justify-items: start;
   margin: 0 0 14px;

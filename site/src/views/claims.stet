@@ -71,7 +71,7 @@ view ExcerptView(excerpt: Excerpt) {
         <Tag mark={item.mark}/>
         <div>
           <p class="prose">
-            <b>"{item.heading()}. "</b><Words list={shelf.text.words_in(item.mark.span)}/>
+            <b>"{item.heading()}. "</b><Words list={shelf.texts.words_in(item.mark.span)}/>
           </p>
           <p class="muted fit">{item.notes}</p>
           for objection in item.objections key objection.post.id {

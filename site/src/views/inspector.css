@@ -37,3 +37,12 @@ blockquote {
 .details button {
   justify-self: start;
 }
+
+p.earlier {
+  margin-top: 8px;
+  font-weight: 600;
+}
+
+p.formerly {
+  margin: -8px 0 12px;
+}

@@ -1,9 +1,10 @@
 // All about the passage that's selected.
 import icons { Icon }
+import ../changes
 import ../rules/kinds { Kind }
 import ../state/desk
 import ../state/shelf
-import ../survey { Mark }
+import ../survey { Mark, listed }
 import ./claims
 import ./linking { Suppositions, UsedBy, Uses }
 import ./math { Words }
@@ -29,15 +30,26 @@ pub view Inspector(mark: Mark) {
       <Icon name={icons.x}/>
     </button>
   </header>
+  if mark.passage.needs_place {
+    <p class="earlier">{changes.note_on_earlier(mark, shelf.texts)}</p>
+  }
   <blockquote class="prose" data-tone={mark.standing.name}>
-    <Words list={shelf.text.words_in(mark.span)}/>
+    <Words list={shelf.texts.words_in(mark.span)}/>
   </blockquote>
+  <Formerly mark={mark}/>
   <Verdict mark={mark}/>
   <Threads mark={mark}/>
   <Uses mark={mark}/>
   <Suppositions mark={mark}/>
   <UsedBy mark={mark}/>
   <Details mark={mark}/>
+}
+
+// Earlier posts may quote these addresses.
+view Formerly(mark: Mark) {
+  live former = changes.former_addresses(mark, shelf.survey)
+
+  if not @former.is_empty() { <p class="muted formerly">"It was {listed(@former)}."</p> }
 }
 
 view Details(mark: Mark) {
@@ -57,7 +69,7 @@ view Details(mark: Mark) {
     <label>
       "Name"
       <input
-        placeholder={shelf.text.lead_of(mark.span) else "Optional"}
+        placeholder={shelf.texts.source_of(mark.span).text.lead_of(mark.span) else "Optional"}
         value={mark.passage.name}
         on.change={rename(value.trim())}
       />

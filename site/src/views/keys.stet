@@ -77,13 +77,15 @@ fn move(direction: Int) {
     shelf.text.words_in(sentence).any(word => not near.any(span => overlap(span, word.span)))
   })
 
-  stops = (marked + plain).sorted()
+  stops = (marked + plain).sorted_by(span => order_of(span))
 
   next: Span? = match desk.chosen {
     none => stops.first()
-    some(from) if direction > 0 => stops.first_where(span => span > from)
-    some(from) => stops.last_where(span => span < from)
+    some(from) if direction > 0 => stops.first_where(span => order_of(span) > order_of(from))
+    some(from) => stops.last_where(span => order_of(span) < order_of(from))
   }
 
   if next is some(span) { desk.go_to(span) }
 }
+
+fn order_of(span: Span) -> (Bool, Span) { (shelf.texts.is_earlier(span), span) }

@@ -69,7 +69,7 @@ fn candidates(top: Mark, query: Str) -> List<Mark> {
 
 fn matches(mark: Mark, typed: Str) -> Bool {
   if typed.is_empty() { return true }
-  quote = words.plain(shelf.text.words_in(mark.span))
+  quote = words.plain(shelf.texts.words_in(mark.span))
   text_search.contains("{mark.address} {mark.title} {quote}", typed)
 }
 

@@ -15,7 +15,7 @@ pub view LoopFigure(marks: [Mark]) {
           <button class="plain" aria-label="Go to {mark.address}" on.click={desk.go_to(mark.span)}>
             <Tag mark={mark} shows_name={true}/>
             <span class="prose">
-              <Words list={shelf.text.words_in(mark.span)} is_inline={true}/>
+              <Words list={shelf.texts.words_in(mark.span)} is_inline={true}/>
             </span>
           </button>
           <small>

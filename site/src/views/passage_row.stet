@@ -21,7 +21,7 @@ pub view Summary(mark: Mark) {
     <Tag mark={mark}/>
     <span class="quote">
       if mark.is_named { <b>"{mark.title}. "</b> }
-      <Words list={shelf.text.words_in(mark.span)} is_inline={true}/>
+      <Words list={shelf.texts.words_in(mark.span)} is_inline={true}/>
     </span>
   </span>
 }

@@ -128,3 +128,7 @@ text {
   font-size: 11px;
   text-align: center;
 }
+
+.node.earlier text {
+  font-style: italic;
+}

@@ -18,7 +18,8 @@ live drawing = layout.lay_out(@links, @widths)
 
 fn caption_of(mark: Mark) -> Text {
   if not (mark.is_claim() and mark.is_named) { return mark.address }
-  if mark.title.size <= 18 { mark.title } else { "{mark.title.first_bytes(16)}…" }
+  name = if mark.title.size <= 18 { mark.title } else { "{mark.title.first_bytes(16)}…" }
+  if mark.passage.needs_place { "earlier {name}" } else { name }
 }
 
 fn width_of(mark: Mark) -> F64 { max(F64(caption_of(mark).char_count()) * 6.6 + 14.0, 32.0) }
@@ -109,7 +110,7 @@ fn curve_through(points: [Point]) -> Text {
 }
 
 view Node(mark: Mark) {
-  live quote = words.plain(shelf.text.words_in(mark.span))
+  live quote = words.plain(shelf.texts.words_in(mark.span))
 
   fn press() {
     if desk.linking is not none { desk.toggle_link(mark.span) } else { desk.go_to(mark.span) }
@@ -121,6 +122,7 @@ view Node(mark: Mark) {
   <g
     class="node"
     class.selected={desk.chosen == mark.span}
+    class.earlier={mark.passage.needs_place}
     data-kind={mark.passage.kind.name}
     data-tone={tracing.tone_of(mark)}
     data-tip="{mark.passage.kind.label} {mark.address}. {@quote}"

@@ -27,3 +27,8 @@ button {
   display: inline-flex;
   border-radius: 99px;
 }
+
+.earlier {
+  border-style: dashed;
+  font-style: italic;
+}

@@ -16,13 +16,16 @@ Unsent is Json
 live unsent = storage.slot("unsent", Unsent {})
 
 pub view Threads(mark: Mark) {
+  // A placing changes the mark's span, and mustn't lose what's been typed.
+  origin = mark.passage.strands[0].origin
+
   <section class="threads">
     <h3>"Objections"</h3>
     for thread in mark.passage.threads.sorted_by(thread => not thread.is_open()) {
       <Discussion thread={thread} passage={mark.span}/>
     }
     <Composer
-      topic="{mark.span.start}-{mark.span.end}"
+      topic="{origin.start}-{origin.end}"
       label="Raise an objection"
       button="Object"
       is_objection={true}
@@ -88,7 +91,10 @@ view Discussion(thread: Thread, passage: Span) {
 pub view Message(post: Post) {
   <div class="message">
     <Avatar name={post.by}/>
-    <p class="byline"><b>{post.by}</b> " " <RelativeTime at={post.at} is_past={true}/></p>
+    <p class="byline">
+      <b>{post.by}</b> " " <RelativeTime at={post.at} is_past={true}/>
+      if post.version < shelf.texts.count() { <span class="version">", on version {post.version}"</span> }
+    </p>
     <p class="prose"><Prose source={post.text}/></p>
   </div>
 }

@@ -35,18 +35,27 @@ view Reason(label: Str, marks: [Mark]) {
 view Checks(mark: Mark) {
   live checkers = mark.checkers()
   live lapsed = mark.lapsed_checkers()
+  live outdated = mark.outdated_checkers()
 
   <div class="checks">
-    <button aria-pressed={@checkers.has(shelf.member)} on.click={desk.toggle_check()}>
+    <button aria-pressed={@checkers.has(shelf.member)} disabled={mark.passage.needs_place} on.click={desk.toggle_check()}>
       <Icon name={icons.check}/>
       "I’ve checked this"
     </button>
     <p class="muted">
       if not @checkers.is_empty() { "Checked by {listed(@checkers)}. " }
       if not @lapsed.is_empty() {
-        "{listed(@lapsed)} checked it before its kind or links changed."
+        "{listed(@lapsed)} checked it before its kind or links changed. "
       }
-      if mark.passage.checks.is_empty() { "Nobody has yet." }
+      if not @outdated.is_empty() {
+        "Lapsed after a revision or a placing: the "
+        "{if @outdated.size == 1 { "check" } else { "checks" }} by {listed(@outdated)}. "
+      }
+      if mark.passage.needs_place {
+        "It can’t be checked until it has a place."
+      } else if mark.passage.checks.is_empty() and @outdated.is_empty() {
+        "Nobody has yet."
+      }
     </p>
   </div>
 }
