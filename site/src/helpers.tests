@@ -1,6 +1,7 @@
 // Steps and questions that the page tests share.
 import test_tabs { BrowserTab, css, open_tab }
 import ./sample/sample { sample_reading }
+import ./text/draft
 
 // The addresses of the passages that the draft shows in this tone.
 pub fn toned(tab: BrowserTab, tone: Str) -> Text {
@@ -14,15 +15,28 @@ pub fn word(paragraph: Int, text: Str) -> Text {
   css("#paper p[data-number='{paragraph}'] .word", text: text)
 }
 
-// Marks some words of the sample as a step. The drag keeps clear of any tag on the first word.
+// Marks some words of the sample as a step.
 pub fn mark_words(tab: BrowserTab, words: Str) {
   start = sample_reading.draft.find_bytes(words) else panic("the sample doesn't have those words")
+  drag_across(tab, start, start + words.size)
+  tab.click("Step")
+}
+
+// Selects some words of a revision of the sample.
+pub fn select_words(tab: BrowserTab, revision: Str, words: Str) {
+  at = draft.respaced(revision).find_bytes(words) else panic("the revision doesn't have those words")
+  start = sample_reading.draft.size + 1 + at
+  drag_across(tab, start, start + words.size)
+}
+
+// The drag keeps clear of any tag on the first word, and of the exact middle of a letter, where
+// Chromium would select nothing.
+fn drag_across(tab: BrowserTab, start: Int, end: Int) {
   first = css("#word-{start}")
-  tab.point_at(css("#paper .word[data-end='{start + words.size}']"), 11.0, 8.0)
+  tab.point_at(css("#paper .word[data-end='{end}']"), 10.0, 8.0)
   tab.pointer_down()
   tab.point_at(first, tab.bounding_box(first).width - 11.0, 8.0)
   tab.pointer_up()
-  tab.click("Step")
 }
 
 pub fn object_to(tab: BrowserTab, address: Str, text: Str) {

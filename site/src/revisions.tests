@@ -1,4 +1,4 @@
-// The ticket's cases, worked through the rules. views/changes.tests has them on the page.
+// The ticket's cases, worked through the rules. The tests in views/ have them on the page.
 import ./recording
 import ./rules/entries { Act, Span }
 import ./rules/reading { Reading }

@@ -1,7 +1,7 @@
 // All that the page shows about a reading, worked out from its entries.
 import ./rules/addresses
 import ./rules/argument { Argument, Node, Standing }
-import ./rules/entries { Basis, Entry, Span, have_distinct_ids }
+import ./rules/entries { Basis, Entry, Span, have_distinct_ids, overlap }
 import ./rules/findings { Doubt }
 import ./rules/joined { Joined, Strand }
 import ./rules/last_word
@@ -191,6 +191,23 @@ pub fn Survey.find(self, span: Span) -> read Mark? {
 // All that's on these words, whether or not it's still marked.
 pub fn Survey.strands_at(self, span: Span) -> List<Strand> {
   @strands.values().filter(strand => strand.trail.span == span)
+}
+
+// The passages that need a place.
+pub fn Survey.waiting(self) -> List<Mark> { @marks.filter(mark => mark.passage.needs_place) }
+
+// What the passage on these words goes by, even if it has been removed.
+pub fn Survey.address_at(self, span: Span, texts: Versions) -> Text {
+  addresses.labelled(@addresses[span], span, texts)
+}
+
+// The sentences that have a word outside every mark.
+pub fn Survey.unmarked_sentences(self, text: Draft) -> List<Span> {
+  spans = @marks.map(mark => mark.span)
+  text.sentences().filter(sentence => {
+    near = spans.filter(span => overlap(span, sentence))
+    text.words_in(sentence).any(word => not near.any(span => overlap(span, word.span)))
+  })
 }
 
 pub fn Survey.marks_at(self, numbers: [Int]) -> List<Mark> { numbers.map(number => @marks[number]) }

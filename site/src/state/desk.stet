@@ -18,6 +18,11 @@ pub live unmarked: Span? = if @selected is none and @chosen is some(span) and no
 var wants_to_link = false
 pub live linking: Mark? = if @wants_to_link { @selected } else { none }
 
+// While a passage is being placed, the words in hand are where it would go.
+var placed_origin: Span? = none
+pub live placing: Mark? = if @placed_origin is some(origin) and shelf.survey.strands.get(origin) is some(strand) { shelf.survey.find(strand.trail.span) } else { none }
+pub live new_place: Span? = if @chosen is some(span) and not shelf.texts.is_earlier(span) and @placing is some(mark) and mark.span != span { span } else { none }
+
 // A narrow screen shows one of these at a time.
 pub table Side | label: Str {
   draft        | "Draft"
@@ -42,7 +47,7 @@ task clear_desk {
 
 pub fn choose(span: Span) { (@chosen, @wants_to_link) = (span, false) }
 
-pub fn put_down() { (@chosen, @wants_to_link) = (none, false) }
+pub fn put_down() { (@chosen, @wants_to_link, @placed_origin) = (none, false, none) }
 
 // Selects a passage, and scrolls the draft to it.
 pub fn go_to(span: Span) {
@@ -55,7 +60,9 @@ pub fn scroll_to(span: Span) {
   Window.scroll_into_view("word-{span.start}")
 }
 
-pub fn toggle_linking() { @wants_to_link = @linking is none and @selected is not none }
+pub fn toggle_linking() {
+  (@wants_to_link, @placed_origin) = (@linking is none and @selected is not none, none)
+}
 
 pub fn toggle_link(base: Span) {
   top = copy (@selected else return)
@@ -67,6 +74,21 @@ pub fn toggle_link(base: Span) {
   if not was_in_loop and shelf.survey.argument.is_in_loop(top.number) {
     toasts.show("That link closes a loop: {top.address} now rests on itself.", kind: :warning)
   }
+}
+
+pub fn start_placing(origin: Span) {
+  put_down()
+  (@placed_origin, @side) = (origin, :draft)
+}
+
+pub fn finish_placing() {
+  if @placed_origin is some(origin) and @new_place is some(words) { place(origin, words) }
+}
+
+pub fn place(origin: Span, words: Span) {
+  shelf.place(origin, words)
+  put_down()
+  go_to(words)
 }
 
 pub fn mark_as(kind: Kind) {

@@ -71,6 +71,9 @@ fn add(reading_key: Str, entries: [Entry]) {
 // Signs what the member has done to the passage that's now on these words, and saves it.
 pub fn record(passage: Span, act: Act) { sign(recording.acts_for(passage, act, @reading, @survey)) }
 
+// A placing is of one origin, so that it can part two passages that are on the same words.
+pub fn place(origin: Span, words: Span) { sign([(origin, Act.place(words))]) }
+
 fn sign(acts: [(Span, Act)]) {
   later = @family.later_than(@open_key).flat_map(key => @family.kept[key].entries)
   var changed = copy @reading

@@ -5,11 +5,14 @@ import ../rules/kinds { Kind }
 import ../state/desk
 import ../state/shelf
 import ../state/tracing
+import ../survey { Mark }
 import ./selection
 import ./tag { KindIcon }
 
 pub view Dock() {
-  if desk.unmarked is some(span) {
+  if desk.placing is some(mark) {
+    <PlacingBar mark={mark}/>
+  } else if desk.unmarked is some(span) {
     <MarkingBar span={span}/>
   } else if desk.linking is some(mark) {
     <div class="dock" role="status">
@@ -47,6 +50,33 @@ view MarkingBar(span: Span) {
       }
     </div>
   </div>
+}
+
+view PlacingBar(mark: Mark) {
+  <div class="dock" role="group" aria-label="Place {mark.address}">
+    <p role="status">
+      if desk.new_place is some(span) {
+        "Place " <strong>{mark.address}</strong>
+        " on {shelf.text.words_in(span).size.with_noun("word", "words")}?"
+        if desk.selected is some(other) { " It will be one passage with {other.address}." }
+      } else {
+        "Click a sentence, or select some words, for " <strong>{mark.address}</strong> "."
+      }
+    </p>
+    <button class="ghost icon small close" aria-label="Cancel" on.click={cancel()}>
+      <Icon name={icons.x}/>
+    </button>
+    if desk.new_place is not none {
+      <div class="choices">
+        <button class="primary small" on.click={place()}>"Place it here"</button>
+      </div>
+    }
+  </div>
+}
+
+pub fn place() {
+  desk.finish_placing()
+  selection.clear()
 }
 
 pub fn mark_as(kind: Kind) {

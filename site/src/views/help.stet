@@ -44,6 +44,11 @@ view HelpDialog() {
           </li>
           <li><b>"Export. "</b>"Take just the passages that lead to a claim, in reading order."</li>
           <li><b>"Share. "</b>"Swap files with the other members, and merge them."</li>
+          <li>
+            <b>"Revise. "</b>
+            "Take in the author’s revision from the drafts menu. Unchanged passages keep their checks, "
+            "and Changes lists the others, for you to place."
+          </li>
         </ol>
       </div>
       <div class="wide-only"><h2>"Keys"</h2><shortcuts.Sheet commands={keys.commands}/></div>

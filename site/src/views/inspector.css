@@ -11,8 +11,15 @@ h2 {
   overflow-wrap: anywhere;
 }
 
-blockquote {
+.wordings {
+  display: grid;
+  grid-template-columns: repeat(auto-fit, minmax(230px, 1fr));
+  gap: 8px;
   margin: 8px 0 14px;
+}
+
+blockquote {
+  margin: 0;
   padding: 8px 12px;
   overflow-x: auto;
   border: 0;

@@ -8,6 +8,7 @@ import ../survey { Mark, listed }
 import ./claims
 import ./linking { Suppositions, UsedBy, Uses }
 import ./math { Words }
+import ./placing { EarlierWordings, Offer }
 import ./tag { Tag }
 import ./threads { Threads }
 import ./verdict { Verdict }
@@ -33,9 +34,12 @@ pub view Inspector(mark: Mark) {
   if mark.passage.needs_place {
     <p class="earlier">{changes.note_on_earlier(mark, shelf.texts)}</p>
   }
-  <blockquote class="prose" data-tone={mark.standing.name}>
-    <Words list={shelf.texts.words_in(mark.span)}/>
-  </blockquote>
+  <div class="wordings">
+    <blockquote class="prose" data-tone={mark.standing.name}>
+      <Words list={shelf.texts.words_in(mark.span)}/>
+    </blockquote>
+    if mark.passage.needs_place { <Offer mark={mark}/> } else { <EarlierWordings mark={mark}/> }
+  </div>
   <Formerly mark={mark}/>
   <Verdict mark={mark}/>
   <Threads mark={mark}/>

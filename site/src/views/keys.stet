@@ -1,6 +1,6 @@
 // The keyboard shortcuts. With them, a draft can be read, marked and linked without a pointer.
 import widgets/shortcuts { Command }
-import ../rules/entries { Span, overlap }
+import ../rules/entries { Span }
 import ../rules/kinds { Kind }
 import ../state/desk
 import ../state/shelf
@@ -15,6 +15,7 @@ pub type Shortcut =
   | link
   | check
   | object
+  | place
   | trace
   | export
   | back
@@ -31,6 +32,7 @@ pub const commands: List<Command<Shortcut>> = [
   Command { id: :link, label: "Find what it uses", keys: "u" },
   Command { id: :check, label: "Check or uncheck", keys: "v" },
   Command { id: :object, label: "Raise an objection", keys: "o" },
+  Command { id: :place, label: "Place it on the chosen words", keys: "p" },
   Command { id: :trace, label: "Trace what rests on it", keys: "w" },
   Command { id: :export, label: "Export", keys: "e" },
   Command { id: :back, label: "Go back", keys: "escape" },
@@ -48,10 +50,11 @@ pub fn press(key: KeyEvent) {
     :next => move(1)
     :previous => move(-1)
     // A stray key mustn't change what a passage is, since that would lapse its checks.
-    :mark(kind) => if desk.unmarked is not none { dock.mark_as(kind) }
+    :mark(kind) => if desk.unmarked is not none and desk.placing is none { dock.mark_as(kind) }
     :link => Window.focus("find-passage")
     :check => desk.toggle_check()
     :object => Window.focus("objection")
+    :place => dock.place()
     :trace => if desk.selected is some(mark) { tracing.toggle(mark) }
     :export => if desk.selected is some(mark) { claims.open_export(mark) }
     :back => if key.in_text_field { Window.focus("notes") } else { go_back() }
@@ -62,7 +65,7 @@ pub fn press(key: KeyEvent) {
 fn go_back() {
   if desk.linking is not none {
     desk.toggle_linking()
-  } else if tracing.traced is not none and desk.unmarked is none {
+  } else if tracing.traced is not none and desk.unmarked is none and desk.placing is none {
     tracing.stop()
   } else {
     dock.cancel()
@@ -72,11 +75,7 @@ fn go_back() {
 // Steps through the marked passages, and the sentences that have a word outside every mark.
 fn move(direction: Int) {
   marked = shelf.survey.marks.map(mark => mark.span)
-  plain = shelf.text.sentences().filter(sentence => {
-    near = marked.filter(span => overlap(span, sentence))
-    shelf.text.words_in(sentence).any(word => not near.any(span => overlap(span, word.span)))
-  })
-
+  plain = shelf.survey.unmarked_sentences(shelf.text)
   stops = (marked + plain).sorted_by(span => order_of(span))
 
   next: Span? = match desk.chosen {

@@ -7,15 +7,21 @@ import ./doubts { Doubts }
 import ./inspector { Inspector }
 import ./loose_ends { LooseEnds }
 import ./minute_book { MinuteBook }
+import ./placing { Changes }
 
 table Topic  | label: Str {
   doubts     | "Doubts"
   loose_ends | "Loose ends"
   claims     | "Claims"
   minutes    | "Minutes"
+  changes    | "Changes"
 }
 
-var topic = Topic.doubts
+var wanted = Topic.doubts
+
+// A first version has no changes.
+live topics = Topic.all.filter(item => item is not :changes or shelf.texts.count() > 1)
+live topic = if @topics.has(@wanted) { @wanted } else { Topic.doubts }
 
 pub view Notes() {
   if desk.selected is some(mark) {
@@ -31,10 +37,11 @@ pub view Overview() {
   <aside class="notes" aria-label="Overview" tabindex="-1">
     <tabs.Tabs
       id="topics"
+      class="topics"
       aria-label="Overview"
-      items={Topic.all}
+      items={@topics}
       selected={@topic}
-      on.select={@topic = value}
+      on.select={@wanted = value}
     >
       view label(item) {
         {item.label}
@@ -44,6 +51,7 @@ pub view Overview() {
     <tabs.Panel id="topics">
       match @topic {
         :doubts => <Doubts/>
+        :changes => <Changes/>
         :claims => <Claims/>
         :minutes => <MinuteBook/>
         :loose_ends => <LooseEnds/>
@@ -56,6 +64,7 @@ pub view Overview() {
 fn count_of(item: Topic) -> Int {
   match item {
     :claims | :minutes => 0
+    :changes => shelf.survey.waiting().size
     :doubts => shelf.survey.doubts.size
     :loose_ends =>
       shelf.survey.loops.size + shelf.survey.unused.size + shelf.survey.undischarged().size
