@@ -2,7 +2,8 @@
 import time
 import ./rules/entries { Act, Entry, Span }
 
-pub data Line { by: Text, verb: Text, passages: List<Span> }
+// The passages are named by their origins. Each placing has a line to itself, with its `words`.
+pub data Line { by: Text, verb: Text, passages: List<Span>, words: Span? = none }
 pub data Day { date: time.Date, lines: List<Line> }
 
 table verb_of(act: Act) -> Str {
@@ -34,7 +35,11 @@ pub fn by_day(history: [Entry], offset: Duration) -> List<Day> {
 
 fn Day.note(edit self, entry: Entry) {
   verb = verb_of(entry.act)
-  if edit @lines.first_where(line => line.by == entry.by and line.verb == verb) is some(line) {
+  if entry.act is :revise {
+    @lines.push(Line { by: entry.by, verb: "{verb} version {entry.version}", passages: [] })
+  } else if entry.act is :place(words) {
+    @lines.push(Line { by: entry.by, verb, passages: [entry.passage], words })
+  } else if edit @lines.first_where(line => line.by == entry.by and line.verb == verb) is some(line) {
     if not line.passages.has(entry.passage) { line.passages.push(entry.passage) }
   } else {
     @lines.push(Line { by: entry.by, verb, passages: [entry.passage] })

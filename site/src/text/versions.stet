@@ -47,6 +47,9 @@ pub fn Versions.number_of(self, span: Span) -> Size {
 
 pub fn Versions.is_earlier(self, span: Span) -> Bool { @number_of(span) < @all.size }
 
+// The draft's order, in which an earlier version's words come last.
+pub fn Versions.order_of(self, span: Span) -> (Bool, Span) { (@is_earlier(span), span) }
+
 pub fn Versions.source_of(self, span: Span) -> read Version { @all[@number_of(span) - 1] }
 
 pub fn Versions.words_in(self, span: Span) -> List<Word> { @source_of(span).text.words_in(span) }

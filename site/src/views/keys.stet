@@ -76,15 +76,14 @@ fn go_back() {
 fn move(direction: Int) {
   marked = shelf.survey.marks.map(mark => mark.span)
   plain = shelf.survey.unmarked_sentences(shelf.text)
-  stops = (marked + plain).sorted_by(span => order_of(span))
+  stops = (marked + plain).sorted_by(span => shelf.texts.order_of(span))
 
   next: Span? = match desk.chosen {
     none => stops.first()
-    some(from) if direction > 0 => stops.first_where(span => order_of(span) > order_of(from))
-    some(from) => stops.last_where(span => order_of(span) < order_of(from))
+    some(from) if direction > 0 =>
+      stops.first_where(span => shelf.texts.order_of(span) > shelf.texts.order_of(from))
+    some(from) => stops.last_where(span => shelf.texts.order_of(span) < shelf.texts.order_of(from))
   }
 
   if next is some(span) { desk.go_to(span) }
 }
-
-fn order_of(span: Span) -> (Bool, Span) { (shelf.texts.is_earlier(span), span) }

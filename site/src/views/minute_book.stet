@@ -1,6 +1,7 @@
 import locale
-import ../minutes
+import ../minutes { Line }
 import ../state/shelf
+import ./math { Words }
 import ./tag { TagLink }
 
 pub view MinuteBook() {
@@ -13,19 +14,27 @@ pub view MinuteBook() {
   for day in @days key "{day.date}" {
     <section class="day">
       <h3>{locale.date(day.date, style: :full)}</h3>
-      for line in day.lines key (line.by, line.verb) {
-        <p>
-          <b>{line.by}</b> " {line.verb}"
-          for span in line.passages.sorted() key span {
-            " "
-            if shelf.survey.find(span) is some(mark) {
-              <TagLink mark={mark}/>
-            } else {
-              <s>{shelf.survey.addresses[span]}</s>
-            }
-          }
-        </p>
-      }
+      for i, line in day.lines key i { <Minute line={line}/> }
     </section>
   }
+}
+
+view Minute(line: Line) {
+  live spans = Set.of(line.passages.map(origin => shelf.survey.strands[origin].trail.span)).keys()
+
+  <p>
+    <b>{line.by}</b> " {line.verb}"
+    for span in @spans.sorted_by(span => shelf.texts.order_of(span)) key span {
+      " "
+      if shelf.survey.find(span) is some(mark) {
+        <TagLink mark={mark}/>
+      } else {
+        <s>{shelf.survey.address_at(span, shelf.texts)}</s>
+      }
+    }
+    if line.words is some(span) {
+      " on “" <Words list={shelf.texts.words_in(span)} is_inline={true}/>
+      "” in version {shelf.texts.number_of(span)}"
+    }
+  </p>
 }

@@ -1,5 +1,6 @@
-import test_tabs { css, open_blank_tab, open_tab }
-import ../helpers { mark_words, select }
+import test_tabs { css, open_blank_tab, open_tab, wait }
+import ../helpers { mark_words, open_as, select, take_in, word }
+import ../samples { reordered }
 
 with test_tabs
 
@@ -34,4 +35,33 @@ test "the minutes give a removed mark its own address" {
   tab.click("Remove the mark")
   tab.click("Minutes")
   expect tab.texts(css(".day p"))[..2] == ["Guest marked 8b′", "Guest removed 8b′"]
+}
+
+test "the minutes have each revision and each placing, and name passages as they're now known" {
+  set_time_limit(2m)
+  tab = open_as("Ada")
+  take_in(tab, reordered.replace("We also take", "We take").replace("its exponent", "the power"))
+  tab.click("earlier 3b on the map")
+  wait(1s)
+  tab.click("Remove the mark")
+  tab.click("earlier 23b on the map")
+  for (button, paragraph, text) in [
+    ("Select words for earlier 23b", 1, "referee."),
+    ("Place earlier 23b again", 5, "classical"),
+  ] {
+    wait(1s)
+    tab.click(button)
+    tab.click(word(paragraph, text))
+    tab.click("Place it here")
+  }
+
+  tab.click("Close the passage")
+  tab.click("Minutes")
+  expect tab.texts(css(".day p"))[..5] == [
+    "Ada took in version 2",
+    "Ada removed earlier 3b",
+    "Ada placed 5a on “We thank the referee.” in version 2",
+    "Ada placed 5a on “Two classical facts are needed.” in version 2",
+    "Emmy marked 5a 16a 17a 18a 19a 20a 21a 22a 23a 24a",
+  ]
 }
