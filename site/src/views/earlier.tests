@@ -39,7 +39,7 @@ test "a weakened lemma is labelled as earlier, in an export too, and can't be ch
   expect verdict(tab) == "Settled"
   select(tab, "13c")
   expect verdict(tab) == "Not checked"
-  expect tab.texts(css(".checks p")) == ["Lapsed after a revision or a placing: the check by Carl."]
+  expect tab.texts(css(".checks p")) == ["Carl’s check lapsed with a revision or a placing."]
   tab.click("I’ve checked this")
   expect verdict(tab) == "Waiting on checks"
 
@@ -73,7 +73,7 @@ test "a sentence that was cut can't be mistaken for the one that has its address
   tab.click("Remove the mark")
   select(tab, "13e")
   expect tab.has_text(css("blockquote"), "This contradiction proves")
-  expect tab.texts(css(".checks p")) == ["Lapsed after a revision or a placing: the check by Carl."]
+  expect tab.texts(css(".checks p")) == ["Carl’s check lapsed with a revision or a placing."]
   expect toned(tab, "doubted") == "12c 23b" and tab.count(css(".node.earlier")) == 0
 }
 

@@ -1,5 +1,6 @@
 import test_tabs { BrowserTab, css, open_blank_tab }
-import ../helpers { word }
+import ../helpers { take_in, word }
+import ../samples { mended }
 
 with test_tabs
 
@@ -35,4 +36,17 @@ test "widening the window keeps the selected passage" {
   tab.tap("Passage 2a")
   tab.resize(1280, 800)
   expect tab.texts(css(".notes h2")) == ["Theorem"] and tab.is_visible("2a on the map")
+}
+
+test "on a phone, a passage is placed by tapping, and the Changes tab fits" {
+  tab = open_phone()
+  take_in(tab, mended)
+  tab.tap("Not now")
+  tab.tap("Overview")
+  expect not tab.overflows_horizontally(css("html, .notes, .notes [role=tablist]"))
+  tab.tap(css(".notes [role=tab]:nth-child(5)"))
+  tab.tap("Select words for earlier 12c")
+  tab.tap(word(12, "appears"))
+  tab.tap("Place it here")
+  expect tab.texts(css(".notes > header .tag, .verdict strong")) == ["12c", "Objected to"]
 }

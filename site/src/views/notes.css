@@ -1,7 +1,11 @@
 /* Five tabs have to fit a narrow pane. */
-.topics:has(> :nth-child(5)) {
+.crowded {
   flex-wrap: wrap;
   justify-content: space-between;
   gap: 0 6px;
+}
+
+.crowded :global([role="tab"]) {
+  gap: 3px;
   font-size: 12.5px;
 }

@@ -37,7 +37,7 @@ pub view Overview() {
   <aside class="notes" aria-label="Overview" tabindex="-1">
     <tabs.Tabs
       id="topics"
-      class="topics"
+      class.crowded={@topics.size > 4}
       aria-label="Overview"
       items={@topics}
       selected={@topic}

@@ -55,7 +55,7 @@ test "the mended draft settles Lemma 4, once 12c is placed, resolved and checked
     "Not checked, supposing 12a",
   ]
   expect tab.texts(css(".checks p"))
-    == ["Lapsed after a revision or a placing: the check by Sophie."]
+    == ["Sophie’s check lapsed with a revision or a placing."]
   check(tab, ["12c", "12d"])
   tab.reload()
   expect verdicts(tab, ["11a"]) == ["Settled"]
@@ -145,7 +145,7 @@ test "a member who is a week behind still reaches version 2, whoever sends the f
   expect reader.texts(css(".bar-menu small")) == ["version 2"]
   expect verdicts(reader, ["9a", "6a", "12c"]) == ["Settled", "Objected to", "Objected to"]
   expect reader.texts(css(".checks p, .unseen")) == [
-    "Lapsed after a revision or a placing: the check by Bo.",
+    "Bo’s check lapsed with a revision or a placing.",
     "Ada resolved this without seeing all of it.",
   ]
 }
@@ -175,7 +175,7 @@ test "members who take in a revision apart agree on it, and it outlasts its vers
     select(tab, "12c")
     expect tab.texts(css("blockquote, .checks p, .byline b")) == [
       "appears twice",
-      "Lapsed after a revision or a placing: the check by Ada.",
+      "Ada’s check lapsed with a revision or a placing.",
       "Emmy",
       "Carl",
       "Emmy",

@@ -48,8 +48,9 @@ view Checks(mark: Mark) {
         "{listed(@lapsed)} checked it before its kind or links changed. "
       }
       if not @outdated.is_empty() {
-        "Lapsed after a revision or a placing: the "
-        "{if @outdated.size == 1 { "check" } else { "checks" }} by {listed(@outdated)}. "
+        "{listed(@outdated.map(name => "{name}’s"))} "
+        if @outdated.size == 1 { "check" } else { "checks" }
+        " lapsed with a revision or a placing. "
       }
       if mark.passage.needs_place {
         "It can’t be checked until it has a place."
