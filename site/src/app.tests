@@ -1,8 +1,9 @@
 import test_tabs { css, open_tab }
 import ./circle_file
-import ./helpers { select }
+import ./helpers { merge_file, select, take_in }
 import ./rules/entries { Act, Entry, Span }
 import ./rules/reading { Reading }
+import ./samples { mended, without_13e }
 import ./text/draft
 
 with test_tabs
@@ -10,9 +11,8 @@ with test_tabs
 const step = `For every prime $p \le \sqrt{2n}$, the estimate above shows that the next factor is `
   + `at most $\binom{2n}{n}$, as was claimed at the start of this section. `
 
-// Each paragraph has four steps. Each step uses the one before it and the very first.
-fn long_reading(paragraph_count: Int) -> Reading {
-  source = "# A long paper" + "\n\n{step.repeat(4)}".repeat(paragraph_count)
+// Each sentence is a step, which uses the one before it and the very first.
+fn long_reading(source: Str) -> Reading {
   spans = draft.parse(source).sentences()
   var acts = List<(Span, Act)>()
   for i, span in spans {
@@ -33,7 +33,8 @@ fn long_reading(paragraph_count: Int) -> Reading {
 test "a doubt spreads through a long draft of 600 passages" {
   set_time_limit(3m)
   tab = open_tab("/")
-  tab.add_file("long.json", "application/json", circle_file.write(long_reading(150)))
+  source = "# A long paper" + "\n\n{step.repeat(4)}".repeat(150)
+  tab.add_file("long.json", "application/json", circle_file.write(long_reading(source)))
   tab.click("Share")
   tab.drop_files(css(".drop-zone"), ["long.json"])
   tab.click("Not now")
@@ -51,6 +52,30 @@ test "a doubt spreads through a long draft of 600 passages" {
   expect 50.0 < tab.bounding_box("Passage 120d").y < 760.0
 }
 
+// It has 150 paragraphs of four steps, which all differ. `verb` is in every other one.
+fn numbered_steps(verb: Str) -> Text {
+  steps = List.filled_by(
+    600,
+    i => step.replace("shows", if i % 2 == 0 { "{i} {verb}" } else { "{i} shows" }),
+  )
+  "# A long paper\n\n" + steps.chunks(4).list().map(four => four.join("")).join("\n\n")
+}
+
+test "half of a long draft's 600 passages are reworded, and each is offered its sentence" {
+  set_time_limit(4m)
+  tab = open_tab("/")
+  merge_file(tab, circle_file.write(long_reading(numbered_steps("shows"))))
+  tab.click("Not now")
+  expect take_in(tab, numbered_steps("proves"))
+    == "300 passages are unchanged, and 300 need a place."
+  tab.click("Not now")
+  tab.click(css("[role=tab]:nth-child(5)"))
+  expect tab.texts(css(".offered small")).map(it => "earlier {it}") == tab.texts(css(".card .tag"))
+  tab.click("Accept the sentence for earlier 120c")
+  expect tab.texts(css(".notes > header .tag")) == ["120c"]
+    and tab.count(css(".node.earlier")) == 299
+}
+
 test "a damaged save is reported, and the page still opens" {
   tab = open_tab("/")
   tab.store_file("readings/damaged", "not JSON")
@@ -62,5 +87,15 @@ test "nothing that's done at random breaks the page" {
   set_time_limit(3m)
   tab = open_tab("/")
   select(tab, each("12c", "13f"))
+  tab.run_random_steps(60)
+}
+
+test "nothing that's done at random breaks a revision" {
+  set_time_limit(3m)
+  tab = open_tab("/")
+  take_in(tab, without_13e(mended))
+  tab.click("Not now")
+  tab.click(css("[role=tab]:nth-child(5)"))
+  tab.click(each("Accept the sentence for earlier 12c", "Select words for earlier 13e"))
   tab.run_random_steps(60)
 }

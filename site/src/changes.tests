@@ -1,5 +1,3 @@
-import ./rules/entries { Act }
-
 // Marks each sentence of the first text, and returns what's listed in the last and what's offered.
 fn changes_in(sources: [Text]) -> (List<Text>, List<Text>) {
   texts = Versions.of(sources[0], revisions: sources[1..])
