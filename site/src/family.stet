@@ -8,6 +8,12 @@ pub data Family { kept: Map<Text, Reading> }
 
 // A version, with all the work on the earlier ones, even what was done after it was taken in.
 pub fn Family.reading(self, key: Str) -> Reading {
+  claim result.draft == @kept[key].draft and result.revisions == @kept[key].revisions
+  claim every entry: Entry {
+    result.entries.has(entry)
+      == any _, other in @kept { other.leads_to(@kept[key]) and other.entries.has(entry) }
+  }
+
   own = @kept[key]
   earlier = @kept.values().filter(other => other.leads_to(own))
 

@@ -24,7 +24,8 @@ pub fn mark_words(tab: BrowserTab, words: Str) {
 
 // Selects some words of a revision of the sample.
 pub fn select_words(tab: BrowserTab, revision: Str, words: Str) {
-  at = draft.respaced(revision).find_bytes(words) else panic("the revision doesn't have those words")
+  at = draft.respaced(revision).find_bytes(words)
+    else panic("the revision doesn't have those words")
   start = sample_reading.draft.size + 1 + at
   drag_across(tab, start, start + words.size)
 }

@@ -39,7 +39,8 @@ fn Day.note(edit self, entry: Entry) {
     @lines.push(Line { by: entry.by, verb: "{verb} version {entry.version}", passages: [] })
   } else if entry.act is :place(words) {
     @lines.push(Line { by: entry.by, verb, passages: [entry.passage], words })
-  } else if edit @lines.first_where(line => line.by == entry.by and line.verb == verb) is some(line) {
+  } else if edit @lines.first_where(line => line.by == entry.by and line.verb == verb)
+      is some(line) {
     if not line.passages.has(entry.passage) { line.passages.push(entry.passage) }
   } else {
     @lines.push(Line { by: entry.by, verb, passages: [entry.passage] })

@@ -1,6 +1,7 @@
 // All that the page shows about a reading, worked out from its entries.
 import ./rules/addresses
 import ./rules/argument { Argument, Node, Standing }
+import ./rules/carrying
 import ./rules/entries { Basis, Entry, Span, have_distinct_ids, overlap }
 import ./rules/findings { Doubt }
 import ./rules/joined { Joined, Strand }
@@ -8,8 +9,8 @@ import ./rules/last_word
 import ./rules/links
 import ./rules/loops
 import ./rules/marked
-import ./rules/passage { Check, resolves }
-import ./rules/reading { Reading, passages_keep_their_places }
+import ./rules/passage { Check, Passage, resolves }
+import ./rules/reading { Reading, copies_agree, passages_keep_their_places }
 import ./rules/suppositions { Supposition }
 import ./rules/trails
 import ./text/draft { Draft }
@@ -49,17 +50,12 @@ pub type Survey {
   claim @marks.size == @argument.nodes.size
   claim every later, mark in @marks {
     mark.number == later and every earlier in 0..later {
-      marked.precedes(@marks[earlier].span, @marks[earlier].passage, mark.span, mark.passage)
+      @marks[earlier].span != mark.span
+        and marked.precedes(@marks[earlier].span, @marks[earlier].passage, mark.span, mark.passage)
     }
   }
   claim every top, mark in @marks { is_node_of(@marks, mark, @argument.nodes[top]) }
-  claim every mark in @marks {
-    if mark.passage.needs_place {
-      mark.address.starts_with("earlier ")
-    } else {
-      @addresses.get(mark.span) == mark.address
-    }
-  }
+  claim every mark in @marks { has_address(mark, @addresses) }
   // What's said of each mark, and each list of findings, is what the rules give for that argument.
   claim every top, mark in @marks { mark.standing == @argument.standing(top) }
   claim every top, mark in @marks { suppositions.are_carried(@suppositions, top, mark.supposing) }
@@ -89,17 +85,18 @@ spec fn is_node_of(marks: [Mark], mark: Mark, node: Node) -> Bool {
         == (0 <= other < marks.size
           and (max(mark.span.start, marks[other].span.start)
               < min(mark.span.end, marks[other].span.end)
-            or once_met(mark.passage, marks[other].passage)))
+            or marked.once_met(mark.passage, marks[other].passage)))
     })
     and mark.basis.kind == node.kind
     and are_spans_of(marks, node.uses, mark.basis.uses)
     and are_spans_of(marks, node.discharges, mark.basis.discharges)
 }
 
-// One of them needs a place, and they shared a word when both last had one.
-spec fn once_met(a: Joined, b: Joined) -> Bool {
-  (a.needs_place or b.needs_place) and any ours in a.strands {
-    any theirs in b.strands { ours.trail.meets(theirs.trail) }
+spec fn has_address(mark: Mark, given: Map<Span, Text>) -> Bool {
+  if mark.passage.needs_place {
+    mark.address.starts_with("earlier ")
+  } else {
+    given.get(mark.span) == mark.address
   }
 }
 
@@ -111,8 +108,9 @@ spec fn are_spans_of(marks: [Mark], numbers: [Int], spans: [Span]) -> Bool {
 
 pub fn Survey.of(reading: Reading, texts: Versions) -> Survey {
   // Each passage that the entries name is somewhere, with all that was said of it.
-  claim every origin: Span {
-    result.strands.get(origin)?.said == reading.replay().get(origin)
+  claim every origin: Span { result.strands.has(origin) == reading.replay().has(origin) }
+  claim every origin, strand in result.strands {
+    strand.origin == origin and reading.replay().get(origin) == strand.said
   }
 
   claim every origin, strand in result.strands {
@@ -123,12 +121,79 @@ pub fn Survey.of(reading: Reading, texts: Versions) -> Survey {
     last_word.is_fair_to(reading.entries, origin, strand.said)
   }
 
-  history = reading.history()
-  replayed = reading.replay()
+  claim is_carried(result, reading.history(), texts)
+  claim if texts.count() == 1 {
+    addresses.are_addresses_of(reading.replay().keys(), texts.latest().text, result.addresses)
+  }
+
+  // No passage is left out while an objection to it is unresolved.
+  claim every raised in reading.entries {
+    if raised.act is :object(_)
+        and every entry in reading.entries { not resolves(entry.act, raised.id) } {
+      result.strands.get(raised.passage) is some(strand)
+        and any mark in result.marks { mark.span == strand.trail.span }
+    }
+  }
+
+  surveyed(reading.history(), reading.replay(), texts)
+}
+
+// The marks are the passages that the entries leave marked, each on the words that it has come to.
+// In a first version, those are its own.
+spec fn is_carried(shown: Survey, history: [Entry], texts: Versions) -> Bool {
+  (every mark in shown.marks {
+    not mark.passage.is_removed and carrying.is_join(mark.span, mark.passage, shown.strands, texts)
+  })
+    and (every _, strand in shown.strands {
+      if not strand.said.is_removed {
+        any mark in shown.marks { mark.span == strand.trail.span }
+      }
+    })
+    and (every origin, strand in shown.strands {
+      trails.is_no_guess(origin, strand.trail, history, texts)
+    })
+    and if texts.count() == 1 {
+      every origin, strand in shown.strands {
+        strand.trail.span == origin and strand.trail.last_move is none
+      }
+    }
+}
+
+fn surveyed(history: [Entry], replayed: Map<Span, Passage>, texts: Versions) -> Survey {
+  claim every origin: Span { result.strands.has(origin) == replayed.has(origin) }
+  claim every origin, strand in result.strands {
+    strand.origin == origin and replayed.get(origin) == strand.said
+  }
+
+  claim is_carried(result, history, texts)
+  claim if texts.count() == 1 {
+    addresses.are_addresses_of(last_word.spans_in(history), texts.latest().text, result.addresses)
+  }
+
   traced = trails.trails_of(replayed.keys(), history, texts)
   strands = joined.strands_of(history, replayed, traced)
-  passages = joined.join_all(strands, texts)
   given = addresses.addresses_of(history, traced, texts)
+  Survey(joined.join_all(strands, texts), strands, given, texts)
+}
+
+fn Survey.new(
+  passages: Map<Span, Joined>,
+  take strands: Map<Span, Strand>,
+  take given: Map<Span, Text>,
+  texts: Versions,
+) -> Survey {
+  proved require every span, passage in passages { passage.needs_place == texts.is_earlier(span) }
+  claim identical(result.strands, old strands) and identical(result.addresses, old given)
+  claim every mark in result.marks {
+    not mark.passage.is_removed and passages.get(mark.span) == mark.passage
+  }
+
+  claim every span, passage in passages {
+    if not passage.is_removed {
+      any mark in result.marks { mark.span == span }
+    }
+  }
+
   found = marked.in_order(passages)
   argument = marked.argument_of(found)
   followed = suppositions.follow_all(argument)
@@ -139,8 +204,7 @@ pub fn Survey.of(reading: Reading, texts: Versions) -> Survey {
     invariant every i, mark in marks {
       mark.number == i
         and mark.span == found[i].span
-        and given.get(mark.span) is some(address)
-        and mark.address == addresses.labelled(address, mark.span, texts)
+        and has_address(mark, given)
         and mark.passage == found[i].passage
         and mark.basis == marked.basis_of(found, argument.nodes[i])
         and mark.standing == argument.standing(i)
@@ -188,10 +252,7 @@ pub fn Survey.find(self, span: Span) -> read Mark? {
   @marks.first_where(mark => mark.span == span)
 }
 
-// All that's on these words, whether or not it's still marked.
-pub fn Survey.strands_at(self, span: Span) -> List<Strand> {
-  @strands.values().filter(strand => strand.trail.span == span)
-}
+pub fn Survey.strands_at(self, span: Span) -> List<Strand> { joined.strands_at(span, @strands) }
 
 // The passages that need a place.
 pub fn Survey.waiting(self) -> List<Mark> { @marks.filter(mark => mark.passage.needs_place) }

@@ -3,6 +3,7 @@
 import ../text/draft { Draft }
 import ../text/versions { Versions }
 import ./entries { Entry, Span }
+import ./last_word
 import ./trails { Placing, Trail }
 
 // Some words that have an address. `at` is where in the history they were given it. While only one
@@ -15,12 +16,19 @@ pub fn addresses_of(
   followed: Map<Span, Trail>,
   texts: Versions,
 ) -> Map<Span, Text> {
+  claim if texts.count() == 1 {
+    are_addresses_of(last_word.spans_in(history), texts.latest().text, result)
+  }
+
   var addresses = Map<Span, Text>(), seats = List<Seat>()
-  for version in 1..=texts.count() {
-    seats = seats_in(version, seats, history, followed, texts)
-    for span, address in numbered(seats.map(seat => seat.span), texts.all[version - 1].text) {
-      addresses[span] = address
+  for version in 1..texts.count() + 1 {
+    invariant if version == 1 { seats.is_empty() }
+    invariant if texts.count() == 1 and version > 1 {
+      are_addresses_of(last_word.spans_in(history), texts.latest().text, addresses)
     }
+
+    seats = seats_in(version, seats, history, followed, texts)
+    give(edit addresses, seats.map(seat => seat.span), texts.all[version - 1].text)
   }
 
   addresses
@@ -34,11 +42,21 @@ fn seats_in(
   followed: Map<Span, Trail>,
   texts: Versions,
 ) -> List<Seat> {
+  claim result.all_distinct(seat => seat.span)
+  claim if texts.count() == 1 and version == 1 and before.is_empty() {
+    result.map(seat => seat.span) == last_word.spans_in(history)
+  }
+
   var waiting = Map<Int, List<Span>>()
   for seat in before { waiting.get_or_insert(seat.at, []).push(seat.span) }
 
   var seats = List<Seat>()
   for at, entry in history {
+    invariant seats.all_distinct(seat => seat.span)
+    invariant if texts.count() == 1 and version == 1 and before.is_empty() {
+      seats.map(seat => seat.span) == last_word.spans_in(history[..at])
+    }
+
     for from in waiting.get(at) else [] {
       if texts.carry(from, version) is some(span) {
         sit(edit seats, Seat { span, at, guest: from })
@@ -56,6 +74,11 @@ fn seats_in(
 }
 
 fn sit(edit seats: List<Seat>, wanted: Seat) {
+  spec spans = (old seats).map(seat => seat.span)
+  claim seats.map(seat => seat.span)
+    == if spans.has(wanted.span) { spans } else { spans + [wanted.span] }
+  claim if (old seats).all_distinct(seat => seat.span) { seats.all_distinct(seat => seat.span) }
+
   if edit seats.first_where(seat => seat.span == wanted.span) is some(seat) {
     if seat.guest != wanted.guest { seat.guest = none }
   } else {
@@ -65,6 +88,14 @@ fn sit(edit seats: List<Seat>, wanted: Seat) {
 
 // A passage that's placed again in the same sentence takes its address along, if that's its own.
 fn place(edit seats: List<Seat>, placing: Placing, at: Int, text: Draft) {
+  // Each seat keeps its address, and only the placed passage's own may change its words.
+  claim seats.size >= (old seats).size and every i, seat in old seats {
+    text.address_of(seats[i].span) == text.address_of(seat.span)
+      and (seats[i].span == seat.span or seat.guest == placing.from)
+  }
+
+  claim if (old seats).all_distinct(seat => seat.span) { seats.all_distinct(seat => seat.span) }
+
   if not seats.any(seat => seat.span == placing.to) {
     sentence = text.address_of(placing.to)
     if edit seats.last_where(
@@ -77,10 +108,10 @@ fn place(edit seats: List<Seat>, placing: Placing, at: Int, text: Draft) {
   sit(edit seats, Seat { span: placing.to, at, guest: placing.from })
 }
 
-fn numbered(spans: [Span], text: Draft) -> Map<Span, Text> {
-  claim if spans.all_distinct(span => span) { are_addresses_of(spans, text, result) }
+fn give(edit addresses: Map<Span, Text>, spans: [Span], text: Draft) {
+  claim if spans.all_distinct(span => span) { are_addresses_of(spans, text, addresses) }
 
-  var addresses = Map<Span, Text>(), counts = Map<Text, Int>()
+  var counts = Map<Text, Int>()
   for at, span in spans {
     invariant if spans.all_distinct(it => it) { are_addresses_of(spans[..at], text, addresses) }
     invariant every sentence: Text {
@@ -92,8 +123,6 @@ fn numbered(spans: [Span], text: Draft) -> Map<Span, Text> {
     addresses[span] = address + "′".repeat(count)
     count += 1
   }
-
-  addresses
 }
 
 // Each has its sentence's address, with a prime for each earlier one that begins in that sentence.
@@ -112,6 +141,8 @@ spec fn count_in(sentence: Text, spans: [Span], text: Draft) -> Int {
 // What a passage goes by. An earlier address mustn't be mistaken for one of this version's, or for
 // one of another earlier version's.
 pub fn labelled(address: Str, span: Span, texts: Versions) -> Text {
+  claim if texts.is_earlier(span) { result.starts_with("earlier ") } else { result == address }
+
   version = texts.number_of(span)
   if version == texts.count() { return address }
   if version == texts.count() - 1 {

@@ -1,6 +1,7 @@
 // Brings what was said of each passage into the version that's being read. Passages that have come
 // to the same words are one passage there.
 import ../text/versions { Versions }
+import ./carrying { have_same_words, is_faithful, is_join, is_unmoved, is_unrevised }
 import ./entries { Basis, Entry, Sight, Span }
 import ./kinds { Kind }
 import ./passage { Check, Passage, Thread }
@@ -37,6 +38,13 @@ pub fn strands_of(
   passages: Map<Span, Passage>,
   followed: Map<Span, Trail>,
 ) -> Map<Span, Strand> {
+  claim every origin: Span { result.has(origin) == passages.has(origin) }
+  claim every origin, strand in result {
+    strand.origin == origin
+      and passages.get(origin) == strand.said
+      and followed.get(origin) == strand.trail
+  }
+
   var marked_at = Map<Span, Int>()
   for at, entry in history {
     if entry.act is :mark(_) { marked_at[entry.passage] = at }
@@ -55,30 +63,32 @@ pub fn strands_of(
   strands
 }
 
-// The strands by where they are now.
-type Groups = Map<Span, List<Strand>>
-
 // Every passage by where it is now, including any that have been removed.
 pub fn join_all(strands: Map<Span, Strand>, texts: Versions) -> Map<Span, Joined> {
-  var groups = Map<Span, List<Strand>>()
-  for _, strand in strands { groups.get_or_insert(strand.trail.span, []).push(strand) }
+  claim every _, strand in strands { result.has(strand.trail.span) }
+  claim every span, passage in result { is_join(span, passage, strands, texts) }
 
   var joined = Map<Span, Joined>()
-  for span, group in groups { joined[span] = join(span, group, strands, groups, texts) }
+  for _, strand in strands {
+    invariant every span, passage in joined { is_join(span, passage, strands, texts) }
+
+    joined[strand.trail.span] = join(strand.trail.span, strands, texts)
+  }
+
   joined
 }
 
-fn join(
-  span: Span,
-  group: [Strand],
-  strands: Map<Span, Strand>,
-  groups: Groups,
-  texts: Versions,
-) -> Joined {
+fn join(span: Span, strands: Map<Span, Strand>, texts: Versions) -> Joined {
+  claim carrying.has_uses(span, result, strands)
+  claim carrying.has_discharges(result, strands)
+  claim carrying.has_checks(span, result, strands, texts)
+  claim is_join(span, result, strands, texts)
+
+  group = strands_at(span, strands)
   needs_place = texts.is_earlier(span)
-  uses = group.flat_map(strand => strand.said.uses).map(base => whereabouts(base, strands))
+  uses = whereabouts(group.flat_map(strand => strand.said.uses), strands)
   checks = group.flat_map(strand => {
-    strand.said.checks.filter_map(check => carried(check, strand.origin, span, groups, texts))
+    strand.said.checks.filter_map(check => carried(check, strand.origin, span, strands, texts))
   })
 
   Joined {
@@ -88,12 +98,28 @@ fn join(
     name: foremost(group.filter(strand => not strand.said.name.is_empty()))?.name else "",
     is_removed: group.all(strand => strand.said.is_removed),
     uses: uses.filter(base => base != span),
-    discharges: group
-      .flat_map(strand => strand.said.discharges)
-      .map(base => whereabouts(base, strands)),
+    discharges: whereabouts(group.flat_map(strand => strand.said.discharges), strands),
     threads: group.flat_map(strand => strand.said.threads),
     checks: if needs_place { [] } else { checks },
   }
+}
+
+// All that's on these words, whether or not it's still marked.
+pub fn strands_at(span: Span, strands: Map<Span, Strand>) -> List<Strand> {
+  claim every _, strand in strands {
+    if strand.trail.span == span { result.has(strand) }
+  }
+
+  claim every part in result {
+    part.trail.span == span and any _, strand in strands { strand == part }
+  }
+
+  var found = List<Strand>()
+  for _, strand in strands {
+    if strand.trail.span == span { found.push(strand) }
+  }
+
+  found
 }
 
 // The one that was marked last, of those that are still marked if any is.
@@ -101,18 +127,32 @@ fn foremost(group: [Strand]) -> Passage? {
   group.max_by(strand => (not strand.said.is_removed, strand.marked_at else -1))?.said
 }
 
-fn whereabouts(origin: Span, strands: Map<Span, Strand>) -> Span {
-  strands.get(origin)?.trail.span else origin
+fn whereabouts(origins: [Span], strands: Map<Span, Strand>) -> List<Span> {
+  claim every origin in origins { result.has(carrying.now_at(origin, strands)) }
+  claim every span in result {
+    any origin in origins { carrying.now_at(origin, strands) == span }
+  }
+
+  origins.map(origin => strands.get(origin)?.trail.span else origin)
 }
 
 // The check with the passages that it saw as they now stand, unless one of them has changed.
-fn carried(check: Check, origin: Span, span: Span, groups: Groups, texts: Versions) -> Check? {
+fn carried(
+  check: Check,
+  origin: Span,
+  span: Span,
+  strands: Map<Span, Strand>,
+  texts: Versions,
+) -> Check? {
+  claim if result is some(left) { is_faithful(check, origin, left, span, texts) }
+  claim if is_unrevised(check, origin, span, strands, texts) { result == check }
+
   sight = check.basis.sight else Sight { words: origin, turn: 0 }
-  if still_there(sight.words, sight, groups, texts) != span { return none }
+  if still_there(sight.words, sight, strands, texts) != span { return none }
   basis = Basis {
     kind: check.basis.kind,
-    uses: try all_still_there(check.basis.uses, sight, groups, texts),
-    discharges: try all_still_there(check.basis.discharges, sight, groups, texts),
+    uses: try all_still_there(check.basis.uses, sight, strands, texts),
+    discharges: try all_still_there(check.basis.discharges, sight, strands, texts),
     sight: none,
   }
 
@@ -120,19 +160,41 @@ fn carried(check: Check, origin: Span, span: Span, groups: Groups, texts: Versio
 }
 
 // A revision may have changed their order.
-fn all_still_there(seen: [Span], sight: Sight, groups: Groups, texts: Versions) -> List<Span>? {
-  found = seen.filter_map(span => still_there(span, sight, groups, texts))
+fn all_still_there(
+  seen: [Span],
+  sight: Sight,
+  strands: Map<Span, Strand>,
+  texts: Versions,
+) -> List<Span>? {
+  claim if result is some(now) {
+    have_same_words(seen, now, texts) and if texts.count() == 1 { now == seen }
+  }
+
+  claim if texts.count() == 1 and every span in seen { is_unmoved(span, strands) } {
+    result is not none
+  }
+
+  found = seen.filter_map(span => still_there(span, sight, strands, texts))
   if found.size < seen.size { return none }
   if texts.is_earlier(sight.words) { found.sorted() } else { found }
 }
 
 // Where a passage that a checker saw now stands, if each revision since has left it unchanged, and
 // no placing has moved it.
-fn still_there(seen: Span, sight: Sight, groups: Groups, texts: Versions) -> Span? {
+fn still_there(seen: Span, sight: Sight, strands: Map<Span, Strand>, texts: Versions) -> Span? {
+  claim if result is some(now) {
+    texts.wording_of(now) == texts.wording_of(seen) and if texts.count() == 1 { now == seen }
+  }
+
+  claim if texts.count() == 1 and is_unmoved(seen, strands) { result is not none }
+
   seen_on = texts.number_of(sight.words)
   var span = seen
   for version in seen_on + 1..=texts.count() { span = try texts.carry(span, version) }
 
-  group = try groups.get(span)
-  if group.any(strand => strand.trail.still_since() <= (seen_on, sight.turn)) { span } else { none }
+  has_stayed = strands.any((_, strand) => {
+    strand.trail.span == span and strand.trail.still_since() <= (seen_on, sight.turn)
+  })
+
+  if has_stayed { span } else { none }
 }

@@ -11,10 +11,21 @@ pub spec fn precedes(span: Span, passage: Joined, later_span: Span, later: Joine
 }
 
 // Two passages that shared a word still do, until both have a place.
-pub fn share_a_word(a_span: Span, a: Joined, b_span: Span, b: Joined) -> Bool {
+fn share_a_word(a_span: Span, a: Joined, b_span: Span, b: Joined) -> Bool {
+  claim result == (overlap(a_span, b_span) or once_met(a, b))
+
   overlap(a_span, b_span)
     or ((a.needs_place or b.needs_place)
       and a.strands.any(ours => b.strands.any(theirs => ours.trail.meets(theirs.trail))))
+}
+
+// One of them needs a place, and they shared a word when both last had one.
+pub spec fn once_met(a: Joined, b: Joined) -> Bool {
+  opaque
+
+  (a.needs_place or b.needs_place) and any ours in a.strands {
+    any theirs in b.strands { ours.trail.meets(theirs.trail) }
+  }
 }
 
 // The passages that are marked now, in the order of the draft.
@@ -27,7 +38,7 @@ pub fn in_order(passages: Map<Span, Joined>) -> List<Marked> {
     not marked.passage.is_removed and passages.get(marked.span) == marked.passage
   }
 
-  // So each comes once.
+  claim result.all_distinct(marked => marked.span)
   claim every later in 0..result.size {
     every earlier in 0..later {
       precedes(
@@ -65,12 +76,8 @@ pub fn argument_of(marks: [Marked]) -> Argument {
     every other: Int {
       node.overlaps.has(other)
         == (0 <= other < marks.size
-          and share_a_word(
-            marks[top].span,
-            marks[top].passage,
-            marks[other].span,
-            marks[other].passage,
-          ))
+          and (overlap(marks[top].span, marks[other].span)
+            or once_met(marks[top].passage, marks[other].passage)))
     }
   }
 
@@ -133,7 +140,7 @@ fn numbers_of(marks: [Marked], spans: [Span]) -> List<Int> {
 fn overlapping(marks: [Marked], span: Span, passage: Joined) -> List<Int> {
   claim every number in result { 0 <= number < marks.size }
   claim every number, marked in marks {
-    result.has(number) == share_a_word(span, passage, marked.span, marked.passage)
+    result.has(number) == (overlap(span, marked.span) or once_met(passage, marked.passage))
   }
 
   var numbers = List<Int>()

@@ -16,6 +16,11 @@ pub fn Reading.text(self) -> Str { @revisions.last() else @draft }
 
 // Whether `later` is this version of this draft, or comes from it.
 pub fn Reading.leads_to(self, later: Reading) -> Bool {
+  claim result
+    == (later.draft == @draft
+      and @revisions.size <= later.revisions.size
+      and every i, text in @revisions { later.revisions[i] == text })
+
   later.draft == @draft and later.revisions.starts_with(@revisions)
 }
 
@@ -39,9 +44,12 @@ const most_missing = 1_000_000
 // There's always a later turn to give to the next entry, in this version and in each earlier one.
 pub fn Reading.has_turns_left(self) -> Bool {
   @entries.all(entry => {
-    entry.turn <= most_missing
-      or entry.turn - most_missing <= @entries.count(other => other.version <= entry.version)
+    entry.turn <= most_missing or entry.turn - most_missing <= count_up_to(entry.version, @entries)
   })
+}
+
+fn count_up_to(version: Size, entries: [Entry]) -> Int {
+  entries.count(entry => entry.version <= version)
 }
 
 // `later` has any work on later versions that the author has, which the entry comes after too.
@@ -129,6 +137,13 @@ pub fn Reading.merge(edit self, theirs: Reading) {
 
   claim if succeeds and have_distinct_ids(theirs.entries) { @entries.size >= theirs.entries.size }
 
+  claim if succeeds
+      and have_distinct_ids(theirs.entries)
+      and (old self).has_turns_left()
+      and theirs.has_turns_left() {
+    @has_turns_left()
+  }
+
   known = Set.of(@entries)
   taken_ids = Set.of(@entries.map(entry => entry.id))
   added = theirs.entries.filter(entry => not known.has(entry))
@@ -136,6 +151,14 @@ pub fn Reading.merge(edit self, theirs: Reading) {
   @entries.append(added)
   prove if have_distinct_ids(theirs.entries) { theirs.entries.size <= @entries.size } by {
     pigeonhole(theirs.entries, entry => entry, @entries)
+  }
+
+  prove every entry in theirs.entries {
+    if have_distinct_ids(theirs.entries) {
+      count_up_to(entry.version, theirs.entries) <= count_up_to(entry.version, @entries)
+    }
+  } by {
+    no_fewer_up_to(entry.version, theirs.entries, @entries)
   }
 }
 

@@ -11,8 +11,15 @@ pub var chosen: Span? = none
 
 pub live selected: Mark? = if @chosen is some(span) { shelf.survey.find(span) } else { none }
 
-// An earlier version's words can't be marked. They may be in hand when a merge places their passage.
-pub live unmarked: Span? = if @selected is none and @chosen is some(span) and not shelf.texts.is_earlier(span) { span } else { none }
+// An earlier version's words can't be marked. They may be in hand when a merge places their
+// passage.
+pub live unmarked: Span? = if @selected is none
+    and @chosen is some(span)
+    and not shelf.texts.is_earlier(span) {
+  span
+} else {
+  none
+}
 
 // While this is on, a click on a passage links the selected one to it, or unlinks it.
 var wants_to_link = false
@@ -20,8 +27,22 @@ pub live linking: Mark? = if @wants_to_link { @selected } else { none }
 
 // While a passage is being placed, the words in hand are where it would go.
 var placed_origin: Span? = none
-pub live placing: Mark? = if @placed_origin is some(origin) and shelf.survey.strands.get(origin) is some(strand) { shelf.survey.find(strand.trail.span) } else { none }
-pub live new_place: Span? = if @chosen is some(span) and not shelf.texts.is_earlier(span) and @placing is some(mark) and mark.span != span { span } else { none }
+
+pub live placing: Mark? = if @placed_origin is some(origin)
+    and shelf.survey.strands.get(origin) is some(strand) {
+  shelf.survey.find(strand.trail.span)
+} else {
+  none
+}
+
+pub live new_place: Span? = if @chosen is some(span)
+    and not shelf.texts.is_earlier(span)
+    and @placing is some(mark)
+    and mark.span != span {
+  span
+} else {
+  none
+}
 
 // A narrow screen shows one of these at a time.
 pub table Side | label: Str {
@@ -47,7 +68,9 @@ task clear_desk {
 
 pub fn choose(span: Span) { (@chosen, @wants_to_link) = (span, false) }
 
-pub fn put_down() { (@chosen, @wants_to_link, @placed_origin) = (none, false, none) }
+pub fn put_down() {
+  (@chosen, @wants_to_link, @placed_origin) = (none, false, none)
+}
 
 // Selects a passage, and scrolls the draft to it.
 pub fn go_to(span: Span) {

@@ -88,7 +88,8 @@ pub fn sign_as(name: Str) { @saved_member.set(name) }
 
 pub data Spine { key id: Text, title: Text }
 
-pub live spines = @keys.sorted_by(key => position_of(key)).map(id => Spine { id, title: title_of(id) })
+pub live spines =
+  @keys.sorted_by(key => position_of(key)).map(id => Spine { id, title: title_of(id) })
 
 // The versions of a draft are listed together, in order.
 fn position_of(key: Str) -> (Int, Int) {
@@ -111,7 +112,9 @@ fn title_of(key: Str) -> Text {
     other.draft == found.draft and other.version() == version and not other.leads_to(found)
   })
 
-  if has_rival and found.entries.first_where(it => it.act is :revise and it.version == version) is some(entry) {
+  if has_rival
+      and found.entries.first_where(it => it.act is :revise and it.version == version)
+        is some(entry) {
     return "{title} (version {version}, taken in by {entry.by})"
   }
 

@@ -54,8 +54,19 @@ pub fn Versions.source_of(self, span: Span) -> read Version { @all[@number_of(sp
 
 pub fn Versions.words_in(self, span: Span) -> List<Word> { @source_of(span).text.words_in(span) }
 
+// What's compared, to say that two passages have the same words.
+pub fn Versions.wording_of(self, span: Span) -> [Text] { @source_of(span).wording.words_in(span) }
+
 // Where some words of the version before stand in version `into`, if they're unchanged.
 pub fn Versions.carry(self, span: Span, into: Int) -> Span? {
+  claim if result is some(found) {
+    @number_of(span) == into - 1
+      and @number_of(found) == into
+      and @wording_of(found) == @wording_of(span)
+  }
+
   if @number_of(span) != into - 1 { return none }
-  @source_of(span).wording.carry(span, @all[into - 1].wording)
+  found = try @source_of(span).wording.carry(span, @all[into - 1].wording)
+  if @number_of(found) != into { panic("a version's words are outside it") }
+  found
 }

@@ -8,6 +8,7 @@ data Units { spans: List<Span>, lines: List<Text>, by_line: Map<Text, List<Int>>
 
 // A draft's words, without its spacing or its emphasis.
 pub type Wording { spans: List<Span>, spellings: List<Text>, sentences: Units, paragraphs: Units }
+  claim @spellings.size == @spans.size
 
 pub fn Wording.of(text: Draft) -> Wording {
   var spans = List<Span>(), spellings = List<Text>()

@@ -54,8 +54,7 @@ test "the mended draft settles Lemma 4, once 12c is placed, resolved and checked
     "Waiting on checks",
     "Not checked, supposing 12a",
   ]
-  expect tab.texts(css(".checks p"))
-    == ["Sophie’s check lapsed with a revision or a placing."]
+  expect tab.texts(css(".checks p")) == ["Sophie’s check lapsed with a revision or a placing."]
   check(tab, ["12c", "12d"])
   tab.reload()
   expect verdicts(tab, ["11a"]) == ["Settled"]

@@ -5,7 +5,11 @@ import ../state/desk
 import ../survey { Mark }
 
 pub view Tag(mark: Mark, shows_name: Bool = false, tone: Str? = none) {
-  <span class="tag" class.earlier={mark.passage.needs_place} data-tone={tone else mark.standing.name}>
+  <span
+    class="tag"
+    class.earlier={mark.passage.needs_place}
+    data-tone={tone else mark.standing.name}
+  >
     <KindIcon kind={mark.passage.kind}/>
     <span>
       if shows_name { "{mark.label()}" } else { "{mark.address}" }

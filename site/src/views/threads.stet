@@ -93,7 +93,9 @@ pub view Message(post: Post) {
     <Avatar name={post.by}/>
     <p class="byline">
       <b>{post.by}</b> " " <RelativeTime at={post.at} is_past={true}/>
-      if post.version < shelf.texts.count() { <span class="version">", on version {post.version}"</span> }
+      if post.version < shelf.texts.count() {
+        <span class="version">", on version {post.version}"</span>
+      }
     </p>
     <p class="prose"><Prose source={post.text}/></p>
   </div>

@@ -38,7 +38,11 @@ view Checks(mark: Mark) {
   live outdated = mark.outdated_checkers()
 
   <div class="checks">
-    <button aria-pressed={@checkers.has(shelf.member)} disabled={mark.passage.needs_place} on.click={desk.toggle_check()}>
+    <button
+      aria-pressed={@checkers.has(shelf.member)}
+      disabled={mark.passage.needs_place}
+      on.click={desk.toggle_check()}
+    >
       <Icon name={icons.check}/>
       "I’ve checked this"
     </button>

@@ -44,3 +44,14 @@ pub proof fn passages_keep_their_places(before: Reading, after: Reading, added: 
 
   same_members_sorted(after.history(), before.history() + [added], (a, b) => comes_before(a, b))
 }
+
+proof fn no_fewer_up_to(version: Size, some_of: [Entry], all: [Entry]) {
+  require have_distinct_ids(some_of) and every entry in some_of { all.has(entry) }
+  claim count_up_to(version, some_of) <= count_up_to(version, all)
+
+  pigeonhole(
+    some_of.filter(entry => entry.version <= version),
+    entry => entry,
+    all.filter(entry => entry.version <= version),
+  )
+}
