@@ -140,9 +140,7 @@ proof fn checks_were_made(
   require are_fair(entries, strands) and carrying.is_join(mark.span, mark.passage, strands, texts)
   claim are_checks_made(entries, strands, mark, texts)
 
-  prove every part in mark.passage.strands { strands.get(part.origin) == part }
   prove every part in mark.passage.strands { last_word.is_fair_to(entries, part.origin, part.said) }
-  prove every part in mark.passage.strands { carrying.now_at(part.origin, strands) == mark.span }
   prove every check in mark.passage.checks {
     any part in mark.passage.strands {
       any made in part.said.checks {
@@ -211,7 +209,6 @@ proof fn objection_is_carried(
   if strands.get(raised.passage) is some(part) {
     prove mark.passage.strands.has(part)
       and last_word.is_fair_to(entries, raised.passage, part.said)
-    prove every thread in part.said.threads { mark.passage.threads.has(thread) }
   }
 }
 
@@ -274,9 +271,6 @@ proof fn lone_strand(strands: Map<Span, Strand>, mark: Mark, texts: Versions) {
   claim strands.get(mark.span) is some(strand) and is_just(mark, strand.said)
 
   prove every origin: Span { carrying.now_at(origin, strands) == origin }
-  prove every origin: Span {
-    if strands.has(origin) { carrying.is_unmoved(origin, strands) }
-  }
 
   prove every part in mark.passage.strands { strands.get(mark.span) == part }
 

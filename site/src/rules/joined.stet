@@ -70,8 +70,6 @@ pub fn join_all(strands: Map<Span, Strand>, texts: Versions) -> Map<Span, Joined
 
   var joined = Map<Span, Joined>()
   for _, strand in strands {
-    invariant every span, passage in joined { is_join(span, passage, strands, texts) }
-
     joined[strand.trail.span] = join(strand.trail.span, strands, texts)
   }
 

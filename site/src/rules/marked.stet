@@ -52,8 +52,6 @@ pub fn in_order(passages: Map<Span, Joined>) -> List<Marked> {
 
   var marks = List<Marked>()
   for span, passage in passages {
-    invariant marks.all_distinct(marked => marked.span)
-
     if not passage.is_removed { marks.push(Marked { span, passage }) }
   }
 

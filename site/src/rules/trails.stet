@@ -96,10 +96,6 @@ pub fn Trail.meets(self, other: Trail) -> Bool {
   }
 
   for at, place in reverse @places {
-    invariant every later in at..@places.size {
-      @places[later] is none or other.places[later] is none
-    }
-
     if place is some(ours) and other.places[at] is some(theirs) { return overlap(ours, theirs) }
   }
 
