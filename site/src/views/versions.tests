@@ -123,3 +123,49 @@ test "a LaTeX revision is converted, and its text opens it again as a new draft'
     expect toned(tab, "unchecked") == address and menu(tab).size == 3
   }
 }
+
+test "the Changes tab and a placing are put away with their version" {
+  set_time_limit(2m)
+  tab = open_as("Ada")
+  take_in(tab, mended)
+  tab.click(css("[role=tab]:nth-child(5)"))
+  tab.click("Select words for earlier 12c")
+  tab.press("escape")
+  expect tab.count(css(".dock")) == 0
+
+  tab.click("Select words for earlier 12c")
+  tab.click(word(12, "appears"))
+  choose_in_menu(tab, original)
+  expect tab.count(css(".dock")) == 0 and tab.texts(css("[aria-selected=true]")) == ["Doubts 3"]
+
+  tab.click("Minutes")
+  choose_in_menu(tab, second)
+  expect tab.texts(css(".day p"))[0] == "Ada took in version 2"
+  choose_in_menu(tab, "Remove this version…")
+  tab.click("Remove")
+  expect tab.texts(css(".day p"))[0].starts_with("Emmy marked") and menu(tab) == [original]
+}
+
+test "a first version can be removed, and its file then brings it back beside the open one" {
+  set_time_limit(3m)
+  (ada, bo) = (open_tab("/", browser: "ada"), open_as("Bo"))
+  start_draft(ada, "# Euclid\n\nThere are many primes.", "Ada")
+  ada.click(word(1, "many"))
+  ada.click("Claim")
+  send(ada, bo)
+  take_in(ada, "# Euclid\n\nHello. There are many primes.")
+  choose_in_menu(ada, "Euclid")
+  object_to(ada, "1a", "How many?")
+  choose_in_menu(ada, "Remove this version…")
+  ada.click("Remove")
+  choose_in_menu(ada, "Euclid (version 2)")
+  expect toned(ada, "doubted") == "1b" and menu(ada) == [original, "Euclid (version 2)"]
+
+  object_to(bo, "1a", "Which?")
+  send(bo, ada)
+  expect ada.is_visible("Merged 1 change from theirs.json.")
+  expect ada.texts(css(".bar-menu small")) == ["version 2"]
+    and ada.count(css(".doubt .message")) == 2
+  choose_in_menu(ada, "Euclid")
+  expect ada.count(css(".doubt .message")) == 2
+}
