@@ -298,3 +298,17 @@ test "a late placing on an earlier version reaches the next, unless it's been pl
   expect mark_at(third, "12c").checkers() == ["Bo"]
   expect survey_of(placed).find(words(placed, "appears twice"))?.outdated_checkers() == ["Bo"]
 }
+
+test "checking or unchecking an earlier version leaves a member's check of a later one" {
+  var first = copy sample_reading, revised = with_revision(sample_reading, mended)
+  place(edit revised, "12c", new_12c)
+  check(edit revised, "12d")
+  for _ in 0..3 { check(edit first, "12d") }
+  if each(true, false) { act_on(edit first, "12d", :uncheck) }
+  revised.merge(first)
+  expect mark_at(revised, "12d").checkers() == ["Ada"]
+
+  act_on(edit revised, "12d", :uncheck)
+  expect mark_at(revised, "12d").checkers().is_empty()
+  expect mark_at(revised, "12d").outdated_checkers() == ["Sophie"]
+}

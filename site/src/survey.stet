@@ -283,7 +283,7 @@ pub fn Mark.is_claim(self) -> Bool { @passage.kind is :assertion }
 // The members whose checks count.
 pub fn Mark.checkers(self) -> List<Text> {
   claim every name: Text {
-    result.has(name) == @passage.checks.has(Check { by: name, basis: @basis })
+    result.has(name) == any check in @passage.checks { check.by == name and check.basis == @basis }
   }
 
   names_on(@passage.checks.filter(check => check.basis == @basis))

@@ -84,9 +84,9 @@ pub proof fn nothing_settles_unchecked(reading: Reading, texts: Versions) {
 spec fn is_check_of(entry: Entry, mark: Mark, texts: Versions) -> Bool {
   entry.act is :check(seen)
     and carrying.is_faithful(
-      Check { by: entry.by, basis: seen },
+      Check { by: entry.by, basis: seen, version: entry.version },
       entry.passage,
-      Check { by: entry.by, basis: mark.basis },
+      Check { by: entry.by, basis: mark.basis, version: entry.version },
       mark.span,
       texts,
     )
@@ -252,8 +252,8 @@ spec fn is_just(mark: Mark, said: Passage) -> Bool {
     })
     and if every check in said.checks { check.basis.sight is none } {
       every by: Text {
-        mark.passage.checks.has(Check { by, basis: mark.basis })
-          == said.checks.has(Check { by, basis: mark.basis })
+        (any check in mark.passage.checks { check.by == by and check.basis == mark.basis })
+          == any check in said.checks { check.by == by and check.basis == mark.basis }
       }
     }
 }

@@ -117,7 +117,7 @@ pub spec fn is_faithful(
     and texts.wording_of(span) == texts.wording_of(made.basis.sight?.words else origin)
     and have_same_words(made.basis.uses, check.basis.uses, texts)
     and have_same_words(made.basis.discharges, check.basis.discharges, texts)
-    and if texts.count() == 1 and made.basis.sight is none { check == made }
+    and if texts.count() == 1 and made.basis.sight is none { check.basis == made.basis }
 }
 
 pub spec fn have_same_words(seen: [Span], now: [Span], texts: Versions) -> Bool {

@@ -154,7 +154,7 @@ fn carried(
     sight: none,
   }
 
-  Check { by: check.by, basis }
+  Check { ..check, basis }
 }
 
 // A revision may have changed their order.

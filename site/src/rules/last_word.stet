@@ -1,6 +1,6 @@
 // What a history of entries says about one passage: on each point, the last entry about it stands.
 // This is only for claims. It's written apart from `Passage.apply`, which it judges.
-import ./entries { Basis, Entry, Span, have_distinct_ids }
+import ./entries { Entry, Span, have_distinct_ids }
 import ./kinds { Kind }
 import ./passage { Check, Passage, Post, adds_to, closes, replaces, resolves, signed }
 
@@ -72,13 +72,16 @@ pub spec fn is_discharged_in(history: [Entry], span: Span, base: Span) -> Bool {
   is_discharged_in(history[..history.size - 1], span, base)
 }
 
-pub spec fn is_checked_in(history: [Entry], span: Span, by: Text, basis: Basis) -> Bool {
+pub spec fn is_checked_in(history: [Entry], span: Span, check: Check) -> Bool {
   last = history.last() else return false
-  if last.passage == span and last.by == by and last.act is :check(_) | :uncheck {
-    return last.act == :check(basis)
+  if last.passage == span
+      and last.by == check.by
+      and last.version >= check.version
+      and last.act is :check(_) | :uncheck {
+    return last.act == :check(check.basis) and last.version == check.version
   }
 
-  is_checked_in(history[..history.size - 1], span, by, basis)
+  is_checked_in(history[..history.size - 1], span, check)
 }
 
 // The passage has the mark, links, discharges and checks that the history leaves it with. Only an
@@ -95,7 +98,7 @@ pub spec fn has_marks_of(history: [Entry], span: Span, passage: Passage) -> Bool
       passage.discharges.has(base) == is_discharged_in(history, span, base)
     })
     and every check: Check {
-      passage.checks.has(check) == is_checked_in(history, span, check.by, check.basis)
+      passage.checks.has(check) == is_checked_in(history, span, check)
     }
 }
 

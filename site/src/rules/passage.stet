@@ -14,7 +14,7 @@ pub data Thread {
   resolutions: List<Entry> = [],
 }
 
-pub data Check { key by: Text, basis: Basis }
+pub data Check { by: Text, basis: Basis, version: Size }
 
 pub fn Thread.is_open(self) -> Bool { not @unseen.is_empty() }
 
@@ -35,9 +35,11 @@ pub type Passage {
   claim if @is_removed {
     every thread in @threads { thread.unseen.size == 0 }
   }
-  // A member has one check at most.
+  // A member has one check at most from each version.
   claim every later in 0..@checks.size {
-    every earlier in 0..later { @checks[earlier].by != @checks[later].by }
+    every earlier in 0..later {
+      @checks[earlier].by != @checks[later].by or @checks[earlier].version != @checks[later].version
+    }
   }
 
 pub fn Passage.new() -> Passage { Passage {} }
@@ -65,14 +67,16 @@ pub fn Passage.apply(edit self, entry: Entry) {
   }
 
   // A check is only made by checking, and withdrawn by unchecking or checking again, and never by
-  // anyone else.
+  // anyone else, or from an earlier version.
   claim every check: Check {
     @checks.has(check)
-      == if check.by == entry.by and entry.act is :check(_) | :uncheck {
-        entry.act == :check(check.basis)
-      } else {
-        (old @checks).has(check)
-      }
+      == if check.by == entry.by
+          and check.version <= entry.version
+          and entry.act is :check(_) | :uncheck {
+            entry.act == :check(check.basis) and entry.version == check.version
+          } else {
+            (old @checks).has(check)
+          }
   }
 
   // An objection opens a thread of its own, and nothing else does.
@@ -124,10 +128,10 @@ pub fn Passage.apply(edit self, entry: Entry) {
     :discharge(assumption) => if not @discharges.has(assumption) { @discharges.push(assumption) }
     :undischarge(assumption) => @discharges.retain(other => other != assumption)
     :check(basis) => {
-      @checks.retain(check => check.by != entry.by)
-      @checks.push(Check { by: entry.by, basis })
+      @checks.retain(check => check.by != entry.by or check.version > entry.version)
+      @checks.push(Check { by: entry.by, basis, version: entry.version })
     }
-    :uncheck => @checks.retain(check => check.by != entry.by)
+    :uncheck => @checks.retain(check => check.by != entry.by or check.version > entry.version)
     :revise | :place(_) => {}
     :object(text) =>
       @threads.push(Thread { id: entry.id, objection: post_of(entry, text), unseen: [entry.id] })
@@ -197,7 +201,7 @@ fn Thread.answer(edit self, entry: Entry) {
   require entry.thread() == @id
   claim @id == old @id and @objection == old @objection and is_answered(old self, entry, self)
 
-  // An old act can only have seen old resolutions, since its version couldn't read any others.
+  // An old act can only have seen old resolutions, since its build couldn't read any others.
   @resolutions.retain(earlier => match entry.act {
     :resolve_seen(_, seen) | :reopen_seen(_, seen) => not seen.has(earlier.id)
     :old_resolve(_) | :old_reopen(_) => earlier.act is not :old_resolve(_)

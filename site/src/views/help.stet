@@ -46,8 +46,8 @@ view HelpDialog() {
           <li><b>"Share. "</b>"Swap files with the other members, and merge them."</li>
           <li>
             <b>"Revise. "</b>
-            "Take in the author’s revision from the drafts menu. Unchanged passages keep their checks, "
-            "and Changes lists the others, for you to place."
+            "Take in the author’s revision from the drafts menu. The marks are carried over, and "
+            "Changes lists those whose words have changed, for you to place and check again."
           </li>
         </ol>
       </div>

@@ -12,7 +12,7 @@ pub proof fn copies_agree(ours: Reading, theirs: Reading) {
 }
 
 // What would hurt a member is to have their reply or reopening closed when no resolver had seen it.
-// Only a resolution that an earlier version saved is judged by where it comes.
+// Only a resolution that an earlier build saved is judged by where it comes.
 pub proof fn nothing_unseen_is_closed(reading: Reading, raised: Entry, answer: Entry) {
   require have_distinct_ids(reading.entries)
   require reading.entries.has(raised) and raised.act is :object(_)
