@@ -43,10 +43,10 @@ It's written in Stet, whose pages are experimental. This one has only been tried
 - A thread that a merge leaves open in this way says who resolved it without seeing all of it, and its
   mark comes back if it was removed. A closed one names each member who resolved it apart. A resolution
   is no longer named once someone who has seen it reopens the thread, or resolves it again.
-- A resolution that an earlier version saved doesn't say what it had seen, and is taken to have seen
+- A resolution that an older build saved doesn't say what it had seen, and is taken to have seen
   whatever is replayed before it. That order goes by how long a history each author had, and then
   by date.
-- A file that has another version of an entry you already have is refused whole, since one of the two
+- A file that has another form of an entry you already have is refused whole, since one of the two
   was edited by hand and the page can't tell which.
 - A post keeps its line breaks and blank lines, on the page and inside an export's quotation. A break
   inside a formula is only a space, as in TeX. Saved Markdown has `1\.` for a line's `1.`, and the like,
@@ -98,8 +98,9 @@ It's written in Stet, whose pages are experimental. This one has only been tried
 - The last placing stands, and one on a later version outranks any on an earlier. Whatever was said
   of the passage meanwhile goes with it.
 - Passages on the same words are one passage, with the links and threads of both. It has the kind that
-  either was last marked as. Placing one of them again parts them, within that version. Each then has
-  the links that were made meanwhile, and a new objection stays with the one that was there first.
+  either was last marked as. Placing one of them again parts them, but only in the version where they
+  were joined. Each then has the links that were made meanwhile, and a new objection stays with the one
+  that was there first.
 
 **Checks**
 
@@ -108,6 +109,8 @@ It's written in Stet, whose pages are experimental. This one has only been tried
 - Checks that were made before a passage is placed, or placed again, lapse in the same way, and don't
   come back if it's put back. A second placing on the very same words changes nothing, so two members
   who accept the same offer keep their checks.
+- A passage that another is placed on keeps its own checks, unless that gives it another kind or new
+  links. Checking or unchecking an earlier version leaves a member's check of a later one.
 - Rewording resolves no objection.
 
 ## The rules, and what's proved
@@ -122,11 +125,18 @@ ranking, where a doubt also crosses an overlap.
   doubt and in no loop. So nothing that's settled uses something that isn't. Any other
   passage's standing is the first of these that fits: objected to, resting on a doubt, circular, not
   checked, and waiting on checks.
-- **Checks.** A passage counts as checked exactly when someone checked it as it now stands. Only a
-  member's own checking or unchecking makes or withdraws their check.
+- **Checks.** A passage counts as checked only when someone checked it as it now stands, and in a first
+  version, exactly then. Only a member's own checking or unchecking makes or withdraws their check.
+- **Rewording.** A check never counts once its passage, or one that it directly uses or discharges, has
+  other words than the check records. Nothing is settled while it, or anything beneath it, has an
+  earlier version's words.
+- **Carrying.** A passage has the links, discharges and threads of all that have come to its words, and
+  no others, and the kind and name of one of them. Its words are those that it was marked on, or some
+  that a member placed a passage on. Where one needs a place, two passages share a word if they did in
+  the last version where both had a place.
 - **Kinds, links and discharges** are what the last entry about each says, in the replay's order,
-  which needn't be the clock's. A link counts while both ends are marked, and a discharge while it's
-  from a step or a claim to a temporary assumption.
+  which needn't be the clock's, before any passages are joined. A link counts while both ends are
+  marked, and a discharge while it's from a step or a claim to a temporary assumption.
 - **Temporary assumptions.** A passage is said to suppose one exactly when some chain of links leads
   down to it past no discharging step, and its verdict is then never just "Settled". "Never
   discharged" has exactly the claims that carry one and that none of its discharging steps rests on.
@@ -136,20 +146,24 @@ ranking, where a doubt also crosses an overlap.
 - **An export** has the claim and everything beneath it, once each, and nothing else. No passage comes
   before one that it rests on, unless the two are in a loop together. The author's order is only
   changed to put off a passage that rests on a later one.
-- **Objections.** Each has its own thread. No action, merge or replay loses or rewords one, only
-  resolving it closes it, and a passage can't be removed while one is open.
+- **Objections.** Each has its own thread. No action, merge, revision or placing loses or rewords one,
+  only resolving it closes it, and a passage can't be removed while one is open.
 - **Resolutions.** A thread is closed exactly when its objection, each reply and each reopening is
-  followed by a resolution that lists it as seen, or by an earlier version's. So in whatever order
+  followed by a resolution that lists it as seen, or by an older build's. So in whatever order
   files are swapped, a reply or a reopening that no resolver had keeps it open. The list for a
   resolution has just that thread's entries in the member's copy.
-- **Addresses.** No action changes a passage's address, even a removed one's.
+- **Addresses.** No action on a first version changes a passage's address, even a removed one's. That
+  of a passage that needs a place begins with "earlier".
 - **Merging** keeps every entry of both copies, and adds nothing else, unless it would give one id to
-  two entries. Then it's refused, and changes nothing. Copies with the same entries replay alike, so
-  the order in which files were swapped doesn't matter. A new entry comes after all that its author
-  had seen, whatever the clocks say.
+  two entries. Then it's refused, and changes nothing. Copies of a version with the same entries give
+  the same survey, so the order in which files were swapped doesn't matter. A new entry comes after
+  all that its author had seen in that version, whatever the clocks say.
+- **Versions.** A version is read with just the entries that were saved for it and for those that lead
+  to it. A file's share for an earlier version has none of the work on later ones.
 - **Files.** A file of a sound reading reads back unchanged, and one of any other is refused. Sound
-  means that the draft has a sentence, the ids all differ, each entry's passage is whole words of the
-  draft's paragraphs, and no entry's turn is absurdly high. A sound reading stays sound after a merge
+  means that each version has a sentence, the ids all differ, each entry's passage is whole words of its
+  own version's paragraphs or an earlier one's, a placing is on whole words of its own version, and no
+  entry's turn is absurdly high. A sound reading stays sound after a merge
   with another, and after an action on whole words that's given a new id.
 - **Removing a draft,** resetting the sample and discarding a damaged save each wait for a yes in a
   dialog.
@@ -159,11 +173,16 @@ Where the proofs stop:
 - They say nothing of a call that panics or never ends. No proof rules that out, even for the parser
   that tells the file's check where the words are.
 - The claims speak of shared text. That's a shared word in any sound reading.
+- The search for a passage's words in a revision isn't proved to find them, or to refuse a repeated
+  sentence. That the words it finds are the same is checked on every call. Which words count as the
+  same, whatever their spacing and emphasis, is only tested.
 - Loops come from a search that isn't proved. Its answer is checked on every call, and the check is
   proved to mean that each passage uses the next, and every circular passage is in some loop.
 - That replies and resolutions reach their threads, that copies replay alike, and that a new entry
   comes last and changes no address are proved for sound readings. What the browser itself has saved
   isn't checked for that.
+- That the last placing stands is proved for one passage and one version, and that a placing changes no
+  other address for one placing. Through a whole history, both are only tested.
 - That a passage takes its name, and that one whose objections are all resolved can be removed, is
   proved for one action, and only tested through a replay.
 - The proof about removing a draft rests on Stet's experimental model of a page. It doesn't say that
@@ -171,10 +190,16 @@ Where the proofs stop:
 
 The rest is only tested:
 
-- that a click records the right entry, on whole words, with a new id and with that list of what was
-  seen. After every event of every page test, the open reading is checked to be sound.
-- that a file is merged into the right draft, that a reading is saved and put together again with all
-  its entries, and that two tabs keep each other's work
+- that a click records the right entry, on whole words, with a new id, with that list of what was
+  seen, and with the words that a checker had in front of them. After every event of every page test,
+  the open reading is checked to be sound.
+- that a file is merged into the right drafts and versions, that a reading is saved and put together
+  again with all its entries, that removing a version leaves the others, and that two tabs keep each
+  other's work
+- that a later version keeps every check that it should, that placing again lapses checks for good, and
+  which kind and name two joined passages take. site/src/revision_model.tests compares most of that
+  with a slow model, and site/src/apart.tests has three members working on three versions at once.
+- the count before a revision is taken in, its refusal, and what Changes lists and offers
 - that an address names the right sentence and no other passage has it, the lists of what's in a
   passage's way, a trace, the objections that an export quotes, and the wording of verdicts and
   exports. site/src/model.tests compares most of that, and the findings, with a slow model.
@@ -185,9 +210,9 @@ The rest is only tested:
 
 - The page can't know how much an objector meant. One shared word is enough to put a passage in doubt,
   even if the objection is about other words, and a passage beside it that shares none is left alone.
-- Only a merge can change an address. Two members who mark different words of one sentence apart may
-  find one of them renamed by it, as may two tabs that haven't heard of each other. A reading from an
-  earlier version has its addresses changed once, where a mark had been removed.
+- Only a revision, a placing or a merge can change an address. Two members who mark different words of
+  one sentence apart may find one of them renamed by it, as may two tabs that haven't heard of each
+  other. A reading from an older build has its addresses changed once, where a mark had been removed.
 - "Unchanged" is about a passage's words, and not their meaning. It keeps its checks if a symbol is
   redefined elsewhere, if "Lemma 2" now names another lemma, or if it has moved into another proof. A
   change of emphasis alone isn't noticed, and nor is a change to a lead or a heading outside it.
@@ -202,28 +227,38 @@ The rest is only tested:
 - It reads a common part of TeX, and leaves other commands in sight. It drops emphasis from LaTeX,
   and a footnote runs on in its sentence. Its numbers may differ from the PDF's where a paper has
   chapters, appendices, `\setcounter`, subequations or lists numbered (i) or (a).
-- LaTeX is converted once, as a draft is started, and another version of the page may convert it
+- LaTeX is converted once, as a draft is started, and another build of the page may convert it
   differently. Files only merge if the text is the same, so one member should start the draft and
-  send its file round.
-- An earlier version's resolution can still close a reply or a reopening that its author never saw.
-  Earlier versions can't read a file or a save once it has a resolution or a reopening from this one.
-- An earlier version let in some hand-edited files that are now refused. A draft that took one in
-  isn't repaired. It still opens and saves a file with no warning, but that file is refused. The only
-  way back is to remove the draft, with any work that hasn't been shared, and merge a good copy.
+  send its file round. The same goes for a revision, except that its line breaks don't matter.
+- An older build's resolution can still close a reply or a reopening that its author never saw.
+  Older builds can't read a file or a save once it has a revision, and the oldest can't read a newer
+  resolution or reopening. They call such a save damaged, and offer to discard it.
+- An older build let in some hand-edited files that are now refused. A draft that took one in isn't
+  repaired. It still opens and saves a file with no warning, but that file is refused. The only way
+  back is to remove the draft and its versions, with any work that hasn't been shared, and merge a
+  good copy.
 - The keys choose a sentence or a marked passage. Part of a sentence, or several, needs a pointer.
 - The longest draft that's tested has 15,000 words and 600 passages. There it took a few seconds to
-  open, and about a second for an objection to shade nearly all of it.
+  open, and about a second for an objection to shade nearly all of it. With half of them
+  reworded, taking in the revision and opening Changes each took a few seconds.
 
 ## The code
 
-A reading is its draft and a list of signed entries, and all else is worked out from those. In
-site/src, rules/ has the proved rules, text/ reads drafts, map/ lays out the map, survey.stet gathers
-what's shown, state/ has the vars, and views/ draws them. rules/last_word.stet says what a replay has
-to give, and the lemmas are in the two proofs/ folders.
+A reading is its draft, any revisions and a list of signed entries, and all else is worked out from
+those. In site/src, rules/ has the proved rules, text/ reads drafts, map/ lays out the map,
+survey.stet gathers what's shown, state/ has the vars, and views/ draws them. rules/last_word.stet
+says what a replay has to give, and the lemmas are in the two proofs/ folders.
 
-Two things must always hold. A saved reading is never written over, since each action or merge is a
-record of its own (state/shelf.stet). And text/words.stet must go on splitting a text at the same
-places, or the files that members already have would be refused.
+The versions' texts are laid end to end, so a span says which version it's in. Entries name a passage
+by its origin, the words that it was first marked on. rules/trails.stet follows each origin to where it
+is now, rules/joined.stet makes one passage of those on the same words, and rules/carrying.stet says
+what that has to keep. recording.stet turns a member's action back into entries about origins, and
+family.stet shares work between the versions that a browser keeps.
+
+Three things must always hold. A saved reading is never written over, since each action or merge is a
+record of its own (state/shelf.stet). text/words.stet must go on splitting a text at the same places,
+or the files that members already have would be refused. And text/wording.stet must go on finding the
+same passages unchanged, since that's worked out afresh, and isn't in a file.
 
 The page uses Stet's look, icons, panes, zoomable, tabs, menus, dialogs, toasts, tooltips, combobox,
 shortcuts and uploads. It leaves these parts:
@@ -232,4 +267,6 @@ shortcuts and uploads. It leaves these parts:
   Each action has its opposite instead.
 - **MultiSelect** shows chips, and a link needs a row with its passage's words. It's a Combobox.
 - **extra/data_table.** Doubts and claims are cards in a fixed order, with no columns to sort.
+- **extra/diff_view** compares formatted text, and can't draw formulas. A placed passage shows both
+  its wordings whole.
 - **extra/tree_view.** An argument shares its lemmas and may have loops, so it isn't a tree.
