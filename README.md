@@ -159,7 +159,7 @@ ranking, where a doubt also crosses an overlap.
   the same survey, so the order in which files were swapped doesn't matter. A new entry comes after
   all that its author had seen in that version, whatever the clocks say.
 - **Versions.** A version is read with just the entries that were saved for it and for those that lead
-  to it. A file's share for an earlier version has none of the work on later ones.
+  to it. An earlier version that's taken out of a file has none of the work on later ones.
 - **Files.** A file of a sound reading reads back unchanged, and one of any other is refused. Sound
   means that each version has a sentence, the ids all differ, each entry's passage is whole words of its
   own version's paragraphs or an earlier one's, a placing is on whole words of its own version, and no

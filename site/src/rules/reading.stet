@@ -88,8 +88,8 @@ pub fn Reading.record(
   }
 
   // Only a file that was edited by hand can have a turn that's too high for this version.
-  in_reach = later.filter(entry => entry.turn - most_missing <= @entries.size)
-  last_turn = (@entries + in_reach).map(entry => entry.turn).max() else 0
+  in_reach = later.map(entry => entry.turn).filter(turn => turn - most_missing <= @entries.size)
+  last_turn = max(@entries.map(entry => entry.turn).max() else 0, in_reach.max() else 0)
   turn = Size.of(last_turn + 1) else last_turn
   @entries.push(Entry { id, turn, by, at, passage, act, version: @version() })
 }

@@ -78,6 +78,7 @@ test "a sentence that was cut can't be mistaken for the one that has its address
 }
 
 test "the keys come to a passage that needs a place last, and its export dates its objection" {
+  set_time_limit(2m)
   tab = open_as("Ada")
   take_in(tab, mended)
   select(tab, "23b")

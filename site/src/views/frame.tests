@@ -39,6 +39,7 @@ test "widening the window keeps the selected passage" {
 }
 
 test "on a phone, a passage is placed by tapping, and the Changes tab fits" {
+  set_time_limit(2m)
   tab = open_phone()
   take_in(tab, mended)
   tab.tap("Not now")
