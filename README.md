@@ -131,9 +131,9 @@ ranking, where a doubt also crosses an overlap.
   other words than the check records. Nothing is settled while it, or anything beneath it, has an
   earlier version's words.
 - **Carrying.** A passage has the links, discharges and threads of all that have come to its words, and
-  no others, and the kind and name of one of them. Its words are those that it was marked on, or some
-  that a member placed a passage on. Where one needs a place, two passages share a word if they did in
-  the last version where both had a place.
+  no others, though it never uses itself. It has the kind and the name of one of them. Its words are
+  those that it was marked on, or some that a member placed a passage on. Where one needs a place, two
+  passages share a word if they did in the last version where both had a place.
 - **Kinds, links and discharges** are what the last entry about each says, in the replay's order,
   which needn't be the clock's, before any passages are joined. A link counts while both ends are
   marked, and a discharge while it's from a step or a claim to a temporary assumption.
