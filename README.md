@@ -18,7 +18,8 @@ It's written in Stet, whose pages are experimental. This one has only been tried
 3. **Link** it to what it uses, and then **check** it or **raise an objection**.
 4. **Doubts** ranks the passages that have open objections, and **Trace it** shows one's reach in the
    draft and on the map. **Loose ends** has the loops, and the unused and undischarged assumptions.
-5. **Export** gives just the passages that lead to a claim, to read, print or save as Markdown.
+5. **Export** gives just the passages that lead to a claim, proof by proof, to read, print or save as
+   Markdown.
 6. **Share** saves the circle's file, and merges other members' files into yours. **Minutes** says
    who did what. Press `?` for the keys.
 7. **Take in a revision…**, in the drafts menu, carries the reading over to the author's new text.
@@ -62,6 +63,34 @@ It's written in Stet, whose pages are experimental. This one has only been tried
 - A removed mark keeps its links, checks and threads, which come back if those words are marked again.
 - Marks that begin in one sentence are 7b, 7b′, 7b′′ and so on. A removed mark keeps its address, and
   has it again if it comes back. A new mark takes the next one, so there may be gaps.
+
+## An export's headings
+
+A claim's *proof* is the steps and temporary assumptions that it rests on without going through another
+claim. The *reading order* is the author's, except that a passage is put off until after all that it
+rests on.
+
+- Assumptions and cited results come first, under "Given". That's left out if there are none.
+- Each claim then has a section, in reading order. It's headed "Proof of Lemma 3 (9a)", or "Proof of 9a"
+  if it has no name. "To prove:" and the claim's whole words follow, then its proof in reading order,
+  and then the claim.
+- A claim with no proof is headed "Lemma 3 (9a)" or "Claim 9a", and has no "To prove:".
+- An exported step or temporary assumption is treated as a claim. It's headed "Leading to 13b", or
+  "Leading to Induction hypothesis (12a)" if it has a name, and has no "To prove:".
+- The page, the print, the copy and the saved Markdown have the same headings and passages, in the same
+  order. In print, a heading is never the last thing on a page.
+
+Two rules outrank that layout: an export has each passage once, and none comes before one that it rests
+on, unless the two are in a loop together. They clash with it in three cases.
+
+- **A step that two proofs share** is only set out in the first. The Theorem's export has 8a under
+  Lemma 2, and Lemma 3's proof says that it uses 8a. A claim is still headed "Proof of" if all of its
+  proof has come earlier.
+- **An assumption or a cited result that rests on a step, a temporary assumption or a claim** has a
+  later "Given", straight after the last section that it needs. If that section needs it too, it stays
+  inside. If it's the passage that was exported, steps that are in no claim's proof are "Leading to" it.
+- **Claims in a loop** rest on each other's proofs. So a step that the loop rests on, and that isn't in
+  the loop, comes no later than the loop's first section, even if it's from another claim's proof.
 
 ## Revisions
 
