@@ -1,12 +1,16 @@
 // Just the passages that are needed to reach a claim, as something to read by itself.
 import ./changes
 import ./rules/order
+import ./rules/outline { Heading }
 import ./rules/passage { Post }
 import ./survey { Mark, Survey, listed }
 import ./text/versions { Versions }
-import ./text/words
+import ./text/words { Word }
 
-pub data Excerpt { title: Text, summary: Text, items: List<Item> }
+pub data Excerpt { title: Text, summary: Text, sections: List<Section> }
+
+// Only a claim's proof has words to prove.
+pub data Section { heading: Text, to_prove: List<Word>?, items: List<Item> }
 
 // `notes` says in sentences how the passage fits in.
 pub data Item { mark: Mark, notes: Text, objections: List<Objection> }
@@ -18,16 +22,22 @@ pub fn Excerpt.of(goal: Mark, found: Survey, texts: Versions) -> Excerpt {
   require found.argument.has(goal.number)
 
   // It has the goal and all that it rests on, as the survey has them, and nothing else.
-  claim every item in result.items {
-    found.argument.has(item.mark.number) and item.mark == found.marks[item.mark.number]
+  claim every section in result.sections {
+    every item in section.items {
+      found.argument.has(item.mark.number) and item.mark == found.marks[item.mark.number]
+    }
   }
 
   claim every base in 0..found.marks.size {
-    (any item in result.items { item.mark.number == base })
-      == found.argument.links.leads(goal.number, base, [])
+    (any section in result.sections {
+      any item in section.items { item.mark.number == base }
+    }) == found.argument.links.leads(goal.number, base, [])
   }
 
-  claim order.is_readable(found.argument, result.items.map(item => item.mark.number))
+  claim outline.is_readable(
+    found.argument,
+    result.sections.map(section => section.items.map(item => item.mark.number)),
+  )
 
   route = found.marks_at(order.route_to(found.argument, goal.number))
   total = found.marks.size.with_noun("marked passage", "marked passages")
@@ -37,11 +47,29 @@ pub fn Excerpt.of(goal: Mark, found: Survey, texts: Versions) -> Excerpt {
     title: "{name} and what it rests on",
     summary: "It takes {route.size} of the {total} in {version}“{texts.latest().text.title()}”. "
       + "Where it stands: {found.verdict(goal).lower_ascii()}.",
-    items: route.map(mark => Item {
-      mark,
-      notes: notes_on(mark, found, route, texts),
-      objections: objections_under(mark, found, route, texts),
+    sections: outline.sections_of(found.argument, goal.number).map(section => Section {
+      heading: wording_of(section.heading, found),
+      to_prove: if section.heading is :proof_of(head) {
+        some(texts.words_in(found.marks[head].span))
+      } else {
+        none
+      },
+      items: found.marks_at(section.passages).map(mark => Item {
+        mark,
+        notes: notes_on(mark, found, route, texts),
+        objections: objections_under(mark, found, route, texts),
+      }),
     }),
+  }
+}
+
+fn wording_of(heading: Heading, found: Survey) -> Text {
+  match heading {
+    :given => "Given"
+    :proof_of(head) => "Proof of {found.marks[head].label()}"
+    :statement(head) if found.marks[head].is_named => found.marks[head].label()
+    :statement(head) => "Claim {found.marks[head].address}"
+    :leading_to(head) => "Leading to {found.marks[head].label()}"
   }
 }
 
@@ -93,11 +121,15 @@ pub fn Item.heading(self) -> Text {
 
 pub fn Excerpt.markdown(self, texts: Versions) -> Text {
   var paragraphs: List<Text> = ["# {spelled(@title)}", spelled(@summary)]
-  for item in @items {
-    quote = words.markdown(texts.words_in(item.mark.span))
-    paragraphs.push("**{item.mark.address} · {spelled(item.heading())}.** {quote}")
-    paragraphs.push("*{spelled(item.notes)}*")
-    for objection in item.objections { paragraphs.push(objection.quotation()) }
+  for section in @sections {
+    paragraphs.push("## {spelled(section.heading)}")
+    if section.to_prove is some(stated) { paragraphs.push("To prove: {words.markdown(stated)}") }
+    for item in section.items {
+      quote = words.markdown(texts.words_in(item.mark.span))
+      paragraphs.push("**{item.mark.address} · {spelled(item.heading())}.** {quote}")
+      paragraphs.push("*{spelled(item.notes)}*")
+      for objection in item.objections { paragraphs.push(objection.quotation()) }
+    }
   }
 
   paragraphs.join("\n\n") + "\n"

@@ -235,7 +235,7 @@ fn expect_same(model: Model, reading: Reading) {
       == model.named(others.filter(base => model.checkers(base).is_empty()))
 
     excerpt = Excerpt.of(mark, shown, texts)
-    expect addresses_of(excerpt.items.map(item => item.mark)).sorted()
+    expect addresses_of(excerpt.sections.flat_map(it => it.items.map(item => item.mark))).sorted()
       == model.named(needed).sorted()
     for part in excerpt.markdown(texts).split_text("\n\n**").list()[1..] {
       base = needed.first_where(it => part.starts_with("{model.address(it)} ")) else panic("extra")

@@ -40,7 +40,8 @@ test "an export quotes an objection to words of one of its passages, and gains n
   select(tab, "7a")
   tab.click("Export")
   expect tab.texts(css(".export .tag")) == ["3a", "4c", "8a", "8b", "7a"]
-  expect tab.texts(css(".export li:nth-child(4) .objection")) == ["Guest objects to 8b′: Why?"]
+  expect tab.texts(css(".export ol:nth-of-type(2) li:nth-child(2) .objection"))
+    == ["Guest objects to 8b′: Why?"]
   expect tab.count(css(".objection")) == 1
 
   tab.click("Download Markdown")

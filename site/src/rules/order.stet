@@ -6,14 +6,18 @@ part proofs/order
 
 pub spec fn is_readable(argument: Argument, route: [Int]) -> Bool {
   route.all(passage => argument.has(passage)) and every later in 0..route.size {
-    every earlier in 0..later { may_precede(argument, route[earlier], route[later]) }
+    every earlier in 0..later { is_in_order(argument, route[earlier], route[later]) }
   }
 }
 
-spec fn may_precede(argument: Argument, first: Int, second: Int) -> Bool {
+// A reader never meets a passage twice, or before something that it rests on unless they share a loop.
+pub spec fn may_precede(argument: Argument, first: Int, second: Int) -> Bool {
   first != second
-    // A reader never meets a passage before something that it rests on, unless they share a loop.
     and (not argument.links.leads(first, second, []) or argument.links.leads(second, first, []))
+}
+
+spec fn is_in_order(argument: Argument, first: Int, second: Int) -> Bool {
+  may_precede(argument, first, second)
     // The author's order is only changed for a passage that rests on one that's as late as `first`.
     and (first < second
       or any base in first..argument.nodes.size { argument.links.leads(second, base, []) })

@@ -6,6 +6,23 @@ import ./order
 pub type Heading = given | proof_of(Int) | statement(Int) | leading_to(Int)
 pub data Section { heading: Heading, passages: List<Int> }
 
+// The passages of each section, in turn. Inside a section they're in reading order, apart from a
+// last one that closes a loop.
+pub spec fn is_readable(argument: Argument, sections: [List<Int>]) -> Bool {
+  every later, passages in sections {
+    passages.size > 0
+      and argument.has(passages[passages.size - 1])
+      and order.is_readable(argument, passages[..passages.size - 1])
+      and (argument.is_in_loop(passages[passages.size - 1]) or order.is_readable(argument, passages))
+      and every at, second in passages {
+        passages[..at].all(first => order.may_precede(argument, first, second))
+          and every earlier in 0..later {
+            sections[earlier].all(first => order.may_precede(argument, first, second))
+          }
+      }
+  }
+}
+
 pub fn sections_of(argument: Argument, goal: Int) -> List<Section> {
   require argument.has(goal)
 

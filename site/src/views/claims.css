@@ -38,7 +38,7 @@ header {
     max-height: 92dvh;
   }
 
-  ol {
+  .passages {
     overflow: auto;
   }
 }
@@ -58,10 +58,24 @@ h2 {
   margin: 0;
 }
 
-.export ol {
+.passages {
   margin: 12px 0 0;
   padding-top: 14px;
   border-block: 1px solid var(--border);
+}
+
+h3 {
+  margin: 0 0 10px;
+  font: 600 19px/1.3 var(--font-serif);
+  overflow-wrap: anywhere;
+}
+
+ol + h3 {
+  margin-top: 26px;
+}
+
+.export .to-prove {
+  margin: -4px 0 12px;
 }
 
 ol li {

@@ -3,10 +3,11 @@ import browser
 import icons { Icon }
 import widgets/dialog
 import widgets/toasts
-import ../excerpt { Excerpt }
+import ../excerpt { Excerpt, Item }
 import ../rules/entries { Span }
 import ../state/shelf
 import ../survey { Mark }
+import ../text/words
 import ./math { Prose, Words }
 import ./passage_row { PassageRow }
 import ./tag { Tag }
@@ -65,22 +66,18 @@ view ExcerptView(excerpt: Excerpt) {
     </button>
   </header>
   <p class="muted summary">{excerpt.summary}</p>
-  <ol tabindex="0" aria-label="Passages">
-    for item in excerpt.items key item.mark.span {
-      <li>
-        <Tag mark={item.mark}/>
-        <div>
-          <p class="prose">
-            <b>"{item.heading()}. "</b><Words list={shelf.texts.words_in(item.mark.span)}/>
-          </p>
-          <p class="muted fit">{item.notes}</p>
-          for objection in item.objections key objection.post.id {
-            <p class="objection">"{objection.lead} " <Prose source={objection.post.text}/></p>
-          }
-        </div>
-      </li>
+  <div class="passages" role="region" tabindex="0" aria-label="Passages">
+    for i, section in excerpt.sections key i {
+      // A name may have formulas and stars in it, which are read just as they are for the Markdown.
+      <h3><Words list={words.split(section.heading, 0)} is_inline={true}/></h3>
+      if section.to_prove is some(stated) {
+        <p class="prose to-prove"><i>"To prove: "</i><Words list={stated}/></p>
+      }
+      <ol>
+        for item in section.items key item.mark.span { <ItemRow item={item}/> }
+      </ol>
     }
-  </ol>
+  </div>
   <footer>
     <button on.click={Window.print()}><Icon name={icons.printer}/>"Print"</button>
     <button on.click={copy_text(excerpt.markdown(shelf.texts))}>
@@ -90,6 +87,21 @@ view ExcerptView(excerpt: Excerpt) {
       <Icon name={icons.download}/>"Download Markdown"
     </button>
   </footer>
+}
+
+view ItemRow(item: Item) {
+  <li>
+    <Tag mark={item.mark}/>
+    <div>
+      <p class="prose">
+        <b>"{item.heading()}. "</b><Words list={shelf.texts.words_in(item.mark.span)}/>
+      </p>
+      <p class="muted fit">{item.notes}</p>
+      for objection in item.objections key objection.post.id {
+        <p class="objection">"{objection.lead} " <Prose source={objection.post.text}/></p>
+      }
+    </div>
+  </li>
 }
 
 action copy_text(text: Text) {

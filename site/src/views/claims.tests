@@ -18,22 +18,25 @@ test "the theorem's export has each lemma after its proof, and none of the conse
   select(tab, "2a")
   tab.click("Export")
   expect tab.texts(css(".export .tag")).join(" ")
-    == "3a 4b 4c 6a 6b 5a 8a 8b 7a 10a 10b 9a 12a 12b 12c 12d 12e 11a 13a 13b 13c 13d 13e 13f 14a 14b 2a"
+    == "3a 4b 4c 14a 6a 6b 5a 8a 8b 7a 10a 10b 9a 12a 12b 12c 12d 12e 11a 13a 13b 13c 13d 13e 13f 14b 2a"
 }
 
 test "an export says which of its passages go round in a loop" {
   tab = open_tab("/")
   select(tab, "22a")
   tab.click("Export")
-  expect tab.texts(css(".export .tag")).join(" ") == "17a 18a 19a 20a 21a 23a 23b 22a"
+  expect tab.texts(css(".export .tag")).join(" ") == "17a 19a 18a 21a 20a 23a 23b 22a"
   expect tab.count(css(".fit"), showing: "Part of a loop.") == 4
 }
 
 const lemma_4_export = [
   "# Lemma 4 and what it rests on",
   "It takes 7 of the 38 marked passages in “A prime between n and 2n”. Where it stands: rests on a doubt.",
+  "## Given",
   `**4b · Cited result: Binomial theorem.** By the binomial theorem, the coefficients $\binom{m}{k}$ add up to $2^m$.`,
   "*Settled.*",
+  "## Proof of Lemma 4 (11a)",
+  `To prove: The product of the primes up to $x$ is at most $4^x$.`,
   `**12a · Temporary assumption: Induction hypothesis.** Suppose inductively that the bound holds below an odd prime $x = 2m + 1$.`,
   "*Settled.*",
   `**12b · Step.** Every prime with $m + 1 < p \le x$ divides $M = \binom{2m+1}{m}$.`,

@@ -45,11 +45,16 @@ test "a weakened lemma is labelled as earlier, in an export too, and can't be ch
 
   tab.click("Export")
   expect tab.texts(css(".export .tag")) == ["3a", "4c", "8a", "8b", "earlier 7a", "13c"]
-  expect tab.has_text(css(".export li:nth-child(5)"), note)
+  expect tab.texts(css(".export h3"))
+    == ["Given", "Proof of Lemma 2 (earlier 7a)", "Leading to 13c"]
+  expect tab.has_text(css(".export ol:nth-of-type(2) li:nth-child(3)"), note)
   tab.click("Download Markdown")
   file = tab.downloads()[0].text()
   expect file.contains("**earlier 7a · Claim: Lemma 2.**")
     and file.contains(`$p^r \le 2n$.` + "\n\n*{note}")
+  expect file.contains(
+    `(earlier 7a)` + "\n\n" + `To prove: If a prime power $p^r$ divides $N$, then $p^r \le 2n$.`
+  )
   expect file.contains("passages in version 2 of") and file.contains("Uses Lemma 2 (earlier 7a).")
 }
 
