@@ -1,3 +1,4 @@
+import ./rules/entries { Span }
 import ./rules/reading { Reading }
 import ./text/latex
 
@@ -81,4 +82,21 @@ test "each line of an objection is a line of its own in the quotation" (middle: 
       expect line.ends_with("  ")
     }
   }
+}
+
+test "a claim of several sentences, a display and two paragraphs is to be proved whole" {
+  claimed = "Let $n > 1$. Then $$2*3 < n^3,$$ as 2*3 is small.\n\nSo is $5$."
+  source = "{claimed}\n\nCount."
+  texts = Versions.of(source)
+  goal = Span { start: 0, end: claimed.size }
+  step = Span { start: claimed.size + 2, end: source.size }
+  var reading = Reading { draft: source }
+  reading.record(goal, :mark(:assertion), "1", "Ann", Moment.from_ms(0))
+  reading.record(step, :mark(:step), "2", "Ann", Moment.from_ms(0))
+  reading.record(goal, :link(step), "3", "Ann", Moment.from_ms(0))
+  found = Survey.of(reading, texts)
+  expect Excerpt.of(found.marks[0], found, texts)
+    .markdown(texts)
+    .lines()
+    .has(`To prove: Let $n > 1$. Then $$2*3 < n^3,$$ as 2\*3 is small. So is $5$.`)
 }
