@@ -47,6 +47,12 @@ header {
   button {
     display: none;
   }
+
+  h3,
+  .to-prove {
+    break-inside: avoid;
+    break-after: avoid;
+  }
 }
 
 h2 {

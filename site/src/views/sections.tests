@@ -171,3 +171,16 @@ test "a cited result that rests on a lemma is given after it" {
   mark_as(tab, "13c", "Cited result")
   expect outline(tab, "13c") == "Given | 3a | 4c | {lemma_2} | Given | 13c"
 }
+
+test "the print has the page's headings and passages, all unrolled, and none of the draft's" {
+  tab = open_tab("/")
+  select(tab, "2a")
+  tab.click("Export")
+  shown = tab.texts(css(".export :is(h2, h3, .to-prove, li)"))
+  expect tab.is_visible(css("#paper"))
+  tab.set_printing(true)
+  expect tab.texts(css(".export :is(h2, h3, .to-prove, li)")) == shown
+  expect not tab.is_visible(css("#paper"))
+  (all, last) = (tab.bounding_box(css(".passages")), tab.bounding_box(css(".export ol:last-child")))
+  expect last.y + last.height <= all.y + all.height
+}
