@@ -39,7 +39,29 @@ pub fn Excerpt.of(goal: Mark, found: Survey, texts: Versions) -> Excerpt {
     result.sections.map(section => section.items.map(item => item.mark.number)),
   )
 
+  // Its sections are the outline's, and just the proofs have "To prove:".
+  spec planned = outline.sections_of(found.argument, goal.number)
+  claim result.sections.size == planned.size and every i, section in result.sections {
+    section.items.map(item => item.mark.number) == planned[i].passages
+      and (section.to_prove is not none) == (planned[i].heading is :proof_of(_))
+  }
+
+  // "To prove:" has all the words of the claim that its heading names, which closes the section.
+  claim every section in result.sections {
+    if section.to_prove is some(stated) {
+      section.items.last() is some(item)
+        and item.mark.passage.kind is :assertion
+        and section.heading == "Proof of {item.mark.label()}"
+        and stated == texts.words_in(item.mark.span)
+    }
+  }
+
   route = found.marks_at(order.route_to(found.argument, goal.number))
+  outlined = outline.sections_of(found.argument, goal.number)
+  sections = outlined.map(section => Section.of(section, found, route, texts))
+  prove sections.map(section => section.items.map(item => item.mark.number))
+    == outlined.map(section => section.passages)
+
   total = found.marks.size.with_noun("marked passage", "marked passages")
   name = if goal.is_named and not goal.passage.needs_place { goal.title } else { goal.label() }
   version = if texts.count() > 1 { "version {texts.count()} of " } else { Text("") }
@@ -47,18 +69,32 @@ pub fn Excerpt.of(goal: Mark, found: Survey, texts: Versions) -> Excerpt {
     title: "{name} and what it rests on",
     summary: "It takes {route.size} of the {total} in {version}“{texts.latest().text.title()}”. "
       + "Where it stands: {found.verdict(goal).lower_ascii()}.",
-    sections: outline.sections_of(found.argument, goal.number).map(section => Section {
-      heading: wording_of(section.heading, found),
-      to_prove: if section.heading is :proof_of(head) {
-        some(texts.words_in(found.marks[head].span))
-      } else {
-        none
-      },
-      items: found.marks_at(section.passages).map(mark => Item {
-        mark,
-        notes: notes_on(mark, found, route, texts),
-        objections: objections_under(mark, found, route, texts),
-      }),
+    sections,
+  }
+}
+
+fn Section.of(outlined: outline.Section, found: Survey, route: [Mark], texts: Versions) -> Section {
+  proved require outlined.passages.all(number => found.argument.has(number))
+  claim result.items.map(item => item.mark.number) == outlined.passages
+  claim every i, item in result.items { identical(item.mark, found.marks[outlined.passages[i]]) }
+  claim if outlined.heading is :proof_of(head) {
+    result.heading == "Proof of {found.marks[head].label()}"
+      and result.to_prove == some(texts.words_in(found.marks[head].span))
+  } else {
+    result.to_prove is none
+  }
+
+  Section {
+    heading: wording_of(outlined.heading, found),
+    to_prove: if outlined.heading is :proof_of(head) {
+      some(texts.words_in(found.marks[head].span))
+    } else {
+      none
+    },
+    items: found.marks_at(outlined.passages).map(mark => Item {
+      mark,
+      notes: notes_on(mark, found, route, texts),
+      objections: objections_under(mark, found, route, texts),
     }),
   }
 }

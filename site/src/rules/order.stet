@@ -10,13 +10,14 @@ pub spec fn is_readable(argument: Argument, route: [Int]) -> Bool {
   }
 }
 
-// A reader never meets a passage twice, or before something that it rests on unless they share a loop.
+// A reader never meets a passage twice, or before something that it rests on unless they share a
+// loop.
 pub spec fn may_precede(argument: Argument, first: Int, second: Int) -> Bool {
   first != second
     and (not argument.links.leads(first, second, []) or argument.links.leads(second, first, []))
 }
 
-spec fn is_in_order(argument: Argument, first: Int, second: Int) -> Bool {
+pub spec fn is_in_order(argument: Argument, first: Int, second: Int) -> Bool {
   may_precede(argument, first, second)
     // The author's order is only changed for a passage that rests on one that's as late as `first`.
     and (first < second

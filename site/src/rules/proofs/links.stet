@@ -92,3 +92,78 @@ pub proof fn leads_through(links: Links, top: Int, middle: Int, base: Int) {
     chain_goes_on(links, top, middle, base, length.links)
   }
 }
+
+pub proof fn leads_without_stops(links: Links, top: Int, base: Int, stops: [Int]) {
+  require links.leads(top, base, stops)
+  claim links.leads(top, base, []) and not stops.has(base)
+
+  prove every length: Length {
+    if links.has_chain(top, base, stops, length.links) {
+      links.has_chain(top, base, [], length.links) and not stops.has(base)
+    }
+  } by {
+    chain_without_stops(links, top, base, stops, length.links)
+  }
+}
+
+proof fn chain_without_stops(links: Links, top: Int, base: Int, stops: [Int], length: Int) {
+  require links.has_chain(top, base, stops, length)
+  decreases max(length, 0)
+  claim links.has_chain(top, base, [], length) and not stops.has(base)
+
+  if top != base {
+    prove every next in links.uses[top] {
+      if links.has_chain(next, base, stops, length - 1) {
+        links.has_chain(next, base, [], length - 1) and not stops.has(base)
+      }
+    } by {
+      chain_without_stops(links, next, base, stops, length - 1)
+    }
+  }
+}
+
+// A chain either has none of `stops` on it, or goes on clear of them from the last that it has.
+pub spec fn is_clear_at_last(links: Links, top: Int, base: Int, stops: [Int]) -> Bool {
+  links.leads(top, base, stops) or any stop in stops {
+    0 <= stop < links.uses.size
+      and links.leads(top, stop, [])
+      and any next in links.uses[stop] { links.leads(next, base, stops) }
+  }
+}
+
+pub proof fn leads_from_a_stop(links: Links, top: Int, base: Int, stops: [Int]) {
+  require links.leads(top, base, []) and not stops.has(base)
+  claim is_clear_at_last(links, top, base, stops)
+
+  prove every length: Length {
+    if links.has_chain(top, base, [], length.links) { is_clear_at_last(links, top, base, stops) }
+  } by {
+    chain_from_a_stop(links, top, base, stops, length.links)
+  }
+}
+
+proof fn chain_from_a_stop(links: Links, top: Int, base: Int, stops: [Int], length: Int) {
+  require links.has_chain(top, base, [], length) and not stops.has(base)
+  decreases max(length, 0)
+  claim is_clear_at_last(links, top, base, stops)
+
+  if top == base {
+    leads_to_itself(links, base, stops)
+  } else {
+    leads_to_itself(links, top, [])
+    prove every next in links.uses[top] {
+      if links.has_chain(next, base, [], length - 1) { is_clear_at_last(links, top, base, stops) }
+    } by {
+      chain_from_a_stop(links, next, base, stops, length - 1)
+      if links.leads(next, base, stops) and not stops.has(top) {
+        leads_from_user(links, top, next, base, stops)
+      }
+
+      prove every stop in stops {
+        if links.leads(next, stop, []) { links.leads(top, stop, []) }
+      } by {
+        leads_from_user(links, top, next, stop, [])
+      }
+    }
+  }
+}
