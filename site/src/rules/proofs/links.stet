@@ -147,22 +147,13 @@ proof fn chain_from_a_stop(links: Links, top: Int, base: Int, stops: [Int], leng
   decreases max(length, 0)
   claim is_clear_at_last(links, top, base, stops)
 
-  if top == base {
-    leads_to_itself(links, base, stops)
-  } else {
-    leads_to_itself(links, top, [])
+  if top != base {
     prove every next in links.uses[top] {
       if links.has_chain(next, base, [], length - 1) { is_clear_at_last(links, top, base, stops) }
     } by {
       chain_from_a_stop(links, next, base, stops, length - 1)
       if links.leads(next, base, stops) and not stops.has(top) {
         leads_from_user(links, top, next, base, stops)
-      }
-
-      prove every stop in stops {
-        if links.leads(next, stop, []) { links.leads(top, stop, []) }
-      } by {
-        leads_from_user(links, top, next, stop, [])
       }
     }
   }

@@ -72,7 +72,6 @@ proof fn home_is_found(
   claim is_home(argument, goal, heads, passage, home_of(argument, heads, proofs, passage))
 
   links.leads_to_itself(argument.links, passage, [])
-  links.leads_to_itself(argument.links, goal, [])
   prove every head in heads {
     if reaches(argument, goal, head, passage) {
       argument.links.leads(head, passage, []) and not is_head(argument, goal, passage)
@@ -81,15 +80,16 @@ proof fn home_is_found(
     reached_is_needed(argument, goal, head, passage)
   }
 
+  // If the goal is a head, then some head takes the passage.
   if is_head(argument, goal, goal)
       and argument.links.leads(goal, passage, [])
       and not is_head(argument, goal, passage) {
     is_in_some_proof(argument, goal, goal, passage)
   }
 
+  // A head whose proof has the passage is no earlier than its home, so the two are in a loop.
   home = home_of(argument, heads, proofs, passage)
   if home < heads.size and heads[home] != passage {
-    prove argument.links.leads(heads[home], passage, [])
     links.leads_through(argument.links, goal, heads[home], passage)
     prove not is_head(argument, goal, passage)
     is_in_some_proof(argument, goal, heads[home], passage)
@@ -100,7 +100,6 @@ proof fn home_is_found(
         argument.links.leads(other, heads[home], [])
       }
     } by {
-      links.leads_through(argument.links, goal, heads[home], other)
       prove heads.has(other)
     }
   }
@@ -150,5 +149,4 @@ proof fn stays_above(argument: Argument, top: Int, middle: Int, base: Int) {
   claim is_above(argument, top, base)
 
   links.leads_through(argument.links, top, middle, base)
-  if argument.needs(base, top) { links.leads_through(argument.links, base, top, middle) }
 }
