@@ -76,6 +76,17 @@ test "half of a long draft's 600 passages are reworded, and each is offered its 
     and tab.count(css(".node.earlier")) == 299
 }
 
+test "all 600 passages of a long draft are exported, in 75 proofs" {
+  set_time_limit(3m)
+  tab = open_tab("/")
+  merge_file(tab, circle_file.write(long_reading(numbered_steps("shows"))))
+  tab.click("Not now")
+  select(tab, "150d")
+  tab.click("Export")
+  expect tab.texts(css(".export h3")) == List.filled_by(75, i => "Proof of {2 * i + 2}d")
+  expect tab.count(css(".export li")) == 600
+}
+
 test "a damaged save is reported, and the page still opens" {
   tab = open_tab("/")
   tab.store_file("readings/damaged", "not JSON")
