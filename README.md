@@ -173,8 +173,14 @@ ranking, where a doubt also crosses an overlap.
 - **The ranking** has each passage with an open objection once, with just what rests on it. The
   largest comes first, and ties keep the draft's order.
 - **An export** has the claim and everything beneath it, once each, and nothing else. No passage comes
-  before one that it rests on, unless the two are in a loop together. The author's order is only
-  changed to put off a passage that rests on a later one.
+  before one that it rests on, unless the two are in a loop together. Inside a section, and among
+  the sections' claims, the author's order is only changed to put off a passage that rests on a later
+  one, or to let a claim close its proof.
+- **An export's sections.** Each claim closes a section, in which it's the only claim. Every step and
+  temporary assumption there is from its proof, or from that of a claim in a loop with it. It has "To
+  prove:" exactly when it has a proof, and the words are then all those of the claim that the heading
+  names. "Given" has only assumptions and cited results, and the export opens with each one that rests
+  on nothing of another kind.
 - **Objections.** Each has its own thread. No action, merge, revision or placing loses or rewords one,
   only resolving it closes it, and a passage can't be removed while one is open.
 - **Resolutions.** A thread is closed exactly when its objection, each reply and each reopening is
@@ -232,6 +238,11 @@ The rest is only tested:
 - that an address names the right sentence and no other passage has it, the lists of what's in a
   passage's way, a trace, the objections that an export quotes, and the wording of verdicts and
   exports. site/src/model.tests compares most of that, and the findings, with a slow model.
+- where an assumption or a cited result goes if it rests on a step or a claim, and the wording of the
+  headings other than "Proof of". site/src/outline_model.tests compares the sections with a slow model,
+  wherever the layout doesn't clash with the two rules.
+- that the page, the print and the Markdown show the same sections. The tests can't split a print into
+  sheets, so that no heading ends a page was only checked by hand, in Chromium's PDFs.
 - the names that a thread gives for who resolved it
 - reading LaTeX, Markdown and formulas, laying out the map, and all that the page draws
 
@@ -269,14 +280,16 @@ The rest is only tested:
 - The keys choose a sentence or a marked passage. Part of a sentence, or several, needs a pointer.
 - The longest draft that's tested has 15,000 words and 600 passages. There it took a few seconds to
   open, and about a second for an objection to shade nearly all of it. With half of them
-  reworded, taking in the revision and opening Changes each took a few seconds.
+  reworded, taking in the revision and opening Changes each took a few seconds. So did exporting all
+  600.
 
 ## The code
 
 A reading is its draft, any revisions and a list of signed entries, and all else is worked out from
 those. In site/src, rules/ has the proved rules, text/ reads drafts, map/ lays out the map,
 survey.stet gathers what's shown, state/ has the vars, and views/ draws them. rules/last_word.stet
-says what a replay has to give, and the lemmas are in the two proofs/ folders.
+says what a replay has to give, and the lemmas are in the two proofs/ folders. rules/outline.stet divides
+an export into sections, and excerpt.stet words them for the page and for Markdown.
 
 The versions' texts are laid end to end, so a span says which version it's in. Entries name a passage
 by its origin, the words that it was first marked on. rules/trails.stet follows each origin to where it
