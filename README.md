@@ -238,9 +238,9 @@ The rest is only tested:
 - that an address names the right sentence and no other passage has it, the lists of what's in a
   passage's way, a trace, the objections that an export quotes, and the wording of verdicts and
   exports. site/src/model.tests compares most of that, and the findings, with a slow model.
-- where an assumption or a cited result goes if it rests on a step or a claim, and the wording of the
-  headings other than "Proof of". site/src/outline_model.tests compares the sections with a slow model,
-  wherever the layout doesn't clash with the two rules.
+- where an assumption or a cited result goes if it rests on a step or a claim, the wording of headings,
+  and that all of a claim's words are found in the draft. site/src/outline_model.tests compares the
+  sections with a slow model, wherever the layout doesn't clash with the two rules.
 - that the page, the print and the Markdown show the same sections. The tests can't split a print into
   sheets, so that no heading ends a page was only checked by hand, in Chromium's PDFs.
 - the names that a thread gives for who resolved it
