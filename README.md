@@ -144,107 +144,117 @@ on, unless the two are in a loop together. They clash with it in three cases.
 
 ## The rules, and what's proved
 
-These are proved for every reading, from its list of entries up to the survey and the export that
-the views are handed. "Beneath" means along any chain of links. So does "rests on", except in the
-ranking, where a doubt also crosses an overlap.
+Each thing that a member does is saved as an *entry*. A *reading* is a draft, its revisions and its
+entries, and the page works everything out by replaying those. The rules below are proved for every
+reading, apart from the gaps that follow them. They cover what's worked out, and not how it's drawn or
+printed. REVIEWS.md lists the known bugs.
 
-- **Shading.** A passage counts as in doubt exactly when it, or something beneath it, has an open
-  objection or shares a word with a passage that has one.
+"Beneath" and "rests on" mean along any chain of links. In the ranking, a doubt also reaches the
+passages that share a word with it.
+
+- **Shading.** A passage is in doubt exactly when it, or something beneath it, has an open objection or
+  shares a word with a passage that has one.
 - **Settling.** A passage is settled exactly when it and everything beneath it are checked, not in
-  doubt and in no loop. So nothing that's settled uses something that isn't. Any other
-  passage's standing is the first of these that fits: objected to, resting on a doubt, circular, not
-  checked, and waiting on checks.
-- **Checks.** A passage counts as checked only when someone checked it as it now stands, and in a first
-  version, exactly then. Only a member's own checking or unchecking makes or withdraws their check.
-- **Rewording.** A check never counts once its passage, or one that it directly uses or discharges, has
-  other words than the check records. Nothing is settled while it, or anything beneath it, has an
-  earlier version's words.
-- **Carrying.** A passage has the links, discharges and threads of all that have come to its words, and
-  no others, though it never uses itself. It has the kind and the name of one of them. Its words are
-  those that it was marked on, or some that a member placed a passage on. Where one needs a place, two
-  passages share a word if they did in the last version where both had a place.
-- **Kinds, links and discharges** are what the last entry about each says, in the replay's order,
-  which needn't be the clock's, before any passages are joined. A link counts while both ends are
-  marked, and a discharge while it's from a step or a claim to a temporary assumption.
+  doubt and in no loop. So nothing that's settled uses something that isn't. Any other passage is
+  called the first of these that fits: objected to, resting on a doubt, circular, not checked, and
+  waiting on checks.
+- **Checks.** A passage only counts as checked if someone checked it as it now stands. In a first
+  version, every such check counts. Only a member's own action makes or withdraws their check.
+- **Rewording.** A check never counts once its passage has been reworded, or one that it directly uses
+  or discharges has. Nothing is settled while it, or anything beneath it, needs a place. Only marked
+  words are compared, so a change to an unmarked hypothesis or a bold opening lapses no check.
+- **Carrying.** In a revision, a passage keeps its links, discharges and threads, and its kind and name.
+  Passages that come to the same words are joined. The joined one has all their links, discharges and
+  threads and no others, except that it never uses itself. Its kind and its name are each from one of
+  them. A passage only gets other words if a member has placed some passage on those words.
+- **Kinds, links and discharges** are what the last entry about each says, before any passages are
+  joined. "Last" is in the replay's order, which needn't be the clock's. A link counts while both ends
+  are marked, and a discharge while it's from a step or a claim to a temporary assumption.
 - **Temporary assumptions.** A passage is said to suppose one exactly when some chain of links leads
-  down to it past no discharging step, and its verdict is then never just "Settled". "Never
-  discharged" has exactly the claims that carry one and that none of its discharging steps rests on.
+  down to it without meeting a step that discharges it. The passage is then never called just
+  "Settled". "Never discharged" lists a claim exactly when it supposes one, and no step that rests on
+  the claim discharges it.
 - **Unused assumptions** are exactly those that no claim rests on.
-- **The ranking** has each passage with an open objection once, with just what rests on it. The
-  largest comes first, and ties keep the draft's order.
+- **The ranking** has each passage with an open objection once, with just what rests on it. The one
+  that holds up the most comes first, and ties keep the draft's order.
 - **An export** has the claim and everything beneath it, once each, and nothing else. No passage comes
-  before one that it rests on, unless the two are in a loop together. Inside a section, and among
-  the sections' claims, the author's order is only changed to put off a passage that rests on a later
-  one, or to let a claim close its proof.
-- **An export's sections.** Each claim closes a section, in which it's the only claim. Every step and
-  temporary assumption there is from its proof, or from that of a claim in a loop with it. It has "To
-  prove:" exactly when it has a proof, and the words are then all those of the claim that the heading
-  names. "Given" has only assumptions and cited results, and the export opens with each one that rests
-  on nothing of another kind.
-- **Objections.** Each has its own thread. No action, merge, revision or placing loses or rewords one,
-  only resolving it closes it, and a passage can't be removed while one is open.
-- **Resolutions.** A thread is closed exactly when its objection, each reply and each reopening is
-  followed by a resolution that lists it as seen, or by an older build's. So in whatever order
-  files are swapped, a reply or a reopening that no resolver had keeps it open. The list for a
-  resolution has just that thread's entries in the member's copy.
-- **Addresses.** No action on a first version changes a passage's address, even a removed one's. That
-  of a passage that needs a place begins with "earlier".
-- **Merging** keeps every entry of both copies, and adds nothing else, unless it would give one id to
-  two entries. Then it's refused, and changes nothing. Copies of a version with the same entries give
-  the same survey, so the order in which files were swapped doesn't matter. A new entry comes after
-  all that its author had seen in that version, whatever the clocks say.
+  before one that it rests on, unless the two are in a loop together. The claims keep the author's
+  order, and so do the passages inside each section. The exceptions are that a passage may be put off
+  if it rests on a later one, and that a claim comes after its proof.
+- **An export's sections.** Each claim ends a section, in which it's the only claim. The steps and
+  temporary assumptions there are from its proof, or from that of a claim in a loop with it. The section
+  has "To prove:" exactly when the claim has a proof, and the words that follow are that claim's.
+  "Given" has only assumptions and cited results. Those that rest on no other kind of passage open the
+  export.
+- **Objections.** Each has its own thread. No later entry, merge, revision or placing loses one or
+  changes its saved text. Only resolving it closes it, and a passage can't be removed while one is open.
+- **Resolutions.** A resolution lists what its author has seen, which is just that thread's entries in
+  their copy. A thread is closed exactly when its objection, each reply and each reopening is listed by
+  a later resolution. So a reply that no resolver had keeps it open, in whatever order files are swapped.
+  The exception is an older build's resolution, which closes all that's replayed before it.
+- **Addresses.** In a first version, no action changes a passage's address, even a removed one's. The
+  address of a passage that needs a place begins with "earlier".
+- **Merging** a copy into a version keeps every entry of both, and adds nothing else. If that would give
+  one id to two entries, it's refused and changes nothing. Members who have the same entries for a version
+  get the same results, in whatever order they swapped files. A new entry comes after all that its author
+  had seen in that version, whatever the clocks say.
 - **Versions.** A version is read with just the entries that were saved for it and for those that lead
   to it. An earlier version that's taken out of a file has none of the work on later ones.
-- **Files.** A file of a sound reading reads back unchanged, and one of any other is refused. Sound
-  means that each version has a sentence, the ids all differ, each entry's passage is whole words of its
-  own version's paragraphs or an earlier one's, a placing is on whole words of its own version, and no
-  entry's turn is absurdly high. A sound reading stays sound after a merge
-  with another, and after an action on whole words that's given a new id.
+- **Files.** A reading's file reads back unchanged exactly when the reading is *sound*. That means that
+  each version has a sentence, no two entries have one id, no entry is numbered absurdly high, and each
+  entry is about whole words of a paragraph, in its own version or an earlier one. A placing has to be on
+  words of its own version. A sound reading stays sound after a merge with another, and after an action
+  on whole words that has a new id.
 - **Removing a draft,** resetting the sample and discarding a damaged save each wait for a yes in a
   dialog.
 
 Where the proofs stop:
 
-- They say nothing of a call that panics or never ends. No proof rules that out, even for the parser
-  that tells the file's check where the words are.
-- The claims speak of shared text. That's a shared word in any sound reading.
+- They don't rule out that the page crashes or hangs. They say what its answer is when it gives one.
+- The rules take a draft's words as the page has read them. Reading LaTeX and Markdown is only tested,
+  and so is deciding that two stretches have the same words, whatever their spacing and emphasis.
+- "Shares a word" is proved as "shares some text", which is the same thing in a sound reading. Passages
+  that shared a word go on doing so while one needs a place, but remembering where they stood in
+  earlier versions is only tested.
 - The search for a passage's words in a revision isn't proved to find them, or to refuse a repeated
-  sentence. That the words it finds are the same is checked on every call. Which words count as the
-  same, whatever their spacing and emphasis, is only tested.
+  sentence. That the words it finds are the same is checked on every call.
+- The last placing stands, and a placing changes no other address. Each is proved for a single step, and
+  only tested through a whole history. Which passages a placing moves is only tested too. After a merge,
+  it can move one that another member had joined to it in an earlier version.
 - Loops come from a search that isn't proved. Its answer is checked on every call, and the check is
   proved to mean that each passage uses the next, and every circular passage is in some loop.
-- That replies and resolutions reach their threads, that copies replay alike, and that a new entry
-  comes last and changes no address are proved for sound readings. What the browser itself has saved
-  isn't checked for that.
-- That the last placing stands is proved for one passage and one version, and that a placing changes no
-  other address for one placing. Through a whole history, both are only tested.
-- That a passage takes its name, and that one whose objections are all resolved can be removed, is
-  proved for one action, and only tested through a replay.
+- Some rules are only proved for sound readings: that replies and resolutions reach their threads, that
+  members get the same results, and that a new entry comes last and changes no address. What the browser
+  itself has saved isn't checked for soundness.
+- That a passage takes the name it's given, and that it can be removed once its objections are resolved,
+  are proved for one action, and only tested through a whole history.
 - The proof about removing a draft rests on Stet's experimental model of a page. It doesn't say that
   the right draft goes, or that no other code erases anything.
 
 The rest is only tested:
 
-- that a click records the right entry, on whole words, with a new id, with that list of what was
-  seen, and with the words that a checker had in front of them. After every event of every page test,
+- that a click records the right entry, on whole words, with a new id, with the list of what its author
+  had seen, and with the words that a checker had in front of them. After every event of every page test,
   the open reading is checked to be sound.
+- that a file is refused if it's damaged or unsound
 - that a file is merged into the right drafts and versions, that a reading is saved and put together
   again with all its entries, that removing a version leaves the others, and that two tabs keep each
   other's work
-- that a later version keeps every check that it should, that placing again lapses checks for good, and
-  which kind and name two joined passages take. site/src/revision_model.tests compares most of that
-  with a slow model, and site/src/apart.tests has three members working on three versions at once.
+- that a later version keeps every check that it should, that placing again lapses checks, and which
+  kind and name two joined passages take. site/src/revision_model.tests compares most of that with a
+  slow model, and site/src/apart.tests has three members working on three versions at once.
 - the count before a revision is taken in, its refusal, and what Changes lists and offers
-- that an address names the right sentence and no other passage has it, the lists of what's in a
-  passage's way, a trace, the objections that an export quotes, and the wording of verdicts and
-  exports. site/src/model.tests compares most of that, and the findings, with a slow model.
+- that an address names the right sentence, that no other passage has it, and that an action on a later
+  version leaves it alone
+- the lists of what's in a passage's way, a trace, the objections that an export quotes, and the wording
+  of verdicts and exports. site/src/model.tests compares most of that, and the findings, with a slow model.
 - where an assumption or a cited result goes if it rests on a step or a claim, the wording of headings,
   and that all of a claim's words are found in the draft. site/src/outline_model.tests compares the
-  sections with a slow model, wherever the layout doesn't clash with the two rules.
+  sections with a slow model, except in the three cases under "An export's headings".
 - that the page, the print and the Markdown show the same sections. The tests can't split a print into
   sheets, so that no heading ends a page was only checked by hand, in Chromium's PDFs.
 - the names that a thread gives for who resolved it
-- reading LaTeX, Markdown and formulas, laying out the map, and all that the page draws
+- drawing formulas and posts, laying out the map, and all else that the page draws
 
 ## Limits
 
@@ -256,6 +266,8 @@ The rest is only tested:
 - "Unchanged" is about a passage's words, and not their meaning. It keeps its checks if a symbol is
   redefined elsewhere, if "Lemma 2" now names another lemma, or if it has moved into another proof. A
   change of emphasis alone isn't noticed, and nor is a change to a lead or a heading outside it.
+  A *lead* is any bold opening of a paragraph, such as "Lemma 2.", or an italic one that ends in a full
+  stop, such as "Proof." A click on the sentence leaves it out, and Changes never lists it.
 - The rule is strict the other way. One comma in a sentence, or `a+b` for `a + b`, unsettles every
   passage that touches the sentence. So does splitting or joining it, or a new number in a reference.
   A sentence that's repeated in either version is only found by its paragraph, so any other change to
