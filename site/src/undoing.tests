@@ -1,0 +1,134 @@
+// Three members mark, link, remove and cut, apart and on either of two versions, and swap files in
+// any order. The test keeps its own note of what each of them had in front of them.
+import ./circle_file
+import ./family { Family }
+import ./recording
+import ./rules/entries { Act, Span }
+import ./rules/reading { Reading }
+import ./survey { Survey }
+import ./text/versions { Versions }
+
+const sources: List<Text> = ["One so. Two so. Three so.", "Thanks. One so. Two so. Three so."]
+
+const texts: List<Versions> =
+  [1, 2].map(count => Versions.of(sources[0], revisions: sources[1..count]))
+
+type Member = ann | bo | cy
+type Version = Int where 0 <= it < 2
+type Sentence = Int where 0 <= it < 3
+
+type Deed = mark | remove | link(Sentence) | cut(Sentence) | check | rename | discharge(Sentence)
+type Move = do(Sentence, Deed, clock: u8) | send(to: Member)
+type Moves = List<(Member, Version, Move)> where it.size <= 40
+
+// Each deed is signed with its number. `had` has those of all that were in its author's copy.
+data Note { number: Text, sentence: Sentence, deed: Deed, had: List<Text> }
+
+data Circle { shelves: List<Family>, notes: List<Note> = [] }
+
+fn span_of(sentence: Int, version: Int) -> Span {
+  texts[version].latest().text.sentences()[version + sentence]
+}
+
+fn Circle.make(edit self, by: Member, version: Version, move: Move) {
+  var ours = @shelves[Int(by)].reading("{version}")
+  match move {
+    :do(sentence, deed, clock) => {
+      (found, number) = (Survey.of(ours, texts[version]), "{@notes.size}")
+      act = act_for(sentence, deed, found, version) else return
+      @notes.push(Note { number, sentence, deed, had: ours.members() })
+      for i, (origin, recorded) in recording.acts_for(
+        span_of(sentence, version),
+        act,
+        ours,
+        found,
+      ) {
+        ours.record(origin, recorded, "{number} {i}", number, Moment.from_ms(clock))
+      }
+
+      @shelves[Int(by)].kept["{version}"] = ours
+    }
+    :send(to) => {
+      file = circle_file.read(circle_file.write(ours)) else panic("the file was refused")
+      for key, entries in @shelves[Int(to)].shares_of(file) {
+        @shelves[Int(to)].kept[key].entries.extend(entries)
+      }
+    }
+  }
+}
+
+// What the member would do on the page, if it offers the deed.
+fn act_for(sentence: Sentence, deed: Deed, found: Survey, version: Version) -> Act? {
+  if deed is :mark { return Act.mark(:step) }
+  mark = try found.find(span_of(sentence, version))
+  if deed is :link(base) | :cut(base) | :discharge(base) {
+    if base == sentence or found.find(span_of(base, version)) is none { return none }
+  }
+
+  match deed {
+    :mark => panic("that's been done")
+    :remove => Act.unmark
+    :link(base) => Act.link(span_of(base, version))
+    :cut(base) => Act.unlink(span_of(base, version))
+    :check => Act.check(mark.basis)
+    :rename => Act.rename("Key")
+    :discharge(base) => Act.discharge(span_of(base, version))
+  }
+}
+
+// Whether someone had seen the note as they did that deed to that sentence.
+fn is_undone(note: Note, sentence: Int, deed: Deed, notes: [Note]) -> Bool {
+  notes.any(
+    other => other.sentence == sentence and other.deed == deed and other.had.has(note.number)
+  )
+}
+
+fn is_marked(sentence: Sentence, notes: [Note]) -> Bool {
+  notes.any(note => {
+    is_own = note.sentence == sentence and note.deed is :mark | :link(_)
+    (is_own or note.deed == :link(sentence)) and not is_undone(note, sentence, :remove, notes)
+  })
+}
+
+fn is_linked(top: Sentence, base: Sentence, notes: [Note]) -> Bool {
+  notes.any(note => {
+    note.sentence == top
+      and note.deed == :link(base)
+      and not is_undone(note, top, :cut(base), notes)
+  })
+}
+
+fn Circle.expect_as_noted(self, member: Member, version: Version) {
+  ours = @shelves[Int(member)].reading("{version}")
+  numbers = ours.members()
+  notes = @notes.filter(note => numbers.has(note.number))
+  sentences: List<Sentence> = [0, 1, 2]
+  marked = sentences.filter(sentence => is_marked(sentence, notes))
+  marks = Survey.of(ours, texts[version]).marks
+  expect marks.map(mark => mark.span) == marked.map(sentence => span_of(sentence, version))
+  for i, top in marked {
+    used = marked.filter(base => is_linked(top, base, notes))
+    expect marks[i].basis.uses == used.map(base => span_of(base, version))
+  }
+}
+
+// Everyone has the first two sentences marked and linked.
+const opening: List<(Member, Version, Move)> = [
+  (:ann, 0, :do(0, :mark, 0)), (:ann, 0, :do(1, :mark, 0)), (:ann, 0, :do(1, :link(0), 0)),
+  (:ann, 0, :send(:bo)), (:ann, 0, :send(:cy)),
+]
+
+const last_swaps: List<(Member, Version, Move)> = [
+  (:ann, 1, :send(:bo)), (:bo, 1, :send(:cy)), (:cy, 1, :send(:ann)), (:cy, 1, :send(:bo)),
+]
+
+test "a mark or a link stands exactly until all of it was seen as it was undone" (moves: Moves) {
+  set_time_limit(2m)
+  kept = Map.of([0, 1], i => ("{i}", Reading { draft: sources[0], revisions: sources[1..i + 1] }))
+  var circle = Circle { shelves: List.filled(3, Family { kept }) }
+  for (by, version, move) in opening + moves + last_swaps {
+    circle.make(by, version, move)
+    changed = if move is :send(to) { to } else { by }
+    for shown in [0, 1] { circle.expect_as_noted(changed, shown) }
+  }
+}
