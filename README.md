@@ -60,6 +60,14 @@ It's written in Stet, whose pages are experimental. This one has only been tried
 - Sharing words isn't a link. It makes no difference to checks, loops, temporary and unused
   assumptions, or an export's passages. An open objection to a passage outside an export is quoted,
   with that address, under each exported passage that shares a word with it.
+- A member can only undo what they have seen. A link stands until each making of it has been seen by
+  someone as they cut it. A passage stays marked until each marking of it, and each link made to or
+  from it, has been seen by someone as they removed it. That includes a link that was later cut, and a
+  change of kind is a marking. A check, a name, a discharge or a placing doesn't keep it marked.
+- Neither the dates nor how busy a member was makes a difference to that. "Seen" means that it was in
+  the version that they had open, so a removal on version 1 leaves a link that was made on version 2.
+- A removal or a cut that an older build saved undoes every marking, or every making of that link,
+  that's replayed before it. Only a later marking or an objection brings such a passage back.
 - A removed mark keeps its links, checks and threads, which come back if those words are marked again.
 - Marks that begin in one sentence are 7b, 7b′, 7b′′ and so on. A removed mark keeps its address, and
   has it again if it comes back. A new mark takes the next one, so there may be gaps.
@@ -128,8 +136,8 @@ on, unless the two are in a loop together. They clash with it in three cases.
   of the passage meanwhile goes with it.
 - Passages on the same words are one passage, with the links and threads of both. It has the kind that
   either was last marked as. Placing one of them again parts them, but only in the version where they
-  were joined. Each then has the links that were made meanwhile, and a new objection stays with the one
-  that was there first.
+  were joined. Each that was marked then has the links that were made meanwhile, and a new objection
+  stays with the one that was there first.
 
 **Checks**
 
@@ -282,9 +290,9 @@ The rest is only tested:
 - LaTeX is converted once, as a draft is started, and another build of the page may convert it
   differently. Files only merge if the text is the same, so one member should start the draft and
   send its file round. The same goes for a revision, except that its line breaks don't matter.
-- An older build's resolution can still close a reply or a reopening that its author never saw.
-  Older builds can't read a file or a save once it has a revision, and the oldest can't read a newer
-  resolution or reopening. They call such a save damaged, and offer to discard it.
+- An older build's resolution, removal or cut can still undo something that its author never saw.
+  Older builds can't read a file or a save once it has a newer removal or cut, and the oldest can't read
+  a revision, or a newer resolution or reopening. They call such a save damaged, and offer to discard it.
 - An older build let in some hand-edited files that are now refused. A draft that took one in isn't
   repaired. It still opens and saves a file with no warning, but that file is refused. The only way
   back is to remove the draft and its versions, with any work that hasn't been shared, and merge a

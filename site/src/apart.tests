@@ -82,9 +82,9 @@ fn Circle.acts_for(edit self, choice: u8, deed: Deed, ours: Reading) -> List<(Sp
       )
       return [(strand.origin, Act.place(some_words(version, to)))]
     }
-    :unmark => if mark.passage.has_open_objection() { return none } else { :unmark }
+    :unmark => if mark.passage.has_open_objection() { return none } else { :unmark_seen([]) }
     :link(base) => :link(found.marks[Int(base) % found.marks.size].span)
-    :unlink(base) => :unlink(found.marks[Int(base) % found.marks.size].span)
+    :unlink(base) => :unlink_seen(found.marks[Int(base) % found.marks.size].span, [])
     :discharge(base) => :discharge(found.marks[Int(base) % found.marks.size].span)
     :check => {
       @seen["{@count}"] = words_about(mark)

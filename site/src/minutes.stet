@@ -8,8 +8,8 @@ pub data Day { date: time.Date, lines: List<Line> }
 
 table verb_of(act: Act) -> Str {
   :mark(_) or :rename(_)                 => "marked"
-  :unmark                                => "removed"
-  :link(_) or :unlink(_)                 => "edited the links of"
+  :unmark_seen(_) or :old_unmark         => "removed"
+  :link(_) or :unlink_seen(_, _) or :old_unlink(_) => "edited the links of"
   :discharge(_) or :undischarge(_)       => "edited the discharges of"
   :check(_)                              => "checked"
   :uncheck                               => "unchecked"

@@ -29,9 +29,9 @@ type Member = ann | bo
 
 type Move =
   | mark(Kind)
-  | unmark
+  | unmark(is_old: Bool)
   | link(Place)
-  | unlink(Place)
+  | unlink(Place, is_old: Bool)
   | discharge(Place)
   | undischarge(Place)
   | check
@@ -47,6 +47,8 @@ data Look { kind: Kind, uses: List<Int>, discharges: List<Int> }
 
 data Card {
   kind: Kind? = none,
+  // The kind that it comes back with, if it's given a link that its remover hadn't seen.
+  removed_kind: Kind? = none,
   links: List<Int> = [],
   discharges: List<Int> = [],
   checks: Map<Text, Look> = Map(),
@@ -155,17 +157,21 @@ fn Model.make(edit self, by: Member, place: Place, move: Move, id: Str) -> Act? 
       card.kind = kind
       Act.mark(kind)
     }
-    :unmark => {
-      if card.open.is_empty() { card.kind = none }
-      Act.unmark
+    :unmark(is_old) => {
+      if card.open.is_empty() {
+        (card.kind, card.removed_kind) = (none, if is_old { none } else { card.kind })
+      }
+
+      if is_old { Act.old_unmark } else { Act.unmark_seen(@ids) }
     }
     :link(base) => {
       card.links.push(base)
+      if @cards[base].kind is none { @cards[base].kind = @cards[base].removed_kind }
       Act.link(spans[base])
     }
-    :unlink(base) => {
+    :unlink(base, is_old) => {
       card.links.retain(other => other != base)
-      Act.unlink(spans[base])
+      if is_old { Act.old_unlink(spans[base]) } else { Act.unlink_seen(spans[base], @ids) }
     }
     :discharge(base) => {
       card.discharges.push(base)

@@ -6,16 +6,25 @@ import ./rules/joined { Strand }
 import ./rules/reading { Reading }
 import ./survey { Survey }
 
-// Each entry's passage and act. `found` is the reading's survey.
+// Each entry's passage and act. `found` is the reading's survey. What a remover or a cutter has
+// seen differs from one origin to the next, so it's filled in here.
 pub fn acts_for(span: Span, act: Act, reading: Reading, found: Survey) -> List<(Span, Act)> {
   origins = origins_at(span, found)
   marked = found.strands_at(span).filter(strand => not strand.said.is_removed)
   match act {
-    :mark(_) if not marked.is_empty() => marked.map(strand => (strand.origin, act))
-    :link(base) => pairs(origins, origins_at(base, found), it => :link(it))
-    :unlink(base) => pairs(origins, origins_at(base, found), it => :unlink(it))
-    :discharge(base) => pairs(origins, origins_at(base, found), it => :discharge(it))
-    :undischarge(base) => pairs(origins, origins_at(base, found), it => :undischarge(it))
+    :mark(_) => marked_at(span, found).map(origin => (origin, act))
+    :unmark_seen(_) => origins.map(origin => (origin, Act.unmark_seen(reading.ids_keeping(origin))))
+    // A link would bring back any removed mark that's on the same words, so it leaves those out.
+    :link(base) => pairs(marked_at(span, found), marked_at(base, found), (_, it) => :link(it))
+    :unlink_seen(base, _) => {
+      pairs(
+        origins,
+        origins_at(base, found),
+        (top, it) => :unlink_seen(it, reading.ids_linking(top, it)),
+      )
+    }
+    :discharge(base) => pairs(origins, origins_at(base, found), (_, it) => :discharge(it))
+    :undischarge(base) => pairs(origins, origins_at(base, found), (_, it) => :undischarge(it))
     :check(basis) if reading.version() > 1 => {
       sight = Sight { words: span, turn: reading.entries.map(entry => entry.turn).max() else 0 }
       origins.map(origin => (origin, Act.check(Basis { ..basis, sight })))
@@ -38,8 +47,14 @@ fn origins_at(span: Span, found: Survey) -> List<Span> {
   if origins.is_empty() { [span] } else { origins }
 }
 
-fn pairs(tops: [Span], bases: [Span], act_on: fn(Span) -> Act) -> List<(Span, Act)> {
-  tops.flat_map(top => bases.map(base => (top, act_on(base))))
+// The origins that are still marked, if any is.
+fn marked_at(span: Span, found: Survey) -> List<Span> {
+  marked = found.strands_at(span).filter(strand => not strand.said.is_removed)
+  if marked.is_empty() { origins_at(span, found) } else { marked.map(strand => strand.origin) }
+}
+
+fn pairs(tops: [Span], bases: [Span], act_on: fn(Span, Span) -> Act) -> List<(Span, Act)> {
+  tops.flat_map(top => bases.map(base => (top, act_on(top, base))))
 }
 
 fn has_thread(strand: Strand, id: Str) -> Bool {

@@ -123,7 +123,7 @@ test "an earlier version's file opens, and is written back as it was" {
 test "a reply that a resolver hadn't seen brings back the mark that they then removed" {
   var ann = objected(), bo = objected()
   ann.record(step, :resolve_seen("why", ann.ids_in("why")), "1", "Ann", Moment.from_ms(0))
-  ann.record(step, :unmark, "2", "Ann", Moment.from_ms(0))
+  ann.record(step, :unmark_seen(ann.ids_keeping(step)), "2", "Ann", Moment.from_ms(0))
   for i in 0..each(0..4) {
     bo.record(step, :uncheck, "busy {i}", "Bo", Moment.from_ms(0))
   }

@@ -244,7 +244,7 @@ fn Game.act_for(edit self, id: Int, deed: Deed, by: Str) -> Act? {
     :unmark => {
       if not card.open.is_empty() { return none }
       card.kind = none
-      Act.unmark
+      Act.unmark_seen([])
     }
     :link(choice) | :unlink(choice) | :discharge(choice) => {
       base = try before.pick(choice)
@@ -256,7 +256,7 @@ fn Game.act_for(edit self, id: Int, deed: Deed, by: Str) -> Act? {
       }
 
       card.links.retain(other => other != base)
-      if deed is :unlink(_) { return Act.unlink(span) }
+      if deed is :unlink(_) { return Act.unlink_seen(span, []) }
       card.links.push(base)
       Act.link(span)
     }

@@ -133,7 +133,7 @@ test "an unchanged passage keeps its primes, even after a removed one" {
   var first = copy sample_reading
   act(edit first, words(first, "Each term"), :mark(:step))
   act(edit first, words(first, "vanishes once"), :mark(:step))
-  act(edit first, words(first, "Each term"), :unmark)
+  act(edit first, words(first, "Each term"), :unmark_seen([]))
   revised = with_revision(first, reordered)
   expect mark_at(revised, "11b′′").span == words(revised, "vanishes once")
 }
@@ -154,12 +154,12 @@ test "a passage that was cut can be removed once its objections are resolved" {
   cut = revised_sample("We also take $n$ to be even, which simplifies the estimates.", "")
   var revised = with_revision(sample_reading, samples.without_13e(cut))
   expect waiting(revised) == ["earlier 3b", "earlier 13e"]
-  act_on(edit revised, "earlier 3b", :unmark)
-  act_on(edit revised, "earlier 13e", :unmark)
+  act_on(edit revised, "earlier 3b", :unmark_seen([]))
+  act_on(edit revised, "earlier 13e", :unmark_seen([]))
   expect waiting(revised) == ["earlier 13e"] and survey_of(revised).unused.is_empty()
 
   resolve(edit revised, "earlier 13e")
-  act_on(edit revised, "earlier 13e", :unmark)
+  act_on(edit revised, "earlier 13e", :unmark_seen([]))
   expect doubts(revised) == ["12c", "23b"]
     and mark_at(revised, "13e").outdated_checkers() == ["Carl"]
   expect revised.up_to(1) == sample_reading
@@ -167,7 +167,7 @@ test "a passage that was cut can be removed once its objections are resolved" {
 
 test "work on an unchanged passage is the same work, whichever version it's done on" {
   var first = copy sample_reading, revised = with_revision(sample_reading, reordered)
-  act_on(edit revised, "10a", :unlink(mark_at(revised, "11b").span))
+  act_on(edit revised, "10a", :unlink_seen(mark_at(revised, "11b").span, []))
   act_on(edit revised, "10a", :link(mark_at(revised, "11a").span))
   check(edit revised, "10a")
   expect mark_at(revised, "10a").checkers() == ["Ada"]
@@ -188,11 +188,27 @@ test "words that are marked on two versions apart are one passage" {
   expect survey_of(revised).marks.size == 39 and verdicts(revised, ["5a"]) == ["Objected to"]
   expect mark_at(revised, "5a").basis.uses == [mark_at(revised, "4a").span]
 
-  act_on(edit revised, "5a", :unlink(mark_at(revised, "4a").span))
+  act_on(edit revised, "5a", :unlink_seen(mark_at(revised, "4a").span, []))
   resolve(edit revised, "5a")
   expect mark_at(revised, "5a").basis.uses.is_empty()
-  act_on(edit revised, "5a", :unmark)
+  act_on(edit revised, "5a", :unmark_seen([]))
   expect survey_of(revised).marks.size == 38
+}
+
+test "a link doesn't bring back a removed mark that's on the same words, or its kind" {
+  var first = copy sample_reading, revised = with_revision(sample_reading, reordered)
+  act(edit first, words(first, "Two classical"), :mark(:step), by: "Bo")
+  check(edit revised, "4b")
+  stray = words(revised, "Two classical")
+  act(edit revised, stray, :mark(:temporary))
+  act(edit revised, stray, :unmark_seen([]))
+  revised.merge(first)
+
+  other = mark_at(revised, "4a").span
+  (top, base) = each((stray, other), (other, stray))
+  act(edit revised, top, :link(base))
+  expect mark_at(revised, "5a").passage.kind == :step
+  expect survey_of(revised).strands[stray].said.is_removed
 }
 
 test "a placed passage keeps its objection, and has to be checked again with those that use it" {

@@ -48,16 +48,22 @@ test "a discharge has to be checked before it settles anything" {
   expect verdicts(reading)[1..] == ["1b: Settled", "Lemma 1 (2a): Settled"]
 }
 
+test "a passage can't use itself, or use another twice" {
+  var reading = checked_chain()
+  for base in [lemma, step, step] { act(edit reading, lemma, :link(base)) }
+  expect survey_of(reading).find(lemma) is some(mark) and mark.basis.uses == [step]
+}
+
 test "cutting a link to a doubt doesn't settle what rested on it" {
   var reading = checked_chain()
   act(edit reading, step, :object("Why?"))
-  act(edit reading, lemma, :unlink(step))
+  act(edit reading, lemma, :unlink_seen(step, reading.ids_linking(lemma, step)))
   expect verdicts(reading)[2] == "Lemma 1 (2a): Not checked"
 }
 
 test "removing a passage lapses the checks above it, until it's marked again" {
   var reading = checked_chain()
-  act(edit reading, step, :unmark)
+  act(edit reading, step, :unmark_seen(reading.ids_keeping(step)))
   expect verdicts(reading) == ["1a: Settled", "Lemma 1 (2a): Not checked"]
   act(edit reading, step, :mark(:step))
   expect verdicts(reading) == verdicts(checked_chain())

@@ -67,9 +67,9 @@ fn act_for(sentence: Sentence, deed: Deed, found: Survey, version: Version) -> A
 
   match deed {
     :mark => panic("that's been done")
-    :remove => Act.unmark
+    :remove => Act.unmark_seen([])
     :link(base) => Act.link(span_of(base, version))
-    :cut(base) => Act.unlink(span_of(base, version))
+    :cut(base) => Act.unlink_seen(span_of(base, version), [])
     :check => Act.check(mark.basis)
     :rename => Act.rename("Key")
     :discharge(base) => Act.discharge(span_of(base, version))
@@ -131,4 +131,57 @@ test "a mark or a link stands exactly until all of it was seen as it was undone"
     changed = if move is :send(to) { to } else { by }
     for shown in [0, 1] { circle.expect_as_noted(changed, shown) }
   }
+}
+
+// A file as an earlier build wrote it. "One so." and "Two so." are marked, and then come these
+// acts.
+fn old_file(acts: [(Int, Str)]) -> Text {
+  var entries = List<Text>()
+  for i, (sentence, act) in [(0, `{"mark":"step"}`), (1, `{"mark":"step"}`)] + acts {
+    span = span_of(sentence, 0)
+    entries.push(
+      "\{\"id\":\"{i}\",\"turn\":{i + 1},"
+        + `"by":"Ann","at":"2026-11-12T18:20:00.000Z",`
+        + "\"passage\":\{\"start\":{span.start},\"end\":{span.end}},\"act\":{act}}"
+    )
+  }
+
+  `{"draft":"` + sources[0] + `","entries":[` + entries.join(",") + `]}`
+}
+
+const marking = (0, `{"mark":"step"}`)
+const old_removal = (0, `"unmark"`)
+const linking = (1, `{"link":{"start":0,"end":7}}`)
+const old_cut = (1, `{"unlink":{"start":0,"end":7}}`)
+
+// Such as "1a 1b>1a", where 1b uses 1a.
+fn outline_of(ours: Reading) -> Text {
+  marks = Survey.of(ours, texts[0]).marks
+  marks.map(mark => mark.address + ">1a".repeat(mark.basis.uses.size)).join(" ")
+}
+
+test "an earlier build's removal or cut goes by its place, and its file is written back as it was" {
+  (file, outline) = each(
+    (old_file([linking, old_removal]), "1b"),
+    (old_file([old_removal, linking]), "1b"),
+    (old_file([marking, old_removal]), "1b"),
+    (old_file([old_removal, linking, marking]), "1a 1b>1a"),
+    (old_file([linking, linking, old_cut]), "1a 1b"),
+    (old_file([linking, old_cut, linking]), "1a 1b>1a"),
+  )
+
+  ours = circle_file.read(file) else panic("the file was refused")
+  expect outline_of(ours) == outline and circle_file.write(ours) == file
+}
+
+test "an earlier build's removal doesn't let a new one undo a link that it hadn't seen" {
+  var ours = circle_file.read(old_file([old_removal, marking])) else panic("the file was refused")
+  var theirs = circle_file.read(old_file([])) else panic("the file was refused")
+  (one, two) = (span_of(0, 0), span_of(1, 0))
+  ours.record(one, :unmark_seen(ours.ids_keeping(one)), "removal", "Ann", Moment.from_ms(0))
+  theirs.record(two, :link(one), "link", "Bo", Moment.from_ms(each(0, 2_000_000_000_000)))
+  expect outline_of(ours) == "1b"
+
+  ours.merge(theirs)
+  expect outline_of(ours) == "1a 1b>1a"
 }

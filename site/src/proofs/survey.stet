@@ -245,7 +245,8 @@ spec fn is_just(mark: Mark, said: Passage) -> Bool {
       mark.passage.threads.has(thread) == said.threads.has(thread)
     })
     and (every base: Span {
-      mark.passage.uses.has(base) == (base != mark.span and said.uses.has(base))
+      mark.passage.uses.has(base)
+        == (base != mark.span and any link in said.links { link.base == base })
     })
     and (every base: Span {
       mark.passage.discharges.has(base) == said.discharges.has(base)
@@ -277,7 +278,8 @@ proof fn lone_strand(strands: Map<Span, Strand>, mark: Mark, texts: Versions) {
   if strands.get(mark.span) is some(strand) {
     prove mark.passage.strands.has(strand)
     prove every base: Span {
-      mark.passage.uses.has(base) == (base != mark.span and strand.said.uses.has(base))
+      mark.passage.uses.has(base)
+        == (base != mark.span and any link in strand.said.links { link.base == base })
     }
 
     prove every base: Span {

@@ -48,13 +48,13 @@ pub spec fn has_uses(span: Span, passage: Joined, strands: Map<Span, Strand>) ->
   opaque
 
   (every part in passage.strands {
-    every origin in part.said.uses {
-      now_at(origin, strands) == span or passage.uses.has(now_at(origin, strands))
+    every link in part.said.links {
+      now_at(link.base, strands) == span or passage.uses.has(now_at(link.base, strands))
     }
   })
     and every base in passage.uses {
       base != span and any part in passage.strands {
-        any origin in part.said.uses { now_at(origin, strands) == base }
+        any link in part.said.links { now_at(link.base, strands) == base }
       }
     }
 }

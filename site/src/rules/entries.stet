@@ -20,13 +20,13 @@ pub data Sight { words: Span, turn: Size }
 pub Sight is Json
 
 // A thread is named by the id of the entry that raised its objection. `seen` has the ids of the
-// thread's entries that the member had in front of them.
+// entries about that mark, link or thread that the member had in front of them.
 pub type Act =
   | mark(Kind)
-  | unmark
+  | unmark_seen(seen: List<Text>)
   | rename(Text)
   | link(Span)
-  | unlink(Span)
+  | unlink_seen(base: Span, seen: List<Text>)
   | discharge(Span)
   | undischarge(Span)
   | check(Basis)
@@ -39,13 +39,17 @@ pub type Act =
   | revise
   // It gives a passage from an earlier version these words of the entry's own.
   | place(Span)
-  // Earlier builds saved these two, which don't say what their authors had seen.
+  // Earlier builds saved these four, which don't say what their authors had seen.
+  | old_unmark
+  | old_unlink(Span)
   | old_resolve(thread: Text)
   | old_reopen(thread: Text)
 
 // An earlier build refuses a file with a case that it doesn't know. It would drop a new field,
 // and pass on an entry that clashes with everyone else's.
 pub Act is Json {
+  old_unmark as "unmark"
+  old_unlink as "unlink"
   old_resolve as "resolve"
   old_reopen as "reopen"
 }
@@ -77,6 +81,11 @@ pub fn Entry.thread(self) -> Str? {
       | :old_reopen(id) => id
     else => none
   }
+}
+
+// It makes a link to or from the passage.
+pub spec fn is_link_with(entry: Entry, span: Span) -> Bool {
+  entry.act is :link(base) and base != entry.passage and (entry.passage == span or base == span)
 }
 
 pub spec fn have_distinct_ids(entries: [Entry]) -> Bool {

@@ -84,7 +84,7 @@ fn join(span: Span, strands: Map<Span, Strand>, texts: Versions) -> Joined {
 
   group = strands_at(span, strands)
   needs_place = texts.is_earlier(span)
-  uses = whereabouts(group.flat_map(strand => strand.said.uses), strands)
+  uses = whereabouts(group.flat_map(strand => strand.said.links).map(link => link.base), strands)
   checks = group.flat_map(strand => {
     strand.said.checks.filter_map(check => carried(check, strand.origin, span, strands, texts))
   })

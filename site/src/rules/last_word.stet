@@ -1,8 +1,11 @@
-// What a history of entries says about one passage: on each point, the last entry about it stands.
+// What a history of entries says about one passage. On each point the last entry about it stands,
+// except that a removal, a cut or a resolution only undoes what it has seen.
 // This is only for claims. It's written apart from `Passage.apply`, which it judges.
-import ./entries { Entry, Span, have_distinct_ids }
+import ./entries { Entry, Span, have_distinct_ids, is_link_with }
 import ./kinds { Kind }
-import ./passage { Check, Passage, Post, adds_to, closes, replaces, resolves, signed }
+import ./passage {
+  Check, Link, Passage, Post, adds_to, closes, cuts, lifts, makes, replaces, resolves, signed,
+}
 
 part proofs/last_word
 
@@ -52,17 +55,32 @@ spec fn kind_in(history: [Entry], span: Span) -> Kind {
   kind_in(history[..history.size - 1], span)
 }
 
-spec fn is_marked_in(history: [Entry], span: Span) -> Bool {
+// It has been marked, and no earlier build has removed it since.
+pub spec fn was_marked_in(history: [Entry], span: Span) -> Bool {
   last = history.last() else return false
-  if last.passage == span and last.act is :mark(_) | :unmark { return last.act is :mark(_) }
-  is_marked_in(history[..history.size - 1], span)
+  if last.passage == span and last.act is :mark(_) | :old_unmark { return last.act is :mark(_) }
+  was_marked_in(history[..history.size - 1], span)
 }
 
-pub spec fn is_linked_in(history: [Entry], span: Span, base: Span) -> Bool {
+pub spec fn is_unseen_mark_in(history: [Entry], span: Span, id: Text) -> Bool {
   last = history.last() else return false
-  if last.passage == span and last.act == :link(base) { return base != span }
-  if last.passage == span and last.act == :unlink(base) { return false }
-  is_linked_in(history[..history.size - 1], span, base)
+  if last.passage == span and last.id == id and last.act is :mark(_) { return true }
+  if last.passage == span and (last.act is :old_unmark or lifts(last.act, id)) { return false }
+  is_unseen_mark_in(history[..history.size - 1], span, id)
+}
+
+pub spec fn is_unseen_link_in(history: [Entry], span: Span, id: Text) -> Bool {
+  last = history.last() else return false
+  if last.id == id and is_link_with(last, span) { return true }
+  if last.passage == span and lifts(last.act, id) { return false }
+  is_unseen_link_in(history[..history.size - 1], span, id)
+}
+
+pub spec fn is_linked_in(history: [Entry], span: Span, link: Link) -> Bool {
+  last = history.last() else return false
+  if last.passage == span and makes(last, link) { return true }
+  if last.passage == span and cuts(last.act, link) { return false }
+  is_linked_in(history[..history.size - 1], span, link)
 }
 
 pub spec fn is_discharged_in(history: [Entry], span: Span, base: Span) -> Bool {
@@ -85,15 +103,22 @@ pub spec fn is_checked_in(history: [Entry], span: Span, check: Check) -> Bool {
 }
 
 // The passage has the mark, links, discharges and checks that the history leaves it with. Only an
-// objection keeps a passage marked against the last word.
+// objection keeps a passage marked against an earlier build's removal. The claims on `Passage` say
+// from these whether it's removed.
 pub spec fn has_marks_of(history: [Entry], span: Span, passage: Passage) -> Bool {
   passage.kind == kind_in(history, span)
-    and (if is_marked_in(history, span) {
-      not passage.is_removed
+    and (if was_marked_in(history, span) {
+      not passage.is_bare
     } else {
-      passage.is_removed or passage.threads.size > 0
+      passage.is_bare or passage.threads.size > 0
     })
-    and (every base: Span { passage.uses.has(base) == is_linked_in(history, span, base) })
+    and (every id: Text {
+      passage.unseen_marks.has(id) == is_unseen_mark_in(history, span, id)
+    })
+    and (every id: Text {
+      passage.unseen_links.has(id) == is_unseen_link_in(history, span, id)
+    })
+    and (every link: Link { passage.links.has(link) == is_linked_in(history, span, link) })
     and (every base: Span {
       passage.discharges.has(base) == is_discharged_in(history, span, base)
     })

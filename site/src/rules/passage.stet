@@ -1,5 +1,5 @@
 // All that the circle has said about one passage.
-import ./entries { Act, Basis, Entry, Span }
+import ./entries { Act, Basis, Entry, Span, is_link_with }
 import ./kinds { Kind }
 
 pub data Post { key id: Text, by: Text, at: Moment, version: Size, text: Text }
@@ -16,6 +16,9 @@ pub data Thread {
 
 pub data Check { by: Text, basis: Basis, version: Size }
 
+// One making of a link, with its entry's id. Members who work apart may each make the same link.
+pub data Link { id: Text, base: Span }
+
 pub fn Thread.is_open(self) -> Bool { not @unseen.is_empty() }
 
 // If the thread is open, these members resolved it without seeing all of it.
@@ -26,7 +29,13 @@ pub type Passage {
   pub readonly kind: Kind = :step,
   pub readonly name: Text = "",
   pub readonly is_removed: Bool = true,
-  pub readonly uses: List<Span> = [],
+  // It has never been marked, or an earlier build removed it. No link brings such a mark back.
+  pub readonly is_bare: Bool = true,
+  // The ids of its markings, and of the links made to or from it, that no remover has seen.
+  pub readonly unseen_marks: List<Text> = [],
+  pub readonly unseen_links: List<Text> = [],
+  // The makings of its own links that no cutter has seen.
+  pub readonly links: List<Link> = [],
   pub readonly discharges: List<Span> = [],
   pub readonly checks: List<Check> = [],
   pub readonly threads: List<Thread> = [],
@@ -34,6 +43,14 @@ pub type Passage {
   // Removing a mark can't hide an open objection.
   claim if @is_removed {
     every thread in @threads { thread.unseen.size == 0 }
+  }
+  // It's marked while any marking or link is unseen, and only an objection keeps it marked longer.
+  claim if @is_bare {
+    @is_removed
+  } else if @unseen_marks.size + @unseen_links.size > 0 {
+    not @is_removed
+  } else {
+    @is_removed or @threads.size > 0
   }
   // A member has one check at most from each version.
   claim every later in 0..@checks.size {
@@ -54,10 +71,9 @@ pub fn Passage.apply(edit self, entry: Entry) {
   // The kind, the name, each link and each discharge change just when an act says so.
   claim @kind == if entry.act is :mark(kind) { kind } else { old @kind }
   claim @name == if entry.act is :rename(name) { name } else { old @name }
-  claim every base: Span {
-    @uses.has(base)
-      == ((entry.act == :link(base) and base != entry.passage)
-        or (entry.act != :unlink(base) and (old @uses).has(base)))
+  claim every link: Link {
+    @links.has(link)
+      == (makes(entry, link) or ((old @links).has(link) and not cuts(entry.act, link)))
   }
 
   claim every base: Span {
@@ -114,17 +130,55 @@ pub fn Passage.apply(edit self, entry: Entry) {
     }
   }
 
-  // It's marked from when it's marked or objected to, until it's removed with no objection open.
-  claim @is_removed
+  // A removal undoes just what it has seen. An earlier build's undoes every marking before it.
+  claim every id: Text {
+    @unseen_marks.has(id)
+      == ((id == entry.id and entry.act is :mark(_))
+        or ((old @unseen_marks).has(id)
+          and entry.act is not :old_unmark
+          and not lifts(entry.act, id)))
+  }
+
+  claim every id: Text {
+    @unseen_links.has(id)
+      == ((id == entry.id and is_link_with(entry, entry.passage))
+        or ((old @unseen_links).has(id) and not lifts(entry.act, id)))
+  }
+
+  claim @is_bare
     == (not @has_open_objection()
-      and if entry.act is :unmark { true } else { old @is_removed and entry.act is not :mark(_) })
+      and if entry.act is :old_unmark { true } else { old @is_bare and entry.act is not :mark(_) })
+
+  // Only a removal removes it. One with no objection open does, if it leaves nothing unseen.
+  claim if @is_removed {
+    old @is_removed or entry.act is :unmark_seen(_) | :old_unmark
+  }
+
+  claim if entry.act is :unmark_seen(_) and not @has_open_objection() {
+    @is_removed or @unseen_marks.size + @unseen_links.size > 0
+  }
 
   match entry.act {
-    :mark(kind) => (@kind, @is_removed) = (kind, false)
-    :unmark => if not @has_open_objection() { @is_removed = true }
+    :mark(kind) => {
+      (@kind, @is_removed, @is_bare) = (kind, false, false)
+      @unseen_marks.push(entry.id)
+    }
+    :unmark_seen(seen) => {
+      @unseen_marks.retain(id => not seen.has(id))
+      @unseen_links.retain(id => not seen.has(id))
+      if @unseen_marks.is_empty() and @unseen_links.is_empty() { @is_removed = true }
+    }
+    :old_unmark => {
+      (@is_removed, @is_bare) = (true, true)
+      @unseen_marks.clear()
+    }
     :rename(name) => @name = name
-    :link(base) => if base != entry.passage and not @uses.has(base) { @uses.push(base) }
-    :unlink(base) => @uses.retain(other => other != base)
+    :link(base) => if base != entry.passage {
+      @keep_for_link(entry.id)
+      @links.push(Link { id: entry.id, base })
+    }
+    :unlink_seen(base, seen) => @links.retain(link => link.base != base or not seen.has(link.id))
+    :old_unlink(base) => @links.retain(link => link.base != base)
     :discharge(assumption) => if not @discharges.has(assumption) { @discharges.push(assumption) }
     :undischarge(assumption) => @discharges.retain(other => other != assumption)
     :check(basis) => {
@@ -145,8 +199,30 @@ pub fn Passage.apply(edit self, entry: Entry) {
   }
 
   // Someone may have objected at home to a passage that someone else removed.
-  if @threads.any(thread => thread.is_open()) { @is_removed = false }
+  if @threads.any(thread => thread.is_open()) { (@is_removed, @is_bare) = (false, false) }
 }
+
+// A link keeps both of its ends marked until a remover has seen it, even once it has been cut.
+pub fn Passage.keep_for_link(edit self, id: Text) {
+  claim identical(self, Passage { ..old self, is_removed: @is_bare, unseen_links: @unseen_links })
+  claim @unseen_links == old @unseen_links + [id]
+
+  @unseen_links.push(id)
+  @is_removed = @is_bare
+}
+
+pub spec fn makes(entry: Entry, link: Link) -> Bool {
+  entry.id == link.id and entry.act == :link(link.base) and link.base != entry.passage
+}
+
+// It's a cut whose author had seen this making, which is replayed before it.
+pub spec fn cuts(act: Act, link: Link) -> Bool {
+  act == :old_unlink(link.base)
+    or (act is :unlink_seen(base, seen) and base == link.base and seen.has(link.id))
+}
+
+// It's a removal whose author had seen the marking or the link that has this id.
+pub spec fn lifts(act: Act, id: Text) -> Bool { act is :unmark_seen(seen) and seen.has(id) }
 
 // The post that an entry's author wrote.
 pub spec fn signed(entry: Entry, text: Text) -> Post {

@@ -1,6 +1,6 @@
 // A draft and everything that the circle has done with it. Members swap these as files.
 import json { Json }
-import ./entries { Act, Entry, Span, have_distinct_ids }
+import ./entries { Act, Entry, Span, have_distinct_ids, is_link_with }
 import ./last_word { agrees_with, is_fair_to }
 import ./passage { Passage, adds_to, resolves }
 
@@ -108,6 +108,35 @@ pub fn Reading.ids_in(self, thread: Str) -> List<Text> {
   @entries.filter(entry => entry.thread() == thread).map(entry => entry.id)
 }
 
+// What they have seen of a passage's markings and links, for them to remove it with.
+pub fn Reading.ids_keeping(self, span: Span) -> List<Text> {
+  claim every id: Text {
+    result.has(id) == any entry in @entries {
+      entry.id == id
+        and ((entry.passage == span and entry.act is :mark(_)) or is_link_with(entry, span))
+    }
+  }
+
+  keeping = @entries.filter(entry => match entry.act {
+    :mark(_) => entry.passage == span
+    :link(base) => (entry.passage == span) != (base == span)
+    else => false
+  })
+
+  keeping.map(entry => entry.id)
+}
+
+// The makings of a link that they have seen, for them to cut it with.
+pub fn Reading.ids_linking(self, top: Span, base: Span) -> List<Text> {
+  claim every id: Text {
+    result.has(id) == any entry in @entries {
+      entry.id == id and entry.passage == top and entry.act == :link(base)
+    }
+  }
+
+  @entries.filter(entry => entry.passage == top and entry.act == :link(base)).map(entry => entry.id)
+}
+
 // The two copies give one id to different entries, so one of them has been edited by hand.
 pub data Clash {}
 
@@ -206,19 +235,19 @@ fn replayed(history: [Entry]) -> Map<Span, Passage> {
   claim every span, passage in result { agrees_with(history, span, passage) }
   claim every span, passage in result { is_fair_to(history, span, passage) }
 
-  var passages = Map<Span, Passage>()
+  var passages = blank_passages(history)
   for at, entry in history {
-    invariant passages.keys() == last_word.spans_in(history[..at])
+    invariant passages.keys() == last_word.spans_in(history)
     invariant every span: Span {
-      passages.has(span) == any done in history[..at] { done.passage == span }
+      passages.has(span) == any other in history { other.passage == span }
     }
 
-    invariant every span: Span {
-      last_word.has_marks_of(history[..at], span, passages.get(span) else Passage())
+    invariant every span, passage in passages {
+      last_word.has_marks_of(history[..at], span, passage)
     }
 
-    invariant every span: Span {
-      last_word.has_objections_of(history[..at], span, passages.get(span) else Passage())
+    invariant every span, passage in passages {
+      last_word.has_objections_of(history[..at], span, passage)
     }
 
     invariant if have_distinct_ids(history) {
@@ -227,7 +256,30 @@ fn replayed(history: [Entry]) -> Map<Span, Passage> {
 
     invariant every span, passage in passages { is_fair_to(history[..at], span, passage) }
 
-    catch_up(edit passages.get_or_insert(entry.passage, Passage()), history, at)
+    catch_up(edit passages[entry.passage], history, at)
+    if entry.act is :link(base)
+        and base != entry.passage
+        and edit passages.get(base) is some(used) {
+      used.keep_for_link(entry.id)
+    }
+  }
+
+  passages
+}
+
+fn blank_passages(history: [Entry]) -> Map<Span, Passage> {
+  claim result.keys() == last_word.spans_in(history)
+  claim every span: Span {
+    result.has(span) == any entry in history { entry.passage == span }
+  }
+
+  claim every _, passage in result { identical(passage, Passage()) }
+
+  var passages = Map<Span, Passage>()
+  for at, entry in history {
+    invariant passages.keys() == last_word.spans_in(history[..at])
+
+    if not passages.has(entry.passage) { passages[entry.passage] = Passage() }
   }
 
   passages

@@ -25,7 +25,8 @@ test "an entry from a slow clock is still replayed after what it answers" {
 
 test "an objection outlives a removal that was made at the same time" {
   var ann = with_lemma(), bo = with_lemma()
-  act_as(edit ann, "Ann", lemma, :unmark, ms: each(1, 3))
+  removal = each(Act.unmark_seen(ann.ids_keeping(lemma)), Act.old_unmark)
+  act_as(edit ann, "Ann", lemma, removal, ms: each(1, 3))
   act_as(edit bo, "Bo", lemma, :object("Why?"), ms: 2)
   expect ann.replay()[lemma].is_removed
 
@@ -34,14 +35,8 @@ test "an objection outlives a removal that was made at the same time" {
   expect not passage.is_removed and passage.has_open_objection() and passage.kind == :assertion
 }
 
-test "a passage can't use itself, or use another twice" {
-  var reading = with_lemma()
-  for base in [lemma, step, step] { act_as(edit reading, "Ann", lemma, :link(base)) }
-  expect reading.replay()[lemma].uses == [step]
-}
-
 type Member = ann | bo | cy
-type Choice = Int where 0 <= it < 10
+type Choice = Int where 0 <= it < 12
 type Move = act(by: Member, is_on_lemma: Bool, choice: Choice) | send(from: Member, to: Member)
 
 fn chosen_act(reading: Reading, passage: Span, choice: Choice) -> Act {
@@ -49,9 +44,11 @@ fn chosen_act(reading: Reading, passage: Span, choice: Choice) -> Act {
   acts: List<Act> = [
     :mark(:step),
     :mark(:temporary),
-    :unmark,
+    :unmark_seen(reading.ids_keeping(passage)),
+    :old_unmark,
     :link(step),
-    :unlink(step),
+    :unlink_seen(step, reading.ids_linking(passage, step)),
+    :old_unlink(step),
     :check(Basis { kind: :step, uses: [], discharges: [] }),
     :object("Why?"),
     :reply(thread, "Because."),

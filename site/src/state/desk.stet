@@ -90,7 +90,7 @@ pub fn toggle_linking() {
 pub fn toggle_link(base: Span) {
   top = copy (@selected else return)
   if base == top.span or shelf.survey.find(base) is none { return }
-  if top.basis.uses.has(base) { return shelf.record(top.span, :unlink(base)) }
+  if top.basis.uses.has(base) { return shelf.record(top.span, :unlink_seen(base, [])) }
 
   was_in_loop = shelf.survey.argument.is_in_loop(top.number)
   shelf.record(top.span, :link(base))
@@ -130,7 +130,7 @@ pub action remove(mark: Mark) {
   overlap if running
 
   key = copy shelf.open_key
-  shelf.record(mark.span, :unmark)
+  shelf.record(mark.span, :unmark_seen([]))
   put_down()
   wants_undo = await toasts.show_with_button("The mark on {mark.address} was removed.", "Undo")
 

@@ -19,9 +19,10 @@ fn mark_1b(tab: BrowserTab) {
   tab.click("Step")
 }
 
+// A toast may be over the button.
 fn remove(tab: BrowserTab, address: Str) {
   select(tab, address)
-  tab.click("Remove the mark")
+  tab.press_in("Remove the mark", "enter")
 }
 
 fn link(tab: BrowserTab, top: Str, base: Str) {
