@@ -175,9 +175,14 @@ passages that share a word with it.
   Passages that come to the same words are joined. The joined one has all their links, discharges and
   threads and no others, except that it never uses itself. Its kind and its name are each from one of
   them. A passage only gets other words if a member has placed some passage on those words.
-- **Kinds, links and discharges** are what the last entry about each says, before any passages are
-  joined. "Last" is in the replay's order, which needn't be the clock's. A link counts while both ends
-  are marked, and a discharge while it's from a step or a claim to a temporary assumption.
+- **Kinds and discharges** are what the last entry about each says, before any passages are joined.
+  "Last" is in the replay's order, which needn't be the clock's. A link counts while both ends are
+  marked, and a discharge while it's from a step or a claim to a temporary assumption.
+- **Removals and cuts** each list the markings and links that they undo. A link stands exactly when some
+  making of it isn't listed by a later cut. A passage stays marked while a marking of it, or a link to
+  or from it, isn't listed by a later removal, and after that only an objection, past or present, can
+  keep it. So work that no remover or cutter had survives, in whatever order files are swapped. The
+  exception is an older build's removal or cut, which goes by its place in the replay.
 - **Temporary assumptions.** A passage is said to suppose one exactly when some chain of links leads
   down to it without meeting a step that discharges it. The passage is then never called just
   "Settled". "Never discharged" lists a claim exactly when it supposes one, and no step that rests on
@@ -251,6 +256,8 @@ The rest is only tested:
 - that a later version keeps every check that it should, that placing again lapses checks, and which
   kind and name two joined passages take. site/src/revision_model.tests compares most of that with a
   slow model, and site/src/apart.tests has three members working on three versions at once.
+- that a removal or a cut reaches each of the passages that have been joined. site/src/undoing.tests has
+  three members marking, linking, removing and cutting on two versions at once.
 - the count before a revision is taken in, its refusal, and what Changes lists and offers
 - that an address names the right sentence, that no other passage has it, and that an action on a later
   version leaves it alone

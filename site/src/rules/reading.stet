@@ -2,7 +2,7 @@
 import json { Json }
 import ./entries { Act, Entry, Span, have_distinct_ids, is_link_with }
 import ./last_word { agrees_with, is_fair_to }
-import ./passage { Passage, adds_to, resolves }
+import ./passage { Link, Passage, adds_to, resolves }
 
 part proofs/reading
 

@@ -36,6 +36,55 @@ pub proof fn nothing_unseen_is_closed(reading: Reading, raised: Entry, answer: E
   }
 }
 
+// It would also hurt them to lose a mark to a removal that hadn't seen their marking of it, or
+// their link to or from it. `marking` is any one that no earlier build's removal comes after.
+pub proof fn nothing_unseen_is_removed(reading: Reading, marking: Entry, work: Entry) {
+  require reading.entries.has(marking) and marking.act is :mark(_)
+  require reading.entries.has(work) and (work == marking or is_link_with(work, marking.passage))
+  require every entry in reading.entries {
+    (if entry.act is :unmark_seen(seen) { not seen.has(work.id) })
+      and if entry.passage == marking.passage and entry.act is :old_unmark {
+        comes_before(entry, marking)
+      }
+  }
+
+  claim reading.replay().get(marking.passage) is some(found) and not found.is_removed
+
+  spec history = reading.history()
+  prove every at in 0..history.size {
+    if history[at] == marking {
+      last_word.was_marked_in(history, marking.passage)
+        and if work == marking {
+          last_word.is_unseen_mark_in(history, marking.passage, work.id)
+        }
+    }
+  } by {
+    last_word.stays_marked(history, at)
+  }
+
+  if work != marking { last_word.link_stays_unseen(history, marking.passage, work) }
+}
+
+// Or to lose a link to a cut that hadn't seen them make it.
+pub proof fn nothing_unseen_is_cut(reading: Reading, making: Entry, link: Link) {
+  require reading.entries.has(making) and passage.makes(making, link)
+  require every entry in reading.entries {
+    (if entry.act is :unlink_seen(_, seen) { not seen.has(making.id) })
+      and if entry.passage == making.passage and entry.act == :old_unlink(link.base) {
+        comes_before(entry, making)
+      }
+  }
+
+  claim reading.replay().get(making.passage) is some(found) and found.links.has(link)
+
+  spec history = reading.history()
+  prove every at in 0..history.size {
+    if history[at] == making { last_word.is_linked_in(history, making.passage, link) }
+  } by {
+    last_word.stays_linked(history, at, link)
+  }
+}
+
 // A new entry leaves the passages in their order, and can only add one after them.
 pub proof fn passages_keep_their_places(before: Reading, after: Reading, added: Entry) {
   require after.entries == before.entries + [added] and have_distinct_ids(after.entries)
