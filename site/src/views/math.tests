@@ -1,5 +1,5 @@
 import test_tabs { BrowserTab, css, open_tab }
-import ../helpers { start_draft }
+import ../helpers { start_draft, word }
 import ../text/symbols
 
 with test_tabs
@@ -37,4 +37,33 @@ test "every accent over several symbols shows its reach, and one over a letter a
   accent = each(symbols.accents.keys())
   start_draft(tab, "So $\\{accent}\{f + g} = \\{accent}\{h}$.", "Ada")
   expect shows_reach(tab)
+}
+
+// The bars that are drawn in that part of the page, in order.
+fn bars_in(tab: BrowserTab, part: Str) -> Text {
+  tab.texts(css("{part} mo")).filter(sign => sign is "|" | "‖").join(" ")
+}
+
+test "an absolute value isn't drawn as a norm, in the draft, the notes or an export" {
+  tab = open_tab("/")
+  start_draft(tab, `We have $\left| \alpha - \frac{a}{q} \right| < \|q\alpha\|$.`, "Ada")
+  tab.click(word(1, "have"))
+  tab.click("Claim")
+  tab.click("Export")
+  for part in ["#paper", ".notes blockquote", ".export"] { expect bars_in(tab, part) == "| | ‖ ‖" }
+}
+
+test "a single bar is drawn single, and a double one double" {
+  tab = open_tab("/")
+  cases = [
+    (`$$\left| \sum_{n \le x} \mu(n) \right| \le x$$`, "| |"),
+    (`$\left. f \right|_0^1$`, "|"),
+    (`$\left\| x \right\|$`, "‖ ‖"),
+    (`$\left\lVert x \right\rVert$`, "‖ ‖"),
+    (`$\begin{Vmatrix} x \end{Vmatrix}$`, "‖ ‖"),
+  ]
+
+  start_draft(tab, cases.map(it => it.0).join("\n\n"), "Ada")
+  expect List.filled_by(cases.size, i => bars_in(tab, "#paper p[data-number='{i + 1}']"))
+    == cases.map(it => Text(it.1))
 }
