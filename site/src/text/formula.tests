@@ -80,3 +80,85 @@ test "what only sets a formula's layout adds nothing to it" {
 // Brackets that aren't about layout are part of the formula.
 expect shown(`a \\[0, 1] \\ [2x]`) == "a; [0, 1]; [2x]"
 expect shown(`\begin{aligned}[K:Q] \end{aligned} \begin{cases}[t] \end{cases}`) == `[K : Q]{[t]`
+
+// The ways to put something between bars or beside one, and the bars that come before and after it.
+const barrings: List<(Text, Text, Text, Text)> = [
+  ("|", "|", "|", "|"),
+  ("‖", "‖", "‖", "‖"),
+  (`\|`, `\|`, "‖", "‖"),
+  (`\vert`, `\vert`, "|", "|"),
+  (`\Vert`, `\Vert`, "‖", "‖"),
+  (`\lvert`, `\rvert`, "|", "|"),
+  (`\lVert`, `\rVert`, "‖", "‖"),
+  (`\mid`, `\parallel`, "|", "‖"),
+]
+
+type Sizing = unsized | fenced | one_sided | middle | sized(u8)
+
+type Wrapper =
+  | bars(u8, Sizing)
+  | matrix(is_double: Bool, spelling: u8)
+  | array(is_double: Bool)
+  | script
+  | fraction
+
+// The letters are set in a way that can hold nothing but themselves and plain bars.
+type Core = plain | lettered(command: u8, bars: u8)
+type Wrappers = List<Wrapper> where it.size <= 6
+
+fn pick(choices: [Str], choice: u8) -> Text { choices[Int(choice) % choices.size] }
+
+// Some TeX, and what a reader should see of its bars and its x.
+data Written { tex: Text, seen: Text }
+
+fn Written.between(self, open: Str, close: Str, before: Str = "", after: Str = "") -> Written {
+  Written { tex: "{open} {@tex} {close}", seen: before + @seen + after }
+}
+
+fn Written.inside(self, wrapper: Wrapper) -> Written {
+  match wrapper {
+    :bars(choice, sizing) => {
+      (open, close, before, after) = barrings[Int(choice) % barrings.size]
+      (left, right) = match sizing {
+        :unsized => (open, close)
+        :fenced => (`\left` + open, `\right` + close)
+        :one_sided => return @between(`\left.`, `\right` + close, after: after)
+        :middle => (`\left( a \middle` + open, `\middle` + close + ` b \right)`)
+        :sized(size) => {
+          command = `\` + pick(["big", "Big", "bigg", "Bigg"], size)
+          (
+            command + pick(["l", "", "m"], size) + open,
+            command + pick(["r", "", "m"], size) + close,
+          )
+        }
+      }
+
+      @between(left, right, before: before, after: after)
+    }
+    :matrix(is_double, spelling) => {
+      (letter, bar) = if is_double { ("V", "‖") } else { ("v", "|") }
+      name = letter + pick(["matrix", "smallmatrix", "matrix*"], spelling)
+      @between("\\begin\{{name}}", "\\end\{{name}}", before: bar, after: bar)
+    }
+    :array(is_double) => {
+      (rule, bar) = if is_double { ("||", "‖") } else { ("|", "|") }
+      @between("\\begin\{array}\{{rule}c{rule}c}", `& a \end{array}`, before: bar, after: bar)
+    }
+    :script => @between(`a^{`, "}")
+    :fraction => @between(`\frac{`, `}{a}`)
+  }
+}
+
+test "a formula has just the bars that its author wrote" (core: Core, wrappers: Wrappers) {
+  var written = Written { tex: "x", seen: "x" }
+  if core is :lettered(command, bars) {
+    name = pick(["text", "mathrm", "operatorname", "mathcal"], command)
+    written = written.inside(:bars(bars, :unsized)).between("\\{name}\{", "}")
+  }
+
+  for wrapper in wrappers { written = written.inside(wrapper) }
+  drawn = shown(written.tex).replace("∣", "|").replace("∥", "‖")
+  expect not drawn.has('\\')
+  expect drawn.chars.list().filter(char => char is '|' | '‖' | 'x').map(char => "{char}").join("")
+    == written.seen
+}
