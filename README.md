@@ -294,6 +294,8 @@ The rest is only tested:
 - It reads a common part of TeX, and leaves other commands in sight. It drops emphasis from LaTeX,
   and a footnote runs on in its sentence. Its numbers may differ from the PDF's where a paper has
   chapters, appendices, `\setcounter`, subequations or lists numbered (i) or (a).
+- A formula's bars are drawn as they're written, so `||x||` has two single ones on each side. A command
+  from `\DeclarePairedDelimiter`, such as `\abs`, isn't read, and is left in sight with no bars.
 - LaTeX is converted once, as a draft is started, and another build of the page may convert it
   differently. Files only merge if the text is the same, so one member should start the draft and
   send its file round. The same goes for a revision, except that its line breaks don't matter.

@@ -20,6 +20,8 @@ pub type Formula =
   | accent(inside: Formula, mark: Text)
   | fenced(open: Text, inside: Formula, close: Text)
   | grid(List<List<Formula>>)
+  // A grid's cell that stands for the line between two columns of an array.
+  | rule(is_double: Bool)
 
 pub fn parse(source: Str) -> Formula {
   parse_grid(source) catch _ { :unknown(source) }
@@ -27,11 +29,15 @@ pub fn parse(source: Str) -> Formula {
 
 fn parse_grid(source: Str) -> Formula fails TooDeep {
   var cursor = Cursor(source)
-  read_grid(edit cursor)
+  grid_of(read_lines(edit cursor))
 }
 
 // Most formulas are a grid of one cell, which is returned by itself.
-fn read_grid(edit cursor: Cursor) -> Formula fails TooDeep {
+fn grid_of(take lines: List<List<Formula>>) -> Formula {
+  if lines is [[only]] { only } else { :grid(lines) }
+}
+
+fn read_lines(edit cursor: Cursor) -> List<List<Formula>> fails TooDeep {
   var lines = List<List<Formula>>(), cells = List<Formula>()
   loop {
     cells.push(read_row(edit cursor))
@@ -41,7 +47,7 @@ fn read_grid(edit cursor: Cursor) -> Formula fails TooDeep {
     skip_gap(edit cursor)
   }
 
-  if lines is [[only]] { only } else { :grid(lines) }
+  lines
 }
 
 // A line break may say how much room to leave, as in `\\[2pt]`.
@@ -115,7 +121,7 @@ fn read_command(edit cursor: Cursor, name: Str) -> Formula fails TooDeep {
   if symbol_named(name) is some(symbol) { return symbol }
   if symbols.accents.get(name) is some(mark) { return :accent(read_argument(edit cursor), mark) }
   if symbols.alphabets.get(name) is some(alphabet) {
-    return :letter(respell(cursor.read_argument(), alphabet))
+    return :letter(respell(read_letters(edit cursor), alphabet))
   }
 
   match name {
@@ -126,16 +132,17 @@ fn read_command(edit cursor: Cursor, name: Str) -> Formula fails TooDeep {
       degree = cursor.read_option().map(option => parse_grid(option))
       :root(read_argument(edit cursor), degree)
     }
-    "text" | "textrm" | "mbox" => :prose(cursor.read_argument().replace(" ", "\u{A0}"))
+    "text" | "textrm" | "mbox" => :prose(read_letters(edit cursor).replace(" ", "\u{A0}"))
     "operatorname" | "mathrm" => {
       _ = cursor.accept("*")
-      :function(cursor.read_argument())
+      :function(read_letters(edit cursor))
     }
     "mathbf" | "boldsymbol" => :bold(read_argument(edit cursor))
     "substack" => read_argument(edit cursor)
     "pmod" => :row([:prose("\u{2002}(mod\u{A0}"), read_argument(edit cursor), :bracket(")")])
     "not" => read_negation(edit cursor)
     "left" => read_fenced(edit cursor)
+    "middle" => :bracket(read_fence(edit cursor))
     "begin" => read_environment(edit cursor)
     else => :unknown(`\` + name)
   }
@@ -153,6 +160,25 @@ fn symbol_named(name: Str) -> Formula? {
     "quad" | "qquad" => :prose("\u{2003}")
     else => none
   }
+}
+
+// An argument that's shown letter by letter. Left as typed, `\|` would look like a single bar.
+fn read_letters(edit cursor: Cursor) -> Text {
+  var inside = Cursor(cursor.read_argument()), letters = ""
+  while not inside.is_done() {
+    token = inside.read_token()
+    sign = sign_of(token)
+    letters.add(if sign is "|" | "‖" | "∣" | "∥" { sign } else { token })
+  }
+
+  letters
+}
+
+// The bracket or the operator that a command stands for. Anything else stands for itself, so `|`
+// isn't taken for `\|`.
+fn sign_of(token: Str) -> Text {
+  name = token.strip_prefix(`\`) else return token
+  symbols.brackets.get(name) else symbols.operators.get(name) else token
 }
 
 fn respell(letters: Str, alphabet: Str) -> Text {
@@ -174,28 +200,29 @@ fn read_negation(edit cursor: Cursor) -> Formula fails TooDeep {
   }
 }
 
-// Reads up to the \right that matches a \left.
 fn read_fenced(edit cursor: Cursor) -> Formula fails TooDeep {
   open = read_fence(edit cursor)
+  inside = read_nested(edit cursor, `\left`, `\right`)
+  :fenced(open, parse_grid(inside), read_fence(edit cursor))
+}
+
+// Reads up to the `closer` that matches an `opener` that has just been read.
+fn read_nested(edit cursor: Cursor, opener: Str, closer: Str) -> Text {
   var inside = "", depth = 1
   while not cursor.is_done() {
     piece = cursor.read_token()
-    if piece == `\left` { depth += 1 }
-    if piece == `\right` { depth -= 1 }
+    if piece == opener { depth += 1 }
+    if piece == closer { depth -= 1 }
     if depth == 0 { break }
     inside.add(piece)
   }
 
-  :fenced(open, parse_grid(inside), read_fence(edit cursor))
+  inside
 }
 
 fn read_fence(edit cursor: Cursor) -> Text {
   fence = cursor.read_argument()
-  if fence == "." {
-    ""
-  } else {
-    symbols.brackets.get(fence.strip_prefix(`\`) else fence) else fence
-  }
+  if fence == "." { "" } else { sign_of(fence) }
 }
 
 fn read_environment(edit cursor: Cursor) -> Formula fails TooDeep {
@@ -205,14 +232,49 @@ fn read_environment(edit cursor: Cursor) -> Formula fails TooDeep {
   }
 
   // These say how their columns are set.
-  if name is "array" | "subarray" | "alignedat" { _ = cursor.read_argument() }
-  inside = parse_grid(cursor.read_until("\\end\{{name}}"))
-  match name {
+  if name.ends_with("matrix*") {
+    _ = ["[l]", "[c]", "[r]"].any(option => cursor.accept(option))
+  }
+
+  columns = if name is "array" | "subarray" | "alignedat" { cursor.read_argument() } else { "" }
+  var body = Cursor(read_nested(edit cursor, `\begin`, `\end`))
+  _ = cursor.read_argument()
+  inside = grid_of(read_lines(edit body).map(cells => with_rules(cells, columns)))
+  match name.replace("small", "").replace("*", "") {
     "cases" => :fenced(`{`, inside, "")
     "pmatrix" => :fenced("(", inside, ")")
     "bmatrix" => :fenced("[", inside, "]")
     "vmatrix" => :fenced("|", inside, "|")
+    "Vmatrix" => :fenced("‖", inside, "‖")
     else => inside
+  }
+}
+
+// One line of an array, with the rules that are among its `columns`, such as `cc|c`.
+fn with_rules(cells: [Formula], columns: Str) -> List<Formula> {
+  var cursor = Cursor(unrepeated(columns, cells.size + 1)), line = List<Formula>(), count = 0
+  while not cursor.is_done() {
+    token = cursor.read_token()
+    if token == "|" { line.push(:rule(cursor.accept("|"))) }
+    if token is "l" | "c" | "r" | "p" | "m" | "b" {
+      line.push(cells.get(count) else break)
+      count += 1
+    }
+
+    if token is "p" | "m" | "b" | "@" | "!" | "<" | ">" { _ = cursor.read_argument() }
+  }
+
+  line + cells[count..]
+}
+
+// `*{2}{c|}` stands for `c|c|`. A line has no use for more than `most` of them.
+fn unrepeated(columns: Str, most: Int) -> Text {
+  var cursor = Cursor(columns), spelled = ""
+  loop {
+    spelled.add(cursor.read_until("*"))
+    if cursor.is_done() { return spelled }
+    times = cursor.read_argument().to_int() else 1
+    spelled.add(cursor.read_argument().repeat(times.clamp(0, most)))
   }
 }
 
@@ -232,6 +294,7 @@ pub fn Formula.plain(self) -> Text {
     :accent(inside, mark) => grouped(inside) + mark
     :fenced(open, inside, close) => open + inside.plain() + close
     :grid(lines) => lines.map(cells => cells.map(cell => cell.plain()).join(" ")).join("; ")
+    :rule(is_double) => if is_double { "‖" } else { "|" }
   }
 }
 

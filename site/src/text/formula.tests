@@ -64,7 +64,7 @@ expect shown(`\begin{array}{cc} a & b \\ c & d \end{array}`) == "a b; c d"
 
 test "what only sets a formula's layout adds nothing to it" {
   (laid_out, bare) = each(
-    (`\begin{array}{c|l} a & b \end{array}`, "a & b"),
+    (`\begin{array}{cl} a & b \end{array}`, "a & b"),
     (`\begin{array}[t]{cc} a & b \end{array}`, "a & b"),
     (`\begin{subarray}{c} a \\ b \end{subarray}`, `a \\ b`),
     (`\begin{aligned}[t] a & b \end{aligned}`, "a & b"),
@@ -80,6 +80,11 @@ test "what only sets a formula's layout adds nothing to it" {
 // Brackets that aren't about layout are part of the formula.
 expect shown(`a \\[0, 1] \\ [2x]`) == "a; [0, 1]; [2x]"
 expect shown(`\begin{aligned}[K:Q] \end{aligned} \begin{cases}[t] \end{cases}`) == `[K : Q]{[t]`
+
+test "an array's rules stand between the columns that its author put them between" {
+  columns = each(`cc|c`, `@{}l p{2cm} | r`, `*{2}{c}|c`)
+  expect shown("\\begin\{array}\{{columns}} 1 & 2 & 3 \\\\ 4 \\end\{array}") == "1 2 | 3; 4"
+}
 
 // The ways to put something between bars or beside one, and the bars that come before and after it.
 const barrings: List<(Text, Text, Text, Text)> = [

@@ -24,7 +24,8 @@ pub const big_operators = pairs("""
   """)
 
 pub const brackets = pairs("""
-  lfloor ⌊  rfloor ⌋  lceil ⌈  rceil ⌉  langle ⟨  rangle ⟩  lvert |  rvert |  vert |  | ‖  \{ \{  } }
+  lfloor ⌊  rfloor ⌋  lceil ⌈  rceil ⌉  langle ⟨  rangle ⟩  \{ \{  } }
+  vert |  lvert |  rvert |  | ‖  Vert ‖  lVert ‖  rVert ‖
   """)
 
 pub const accents = pairs("bar ¯  overline ¯  hat ^  widehat ^  tilde ~  widetilde ~  vec →")
@@ -35,8 +36,9 @@ pub const functions: List<Text> = [
 
 // These only change a size or a style, and are passed over.
 pub const ignored: List<Text> = [
-  "big", "Big", "bigg", "Bigg", "bigl", "bigr", "Bigl", "Bigr", "biggl", "biggr", "displaystyle",
-  "textstyle", "limits", "nolimits", "nonumber", "notag", "qedhere", "!",
+  "big", "Big", "bigg", "Bigg", "bigl", "bigr", "Bigl", "Bigr", "biggl", "biggr", "Biggl", "Biggr",
+  "bigm", "Bigm", "biggm", "Biggm", "displaystyle", "textstyle", "limits", "nolimits", "nonumber",
+  "notag", "qedhere", "!",
 ]
 
 // The capitals of each alphabet in order, and then any small letters.

@@ -20,6 +20,16 @@ mtd {
   text-align: left;
 }
 
+/* The cells' borders join up into one line, however tall the rows are. */
+mtd:has(> .rule) {
+  padding: 0;
+  border-left: 1px solid;
+}
+
+mtd:has(> .rule.double) {
+  border-left: 4px double;
+}
+
 .bold {
   font-weight: bold;
 }

@@ -64,6 +64,7 @@ view Part(shape: Formula) {
       <mo>{open}</mo><Part shape={inside}/><mo>{close}</mo>
     </mrow>
     :grid(lines) => <Grid lines={lines}/>
+    :rule(is_double) => <mspace class="rule" class.double={is_double}/>
   }
 }
 
