@@ -1,18 +1,15 @@
 // The parts of the inspector that link a passage to others.
 import icons { Icon }
-import text_search
 import widgets/combobox { Combobox }
+import ../search
 import ../state/desk
 import ../state/shelf
 import ../survey { Mark }
-import ../text/words
 import ./passage_row { PassageRow, Summary }
-
-const most_offered = 40
 
 pub view Uses(mark: Mark) {
   var query = ""
-  live offered = candidates(mark, @query)
+  live results = search.results_for(@query, mark, shelf.survey, shelf.texts)
 
   fn pick(base: Mark) {
     desk.toggle_link(base.span)
@@ -45,7 +42,7 @@ pub view Uses(mark: Mark) {
         mode={:auto_highlight}
         popup_class="passage-options"
         text={@query}
-        options={@offered}
+        options={@results.offered}
         on.input={@query = value}
         on.pick={pick(value)}
       >
@@ -53,24 +50,6 @@ pub view Uses(mark: Mark) {
       </Combobox>
     </div>
   </section>
-}
-
-// An exact address comes first, and then the nearest passages, since a step mostly uses those.
-fn candidates(top: Mark, query: Str) -> List<Mark> {
-  typed = query.trim()
-  var found = shelf.survey.marks.filter(mark => {
-    mark.span != top.span and not top.basis.uses.has(mark.span) and matches(mark, typed)
-  })
-
-  found.sort_by(mark => (mark.address != typed, (mark.number - top.number).abs()))
-  found.truncate(most_offered)
-  found
-}
-
-fn matches(mark: Mark, typed: Str) -> Bool {
-  if typed.is_empty() { return true }
-  quote = words.plain(shelf.texts.words_in(mark.span))
-  text_search.contains("{mark.address} {mark.title} {quote}", typed)
 }
 
 // The temporary assumptions that reach a passage, each of which a step may discharge.

@@ -43,17 +43,17 @@ test "a passage is found by its name or its address" {
   expect tab.texts(css(".uses .tag")) == ["3a", "4c"]
 }
 
-const search = "Find a passage that it uses"
+const field = "Find a passage that it uses"
 
 test "a passage's name comes before a mention of it, and isn't passed over once it's used" {
   tab = open_tab("/")
   select(tab, "13e")
-  tab.type(search, "lemma 2")
+  tab.type(field, "lemma 2")
   expect tab.texts(css("[role=option] .tag")) == ["7a", "13c"]
   tab.press("enter")
   expect tab.texts(css(".uses .passage-row .tag")) == ["7a"]
 
-  tab.type(search, "lemma 2")
+  tab.type(field, "lemma 2")
   expect tab.is_visible("Lemma 2 (7a) is already used.")
   tab.press("enter")
   expect tab.texts(css(".uses .passage-row .tag")) == ["7a"]
@@ -63,7 +63,7 @@ test "Enter links nothing for an address that's used, selected or not there" {
   tab = open_tab("/")
   select(tab, "10a")
   for typed in ["3a", "3c", "10a"] {
-    tab.type(search, typed)
+    tab.type(field, typed)
     tab.press("enter")
     expect tab.texts(css(".uses .passage-row .tag")) == ["3a", "8a"]
   }
