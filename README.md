@@ -53,6 +53,11 @@ It's written in Stet, whose pages are experimental. This one has only been tried
   inside a formula is only a space, as in TeX. Saved Markdown has `1\.` for a line's `1.`, and the like,
   so that it's shown as typed.
 - A half-written objection or reply stays in this browser until it's sent, or its draft is removed.
+- The search for a link offers the passage with exactly the typed address, then those with exactly that
+  name, whatever the capitals, and then any others that have the text. Within each, the nearest come
+  first. An address's number is only matched from its first digit. If every passage with that address or
+  name is already used or is the selected one, the page says so and Enter does nothing. The others can
+  still be chosen, by a click or the arrows.
 - Marks may overlap. Two members who mark the same words have marked the same passage.
 - A passage that shares a word with one that has an open objection rests on that doubt, and so does
   all that rests on it. They count in its weight and its trace, and name it among what's in their way.
@@ -268,6 +273,8 @@ The rest is only tested:
   sections with a slow model, except in the three cases under "An export's headings".
 - that the page, the print and the Markdown show the same sections. The tests can't split a print into
   sheets, so that no heading ends a page was only checked by hand, in Chromium's PDFs.
+- the search for a link. site/src/search.tests tries each of the sample's addresses and names from each
+  passage.
 - the names that a thread gives for who resolved it
 - drawing formulas and posts, laying out the map, and all else that the page draws
 

@@ -28,7 +28,7 @@ test "whatever address or name is typed, Enter links a passage that has it, or e
   set_time_limit(2m)
   names = found.marks.filter(mark => mark.is_named).map(mark => mark.title.upper_ascii())
   typed = each(addresses_of(found.marks) + names)
-  at_address = found.marks.filter(mark => mark.address == typed)
+  at_address = found.marks.filter(mark => mark.address == typed.lower_ascii())
   named =
     found.marks.filter(mark => mark.is_named and mark.title.upper_ascii() == typed.upper_ascii())
   for top in found.marks {
@@ -64,4 +64,18 @@ test "the rest are found by part of an address, a name, a kind or their words" {
 
   top = found.marks.first_where(mark => mark.address == "22a") else panic("it isn't marked")
   expect addresses_of(results_for(typed, top, found, texts).offered).join(" ") == meant
+}
+
+test "the notice says why each passage that was meant can't be linked" {
+  (selected, typed, notice) = each(
+    ("10a", "8a", "8a is already used."),
+    ("5a", "lemma 1", "Lemma 1 (5a) is the selected passage."),
+    ("10a", "3a", ""),
+    ("10a", "3c", ""),
+    ("10a", "step", ""),
+    ("10a", "", ""),
+  )
+
+  top = found.marks.first_where(mark => mark.address == selected) else panic("it isn't marked")
+  expect (results_for(typed, top, found, texts).notice else "") == notice
 }

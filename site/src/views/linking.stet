@@ -30,6 +30,7 @@ pub view Uses(mark: Mark) {
         </button>
       </PassageRow>
     }
+    <p class="notice" role="status">{@results.notice else ""}</p>
     <div class="adding">
       <button aria-pressed={desk.linking is not none} on.click={desk.toggle_linking()}>
         <Icon name={icons.mouse_pointer_click}/>
@@ -39,13 +40,19 @@ pub view Uses(mark: Mark) {
         id="find-passage"
         aria-label="Find a passage that it uses"
         placeholder="or search…"
-        mode={:auto_highlight}
+        mode={if @results.first_choice() is none { :suggest } else { :auto_highlight }}
         popup_class="passage-options"
         text={@query}
         options={@results.offered}
         on.input={@query = value}
         on.pick={pick(value)}
       >
+        // The list may open upward, over the notice.
+        view heading(_, number) {
+          if number == 0 and @results.notice is some(notice) {
+            <p class="notice" aria-hidden="true">{notice}</p>
+          }
+        }
         view row(option) { <Summary mark={option}/> }
       </Combobox>
     </div>

@@ -54,9 +54,16 @@ test "a passage's name comes before a mention of it, and isn't passed over once 
   expect tab.texts(css(".uses .passage-row .tag")) == ["7a"]
 
   tab.type(field, "lemma 2")
-  expect tab.is_visible("Lemma 2 (7a) is already used.")
+  expect tab.texts(css(".adding .notice")) == ["Lemma 2 (7a) is already used."]
   tab.press("enter")
+  expect tab.is_visible("Lemma 2 (7a) is already used.")
   expect tab.texts(css(".uses .passage-row .tag")) == ["7a"]
+
+  // The mention can still be chosen on purpose.
+  tab.type(field, "Lemma 2")
+  tab.press("down")
+  tab.press("enter")
+  expect tab.texts(css(".uses .passage-row .tag")) == ["7a", "13c"]
 }
 
 test "Enter links nothing for an address that's used, selected or not there" {
@@ -69,6 +76,9 @@ test "Enter links nothing for an address that's used, selected or not there" {
   }
 
   expect tab.is_visible("10a is the selected passage.")
+  tab.type(field, "3b")
+  tab.press("enter")
+  expect tab.texts(css(".uses .passage-row .tag")) == ["3a", "3b", "8a"]
 }
 
 test "a link that closes a loop is kept, with a warning" {
