@@ -92,6 +92,9 @@ rests on.
   "Leading to Induction hypothesis (12a)" if it has a name, and has no "To prove:".
 - The page, the print, the copy and the saved Markdown have the same headings and passages, in the same
   order. In print, a heading is never the last thing on a page.
+- A formula that's too wide for A4 goes on over several lines, at its full size, on the page and in print.
+  A line ends in a sign where it can. A wide numerator, root, script or cell is folded where it stands,
+  and a matrix with too many columns goes on below. On narrower paper, a formula may be shrunk too.
 
 Two rules outrank that layout: an export has each passage once, and none comes before one that it rests
 on, unless the two are in a loop together. They clash with it in three cases.
@@ -276,6 +279,8 @@ The rest is only tested:
 - the search for a link. site/src/search.tests tries each of the sample's addresses and names from each
   passage.
 - the names that a thread gives for who resolved it
+- that all of a formula is printed. site/src/views/printing.tests measures each symbol in a window as wide
+  as A4, and that a tall formula goes on to the next sheet was only checked by hand.
 - drawing formulas and posts, laying out the map, and all else that the page draws
 
 ## Limits
@@ -303,6 +308,9 @@ The rest is only tested:
   chapters, appendices, `\setcounter`, subequations or lists numbered (i) or (a).
 - A formula's bars are drawn as they're written, so `||x||` has two single ones on each side. A command
   from `\DeclarePairedDelimiter`, such as `\abs`, isn't read, and is left in sight with no bars.
+- Where to fold a wide formula is guessed from its symbols, so one that would just fit may be folded. A
+  matrix or a `cases` that's taller than a sheet may be parted through a line. Outside an export, a wide
+  formula scrolls sideways, except that a one-line row of a list fades out at its end.
 - LaTeX is converted once, as a draft is started, and another build of the page may convert it
   differently. Files only merge if the text is the same, so one member should start the draft and
   send its file round. The same goes for a revision, except that its line breaks don't matter.

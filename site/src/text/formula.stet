@@ -22,6 +22,8 @@ pub type Formula =
   | grid(List<List<Formula>>)
   // A grid's cell that stands for the line between two columns of an array.
   | rule(is_double: Bool)
+  // A part that's too wide for one line, on several. Only folding.stet makes these.
+  | folded(List<Formula>)
 
 pub fn parse(source: Str) -> Formula {
   parse_grid(source) catch _ { :unknown(source) }
@@ -286,7 +288,7 @@ pub fn Formula.plain(self) -> Text {
     :function(name) => "{name} "
     :operator(sign) => if sign == "," { ", " } else { " {sign} " }
     :bold(inside) => inside.plain()
-    :row(parts) => parts.map(part => part.plain()).join("")
+    :row(parts) | :folded(parts) => parts.map(part => part.plain()).join("")
     :scripts(base, below, above) => base.plain() + script("_", below) + script("^", above)
     :fraction(top, bottom) => "{grouped(top)}/{grouped(bottom)}"
     :binomial(top, bottom) => "C({top.plain()}, {bottom.plain()})"

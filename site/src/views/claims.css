@@ -48,6 +48,17 @@ header {
     display: none;
   }
 
+  /* A formula is fitted to the nearest of these. */
+  .passages,
+  ol li > div {
+    container-type: inline-size;
+  }
+
+  /* In a grid, Chromium would print what follows over a formula that's taller than a sheet. */
+  ol li:has(:global(mtr:nth-child(16))) {
+    display: block;
+  }
+
   h3,
   .to-prove {
     break-inside: avoid;

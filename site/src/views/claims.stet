@@ -69,9 +69,9 @@ view ExcerptView(excerpt: Excerpt) {
   <div class="passages" role="region" tabindex="0" aria-label="Passages">
     for i, section in excerpt.sections key i {
       // A name may have formulas and stars in it, which are read just as they are for the Markdown.
-      <h3><Words list={words.split(section.heading, 0)} is_inline={true}/></h3>
+      <h3><Words list={words.split(section.heading, 0)} is_inline={true} folds={true}/></h3>
       if section.to_prove is some(stated) {
-        <p class="prose to-prove"><i>"To prove: "</i><Words list={stated}/></p>
+        <p class="prose to-prove"><i>"To prove: "</i><Words list={stated} folds={true}/></p>
       }
       <ol>
         for item in section.items key item.mark.span { <ItemRow item={item}/> }
@@ -94,11 +94,13 @@ view ItemRow(item: Item) {
     <Tag mark={item.mark}/>
     <div>
       <p class="prose">
-        <b>"{item.heading()}. "</b><Words list={shelf.texts.words_in(item.mark.span)}/>
+        <b>"{item.heading()}. "</b><Words list={shelf.texts.words_in(item.mark.span)} folds={true}/>
       </p>
       <p class="muted fit">{item.notes}</p>
       for objection in item.objections key objection.post.id {
-        <p class="objection">"{objection.lead} " <Prose source={objection.post.text}/></p>
+        <p class="objection">
+          "{objection.lead} " <Prose source={objection.post.text} folds={true}/>
+        </p>
       }
     </div>
   </li>

@@ -51,7 +51,7 @@ li button {
   display: block;
   width: 100%;
   padding: 6px 10px;
-  overflow: hidden;
+  overflow: auto hidden;
   border: 1px solid color-mix(in srgb, var(--loop) 45%, transparent);
   border-radius: 8px;
   background: var(--paper);

@@ -1,37 +1,57 @@
 // Draws words and formulas. The formulas are MathML, which the browser lays out.
+import ../text/folding
 import ../text/formula { Formula }
 import ../text/words { Word }
 
+// A line of an export on A4 has room for 34 ems of a formula, and a little to spare.
+const line_room = 340
+
 // Some text with formulas in it, such as a post, with its lines as they were typed.
-pub view Prose(source: Str) {
+pub view Prose(source: Str, folds: Bool = false) {
   for i, line in words.lines_of(source) key i {
     <span class.new-line={i > 0}>
-      if line.is_empty() { <br/> } else { <Words list={line}/> }
+      if line.is_empty() { <br/> } else { <Words list={line} folds={folds}/> }
     </span>
   }
 }
 
-// With `is_inline`, even a displayed formula stays on its line.
-pub view Words(list: [Word], is_inline: Bool = false) {
+// With `is_inline`, even a displayed formula stays on its line. With `folds`, a wide one goes on
+// over several, so that it can be printed.
+pub view Words(list: [Word], is_inline: Bool = false, folds: Bool = false) {
   for i, word in list {
     if i > 0 { " " }
-    <Pieces word={word} is_inline={is_inline}/>
+    <Pieces word={word} is_inline={is_inline} folds={folds}/>
   }
 }
 
-pub view Pieces(word: Word, is_inline: Bool = false) {
+pub view Pieces(word: Word, is_inline: Bool = false, folds: Bool = false) {
   for i, piece in word.pieces key i {
     match piece {
       :text(text, :plain) => "{text}"
       :text(text, :bold) => <b>{text}</b>
       :text(text, :italic) => <i>{text}</i>
       :math(_, shape, is_displayed) => {
-        <math display={if is_displayed and not is_inline { "block" } else { "inline" }}>
-          <Part shape={shape}/>
-        </math>
+        is_block = is_displayed and not is_inline
+        if folds {
+          <FoldedFormula shape={shape} is_block={is_block}/>
+        } else {
+          <math display={if is_block { "block" } else { "inline" }}><Part shape={shape}/></math>
+        }
       }
     }
   }
+}
+
+view FoldedFormula(shape: Formula, is_block: Bool) {
+  live pieces = folding.pieces_of(shape, line_room)
+
+  <math
+    display={if is_block { "block" } else { "inline" }}
+    class.in-pieces={@pieces.size > 1}
+    style.--ems={@pieces.map(folding.width_of).max()?.ceil_div(10) else 0}
+  >
+    for i, piece in @pieces key i { <Part shape={piece}/> }
+  </math>
 }
 
 view Part(shape: Formula) {
@@ -45,7 +65,7 @@ view Part(shape: Formula) {
     :prose(text) => <mtext>{text}</mtext>
     :unknown(text) => <mtext class="unknown">{text}</mtext>
     :bold(inside) => <mrow class="bold"><Part shape={inside}/></mrow>
-    :row(parts) => <mrow>
+    :row(parts) | :folded(parts) => <mrow class.folded={shape is :folded(_)}>
       for i, part in parts key i { <Part shape={part}/> }
     </mrow>
     :scripts(base, below, above) => <Scripts base={base} below={below} above={above}/>
@@ -85,7 +105,7 @@ view Scripts(base: Formula, below: Formula?, above: Formula?) {
 
 // Most fonts won't stretch a mark, and over several symbols it would seem to be on the middle one.
 view Accent(inside: Formula, mark: Str) {
-  if inside is not :row(_) {
+  if inside is not :row(_) | :folded(_) {
     <mover accent="true"><Part shape={inside}/><mo>{mark}</mo></mover>
   } else if mark == "¯" {
     <mrow class="overlined"><Part shape={inside}/></mrow>

@@ -27,7 +27,9 @@ p {
   padding: 0 calc(var(--gutter) * 0.65) 0 var(--gutter);
 }
 
+/* This hides whatever sticks out of a paragraph, so one with a wide formula has to scroll. */
 .long p {
+  overflow: auto hidden;
   content-visibility: auto;
   contain-intrinsic-block-size: auto 120px;
 }

@@ -1,14 +1,15 @@
 // The tests can't make a PDF, so they print in a window that's as wide as A4 is between its
 // margins.
 import test_tabs { BrowserTab, css, open_tab }
-import ../helpers { start_draft, word }
+import ../helpers { select, start_draft, word }
 
 with test_tabs
 
 const explicit_formula = `\psi(x) = x - \sum_{|\gamma| \le T} \frac{x^\rho}{\rho} - \log 2\pi`
   + ` - \frac12 \log(1 - x^{-2}) + O\left(\frac{x \log^2(xT)}{T}\right) + O(\log x) + E(x).`
 
-const symbols = ":is(mi, mn, mo, mtext):not(:empty)"
+// The author's symbols. How an accent shows its reach is up to the page.
+const symbols = ":is(mi, mn, mo, mtext):not(:empty, .reach, mover > mo)"
 
 fn export_claim(text: Str) -> BrowserTab {
   tab = open_tab("/")
@@ -46,13 +47,34 @@ test "a wide formula is printed down to its last term, at its full size" {
   expect type_size(tab) == size and not tab.overflows_horizontally(css(".export math"))
 }
 
-test "a wide formula can be scrolled to its end in a long draft" {
+fn expect_end_in_reach(tab: BrowserTab, part: Str) {
+  tab.scroll_by(css(part), 2000.0, 0.0)
+  frame = tab.bounding_box(css(part))
+  last = tab.bounding_boxes(css("{part} {symbols}")).last() else panic("it has a formula")
+  expect last.x + last.width <= frame.x + frame.width
+}
+
+test "a wide formula can be scrolled to its end in a long draft, and in a loop" {
   tab = open_tab("/")
-  start_draft(tab, "We have ${explicit_formula}$" + "\n\nSo.".repeat(60), "Ada")
-  paragraph = css("#paper p[data-number='1']")
-  tab.scroll_by(paragraph, 2000.0, 0.0)
-  last = tab.bounding_boxes(css("#paper {symbols}")).last() else panic("it has a formula")
-  expect last.x + last.width <= tab.bounding_box(paragraph).x + tab.bounding_box(paragraph).width
+
+  // A test's tab scrolls a pixel or so short for each italic letter, which the built page doesn't.
+  wide = `\log 1234 + `.repeat(9) + "1."
+  start_draft(tab, "We have ${wide}$" + "\n\nSo.".repeat(60), "Ada")
+  for (paragraph, text) in [(1, "have"), (2, "So.")] {
+    tab.click(word(paragraph, text))
+    tab.click("Step")
+  }
+
+  for (top, base) in [("2a", "1a"), ("1a", "2a")] {
+    select(tab, top)
+    tab.type("Find a passage that it uses", base)
+    tab.press("enter")
+  }
+
+  tab.click("Close the passage")
+  tab.click(css("[role=tab]:nth-child(2)"))
+  expect_end_in_reach(tab, "#paper p[data-number='1']")
+  expect_end_in_reach(tab, "figure li button[aria-label='Go to 1a']")
 }
 
 // Each is wider than the paper, and some have no sign to break at.
