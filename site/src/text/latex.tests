@@ -1,4 +1,5 @@
 import ./draft
+import ./words
 
 const paper: Str = embed "example.tex"
 
@@ -233,4 +234,39 @@ test "a percent sign only begins a comment where LaTeX would take it for one" {
   literal = each(`\url{a%b}`, `\url{a\%b}`, `\href{a%b}{here}`, `a\%b`)
   converted = to_markdown("{literal} Kept. % Dropped.")
   expect converted.contains("a%b") and converted.ends_with(" Kept.")
+}
+
+fn sentences_of(source: Str) -> List<Text> {
+  text = draft.parse(to_markdown(source))
+  text.sentences().map(span => words.plain(text.words_in(span)))
+}
+
+test "a percentage in a Markdown proof keeps the rest of its line" {
+  source = [
+    "**Lemma 1.** Many are odd.",
+    "",
+    `\begin{proof}`,
+    "At least 50% of them are odd, unless $n = 2$. So we win. % check this",
+    `\end{proof}`,
+  ]
+
+  expect sentences_of(source.join("\n"))
+    == ["Many are odd.", "At least 50% of them are odd, unless n = 2.", "So we win."]
+}
+
+test "a percent sign in code isn't a comment, though one after a digit in a document is" {
+  source = [
+    `\begin{document}`,
+    `Run \verb|n % p| on it. Then $p$ is odd.`,
+    `\begin{verbatim}`,
+    "r = n % q",
+    `\end{verbatim}`,
+    "So $p >",
+    "2% check this",
+    "$.",
+    `\end{document}`,
+  ]
+
+  expect sentences_of(source.join("\n"))
+    == [`Run \verb|n % p| on it.`, "Then p is odd.", "[verbatim] r = n % q", "So p > 2."]
 }
