@@ -270,3 +270,57 @@ test "a percent sign in code isn't a comment, though one after a digit in a docu
   expect sentences_of(source.join("\n"))
     == [`Run \verb|n % p| on it.`, "Then p is odd.", "[verbatim] r = n % q", "So p > 2."]
 }
+
+// The places where a % may stand.
+type Percent =
+  | escaped
+  | in_address
+  | in_verb(fence: u8, is_starred: Bool)
+  | as_verb_fence
+  | in_verbatim(name: u8)
+  | after_digit
+  | after_letter
+  | after_space
+  | after_verb
+  | after_line_break
+  | before_verbatim
+
+// The TeX, and whether its % begins a comment.
+fn typed_for(percent: Percent, is_document: Bool) -> (Text, Bool) {
+  match percent {
+    :escaped => (`5\%`, false)
+    :in_address => (`\url{a%b}`, false)
+    :in_verb(choice, is_starred) => {
+      fence = ["|", "+", "!", "\"", "1"][Int(choice) % 5]
+      ("\\verb{if is_starred { "*" } else { "" }}{fence}n % p{fence}", false)
+    }
+    :as_verb_fence => (`\verb%n%`, false)
+    :in_verbatim(choice) => {
+      name = ["verbatim", "verbatim*", "Verbatim", "lstlisting"][Int(choice) % 4]
+      ("\\begin\{{name}}\nn % p\n\\end\{{name}}", false)
+    }
+    :after_digit => ("50%", is_document)
+    :after_letter => ("x%", true)
+    :after_space => ("50 %", true)
+    :after_verb => (`\verb|\|%`, true)
+    :after_line_break => (`\\%`, true)
+    :before_verbatim => (`% \begin{verbatim}`, true)
+  }
+}
+
+test "the rest of a line is left out exactly when its percent sign begins a comment" (
+  percents: List<Percent>,
+  is_document: Bool,
+) {
+  var source = Text(if is_document { `\begin{document}` } else { `\begin{proof}` })
+  var meant = List<Text>()
+  for i, percent in percents {
+    (typed, is_comment) = typed_for(percent, is_document)
+    source.add("\n\nW{i}a {typed} W{i}b\n")
+    meant.push("W{i}a")
+    if not is_comment { meant.push("W{i}b") }
+  }
+
+  kept = to_markdown(source).words().list().filter(word => word.starts_with("W")).join(" ")
+  expect kept == meant.join(" ")
+}
