@@ -311,6 +311,11 @@ The rest is only tested:
 - Where to fold a wide formula is guessed from its symbols, so one that would just fit may be folded. A
   matrix or a `cases` that's taller than a sheet may be parted through a line. Outside an export, a wide
   formula scrolls sideways, except that a one-line row of a list fades out at its end.
+- A text is read as LaTeX if it has `\begin{document}`, `\begin{proof}` or `\section{`, and its comments
+  are then left out. A % is never a comment in `\verb`, `verbatim`, `Verbatim` or `lstlisting`. Without
+  `\begin{document}` the page can't know that it isn't Markdown, so a % straight after a digit is a
+  percent sign. In such a text, `x^2% a comment` keeps its comment, and "50 %" or "$p$%" still loses the
+  rest of its line, unless it's written `\%`. A draft that has lost words this way needs a revision.
 - LaTeX is converted once, as a draft is started, and another build of the page may convert it
   differently. Files only merge if the text is the same, so one member should start the draft and
   send its file round. The same goes for a revision, except that its line breaks don't matter.

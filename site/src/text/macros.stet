@@ -9,6 +9,8 @@ data Macro { argument_count: Int, default: Text?, body: Text }
 const most_rounds = 6
 const most_growth = 600_000
 
+const verbatims: List<Text> = ["verbatim", "verbatim*", "Verbatim", "lstlisting"]
+
 pub fn expand(source: Str) -> Text {
   uncommented = without_comments(source)
   most_size = source.size + most_growth
@@ -56,7 +58,9 @@ fn Pieces.add(edit self, piece: Str) {
   @ends_in_name = last_sign is some(at) and piece[at] == '\\' and at + 1 < piece.size
 }
 
+// A text with no `\begin{document}` may be Markdown, so there "50%" is taken for a percentage.
 fn without_comments(source: Str) -> Text {
+  is_document = source.contains(`\begin{document}`)
   var cursor = Cursor(source), kept = Pieces {}
   while not cursor.is_done() {
     kept.add(cursor.read_while(byte => byte is not '%' | '\\'))
@@ -67,7 +71,16 @@ fn without_comments(source: Str) -> Text {
         // A web address has no comments in it.
         kept.add("\{{cursor.read_argument().replace(`\%`, "%").replace("%", `\%`)}}")
       }
+
+      if name == "verb" { kept.add(read_verb(edit cursor)) }
+      if name == "begin" { kept.add(read_verbatim(edit cursor)) }
     } else if cursor.accept("%") {
+      before = source.bytes[..source.size - cursor.rest.size - 1]
+      if not is_document and before.last() is some(byte) and byte.is_digit() {
+        kept.add("%")
+        continue
+      }
+
       _ = cursor.read_until("\n")
 
       // A comment takes its line break with it, but a blank line after it still ends a paragraph.
@@ -76,6 +89,27 @@ fn without_comments(source: Str) -> Text {
   }
 
   kept.text
+}
+
+// What follows `\verb`, up to the second of the signs that fence it, or else to the end of its
+// line.
+fn read_verb(edit cursor: Cursor) -> Text {
+  var code = Text(if cursor.accept("*") { "*" } else { "" }), fence: Text? = none
+  while not cursor.is_done() and not cursor.rest.starts_with("\n") {
+    char = cursor.read_char()
+    code.add(char)
+    if fence == char { break }
+    if fence is none { fence = char }
+  }
+
+  code
+}
+
+// What follows `\begin`, to the end of the environment, if that's one whose text is taken as typed.
+fn read_verbatim(edit cursor: Cursor) -> Text {
+  name = verbatims.first_where(it => cursor.rest.trim_start().starts_with("\{{it}}")) else return ""
+  closer = "\\end\{{name}}"
+  cursor.read_until(closer) + closer
 }
 
 fn read_definition(edit cursor: Cursor, is_operator: Bool = false) -> (Text, Macro) {
