@@ -70,3 +70,9 @@ test "a line ends in a sign, and not inside short brackets" {
   pieces = pieces_of(formula.parse(`y = -x + \log(1 - x) + E(x).`), 120)
   expect pieces.map(symbols_of) == ["y=", "−x+", "log(1−x)+", "E(x)."]
 }
+
+test "a formula that's nested too deep to fit still keeps every symbol" {
+  (open, close) = each(frames)
+  whole = formula.parse("{open} a + ".repeat(25) + "x" + " + b {close}".repeat(25))
+  expect pieces_of(whole, room).map(symbols_of).join("") == symbols_of(whole)
+}
