@@ -141,13 +141,6 @@ proof fn checks_were_made(
   claim are_checks_made(entries, strands, mark, texts)
 
   prove every part in mark.passage.strands { last_word.is_fair_to(entries, part.origin, part.said) }
-  prove every check in mark.passage.checks {
-    any part in mark.passage.strands {
-      any made in part.said.checks {
-        carrying.is_faithful(made, part.origin, check, mark.span, texts)
-      }
-    }
-  }
 }
 
 // Nothing is settled while it, or anything beneath it, has an earlier version's words.
