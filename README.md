@@ -247,7 +247,7 @@ Where the proofs stop:
 - Some rules are only proved for sound readings: that replies and resolutions reach their threads, that
   members get the same results, and that a new entry comes last and changes no address. What the browser
   itself has saved isn't checked for soundness.
-- That a passage takes the name it's given, and that it can be removed once its objections are resolved,
+- That a passage takes the name it's given, and that one with resolved objections can be removed,
   are proved for one action, and only tested through a whole history.
 - The proof about removing a draft rests on Stet's experimental model of a page. It doesn't say that
   the right draft goes, or that no other code erases anything.
@@ -338,7 +338,8 @@ A reading is its draft, any revisions and a list of signed entries, and all else
 those. In site/src, rules/ has the proved rules, text/ reads drafts, map/ lays out the map,
 survey.stet gathers what's shown, state/ has the vars, and views/ draws them. rules/last_word.stet
 says what a replay has to give, and the lemmas are in the two proofs/ folders. rules/outline.stet divides
-an export into sections, and excerpt.stet words them for the page and for Markdown.
+an export into sections, excerpt.stet words them for the page and for Markdown, and text/folding.stet
+fits their formulas to the paper. search.stet finds a passage to link to.
 
 The versions' texts are laid end to end, so a span says which version it's in. Entries name a passage
 by its origin, the words that it was first marked on. rules/trails.stet follows each origin to where it

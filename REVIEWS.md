@@ -1,5 +1,8 @@
 # Reviews
 
+Bugs 1, 9, 10, 12 and 14 below have since been fixed. So have the `Vmatrix` in bug 2, and the gap in which
+a stray mark erased another member's work. The rest are still open.
+
 ## 9 January 2027, at a1c83e8
 
 I read the rules, the text readers, the state and the views, and tried the page in Chromium:
