@@ -241,7 +241,9 @@ fn read_environment(edit cursor: Cursor) -> Formula fails TooDeep {
   columns = if name is "array" | "subarray" | "alignedat" { cursor.read_argument() } else { "" }
   var body = Cursor(read_nested(edit cursor, `\begin`, `\end`))
   _ = cursor.read_argument()
-  inside = grid_of(read_lines(edit body).map(cells => with_rules(cells, columns)))
+  var lines = read_lines(edit body)
+  for edit cells in lines { add_rules(edit cells, columns) }
+  inside = grid_of(lines)
   match name.replace("small", "").replace("*", "") {
     "cases" => :fenced(`{`, inside, "")
     "pmatrix" => :fenced("(", inside, ")")
@@ -252,21 +254,15 @@ fn read_environment(edit cursor: Cursor) -> Formula fails TooDeep {
   }
 }
 
-// One line of an array, with the rules that are among its `columns`, such as `cc|c`.
-fn with_rules(cells: [Formula], columns: Str) -> List<Formula> {
-  var cursor = Cursor(unrepeated(columns, cells.size + 1)), line = List<Formula>(), count = 0
-  while not cursor.is_done() {
+// Gives one line of an array the rules that are among its `columns`, such as `cc|c`.
+fn add_rules(edit cells: List<Formula>, columns: Str) {
+  var cursor = Cursor(unrepeated(columns, cells.size + 1)), at = 0
+  while not cursor.is_done() and at <= cells.size {
     token = cursor.read_token()
-    if token == "|" { line.push(:rule(cursor.accept("|"))) }
-    if token is "l" | "c" | "r" | "p" | "m" | "b" {
-      line.push(cells.get(count) else break)
-      count += 1
-    }
-
+    if token == "|" { cells.insert(at, :rule(cursor.accept("|"))) }
+    if token is "|" | "l" | "c" | "r" | "p" | "m" | "b" { at += 1 }
     if token is "p" | "m" | "b" | "@" | "!" | "<" | ">" { _ = cursor.read_argument() }
   }
-
-  line + cells[count..]
 }
 
 // `*{2}{c|}` stands for `c|c|`. A line has no use for more than `most` of them.
