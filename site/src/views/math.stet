@@ -35,7 +35,9 @@ pub view Pieces(word: Word, is_inline: Bool = false, folds: Bool = false) {
         if folds {
           <FoldedFormula shape={shape} is_block={is_block}/>
         } else {
-          <math display={if is_block { "block" } else { "inline" }}><Part shape={shape}/></math>
+          <math display={if is_block { "block" } else { "inline" }}>
+            <Part shape={shape}/>
+          </math>
         }
       }
     }
