@@ -1,6 +1,6 @@
 import test_tabs { css, open_tab }
 import ./circle_file
-import ./helpers { merge_file, select, take_in }
+import ./helpers { merge_file, select, take_in, topic }
 import ./rules/entries { Act, Entry, Span }
 import ./rules/reading { Reading }
 import ./samples { mended, without_13e }
@@ -69,7 +69,7 @@ test "half of a long draft's 600 passages are reworded, and each is offered its 
   expect take_in(tab, numbered_steps("proves"))
     == "300 passages are unchanged, and 300 need a place."
   tab.click("Not now")
-  tab.click(css("[role=tab]:nth-child(5)"))
+  tab.click(topic("Changes"))
   expect tab.texts(css(".offered small")).map(it => "earlier {it}") == tab.texts(css(".card .tag"))
   tab.click("Accept the sentence for earlier 120c")
   expect tab.texts(css(".notes > header .tag")) == ["120c"]
@@ -106,7 +106,7 @@ test "nothing that's done at random breaks a revision" {
   tab = open_tab("/")
   take_in(tab, without_13e(mended))
   tab.click("Not now")
-  tab.click(css("[role=tab]:nth-child(5)"))
+  tab.click(topic("Changes"))
   tab.click(each("Accept the sentence for earlier 12c", "Select words for earlier 13e"))
   tab.run_random_steps(60)
 }

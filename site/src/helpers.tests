@@ -10,6 +10,32 @@ pub fn toned(tab: BrowserTab, tone: Str) -> Text {
 
 pub fn select(tab: BrowserTab, address: Str) { tab.click("Passage {address}") }
 
+// The overview's tab that has this label, which a count may follow.
+pub fn topic(label: Str) -> Text { css(".notes [role=tab]", showing: label) }
+
+// Where the selected passage stands.
+pub fn verdict(tab: BrowserTab) -> Text { tab.texts(css(".verdict > strong")).join(" ") }
+
+// Selects each passage in turn.
+pub fn verdicts(tab: BrowserTab, addresses: [Str]) -> List<Text> {
+  addresses.map(address => {
+    select(tab, address)
+    verdict(tab)
+  })
+}
+
+// A passage's verdict, and then each list of what's in its way.
+pub fn verdict_and_reasons(tab: BrowserTab, address: Str) -> List<Text> {
+  verdicts(tab, [address]) + tab.texts(css(".verdict > .reason"))
+}
+
+pub fn check(tab: BrowserTab, addresses: [Str]) {
+  for address in addresses {
+    select(tab, address)
+    tab.click("I’ve checked this")
+  }
+}
+
 // A word of one of the draft's paragraphs.
 pub fn word(paragraph: Int, text: Str) -> Text {
   css("#paper p[data-number='{paragraph}'] .word", text: text)
@@ -84,6 +110,11 @@ pub fn send(from: BrowserTab, to: BrowserTab) {
   from.click("Save the circle’s file")
   from.click("Close")
   merge_file(to, from.downloads().last()?.body else [])
+}
+
+pub fn swap(first: BrowserTab, second: BrowserTab) {
+  send(first, second)
+  send(second, first)
 }
 
 pub fn merge_file(tab: BrowserTab, contents: [u8]) {

@@ -1,13 +1,8 @@
 // An objection to some words reaches every passage that has one of them.
 import test_tabs { BrowserTab, css, open_tab }
-import ./helpers { mark_words, object_to, select, toned }
+import ./helpers { mark_words, object_to, select, toned, topic, verdict_and_reasons }
 
 with test_tabs
-
-fn verdict_on(tab: BrowserTab, address: Str) -> List<Text> {
-  select(tab, address)
-  tab.texts(css(".verdict > strong, .verdict > .reason"))
-}
 
 test "an objection to a few words holds up the passage that they're in, until it's resolved" {
   set_time_limit(2m)
@@ -15,10 +10,10 @@ test "an objection to a few words holds up the passage that they're in, until it
   mark_words(tab, "vanishes once")
   object_to(tab, "8b′", "Why?")
   for address in ["8b", "7a", "13c"] {
-    expect verdict_on(tab, address) == ["Rests on a doubt", "Objections beneath it: 8b′"]
+    expect verdict_and_reasons(tab, address) == ["Rests on a doubt", "Objections beneath it: 8b′"]
   }
 
-  expect verdict_on(tab, "8a") == ["Settled"]
+  expect verdict_and_reasons(tab, "8a") == ["Settled"]
   tab.click("Close the passage")
   expect tab.texts(css(".doubt .summary .tag")) == ["8b′", "12c", "13e", "23b"]
   expect tab.texts(css(".doubt .reach p"))[0] == "Holds up 8 passages (3 claims)"
@@ -28,8 +23,8 @@ test "an objection to a few words holds up the passage that they're in, until it
 
   select(tab, "8b′")
   tab.click("Resolve")
-  for address in ["8b", "7a", "13c"] { expect verdict_on(tab, address) == ["Settled"] }
-  expect verdict_on(tab, "8b′") == ["Not checked"]
+  for address in ["8b", "7a", "13c"] { expect verdict_and_reasons(tab, address) == ["Settled"] }
+  expect verdict_and_reasons(tab, "8b′") == ["Not checked"]
   expect tab.texts(css(".reach p")) == ["Holds up nothing else"]
 }
 
@@ -51,7 +46,7 @@ test "an export quotes an objection to words of one of its passages, and gains n
 
 test "an objection to a sentence holds up a passage inside it, and makes no loop" {
   tab = open_tab("/")
-  tab.click(css("[role=tab]:nth-child(2)"))
+  tab.click(topic("Loose ends"))
   loose_ends = tab.texts(css(".loops, .undischarged, .unused"))
   expect loose_ends.size == 3
 
@@ -59,7 +54,7 @@ test "an objection to a sentence holds up a passage inside it, and makes no loop
   tab.click("I’ve checked this")
   object_to(tab, "8b", "Why?")
   expect tab.texts(css(".reach p")) == ["Holds up 8 passages (3 claims)"]
-  expect verdict_on(tab, "8b′") == ["Rests on a doubt", "Objections beneath it: 8b"]
+  expect verdict_and_reasons(tab, "8b′") == ["Rests on a doubt", "Objections beneath it: 8b"]
   tab.click("Close the passage")
   expect tab.texts(css(".loops, .undischarged, .unused")) == loose_ends
 }
@@ -70,7 +65,7 @@ test "a doubt that has crossed one overlap doesn't cross another" {
   tab.click("I’ve checked this")
   mark_words(tab, "vanishes once")
   object_to(tab, "8b′′", "Why?")
-  expect verdict_on(tab, "8b") == ["Rests on a doubt", "Objections beneath it: 8b′′"]
-  expect verdict_on(tab, "8b′") == ["Settled"]
+  expect verdict_and_reasons(tab, "8b") == ["Rests on a doubt", "Objections beneath it: 8b′′"]
+  expect verdict_and_reasons(tab, "8b′") == ["Settled"]
   expect tab.texts(css("blockquote")) == ["Each term"]
 }

@@ -1,5 +1,5 @@
 import test_tabs { css, open_tab }
-import ../helpers { select, toned }
+import ../helpers { select, toned, verdict }
 
 with test_tabs
 
@@ -32,7 +32,7 @@ test "asking what if a passage is wrong raises no objection" {
   select(tab, "14a")
   tab.click("What if it’s wrong? (14a)")
   expect toned(tab, "shaded") == "2a 14b 15a 16a"
-  expect tab.texts(css(".verdict strong")) == ["Settled"]
+  expect verdict(tab) == "Settled"
   tab.reload()
   expect toned(tab, "doubted") == "12c 13e 23b"
 }

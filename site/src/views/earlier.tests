@@ -1,11 +1,9 @@
 // How the page shows what has come from an earlier version.
 import test_tabs { BrowserTab, css }
-import ../helpers { open_as, select, take_in, toned }
+import ../helpers { open_as, select, take_in, toned, topic, verdict }
 import ../samples { mended, reordered, revised_sample, weakened, without_13e }
 
 with test_tabs
-
-fn verdict(tab: BrowserTab) -> Text { tab.texts(css(".verdict strong")).join(" ") }
 
 test "a passage that has moved shows its earlier address, and its posts their version" {
   set_time_limit(2m)
@@ -69,7 +67,7 @@ test "a sentence that was cut can't be mistaken for the one that has its address
 
   tab.click("earlier 3b on the map")
   tab.click("Remove the mark")
-  tab.click(css("[role=tab]:nth-child(2)"))
+  tab.click(topic("Loose ends"))
   expect tab.is_visible("No assumption is unused.")
 
   tab.click("earlier 13e on the map")

@@ -1,5 +1,5 @@
 import test_tabs { BrowserTab, css, open_blank_tab }
-import ../helpers { take_in, word }
+import ../helpers { take_in, topic, verdict, word }
 import ../samples { mended }
 
 with test_tabs
@@ -20,7 +20,7 @@ test "on a phone, a sentence is marked and linked by tapping" {
   tab.tap("Map")
   tab.tap("12c on the map")
   tab.tap("Done")
-  expect tab.texts(css(".verdict strong")) == ["Rests on a doubt"]
+  expect verdict(tab) == "Rests on a doubt"
   expect not tab.overflows_horizontally(css("html, .sheet, .notes"))
 }
 
@@ -45,7 +45,7 @@ test "on a phone, a passage is placed by tapping, and the Changes tab fits" {
   tab.tap("Not now")
   tab.tap("Overview")
   expect not tab.overflows_horizontally(css("html, .notes, .notes [role=tablist]"))
-  tab.tap(css(".notes [role=tab]:nth-child(5)"))
+  tab.tap(topic("Changes"))
   tab.tap("Select words for earlier 12c")
   tab.tap(word(12, "appears"))
   tab.tap("Place it here")

@@ -1,6 +1,6 @@
 import test_tabs { BrowserTab, css, open_tab }
 import ../circle_file
-import ../helpers { merge_file, select, toned }
+import ../helpers { merge_file, select, toned, verdict }
 import ../rules/reading { Reading }
 
 with test_tabs
@@ -13,7 +13,7 @@ test "a sentence is marked, linked and checked by the keys alone" {
   tab = open_tab("/")
   press_each(tab, "j j j k s u 4 b enter escape v")
   expect tab.texts(css(".notes header .tag")) == ["1b"] and tab.texts(css(".uses .tag")) == ["4b"]
-  expect tab.texts(css(".verdict strong")) == ["Settled"]
+  expect verdict(tab) == "Settled"
 }
 
 test "keys that are typed in an objection are only text" {

@@ -1,31 +1,16 @@
 // The ticket's cases in which a passage is placed.
 import test_tabs { BrowserTab, css, wait }
 import ../helpers {
-  choose_in_menu, mark_words, object_to, open_as, select, select_words, send, take_in, toned, word,
+  check, choose_in_menu, mark_words, object_to, open_as, select, select_words, send, swap, take_in,
+  toned, topic, verdicts, word,
 }
 import ../samples { mended, reordered, revised_sample, thanks, weakened, without_13e }
 
 with test_tabs
 
-fn open_changes(tab: BrowserTab) { tab.click(css("[role=tab]:nth-child(5)")) }
-
 fn accept(tab: BrowserTab, address: Str) {
-  open_changes(tab)
+  tab.click(topic("Changes"))
   tab.click("Accept the sentence for {address}")
-}
-
-fn verdicts(tab: BrowserTab, addresses: [Str]) -> List<Text> {
-  addresses.flat_map(address => {
-    select(tab, address)
-    tab.texts(css(".verdict strong"))
-  })
-}
-
-fn check(tab: BrowserTab, addresses: [Str]) {
-  for address in addresses {
-    select(tab, address)
-    tab.click("I’ve checked this")
-  }
 }
 
 test "the mended draft settles Lemma 4, once 12c is placed, resolved and checked" {
@@ -35,7 +20,7 @@ test "the mended draft settles Lemma 4, once 12c is placed, resolved and checked
   take_in(tab, mended)
   expect tab.texts(css(".doubt .summary .tag"))[0] == "earlier 12c"
   expect tab.texts(css(".doubt .reach p"))[0] == "Holds up 8 passages (3 claims)"
-  open_changes(tab)
+  tab.click(topic("Changes"))
   expect tab.texts(css(".card .tag, .offered small, .new small")) == ["earlier 12c", "12c", "12c"]
   expect tab.has_text(css(".offered"), "appears twice in")
 
@@ -79,7 +64,7 @@ test "Changes lists just the new sentence, and offers none for a sentence that w
   set_time_limit(2m)
   tab = open_as("Ada")
   take_in(tab, reordered)
-  open_changes(tab)
+  tab.click(topic("Changes"))
   expect tab.texts(css(".card, .new button")) == ["1a {thanks}"]
 
   take_in(tab, without_13e(reordered))
@@ -112,7 +97,7 @@ test "a passage that was placed on another's words is parted from it by placing 
   set_time_limit(2m)
   tab = open_as("Ada")
   take_in(tab, mended)
-  open_changes(tab)
+  tab.click(topic("Changes"))
   tab.click("Select words for earlier 12c")
   select(tab, "13e")
   expect tab.texts(css(".dock p"))
@@ -162,14 +147,12 @@ test "members who take in a revision apart agree on it, and it outlasts its vers
 
   // Bo's placing is the later one.
   wait(1s)
-  open_changes(bo)
+  bo.click(topic("Changes"))
   bo.click("Select words for earlier 12c")
   select_words(bo, mended, "appears twice")
   bo.click("Place it here")
 
-  (first, second) = if each(true, false) { (bo, ada) } else { (ada, bo) }
-  send(first, second)
-  send(second, first)
+  if each(true, false) { swap(bo, ada) } else { swap(ada, bo) }
   for tab in [ada, bo] {
     select(tab, "12c")
     expect tab.texts(css("blockquote, .checks p, .byline b")) == [

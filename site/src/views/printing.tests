@@ -1,7 +1,7 @@
 // The tests can't make a PDF, so they print in a window that's as wide as A4 is between its
 // margins.
 import test_tabs { BrowserTab, css, open_tab }
-import ../helpers { select, start_draft, word }
+import ../helpers { select, start_draft, topic, word }
 
 with test_tabs
 
@@ -72,7 +72,7 @@ test "a wide formula can be scrolled to its end in a long draft, and in a loop" 
   }
 
   tab.click("Close the passage")
-  tab.click(css("[role=tab]:nth-child(2)"))
+  tab.click(topic("Loose ends"))
   expect_end_in_reach(tab, "#paper p[data-number='1']")
   expect_end_in_reach(tab, "figure li button[aria-label='Go to 1a']")
 }

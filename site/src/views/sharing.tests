@@ -1,6 +1,6 @@
 import test_tabs { BrowserTab, css, open_tab }
 import ../circle_file
-import ../helpers { merge_file, open_as, select, send, start_draft, toned, word }
+import ../helpers { merge_file, open_as, select, send, start_draft, swap, toned, word }
 import ../sample/sample { sample_reading }
 
 with test_tabs
@@ -105,11 +105,6 @@ fn at_13e(name: Str) -> BrowserTab {
   tab = open_as(name)
   select(tab, "13e")
   tab
-}
-
-fn swap(first: BrowserTab, second: BrowserTab) {
-  send(first, second)
-  send(second, first)
 }
 
 // The selected passage's verdict, and what its thread says about who resolved it.

@@ -1,18 +1,11 @@
 // Ada and Bo each start from the sample, in their own browsers. A removal or a cut only undoes what
 // its author had seen.
 import test_tabs { BrowserTab, css }
-import ../helpers { open_as, select, send, take_in, word }
+import ../helpers { check, open_as, select, send, swap, take_in, verdict, word }
 import ../sample/sample { sample_reading }
 import ../samples { thanks }
 
 with test_tabs
-
-fn check(tab: BrowserTab, addresses: [Str]) {
-  for address in addresses {
-    select(tab, address)
-    tab.click("I’ve checked this")
-  }
-}
 
 fn mark_1b(tab: BrowserTab) {
   tab.click(word(1, "trap"))
@@ -32,20 +25,13 @@ fn link(tab: BrowserTab, top: Str, base: Str) {
   tab.click("Done")
 }
 
-fn swap(first: BrowserTab, second: BrowserTab) {
-  send(first, second)
-  send(second, first)
-}
-
 fn uses(tab: BrowserTab, address: Str) -> Text {
   select(tab, address)
   tab.texts(css(".uses .tag")).join(" ")
 }
 
 // What it uses, and where it stands.
-fn lemma_1(tab: BrowserTab) -> Text {
-  "{uses(tab, "5a")}: {tab.texts(css(".verdict strong")).join(" ")}"
-}
+fn lemma_1(tab: BrowserTab) -> Text { "{uses(tab, "5a")}: {verdict(tab)}" }
 
 fn is_marked(tab: BrowserTab, address: Str) -> Bool { tab.texts(css("#paper .tag")).has(address) }
 

@@ -1,5 +1,5 @@
 import test_tabs { css, open_tab }
-import ../helpers { select, toned }
+import ../helpers { select, toned, verdict }
 
 with test_tabs
 
@@ -23,7 +23,7 @@ test "the last check beneath a claim settles it, and taking it back unsettles it
   expect tab.texts(css(".checks p")) == ["Checked by Guest."] and toned(tab, "waiting") == ""
 
   select(tab, "13b")
-  expect tab.texts(css(".verdict strong")) == ["Settled, supposing 13a"]
+  expect verdict(tab) == "Settled, supposing 13a"
   select(tab, "10b")
   tab.click("I’ve checked this")
   expect toned(tab, "waiting") == "9a 13b"
@@ -33,7 +33,7 @@ test "changing a passage's links lapses its checks, and says so" {
   tab = open_tab("/")
   select(tab, "5a")
   tab.click("Unlink 6b")
-  expect tab.texts(css(".verdict strong")) == ["Not checked"]
+  expect verdict(tab) == "Not checked"
   expect tab.texts(css(".checks p"))
     == ["Srinivasa and Emmy checked it before its kind or links changed."]
 }
@@ -53,7 +53,7 @@ test "one press renews a check that has lapsed" {
   tab.click("I’ve checked this")
   tab.click("Unlink 6b")
   tab.click("I’ve checked this")
-  expect tab.texts(css(".verdict strong")) == ["Settled"]
+  expect verdict(tab) == "Settled"
   expect tab.texts(css(".checks p"))
     == ["Checked by Guest. Srinivasa and Emmy checked it before its kind or links changed."]
 }

@@ -1,7 +1,7 @@
 // Taking in a revision, and keeping its versions.
 import test_tabs { BrowserTab, css, open_tab }
 import ../helpers {
-  choose_in_menu, object_to, open_as, select, send, start_draft, take_in, toned, word,
+  choose_in_menu, object_to, open_as, select, send, start_draft, take_in, toned, topic, word,
 }
 import ../sample/sample { sample_reading }
 import ../samples { mended, reordered, thanks }
@@ -128,7 +128,7 @@ test "the Changes tab and a placing are put away with their version" {
   set_time_limit(2m)
   tab = open_as("Ada")
   take_in(tab, mended)
-  tab.click(css("[role=tab]:nth-child(5)"))
+  tab.click(topic("Changes"))
   tab.click("Select words for earlier 12c")
   tab.press("escape")
   expect tab.count(css(".dock")) == 0
