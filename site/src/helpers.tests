@@ -66,6 +66,13 @@ fn drag_across(tab: BrowserTab, start: Int, end: Int) {
   tab.pointer_up()
 }
 
+pub fn rename(tab: BrowserTab, address: Str, name: Str) {
+  select(tab, address)
+  tab.type("Name", name)
+  tab.press("enter")
+  tab.click("Close the passage")
+}
+
 pub fn object_to(tab: BrowserTab, address: Str, text: Str) {
   select(tab, address)
   tab.paste("Raise an objection", text)
@@ -105,10 +112,14 @@ pub fn take_in(tab: BrowserTab, text: Str) -> ignorable Text {
   forecast
 }
 
+pub fn save_file(tab: BrowserTab) {
+  tab.click("Share")
+  tab.click("Save the circle’s file")
+  tab.click("Close")
+}
+
 pub fn send(from: BrowserTab, to: BrowserTab) {
-  from.click("Share")
-  from.click("Save the circle’s file")
-  from.click("Close")
+  save_file(from)
   merge_file(to, from.downloads().last()?.body else [])
 }
 

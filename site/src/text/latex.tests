@@ -271,6 +271,12 @@ test "a percent sign in code isn't a comment, though one after a digit in a docu
     == [`Run \verb|n % p| on it.`, "Then p is odd.", "[verbatim] r = n % q", "So p > 2."]
 }
 
+test "a sentence may end in a displayed formula, and have an escaped percent sign" {
+  line = `So \(a\) is odd, and \[ b = 2. \] Then $$c = 3.$$ Now 50\% hold. % not this`
+  expect sentences_of(`\section{One}` + "\n{line}")
+    == ["So a is odd, and b = 2.", "Then c = 3.", "Now 50% hold."]
+}
+
 // The places where a % may stand.
 type Percent =
   | escaped

@@ -117,3 +117,31 @@ test "the sample can be put back as it was" {
   tab.click("Reset")
   expect toned(tab, "doubted") == "12c 13e 23b"
 }
+
+test "a paragraph's addresses go on past z with doubled letters" {
+  tab = open_tab("/")
+  start_draft(tab, List.filled_by(28, i => "Fact {i + 1} holds.").join(" "), "Ada")
+  for number in ["26", "27", "28"] {
+    tab.click(word(1, number))
+    tab.click("Step")
+  }
+
+  expect tab.texts(css("#paper .tag")) == ["1z", "1aa", "1bb"]
+}
+
+test "LaTeX keeps each formula inline or displayed, and loses only its comment" {
+  tab = open_tab("/")
+  line = `So \(a\) is odd, and \[ b = 2. \] Then $$c = 3.$$ Now 50\% hold. % not this`
+  start_draft(tab, `\section{One}` + "\n{line}", "Ada")
+  expect tab.count(css("#paper p[data-number]")) == 1
+  expect tab.texts(css("#paper math mi")) == ["a", "b", "c"]
+  expect tab.texts(css("#paper math[display=block] mi")) == ["b", "c"]
+  expect tab.texts(css("#paper .word")).last() == "hold."
+
+  for opening in ["So", "Then", "Now"] {
+    tab.click(word(1, opening))
+    tab.click("Step")
+  }
+
+  expect tab.texts(css("#paper .tag")) == ["1a", "1b", "1c"]
+}

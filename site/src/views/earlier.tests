@@ -56,6 +56,16 @@ test "a weakened lemma is labelled as earlier, in an export too, and can't be ch
   expect file.contains("passages in version 2 of") and file.contains("Uses Lemma 2 (earlier 7a).")
 }
 
+test "a passage that uses a reworded one names each member whose check has lapsed" {
+  set_time_limit(2m)
+  tab = open_as("Ada")
+  take_in(tab, revised_sample("The largest of these", "The greatest of these"))
+  select(tab, "5a")
+  expect tab.texts(css(".uses .tag")) == ["earlier 6b"] and verdict(tab) == "Not checked"
+  expect tab.texts(css(".checks p"))
+    == ["Srinivasa’s and Emmy’s checks lapsed with a revision or a placing."]
+}
+
 test "a sentence that was cut can't be mistaken for the one that has its address" {
   set_time_limit(2m)
   tab = open_as("Ada")

@@ -1,5 +1,5 @@
 import test_tabs { css, open_tab }
-import ../helpers { select, toned, word }
+import ../helpers { rename, select, toned, word }
 
 with test_tabs
 
@@ -79,6 +79,21 @@ test "Enter links nothing for an address that's used, selected or not there" {
   tab.type(field, "3b")
   tab.press("enter")
   expect tab.texts(css(".uses .passage-row .tag")) == ["3a", "3b", "8a"]
+}
+
+test "Enter links nothing for a name that two passages have, if each is used or selected" {
+  set_time_limit(2m)
+  tab = open_tab("/")
+  for address in ["3a", "8a"] { rename(tab, address, "Key") }
+  for (address, notice, used) in [
+    ("10a", "Key (3a) and Key (8a) are already used.", "3a 8a"),
+    ("8a", "Key (8a) is the selected passage. Key (3a) is already used.", "3a 4c"),
+  ] {
+    select(tab, address)
+    tab.type(field, "key")
+    tab.press("enter")
+    expect tab.is_visible(notice) and tab.texts(css(".uses .passage-row .tag")).join(" ") == used
+  }
 }
 
 test "a link that closes a loop is kept, with a warning" {

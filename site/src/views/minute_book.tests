@@ -21,6 +21,18 @@ test "the minutes say who did what, with the latest day first" {
   ]
 }
 
+test "the minutes have a discharge that was taken back, and an objection that was reopened" {
+  tab = open_as("Ada")
+  select(tab, "13f")
+  tab.click("Discharges 13a")
+  select(tab, "10a")
+  tab.click("Reopen")
+  tab.click("Close the passage")
+  tab.click("Minutes")
+  expect tab.texts(css(".day p"))[..2]
+    == ["Ada edited the discharges of 13f", "Ada reopened an objection to 10a"]
+}
+
 test "a day is the reader's own" {
   tab = open_blank_tab()
   tab.set_time_zone("Asia/Tokyo")

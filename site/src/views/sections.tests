@@ -1,6 +1,6 @@
 // An export's headings, on the page and in Markdown.
 import test_tabs { BrowserTab, css, open_tab }
-import ../helpers { select, start_draft, word }
+import ../helpers { rename, select, start_draft, word }
 
 with test_tabs
 
@@ -35,13 +35,6 @@ fn saved(tab: BrowserTab) -> Text { tab.downloads().last()?.text() else "" }
 fn mark_as(tab: BrowserTab, address: Str, kind: Str) {
   select(tab, address)
   tab.type("Marked as", kind)
-  tab.click("Close the passage")
-}
-
-fn rename(tab: BrowserTab, address: Str, name: Str) {
-  select(tab, address)
-  tab.type("Name", name)
-  tab.press("enter")
   tab.click("Close the passage")
 }
 

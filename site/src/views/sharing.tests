@@ -1,7 +1,10 @@
 import test_tabs { BrowserTab, css, open_tab }
 import ../circle_file
-import ../helpers { merge_file, open_as, select, send, start_draft, swap, toned, word }
+import ../helpers {
+  merge_file, open_as, save_file, select, send, start_draft, swap, take_in, toned, word,
+}
 import ../sample/sample { sample_reading }
+import ../samples { mended }
 
 with test_tabs
 
@@ -45,6 +48,18 @@ test "a file for a draft that isn't open is merged with the work on that draft" 
   merge_file(tab, circle_file.write(sample_reading))
   tab.reload()
   expect toned(tab, "doubted") == "8b 12c 13e 23b"
+}
+
+test "a file is named for its draft, its version and its member, and opens that version" {
+  set_time_limit(2m)
+  (ada, bo) = (open_as("Ada"), open_as("Bo"))
+  save_file(ada)
+  take_in(ada, mended)
+  send(ada, bo)
+  expect ada.downloads().map(file => file.name)
+    == ["A prime between n and 2n (Ada).json", "A prime between n and 2n, version 2 (Ada).json"]
+  expect bo.is_visible("theirs.json has version 2 of a draft that you have, so that’s been opened.")
+  expect bo.texts(css(".bar-menu small")) == ["version 2"]
 }
 
 test "a file that isn't a circle's changes nothing" {

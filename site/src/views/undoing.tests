@@ -1,7 +1,9 @@
 // Ada and Bo each start from the sample, in their own browsers. A removal or a cut only undoes what
 // its author had seen.
 import test_tabs { BrowserTab, css }
-import ../helpers { check, open_as, select, send, swap, take_in, verdict, word }
+import ../helpers {
+  check, choose_in_menu, open_as, select, send, swap, take_in, topic, verdict, verdicts, word,
+}
 import ../sample/sample { sample_reading }
 import ../samples { thanks }
 
@@ -97,5 +99,47 @@ test "a check doesn't keep a passage marked, and nor do two marks that were each
   swap(ada, bo)
   for tab in [ada, bo] {
     expect is_marked(tab, "3a") and not is_marked(tab, "3b") and not is_marked(tab, "1b")
+  }
+}
+
+test "a removal on version 1 leaves a link that its author made on version 2" {
+  set_time_limit(2m)
+  tab = open_as("Ada")
+  take_in(tab, "{sample_reading.draft}\n{thanks}")
+  link(tab, "5a", "12e")
+  choose_in_menu(tab, "A prime between n and 2n (sample)")
+  remove(tab, "12e")
+  expect not is_marked(tab, "12e") and verdicts(tab, ["5a", "11a"]) == ["Settled", "Not checked"]
+
+  choose_in_menu(tab, "A prime between n and 2n (version 2)")
+  expect is_marked(tab, "12e") and lemma_1(tab) == "6b 12e: Rests on a doubt"
+  expect verdicts(tab, ["11a"]) == ["Rests on a doubt"]
+}
+
+test "a passage that Bo removed stays if Ada has changed its kind" {
+  set_time_limit(2m)
+  (ada, bo) = (open_as("Ada"), open_as("Bo"))
+  remove(bo, "3b")
+  select(ada, "3b")
+  ada.type("Marked as", "Cited result")
+  swap(ada, bo)
+  for tab in [ada, bo] {
+    select(tab, "3b")
+    expect tab.texts(css(".notes h2")) == ["Cited result"]
+  }
+}
+
+test "a passage that Bo removed stays if Ada has linked to it, even if she then cut the link" {
+  set_time_limit(2m)
+  (ada, bo) = (open_as("Ada"), open_as("Bo"))
+  remove(bo, "3b")
+  link(ada, "5a", "3b")
+  ada.click("Unlink 3b")
+  swap(ada, bo)
+  for tab in [ada, bo] {
+    expect is_marked(tab, "3b") and lemma_1(tab) == "6b: Settled"
+    tab.click("Close the passage")
+    tab.click(topic("Loose ends"))
+    expect tab.texts(css(".unused .tag")) == ["3b"]
   }
 }
