@@ -2,7 +2,7 @@
 // its own note of what each checker saw, and of the objections that nobody has resolved.
 import ./circle_file
 import ./family { Family }
-import ./recording
+import ./recording { Request }
 import ./rules/entries { Act, Span }
 import ./rules/kinds { Kind }
 import ./rules/reading { Reading }
@@ -74,31 +74,31 @@ fn Circle.acts_for(edit self, choice: u8, deed: Deed, ours: Reading) -> List<(Sp
   }
 
   mark = try found.marks.get(Int(choice) % max(found.marks.size, 1))
-  act: Act = match deed {
+  request: Request = match deed {
     :mark(_) => panic("that's been done")
     :place(to) => {
       strand = try mark.passage.strands.first_where(
         it => mark.passage.needs_place or it.trail.last_move is not none
       )
-      return [(strand.origin, Act.place(some_words(version, to)))]
+      return recording.acts_for(some_words(version, to), :place_here(strand.origin), ours, found)
     }
-    :unmark => if mark.passage.has_open_objection() { return none } else { :unmark_seen([]) }
+    :unmark => if mark.passage.has_open_objection() { return none } else { :unmark }
     :link(base) => :link(found.marks[Int(base) % found.marks.size].span)
-    :unlink(base) => :unlink_seen(found.marks[Int(base) % found.marks.size].span, [])
+    :unlink(base) => :unlink(found.marks[Int(base) % found.marks.size].span)
     :discharge(base) => :discharge(found.marks[Int(base) % found.marks.size].span)
     :check => {
       @seen["{@count}"] = words_about(mark)
-      :check(mark.basis)
+      :check
     }
     :object => :object("Why?")
     :resolve => {
       thread = try mark.passage.threads.first_where(it => it.is_open())
       @resolved.push(thread.id)
-      :resolve_seen(thread.id, ours.ids_in(thread.id))
+      :resolve(thread.id)
     }
   }
 
-  recording.acts_for(mark.span, act, ours, found)
+  recording.acts_for(mark.span, request, ours, found)
 }
 
 fn Circle.make(edit self, by: Member, version: Version, move: Move) {

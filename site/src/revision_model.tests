@@ -2,8 +2,8 @@
 // ticket. The model moves each passage and lapses each check at once, where the page works it all
 // out afresh.
 import ./circle_file
-import ./recording
-import ./rules/entries { Act, Span }
+import ./recording { Request }
+import ./rules/entries { Span }
 import ./rules/kinds { Kind }
 import ./rules/reading { Reading }
 import ./survey { Survey }
@@ -180,8 +180,8 @@ fn texts_of(reading: Reading) -> Versions {
 
 fn Game.survey(self) -> Survey { Survey.of(@reading, texts_of(@reading)) }
 
-fn Game.record(edit self, span: Span, act: Act, by: Str = "Ann") {
-  for (origin, recorded) in recording.acts_for(span, act, @reading, @survey()) {
+fn Game.record(edit self, span: Span, request: Request, by: Str = "Ann") {
+  for (origin, recorded) in recording.acts_for(span, request, @reading, @survey()) {
     // The clock runs backward, so only the turns can keep the entries in order.
     number = @reading.entries.size
     @reading.record(origin, recorded, "{number}", by, Moment.from_ms(-number))
@@ -226,25 +226,25 @@ fn Game.make(edit self, move: Move) {
     :do(choice, deed, by_bo) => {
       id = @pick(choice) else return
       by = if by_bo { "Bo" } else { "Ann" }
-      act = @act_for(id, deed, by) else return
-      @record(@model.span_of(id), act, by: by)
+      request = @request_for(id, deed, by) else return
+      @record(@model.span_of(id), request, by: by)
     }
   }
 }
 
-// Does the deed in the model, and returns the act that the page would record for it.
-fn Game.act_for(edit self, id: Int, deed: Deed, by: Str) -> Act? {
+// Does the deed in the model, and returns the request that the page would make for it.
+fn Game.request_for(edit self, id: Int, deed: Deed, by: Str) -> Request? {
   (before, number) = (copy self, @reading.entries.size)
   edit card = @model.cards[id]
   match deed {
     :remark(kind) => {
       (card.kind, card.marked_at) = (kind, number)
-      Act.mark(kind)
+      Request.mark(kind)
     }
     :unmark => {
       if not card.open.is_empty() { return none }
       card.kind = none
-      Act.unmark_seen([])
+      Request.unmark
     }
     :link(choice) | :unlink(choice) | :discharge(choice) => {
       base = try before.pick(choice)
@@ -252,29 +252,29 @@ fn Game.act_for(edit self, id: Int, deed: Deed, by: Str) -> Act? {
       span = before.model.span_of(base)
       if deed is :discharge(_) {
         card.discharges.push(base)
-        return Act.discharge(span)
+        return Request.discharge(span)
       }
 
       card.links.retain(other => other != base)
-      if deed is :unlink(_) { return Act.unlink_seen(span, []) }
+      if deed is :unlink(_) { return Request.unlink(span) }
       card.links.push(base)
-      Act.link(span)
+      Request.link(span)
     }
     :check => {
       if before.model.has_place(id) { card.checks[by] = before.model.look(id) } else { return none }
-      Act.check(try before.survey().find(before.model.span_of(id))?.basis)
+      Request.check
     }
     :uncheck => {
       _ = card.checks.swap_remove(by)
-      Act.uncheck
+      Request.uncheck
     }
     :object => {
       card.open.push("{number}")
-      Act.object("Why?")
+      Request.object("Why?")
     }
     :resolve => {
       thread = try card.open.pop()
-      Act.resolve_seen(thread, before.reading.ids_in(thread))
+      Request.resolve(thread)
     }
   }
 }

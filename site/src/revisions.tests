@@ -1,6 +1,6 @@
 // The ticket's cases, worked through the rules. The tests in views/ have them on the page.
-import ./recording
-import ./rules/entries { Act, Span }
+import ./recording { Request }
+import ./rules/entries { Span }
 import ./rules/reading { Reading }
 import ./sample/sample { sample_reading }
 import ./samples { mended, new_12c, reordered, revised_sample, weakened }
@@ -42,21 +42,20 @@ fn words(reading: Reading, quote: Str) -> Span {
   Span { start, end: start + quote.size }
 }
 
-fn act(edit reading: Reading, span: Span, done: Act, by: Str = "Ada") {
-  for (origin, recorded) in recording.acts_for(span, done, reading, survey_of(reading)) {
+fn act(edit reading: Reading, span: Span, request: Request, by: Str = "Ada") {
+  for (origin, recorded) in recording.acts_for(span, request, reading, survey_of(reading)) {
     id = "{by} {reading.version()} {reading.entries.size}"
     reading.record(origin, recorded, id, by, Moment.from_ms(0))
   }
 }
 
-fn act_on(edit reading: Reading, address: Str, done: Act, by: Str = "Ada") {
+fn act_on(edit reading: Reading, address: Str, request: Request, by: Str = "Ada") {
   span = mark_at(reading, address).span
-  act(edit reading, span, done, by: by)
+  act(edit reading, span, request, by: by)
 }
 
 fn check(edit reading: Reading, address: Str, by: Str = "Ada") {
-  basis = mark_at(reading, address).basis
-  act_on(edit reading, address, :check(basis), by: by)
+  act_on(edit reading, address, :check, by: by)
 }
 
 // `origin` is the passage's address in the sample.
@@ -68,8 +67,7 @@ fn place(edit reading: Reading, origin: Str, quote: Str, by: Str = "Ada", ms: In
 
 fn resolve(edit reading: Reading, address: Str) {
   for thread in mark_at(reading, address).passage.threads {
-    seen = reading.ids_in(thread.id)
-    act_on(edit reading, address, :resolve_seen(thread.id, seen))
+    act_on(edit reading, address, :resolve(thread.id))
   }
 }
 
@@ -133,7 +131,7 @@ test "an unchanged passage keeps its primes, even after a removed one" {
   var first = copy sample_reading
   act(edit first, words(first, "Each term"), :mark(:step))
   act(edit first, words(first, "vanishes once"), :mark(:step))
-  act(edit first, words(first, "Each term"), :unmark_seen([]))
+  act(edit first, words(first, "Each term"), :unmark)
   revised = with_revision(first, reordered)
   expect mark_at(revised, "11b′′").span == words(revised, "vanishes once")
 }
@@ -154,12 +152,12 @@ test "a passage that was cut can be removed once its objections are resolved" {
   cut = revised_sample("We also take $n$ to be even, which simplifies the estimates.", "")
   var revised = with_revision(sample_reading, samples.without_13e(cut))
   expect waiting(revised) == ["earlier 3b", "earlier 13e"]
-  act_on(edit revised, "earlier 3b", :unmark_seen([]))
-  act_on(edit revised, "earlier 13e", :unmark_seen([]))
+  act_on(edit revised, "earlier 3b", :unmark)
+  act_on(edit revised, "earlier 13e", :unmark)
   expect waiting(revised) == ["earlier 13e"] and survey_of(revised).unused.is_empty()
 
   resolve(edit revised, "earlier 13e")
-  act_on(edit revised, "earlier 13e", :unmark_seen([]))
+  act_on(edit revised, "earlier 13e", :unmark)
   expect doubts(revised) == ["12c", "23b"]
     and mark_at(revised, "13e").outdated_checkers() == ["Carl"]
   expect revised.up_to(1) == sample_reading
@@ -167,7 +165,7 @@ test "a passage that was cut can be removed once its objections are resolved" {
 
 test "work on an unchanged passage is the same work, whichever version it's done on" {
   var first = copy sample_reading, revised = with_revision(sample_reading, reordered)
-  act_on(edit revised, "10a", :unlink_seen(mark_at(revised, "11b").span, []))
+  act_on(edit revised, "10a", :unlink(mark_at(revised, "11b").span))
   act_on(edit revised, "10a", :link(mark_at(revised, "11a").span))
   check(edit revised, "10a")
   expect mark_at(revised, "10a").checkers() == ["Ada"]
@@ -188,10 +186,10 @@ test "words that are marked on two versions apart are one passage" {
   expect survey_of(revised).marks.size == 39 and verdicts(revised, ["5a"]) == ["Objected to"]
   expect mark_at(revised, "5a").basis.uses == [mark_at(revised, "4a").span]
 
-  act_on(edit revised, "5a", :unlink_seen(mark_at(revised, "4a").span, []))
+  act_on(edit revised, "5a", :unlink(mark_at(revised, "4a").span))
   resolve(edit revised, "5a")
   expect mark_at(revised, "5a").basis.uses.is_empty()
-  act_on(edit revised, "5a", :unmark_seen([]))
+  act_on(edit revised, "5a", :unmark)
   expect survey_of(revised).marks.size == 38
 }
 
@@ -201,7 +199,7 @@ test "a link doesn't bring back a removed mark that's on the same words, or its 
   check(edit revised, "4b")
   stray = words(revised, "Two classical")
   act(edit revised, stray, :mark(:temporary))
-  act(edit revised, stray, :unmark_seen([]))
+  act(edit revised, stray, :unmark)
   revised.merge(first)
 
   other = mark_at(revised, "4a").span

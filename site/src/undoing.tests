@@ -2,8 +2,8 @@
 // any order. The test keeps its own note of what each of them had in front of them.
 import ./circle_file
 import ./family { Family }
-import ./recording
-import ./rules/entries { Act, Span }
+import ./recording { Request }
+import ./rules/entries { Span }
 import ./rules/reading { Reading }
 import ./survey { Survey }
 import ./text/versions { Versions }
@@ -35,11 +35,11 @@ fn Circle.make(edit self, by: Member, version: Version, move: Move) {
   match move {
     :do(sentence, deed, clock) => {
       (found, number) = (Survey.of(ours, texts[version]), "{@notes.size}")
-      act = act_for(sentence, deed, found, version) else return
+      request = request_for(sentence, deed, found, version) else return
       @notes.push(Note { number, sentence, deed, had: ours.members() })
       for i, (origin, recorded) in recording.acts_for(
         span_of(sentence, version),
-        act,
+        request,
         ours,
         found,
       ) {
@@ -58,21 +58,21 @@ fn Circle.make(edit self, by: Member, version: Version, move: Move) {
 }
 
 // What the member would do on the page, if it offers the deed.
-fn act_for(sentence: Sentence, deed: Deed, found: Survey, version: Version) -> Act? {
-  if deed is :mark { return Act.mark(:step) }
-  mark = try found.find(span_of(sentence, version))
+fn request_for(sentence: Sentence, deed: Deed, found: Survey, version: Version) -> Request? {
+  if deed is :mark { return Request.mark(:step) }
+  if found.find(span_of(sentence, version)) is none { return none }
   if deed is :link(base) | :cut(base) | :discharge(base) {
     if base == sentence or found.find(span_of(base, version)) is none { return none }
   }
 
   match deed {
     :mark => panic("that's been done")
-    :remove => Act.unmark_seen([])
-    :link(base) => Act.link(span_of(base, version))
-    :cut(base) => Act.unlink_seen(span_of(base, version), [])
-    :check => Act.check(mark.basis)
-    :rename => Act.rename("Key")
-    :discharge(base) => Act.discharge(span_of(base, version))
+    :remove => Request.unmark
+    :link(base) => Request.link(span_of(base, version))
+    :cut(base) => Request.unlink(span_of(base, version))
+    :check => Request.check
+    :rename => Request.rename("Key")
+    :discharge(base) => Request.discharge(span_of(base, version))
   }
 }
 

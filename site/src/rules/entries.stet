@@ -1,4 +1,5 @@
-// The things that a member can do. A reading is saved as a list of these, and nothing else.
+// What members have done, in the form that's saved. A reading's work is a list of these entries,
+// and nothing else. The page asks for them with a `Request`, which is in recording.stet.
 import json { Json }
 import ./kinds { Kind }
 

@@ -90,7 +90,7 @@ pub fn toggle_linking() {
 pub fn toggle_link(base: Span) {
   top = copy (@selected else return)
   if base == top.span or shelf.survey.find(base) is none { return }
-  if top.basis.uses.has(base) { return shelf.record(top.span, :unlink_seen(base, [])) }
+  if top.basis.uses.has(base) { return shelf.record(top.span, :unlink(base)) }
 
   was_in_loop = shelf.survey.argument.is_in_loop(top.number)
   shelf.record(top.span, :link(base))
@@ -109,7 +109,7 @@ pub fn finish_placing() {
 }
 
 pub fn place(origin: Span, words: Span) {
-  shelf.place(origin, words)
+  shelf.record(words, :place_here(origin))
   put_down()
   go_to(words)
 }
@@ -123,14 +123,14 @@ pub fn toggle_check() {
   mark = copy (@selected else return)
   if mark.passage.needs_place { return }
   has_checked = mark.checkers().has(shelf.member)
-  shelf.record(mark.span, if has_checked { :uncheck } else { :check(mark.basis) })
+  shelf.record(mark.span, if has_checked { :uncheck } else { :check })
 }
 
 pub action remove(mark: Mark) {
   overlap if running
 
   key = copy shelf.open_key
-  shelf.record(mark.span, :unmark_seen([]))
+  shelf.record(mark.span, :unmark)
   put_down()
   wants_undo = await toasts.show_with_button("The mark on {mark.address} was removed.", "Undo")
 

@@ -4,8 +4,8 @@ import page
 import storage
 import ../circle_file
 import ../family { Family }
-import ../recording
-import ../rules/entries { Act, Entry, Span }
+import ../recording { Request }
+import ../rules/entries { Entry, Span }
 import ../rules/reading { Clash, Reading }
 import ../sample/sample { sample_reading }
 import ../survey { Survey }
@@ -68,16 +68,11 @@ fn add(reading_key: Str, entries: [Entry]) {
   @additions.set(page.uuid(), Addition { reading_key, entries })
 }
 
-// Signs what the member has done to the passage that's now on these words, and saves it.
-pub fn record(passage: Span, act: Act) { sign(recording.acts_for(passage, act, @reading, @survey)) }
-
-// A placing is of one origin, so that it can part two passages that are on the same words.
-pub fn place(origin: Span, words: Span) { sign([(origin, Act.place(words))]) }
-
-fn sign(acts: [(Span, Act)]) {
+// Signs what the member has done to these words, and saves it.
+pub fn record(words: Span, request: Request) {
   later = @family.later_than(@open_key).flat_map(key => @family.kept[key].entries)
   var changed = copy @reading
-  for (origin, act) in acts {
+  for (origin, act) in recording.acts_for(words, request, @reading, @survey) {
     changed.record(origin, act, page.uuid(), @member, Clock.now(), later: later)
   }
 

@@ -54,11 +54,7 @@ view Discussion(thread: Thread, passage: Span) {
   // A reply that's still in the box is the last word, and goes in first.
   fn resolve() {
     if take_unsent(thread.id) is some(text) { shelf.record(passage, :reply(thread.id, text)) }
-    shelf.record(passage, :resolve_seen(thread.id, shelf.reading.ids_in(thread.id)))
-  }
-
-  fn reopen() {
-    shelf.record(passage, :reopen_seen(thread.id, shelf.reading.ids_in(thread.id)))
+    shelf.record(passage, :resolve(thread.id))
   }
 
   resolvers = thread.resolvers()
@@ -69,7 +65,7 @@ view Discussion(thread: Thread, passage: Span) {
     if not thread.is_open() {
       <footer>
         <span class="resolved">"Resolved by {listed(resolvers)}"</span>
-        <button class="small" on.click={reopen()}>"Reopen"</button>
+        <button class="small" on.click={shelf.record(passage, :reopen(thread.id))}>"Reopen"</button>
       </footer>
     } else {
       if not resolvers.is_empty() {
