@@ -2,12 +2,11 @@
 // ticket. The model moves each passage and lapses each check at once, where the page works it all
 // out afresh.
 import ./circle_file
+import ./readings { act, next_id, survey_of }
 import ./recording { Request }
 import ./rules/entries { Span }
 import ./rules/kinds { Kind }
 import ./rules/reading { Reading }
-import ./survey { Survey }
-import ./text/versions { Versions }
 
 type Topic = Int where 0 <= it < 4
 type Part = first_word | whole | last_word
@@ -174,18 +173,10 @@ type Moves = List<Move> where it.size <= 30
 
 data Game { model: Model, reading: Reading }
 
-fn texts_of(reading: Reading) -> Versions {
-  Versions.of(reading.draft, revisions: reading.revisions)
-}
-
-fn Game.survey(self) -> Survey { Survey.of(@reading, texts_of(@reading)) }
-
+// The clock runs backward, so only the turns can keep the entries in order.
 fn Game.record(edit self, span: Span, request: Request, by: Str = "Ann") {
-  for (origin, recorded) in recording.acts_for(span, request, @reading, @survey()) {
-    // The clock runs backward, so only the turns can keep the entries in order.
-    number = @reading.entries.size
-    @reading.record(origin, recorded, "{number}", by, Moment.from_ms(-number))
-  }
+  ms = -Int(@reading.entries.size)
+  act(edit @reading, span, request, by: by, ms: ms)
 }
 
 fn Game.pick(self, choice: u8) -> Int? {
@@ -219,8 +210,8 @@ fn Game.make(edit self, move: Move) {
         @model.marked().filter(id => not @model.has_place(id) or @model.cards[id].is_placed_alone)
       id = movable.get(Int(choice) % max(movable.size, 1)) else return
       spot = @spot(topic, part) else return
-      origin = @survey().strands_at(@model.span_of(id))[0].origin
-      @reading.record(origin, :place(@model.span(spot)), "{number}", "Ann", Moment.from_ms(0))
+      origin = survey_of(@reading).strands_at(@model.span_of(id))[0].origin
+      @record(@model.span(spot), :place_here(origin))
       @model.place(id, spot)
     }
     :do(choice, deed, by_bo) => {
@@ -269,7 +260,7 @@ fn Game.request_for(edit self, id: Int, deed: Deed, by: Str) -> Request? {
       Request.uncheck
     }
     :object => {
-      card.open.push("{number}")
+      card.open.push(next_id(before.reading, by))
       Request.object("Why?")
     }
     :resolve => {
@@ -280,7 +271,7 @@ fn Game.request_for(edit self, id: Int, deed: Deed, by: Str) -> Request? {
 }
 
 fn Game.expect_same(self) {
-  (model, shown) = (@model, @survey())
+  (model, shown) = (@model, survey_of(@reading))
   ids = model.marked()
   expect shown.marks.map(mark => mark.span) == ids.map(id => model.span_of(id))
   for number, mark in shown.marks {

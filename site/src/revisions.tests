@@ -1,17 +1,11 @@
 // The ticket's cases, worked through the rules. The tests in views/ have them on the page.
+import ./readings { act, survey_of, texts_of }
 import ./recording { Request }
 import ./rules/entries { Span }
 import ./rules/reading { Reading }
 import ./sample/sample { sample_reading }
 import ./samples { mended, new_12c, reordered, revised_sample, weakened }
-import ./survey { Mark, Survey }
-import ./text/versions { Versions }
-
-fn texts_of(reading: Reading) -> Versions {
-  Versions.of(reading.draft, revisions: reading.revisions)
-}
-
-fn survey_of(reading: Reading) -> Survey { Survey.of(reading, texts_of(reading)) }
+import ./survey { Mark }
 
 fn with_revision(reading: Reading, text: Str) -> Reading {
   Reading { ..reading, revisions: reading.revisions + [Text(text)] }
@@ -42,27 +36,15 @@ fn words(reading: Reading, quote: Str) -> Span {
   Span { start, end: start + quote.size }
 }
 
-fn act(edit reading: Reading, span: Span, request: Request, by: Str = "Ada") {
-  for (origin, recorded) in recording.acts_for(span, request, reading, survey_of(reading)) {
-    id = "{by} {reading.version()} {reading.entries.size}"
-    reading.record(origin, recorded, id, by, Moment.from_ms(0))
-  }
-}
-
 fn act_on(edit reading: Reading, address: Str, request: Request, by: Str = "Ada") {
   span = mark_at(reading, address).span
   act(edit reading, span, request, by: by)
 }
 
-fn check(edit reading: Reading, address: Str, by: Str = "Ada") {
-  act_on(edit reading, address, :check, by: by)
-}
-
 // `origin` is the passage's address in the sample.
 fn place(edit reading: Reading, origin: Str, quote: Str, by: Str = "Ada", ms: Int = 0) {
   (span, to) = (mark_at(reading.up_to(1), origin).span, words(reading, quote))
-  id = "{by} {reading.version()} {reading.entries.size}"
-  reading.record(span, :place(to), id, by, Moment.from_ms(ms))
+  act(edit reading, to, :place_here(span), by: by, ms: ms)
 }
 
 fn resolve(edit reading: Reading, address: Str) {
@@ -139,8 +121,8 @@ test "an unchanged passage keeps its primes, even after a removed one" {
 test "a passage that needs a place can't be checked, though one that uses it can" {
   var revised = with_revision(sample_reading, weakened)
   expect verdicts(revised, ["earlier 7a", "13c", "8b"]) == ["Not checked", "Not checked", "Settled"]
-  check(edit revised, "earlier 7a")
-  check(edit revised, "13c")
+  act_on(edit revised, "earlier 7a", :check)
+  act_on(edit revised, "13c", :check)
   expect verdicts(revised, ["earlier 7a", "13c"]) == ["Not checked", "Waiting on checks"]
 
   // The lemma isn't unchanged in the next revision either.
@@ -167,7 +149,7 @@ test "work on an unchanged passage is the same work, whichever version it's done
   var first = copy sample_reading, revised = with_revision(sample_reading, reordered)
   act_on(edit revised, "10a", :unlink(mark_at(revised, "11b").span))
   act_on(edit revised, "10a", :link(mark_at(revised, "11a").span))
-  check(edit revised, "10a")
+  act_on(edit revised, "10a", :check)
   expect mark_at(revised, "10a").checkers() == ["Ada"]
 
   act_on(edit first, "8a", :object("Why?"), by: "Bo")
@@ -196,7 +178,7 @@ test "words that are marked on two versions apart are one passage" {
 test "a link doesn't bring back a removed mark that's on the same words, or its kind" {
   var first = copy sample_reading, revised = with_revision(sample_reading, reordered)
   act(edit first, words(first, "Two classical"), :mark(:step), by: "Bo")
-  check(edit revised, "4b")
+  act_on(edit revised, "4b", :check)
   stray = words(revised, "Two classical")
   act(edit revised, stray, :mark(:temporary))
   act(edit revised, stray, :unmark)
@@ -211,13 +193,13 @@ test "a link doesn't bring back a removed mark that's on the same words, or its 
 
 test "a placed passage keeps its objection, and has to be checked again with those that use it" {
   var revised = with_revision(sample_reading, mended)
-  check(edit revised, "12d")
+  act_on(edit revised, "12d", :check)
   place(edit revised, "12c", new_12c)
   expect waiting(revised).is_empty() and verdicts(revised, ["12c"]) == ["Objected to"]
   resolve(edit revised, "12c")
   expect verdicts(revised, ["12c", "12d", "11a"])
     == ["Not checked", "Not checked, supposing 12a", "Waiting on checks"]
-  for address in ["12c", "12d"] { check(edit revised, address) }
+  for address in ["12c", "12d"] { act_on(edit revised, address, :check) }
   expect verdicts(revised, ["11a"]) == ["Settled"]
 
   third = with_revision(revised, "{samples.thanks}\n\n{mended}")
@@ -227,7 +209,7 @@ test "a placed passage keeps its objection, and has to be checked again with tho
 test "placing again lapses checks for good, unless it's on the very same words" {
   var revised = with_revision(sample_reading, mended)
   place(edit revised, "12c", new_12c)
-  for address in ["12c", "12d"] { check(edit revised, address) }
+  for address in ["12c", "12d"] { act_on(edit revised, address, :check) }
   place(edit revised, "12c", new_12c, by: "Bo")
   expect ["12c", "12d"].all(address => mark_at(revised, address).checkers() == ["Ada"])
 
@@ -245,7 +227,7 @@ test "passages that shared a word still do, until both have a place" {
   var revised = with_revision(first, revised_sample("Each term", "Every term"))
   expect verdicts(revised, ["earlier 8b"]) == ["Rests on a doubt"]
   place(edit revised, "8b", "Every term")
-  for address in ["8b", "7a"] { check(edit revised, address) }
+  for address in ["8b", "7a"] { act_on(edit revised, address, :check) }
   expect verdicts(revised, ["8b", "7a"]) == ["Rests on a doubt", "Rests on a doubt"]
 
   // Here they never both have a place in one version.
@@ -261,7 +243,7 @@ test "the last placing stands, and takes along what was said meanwhile" {
   var ada = with_revision(sample_reading, mended), bo = with_revision(sample_reading, mended)
   is_adas_last = each(true, false)
   place(edit ada, "12c", new_12c, ms: if is_adas_last { 2 } else { 0 })
-  check(edit ada, "12c")
+  act_on(edit ada, "12c", :check)
   act_on(edit ada, "12c", :object("And the rest?"))
   act_on(edit ada, "13e", :link(mark_at(ada, "12c").span))
   place(edit bo, "12c", "appears twice", by: "Bo", ms: 1)
@@ -305,7 +287,7 @@ test "a late placing on an earlier version reaches the next, unless it's been pl
   var third = with_revision(second, "{mended}\n{samples.thanks}"), placed = copy third
   place(edit placed, "12c", "appears twice")
   for _ in 0..2 { place(edit second, "12c", new_12c, by: "Bo") }
-  check(edit second, "12c", by: "Bo")
+  act_on(edit second, "12c", :check, by: "Bo")
   third.merge(second)
   placed.merge(second)
   expect mark_at(third, "12c").span == words(third, new_12c)
@@ -316,8 +298,8 @@ test "a late placing on an earlier version reaches the next, unless it's been pl
 test "checking or unchecking an earlier version leaves a member's check of a later one" {
   var first = copy sample_reading, revised = with_revision(sample_reading, mended)
   place(edit revised, "12c", new_12c)
-  check(edit revised, "12d")
-  for _ in 0..3 { check(edit first, "12d") }
+  act_on(edit revised, "12d", :check)
+  for _ in 0..3 { act_on(edit first, "12d", :check) }
   if each(true, false) { act_on(edit first, "12d", :uncheck) }
   revised.merge(first)
   expect mark_at(revised, "12d").checkers() == ["Ada"]

@@ -1,4 +1,4 @@
-import json
+import ./readings { act, survey_of }
 import ./rules/entries { Act }
 
 const source = "Suppose so. Then this. Hence that.\n\n**Lemma 1.** All is well."
@@ -6,19 +6,6 @@ const supposed = Span { start: 0, end: 11 }
 const step = Span { start: 12, end: 22 }
 const last_step = Span { start: 23, end: 34 }
 const lemma = Span { start: 49, end: 61 }
-
-// Two copies only share an id where they did the same thing.
-fn act(edit reading: Reading, passage: Span, done: Act) {
-  id = "{reading.entries.size} {json.encode((passage, done))}"
-  reading.record(passage, done, id, "Ann", Moment.from_ms(0))
-}
-
-fn survey_of(reading: Reading) -> Survey { Survey.of(reading, Versions.of(source)) }
-
-fn check(edit reading: Reading, span: Span) {
-  basis = survey_of(reading).find(span)?.basis else panic("it isn't marked")
-  act(edit reading, span, :check(basis))
-}
 
 fn verdicts(reading: Reading) -> List<Text> {
   survey = survey_of(reading)
@@ -33,7 +20,7 @@ fn checked_chain() -> Reading {
   act(edit reading, step, :mark(:step))
   act(edit reading, step, :link(supposed))
   act(edit reading, lemma, :link(step))
-  for span in [supposed, step, lemma] { check(edit reading, span) }
+  for span in [supposed, step, lemma] { act(edit reading, span, :check) }
   reading
 }
 
@@ -44,7 +31,7 @@ test "a discharge has to be checked before it settles anything" {
   var reading = checked_chain()
   act(edit reading, step, :discharge(supposed))
   expect verdicts(reading)[1..] == ["1b: Not checked", "Lemma 1 (2a): Waiting on checks"]
-  check(edit reading, step)
+  act(edit reading, step, :check)
   expect verdicts(reading)[1..] == ["1b: Settled", "Lemma 1 (2a): Settled"]
 }
 
@@ -57,13 +44,13 @@ test "a passage can't use itself, or use another twice" {
 test "cutting a link to a doubt doesn't settle what rested on it" {
   var reading = checked_chain()
   act(edit reading, step, :object("Why?"))
-  act(edit reading, lemma, :unlink_seen(step, reading.ids_linking(lemma, step)))
+  act(edit reading, lemma, :unlink(step))
   expect verdicts(reading)[2] == "Lemma 1 (2a): Not checked"
 }
 
 test "removing a passage lapses the checks above it, until it's marked again" {
   var reading = checked_chain()
-  act(edit reading, step, :unmark_seen(reading.ids_keeping(step)))
+  act(edit reading, step, :unmark)
   expect verdicts(reading) == ["1a: Settled", "Lemma 1 (2a): Not checked"]
   act(edit reading, step, :mark(:step))
   expect verdicts(reading) == verdicts(checked_chain())
@@ -71,10 +58,10 @@ test "removing a passage lapses the checks above it, until it's marked again" {
 
 test "a check doesn't cover a link that someone else added meanwhile" {
   var ann = checked_chain(), bo = checked_chain()
-  act(edit bo, last_step, :mark(:step))
-  act(edit bo, lemma, :link(last_step))
-  check(edit bo, last_step)
-  for _ in 0..5 { check(edit ann, lemma) }
+  act(edit bo, last_step, :mark(:step), by: "Bo")
+  act(edit bo, lemma, :link(last_step), by: "Bo")
+  act(edit bo, last_step, :check, by: "Bo")
+  for _ in 0..5 { act(edit ann, lemma, :check) }
   ann.merge(bo)
   expect verdicts(ann)[3] == "Lemma 1 (2a): Not checked, supposing 1a"
 }
