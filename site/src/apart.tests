@@ -1,9 +1,9 @@
 // Three members work apart, on any of three versions, and swap files in any order. The test keeps
 // its own note of what each checker saw, and of the objections that nobody has resolved.
-import ./circle_file
-import ./family { Family }
+import ./circles { Circle, Member, last_swaps }
+import ./readings { act, survey_of }
 import ./recording { Request }
-import ./rules/entries { Act, Span }
+import ./rules/entries { Span }
 import ./rules/kinds { Kind }
 import ./rules/reading { Reading }
 import ./survey { Mark, Survey }
@@ -17,11 +17,9 @@ const sources: List<Text> = [
   "Two so. Three not.\n\nFour so. One so.",
 ]
 
-const texts: List<Versions> =
-  [1, 2, 3].map(count => Versions.of(sources[0], revisions: sources[1..count]))
+const texts = Versions.of(sources[0], revisions: sources[1..])
 
-type Member = ann | bo | cy
-type Version = Int where 0 <= it < 3
+type Version = Int where 1 <= it <= 3
 
 // A number picks a marked passage, or some words.
 type Deed =
@@ -39,39 +37,36 @@ type Move = do(u8, Deed, clock: u8) | send(to: Member)
 type Moves = List<(Member, Version, Move)> where it.size <= 30
 
 // Each check has a checker of its own, by whose name `seen` has the words that they saw.
-data Circle {
-  shelves: List<Family>,
+data Game {
+  circle: Circle,
   seen: Map<Text, List<Text>> = Map(),
   resolved: List<Text> = [],
   count: Int = 0,
 }
 
-fn Circle.reading(self, member: Member, version: Version) -> Reading {
-  @shelves[Int(member)].reading("{version}")
-}
-
-fn survey_of(reading: Reading) -> Survey { Survey.of(reading, texts[reading.revisions.size]) }
-
 // A sentence, or its first word.
 fn some_words(version: Version, choice: u8) -> Span {
-  sentence = texts[version].latest().text.sentences()[Int(choice) % 4]
-  if choice % 8 < 4 { sentence } else { texts[version].words_in(sentence)[0].span }
+  sentence = texts.all[version - 1].text.sentences()[Int(choice) % 4]
+  if choice % 8 < 4 { sentence } else { texts.words_in(sentence)[0].span }
 }
 
 // Its own words, and then those of what it uses and discharges.
 fn words_about(mark: Mark) -> List<Text> {
   quotes = ([mark.span] + mark.basis.uses + mark.basis.discharges).map(
-    span => words.plain(texts[2].words_in(span))
+    span => words.plain(texts.words_in(span))
   )
   [quotes[0]] + quotes[1..].sorted()
 }
 
-// The entries that the page would record, if it offers the deed.
-fn Circle.acts_for(edit self, choice: u8, deed: Deed, ours: Reading) -> List<(Span, Act)>? {
-  (found, version) = (survey_of(ours), Version(ours.revisions.size))
-  if deed is :mark(kind) {
-    return recording.acts_for(some_words(version, choice), :mark(kind), ours, found)
-  }
+// What the member would ask of the page, and of which words, if it offers the deed.
+fn Game.request_for(
+  edit self,
+  choice: u8,
+  deed: Deed,
+  found: Survey,
+  version: Version,
+) -> (Span, Request)? {
+  if deed is :mark(kind) { return (some_words(version, choice), Request.mark(kind)) }
 
   mark = try found.marks.get(Int(choice) % max(found.marks.size, 1))
   request: Request = match deed {
@@ -80,7 +75,7 @@ fn Circle.acts_for(edit self, choice: u8, deed: Deed, ours: Reading) -> List<(Sp
       strand = try mark.passage.strands.first_where(
         it => mark.passage.needs_place or it.trail.last_move is not none
       )
-      return recording.acts_for(some_words(version, to), :place_here(strand.origin), ours, found)
+      return (some_words(version, to), Request.place_here(strand.origin))
     }
     :unmark => if mark.passage.has_open_objection() { return none } else { :unmark }
     :link(base) => :link(found.marks[Int(base) % found.marks.size].span)
@@ -98,30 +93,21 @@ fn Circle.acts_for(edit self, choice: u8, deed: Deed, ours: Reading) -> List<(Sp
     }
   }
 
-  recording.acts_for(mark.span, request, ours, found)
+  (mark.span, request)
 }
 
-fn Circle.make(edit self, by: Member, version: Version, move: Move) {
+fn Game.make(edit self, by: Member, version: Version, move: Move) {
   @count += 1
-  var ours = @reading(by, version)
   match move {
     :do(choice, deed, clock) => {
-      (before, shelf) = (survey_of(ours), copy @shelves[Int(by)])
-      later = shelf.later_than("{version}").flat_map(key => shelf.kept[key].entries)
-      acts = @acts_for(choice, deed, ours) else return
-      for i, (origin, act) in acts {
-        ours.record(origin, act, "{@count} {i}", "{@count}", Moment.from_ms(clock), later: later)
-      }
-
-      @shelves[Int(by)].kept["{version}"] = ours
+      var ours = @circle.reading(by, version: version)
+      (before, later) = (survey_of(ours), @circle.work_after(by, version))
+      (span, request) = @request_for(choice, deed, before, version) else return
+      act(edit ours, span, request, by: "{@count}", ms: clock, later: later)
       expect_addresses_kept(before, survey_of(ours))
+      @circle.save(by, ours)
     }
-    :send(to) => {
-      file = circle_file.read(circle_file.write(ours)) else panic("the file was refused")
-      for key, entries in @shelves[Int(to)].shares_of(file) {
-        @shelves[Int(to)].kept[key].entries.extend(entries)
-      }
-    }
+    :send(to) => @circle.send(by, to, version: version)
   }
 }
 
@@ -135,13 +121,13 @@ fn expect_addresses_kept(before: Survey, after: Survey) {
   }
 }
 
-fn Circle.expect_no_harm(self, ours: Reading) {
+fn Game.expect_no_harm(self, ours: Reading) {
   found = survey_of(ours)
   expect Set.of(found.marks.map(mark => mark.address)).size == found.marks.size
   for mark in found.marks {
     for checker in mark.checkers() { expect @seen[checker] == words_about(mark) }
     needed = found.marks_at(found.argument.needed_by(mark.number))
-    if needed.any(base => base.span.start < texts[ours.revisions.size].latest().start) {
+    if needed.any(base => base.span.start < texts.all[ours.version() - 1].start) {
       expect mark.standing is not :settled
     }
   }
@@ -157,32 +143,29 @@ fn Circle.expect_no_harm(self, ours: Reading) {
 // Ann marks a chain of three sentences, checks it and sends it round. She and Bo then each place
 // "Two" in version 2, on different words.
 const opening: List<(Member, Version, Move)> = [
-  (:ann, 0, :do(0, :mark(:temporary), 0)), (:ann, 0, :do(1, :mark(:step), 0)),
-  (:ann, 0, :do(2, :mark(:step), 0)),
-  (:ann, 0, :do(1, :link(0), 0)), (:ann, 0, :do(2, :link(1), 0)),
-  (:ann, 0, :do(0, :check, 0)), (:ann, 0, :do(1, :check, 0)), (:ann, 0, :do(2, :check, 0)),
-  (:ann, 0, :send(:bo)), (:ann, 0, :send(:cy)),
-  (:ann, 1, :do(2, :place(2), 1)), (:bo, 1, :do(2, :place(6), 1)),
-]
-
-const last_swaps: List<(Member, Version, Move)> = [
-  (:ann, 2, :send(:bo)), (:bo, 2, :send(:cy)), (:cy, 2, :send(:ann)), (:cy, 2, :send(:bo)),
+  (:ann, 1, :do(0, :mark(:temporary), 0)), (:ann, 1, :do(1, :mark(:step), 0)),
+  (:ann, 1, :do(2, :mark(:step), 0)),
+  (:ann, 1, :do(1, :link(0), 0)), (:ann, 1, :do(2, :link(1), 0)),
+  (:ann, 1, :do(0, :check, 0)), (:ann, 1, :do(1, :check, 0)), (:ann, 1, :do(2, :check, 0)),
+  (:ann, 1, :send(:bo)), (:ann, 1, :send(:cy)),
+  (:ann, 2, :do(2, :place(2), 1)), (:bo, 2, :do(2, :place(6), 1)),
 ]
 
 test "no check outlives its words, no objection is lost, and members come to agree" (moves: Moves) {
   set_time_limit(2m)
-  kept =
-    Map.of([0, 1, 2], i => ("{i}", Reading { draft: sources[0], revisions: sources[1..i + 1] }))
-  var circle = Circle { shelves: List.filled(3, Family { kept }) }
-  for (by, version, move) in opening + moves + last_swaps {
-    circle.make(by, version, move)
+  var game = Game { circle: Circle.of(Reading { draft: sources[0], revisions: sources[1..] }) }
+  closing = last_swaps.map(((from, to)) => (from, Version(3), Move.send(to)))
+  for (by, version, move) in opening + moves + closing {
+    game.make(by, version, move)
     changed = if move is :send(to) { to } else { by }
-    for shown in [0, 1, 2] { circle.expect_no_harm(circle.reading(changed, shown)) }
+    for shown in 1..=3 {
+      game.expect_no_harm(game.circle.reading(changed, version: shown))
+    }
   }
 
-  for version in [0, 1, 2] {
-    marks = Member.all.map(member => survey_of(circle.reading(member, version)).marks)
+  for version in 1..=3 {
+    marks = Member.all.map(member => survey_of(game.circle.reading(member, version: version)).marks)
     expect marks[0] == marks[1] and marks[1] == marks[2]
-    expect survey_of(circle.reading(:ann, 2).up_to(version + 1)).marks == marks[0]
+    expect survey_of(game.circle.reading(:ann, version: 3).up_to(version)).marks == marks[0]
   }
 }

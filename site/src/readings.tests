@@ -30,3 +30,17 @@ pub fn act(
     reading.record(origin, done, id, by, Moment.from_ms(ms), later: later)
   }
 }
+
+// A file as an older build wrote it. Each act is given as its JSON, and the ids count from "0".
+pub fn old_file(draft: Str, acts: [(Span, Str)]) -> Text {
+  var entries = List<Text>()
+  for i, (span, done) in acts {
+    entries.push(
+      "\{\"id\":\"{i}\",\"turn\":{i + 1},"
+        + `"by":"Ann","at":"2026-11-12T18:20:00.000Z",`
+        + "\"passage\":\{\"start\":{span.start},\"end\":{span.end}},\"act\":{done}}"
+    )
+  }
+
+  `{"draft":"` + draft + `","entries":[` + entries.join(",") + `]}`
+}

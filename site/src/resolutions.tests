@@ -1,13 +1,14 @@
 // Three members work on one thread, apart and with any clocks, and swap files in any order. The
 // test keeps its own note of what each of them had in front of them.
 import ./circle_file
+import ./circles { Circle, Member, last_swaps }
+import ./readings { old_file }
 import ./rules/entries { Act, Span }
 import ./rules/passage { Thread }
 import ./rules/reading { Reading }
 
 const step = Span { start: 0, end: 9 }
 
-type Member = ann | bo | cy
 type Deed = busywork | reply | resolve | reopen | old_resolve | old_reopen
 type Move = do(Deed, clock: u8) | send(to: Member)
 type Moves = List<(Member, Move)> where it.size <= 30
@@ -62,57 +63,40 @@ fn expect_as_noted(ours: Reading, all_notes: [Note]) {
 }
 
 test "a thread is closed exactly when each part of it was seen by a resolver" (moves: Moves) {
-  var copies = List.filled(3, objected())
+  var circle = Circle.of(objected())
   var notes: List<Note> = [Note { id: "why", by: "Di", deed: :reply, had: [] }]
-  last_swaps: List<(Member, Move)> = [
-    (:ann, :send(:bo)), (:bo, :send(:cy)), (:cy, :send(:ann)), (:cy, :send(:bo)),
-  ]
-  for number, (by, move) in moves + last_swaps {
+  closing = last_swaps.map(((from, to)) => (from, Move.send(to)))
+  for number, (by, move) in moves + closing {
     match move {
       :do(deed, clock) => {
-        edit ours = copies[Int(by)]
+        var ours = circle.reading(by)
         act = act_for(deed, ours) else continue
         notes.push(Note { id: "{number}", by: by.name, deed, had: all_ids(ours) })
         ours.record(step, act, "{number}", by.name, Moment.from_ms(clock))
+        circle.save(by, ours)
       }
-      :send(to) => {
-        file = circle_file.write(copies[Int(by)])
-        copies[Int(to)].merge(circle_file.read(file) else panic("the file was refused"))
-      }
+      :send(to) => circle.send(by, to)
     }
 
-    for ours in copies { expect_as_noted(ours, notes) }
+    for member in Member.all { expect_as_noted(circle.reading(member), notes) }
   }
 
-  expect copies.all(ours => thread_in(ours) == thread_in(copies[0]))
+  threads = Member.all.map(member => thread_in(circle.reading(member)))
+  expect threads.all(thread => thread == threads[0])
 }
 
-// A file as an earlier version wrote it, with an objection and then these acts.
-fn old_file(acts: [Str]) -> Text {
-  var entries = List<Text>()
-  for i, act in [`{"mark":"step"}`, `{"object":"Why?"}`] + acts {
-    entries.push(
-      `{"id":"`
-        + "{i}"
-        + `","turn":`
-        + "{i + 1}"
-        + `,"by":"Ann","at":"2026-11-12T18:20:00.000Z",`
-        + `"passage":{"start":0,"end":9},"act":`
-        + act
-        + `}`
-    )
-  }
-
-  `{"draft":"One step.","entries":[` + entries.join(",") + `]}`
+// An older build's file, with an objection and then these acts.
+fn objected_then(acts: [Str]) -> Text {
+  old_file("One step.", ([`{"mark":"step"}`, `{"object":"Why?"}`] + acts).map(act => (step, act)))
 }
 
 test "an earlier version's file opens, and is written back as it was" {
   (resolve, reopen, reply) = (`{"resolve":"1"}`, `{"reopen":"1"}`, `{"reply":["1","No."]}`)
   (file, is_open, resolvers) = each(
-    (old_file([reply, resolve]), false, "Ann"),
-    (old_file([resolve, reply]), true, "Ann"),
-    (old_file([resolve, reopen]), true, ""),
-    (old_file([resolve, reopen, reply, resolve]), false, "Ann"),
+    (objected_then([reply, resolve]), false, "Ann"),
+    (objected_then([resolve, reply]), true, "Ann"),
+    (objected_then([resolve, reopen]), true, ""),
+    (objected_then([resolve, reopen, reply, resolve]), false, "Ann"),
   )
 
   ours = circle_file.read(file) else panic("the file was refused")
