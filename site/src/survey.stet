@@ -2,6 +2,7 @@
 import ./rules/addresses
 import ./rules/argument { Argument, Node, Standing }
 import ./rules/carrying
+import ./rules/effects { resolves }
 import ./rules/entries { Basis, Entry, Span, have_distinct_ids, overlap }
 import ./rules/findings { Doubt }
 import ./rules/joined { Joined, Strand }
@@ -9,7 +10,7 @@ import ./rules/last_word
 import ./rules/links
 import ./rules/loops
 import ./rules/marked
-import ./rules/passage { Check, Passage, resolves }
+import ./rules/passage { Check, Passage }
 import ./rules/reading { Reading, copies_agree, passages_keep_their_places }
 import ./rules/suppositions { Supposition }
 import ./rules/trails

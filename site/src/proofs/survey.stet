@@ -182,7 +182,7 @@ pub proof fn no_revision_loses_an_objection(reading: Reading, texts: Versions, r
 spec fn has_objection(entries: [Entry], mark: Mark, raised: Entry) -> Bool {
   if raised.act is :object(text) {
     any thread in mark.passage.threads {
-      thread.objection == passage.signed(raised, text)
+      thread.objection == effects.signed(raised, text)
         and (thread.unseen.size > 0 or any entry in entries { resolves(entry.act, raised.id) })
     }
   }

@@ -1,11 +1,10 @@
 // What a history of entries says about one passage. On each point the last entry about it stands,
 // except that a removal, a cut or a resolution only undoes what it has seen.
 // This is only for claims. It's written apart from `Passage.apply`, which it judges.
+import ./effects { adds_to, closes, cuts, lifts, makes, replaces, resolves, signed }
 import ./entries { Entry, Span, have_distinct_ids, is_link_with }
 import ./kinds { Kind }
-import ./passage {
-  Check, Link, Passage, Post, adds_to, closes, cuts, lifts, makes, replaces, resolves, signed,
-}
+import ./passage { Check, Link, Passage, Post }
 
 part proofs/last_word
 

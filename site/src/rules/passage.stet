@@ -1,5 +1,6 @@
 // All that the circle has said about one passage.
-import ./entries { Act, Basis, Entry, Span, is_link_with }
+import ./effects
+import ./entries { Basis, Entry, Span, is_link_with }
 import ./kinds { Kind }
 
 pub data Post { key id: Text, by: Text, at: Moment, version: Size, text: Text }
@@ -68,67 +69,13 @@ pub fn Passage.has_open_objection(self) -> Bool {
 }
 
 pub fn Passage.apply(edit self, entry: Entry) {
-  // The kind, the name, each link and each discharge change just when an act says so.
   claim @kind == if entry.act is :mark(kind) { kind } else { old @kind }
   claim @name == if entry.act is :rename(name) { name } else { old @name }
-  claim every link: Link {
-    @links.has(link)
-      == (makes(entry, link) or ((old @links).has(link) and not cuts(entry.act, link)))
-  }
-
-  claim every base: Span {
-    @discharges.has(base)
-      == (entry.act == :discharge(base)
-        or (entry.act != :undischarge(base) and (old @discharges).has(base)))
-  }
-
-  // A check is only made by checking, and withdrawn by unchecking or checking again, and never by
-  // anyone else, or from an earlier version.
-  claim every check: Check {
-    @checks.has(check)
-      == if check.by == entry.by
-          and check.version <= entry.version
-          and entry.act is :check(_) | :uncheck {
-            entry.act == :check(check.basis) and entry.version == check.version
-          } else {
-            (old @checks).has(check)
-          }
-  }
-
-  // An objection opens a thread of its own, and nothing else does.
-  claim @threads.size == old @threads.size + Int(entry.act is :object(_))
-  claim if entry.act is :object(text) {
-    @threads[old @threads.size] == Thread {
-      id: entry.id,
-      objection: signed(entry, text),
-      replies: [],
-      unseen: [entry.id],
-      resolutions: [],
-    }
-  }
-
-  // No objection is ever lost or reworded, and only resolving it closes it.
-  claim every i, thread in old @threads {
-    @threads[i].id == thread.id
-      and @threads[i].objection == thread.objection
-      and (@threads[i].is_open() or not thread.is_open() or resolves(entry.act, thread.id))
-  }
-
-  // Nobody is said to have resolved a thread unless they did.
-  claim every i, thread in old @threads {
-    every resolution in @threads[i].resolutions {
-      thread.resolutions.has(resolution) or (resolution == entry and resolves(entry.act, thread.id))
-    }
-  }
-
-  // An act on a thread takes effect there, and leaves the other threads alone.
-  claim every i, thread in old @threads {
-    if every earlier in 0..i { (old @threads)[earlier].id != thread.id } {
-      is_answered(thread, entry, @threads[i])
-    } else {
-      @threads[i] == thread
-    }
-  }
+  claim effects.on_links(old @links, entry, @links)
+  claim effects.on_discharges(old @discharges, entry, @discharges)
+  claim effects.on_checks(old @checks, entry, @checks)
+  claim effects.on_threads(old @threads, entry, @threads)
+  claim effects.is_fair_to_threads(old @threads, entry, @threads)
 
   // A removal undoes just what it has seen. An earlier build's undoes every marking before it.
   claim every id: Text {
@@ -136,13 +83,13 @@ pub fn Passage.apply(edit self, entry: Entry) {
       == ((id == entry.id and entry.act is :mark(_))
         or ((old @unseen_marks).has(id)
           and entry.act is not :old_unmark
-          and not lifts(entry.act, id)))
+          and not effects.lifts(entry.act, id)))
   }
 
   claim every id: Text {
     @unseen_links.has(id)
       == ((id == entry.id and is_link_with(entry, entry.passage))
-        or ((old @unseen_links).has(id) and not lifts(entry.act, id)))
+        or ((old @unseen_links).has(id) and not effects.lifts(entry.act, id)))
   }
 
   claim @is_bare
@@ -211,71 +158,11 @@ pub fn Passage.keep_for_link(edit self, id: Text) {
   @is_removed = @is_bare
 }
 
-pub spec fn makes(entry: Entry, link: Link) -> Bool {
-  entry.id == link.id and entry.act == :link(link.base) and link.base != entry.passage
-}
-
-// It's a cut whose author had seen this making, which is replayed before it.
-pub spec fn cuts(act: Act, link: Link) -> Bool {
-  act == :old_unlink(link.base)
-    or (act is :unlink_seen(base, seen) and base == link.base and seen.has(link.id))
-}
-
-// It's a removal whose author had seen the marking or the link that has this id.
-pub spec fn lifts(act: Act, id: Text) -> Bool { act is :unmark_seen(seen) and seen.has(id) }
-
-// The post that an entry's author wrote.
-pub spec fn signed(entry: Entry, text: Text) -> Post {
-  Post { id: entry.id, by: entry.by, at: entry.at, version: entry.version, text }
-}
-
-pub spec fn resolves(act: Act, thread: Text) -> Bool {
-  act is :resolve_seen(id, _) | :old_resolve(id) and id == thread
-}
-
-// It's a reply or a reopening, which a resolver has to see.
-pub spec fn adds_to(act: Act, thread: Text) -> Bool {
-  act is :reply(id, _) | :reopen_seen(id, _) | :old_reopen(id) and id == thread
-}
-
-// It's a resolution whose author had seen `part`, the id of an entry that's replayed before it.
-pub spec fn closes(act: Act, thread: Text, part: Text) -> Bool {
-  act == :old_resolve(thread)
-    or (act is :resolve_seen(id, seen) and id == thread and seen.has(part))
-}
-
-// It resolves or reopens the thread, and its author had seen that earlier resolution.
-pub spec fn replaces(act: Act, thread: Text, resolution: Entry) -> Bool {
-  match act {
-    :resolve_seen(id, seen) | :reopen_seen(id, seen) => id == thread and seen.has(resolution.id)
-    :old_resolve(id) | :old_reopen(id) => id == thread and resolution.act is :old_resolve(_)
-    else => false
-  }
-}
-
-// `now` has the replies and the state that the entry gives to `thread`.
-pub spec fn is_answered(thread: Thread, entry: Entry, now: Thread) -> Bool {
-  (if entry.act is :reply(id, text) and id == thread.id {
-    now.replies == thread.replies + [signed(entry, text)]
-  } else {
-    now.replies == thread.replies
-  })
-    and (every part: Text {
-      now.unseen.has(part)
-        == ((part == entry.id and adds_to(entry.act, thread.id))
-          or (thread.unseen.has(part) and not closes(entry.act, thread.id, part)))
-    })
-    and every resolution: Entry {
-      now.resolutions.has(resolution)
-        == ((resolution == entry and resolves(entry.act, thread.id))
-          or (thread.resolutions.has(resolution)
-            and not replaces(entry.act, thread.id, resolution)))
-    }
-}
-
 fn Thread.answer(edit self, entry: Entry) {
   require entry.thread() == @id
-  claim @id == old @id and @objection == old @objection and is_answered(old self, entry, self)
+  claim @id == old @id
+    and @objection == old @objection
+    and effects.is_answered(old self, entry, self)
 
   // An old act can only have seen old resolutions, since its build couldn't read any others.
   @resolutions.retain(earlier => match entry.act {

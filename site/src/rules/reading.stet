@@ -1,8 +1,9 @@
 // A draft and everything that the circle has done with it. Members swap these as files.
 import json { Json }
+import ./effects { adds_to, resolves }
 import ./entries { Act, Entry, Span, have_distinct_ids, is_link_with }
 import ./last_word { agrees_with, is_fair_to }
-import ./passage { Link, Passage, adds_to, resolves }
+import ./passage { Link, Passage }
 
 part proofs/reading
 

@@ -67,7 +67,7 @@ pub proof fn nothing_unseen_is_removed(reading: Reading, marking: Entry, work: E
 
 // Or to lose a link to a cut that hadn't seen them make it.
 pub proof fn nothing_unseen_is_cut(reading: Reading, making: Entry, link: Link) {
-  require reading.entries.has(making) and passage.makes(making, link)
+  require reading.entries.has(making) and effects.makes(making, link)
   require every entry in reading.entries {
     (if entry.act is :unlink_seen(_, seen) { not seen.has(making.id) })
       and if entry.passage == making.passage and entry.act == :old_unlink(link.base) {
