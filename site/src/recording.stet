@@ -81,7 +81,7 @@ fn first_marked_at(span: Span, found: Survey) -> Span? {
 }
 
 fn marked_strands(span: Span, found: Survey) -> List<Strand> {
-  found.strands_at(span).filter(strand => not strand.said.is_removed)
+  found.strands_at(span).filter(strand => strand.said.is_marked())
 }
 
 // The origins on these words that have the thread with this id.

@@ -113,8 +113,8 @@ test "a reply that a resolver hadn't seen brings back the mark that they then re
   }
 
   bo.record(step, :reply("why", "No."), "3", "Bo", Moment.from_ms(each(-1, 1)))
-  expect ann.replay()[step].is_removed
+  expect not ann.replay()[step].is_marked()
 
   ann.merge(bo)
-  expect not ann.replay()[step].is_removed and thread_in(ann).is_open()
+  expect ann.replay()[step].is_marked() and thread_in(ann).is_open()
 }

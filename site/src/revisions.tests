@@ -188,7 +188,7 @@ test "a link doesn't bring back a removed mark that's on the same words, or its 
   (top, base) = each((stray, other), (other, stray))
   act(edit revised, top, :link(base))
   expect mark_at(revised, "5a").passage.kind == :step
-  expect survey_of(revised).strands[stray].said.is_removed
+  expect not survey_of(revised).strands[stray].said.is_marked()
 }
 
 test "a placed passage keeps its objection, and has to be checked again with those that use it" {

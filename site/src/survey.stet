@@ -143,10 +143,10 @@ pub fn Survey.of(reading: Reading, texts: Versions) -> Survey {
 // In a first version, those are its own.
 spec fn is_carried(shown: Survey, history: [Entry], texts: Versions) -> Bool {
   (every mark in shown.marks {
-    not mark.passage.is_removed and carrying.is_join(mark.span, mark.passage, shown.strands, texts)
+    mark.passage.is_marked and carrying.is_join(mark.span, mark.passage, shown.strands, texts)
   })
     and (every _, strand in shown.strands {
-      if not strand.said.is_removed {
+      if strand.said.is_marked() {
         any mark in shown.marks { mark.span == strand.trail.span }
       }
     })
@@ -186,11 +186,11 @@ fn Survey.new(
   proved require every span, passage in passages { passage.needs_place == texts.is_earlier(span) }
   claim identical(result.strands, old strands) and identical(result.addresses, old given)
   claim every mark in result.marks {
-    not mark.passage.is_removed and passages.get(mark.span) == mark.passage
+    mark.passage.is_marked and passages.get(mark.span) == mark.passage
   }
 
   claim every span, passage in passages {
-    if not passage.is_removed {
+    if passage.is_marked {
       any mark in result.marks { mark.span == span }
     }
   }

@@ -231,7 +231,7 @@ pub proof fn first_versions_are_as_replayed(reading: Reading, texts: Versions) {
 
 // Only a file that was edited by hand has a sight in a first version.
 spec fn is_just(mark: Mark, said: Passage) -> Bool {
-  not said.is_removed
+  said.is_marked()
     and mark.passage.kind == said.kind
     and mark.passage.name == said.name
     and (every thread: passage.Thread {
@@ -254,7 +254,7 @@ spec fn is_just(mark: Mark, said: Passage) -> Bool {
 
 proof fn lone_strand(strands: Map<Span, Strand>, mark: Mark, texts: Versions) {
   require texts.count() == 1
-    and not mark.passage.is_removed
+    and mark.passage.is_marked
     and carrying.is_join(mark.span, mark.passage, strands, texts)
   require every origin, strand in strands {
     strand.origin == origin and strand.trail.span == origin and strand.trail.last_move is none

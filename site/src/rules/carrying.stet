@@ -36,9 +36,9 @@ pub spec fn has_strands(span: Span, passage: Joined, strands: Map<Span, Strand>)
 }
 
 pub spec fn has_marking(passage: Joined) -> Bool {
-  passage.is_removed == (every part in passage.strands { part.said.is_removed })
+  passage.is_marked == (any part in passage.strands { part.said.is_marked() })
     and (any part in passage.strands {
-      part.said.kind == passage.kind and part.said.is_removed == passage.is_removed
+      part.said.kind == passage.kind and part.said.is_marked() == passage.is_marked
     })
     and any part in passage.strands { part.said.name == passage.name }
 }

@@ -1,11 +1,45 @@
 // What one entry has to do to a passage, from `before` to `now`. This is only for claims. It's
 // written apart from `Passage.apply`, which it judges.
-import ./entries { Act, Entry, Span }
+import ./entries { Act, Entry, Span, is_link_with }
 import ./passage { Check, Link, Post, Thread }
+import ./presence { Presence }
 
-pub spec fn on_links(before: [Link], entry: Entry, now: [Link]) -> Bool {
+// A removal undoes just what it has seen, and an older build's undoes every marking before it. Only
+// those two unmark a passage, and neither does while an objection is open.
+pub spec fn on_presence(
+  before: Presence,
+  origin: Span,
+  entry: Entry,
+  has_open_objection: Bool,
+  now: Presence,
+) -> Bool {
+  (every id: Text {
+    now.unseen_marks.has(id)
+      == ((id == entry.id and entry.act is :mark(_))
+        or (before.unseen_marks.has(id)
+          and entry.act is not :old_unmark
+          and not lifts(entry.act, id)))
+  })
+    and (every id: Text {
+      now.unseen_links.has(id)
+        == ((id == entry.id and is_link_with(entry, origin))
+          or (before.unseen_links.has(id) and not lifts(entry.act, id)))
+    })
+    and now.state == match (entry.act, before.state) {
+      _ if has_open_objection => :marked
+      (:mark(_), _) => :marked
+      (:link(_), :removed) if is_link_with(entry, origin) => :marked
+      (:unmark_seen(_), :marked) if now.unseen_marks.size + now.unseen_links.size == 0 => :removed
+      (:old_unmark, _) => :removed_by_older_build
+      else => before.state
+    }
+}
+
+pub spec fn on_links(before: [Link], origin: Span, entry: Entry, now: [Link]) -> Bool {
   every link: Link {
-    now.has(link) == (makes(entry, link) or (before.has(link) and not cuts(entry.act, link)))
+    now.has(link)
+      == ((entry.passage == origin and makes(entry, link))
+        or (before.has(link) and not cuts(entry.act, link)))
   }
 }
 

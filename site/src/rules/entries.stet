@@ -84,6 +84,17 @@ pub fn Entry.thread(self) -> Str? {
   }
 }
 
+// The passages that it bears on. A link bears on both of its ends, since it keeps each one marked.
+pub fn Entry.bears_on(self) -> List<Span> {
+  claim every span: Span {
+    result.has(span) == (span == @passage or is_link_with(self, span))
+  }
+
+  claim result.all_distinct(span => span)
+
+  if @act is :link(base) and base != @passage { [@passage, base] } else { [@passage] }
+}
+
 // It makes a link to or from the passage.
 pub spec fn is_link_with(entry: Entry, span: Span) -> Bool {
   entry.act is :link(base) and base != entry.passage and (entry.passage == span or base == span)

@@ -16,7 +16,7 @@ pub data Joined {
   needs_place: Bool,
   kind: Kind,
   name: Text,
-  is_removed: Bool,
+  is_marked: Bool,
   uses: List<Span>,
   discharges: List<Span>,
   threads: List<Thread>,
@@ -94,7 +94,7 @@ fn join(span: Span, strands: Map<Span, Strand>, texts: Versions) -> Joined {
     needs_place,
     kind: (foremost(group) else panic("a passage has a strand")).kind,
     name: foremost(group.filter(strand => not strand.said.name.is_empty()))?.name else "",
-    is_removed: group.all(strand => strand.said.is_removed),
+    is_marked: group.any(strand => strand.said.is_marked()),
     uses: uses.filter(base => base != span),
     discharges: whereabouts(group.flat_map(strand => strand.said.discharges), strands),
     threads: group.flat_map(strand => strand.said.threads),
@@ -122,7 +122,7 @@ pub fn strands_at(span: Span, strands: Map<Span, Strand>) -> List<Strand> {
 
 // The one that was marked last, of those that are still marked if any is.
 fn foremost(group: [Strand]) -> Passage? {
-  group.max_by(strand => (not strand.said.is_removed, strand.marked_at else -1))?.said
+  group.max_by(strand => (strand.said.is_marked(), strand.marked_at else -1))?.said
 }
 
 fn whereabouts(origins: [Span], strands: Map<Span, Strand>) -> List<Span> {

@@ -102,20 +102,20 @@ pub spec fn is_checked_in(history: [Entry], span: Span, check: Check) -> Bool {
 }
 
 // The passage has the mark, links, discharges and checks that the history leaves it with. Only an
-// objection keeps a passage marked against an earlier build's removal. The claims on `Passage` say
-// from these whether it's removed.
+// objection keeps a passage marked against an earlier build's removal. The claims on `Presence` and
+// `Passage` say from these whether it's marked.
 pub spec fn has_marks_of(history: [Entry], span: Span, passage: Passage) -> Bool {
   passage.kind == kind_in(history, span)
     and (if was_marked_in(history, span) {
-      not passage.is_bare
+      passage.presence.state is :marked | :removed
     } else {
-      passage.is_bare or passage.threads.size > 0
+      passage.presence.state is :never_marked | :removed_by_older_build or passage.threads.size > 0
     })
     and (every id: Text {
-      passage.unseen_marks.has(id) == is_unseen_mark_in(history, span, id)
+      passage.presence.unseen_marks.has(id) == is_unseen_mark_in(history, span, id)
     })
     and (every id: Text {
-      passage.unseen_links.has(id) == is_unseen_link_in(history, span, id)
+      passage.presence.unseen_links.has(id) == is_unseen_link_in(history, span, id)
     })
     and (every link: Link { passage.links.has(link) == is_linked_in(history, span, link) })
     and (every base: Span {

@@ -31,11 +31,11 @@ pub spec fn once_met(a: Joined, b: Joined) -> Bool {
 // The passages that are marked now, in the order of the draft.
 pub fn in_order(passages: Map<Span, Joined>) -> List<Marked> {
   claim every span, passage in passages {
-    if not passage.is_removed { result.has(Marked { span, passage }) }
+    if passage.is_marked { result.has(Marked { span, passage }) }
   }
 
   claim every marked in result {
-    not marked.passage.is_removed and passages.get(marked.span) == marked.passage
+    marked.passage.is_marked and passages.get(marked.span) == marked.passage
   }
 
   claim result.all_distinct(marked => marked.span)
@@ -52,7 +52,7 @@ pub fn in_order(passages: Map<Span, Joined>) -> List<Marked> {
 
   var marks = List<Marked>()
   for span, passage in passages {
-    if not passage.is_removed { marks.push(Marked { span, passage }) }
+    if passage.is_marked { marks.push(Marked { span, passage }) }
   }
 
   marks.sorted_by(marked => (marked.passage.needs_place, marked.span))

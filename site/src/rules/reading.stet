@@ -120,7 +120,8 @@ pub fn Reading.ids_keeping(self, span: Span) -> List<Text> {
 
   keeping = @entries.filter(entry => match entry.act {
     :mark(_) => entry.passage == span
-    :link(base) => (entry.passage == span) != (base == span)
+    // A passage can't use itself, so such a link keeps nothing marked.
+    :link(base) => base != entry.passage and (entry.passage == span or base == span)
     else => false
   })
 
@@ -220,7 +221,7 @@ pub fn Reading.replay(self) -> Map<Span, Passage> {
   // A passage stays marked while nobody has resolved an objection to it.
   claim every raised in @entries {
     if raised.act is :object(_) and every entry in @entries { not resolves(entry.act, raised.id) } {
-      result.get(raised.passage) is some(passage) and not passage.is_removed
+      result.get(raised.passage) is some(passage) and passage.is_marked()
     }
   }
 
@@ -243,29 +244,29 @@ fn replayed(history: [Entry]) -> Map<Span, Passage> {
       passages.has(span) == any other in history { other.passage == span }
     }
 
-    invariant every span, passage in passages {
-      last_word.has_marks_of(history[..at], span, passage)
-    }
+    invariant every span, passage in passages { is_caught_up(history, at, span, passage) }
 
-    invariant every span, passage in passages {
-      last_word.has_objections_of(history[..at], span, passage)
-    }
+    borne_on = entry.bears_on()
+    for done, origin in borne_on {
+      invariant passages.keys() == last_word.spans_in(history)
+      invariant every span, passage in passages {
+        is_caught_up(history, if borne_on[done..].has(span) { at } else { at + 1 }, span, passage)
+      }
 
-    invariant if have_distinct_ids(history) {
-      every span, passage in passages { last_word.has_answers_of(history[..at], span, passage) }
-    }
-
-    invariant every span, passage in passages { is_fair_to(history[..at], span, passage) }
-
-    catch_up(edit passages[entry.passage], history, at)
-    if entry.act is :link(base)
-        and base != entry.passage
-        and edit passages.get(base) is some(used) {
-      used.keep_for_link(entry.id)
+      if edit passages.get(origin) is some(found) { catch_up(edit found, origin, history, at) }
     }
   }
 
   passages
+}
+
+// It's as the first `count` entries leave it.
+spec fn is_caught_up(history: [Entry], count: Int, span: Span, passage: Passage) -> Bool {
+  0 <= count <= history.size
+    and last_word.has_marks_of(history[..count], span, passage)
+    and last_word.has_objections_of(history[..count], span, passage)
+    and is_fair_to(history[..count], span, passage)
+    and if have_distinct_ids(history) { last_word.has_answers_of(history[..count], span, passage) }
 }
 
 fn blank_passages(history: [Entry]) -> Map<Span, Passage> {
@@ -287,26 +288,14 @@ fn blank_passages(history: [Entry]) -> Map<Span, Passage> {
 }
 
 // One step of a replay.
-fn catch_up(edit passage: Passage, history: [Entry], at: Int) {
+fn catch_up(edit passage: Passage, span: Span, history: [Entry], at: Int) {
   require 0 <= at < history.size
-  spec span = history[at].passage
-  proved require last_word.has_objections_of(history[..at], span, passage)
-  claim last_word.has_objections_of(history[..at + 1], span, passage)
-  claim if last_word.has_marks_of(history[..at], span, old passage) {
-    last_word.has_marks_of(history[..at + 1], span, passage)
-  }
+  proved require history[at].passage == span or is_link_with(history[at], span)
+  proved require is_caught_up(history, at, span, passage)
+  claim is_caught_up(history, at + 1, span, passage)
 
-  claim if have_distinct_ids(history)
-      and last_word.has_answers_of(history[..at], span, old passage) {
-    last_word.has_answers_of(history[..at + 1], span, passage)
-  }
-
-  claim if is_fair_to(history[..at], span, old passage) {
-    is_fair_to(history[..at + 1], span, passage)
-  }
-
-  proof last_word.threads_are_distinct(history, at, passage)
-  passage.apply(history[at])
+  proof last_word.threads_are_distinct(history, at, span, passage)
+  passage.apply(span, history[at])
 }
 
 // Everyone who has done something, in the order that they first did.

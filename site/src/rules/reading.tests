@@ -28,11 +28,11 @@ test "an objection outlives a removal that was made at the same time" {
   removal = each(Act.unmark_seen(ann.ids_keeping(lemma)), Act.old_unmark)
   act_as(edit ann, "Ann", lemma, removal, ms: each(1, 3))
   act_as(edit bo, "Bo", lemma, :object("Why?"), ms: 2)
-  expect ann.replay()[lemma].is_removed
+  expect not ann.replay()[lemma].is_marked()
 
   ann.merge(bo)
   passage = ann.replay()[lemma]
-  expect not passage.is_removed and passage.has_open_objection() and passage.kind == :assertion
+  expect passage.is_marked() and passage.has_open_objection() and passage.kind == :assertion
 }
 
 type Member = ann | bo | cy

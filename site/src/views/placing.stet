@@ -77,7 +77,7 @@ pub view Offer(mark: Mark) {
 pub view EarlierWordings(mark: Mark) {
   live moved = Map.of(
     mark.passage.strands.filter_map(strand => {
-      if strand.said.is_removed { none } else { (try strand.trail.last_move?.from, strand.origin) }
+      if strand.said.is_marked() { (try strand.trail.last_move?.from, strand.origin) } else { none }
     }),
     it => it,
   )

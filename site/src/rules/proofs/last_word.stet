@@ -12,9 +12,9 @@ proof fn objections_are_distinct(history: [Entry], span: Span) {
 }
 
 // An entry's id names one thread at most, so an answer can't go to the wrong one.
-pub proof fn threads_are_distinct(history: [Entry], at: Int, passage: Passage) {
+pub proof fn threads_are_distinct(history: [Entry], at: Int, span: Span, passage: Passage) {
   require 0 <= at < history.size
-  require has_objections_of(history[..at], history[at].passage, passage)
+  require has_objections_of(history[..at], span, passage)
   claim if have_distinct_ids(history) {
     every later, thread in passage.threads {
       thread.id != history[at].id
@@ -22,7 +22,7 @@ pub proof fn threads_are_distinct(history: [Entry], at: Int, passage: Passage) {
     }
   }
 
-  if have_distinct_ids(history) { objections_are_distinct(history[..at], history[at].passage) }
+  if have_distinct_ids(history) { objections_are_distinct(history[..at], span) }
 }
 
 pub proof fn stays_unseen(history: [Entry], at: Int, thread: Text) {

@@ -48,7 +48,7 @@ pub proof fn nothing_unseen_is_removed(reading: Reading, marking: Entry, work: E
       }
   }
 
-  claim reading.replay().get(marking.passage) is some(found) and not found.is_removed
+  claim reading.replay().get(marking.passage) is some(found) and found.is_marked()
 
   spec history = reading.history()
   prove every at in 0..history.size {
