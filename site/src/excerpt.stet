@@ -3,9 +3,11 @@ import ./changes
 import ./rules/order
 import ./rules/outline { Heading }
 import ./rules/passage { Post }
-import ./survey { Mark, Survey, listed }
+import ./survey { Mark, Survey }
+import ./text/english { listed }
 import ./text/versions { Versions }
 import ./text/words { Word }
+import ./verdicts { verdict_on }
 
 pub data Excerpt { title: Text, summary: Text, sections: List<Section> }
 
@@ -68,7 +70,7 @@ pub fn Excerpt.of(goal: Mark, found: Survey, texts: Versions) -> Excerpt {
   Excerpt {
     title: "{name} and what it rests on",
     summary: "It takes {route.size} of the {total} in {version}“{texts.latest().text.title()}”. "
-      + "Where it stands: {found.verdict(goal).lower_ascii()}.",
+      + "Where it stands: {verdict_on(goal, found).lower_ascii()}.",
     sections,
   }
 }
@@ -124,7 +126,7 @@ fn notes_on(mark: Mark, found: Survey, route: [Mark], texts: Versions) -> Text {
   }
 
   if found.argument.is_in_loop(mark.number) { notes.push("Part of a loop.") }
-  notes.push("{found.verdict(mark)}.")
+  notes.push("{verdict_on(mark, found)}.")
   notes.join(" ")
 }
 

@@ -1,12 +1,14 @@
 // Compares all that's said about a reading with a slow model, which is written from README.md and
 // calls none of the rules. It also watches the wording and the lists that have no claims.
 import ./circle_file
+import ./distances { distances_from }
 import ./excerpt { Excerpt }
 import ./rules/entries { Act, Span }
 import ./rules/kinds { Kind }
 import ./rules/reading { Reading }
 import ./survey { Mark, Survey }
 import ./text/versions { Versions }
+import ./verdicts { verdict_on }
 
 const source = "One. Two three. Four. Five."
 
@@ -225,7 +227,7 @@ fn expect_same(model: Model, reading: Reading) {
   doubts = model.marked().filter(place => model.is_doubted(place))
   for top in model.marked() {
     mark = shown.find(spans[top]) else panic("it should be marked")
-    expect shown.verdict(mark) == model.verdict(top)
+    expect verdict_on(mark, shown) == model.verdict(top)
     expect mark.checkers().sorted() == model.checkers(top)
     expect (mark.checkers() + mark.lapsed_checkers()).sorted()
       == model.cards[top].checks.keys().sorted()
@@ -250,8 +252,8 @@ fn expect_same(model: Model, reading: Reading) {
     }
 
     reached = model.marked().filter(above => model.rests_on(above, top))
-    expect addresses_of(shown.marks_at(shown.distances_from(mark).keys().sorted()))
-      == model.named(reached)
+    traced = distances_from(mark.number, shown.argument).keys().sorted()
+    expect addresses_of(shown.marks_at(traced)) == model.named(reached)
   }
 
   ranked = doubts.sorted_by(base => -model.marked().count(top => model.rests_on(top, base)))

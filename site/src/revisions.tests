@@ -6,6 +6,7 @@ import ./rules/reading { Reading }
 import ./sample/sample { sample_reading }
 import ./samples { mended, new_12c, reordered, revised_sample, weakened }
 import ./survey { Mark }
+import ./verdicts { reach_of, verdict_on }
 
 fn with_revision(reading: Reading, text: Str) -> Reading {
   Reading { ..reading, revisions: reading.revisions + [Text(text)] }
@@ -17,7 +18,7 @@ fn mark_at(reading: Reading, address: Str) -> Mark {
 }
 
 fn verdicts(reading: Reading, addresses: [Str]) -> List<Text> {
-  addresses.map(address => survey_of(reading).verdict(mark_at(reading, address)))
+  addresses.map(address => verdict_on(mark_at(reading, address), survey_of(reading)))
 }
 
 fn waiting(reading: Reading) -> List<Text> {
@@ -58,7 +59,7 @@ test "a reworded passage needs a place, comes last, and still holds up all that 
   found = survey_of(revised)
   expect found.marks.size == 38 and found.marks[37].address == "earlier 12c"
   expect waiting(revised) == ["earlier 12c"] and doubts(revised) == ["earlier 12c", "13e", "23b"]
-  expect found.reach_of(found.marks[37]) == "Holds up 8 passages (3 claims)"
+  expect reach_of(found.marks[37], found) == "Holds up 8 passages (3 claims)"
   expect verdicts(revised, ["5a", "7a"]) == ["Settled", "Settled"]
   expect mark_at(revised, "12d").outdated_checkers() == ["Sophie"]
   expect mark_at(revised, "12e").checkers() == ["Sophie"]

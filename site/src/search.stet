@@ -1,6 +1,7 @@
 // Finds the passage that a member wants to link to, from what they've typed.
 import text_search
-import ./survey { Mark, Survey, listed }
+import ./survey { Mark, Survey }
+import ./text/english { listed }
 import ./text/versions { Versions }
 import ./text/words
 

@@ -1,4 +1,4 @@
-// All that the page shows about a reading, worked out from its entries.
+// The marks and findings of a reading, worked out from its entries. verdicts.stet words them.
 import ./rules/addresses
 import ./rules/argument { Argument, Node, Standing }
 import ./rules/carrying
@@ -322,57 +322,4 @@ pub fn Survey.undischarged(self) -> List<Supposition> {
   claim result == @suppositions.filter(supposition => supposition.escapes.size > 0)
 
   @suppositions.filter(supposition => not supposition.escapes.is_empty())
-}
-
-// As in "Holds up 8 passages (3 claims)".
-pub fn Survey.reach_of(self, mark: Mark) -> Text {
-  held_up = @argument.held_up_by(mark.number)
-  claims = held_up.count(number => @marks[number].is_claim())
-  if held_up.is_empty() { return "Holds up nothing else" }
-  if claims == held_up.size { return "Holds up {claims.with_noun("claim", "claims")}" }
-
-  passages = "Holds up {held_up.size.with_noun("passage", "passages")}"
-  if claims == 0 { passages } else { "{passages} ({claims.with_noun("claim", "claims")})" }
-}
-
-// The fewest links from a passage up to each one that rests on it. An overlap counts as one.
-pub fn Survey.distances_from(self, mark: Mark) -> Map<Int, Int> {
-  var distances = Map<Int, Int>(), waiting = Deque<(Int, Int)>()
-  waiting.push_back((mark.number, 0))
-  if mark.passage.has_open_objection() {
-    for other in @argument.nodes[mark.number].overlaps { waiting.push_back((other, 1)) }
-  }
-
-  while waiting.pop_front() is some((number, distance)) {
-    if distances.has(number) { continue }
-    distances[number] = distance
-    for user in @argument.links.users[number] { waiting.push_back((user, distance + 1)) }
-  }
-
-  distances
-}
-
-// A passage that carries a temporary assumption is never called just "settled".
-pub fn Survey.verdict(self, mark: Mark) -> Text {
-  claim (result == "Settled") == (mark.standing is :settled and mark.supposing.is_empty())
-  claim result.starts_with("Settled") == (mark.standing is :settled)
-
-  verdict = standing_label(mark.standing)
-  if mark.supposing.is_empty() { return verdict }
-  "{verdict}, supposing {listed(@marks_at(mark.supposing).map(it => it.address))}"
-}
-
-pub table standing_label(standing: Standing) -> Str {
-  :doubted   => "Objected to"
-  :shaded    => "Rests on a doubt"
-  :circular  => "Circular"
-  :unchecked => "Not checked"
-  :waiting   => "Waiting on checks"
-  :settled   => "Settled"
-}
-
-// As in "a, b and c".
-pub fn listed(names: [Text]) -> Text {
-  last = names.last() else return ""
-  if names.size == 1 { last } else { "{names[..names.size - 1].join(", ")} and {last}" }
 }

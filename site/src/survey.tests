@@ -1,5 +1,6 @@
 import ./readings { act, survey_of }
 import ./rules/entries { Act }
+import ./verdicts { verdict_on }
 
 const source = "Suppose so. Then this. Hence that.\n\n**Lemma 1.** All is well."
 const supposed = Span { start: 0, end: 11 }
@@ -9,7 +10,7 @@ const lemma = Span { start: 49, end: 61 }
 
 fn verdicts(reading: Reading) -> List<Text> {
   survey = survey_of(reading)
-  survey.marks.map(mark => "{mark.label()}: {survey.verdict(mark)}")
+  survey.marks.map(mark => "{mark.label()}: {verdict_on(mark, survey)}")
 }
 
 // A lemma rests on a step, which rests on a temporary assumption. All three are checked.

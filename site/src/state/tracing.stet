@@ -1,5 +1,6 @@
 // Shows how far one doubt spreads, by setting aside everything that it doesn't reach. Any passage
 // can be traced, so a member can also ask what would fall with one that nobody has objected to.
+import ../distances { distances_from }
 import ../rules/entries { Span }
 import ../survey { Mark }
 import ./shelf
@@ -9,7 +10,7 @@ var span: Span? = none
 pub live traced: Mark? = if @span is some(at) { shelf.survey.find(at) } else { none }
 
 live distances = if @traced is some(mark) {
-  shelf.survey.distances_from(mark)
+  distances_from(mark.number, shelf.survey.argument)
 } else {
   Map<Int, Int>()
 }

@@ -8,6 +8,7 @@ import ../rules/entries { Span }
 import ../state/shelf
 import ../survey { Mark }
 import ../text/words
+import ../verdicts { verdict_on }
 import ./math { Prose, Words }
 import ./passage_row { PassageRow }
 import ./tag { Tag }
@@ -31,7 +32,7 @@ pub view Claims() {
       <li class="claim" data-tone={mark.standing.name}>
         <PassageRow mark={mark}/>
         <p>
-          <span class="standing">{shelf.survey.verdict(mark)}</span>
+          <span class="standing">{verdict_on(mark, shelf.survey)}</span>
           <button
             class="ghost small"
             aria-label="Export {mark.address}"

@@ -6,6 +6,7 @@ import ../state/desk
 import ../state/shelf
 import ../state/tracing
 import ../survey { Mark }
+import ../verdicts { reach_of }
 import ./selection
 import ./tag { KindIcon }
 
@@ -23,7 +24,7 @@ pub view Dock() {
     </div>
   } else if tracing.traced is some(mark) {
     <div class="dock" role="status">
-      <p><strong>"Tracing {mark.label()}."</strong> " {shelf.survey.reach_of(mark)}."</p>
+      <p><strong>"Tracing {mark.label()}."</strong> " {reach_of(mark, shelf.survey)}."</p>
       <button class="small" on.click={tracing.stop()}>"Stop tracing"</button>
     </div>
   } else if shelf.survey.marks.is_empty() {

@@ -5,6 +5,7 @@ import ../state/desk
 import ../state/shelf
 import ../state/tracing
 import ../survey { Mark }
+import ../verdicts { reach_of }
 import ./passage_row { PassageRow }
 import ./tag { TagLink }
 import ./threads { Message }
@@ -49,7 +50,7 @@ pub view Reach(mark: Mark, button: Str) {
 
   <div class="reach">
     <div>
-      <p>{shelf.survey.reach_of(mark)}</p>
+      <p>{reach_of(mark, shelf.survey)}</p>
       <div class="bar" aria-hidden="true"><div style.width="{@count * 100 / @others}%"></div></div>
     </div>
     <button

@@ -4,7 +4,8 @@ import ../changes
 import ../rules/kinds { Kind }
 import ../state/desk
 import ../state/shelf
-import ../survey { Mark, listed }
+import ../survey { Mark }
+import ../text/english { listed }
 import ./claims
 import ./linking { Suppositions, UsedBy, Uses }
 import ./math { Words }

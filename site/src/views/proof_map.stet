@@ -5,8 +5,9 @@ import ../rules/argument { Standing }
 import ../state/desk
 import ../state/shelf
 import ../state/tracing
-import ../survey { Mark, standing_label }
+import ../survey { Mark }
 import ../text/words
+import ../verdicts { standing_label }
 
 const node_height = 22.0
 const margin = 12.0

@@ -6,7 +6,8 @@ import widgets/relative_time { RelativeTime }
 import ../rules/entries { Span }
 import ../rules/passage { Post, Thread }
 import ../state/shelf
-import ../survey { Mark, listed }
+import ../survey { Mark }
+import ../text/english { listed }
 import ./math { Prose }
 
 // What's been typed in each box, so that it outlasts a look at another passage, and a reload.

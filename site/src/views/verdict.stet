@@ -2,7 +2,9 @@
 import icons { Icon }
 import ../state/desk
 import ../state/shelf
-import ../survey { Mark, listed }
+import ../survey { Mark }
+import ../text/english { listed }
+import ../verdicts { verdict_on }
 import ./doubts { Reach }
 import ./tag { TagLink }
 
@@ -10,7 +12,7 @@ pub view Verdict(mark: Mark) {
   live obstacles = shelf.survey.obstacles(mark)
 
   <div class="verdict" data-tone={mark.standing.name}>
-    <strong>{shelf.survey.verdict(mark)}</strong>
+    <strong>{verdict_on(mark, shelf.survey)}</strong>
     if mark.standing is :settled { <p>"It’s checked, and so is everything beneath it."</p> }
     <Reason label="Objections beneath it:" marks={@obstacles.doubted}/>
     <Reason label="Going round in a circle:" marks={@obstacles.circular}/>
