@@ -16,7 +16,7 @@ pub fn version_with(text: Str, reading: Reading) -> Int? {
     .map(at => at + 1)
 }
 
-pub data Forecast { unchanged: Int, waiting: Int }
+pub data Forecast { unchanged: Int, needing_a_place: Int }
 
 // What would become of the marked passages if `revision` were taken in.
 pub fn forecast(found: Survey, texts: Versions, revision: Draft) -> Forecast {
@@ -25,12 +25,17 @@ pub fn forecast(found: Survey, texts: Versions, revision: Draft) -> Forecast {
     not mark.passage.needs_place and texts.latest().wording.carry(mark.span, next) is not none
   })
 
-  Forecast { unchanged, waiting: found.marks.size - unchanged }
+  Forecast { unchanged, needing_a_place: found.marks.size - unchanged }
 }
 
 pub fn Forecast.sentence(self) -> Text {
-  waiting = if @waiting == 0 { Text("none needs") } else { @waiting.with_noun("needs", "need") }
-  "{@unchanged.with_noun("passage is", "passages are")} unchanged, and {waiting} a place."
+  others = if @needing_a_place == 0 {
+    Text("none needs")
+  } else {
+    @needing_a_place.with_noun("needs", "need")
+  }
+
+  "{@unchanged.with_noun("passage is", "passages are")} unchanged, and {others} a place."
 }
 
 // For a passage that needs a place.
@@ -54,11 +59,12 @@ pub fn former_addresses(mark: Mark, found: Survey) -> List<Text> {
 // A new or reworded sentence, and the different words in it.
 pub data Sentence { key span: Span, vocabulary: Set<Text> }
 
-// Those that nobody has marked. They're new since the version before, or since the oldest that a
-// passage is waiting from, whose sentence may have been reworded a revision ago.
+// Those that nobody has marked. They're new since the version before, or since the oldest that
+// has a passage that needs a place, whose sentence may have been reworded a revision ago.
 pub fn new_sentences(found: Survey, texts: Versions) -> List<Sentence> {
   if texts.count() == 1 { return [] }
-  since = found.waiting().map(mark => texts.number_of(mark.span)).min() else texts.count() - 1
+  since =
+    found.needing_a_place().map(mark => texts.number_of(mark.span)).min() else texts.count() - 1
 
   var old_ones = texts.all[since - 1].text.sentences()
   for version in since + 1..=texts.count() {

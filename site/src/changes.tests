@@ -9,7 +9,7 @@ fn changes_in(sources: [Text]) -> (List<Text>, List<Text>) {
   reading.revisions = sources[1..]
   found = Survey.of(reading, texts)
   listed = new_sentences(found, texts)
-  offers = found.waiting().map(mark => offer_for(texts.words_in(mark.span), listed))
+  offers = found.needing_a_place().map(mark => offer_for(texts.words_in(mark.span), listed))
   (
     listed.map(sentence => words.plain(texts.words_in(sentence.span))),
     offers.map(offer => offer.map(span => texts.latest().text.address_of(span)) else "none"),
@@ -30,7 +30,7 @@ test offer_in {
 expect changes_in(["One. Two."]) == ([], [])
 expect changes_in(["One. Two.", "Two. New.\n\nOne."]) == (["New."], [])
 
-test "a sentence stays listed through a revision only while a passage is waiting from before it" {
+test "a sentence stays listed through a revision only while an older passage needs a place" {
   expect changes_in(["One. Two.", "One. Two more.", "One. Two more. New."])
     == (["Two more.", "New."], ["1b"])
   expect changes_in(["One.", "One. Two more.", "One. Two more. New."]) == (["New."], [])

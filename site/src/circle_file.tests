@@ -8,7 +8,7 @@ expect read(write(sample_reading)) == sample_reading
 expect read(`{"draft": ""}`) is none and read("# A draft") is none
 
 // Every file that was ever saved from the sample has these entries, and would clash with others.
-test "the sample's file is the one that earlier versions saved" {
+test "the sample's file is the one that older builds saved" {
   expect codec.hex(sha256.sha256(write(sample_reading)))
     == "7678f6178c2ae4be5e680cae2577a943027170e693cffc2461482207dc496632"
 }

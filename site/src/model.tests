@@ -229,7 +229,7 @@ fn expect_same(model: Model, reading: Reading) {
     mark = shown.find(spans[top]) else panic("it should be marked")
     expect verdict_on(mark, shown) == model.verdict(top)
     expect mark.checkers().sorted() == model.checkers(top)
-    expect (mark.checkers() + mark.lapsed_checkers()).sorted()
+    expect (mark.checkers() + mark.checkers_before_change()).sorted()
       == model.cards[top].checks.keys().sorted()
 
     needed = model.needed(top)

@@ -1,4 +1,4 @@
-// Compares an export's sections with a slow model, which is written from the ticket's words.
+// Compares an export's sections with a slow model of the rules under "Exports" in README.md.
 import ./rules/argument { Argument, Node }
 import ./rules/kinds { Kind }
 import ./rules/order
@@ -24,7 +24,7 @@ fn Model.beneath(self, top: Int, stops: [Int]) -> List<Int> {
 
 fn Model.is_given(self, passage: Int) -> Bool { @nodes[passage].kind is :assumption | :citation }
 
-// The ticket's layout, with a shared step in its first proof alone.
+// What's given, and then a section for each claim. A shared step is in its first proof alone.
 fn Model.sections(self, route: [Int]) -> List<Section> {
   given = route.filter(it => @is_given(it))
   claims = route.filter(it => @nodes[it].kind is :assertion or (it == @goal and not given.has(it)))
@@ -57,7 +57,7 @@ fn Model.keeps_the_rules(self, sections: [Section]) -> Bool {
   shown.sorted() == Set.of(@beneath(@goal, []) + [@goal]).keys().sorted()
 }
 
-test "an export is laid out as the ticket says, unless that would break a rule" (
+test "an export is laid out proof by proof, unless that would break a rule" (
   kinds: Kinds,
   links: Uses,
   has_loops: Bool,

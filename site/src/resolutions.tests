@@ -41,7 +41,7 @@ fn act_for(deed: Deed, ours: Reading) -> Act? {
   }
 }
 
-// An earlier version's entry is taken to have seen all that's before it in `order`, apart from a
+// An older build's entry is taken to have seen all that's before it in `order`, apart from a
 // resolution that it couldn't have read.
 fn Note.saw(self, other: Note, order: [Text]) -> Bool {
   if @deed is :resolve | :reopen { return @had.has(other.id) }
@@ -90,7 +90,7 @@ fn objected_then(acts: [Str]) -> Text {
   old_file("One step.", ([`{"mark":"step"}`, `{"object":"Why?"}`] + acts).map(act => (step, act)))
 }
 
-test "an earlier version's file opens, and is written back as it was" {
+test "an older build's file opens, and is written back as it was" {
   (resolve, reopen, reply) = (`{"resolve":"1"}`, `{"reopen":"1"}`, `{"reply":["1","No."]}`)
   (file, is_open, resolvers) = each(
     (objected_then([reply, resolve]), false, "Ann"),

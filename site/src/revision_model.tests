@@ -1,6 +1,6 @@
-// Compares a reading that goes through revisions with a slow model, which is written from the
-// ticket. The model moves each passage and lapses each check at once, where the page works it all
-// out afresh.
+// Compares a reading that goes through revisions with a slow model of the rules under "Revisions"
+// in README.md. The model moves each passage and lapses each check at once, where the page works it
+// all out afresh.
 import ./circle_file
 import ./readings { act, next_id, survey_of }
 import ./recording { Request }

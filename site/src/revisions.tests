@@ -1,4 +1,4 @@
-// The ticket's cases, worked through the rules. The tests in views/ have them on the page.
+// Revisions of the sample, worked through the rules. The tests in views/ have them on the page.
 import ./readings { act, survey_of, texts_of }
 import ./recording { Request }
 import ./rules/entries { Span }
@@ -21,8 +21,8 @@ fn verdicts(reading: Reading, addresses: [Str]) -> List<Text> {
   addresses.map(address => verdict_on(mark_at(reading, address), survey_of(reading)))
 }
 
-fn waiting(reading: Reading) -> List<Text> {
-  survey_of(reading).marks.filter(mark => mark.passage.needs_place).map(mark => mark.address)
+fn unplaced(reading: Reading) -> List<Text> {
+  survey_of(reading).needing_a_place().map(mark => mark.address)
 }
 
 fn doubts(reading: Reading) -> List<Text> {
@@ -58,17 +58,17 @@ test "a reworded passage needs a place, comes last, and still holds up all that 
   revised = with_revision(sample_reading, mended)
   found = survey_of(revised)
   expect found.marks.size == 38 and found.marks[37].address == "earlier 12c"
-  expect waiting(revised) == ["earlier 12c"] and doubts(revised) == ["earlier 12c", "13e", "23b"]
+  expect unplaced(revised) == ["earlier 12c"] and doubts(revised) == ["earlier 12c", "13e", "23b"]
   expect reach_of(found.marks[37], found) == "Holds up 8 passages (3 claims)"
   expect verdicts(revised, ["5a", "7a"]) == ["Settled", "Settled"]
-  expect mark_at(revised, "12d").outdated_checkers() == ["Sophie"]
+  expect mark_at(revised, "12d").lapsed_checkers() == ["Sophie"]
   expect mark_at(revised, "12e").checkers() == ["Sophie"]
 }
 
 test "passages that have only moved have the standings that they had" {
   (before, revised) = (survey_of(sample_reading), with_revision(sample_reading, reordered))
   after = survey_of(revised)
-  expect after.marks.size == 38 and waiting(revised).is_empty()
+  expect after.marks.size == 38 and unplaced(revised).is_empty()
   for mark in after.marks {
     was = before.find(mark.passage.strands[0].origin) else panic("it wasn't marked")
     expect (mark.standing, mark.title, mark.checkers()) == (was.standing, was.title, was.checkers())
@@ -80,18 +80,18 @@ test "passages that have only moved have the standings that they had" {
 test "a repeated sentence stays in its paragraph, unless that has changed too" {
   repeated = sample_reading.draft + "\nThat term is $2 - 2 = 0$."
   revised = with_revision(sample_reading, repeated)
-  expect waiting(revised).is_empty()
+  expect unplaced(revised).is_empty()
     and mark_at(revised, "9a").basis.uses == [mark_at(revised, "10b").span]
 
   both = with_revision(sample_reading, repeated.replace("survives", "remains"))
-  expect waiting(both) == ["earlier 10a", "earlier 10b"]
+  expect unplaced(both) == ["earlier 10a", "earlier 10b"]
     and verdicts(both, ["9a"]) == ["Not checked"]
 }
 
 test "loops and temporary assumptions pass through a passage that needs a place" {
   text = revised_sample("only multiple", "sole multiple").replace("for the moment", "for now")
   revised = with_revision(sample_reading, text)
-  expect waiting(revised) == ["earlier 21a", "earlier 23a"]
+  expect unplaced(revised) == ["earlier 21a", "earlier 23a"]
   expect survey_of(revised).loops[0].size == 4
   expect verdicts(revised, ["18a", "22a"])
     == ["Circular", "Rests on a doubt, supposing earlier 23a"]
@@ -99,14 +99,14 @@ test "loops and temporary assumptions pass through a passage that needs a place"
 
 test "a reworded assumption lapses the check of the step that discharges it" {
   revised = with_revision(sample_reading, revised_sample("Suppose inductively", "Suppose"))
-  expect mark_at(revised, "12e").outdated_checkers() == ["Sophie"]
+  expect mark_at(revised, "12e").lapsed_checkers() == ["Sophie"]
   expect mark_at(revised, "12e").basis.discharges == [mark_at(revised, "earlier 12a").span]
 }
 
 test "one that needs a place goes on needing it, even if its words come back" {
   second = with_revision(sample_reading, mended)
   third = with_revision(second, revised_sample("A routine", "An easy"))
-  expect waiting(third) == ["earlier 12c (version 1)", "earlier 13e"]
+  expect unplaced(third) == ["earlier 12c (version 1)", "earlier 13e"]
   expect doubts(third) == ["earlier 12c (version 1)", "earlier 13e", "23b"]
 }
 
@@ -128,21 +128,20 @@ test "a passage that needs a place can't be checked, though one that uses it can
 
   // The lemma isn't unchanged in the next revision either.
   third = with_revision(revised, "{weakened}\n{samples.thanks}")
-  expect mark_at(third, "13c").outdated_checkers() == ["Carl", "Ada"]
+  expect mark_at(third, "13c").lapsed_checkers() == ["Carl", "Ada"]
 }
 
 test "a passage that was cut can be removed once its objections are resolved" {
   cut = revised_sample("We also take $n$ to be even, which simplifies the estimates.", "")
   var revised = with_revision(sample_reading, samples.without_13e(cut))
-  expect waiting(revised) == ["earlier 3b", "earlier 13e"]
+  expect unplaced(revised) == ["earlier 3b", "earlier 13e"]
   act_on(edit revised, "earlier 3b", :unmark)
   act_on(edit revised, "earlier 13e", :unmark)
-  expect waiting(revised) == ["earlier 13e"] and survey_of(revised).unused.is_empty()
+  expect unplaced(revised) == ["earlier 13e"] and survey_of(revised).unused.is_empty()
 
   resolve(edit revised, "earlier 13e")
   act_on(edit revised, "earlier 13e", :unmark)
-  expect doubts(revised) == ["12c", "23b"]
-    and mark_at(revised, "13e").outdated_checkers() == ["Carl"]
+  expect doubts(revised) == ["12c", "23b"] and mark_at(revised, "13e").lapsed_checkers() == ["Carl"]
   expect revised.up_to(1) == sample_reading
 }
 
@@ -196,7 +195,7 @@ test "a placed passage keeps its objection, and has to be checked again with tho
   var revised = with_revision(sample_reading, mended)
   act_on(edit revised, "12d", :check)
   place(edit revised, "12c", new_12c)
-  expect waiting(revised).is_empty() and verdicts(revised, ["12c"]) == ["Objected to"]
+  expect unplaced(revised).is_empty() and verdicts(revised, ["12c"]) == ["Objected to"]
   resolve(edit revised, "12c")
   expect verdicts(revised, ["12c", "12d", "11a"])
     == ["Not checked", "Not checked, supposing 12a", "Waiting on checks"]
@@ -293,7 +292,7 @@ test "a late placing on an earlier version reaches the next, unless it's been pl
   placed.merge(second)
   expect mark_at(third, "12c").span == words(third, new_12c)
   expect mark_at(third, "12c").checkers() == ["Bo"]
-  expect survey_of(placed).find(words(placed, "appears twice"))?.outdated_checkers() == ["Bo"]
+  expect survey_of(placed).find(words(placed, "appears twice"))?.lapsed_checkers() == ["Bo"]
 }
 
 test "checking or unchecking an earlier version leaves a member's check of a later one" {
@@ -307,5 +306,5 @@ test "checking or unchecking an earlier version leaves a member's check of a lat
 
   act_on(edit revised, "12d", :uncheck)
   expect mark_at(revised, "12d").checkers().is_empty()
-  expect mark_at(revised, "12d").outdated_checkers() == ["Sophie"]
+  expect mark_at(revised, "12d").lapsed_checkers() == ["Sophie"]
 }

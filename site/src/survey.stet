@@ -255,8 +255,9 @@ pub fn Survey.find(self, span: Span) -> read Mark? {
 
 pub fn Survey.strands_at(self, span: Span) -> List<Strand> { joined.strands_at(span, @strands) }
 
-// The passages that need a place.
-pub fn Survey.waiting(self) -> List<Mark> { @marks.filter(mark => mark.passage.needs_place) }
+pub fn Survey.needing_a_place(self) -> List<Mark> {
+  @marks.filter(mark => mark.passage.needs_place)
+}
 
 // What the passage on these words goes by, even if it has been removed.
 pub fn Survey.address_at(self, span: Span, texts: Versions) -> Text {
@@ -290,14 +291,15 @@ pub fn Mark.checkers(self) -> List<Text> {
   names_on(@passage.checks.filter(check => check.basis == @basis))
 }
 
-// Those whose checks have lapsed, since its kind or its links have changed.
-pub fn Mark.lapsed_checkers(self) -> List<Text> {
+// Those who checked it before its kind or its links changed. Their checks count again if it's
+// changed back.
+pub fn Mark.checkers_before_change(self) -> List<Text> {
   checkers = @checkers()
   names_on(@passage.checks).filter(name => not checkers.has(name))
 }
 
 // Those whose checks a revision or a placing has lapsed.
-pub fn Mark.outdated_checkers(self) -> List<Text> {
+pub fn Mark.lapsed_checkers(self) -> List<Text> {
   carried = names_on(@passage.checks)
   names_on(@passage.strands.flat_map(strand => strand.said.checks))
     .filter(name => not carried.has(name))

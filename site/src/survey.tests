@@ -49,7 +49,7 @@ test "cutting a link to a doubt doesn't settle what rested on it" {
   expect verdicts(reading)[2] == "Lemma 1 (2a): Not checked"
 }
 
-test "removing a passage lapses the checks above it, until it's marked again" {
+test "the checks above a removed passage don't count until it's marked again" {
   var reading = checked_chain()
   act(edit reading, step, :unmark)
   expect verdicts(reading) == ["1a: Settled", "Lemma 1 (2a): Not checked"]

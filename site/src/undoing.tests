@@ -134,7 +134,7 @@ fn outline_of(ours: Reading) -> Text {
   marks.map(mark => mark.address + ">1a".repeat(mark.basis.uses.size)).join(" ")
 }
 
-test "an earlier build's removal or cut goes by its place, and its file is written back as it was" {
+test "an older build's removal or cut goes by its place, and its file is written back as it was" {
   (file, outline) = each(
     (marked_then([linking, old_removal]), "1b"),
     (marked_then([old_removal, linking]), "1b"),
@@ -148,7 +148,7 @@ test "an earlier build's removal or cut goes by its place, and its file is writt
   expect outline_of(ours) == outline and circle_file.write(ours) == file
 }
 
-test "an earlier build's removal doesn't let a new one undo a link that it hadn't seen" {
+test "an older build's removal doesn't let a new one undo a link that it hadn't seen" {
   var ours =
     circle_file.read(marked_then([old_removal, marking])) else panic("the file was refused")
   var theirs = circle_file.read(marked_then([])) else panic("the file was refused")

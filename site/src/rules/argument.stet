@@ -17,7 +17,8 @@ pub data Node {
 // A passage has the first of these that fits it.
 pub type Standing =
   | doubted    // It has an open objection.
-  | shaded     // Something beneath it has one.
+  | shaded     // Something beneath it has one, or it or something beneath it shares a word with a
+               // passage that has.
   | circular   // It's in a loop, or rests on one.
   | unchecked  // Nobody has checked it.
   | waiting    // It's checked, but something beneath it isn't.

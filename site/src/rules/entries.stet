@@ -40,13 +40,13 @@ pub type Act =
   | revise
   // It gives a passage from an earlier version these words of the entry's own.
   | place(Span)
-  // Earlier builds saved these four, which don't say what their authors had seen.
+  // Older builds saved these four, which don't say what their authors had seen.
   | old_unmark
   | old_unlink(Span)
   | old_resolve(thread: Text)
   | old_reopen(thread: Text)
 
-// An earlier build refuses a file with a case that it doesn't know. It would drop a new field,
+// An older build refuses a file with a case that it doesn't know. It would drop a new field,
 // and pass on an entry that clashes with everyone else's.
 pub Act is Json {
   old_unmark as "unmark"

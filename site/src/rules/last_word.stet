@@ -54,7 +54,7 @@ spec fn kind_in(history: [Entry], span: Span) -> Kind {
   kind_in(history[..history.size - 1], span)
 }
 
-// It has been marked, and no earlier build has removed it since.
+// It has been marked, and no older build has removed it since.
 pub spec fn was_marked_in(history: [Entry], span: Span) -> Bool {
   last = history.last() else return false
   if last.passage == span and last.act is :mark(_) | :old_unmark { return last.act is :mark(_) }
@@ -102,7 +102,7 @@ pub spec fn is_checked_in(history: [Entry], span: Span, check: Check) -> Bool {
 }
 
 // The passage has the mark, links, discharges and checks that the history leaves it with. Only an
-// objection keeps a passage marked against an earlier build's removal. The claims on `Presence` and
+// objection keeps a passage marked against an older build's removal. The claims on `Presence` and
 // `Passage` say from these whether it's marked.
 pub spec fn has_marks_of(history: [Entry], span: Span, passage: Passage) -> Bool {
   passage.kind == kind_in(history, span)

@@ -60,7 +60,7 @@ pub fn placing_by(entry: Entry, version: Int, trails: Map<Span, Trail>) -> Placi
 
 fn Trail.enter(edit self, version: Int, placings: [Placing], texts: Versions) {
   // The last placing stands. With none, it goes to its words if they're unchanged, or else it
-  // waits.
+  // needs a place.
   claim @span == match placings.last_where(placing => placing.from == old @span) {
     some(placing) => placing.to
     none => texts.carry(old @span, version) else old @span

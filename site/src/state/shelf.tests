@@ -72,11 +72,11 @@ test "whatever two tabs do without hearing of each other, all of it is kept, onc
   expect prompt.count(css(".doubt .message")) == if is_same_entry { 1 } else { 2 }
 }
 
-test "a sample that an earlier version saved whole keeps its work, and takes more" {
-  var earlier = copy sample_reading
-  earlier.record(earlier.entries[0].passage, :object("Why five?"), "old", "Bo", Moment.from_ms(0))
+test "a sample that an older build saved whole keeps its work, and takes more" {
+  var older = copy sample_reading
+  older.record(older.entries[0].passage, :object("Why five?"), "old", "Bo", Moment.from_ms(0))
   tab = open_tab("/")
-  tab.store_file("readings/sample", circle_file.write(earlier))
+  tab.store_file("readings/sample", circle_file.write(older))
   tab.reload()
   object_to(tab, "8b", "Why at most one?")
   tab.reload()

@@ -49,7 +49,7 @@ pub fn press(key: KeyEvent) {
   match shortcut {
     :next => move(1)
     :previous => move(-1)
-    // A stray key mustn't change what a passage is, since that would lapse its checks.
+    // A stray key mustn't change what a passage is, since its checks would stop counting.
     :mark(kind) => if desk.unmarked is not none and desk.placing is none { dock.mark_as(kind) }
     :link => Window.focus("find-passage")
     :check => desk.toggle_check()

@@ -64,7 +64,7 @@ pub view Overview() {
 fn count_of(item: Topic) -> Int {
   match item {
     :claims | :minutes => 0
-    :changes => shelf.survey.waiting().size
+    :changes => shelf.survey.needing_a_place().size
     :doubts => shelf.survey.doubts.size
     :loose_ends =>
       shelf.survey.loops.size + shelf.survey.unused.size + shelf.survey.undischarged().size

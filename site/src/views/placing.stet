@@ -10,12 +10,12 @@ import ./tag { TagLink }
 live new_sentences = changes.new_sentences(shelf.survey, shelf.texts)
 
 pub view Changes() {
-  live waiting = shelf.survey.waiting()
+  live unplaced = shelf.survey.needing_a_place()
 
-  <section class="waiting">
+  <section class="unplaced">
     <h3>"Passages that need a place"</h3>
-    if @waiting.is_empty() { <p class="muted">"Every passage has its place."</p> }
-    for mark in @waiting {
+    if @unplaced.is_empty() { <p class="muted">"Every passage has its place."</p> }
+    for mark in @unplaced {
       <div class="card">
         <p class="prose">
           <TagLink mark={mark} shows_name={true}/> " "

@@ -1,4 +1,4 @@
-// The ticket's cases in which a passage is placed.
+// Giving a reworded passage its place in a revision, on the page.
 import test_tabs { BrowserTab, css, wait }
 import ../helpers {
   check, choose_in_menu, mark_words, object_to, open_as, select, select_words, send, swap, take_in,
@@ -47,7 +47,7 @@ test "the mended draft settles Lemma 4, once 12c is placed, resolved and checked
   expect verdicts(tab, ["12c"]) == ["Objected to"]
 }
 
-test "placing a lemma lapses the check that was made while it waited" {
+test "placing a lemma lapses the check that was made while it needed a place" {
   set_time_limit(2m)
   tab = open_as("Ada")
   take_in(tab, weakened)

@@ -36,8 +36,8 @@ view Reason(label: Str, marks: [Mark]) {
 
 view Checks(mark: Mark) {
   live checkers = mark.checkers()
+  live before_change = mark.checkers_before_change()
   live lapsed = mark.lapsed_checkers()
-  live outdated = mark.outdated_checkers()
 
   <div class="checks">
     <button
@@ -50,17 +50,17 @@ view Checks(mark: Mark) {
     </button>
     <p class="muted">
       if not @checkers.is_empty() { "Checked by {listed(@checkers)}. " }
-      if not @lapsed.is_empty() {
-        "{listed(@lapsed)} checked it before its kind or links changed. "
+      if not @before_change.is_empty() {
+        "{listed(@before_change)} checked it before its kind or links changed. "
       }
-      if not @outdated.is_empty() {
-        "{listed(@outdated.map(name => "{name}’s"))} "
-        if @outdated.size == 1 { "check" } else { "checks" }
+      if not @lapsed.is_empty() {
+        "{listed(@lapsed.map(name => "{name}’s"))} "
+        if @lapsed.size == 1 { "check" } else { "checks" }
         " lapsed with a revision or a placing. "
       }
       if mark.passage.needs_place {
         "It can’t be checked until it has a place."
-      } else if mark.passage.checks.is_empty() and @outdated.is_empty() {
+      } else if mark.passage.checks.is_empty() and @lapsed.is_empty() {
         "Nobody has yet."
       }
     </p>

@@ -29,7 +29,7 @@ test "the last check beneath a claim settles it, and taking it back unsettles it
   expect toned(tab, "waiting") == "9a 13b"
 }
 
-test "changing a passage's links lapses its checks, and says so" {
+test "changing a passage's links stops its checks from counting, and says so" {
   tab = open_tab("/")
   select(tab, "5a")
   tab.click("Unlink 6b")
@@ -47,7 +47,7 @@ test "the count of settled claims owns up to a temporary assumption" {
   expect tab.texts(css(".progress")) == ["2 of 9 claims settled, 1 conditionally"]
 }
 
-test "one press renews a check that has lapsed" {
+test "one press renews a check that no longer counts" {
   tab = open_tab("/")
   select(tab, "5a")
   tab.click("I’ve checked this")

@@ -12,7 +12,7 @@ pub proof fn copies_agree(ours: Reading, theirs: Reading) {
 }
 
 // What would hurt a member is to have their reply or reopening closed when no resolver had seen it.
-// Only a resolution that an earlier build saved is judged by where it comes.
+// Only a resolution that an older build saved is judged by where it comes.
 pub proof fn nothing_unseen_is_closed(reading: Reading, raised: Entry, answer: Entry) {
   require have_distinct_ids(reading.entries)
   require reading.entries.has(raised) and raised.act is :object(_)
@@ -37,7 +37,7 @@ pub proof fn nothing_unseen_is_closed(reading: Reading, raised: Entry, answer: E
 }
 
 // It would also hurt them to lose a mark to a removal that hadn't seen their marking of it, or
-// their link to or from it. `marking` is any one that no earlier build's removal comes after.
+// their link to or from it. `marking` is any one that no older build's removal comes after.
 pub proof fn nothing_unseen_is_removed(reading: Reading, marking: Entry, work: Entry) {
   require reading.entries.has(marking) and marking.act is :mark(_)
   require reading.entries.has(work) and (work == marking or is_link_with(work, marking.passage))
