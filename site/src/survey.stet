@@ -6,7 +6,7 @@ import ./rules/effects { resolves }
 import ./rules/entries { Basis, Entry, Span, have_distinct_ids, overlap }
 import ./rules/findings { Doubt }
 import ./rules/joined { Joined, Strand }
-import ./rules/last_word
+import ./rules/replaying
 import ./rules/links
 import ./rules/loops
 import ./rules/marked
@@ -115,11 +115,11 @@ pub fn Survey.of(reading: Reading, texts: Versions) -> Survey {
   }
 
   claim every origin, strand in result.strands {
-    last_word.agrees_with(reading.history(), origin, strand.said)
+    replaying.agrees_with(reading.history(), origin, strand.said)
   }
 
   claim every origin, strand in result.strands {
-    last_word.is_fair_to(reading.entries, origin, strand.said)
+    replaying.is_fair_to(reading.entries, origin, strand.said)
   }
 
   claim is_carried(result, reading.history(), texts)
@@ -168,7 +168,7 @@ fn surveyed(history: [Entry], replayed: Map<Span, Passage>, texts: Versions) -> 
 
   claim is_carried(result, history, texts)
   claim if texts.count() == 1 {
-    addresses.are_addresses_of(last_word.spans_in(history), texts.latest().text, result.addresses)
+    addresses.are_addresses_of(replaying.spans_in(history), texts.latest().text, result.addresses)
   }
 
   traced = trails.trails_of(replayed.keys(), history, texts)

@@ -127,7 +127,7 @@ spec fn are_checks_made(
 
 spec fn are_fair(entries: [Entry], strands: Map<Span, Strand>) -> Bool {
   every origin, strand in strands {
-    strand.origin == origin and last_word.is_fair_to(entries, origin, strand.said)
+    strand.origin == origin and replaying.is_fair_to(entries, origin, strand.said)
   }
 }
 
@@ -140,7 +140,7 @@ proof fn checks_were_made(
   require are_fair(entries, strands) and carrying.is_join(mark.span, mark.passage, strands, texts)
   claim are_checks_made(entries, strands, mark, texts)
 
-  prove every part in mark.passage.strands { last_word.is_fair_to(entries, part.origin, part.said) }
+  prove every part in mark.passage.strands { replaying.is_fair_to(entries, part.origin, part.said) }
 }
 
 // Nothing is settled while it, or anything beneath it, has an earlier version's words.
@@ -201,7 +201,7 @@ proof fn objection_is_carried(
 
   if strands.get(raised.passage) is some(part) {
     prove mark.passage.strands.has(part)
-      and last_word.is_fair_to(entries, raised.passage, part.said)
+      and replaying.is_fair_to(entries, raised.passage, part.said)
   }
 }
 

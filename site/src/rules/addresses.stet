@@ -3,7 +3,7 @@
 import ../text/draft { Draft }
 import ../text/versions { Versions }
 import ./entries { Entry, Span }
-import ./last_word
+import ./replaying
 import ./trails { Placing, Trail }
 
 // Some words that have an address. `at` is where in the history they were given it. While only one
@@ -17,14 +17,14 @@ pub fn addresses_of(
   texts: Versions,
 ) -> Map<Span, Text> {
   claim if texts.count() == 1 {
-    are_addresses_of(last_word.spans_in(history), texts.latest().text, result)
+    are_addresses_of(replaying.spans_in(history), texts.latest().text, result)
   }
 
   var addresses = Map<Span, Text>(), seats = List<Seat>()
   for version in 1..texts.count() + 1 {
     invariant if version == 1 { seats.is_empty() }
     invariant if texts.count() == 1 and version > 1 {
-      are_addresses_of(last_word.spans_in(history), texts.latest().text, addresses)
+      are_addresses_of(replaying.spans_in(history), texts.latest().text, addresses)
     }
 
     seats = seats_in(version, seats, history, followed, texts)
@@ -44,7 +44,7 @@ fn seats_in(
 ) -> List<Seat> {
   claim result.all_distinct(seat => seat.span)
   claim if texts.count() == 1 and version == 1 and before.is_empty() {
-    result.map(seat => seat.span) == last_word.spans_in(history)
+    result.map(seat => seat.span) == replaying.spans_in(history)
   }
 
   var waiting = Map<Int, List<Span>>()
@@ -54,7 +54,7 @@ fn seats_in(
   for at, entry in history {
     invariant seats.all_distinct(seat => seat.span)
     invariant if texts.count() == 1 and version == 1 and before.is_empty() {
-      seats.map(seat => seat.span) == last_word.spans_in(history[..at])
+      seats.map(seat => seat.span) == replaying.spans_in(history[..at])
     }
 
     for from in waiting.get(at) else [] {

@@ -17,8 +17,7 @@ pub data Node {
 // A passage has the first of these that fits it.
 pub type Standing =
   | doubted    // It has an open objection.
-  | shaded     // Something beneath it has one, or it or something beneath it shares a word with a
-               // passage that has.
+  | shaded     // One is open beneath it, or on words that it or something beneath it shares.
   | circular   // It's in a loop, or rests on one.
   | unchecked  // Nobody has checked it.
   | waiting    // It's checked, but something beneath it isn't.

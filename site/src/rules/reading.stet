@@ -2,7 +2,7 @@
 import json { Json }
 import ./effects { adds_to, resolves }
 import ./entries { Act, Entry, Span, have_distinct_ids, is_link_with }
-import ./last_word { agrees_with, is_fair_to }
+import ./replaying { agrees_with, is_fair_to }
 import ./passage { Link, Passage }
 
 part proofs/reading
@@ -214,7 +214,7 @@ pub fn Reading.replay(self) -> Map<Span, Passage> {
     result.has(span) == any entry in @entries { entry.passage == span }
   }
 
-  claim result.keys() == last_word.spans_in(@history())
+  claim result.keys() == replaying.spans_in(@history())
   claim every span, passage in result { agrees_with(@history(), span, passage) }
   claim every span, passage in result { is_fair_to(@entries, span, passage) }
 
@@ -233,13 +233,13 @@ fn replayed(history: [Entry]) -> Map<Span, Passage> {
     result.has(span) == any entry in history { entry.passage == span }
   }
 
-  claim result.keys() == last_word.spans_in(history)
+  claim result.keys() == replaying.spans_in(history)
   claim every span, passage in result { agrees_with(history, span, passage) }
   claim every span, passage in result { is_fair_to(history, span, passage) }
 
   var passages = blank_passages(history)
   for at, entry in history {
-    invariant passages.keys() == last_word.spans_in(history)
+    invariant passages.keys() == replaying.spans_in(history)
     invariant every span: Span {
       passages.has(span) == any other in history { other.passage == span }
     }
@@ -248,7 +248,7 @@ fn replayed(history: [Entry]) -> Map<Span, Passage> {
 
     borne_on = entry.bears_on()
     for done, origin in borne_on {
-      invariant passages.keys() == last_word.spans_in(history)
+      invariant passages.keys() == replaying.spans_in(history)
       invariant every span, passage in passages {
         is_caught_up(history, if borne_on[done..].has(span) { at } else { at + 1 }, span, passage)
       }
@@ -263,14 +263,14 @@ fn replayed(history: [Entry]) -> Map<Span, Passage> {
 // It's as the first `count` entries leave it.
 spec fn is_caught_up(history: [Entry], count: Int, span: Span, passage: Passage) -> Bool {
   0 <= count <= history.size
-    and last_word.has_marks_of(history[..count], span, passage)
-    and last_word.has_objections_of(history[..count], span, passage)
+    and replaying.has_marks_of(history[..count], span, passage)
+    and replaying.has_objections_of(history[..count], span, passage)
     and is_fair_to(history[..count], span, passage)
-    and if have_distinct_ids(history) { last_word.has_answers_of(history[..count], span, passage) }
+    and if have_distinct_ids(history) { replaying.has_answers_of(history[..count], span, passage) }
 }
 
 fn blank_passages(history: [Entry]) -> Map<Span, Passage> {
-  claim result.keys() == last_word.spans_in(history)
+  claim result.keys() == replaying.spans_in(history)
   claim every span: Span {
     result.has(span) == any entry in history { entry.passage == span }
   }
@@ -279,7 +279,7 @@ fn blank_passages(history: [Entry]) -> Map<Span, Passage> {
 
   var passages = Map<Span, Passage>()
   for at, entry in history {
-    invariant passages.keys() == last_word.spans_in(history[..at])
+    invariant passages.keys() == replaying.spans_in(history[..at])
 
     if not passages.has(entry.passage) { passages[entry.passage] = Passage() }
   }
@@ -294,7 +294,7 @@ fn catch_up(edit passage: Passage, span: Span, history: [Entry], at: Int) {
   proved require is_caught_up(history, at, span, passage)
   claim is_caught_up(history, at + 1, span, passage)
 
-  proof last_word.threads_are_distinct(history, at, span, passage)
+  proof replaying.threads_are_distinct(history, at, span, passage)
   passage.apply(span, history[at])
 }
 

@@ -29,10 +29,10 @@ pub proof fn nothing_unseen_is_closed(reading: Reading, raised: Entry, answer: E
   spec history = reading.history()
   prove every at in 0..history.size {
     if history[at] == answer {
-      last_word.is_unseen_in(history, raised.passage, raised.id, answer.id)
+      replaying.is_unseen_in(history, raised.passage, raised.id, answer.id)
     }
   } by {
-    last_word.stays_unseen(history, at, raised.id)
+    replaying.stays_unseen(history, at, raised.id)
   }
 }
 
@@ -53,16 +53,16 @@ pub proof fn nothing_unseen_is_removed(reading: Reading, marking: Entry, work: E
   spec history = reading.history()
   prove every at in 0..history.size {
     if history[at] == marking {
-      last_word.was_marked_in(history, marking.passage)
+      replaying.was_marked_in(history, marking.passage)
         and if work == marking {
-          last_word.is_unseen_mark_in(history, marking.passage, work.id)
+          replaying.is_unseen_mark_in(history, marking.passage, work.id)
         }
     }
   } by {
-    last_word.stays_marked(history, at)
+    replaying.stays_marked(history, at)
   }
 
-  if work != marking { last_word.link_stays_unseen(history, marking.passage, work) }
+  if work != marking { replaying.link_stays_unseen(history, marking.passage, work) }
 }
 
 // Or to lose a link to a cut that hadn't seen them make it.
@@ -79,9 +79,9 @@ pub proof fn nothing_unseen_is_cut(reading: Reading, making: Entry, link: Link) 
 
   spec history = reading.history()
   prove every at in 0..history.size {
-    if history[at] == making { last_word.is_linked_in(history, making.passage, link) }
+    if history[at] == making { replaying.is_linked_in(history, making.passage, link) }
   } by {
-    last_word.stays_linked(history, at, link)
+    replaying.stays_linked(history, at, link)
   }
 }
 

@@ -1,12 +1,12 @@
-// What a history of entries says about one passage. On each point the last entry about it stands,
-// except that a removal, a cut or a resolution only undoes what it has seen.
+// What a replay has to give for one passage. The last entry about its kind, a discharge or a check
+// stands, and a removal, a cut or a resolution undoes just what it has seen.
 // This is only for claims. It's written apart from `Passage.apply`, which it judges.
 import ./effects { adds_to, closes, cuts, lifts, makes, replaces, resolves, signed }
 import ./entries { Entry, Span, have_distinct_ids, is_link_with }
 import ./kinds { Kind }
 import ./passage { Check, Link, Passage, Post }
 
-part proofs/last_word
+part proofs/replaying
 
 // Two entries with one id would muddle their threads, and a file that has such a pair is refused.
 pub spec fn agrees_with(history: [Entry], span: Span, passage: Passage) -> Bool {

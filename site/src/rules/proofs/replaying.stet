@@ -1,4 +1,4 @@
-part of last_word
+part of replaying
 
 proof fn objections_are_distinct(history: [Entry], span: Span) {
   require have_distinct_ids(history)
