@@ -2,7 +2,7 @@
 import ./changes
 import ./rules/order
 import ./rules/outline { Heading }
-import ./rules/passage { Post }
+import ./rules/said { Post }
 import ./survey { Mark, Survey }
 import ./text/english { listed }
 import ./text/versions { Versions }

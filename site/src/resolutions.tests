@@ -4,7 +4,7 @@ import ./circle_file
 import ./circles { Circle, Member, last_swaps }
 import ./readings { old_file }
 import ./rules/entries { Act, Span }
-import ./rules/passage { Thread }
+import ./rules/said { Thread }
 import ./rules/reading { Reading }
 
 const step = Span { start: 0, end: 9 }

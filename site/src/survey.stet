@@ -5,12 +5,12 @@ import ./rules/carrying
 import ./rules/effects { resolves }
 import ./rules/entries { Basis, Entry, Span, have_distinct_ids, overlap }
 import ./rules/findings { Doubt }
-import ./rules/joined { Joined, Strand }
+import ./rules/joined { Passage, Strand }
 import ./rules/replaying
 import ./rules/links
 import ./rules/loops
 import ./rules/marked
-import ./rules/passage { Check, Passage }
+import ./rules/said as passage { Check, Said }
 import ./rules/reading { Reading, copies_agree, passages_keep_their_places }
 import ./rules/suppositions { Supposition }
 import ./rules/trails
@@ -28,7 +28,7 @@ pub data Mark {
   // The name that it was given, or else its lead in the draft, or else its kind.
   title: Text,
   is_named: Bool,
-  passage: Joined,
+  passage: Passage,
   basis: Basis,
   standing: Standing,
   // The temporary assumptions that it carries, apart from itself.
@@ -160,7 +160,7 @@ spec fn is_carried(shown: Survey, history: [Entry], texts: Versions) -> Bool {
     }
 }
 
-fn surveyed(history: [Entry], replayed: Map<Span, Passage>, texts: Versions) -> Survey {
+fn surveyed(history: [Entry], replayed: Map<Span, Said>, texts: Versions) -> Survey {
   claim every origin: Span { result.strands.has(origin) == replayed.has(origin) }
   claim every origin, strand in result.strands {
     strand.origin == origin and replayed.get(origin) == strand.said
@@ -178,7 +178,7 @@ fn surveyed(history: [Entry], replayed: Map<Span, Passage>, texts: Versions) -> 
 }
 
 fn Survey.new(
-  passages: Map<Span, Joined>,
+  passages: Map<Span, Passage>,
   take strands: Map<Span, Strand>,
   take given: Map<Span, Text>,
   texts: Versions,
@@ -241,7 +241,7 @@ fn Survey.new(
 
 // A lemma may set things up before it says anything, so a claim needn't come first to take its
 // name.
-fn name_of(span: Span, passage: Joined, text: Draft) -> Text? {
+fn name_of(span: Span, passage: Passage, text: Draft) -> Text? {
   if not passage.name.is_empty() { return passage.name }
   text.lead_of(span, from_anywhere: passage.kind is :assertion)
 }

@@ -230,7 +230,7 @@ pub proof fn first_versions_are_as_replayed(reading: Reading, texts: Versions) {
 }
 
 // Only a file that was edited by hand has a sight in a first version.
-spec fn is_just(mark: Mark, said: Passage) -> Bool {
+spec fn is_just(mark: Mark, said: Said) -> Bool {
   said.is_marked()
     and mark.passage.kind == said.kind
     and mark.passage.name == said.name

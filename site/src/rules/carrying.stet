@@ -2,8 +2,8 @@
 // apart from joined.stet, which it judges.
 import ../text/versions { Versions }
 import ./entries { Span }
-import ./joined { Joined, Strand }
-import ./passage { Check }
+import ./joined { Passage, Strand }
+import ./said { Check }
 
 // Where the passage that was first marked on `origin` is now.
 pub spec fn now_at(origin: Span, strands: Map<Span, Strand>) -> Span {
@@ -13,7 +13,7 @@ pub spec fn now_at(origin: Span, strands: Map<Span, Strand>) -> Span {
 // The passage has all that was said of the strands on its words, and nothing else.
 pub spec fn is_join(
   span: Span,
-  passage: Joined,
+  passage: Passage,
   strands: Map<Span, Strand>,
   texts: Versions,
 ) -> Bool {
@@ -26,7 +26,7 @@ pub spec fn is_join(
     and has_checks(span, passage, strands, texts)
 }
 
-pub spec fn has_strands(span: Span, passage: Joined, strands: Map<Span, Strand>) -> Bool {
+pub spec fn has_strands(span: Span, passage: Passage, strands: Map<Span, Strand>) -> Bool {
   (every _, strand in strands {
     if strand.trail.span == span { passage.strands.has(strand) }
   })
@@ -35,7 +35,7 @@ pub spec fn has_strands(span: Span, passage: Joined, strands: Map<Span, Strand>)
     }
 }
 
-pub spec fn has_marking(passage: Joined) -> Bool {
+pub spec fn has_marking(passage: Passage) -> Bool {
   passage.is_marked == (any part in passage.strands { part.said.is_marked() })
     and (any part in passage.strands {
       part.said.kind == passage.kind and part.said.is_marked() == passage.is_marked
@@ -44,7 +44,7 @@ pub spec fn has_marking(passage: Joined) -> Bool {
 }
 
 // A passage can't use itself, even if it has been placed on the words of one that it used.
-pub spec fn has_uses(span: Span, passage: Joined, strands: Map<Span, Strand>) -> Bool {
+pub spec fn has_uses(span: Span, passage: Passage, strands: Map<Span, Strand>) -> Bool {
   opaque
 
   (every part in passage.strands {
@@ -59,7 +59,7 @@ pub spec fn has_uses(span: Span, passage: Joined, strands: Map<Span, Strand>) ->
     }
 }
 
-pub spec fn has_discharges(passage: Joined, strands: Map<Span, Strand>) -> Bool {
+pub spec fn has_discharges(passage: Passage, strands: Map<Span, Strand>) -> Bool {
   opaque
 
   (every part in passage.strands {
@@ -72,7 +72,7 @@ pub spec fn has_discharges(passage: Joined, strands: Map<Span, Strand>) -> Bool 
     }
 }
 
-pub spec fn has_threads(passage: Joined) -> Bool {
+pub spec fn has_threads(passage: Passage) -> Bool {
   (every part in passage.strands {
     every thread in part.said.threads { passage.threads.has(thread) }
   })
@@ -85,7 +85,7 @@ pub spec fn has_threads(passage: Joined) -> Bool {
 // keeps every check that's about passages that have been marked.
 pub spec fn has_checks(
   span: Span,
-  passage: Joined,
+  passage: Passage,
   strands: Map<Span, Strand>,
   texts: Versions,
 ) -> Bool {

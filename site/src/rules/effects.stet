@@ -1,7 +1,7 @@
 // What one entry has to do to a passage, from `before` to `now`. This is only for claims. It's
-// written apart from `Passage.apply`, which it judges.
+// written apart from `Said.apply`, which it judges.
 import ./entries { Act, Entry, Span, is_link_with }
-import ./passage { Check, Link, Post, Thread }
+import ./said { Check, Link, Post, Thread }
 import ./presence { Presence }
 
 // A removal undoes just what it has seen, and an older build's undoes every marking before it. Only

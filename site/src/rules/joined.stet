@@ -4,14 +4,15 @@ import ../text/versions { Versions }
 import ./carrying { have_same_words, is_faithful, is_join, is_unmoved, is_unrevised }
 import ./entries { Basis, Entry, Sight, Span }
 import ./kinds { Kind }
-import ./passage { Check, Passage, Thread }
+import ./said as passage { Check, Said, Thread }
 import ./trails { Trail }
 
-// A passage as the entries have it. `marked_at` is where it was last given a kind in the history.
-pub data Strand { origin: Span, said: Passage, trail: Trail, marked_at: Int? }
+// One origin, with what was said of it and where it has gone. `marked_at` is where in the history
+// it was last given a kind.
+pub data Strand { origin: Span, said: Said, trail: Trail, marked_at: Int? }
 
 // The strands that are on the same words. Its links and checks name passages by where they are now.
-pub data Joined {
+pub data Passage {
   strands: List<Strand>,
   needs_place: Bool,
   kind: Kind,
@@ -24,18 +25,18 @@ pub data Joined {
   checks: List<Check>,
 }
 
-pub fn Joined.has_open_objection(self) -> Bool {
+pub fn Passage.has_open_objection(self) -> Bool {
   claim result == any thread in @threads { thread.unseen.size > 0 }
 
   @threads.any(thread => thread.is_open())
 }
 
 // A check only counts while the passage has the kind and the links that its checker saw.
-pub fn Joined.is_checked(self, basis: Basis) -> Bool { @checks.any(check => check.basis == basis) }
+pub fn Passage.is_checked(self, basis: Basis) -> Bool { @checks.any(check => check.basis == basis) }
 
 pub fn strands_of(
   history: [Entry],
-  passages: Map<Span, Passage>,
+  passages: Map<Span, Said>,
   followed: Map<Span, Trail>,
 ) -> Map<Span, Strand> {
   claim every origin: Span { result.has(origin) == passages.has(origin) }
@@ -64,11 +65,11 @@ pub fn strands_of(
 }
 
 // Every passage by where it is now, including any that have been removed.
-pub fn join_all(strands: Map<Span, Strand>, texts: Versions) -> Map<Span, Joined> {
+pub fn join_all(strands: Map<Span, Strand>, texts: Versions) -> Map<Span, Passage> {
   claim every _, strand in strands { result.has(strand.trail.span) }
   claim every span, passage in result { is_join(span, passage, strands, texts) }
 
-  var joined = Map<Span, Joined>()
+  var joined = Map<Span, Passage>()
   for _, strand in strands {
     joined[strand.trail.span] = join(strand.trail.span, strands, texts)
   }
@@ -76,7 +77,7 @@ pub fn join_all(strands: Map<Span, Strand>, texts: Versions) -> Map<Span, Joined
   joined
 }
 
-fn join(span: Span, strands: Map<Span, Strand>, texts: Versions) -> Joined {
+fn join(span: Span, strands: Map<Span, Strand>, texts: Versions) -> Passage {
   claim carrying.has_uses(span, result, strands)
   claim carrying.has_discharges(result, strands)
   claim carrying.has_checks(span, result, strands, texts)
@@ -89,7 +90,7 @@ fn join(span: Span, strands: Map<Span, Strand>, texts: Versions) -> Joined {
     strand.said.checks.filter_map(check => carried(check, strand.origin, span, strands, texts))
   })
 
-  Joined {
+  Passage {
     strands: copy group,
     needs_place,
     kind: (foremost(group) else panic("a passage has a strand")).kind,
@@ -121,7 +122,7 @@ pub fn strands_at(span: Span, strands: Map<Span, Strand>) -> List<Strand> {
 }
 
 // The one that was marked last, of those that are still marked if any is.
-fn foremost(group: [Strand]) -> Passage? {
+fn foremost(group: [Strand]) -> Said? {
   group.max_by(strand => (strand.said.is_marked(), strand.marked_at else -1))?.said
 }
 

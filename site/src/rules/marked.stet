@@ -1,17 +1,17 @@
 // Turns what the members have said about each passage into an argument.
 import ./argument { Argument, Node }
 import ./entries { Basis, Span, overlap }
-import ./joined { Joined }
+import ./joined { Passage }
 
-pub data Marked { span: Span, passage: Joined }
+pub data Marked { span: Span, passage: Passage }
 
 // The draft's order, in which those that need a place come last.
-pub spec fn precedes(span: Span, passage: Joined, later_span: Span, later: Joined) -> Bool {
+pub spec fn precedes(span: Span, passage: Passage, later_span: Span, later: Passage) -> Bool {
   if passage.needs_place == later.needs_place { span < later_span } else { later.needs_place }
 }
 
 // Two passages that shared a word still do, until both have a place.
-fn share_a_word(a_span: Span, a: Joined, b_span: Span, b: Joined) -> Bool {
+fn share_a_word(a_span: Span, a: Passage, b_span: Span, b: Passage) -> Bool {
   claim result == (overlap(a_span, b_span) or once_met(a, b))
 
   overlap(a_span, b_span)
@@ -20,7 +20,7 @@ fn share_a_word(a_span: Span, a: Joined, b_span: Span, b: Joined) -> Bool {
 }
 
 // One of them needs a place, and they shared a word when both last had one.
-pub spec fn once_met(a: Joined, b: Joined) -> Bool {
+pub spec fn once_met(a: Passage, b: Passage) -> Bool {
   opaque
 
   (a.needs_place or b.needs_place) and any ours in a.strands {
@@ -29,7 +29,7 @@ pub spec fn once_met(a: Joined, b: Joined) -> Bool {
 }
 
 // The passages that are marked now, in the order of the draft.
-pub fn in_order(passages: Map<Span, Joined>) -> List<Marked> {
+pub fn in_order(passages: Map<Span, Passage>) -> List<Marked> {
   claim every span, passage in passages {
     if passage.is_marked { result.has(Marked { span, passage }) }
   }
@@ -108,7 +108,7 @@ pub spec fn is_ascending(numbers: [Int]) -> Bool {
   }
 }
 
-fn node_of(marks: [Marked], span: Span, passage: Joined) -> Node {
+fn node_of(marks: [Marked], span: Span, passage: Passage) -> Node {
   discharged = if passage.kind.is_deduced() { numbers_of(marks, passage.discharges) } else { [] }
   node = Node {
     kind: passage.kind,
@@ -135,7 +135,7 @@ fn numbers_of(marks: [Marked], spans: [Span]) -> List<Int> {
   numbers
 }
 
-fn overlapping(marks: [Marked], span: Span, passage: Joined) -> List<Int> {
+fn overlapping(marks: [Marked], span: Span, passage: Passage) -> List<Int> {
   claim every number in result { 0 <= number < marks.size }
   claim every number, marked in marks {
     result.has(number) == (overlap(span, marked.span) or once_met(passage, marked.passage))

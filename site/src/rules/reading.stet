@@ -3,7 +3,7 @@ import json { Json }
 import ./effects { adds_to, resolves }
 import ./entries { Act, Entry, Span, have_distinct_ids, is_link_with }
 import ./replaying { agrees_with, is_fair_to }
-import ./passage { Link, Passage }
+import ./said { Link, Said }
 
 part proofs/reading
 
@@ -209,33 +209,33 @@ spec fn comes_before(a: Entry, b: Entry) -> Bool {
 }
 
 // Every passage that has been marked, including any that have been removed since.
-pub fn Reading.replay(self) -> Map<Span, Passage> {
+pub fn Reading.replay(self) -> Map<Span, Said> {
   claim every span: Span {
     result.has(span) == any entry in @entries { entry.passage == span }
   }
 
   claim result.keys() == replaying.spans_in(@history())
-  claim every span, passage in result { agrees_with(@history(), span, passage) }
-  claim every span, passage in result { is_fair_to(@entries, span, passage) }
+  claim every span, said in result { agrees_with(@history(), span, said) }
+  claim every span, said in result { is_fair_to(@entries, span, said) }
 
   // A passage stays marked while nobody has resolved an objection to it.
   claim every raised in @entries {
     if raised.act is :object(_) and every entry in @entries { not resolves(entry.act, raised.id) } {
-      result.get(raised.passage) is some(passage) and passage.is_marked()
+      result.get(raised.passage) is some(said) and said.is_marked()
     }
   }
 
   replayed(@history())
 }
 
-fn replayed(history: [Entry]) -> Map<Span, Passage> {
+fn replayed(history: [Entry]) -> Map<Span, Said> {
   claim every span: Span {
     result.has(span) == any entry in history { entry.passage == span }
   }
 
   claim result.keys() == replaying.spans_in(history)
-  claim every span, passage in result { agrees_with(history, span, passage) }
-  claim every span, passage in result { is_fair_to(history, span, passage) }
+  claim every span, said in result { agrees_with(history, span, said) }
+  claim every span, said in result { is_fair_to(history, span, said) }
 
   var passages = blank_passages(history)
   for at, entry in history {
@@ -244,13 +244,13 @@ fn replayed(history: [Entry]) -> Map<Span, Passage> {
       passages.has(span) == any other in history { other.passage == span }
     }
 
-    invariant every span, passage in passages { is_caught_up(history, at, span, passage) }
+    invariant every span, said in passages { is_caught_up(history, at, span, said) }
 
     borne_on = entry.bears_on()
     for done, origin in borne_on {
       invariant passages.keys() == replaying.spans_in(history)
-      invariant every span, passage in passages {
-        is_caught_up(history, if borne_on[done..].has(span) { at } else { at + 1 }, span, passage)
+      invariant every span, said in passages {
+        is_caught_up(history, if borne_on[done..].has(span) { at } else { at + 1 }, span, said)
       }
 
       if edit passages.get(origin) is some(found) { catch_up(edit found, origin, history, at) }
@@ -261,41 +261,41 @@ fn replayed(history: [Entry]) -> Map<Span, Passage> {
 }
 
 // It's as the first `count` entries leave it.
-spec fn is_caught_up(history: [Entry], count: Int, span: Span, passage: Passage) -> Bool {
+spec fn is_caught_up(history: [Entry], count: Int, span: Span, said: Said) -> Bool {
   0 <= count <= history.size
-    and replaying.has_marks_of(history[..count], span, passage)
-    and replaying.has_objections_of(history[..count], span, passage)
-    and is_fair_to(history[..count], span, passage)
-    and if have_distinct_ids(history) { replaying.has_answers_of(history[..count], span, passage) }
+    and replaying.has_marks_of(history[..count], span, said)
+    and replaying.has_objections_of(history[..count], span, said)
+    and is_fair_to(history[..count], span, said)
+    and if have_distinct_ids(history) { replaying.has_answers_of(history[..count], span, said) }
 }
 
-fn blank_passages(history: [Entry]) -> Map<Span, Passage> {
+fn blank_passages(history: [Entry]) -> Map<Span, Said> {
   claim result.keys() == replaying.spans_in(history)
   claim every span: Span {
     result.has(span) == any entry in history { entry.passage == span }
   }
 
-  claim every _, passage in result { identical(passage, Passage()) }
+  claim every _, said in result { identical(said, Said()) }
 
-  var passages = Map<Span, Passage>()
+  var passages = Map<Span, Said>()
   for at, entry in history {
     invariant passages.keys() == replaying.spans_in(history[..at])
 
-    if not passages.has(entry.passage) { passages[entry.passage] = Passage() }
+    if not passages.has(entry.passage) { passages[entry.passage] = Said() }
   }
 
   passages
 }
 
 // One step of a replay.
-fn catch_up(edit passage: Passage, span: Span, history: [Entry], at: Int) {
+fn catch_up(edit said: Said, span: Span, history: [Entry], at: Int) {
   require 0 <= at < history.size
   proved require history[at].passage == span or is_link_with(history[at], span)
-  proved require is_caught_up(history, at, span, passage)
-  claim is_caught_up(history, at + 1, span, passage)
+  proved require is_caught_up(history, at, span, said)
+  claim is_caught_up(history, at + 1, span, said)
 
-  proof replaying.threads_are_distinct(history, at, span, passage)
-  passage.apply(span, history[at])
+  proof replaying.threads_are_distinct(history, at, span, said)
+  said.apply(span, history[at])
 }
 
 // Everyone who has done something, in the order that they first did.

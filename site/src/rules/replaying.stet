@@ -1,40 +1,40 @@
 // What a replay has to give for one passage. The last entry about its kind, a discharge or a check
 // stands, and a removal, a cut or a resolution undoes just what it has seen.
-// This is only for claims. It's written apart from `Passage.apply`, which it judges.
+// This is only for claims. It's written apart from `Said.apply`, which it judges.
 import ./effects { adds_to, closes, cuts, lifts, makes, replaces, resolves, signed }
 import ./entries { Entry, Span, have_distinct_ids, is_link_with }
 import ./kinds { Kind }
-import ./passage { Check, Link, Passage, Post }
+import ./said { Check, Link, Said, Post }
 
 part proofs/replaying
 
 // Two entries with one id would muddle their threads, and a file that has such a pair is refused.
-pub spec fn agrees_with(history: [Entry], span: Span, passage: Passage) -> Bool {
-  has_marks_of(history, span, passage)
-    and has_objections_of(history, span, passage)
-    and if have_distinct_ids(history) { has_answers_of(history, span, passage) }
+pub spec fn agrees_with(history: [Entry], span: Span, said: Said) -> Bool {
+  has_marks_of(history, span, said)
+    and has_objections_of(history, span, said)
+    and if have_distinct_ids(history) { has_answers_of(history, span, said) }
 }
 
 // What would hurt a member is to lose their objection, or to have a check or a resolution put down
 // to them that they never made. This holds whatever the entries' order and ids.
-pub spec fn is_fair_to(entries: [Entry], span: Span, passage: Passage) -> Bool {
+pub spec fn is_fair_to(entries: [Entry], span: Span, said: Said) -> Bool {
   (every entry in entries {
     if entry.passage == span and entry.act is :object(text) {
-      any thread in passage.threads {
+      any thread in said.threads {
         thread.id == entry.id and thread.objection == signed(entry, text)
       }
     }
   })
-    and (every thread in passage.threads {
+    and (every thread in said.threads {
       thread.unseen.size > 0
         or any entry in entries { entry.passage == span and resolves(entry.act, thread.id) }
     })
-    and (every thread in passage.threads {
+    and (every thread in said.threads {
       every entry in thread.resolutions {
         entries.has(entry) and entry.passage == span and resolves(entry.act, thread.id)
       }
     })
-    and every check in passage.checks {
+    and every check in said.checks {
       any entry in entries {
         entry.passage == span and entry.by == check.by and entry.act == :check(check.basis)
       }
@@ -103,26 +103,26 @@ pub spec fn is_checked_in(history: [Entry], span: Span, check: Check) -> Bool {
 
 // The passage has the mark, links, discharges and checks that the history leaves it with. Only an
 // objection keeps a passage marked against an older build's removal. The claims on `Presence` and
-// `Passage` say from these whether it's marked.
-pub spec fn has_marks_of(history: [Entry], span: Span, passage: Passage) -> Bool {
-  passage.kind == kind_in(history, span)
+// `Said` say from these whether it's marked.
+pub spec fn has_marks_of(history: [Entry], span: Span, said: Said) -> Bool {
+  said.kind == kind_in(history, span)
     and (if was_marked_in(history, span) {
-      passage.presence.state is :marked | :removed
+      said.presence.state is :marked | :removed
     } else {
-      passage.presence.state is :never_marked | :removed_by_older_build or passage.threads.size > 0
+      said.presence.state is :never_marked | :removed_by_older_build or said.threads.size > 0
     })
     and (every id: Text {
-      passage.presence.unseen_marks.has(id) == is_unseen_mark_in(history, span, id)
+      said.presence.unseen_marks.has(id) == is_unseen_mark_in(history, span, id)
     })
     and (every id: Text {
-      passage.presence.unseen_links.has(id) == is_unseen_link_in(history, span, id)
+      said.presence.unseen_links.has(id) == is_unseen_link_in(history, span, id)
     })
-    and (every link: Link { passage.links.has(link) == is_linked_in(history, span, link) })
+    and (every link: Link { said.links.has(link) == is_linked_in(history, span, link) })
     and (every base: Span {
-      passage.discharges.has(base) == is_discharged_in(history, span, base)
+      said.discharges.has(base) == is_discharged_in(history, span, base)
     })
     and every check: Check {
-      passage.checks.has(check) == is_checked_in(history, span, check)
+      said.checks.has(check) == is_checked_in(history, span, check)
     }
 }
 
@@ -172,16 +172,16 @@ spec fn stands_in(history: [Entry], span: Span, thread: Text, resolution: Entry)
 }
 
 // The passage has a thread for each objection, and no others.
-pub spec fn has_objections_of(history: [Entry], span: Span, passage: Passage) -> Bool {
-  passage.threads.size == objections_in(history, span).size and every i, thread in passage.threads {
+pub spec fn has_objections_of(history: [Entry], span: Span, said: Said) -> Bool {
+  said.threads.size == objections_in(history, span).size and every i, thread in said.threads {
     thread.objection == objections_in(history, span)[i] and thread.id == thread.objection.id
   }
 }
 
 // Each thread has the replies that came after its objection, and has just the unseen parts and
 // the resolutions that the history leaves it with.
-pub spec fn has_answers_of(history: [Entry], span: Span, passage: Passage) -> Bool {
-  every thread in passage.threads {
+pub spec fn has_answers_of(history: [Entry], span: Span, said: Said) -> Bool {
+  every thread in said.threads {
     thread.replies == replies_in(history, span, thread.id)
       and (every part: Text {
         thread.unseen.has(part) == is_unseen_in(history, span, thread.id, part)

@@ -4,7 +4,7 @@ import json { Json }
 import storage
 import widgets/relative_time { RelativeTime }
 import ../rules/entries { Span }
-import ../rules/passage { Post, Thread }
+import ../rules/said { Post, Thread }
 import ../state/shelf
 import ../survey { Mark }
 import ../text/english { listed }

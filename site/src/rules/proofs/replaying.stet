@@ -12,13 +12,13 @@ proof fn objections_are_distinct(history: [Entry], span: Span) {
 }
 
 // An entry's id names one thread at most, so an answer can't go to the wrong one.
-pub proof fn threads_are_distinct(history: [Entry], at: Int, span: Span, passage: Passage) {
+pub proof fn threads_are_distinct(history: [Entry], at: Int, span: Span, said: Said) {
   require 0 <= at < history.size
-  require has_objections_of(history[..at], span, passage)
+  require has_objections_of(history[..at], span, said)
   claim if have_distinct_ids(history) {
-    every later, thread in passage.threads {
+    every later, thread in said.threads {
       thread.id != history[at].id
-        and every earlier in 0..later { passage.threads[earlier].id != thread.id }
+        and every earlier in 0..later { said.threads[earlier].id != thread.id }
     }
   }
 

@@ -1,4 +1,5 @@
-// All that the circle has said about one passage.
+// All that the circle has said about one origin, the words that a passage was first marked on.
+// joined.stet makes the `Passage` that the page shows from one or more of these.
 import ./effects
 import ./entries { Basis, Entry, Span }
 import ./kinds { Kind }
@@ -26,8 +27,8 @@ pub fn Thread.is_open(self) -> Bool { not @unseen.is_empty() }
 // If the thread is open, these members resolved it without seeing all of it.
 pub fn Thread.resolvers(self) -> List<Text> { Set.of(@resolutions.map(entry => entry.by)).keys() }
 
-// One that's removed keeps what was said about it, for if it's marked again.
-pub type Passage {
+// All of this is kept when its passage is removed, for if it's marked again.
+pub type Said {
   pub readonly kind: Kind = :step,
   pub readonly name: Text = "",
   pub readonly presence: Presence = Presence(),
@@ -52,19 +53,18 @@ pub type Passage {
     }
   }
 
-pub fn Passage.new() -> Passage { Passage {} }
+pub fn Said.new() -> Said { Said {} }
 
-pub fn Passage.is_marked(self) -> Bool { @presence.state is :marked }
+pub fn Said.is_marked(self) -> Bool { @presence.state is :marked }
 
-pub fn Passage.has_open_objection(self) -> Bool {
+pub fn Said.has_open_objection(self) -> Bool {
   claim result == any thread in @threads { thread.unseen.size > 0 }
 
   @threads.any(thread => thread.is_open())
 }
 
-// `origin` is this passage's. An entry bears on the passage that it names, and a link on its base
-// as well.
-pub fn Passage.apply(edit self, origin: Span, entry: Entry) {
+// Takes in an entry that bears on `origin`. That's one that names it, or a link that's made to it.
+pub fn Said.apply(edit self, origin: Span, entry: Entry) {
   proved require entry.passage == origin or entries.is_link_with(entry, origin)
   claim @kind == if entry.act is :mark(kind) { kind } else { old @kind }
   claim @name == if entry.act is :rename(name) { name } else { old @name }
@@ -105,7 +105,7 @@ pub fn Passage.apply(edit self, origin: Span, entry: Entry) {
 }
 
 // An older build's act doesn't say what its author had seen, so it undoes all that's before it.
-fn Passage.apply_old(edit self, entry: Entry) {
+fn Said.apply_old(edit self, entry: Entry) {
   match entry.act {
     :old_unmark => @presence.note_old_removal(@has_open_objection())
     :old_unlink(base) => @links.retain(link => link.base != base)
@@ -114,7 +114,7 @@ fn Passage.apply_old(edit self, entry: Entry) {
   }
 }
 
-fn Passage.answer(edit self, id: Str, entry: Entry) {
+fn Said.answer(edit self, id: Str, entry: Entry) {
   if edit thread_named(edit @threads, id) is some(thread) {
     thread.answer(entry)
     if thread.is_open() { @presence.note_open_objection() }
