@@ -1,4 +1,5 @@
 // Reads the TeX that number theorists use most. Anything else is kept, and shown as it was typed.
+import ./commands { Command }
 import ./cursor { Cursor }
 import ./symbols
 
@@ -121,32 +122,29 @@ fn read_atom(edit cursor: Cursor) -> Formula fails TooDeep {
 
 fn read_command(edit cursor: Cursor, name: Str) -> Formula fails TooDeep {
   if symbol_named(name) is some(symbol) { return symbol }
-  if symbols.accents.get(name) is some(mark) { return :accent(read_argument(edit cursor), mark) }
-  if symbols.alphabets.get(name) is some(alphabet) {
-    return :letter(respell(read_letters(edit cursor), alphabet))
-  }
 
-  match name {
-    "frac" | "dfrac" | "tfrac" => :fraction(read_argument(edit cursor), read_argument(edit cursor))
-    "binom" | "dbinom" | "tbinom" =>
-      :binomial(read_argument(edit cursor), read_argument(edit cursor))
-    "sqrt" => {
+  match Command.named(name) {
+    :fraction => :fraction(read_argument(edit cursor), read_argument(edit cursor))
+    :binomial => :binomial(read_argument(edit cursor), read_argument(edit cursor))
+    :root => {
       degree = cursor.read_option().map(option => parse_grid(option))
       :root(read_argument(edit cursor), degree)
     }
-    "text" | "textrm" | "mbox" => :prose(read_letters(edit cursor).replace(" ", "\u{A0}"))
-    "operatorname" | "mathrm" => {
+    :accent => :accent(read_argument(edit cursor), symbols.accents[name])
+    :alphabet => :letter(respell(read_letters(edit cursor), symbols.alphabets[name]))
+    :bold => :bold(read_argument(edit cursor))
+    :upright | :operator_name => {
       _ = cursor.accept("*")
       :function(read_letters(edit cursor))
     }
-    "mathbf" | "boldsymbol" => :bold(read_argument(edit cursor))
-    "substack" => read_argument(edit cursor)
-    "pmod" => :row([:prose("\u{2002}(mod\u{A0}"), read_argument(edit cursor), :bracket(")")])
-    "not" => read_negation(edit cursor)
-    "left" => read_fenced(edit cursor)
-    "middle" => :bracket(read_fence(edit cursor))
-    "begin" => read_environment(edit cursor)
-    else => :unknown(`\` + name)
+    :modulus => :row([:prose("\u{2002}(mod\u{A0}"), read_argument(edit cursor), :bracket(")")])
+    :prose => :prose(read_letters(edit cursor).replace(" ", "\u{A0}"))
+    :stack => read_argument(edit cursor)
+    :negation => read_negation(edit cursor)
+    :left => read_fenced(edit cursor)
+    :middle => :bracket(read_fence(edit cursor))
+    :begin => read_environment(edit cursor)
+    :unknown | :unknown_pair => :unknown(`\` + name)
   }
 }
 

@@ -3,6 +3,7 @@
 import ./cursor { Cursor }
 import ./macros
 import ./symbols
+import ./words { math_fences }
 
 pub fn is_latex(source: Str) -> Bool {
   [`\begin{document}`, `\begin{proof}`, `\section{`].any(sign => source.contains(sign))
@@ -106,7 +107,7 @@ fn read_prose(edit cursor: Cursor) -> Text {
 }
 
 fn Writer.copy_math(edit self, edit cursor: Cursor) -> Bool {
-  for (open, close) in [("$$", "$$"), (`\[`, `\]`), ("$", "$"), (`\(`, `\)`)] {
+  for (open, close, _) in math_fences {
     if not cursor.accept(open) { continue }
     @out.add("{open}{cursor.read_until(close).words().list().join(" ")}{close}")
     return true

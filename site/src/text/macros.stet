@@ -1,6 +1,6 @@
 // Takes the comments out of some LaTeX, and expands the author's own commands.
+import ./commands { Command }
 import ./cursor { Cursor, is_letter }
-import ./symbols
 
 // If it has a `default`, its first argument is optional.
 data Macro { argument_count: Int, default: Text?, body: Text }
@@ -153,17 +153,14 @@ fn expand_once(source: Str, macros: Map<Text, Macro>, most_size: Int) -> Text {
 
 // Where each argument of a formula's command begins in what follows it, counted from the end.
 fn argument_starts(name: Str, following: Str) -> List<Size> {
-  has_two = name.ends_with("frac") or name.ends_with("binom")
-  has_one = symbols.accents.has(name)
-    or symbols.alphabets.has(name)
-    or name is "sqrt" | "pmod" | "mathbf" | "boldsymbol" | "mathrm"
-  if not (has_one or has_two) { return [] }
+  command = Command.named(name)
+  if command.braced_arguments == 0 { return [] }
 
   var ahead = Cursor(following)
-  if name == "sqrt" { _ = ahead.read_option() }
+  if command is :root { _ = ahead.read_option() }
   ahead.skip_spaces()
   first = ahead.rest.size
-  if not has_two { return [first] }
+  if command.braced_arguments == 1 { return [first] }
 
   _ = ahead.read_argument()
   ahead.skip_spaces()

@@ -95,12 +95,15 @@ test "a macro is one whole argument of any command, with braces round it or with
     (`\frac1`, ""),
     (`\tfrac{\frac12} `, ""),
     (`\binom n`, ""),
+    (`\cfrac1`, ""),
     (`\sqrt`, ""),
     (`\sqrt[3]`, ""),
     (`\overline`, ""),
     (`\hat `, ""),
     (`\pmod`, ""),
     (`\mathbf`, ""),
+    (`\mathrm`, ""),
+    (`\mathbb`, ""),
   )
 
   definitions = each(`\def\D{a+b}`, `\def\E{a+b} \def\D{\E}`)
