@@ -44,9 +44,6 @@ It's written in Stet, whose pages are experimental. This one has only been tried
 - A thread that a merge leaves open in this way says who resolved it without seeing all of it, and its
   mark comes back if it was removed. A closed one names each member who resolved it apart. A resolution
   is no longer named once someone who has seen it reopens the thread, or resolves it again.
-- A resolution that an older build saved doesn't say what it had seen, and is taken to have seen
-  whatever is replayed before it. That order goes by how long a history each author had, and then
-  by date.
 - A file that has another form of an entry you already have is refused whole, since one of the two
   was edited by hand and the page can't tell which.
 - A post keeps its line breaks and blank lines, on the page and inside an export's quotation. A break
@@ -71,8 +68,6 @@ It's written in Stet, whose pages are experimental. This one has only been tried
   change of kind is a marking. A check, a name, a discharge or a placing doesn't keep it marked.
 - Neither the dates nor how busy a member was makes a difference to that. "Seen" means that it was in
   the version that they had open, so a removal on version 1 leaves a link that was made on version 2.
-- A removal or a cut that an older build saved undoes every marking, or every making of that link,
-  that's replayed before it. Only a later marking or an objection brings such a passage back.
 - A removed mark keeps its links, checks and threads, which come back if those words are marked again.
 - Marks that begin in one sentence are 7b, 7b′, 7b′′ and so on. A removed mark keeps its address, and
   has it again if it comes back. A new mark takes the next one, so there may be gaps.
@@ -163,7 +158,7 @@ on, unless the two are in a loop together. They clash with it in three cases.
 Each thing that a member does is saved as an *entry*. A *reading* is a draft, its revisions and its
 entries, and the page works everything out by replaying those. The rules below are proved for every
 reading, apart from the gaps that follow them. They cover what's worked out, and not how it's drawn or
-printed. REVIEWS.md lists the known bugs.
+printed. "Limits" has the known bugs.
 
 "Beneath" and "rests on" mean along any chain of links. In the ranking, a doubt also reaches the
 passages that share a word with it.
@@ -285,52 +280,85 @@ The rest is only tested:
 
 ## Limits
 
-- The page can't know how much an objector meant. One shared word is enough to put a passage in doubt,
-  even if the objection is about other words, and a passage beside it that shares none is left alone.
-- Only a revision, a placing or a merge can change an address. Two members who mark different words of
-  one sentence apart may find one of them renamed by it, as may two tabs that haven't heard of each
-  other. A reading from an older build has its addresses changed once, where a mark had been removed.
-- "Unchanged" is about a passage's words, and not their meaning. It keeps its checks if a symbol is
-  redefined elsewhere, if "Lemma 2" now names another lemma, or if it has moved into another proof. A
-  change of emphasis alone isn't noticed, and nor is a change to a lead or a heading outside it.
-  A *lead* is any bold opening of a paragraph, such as "Lemma 2.", or an italic one that ends in a full
-  stop, such as "Proof." A click on the sentence leaves it out, and Changes never lists it.
-- The rule is strict the other way. One comma in a sentence, or `a+b` for `a + b`, unsettles every
-  passage that touches the sentence. So does splitting or joining it, or a new number in a reference.
-  A sentence that's repeated in either version is only found by its paragraph, so any other change to
-  that paragraph leaves it needing a place, and lists it in Changes.
-- A passage of several sentences is found as one run, so nothing may come between them. One that takes
-  in a lead, such as "Lemma 2.", needs a place if that lead changes.
-- A version is its text together with those before it. Members who take in different revisions, or who
-  skip one, get separate versions, which share only the work on the versions that they have in common.
-- It reads a common part of TeX, and leaves other commands in sight. It drops emphasis from LaTeX,
-  and a footnote runs on in its sentence. Its numbers may differ from the PDF's where a paper has
-  chapters, appendices, `\setcounter`, subequations or lists numbered (i) or (a).
-- A formula's bars are drawn as they're written, so `||x||` has two single ones on each side. A command
-  from `\DeclarePairedDelimiter`, such as `\abs`, isn't read, and is left in sight with no bars.
-- Where to fold a wide formula is guessed from its symbols, so one that would just fit may be folded. A
-  matrix or a `cases` that's taller than a sheet may be parted through a line. Outside an export, a wide
-  formula scrolls sideways, except that a one-line row of a list fades out at its end.
-- A text is read as LaTeX if it has `\begin{document}`, `\begin{proof}` or `\section{`, and its comments
-  are then left out. A % is never a comment in `\verb`, `verbatim`, `Verbatim` or `lstlisting`. Without
-  `\begin{document}` the page can't know that it isn't Markdown, so a % straight after a digit is a
-  percent sign. In such a text, `x^2% a comment` keeps its comment, and "50 %" or "$p$%" still loses the
-  rest of its line, unless it's written `\%`. A draft that has lost words this way needs a revision.
-- LaTeX is converted once, as a draft is started, and another build of the page may convert it
-  differently. Files only merge if the text is the same, so one member should start the draft and
-  send its file round. The same goes for a revision, except that its line breaks don't matter.
-- An older build's resolution, removal or cut can still undo something that its author never saw.
-  Older builds can't read a file or a save once it has a newer removal or cut, and the oldest can't read
-  a revision, or a newer resolution or reopening. They call such a save damaged, and offer to discard it.
-- An older build let in some hand-edited files that are now refused. A draft that took one in isn't
-  repaired. It still opens and saves a file with no warning, but that file is refused. The only way
-  back is to remove the draft and its versions, with any work that hasn't been shared, and merge a
-  good copy.
+These include the known bugs.
+
+### Reading a text
+
+- The page reads a common part of TeX. It drops emphasis from LaTeX, and a footnote runs on in its
+  sentence. It leaves other commands in sight, with these exceptions:
+  - An unread command loses its braces, so `\floor{n/2}+1` looks like `\floor{n/2+1}`. That goes for
+    `\over` too, and for `\abs` or any other command from `\DeclarePairedDelimiter`.
+  - A `Bmatrix` loses its braces, a `\let` in the preamble is ignored, and a `\renewcommand` outlasts
+    its environment. Each shows another formula, with no sign that it's wrong.
+- An `\overline` may be drawn over just part of a bracket or a fraction.
+- A formula that ends in `\ ` shows a backslash, and isn't closed in saved Markdown.
+- A `$` inside an inline formula's `\text`, or an empty `$ $`, turns prose into a formula.
+- A displayed formula inside a Markdown quotation shows each line's `>` as a sign.
+- Numbers may differ from the PDF's where a paper has chapters, appendices, `\setcounter`,
+  subequations, lists numbered (i) or (a), or theorems that are lettered or numbered within another.
+  A space before the `[` of a `\newtheorem` garbles its title and number.
+- A lemma inside `\iffalse` or a `comment` is still read and counted, so it stays settled when a
+  revision cuts it that way.
+- Without `\begin{document}`, `x^2% a comment` keeps its comment, and "50 %" or "$p$%" loses the rest
+  of its line unless it's written `\%`. Only a revision brings those words back.
+- A sentence runs on after "Theorem A.", and after a display that has anything after its full stop,
+  such as `\end{split}`. An item of a Markdown numbered list takes the next item's number.
+- A formula in a bold opening ends that lead early, and a LaTeX line that begins with `\#` becomes a
+  heading, which can't be marked.
+- Any bold opening is a lead, so `**No** prime divides N` is marked without its "No", and a bold
+  "Proof." names the first step.
+
+### Revising and merging
+
+- "Unchanged" is about marked words, and not their meaning. A passage keeps its checks if it moves
+  into another proof, or if a symbol's definition, an unmarked hypothesis, a lead, a heading or some
+  emphasis changes.
+- One comma, `a+b` for `a + b`, or a split or a join unsettles every passage that touches a sentence.
+  So does a new number, and thus one new equation unsettles the later ones. A repeated sentence needs
+  a place after any change to its paragraph.
+- A passage of several sentences is found as one run, so nothing may come between them. One that
+  takes in a lead needs a place if that lead changes.
+- Changes doesn't list a sentence that was cut, or a lead that was changed.
+- An author can't go back to an earlier text, since that revision is refused.
+- Members who take in different revisions, or who skip one, get separate versions. Those share only
+  the work on the versions that they have in common.
+- A merge can move a passage that nobody placed, and doesn't say so. That happens when one member
+  has placed a passage that another had joined to it in an earlier version.
+- When two members mark different words of one sentence apart, a merge may give one of the marks
+  another address, and doesn't say so. The same goes for two tabs that haven't heard of each other.
+- A check that lapsed when its passage, or one that it uses, was placed again can come back. That
+  happens if the placed passage is put back on the words of another passage.
+
+### On the page
+
+- One shared word puts a passage in doubt, even if the objection is about other words.
+- A post can lose a `**` that isn't emphasis, as in `2 ** k here, and not 2 * k`.
+- A half-written post goes out of sight if a merge closes its thread, or if another passage is
+  placed on its own. It doesn't follow its passage into a revision.
+- The minutes list a repeated action once a day, so they can end on the opposite of what a member
+  did last. They use today's clock offset, so an entry from near midnight can have the wrong day.
+- Going to a passage in a long draft with many displayed formulas can stop short of it.
 - The keys choose a sentence or a marked passage. Part of a sentence, or several, needs a pointer.
-- The longest draft that's tested has 15,000 words and 600 passages. There it took a few seconds to
-  open, and about a second for an objection to shade nearly all of it. With half of them
-  reworded, taking in the revision and opening Changes each took a few seconds. So did exporting all
-  600.
+- An export may fold a formula that would just fit, and may part a matrix or a `cases` that's taller
+  than a sheet through a line. Elsewhere a wide formula scrolls, or fades out in a one-line row.
+- The longest draft that's tested has 15,000 words and 600 passages. Opening, revising or exporting
+  it takes a few seconds, and an objection takes about one.
+
+### Older builds
+
+An *older build* is an earlier release of this page. Its files and saves still open and merge.
+
+- Its removals, cuts and resolutions don't say what their author had seen. Each undoes all that's
+  replayed before it, even work that its author never saw. Only a later marking or an objection
+  brings back a passage that it removed, and a link doesn't.
+- It can't read a file or a save that has a newer removal or cut. The oldest can't read a revision,
+  or a newer resolution or reopening. It calls such a save damaged, and offers to discard it.
+- Its readings have their addresses changed once, where a mark had been removed.
+- It may convert LaTeX differently, and files only merge if their text is the same. So one member
+  should start a draft, or take in a revision, and send the file round.
+- It let in some hand-edited files that are now refused. A draft that took one in still opens, but
+  the file that it saves is refused. The only way back is to remove the draft and its versions, with
+  any work that hasn't been shared, and merge a good copy.
 
 ## The code
 
