@@ -1,282 +1,265 @@
 # Proof Reading Circle
 
-A page for a group that reads a long proof together. Mark its assumptions and steps, link what each
-one uses, and see how far a single doubt spreads. It opens on a sample: four members, six weeks into
-a faulty draft of Bertrand's postulate. There's no server, and your work stays in your browser.
+This is a web page for a group that reads a long proof together. Members mark the proof's assumptions
+and steps, link each one to what it uses, and check it or object to it. The page then shows what's
+settled, and how far each doubt spreads. There's no server, so your work stays in your browser until
+you swap files with the others.
 
-It's written in Stet, whose pages are experimental. This one has only been tried in Chromium.
+## Getting started
 
-    stet run --watch    # serves it at http://127.0.0.1:8080 (needs Node 22.15 or later)
-    stet test           # the page tests need Chromium
+The page is written in Stet, whose pages are experimental, and it has only been tried in Chromium.
+With Node 22.15 or later, run this in the project's folder, and open http://127.0.0.1:8080.
+
+    stet run --watch
+
+It opens on a sample, in which four members are six weeks into a faulty draft of Bertrand's postulate.
+To read a proof of your own, follow these steps.
+
+1. Click **New draft**, paste the text below, and click **Begin reading**. Give your name when you're
+   asked. A draft can be LaTeX, or Markdown with formulas, as this one is.
+
+       # Odd primes
+
+       Let $p$ be a prime. Then $p$ is odd.
+
+       **Lemma 1.** The number $p + 1$ is even.
+
+2. Click the first sentence, and choose **Assumption**. Mark the second as a **Step**, and the third
+   as a **Claim**. Each is now a *passage*, tagged with its *address*: 1a, 1b and 2a. The address 1b
+   means the second sentence of paragraph 1.
+3. Click 2a, **Link by clicking**, 1b and **Done**, to say that the lemma uses the step. Link 1b to 1a
+   in the same way.
+4. With 1b selected, type `What about $p = 2$?` in the box under **Objections**, and click **Object**.
+
+The page now says that 1b is "Objected to", and that it "Holds up 1 claim". Lemma 1 is shaded, and if
+you click it, the page says "Rests on a doubt", "Objections beneath it: 1b" and "Still to check beneath
+it: 1a 1b". If you **Resolve** the objection, and click **I’ve checked this** on all three passages,
+the lemma is "Settled".
+
+When no passage is selected, **Doubts** ranks the open objections, and **Trace it** shows one's reach.
+**Loose ends** lists the loops, and the unused and undischarged assumptions, and **Minutes** says who
+did what. A claim's **Export** gives just the passages that lead to it. **Share** saves the circle's
+file, and merges other members' files into yours. **Take in a revision…**, in the drafts menu, carries
+your work over to the author's new text. Press `?` for the keys.
+
+## What's proved, and what's only tested
+
     stet prove
+    stet test     # The page tests need Chromium.
 
-## Using it
+Each thing that a member does is saved as an *entry*. A *reading* is a draft with its revisions and its
+entries, and the page works everything out by *replaying* those.
 
-1. **New draft** takes LaTeX, or Markdown with `$formulas$`.
-2. **Click a sentence,** or select any words, and say what they are. A passage's tag is its address,
-   so 12c is the third sentence of paragraph 12.
-3. **Link** it to what it uses, and then **check** it or **raise an objection**.
-4. **Doubts** ranks the passages that have open objections, and **Trace it** shows one's reach in the
-   draft and on the map. **Loose ends** has the loops, and the unused and undischarged assumptions.
-5. **Export** gives just the passages that lead to a claim, proof by proof, to read, print or save as
-   Markdown.
-6. **Share** saves the circle's file, and merges other members' files into yours. **Minutes** says
-   who did what. Press `?` for the keys.
-7. **Take in a revision…**, in the drafts menu, carries the reading over to the author's new text.
-   **Changes** then lists the passages that need a place, and the new sentences.
+The main answers are proved for every reading. They are what's in doubt or settled, which assumptions
+are carried or unused, how doubts rank, what an export holds, and what survives a merge or a revision.
+"The rules" below gives each rule once, and says whether it's proved.
 
-## Rules that the brief doesn't give
+These jobs feed the proved rules or show their answers, and are only tested:
 
-- One member's check is enough, and assumptions and cited results need one too.
-- Checks alone don't settle a passage. An open objection or a loop beneath it also holds it back.
-- A check only counts while the passage has the kind, links and discharges that its checker saw. So
-  cutting a link to a doubt doesn't settle anything that was checked with that link. It counts again
-  once the passage is back exactly as its checker saw it, so undoing a stray link costs no checks.
-- A claim that carries a temporary assumption can be settled, but only as "Settled, supposing 13a".
-- Steps and claims can discharge. A link that goes round the discharge still brings the assumption.
-- An assumption is unused if no claim rests on it, even if some steps do.
-- A doubt's weight is the number of other passages that rest on it. Ties keep the draft's order.
-- Anyone may resolve or reopen an objection. Posts can't be edited or deleted. A member is only a
-  name, so the page trusts the circle.
+- Tests check how LaTeX and Markdown are read, and which stretches count as the same words.
+- Tests check that a click records the right entry, with a new id and with what its author had seen.
+- Tests check that work is saved and put together again, and that a file reaches the right drafts.
+- Tests check what the page draws, prints or puts into words. That includes a trace, the list of
+  what's in a passage's way, and the count before a revision is taken in. How a print breaks into
+  sheets was only checked by hand.
+
+The proofs also stop short in these ways:
+
+- They don't rule out that the page crashes or hangs.
+- The search for loops isn't proved. Its answer is checked on every call, and that check is proved to
+  mean that each passage uses the next, and that every circular passage is in some loop.
+- The search for a passage's words in a revision isn't proved to find them, or to refuse a repeated
+  sentence. That the words it finds are the same is checked on every call.
+- Some proofs need a *sound* reading, as defined under "Files and saves". They are that replies and
+  resolutions reach their threads, that members get the same results, and that a new entry comes last
+  and changes no address. "Shares a word" is proved as "shares some text", which is then the same.
+  What the browser itself has saved isn't checked for soundness.
+- Some rules are proved for one action, and only tested through a history. They are that a passage takes
+  the name it's given, that one with resolved objections can be removed, that the last placing stands,
+  and that a placing changes no other address.
+
+## The rules
+
+The proved rules must always hold, and so must the three under "The code". "Beneath" and "rests on"
+mean along any chain of links.
+
+### Where a passage stands
+
+These are proved:
+
+- A passage is in doubt exactly when it, or something beneath it, has an open objection or shares a
+  word with a passage that has one.
+- A passage is settled exactly when it and everything beneath it are checked, not in doubt and in no
+  loop. Any other is called the first of these that fits: objected to, resting on a doubt, circular,
+  not checked, and waiting on checks.
+- One member's check is enough, and assumptions and cited results need one too. Only that member makes
+  or withdraws it. It only counts while the passage has the kind, links and discharges that they saw.
+  In a first version every such check counts, so undoing a stray link costs no checks.
+- A passage's kind and discharges are what the last entry about each says, before any passages are
+  joined. A link counts while both ends are marked, and a discharge while it's from a step or a claim
+  to a temporary assumption.
+- A passage supposes a temporary assumption exactly when some chain of links leads down to it without
+  meeting a discharge. It can then be "Settled, supposing 13a", but never just "Settled". "Never
+  discharged" lists a claim exactly when it supposes one that nothing resting on the claim discharges.
+- An assumption is unused exactly when no claim rests on it, even if some steps do.
+- Doubts lists each passage with an open objection once, with the other passages that it puts in
+  doubt. The one that holds up the most comes first, and ties keep the draft's order.
+
+It's only tested that nothing but an open objection crosses shared words. They make no difference to
+checks, loops or assumptions, and "What if it's wrong?" follows links alone.
+
+### Undoing and resolving
+
+A member can only undo what they have *seen*, whatever the dates and in whatever order files are
+swapped. "Seen" means that it was in the version that they had open, so a removal on version 1 leaves
+a link that was made on version 2. "Older builds" gives the one exception.
+
+These are proved:
+
+- A link stands exactly until each making of it has been seen by someone as they cut it.
+- A passage stays marked until each marking of it, and each link made to or from it, has been seen by
+  someone as they removed it. A change of kind is a marking, and a link that was later cut still
+  counts. After that, only an objection, past or present, can keep it marked.
 - A thread is closed exactly when its objection, each reply and each reopening has been seen by
-  someone as they resolved it. One resolution needn't have seen them all, and neither the dates nor
-  how busy a member was makes a difference. "Seen" means that it was in their copy.
-- A thread that a merge leaves open in this way says who resolved it without seeing all of it, and its
-  mark comes back if it was removed. A closed one names each member who resolved it apart. A resolution
-  is no longer named once someone who has seen it reopens the thread, or resolves it again.
-- A file that has another form of an entry you already have is refused whole, since one of the two
-  was edited by hand and the page can't tell which.
-- A post keeps its line breaks and blank lines, on the page and inside an export's quotation. A break
-  inside a formula is only a space, as in TeX. Saved Markdown has `1\.` for a line's `1.`, and the like,
-  so that it's shown as typed.
-- A half-written objection or reply stays in this browser until it's sent, or its draft is removed.
+  someone as they resolved it. One resolution needn't have seen them all.
+- Each objection has its own thread, and no entry, merge, revision or placing loses it or changes its
+  text. Its passage is marked while it's open, even if someone had removed the mark.
+- A removed mark keeps its links, checks and threads, for if those words are marked again.
+
+These are only tested:
+
+- Anyone may resolve or reopen an objection, and posts can't be edited or deleted. A member is only a
+  name, so the page trusts the circle.
+- A thread names each member who resolved it, until someone who has seen that resolution reopens it or
+  resolves it again. If it's still open, it says that they hadn't seen all of it.
+- A post keeps its line breaks, except inside a formula, and saved Markdown shows it as it was typed.
+- A half-written post is kept in this browser until it's sent or its draft is removed. "Limits" says
+  when one goes out of sight, and when a post loses its stars.
+
+### Texts, addresses and the search
+
+It's proved that no action changes an address in a first version, even a removed mark's. These are
+only tested:
+
+- Marks may overlap, and two members who mark the same words have marked the same passage. Marks that
+  begin in one sentence are 7b, 7b′, 7b′′ and so on, and a new one takes the next address. Only a
+  revision, a placing or a merge can change an address.
+- A *lead* is a bold opening of a paragraph, such as "Lemma 2.", or an italic one that ends in a full
+  stop, such as "Proof." A click on the sentence leaves it out.
+- A text is read as LaTeX if it has `\begin{document}`, `\begin{proof}` or `\section{`, and its
+  comments are then left out. A % isn't a comment in a web address, `\verb`, `verbatim`, `Verbatim` or
+  `lstlisting`. Nor is it one straight after a digit, in a text with no `\begin{document}`.
+- A formula's bars are drawn as they're written, so `||x||` has two single ones on each side.
 - The search for a link offers the passage with exactly the typed address, then those with exactly that
   name, whatever the capitals, and then any others that have the text. Within each, the nearest come
-  first. An address's number is only matched from its first digit. If every passage with that address or
-  name is already used or is the selected one, the page says so and Enter does nothing. The others can
-  still be chosen, by a click or the arrows.
-- Marks may overlap. Two members who mark the same words have marked the same passage.
-- A passage that shares a word with one that has an open objection rests on that doubt, and so does
-  all that rests on it. They count in its weight and its trace, and name it among what's in their way.
-  Only a passage's own open objection crosses an overlap, so "What if it's wrong?" follows links alone.
-- Sharing words isn't a link. It makes no difference to checks, loops, temporary and unused
-  assumptions, or an export's passages. An open objection to a passage outside an export is quoted,
-  with that address, under each exported passage that shares a word with it.
-- A member can only undo what they have seen. A link stands until each making of it has been seen by
-  someone as they cut it. A passage stays marked until each marking of it, and each link made to or
-  from it, has been seen by someone as they removed it. That includes a link that was later cut, and a
-  change of kind is a marking. A check, a name, a discharge or a placing doesn't keep it marked.
-- Neither the dates nor how busy a member was makes a difference to that. "Seen" means that it was in
-  the version that they had open, so a removal on version 1 leaves a link that was made on version 2.
-- A removed mark keeps its links, checks and threads, which come back if those words are marked again.
-- Marks that begin in one sentence are 7b, 7b′, 7b′′ and so on. A removed mark keeps its address, and
-  has it again if it comes back. A new mark takes the next one, so there may be gaps.
+  first. An address's number is only matched from its first digit.
+- If every passage with that address or name is already used or is the selected one, the page says so
+  and Enter does nothing. The others can still be chosen, by a click or the arrows.
 
-## An export's headings
+### Exports
 
 A claim's *proof* is the steps and temporary assumptions that it rests on without going through another
-claim. The *reading order* is the author's, except that a passage is put off until after all that it
-rests on.
+claim. These are proved:
 
-- Assumptions and cited results come first, under "Given". That's left out if there are none.
-- Each claim then has a section, in reading order. It's headed "Proof of Lemma 3 (9a)", or "Proof of 9a"
-  if it has no name. "To prove:" and the claim's whole words follow, then its proof in reading order,
-  and then the claim.
-- A claim with no proof is headed "Lemma 3 (9a)" or "Claim 9a", and has no "To prove:".
-- An exported step or temporary assumption is treated as a claim. It's headed "Leading to 13b", or
-  "Leading to Induction hypothesis (12a)" if it has a name, and has no "To prove:".
-- The page, the print, the copy and the saved Markdown have the same headings and passages, in the same
-  order. In print, a heading is never the last thing on a page.
-- A formula that's too wide for A4 goes on over several lines, at its full size, on the page and in print.
-  A line ends in a sign where it can. A wide numerator, root, script or cell is folded where it stands,
-  and a matrix with too many columns goes on below. On narrower paper, a formula may be shrunk too.
+- An export has the claim and everything beneath it, once each, and nothing else. No passage comes
+  before one that it rests on, unless the two are in a loop together. This outranks the layout below.
+- The claims keep the author's order, and so do the passages inside each section. But a passage may be
+  put off if it rests on a later one, and a claim comes after its proof.
+- "Given" has only assumptions and cited results. Those that rest on no other kind of passage open the
+  export.
+- Each claim ends a section, in which it's the only claim. The steps and temporary assumptions there
+  are from its proof, or from that of a claim in a loop with it. The section has "To prove:" and the
+  claim's words exactly when the claim has a proof.
 
-Two rules outrank that layout: an export has each passage once, and none comes before one that it rests
-on, unless the two are in a loop together. They clash with it in three cases.
+These are only tested:
 
-- **A step that two proofs share** is only set out in the first. The Theorem's export has 8a under
-  Lemma 2, and Lemma 3's proof says that it uses 8a. A claim is still headed "Proof of" if all of its
-  proof has come earlier.
-- **An assumption or a cited result that rests on a step, a temporary assumption or a claim** has a
-  later "Given", straight after the last section that it needs. If that section needs it too, it stays
-  inside. If it's the passage that was exported, steps that are in no claim's proof are "Leading to" it.
-- **Claims in a loop** rest on each other's proofs. So a step that the loop rests on, and that isn't in
-  the loop, comes no later than the loop's first section, even if it's from another claim's proof.
+- A section is headed "Proof of Lemma 3 (9a)", or "Proof of 9a" if its claim has no name. A claim with
+  no proof is headed "Lemma 3 (9a)" or "Claim 9a". An exported step or temporary assumption is treated
+  as a claim, but is headed "Leading to 13b" and has no "To prove:".
+- A step that two proofs share is only set out in the first, and the second is still headed "Proof of".
+- An assumption or a cited result that rests on another kind of passage has a later "Given", straight
+  after the last section that it needs. If that section needs it too, it stays inside. If it's the
+  passage that was exported, steps that are in no claim's proof are "Leading to" it.
+- A step that a loop of claims rests on, and that isn't in the loop, comes no later than the loop's
+  first section.
+- An open objection to a passage outside the export is quoted, with that address, under each exported
+  passage that shares a word with it.
+- The page, the print, the copy and the saved Markdown have the same headings and passages. In print, a
+  heading never ends a sheet.
+- A formula that's too wide for A4 goes on over several lines at its full size, breaking after a sign
+  where it can. On narrower paper, it may be shrunk too.
 
-## Revisions
+### Revisions
 
-**Versions**
+A passage is *unchanged* if the sentences that it touches stand, whole and word for word, exactly once
+in each version, or else its paragraph does. Spacing doesn't count. It then goes to its words, wherever
+they've moved. Any other passage *needs a place*, through any later revisions, until a member gives it
+one.
+
+These are proved:
+
+- A version is read with just the work on it and on those that lead to it, whenever that was done. So
+  work never reaches an earlier version.
+- A passage keeps its kind, name, links, discharges and threads. It only gets other words if a member
+  has placed some passage on those words.
+- Passages that come to the same words are joined. The joined one has all their links, discharges and
+  threads and no others, except that it never uses itself. Its kind and name are each from one of them.
+- A check never counts once its passage has been reworded, or one that it directly uses or discharges
+  has.
+- A passage that needs a place has an address that begins with "earlier", and comes last in the draft's
+  order. It stays in the argument and can't be checked, so nothing that rests on it is settled.
+
+These are only tested:
 
 - A revision follows the latest version of the open draft, even if an earlier one is on the screen.
   It's refused if it has the words and paragraphs of a version so far, however its lines are broken.
-- Work on a version reaches every later one, whenever it's done or merged, and never an earlier one.
-  Removing a version, or resetting the sample, leaves the others as they are.
-- A file holds one version, and the texts and work that were carried into it. Merging it adds that
-  version to the menu, and gives each version that's here its share of the work. If a later version
-  is open, it stays open.
-
-**What's carried**
-
-- Every marked passage keeps its kind, name, links, discharges and threads. It shows any other address
-  that it has had, and an earlier post says which version it was written on.
-- A passage is *unchanged* if the sentences that it touches stand, whole and word for word, exactly
-  once in each version, or else its paragraph does. It then goes to its words, wherever they've moved.
-  A line break or several spaces count as one space.
-- Any other passage *needs a place*, and goes on needing it through later revisions. It's called
-  "earlier 12c", or "earlier 12c (version 1)" once that's not the version before. It keeps its earlier
-  words, comes last in the draft's order and stays in the argument. It can't be checked.
+- A passage shows any other address that it has had, and an earlier post says which version it was
+  written on. "Earlier 12c" becomes "earlier 12c (version 1)" once that's not the version before.
 - Two passages that shared a word still do, until both have a place.
+- **Changes** lists the passages that need a place, and the new or reworded sentences that have a word
+  outside every mark. Those are new since the version before, or since the oldest one whose passage
+  still needs a place.
+- A passage is offered the sentence that shares the most words with it, and the earliest in a tie. Each
+  word counts once, whatever its capitals and punctuation.
+- The last placing stands, and one on a later version outranks any on an earlier. A placed passage
+  takes an address as a new mark would. If it's placed again in the same sentence, it keeps that
+  address, unless another passage has been on its words.
+- Joined passages have the kind that either was last marked as. Placing one again parts them, but only
+  in the version where they were joined. Each that was marked then has the links that were made
+  meanwhile, and a new objection stays with the one that was there first. A removal or a cut reaches
+  each of them while they're joined.
+- A passage's checks *lapse* at each revision that doesn't leave it unchanged, and at each placing that
+  moves it. So do those of each passage that directly uses or discharges it. They don't come back if
+  it's put back, apart from one case under "Limits".
+- Other checks are kept. Two members who accept the same offer keep theirs, and so does a passage that
+  another is placed on, unless it gets another kind or new links. Checking or unchecking an earlier
+  version leaves a member's check of a later one.
 
-**Placing**
+### Files and saves
 
-- Changes lists the new or reworded sentences that still have a word outside every mark. They're new
-  since the version before, or since the oldest one that a passage is still waiting from.
-- A passage is offered the one that shares the most words with it, and the earliest in a tie. Each
-  word counts once, whatever its capitals and punctuation. Only a member places a passage.
-- A placed passage takes an address as a new mark would, and no other address changes. If it's placed
-  again in the same sentence, it keeps its address, unless another passage has been on its words.
-- The last placing stands, and one on a later version outranks any on an earlier. Whatever was said
-  of the passage meanwhile goes with it.
-- Passages on the same words are one passage, with the links and threads of both. It has the kind that
-  either was last marked as. Placing one of them again parts them, but only in the version where they
-  were joined. Each that was marked then has the links that were made meanwhile, and a new objection
-  stays with the one that was there first.
+A reading is *sound* if each version has a sentence, no two entries have one id, no entry is numbered
+absurdly high, and each entry is about whole words of a paragraph, in its own version or an earlier one.
+A placing has to be on words of its own version.
 
-**Checks**
+These are proved:
 
-- Unless a passage is unchanged, its earlier checks lapse, and so do those of each passage that directly
-  uses or discharges it. So a check of one that uses a waiting passage lapses at the next revision.
-- Checks that were made before a passage is placed, or placed again, lapse in the same way, and don't
-  come back if it's put back. A second placing on the very same words changes nothing, so two members
-  who accept the same offer keep their checks.
-- A passage that another is placed on keeps its own checks, unless that gives it another kind or new
-  links. Checking or unchecking an earlier version leaves a member's check of a later one.
-- Rewording resolves no objection.
+- A reading's file reads back unchanged exactly when the reading is sound. It stays sound after a merge
+  with another sound one, and after an action on whole words that has a new id.
+- A merge keeps every entry of both copies, and adds nothing else. If that would give one id to two
+  entries, one was edited by hand, and the merge is refused and changes nothing.
+- Members who have the same entries for a version get the same results. The replay goes by how long a
+  history each author had, and then by date, so an entry comes after all that its author had seen.
+- Removing a draft, resetting the sample and discarding a damaged save each wait for a yes in a dialog.
+  This proof rests on Stet's experimental model of a page, and doesn't say that the right draft goes,
+  or that no other code erases anything.
 
-## The rules, and what's proved
+These are only tested:
 
-Each thing that a member does is saved as an *entry*. A *reading* is a draft, its revisions and its
-entries, and the page works everything out by replaying those. The rules below are proved for every
-reading, apart from the gaps that follow them. They cover what's worked out, and not how it's drawn or
-printed. "Limits" has the known bugs.
-
-"Beneath" and "rests on" mean along any chain of links. In the ranking, a doubt also reaches the
-passages that share a word with it.
-
-- **Shading.** A passage is in doubt exactly when it, or something beneath it, has an open objection or
-  shares a word with a passage that has one.
-- **Settling.** A passage is settled exactly when it and everything beneath it are checked, not in
-  doubt and in no loop. So nothing that's settled uses something that isn't. Any other passage is
-  called the first of these that fits: objected to, resting on a doubt, circular, not checked, and
-  waiting on checks.
-- **Checks.** A passage only counts as checked if someone checked it as it now stands. In a first
-  version, every such check counts. Only a member's own action makes or withdraws their check.
-- **Rewording.** A check never counts once its passage has been reworded, or one that it directly uses
-  or discharges has. Nothing is settled while it, or anything beneath it, needs a place. Only marked
-  words are compared, so a change to an unmarked hypothesis or a bold opening lapses no check.
-- **Carrying.** In a revision, a passage keeps its links, discharges and threads, and its kind and name.
-  Passages that come to the same words are joined. The joined one has all their links, discharges and
-  threads and no others, except that it never uses itself. Its kind and its name are each from one of
-  them. A passage only gets other words if a member has placed some passage on those words.
-- **Kinds and discharges** are what the last entry about each says, before any passages are joined.
-  "Last" is in the replay's order, which needn't be the clock's. A link counts while both ends are
-  marked, and a discharge while it's from a step or a claim to a temporary assumption.
-- **Removals and cuts** each list the markings and links that they undo. A link stands exactly when some
-  making of it isn't listed by a later cut. A passage stays marked while a marking of it, or a link to
-  or from it, isn't listed by a later removal, and after that only an objection, past or present, can
-  keep it. So work that no remover or cutter had survives, in whatever order files are swapped. The
-  exception is an older build's removal or cut, which goes by its place in the replay.
-- **Temporary assumptions.** A passage is said to suppose one exactly when some chain of links leads
-  down to it without meeting a step that discharges it. The passage is then never called just
-  "Settled". "Never discharged" lists a claim exactly when it supposes one, and no step that rests on
-  the claim discharges it.
-- **Unused assumptions** are exactly those that no claim rests on.
-- **The ranking** has each passage with an open objection once, with just what rests on it. The one
-  that holds up the most comes first, and ties keep the draft's order.
-- **An export** has the claim and everything beneath it, once each, and nothing else. No passage comes
-  before one that it rests on, unless the two are in a loop together. The claims keep the author's
-  order, and so do the passages inside each section. The exceptions are that a passage may be put off
-  if it rests on a later one, and that a claim comes after its proof.
-- **An export's sections.** Each claim ends a section, in which it's the only claim. The steps and
-  temporary assumptions there are from its proof, or from that of a claim in a loop with it. The section
-  has "To prove:" exactly when the claim has a proof, and the words that follow are that claim's.
-  "Given" has only assumptions and cited results. Those that rest on no other kind of passage open the
-  export.
-- **Objections.** Each has its own thread. No later entry, merge, revision or placing loses one or
-  changes its saved text. Only resolving it closes it, and a passage can't be removed while one is open.
-- **Resolutions.** A resolution lists what its author has seen, which is just that thread's entries in
-  their copy. A thread is closed exactly when its objection, each reply and each reopening is listed by
-  a later resolution. So a reply that no resolver had keeps it open, in whatever order files are swapped.
-  The exception is an older build's resolution, which closes all that's replayed before it.
-- **Addresses.** In a first version, no action changes a passage's address, even a removed one's. The
-  address of a passage that needs a place begins with "earlier".
-- **Merging** a copy into a version keeps every entry of both, and adds nothing else. If that would give
-  one id to two entries, it's refused and changes nothing. Members who have the same entries for a version
-  get the same results, in whatever order they swapped files. A new entry comes after all that its author
-  had seen in that version, whatever the clocks say.
-- **Versions.** A version is read with just the entries that were saved for it and for those that lead
-  to it. An earlier version that's taken out of a file has none of the work on later ones.
-- **Files.** A reading's file reads back unchanged exactly when the reading is *sound*. That means that
-  each version has a sentence, no two entries have one id, no entry is numbered absurdly high, and each
-  entry is about whole words of a paragraph, in its own version or an earlier one. A placing has to be on
-  words of its own version. A sound reading stays sound after a merge with another, and after an action
-  on whole words that has a new id.
-- **Removing a draft,** resetting the sample and discarding a damaged save each wait for a yes in a
-  dialog.
-
-Where the proofs stop:
-
-- They don't rule out that the page crashes or hangs. They say what its answer is when it gives one.
-- The rules take a draft's words as the page has read them. Reading LaTeX and Markdown is only tested,
-  and so is deciding that two stretches have the same words, whatever their spacing and emphasis.
-- "Shares a word" is proved as "shares some text", which is the same thing in a sound reading. Passages
-  that shared a word go on doing so while one needs a place, but remembering where they stood in
-  earlier versions is only tested.
-- The search for a passage's words in a revision isn't proved to find them, or to refuse a repeated
-  sentence. That the words it finds are the same is checked on every call.
-- The last placing stands, and a placing changes no other address. Each is proved for a single step, and
-  only tested through a whole history. Which passages a placing moves is only tested too. After a merge,
-  it can move one that another member had joined to it in an earlier version.
-- Loops come from a search that isn't proved. Its answer is checked on every call, and the check is
-  proved to mean that each passage uses the next, and every circular passage is in some loop.
-- Some rules are only proved for sound readings: that replies and resolutions reach their threads, that
-  members get the same results, and that a new entry comes last and changes no address. What the browser
-  itself has saved isn't checked for soundness.
-- That a passage takes the name it's given, and that one with resolved objections can be removed,
-  are proved for one action, and only tested through a whole history.
-- The proof about removing a draft rests on Stet's experimental model of a page. It doesn't say that
-  the right draft goes, or that no other code erases anything.
-
-The rest is only tested:
-
-- that a click records the right entry, on whole words, with a new id, with the list of what its author
-  had seen, and with the words that a checker had in front of them. After every event of every page test,
-  the open reading is checked to be sound.
-- that a file is refused if it's damaged or unsound
-- that a file is merged into the right drafts and versions, that a reading is saved and put together
-  again with all its entries, that removing a version leaves the others, and that two tabs keep each
-  other's work
-- that a later version keeps every check that it should, that placing again lapses checks, and which
-  kind and name two joined passages take. site/src/revision_model.tests compares most of that with a
-  slow model, and site/src/apart.tests has three members working on three versions at once.
-- that a removal or a cut reaches each of the passages that have been joined. site/src/undoing.tests has
-  three members marking, linking, removing and cutting on two versions at once.
-- the count before a revision is taken in, its refusal, and what Changes lists and offers
-- that an address names the right sentence, that no other passage has it, and that an action on a later
-  version leaves it alone
-- the lists of what's in a passage's way, a trace, the objections that an export quotes, and the wording
-  of verdicts and exports. site/src/model.tests compares most of that, and the findings, with a slow model.
-- where an assumption or a cited result goes if it rests on a step or a claim, the wording of headings,
-  and that all of a claim's words are found in the draft. site/src/outline_model.tests compares the
-  sections with a slow model, except in the three cases under "An export's headings".
-- that the page, the print and the Markdown show the same sections. The tests can't split a print into
-  sheets, so that no heading ends a page was only checked by hand, in Chromium's PDFs.
-- the search for a link. site/src/search.tests tries each of the sample's addresses and names from each
-  passage.
-- the names that a thread gives for who resolved it
-- that all of a formula is printed. site/src/views/printing.tests measures each symbol in a window as wide
-  as A4, and that a tall formula goes on to the next sheet was only checked by hand.
-- drawing formulas and posts, laying out the map, and all else that the page draws
+- A file holds one version, and the texts and work that were carried into it. Merging it adds that
+  version to the menu, and gives each version that's here its share of the work. If a later version is
+  open, it stays open. A damaged or unsound file is refused.
+- Removing a version, or resetting the sample, takes no work from the other versions.
+- Two tabs keep each other's work.
 
 ## Limits
 
@@ -333,8 +316,8 @@ These include the known bugs.
 
 - One shared word puts a passage in doubt, even if the objection is about other words.
 - A post can lose a `**` that isn't emphasis, as in `2 ** k here, and not 2 * k`.
-- A half-written post goes out of sight if a merge closes its thread, or if another passage is
-  placed on its own. It doesn't follow its passage into a revision.
+- A half-written post goes out of sight if a merge closes its thread, or if a placing joins its
+  passage to another. It doesn't follow its passage into a revision.
 - The minutes list a repeated action once a day, so they can end on the opposite of what a member
   did last. They use today's clock offset, so an entry from near midnight can have the wrong day.
 - Going to a passage in a long draft with many displayed formulas can stop short of it.
@@ -362,31 +345,40 @@ An *older build* is an earlier release of this page. Its files and saves still o
 
 ## The code
 
-A reading is its draft, any revisions and a list of signed entries, and all else is worked out from
-those. In site/src, rules/ has the proved rules, text/ reads drafts, map/ lays out the map,
-survey.stet gathers what's shown, state/ has the vars, and views/ draws them. rules/last_word.stet
-says what a replay has to give, and the lemmas are in the two proofs/ folders. rules/outline.stet divides
-an export into sections, excerpt.stet words them for the page and for Markdown, and text/folding.stet
-fits their formulas to the paper. search.stet finds a passage to link to.
+The code is in site/src, and a member's action goes through it in this order.
 
-The versions' texts are laid end to end, so a span says which version it's in. Entries name a passage
-by its origin, the words that it was first marked on. rules/trails.stet follows each origin to where it
-is now, rules/joined.stet makes one passage of those on the same words, and rules/carrying.stet says
-what that has to keep. recording.stet turns a member's action back into entries about origins, and
-family.stet shares work between the versions that a browser keeps.
+1. views/ draws the page, and state/ has its vars. They ask for each change with a `Request`.
+2. recording.stet turns that into the `Act`s that are saved, and fills in what the member had seen. An
+   entry names a passage by its *origin*, the words that it was first marked on. The versions' texts
+   are laid end to end, so a span also says which version it's in.
+3. rules/reading.stet replays the entries into a `Said` for each origin, whose `Presence` says whether
+   it's marked.
+4. rules/trails.stet follows each origin to where it is now, and rules/joined.stet makes one `Passage`
+   of those that are on the same words.
+5. survey.stet gathers the marks and findings. verdicts.stet and excerpt.stet put them into words.
 
-Three things must always hold. A saved reading is never written over, since each action or merge is a
-record of its own (state/shelf.stet). text/words.stet must go on splitting a text at the same places,
-or the files that members already have would be refused. And text/wording.stet must go on finding the
-same passages unchanged, since that's worked out afresh, and isn't in a file.
+text/ reads drafts and formulas, map/ lays out the map, and family.stet shares work between versions.
+
+In rules/, effects.stet, replaying.stet and carrying.stet say what the code has to give, and the lemmas
+are in the two proofs/ folders. model.tests, revision_model.tests and outline_model.tests have slow
+models. Keep all of those apart from the code that they check. The page tests share helpers.tests and
+samples.tests, and the others share readings.tests and circles.tests.
+
+Three things must always hold:
+
+- A saved reading is never written over. Each action or merge is a record of its own, in
+  state/shelf.stet.
+- text/words.stet goes on splitting a text at the same places, or the files that members already have
+  would be refused.
+- text/wording.stet goes on finding the same passages unchanged, since that's worked out afresh, and
+  isn't in a file.
 
 The page uses Stet's look, icons, panes, zoomable, tabs, menus, dialogs, toasts, tooltips, combobox,
 shortcuts and uploads. It leaves these parts:
 
 - **extra/undo** restores a whole earlier value, which would drop entries that were merged since.
   Each action has its opposite instead.
-- **MultiSelect** shows chips, and a link needs a row with its passage's words. It's a Combobox.
-- **extra/data_table.** Doubts and claims are cards in a fixed order, with no columns to sort.
-- **extra/diff_view** compares formatted text, and can't draw formulas. A placed passage shows both
-  its wordings whole.
-- **extra/tree_view.** An argument shares its lemmas and may have loops, so it isn't a tree.
+- **MultiSelect** shows chips, and a link needs a row with its passage's words.
+- **extra/data_table** sorts columns, and doubts and claims are cards in a fixed order.
+- **extra/diff_view** can't draw formulas, so a placed passage shows both its wordings whole.
+- **extra/tree_view** needs a tree, and an argument shares its lemmas and may have loops.

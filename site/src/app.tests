@@ -1,12 +1,48 @@
 import test_tabs { css, open_tab }
 import ./circle_file
-import ./helpers { merge_file, select, take_in, topic }
+import ./helpers {
+  check, link, merge_file, select, start_draft, take_in, toned, topic, verdict, verdict_and_reasons,
+  word,
+}
 import ./rules/entries { Act, Entry, Span }
 import ./rules/reading { Reading }
 import ./samples { mended, without_13e }
 import ./text/draft
 
 with test_tabs
+
+test "the example in README.md runs as it's shown" {
+  set_time_limit(2m)
+  tab = open_tab("/")
+  text = """
+    # Odd primes
+
+    Let $p$ be a prime. Then $p$ is odd.
+
+    **Lemma 1.** The number $p + 1$ is even.
+    """
+  start_draft(tab, text, "Ada")
+  for (paragraph, opening, kind) in [
+    (1, "Let", "Assumption"), (1, "Then", "Step"), (2, "The", "Claim"),
+  ] {
+    tab.click(word(paragraph, opening))
+    tab.click(kind)
+  }
+
+  link(tab, "2a", "1b")
+  link(tab, "1b", "1a")
+  tab.type("Raise an objection", "What about $p = 2$?")
+  tab.click("Object")
+  expect verdict(tab) == "Objected to" and tab.texts(css(".reach p")) == ["Holds up 1 claim"]
+  expect toned(tab, "shaded") == "2a"
+  expect verdict_and_reasons(tab, "2a")
+    == ["Rests on a doubt", "Objections beneath it: 1b", "Still to check beneath it: 1a 1b"]
+
+  select(tab, "1b")
+  tab.click("Resolve")
+  check(tab, ["1a", "1b", "2a"])
+  expect verdict(tab) == "Settled"
+}
 
 const step = `For every prime $p \le \sqrt{2n}$, the estimate above shows that the next factor is `
   + `at most $\binom{2n}{n}$, as was claimed at the start of this section. `

@@ -66,6 +66,13 @@ fn drag_across(tab: BrowserTab, start: Int, end: Int) {
   tab.pointer_up()
 }
 
+pub fn link(tab: BrowserTab, top: Str, base: Str) {
+  select(tab, top)
+  tab.click("Link by clicking")
+  select(tab, base)
+  tab.click("Done")
+}
+
 pub fn rename(tab: BrowserTab, address: Str, name: Str) {
   select(tab, address)
   tab.type("Name", name)

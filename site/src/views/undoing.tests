@@ -2,7 +2,7 @@
 // its author had seen.
 import test_tabs { BrowserTab, css }
 import ../helpers {
-  check, choose_in_menu, open_as, select, send, swap, take_in, topic, verdict, verdicts, word,
+  check, choose_in_menu, link, open_as, select, send, swap, take_in, topic, verdict, verdicts, word,
 }
 import ../sample/sample { sample_reading }
 import ../samples { thanks }
@@ -18,13 +18,6 @@ fn mark_1b(tab: BrowserTab) {
 fn remove(tab: BrowserTab, address: Str) {
   select(tab, address)
   tab.press_in("Remove the mark", "enter")
-}
-
-fn link(tab: BrowserTab, top: Str, base: Str) {
-  select(tab, top)
-  tab.click("Link by clicking")
-  select(tab, base)
-  tab.click("Done")
 }
 
 fn uses(tab: BrowserTab, address: Str) -> Text {
