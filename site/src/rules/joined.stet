@@ -85,7 +85,6 @@ fn join(span: Span, strands: Map<Span, Strand>, texts: Versions) -> Passage {
 
   group = strands_at(span, strands)
   needs_place = texts.is_earlier(span)
-  uses = whereabouts(group.flat_map(strand => strand.said.links).map(link => link.base), strands)
   checks = group.flat_map(strand => {
     strand.said.checks.filter_map(check => carried(check, strand.origin, span, strands, texts))
   })
@@ -96,7 +95,7 @@ fn join(span: Span, strands: Map<Span, Strand>, texts: Versions) -> Passage {
     kind: (foremost(group) else panic("a passage has a strand")).kind,
     name: foremost(group.filter(strand => not strand.said.name.is_empty()))?.name else "",
     is_marked: group.any(strand => strand.said.is_marked()),
-    uses: uses.filter(base => base != span),
+    uses: used_by(group, strands).filter(base => base != span),
     discharges: whereabouts(group.flat_map(strand => strand.said.discharges), strands),
     threads: group.flat_map(strand => strand.said.threads),
     checks: if needs_place { [] } else { checks },
@@ -124,6 +123,21 @@ pub fn strands_at(span: Span, strands: Map<Span, Strand>) -> List<Strand> {
 // The one that was marked last, of those that are still marked if any is.
 fn foremost(group: [Strand]) -> Said? {
   group.max_by(strand => (strand.said.is_marked(), strand.marked_at else -1))?.said
+}
+
+// Where the base of each of the group's links is now.
+fn used_by(group: [Strand], strands: Map<Span, Strand>) -> List<Span> {
+  claim every part in group {
+    every link in part.said.links { result.has(carrying.now_at(link.base, strands)) }
+  }
+
+  claim every base in result {
+    any part in group {
+      any link in part.said.links { carrying.now_at(link.base, strands) == base }
+    }
+  }
+
+  whereabouts(group.flat_map(strand => strand.said.links).map(link => link.base), strands)
 }
 
 fn whereabouts(origins: [Span], strands: Map<Span, Strand>) -> List<Span> {
