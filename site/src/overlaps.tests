@@ -1,5 +1,5 @@
 // An objection to some words reaches every passage that has one of them.
-import test_tabs { BrowserTab, css, open_tab }
+import test_tabs { css, open_tab }
 import ./helpers { mark_words, object_to, select, toned, topic, verdict_and_reasons }
 
 with test_tabs

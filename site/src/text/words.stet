@@ -7,8 +7,7 @@ pub type Style = plain | bold | italic
 pub type Piece = text(Text, Style) | math(source: Text, formula: Formula, is_displayed: Bool)
 pub data Word { key span: Span, pieces: List<Piece> }
 
-// What opens a formula, what closes it, and whether it's displayed. `$$` has to be tried before
-// `$`.
+// What opens a formula, what closes it, and whether it's displayed. `$$` is tried before `$`.
 pub const math_fences: List<(Text, Text, Bool)> = [
   ("$$", "$$", true),
   (`\[`, `\]`, true),

@@ -1,5 +1,5 @@
 // How the page shows what has come from an earlier version.
-import test_tabs { BrowserTab, css }
+import test_tabs { css }
 import ../helpers { open_as, select, take_in, toned, topic, verdict }
 import ../samples { mended, reordered, revised_sample, weakened, without_13e }
 
